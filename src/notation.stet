@@ -1,0 +1,90 @@
+// The ways that manuscripts write spaces, subscripts and charges.
+import scan { Scanner }
+
+pub const digits = ascii_set("0123456789")
+
+const plain_digits: List<Char> = "0123456789".char_list()
+const lowered_digits: List<Char> = "₀₁₂₃₄₅₆₇₈₉".char_list()
+const raised_digits: List<Char> = "⁰¹²³⁴⁵⁶⁷⁸⁹".char_list()
+
+pub table Subscript | open: Str | close: Str {
+  plain             | ""        | ""
+  unicode           | ""        | ""
+  pandoc            | "~"       | "~"
+  html              | "<sub>"   | "</sub>"
+}
+
+// Returns the style in which a formula is written.
+pub fn Subscript.used_in(formula: Str) -> Subscript {
+  if formula.contains("<sub>") { return :html }
+  if formula.has('~') { return :pandoc }
+  if formula.chars.any(char => lowered_digits.has(char)) { :unicode } else { :plain }
+}
+
+pub fn Subscript.write(self, count: Int) -> Text {
+  require count >= 0
+
+  if self is not :unicode { return "{@open}{count}{@close}" }
+  "{count}".bytes.map(digit => "{lowered_digits[digit - '0']}").join("")
+}
+
+// Runs `read`, and puts the input back where it was if that finds nothing.
+pub fn attempt<T: Owned>(edit input: Scanner, read: fn(edit Scanner) -> T?) -> T? {
+  start = copy input
+  found = read(edit input)
+  if found is none { input = start }
+  found
+}
+
+pub fn eat_any(edit input: Scanner, spellings: [Str]) -> Bool {
+  for spelling in spellings {
+    if input.eat(spelling) { return true }
+  }
+
+  false
+}
+
+// Skips spaces and at most one line break, since a blank line ends the paragraph.
+pub fn skip_spaces(edit input: Scanner) {
+  _ = input.eat_chars_while(is_inline_space)
+  var next_line = copy input
+  if not next_line.eat("\n") { return }
+  _ = next_line.eat_chars_while(is_inline_space)
+  if next_line.peek() != '\n' { input = next_line }
+}
+
+// Word processors put no-break and thin spaces inside labels.
+pub fn is_inline_space(char: Char) -> Bool {
+  char is ' ' | '\t' | '\r' | '\u{a0}' | '\u{2002}'..='\u{200b}' | '\u{202f}' | '\u{feff}'
+}
+
+// Reads a whole number above zero.
+fn read_number(edit input: Scanner, alphabet: [Char]) -> Int? {
+  attempt(edit input, (edit ahead) => {
+    var number = 0
+    while ahead.peek() is some(char) and alphabet.find(char) is some(digit) {
+      number = try (try number.checked_mul(10)).checked_add(digit)
+      _ = ahead.next()
+    }
+
+    if number > 0 { some(number) } else { none }
+  })
+}
+
+pub fn read_plain(edit input: Scanner) -> Int? { read_number(edit input, plain_digits) }
+
+pub fn read_raised(edit input: Scanner) -> Int? { read_number(edit input, raised_digits) }
+
+pub fn read_subscript(edit input: Scanner) -> Int? {
+  for style in Subscript.all {
+    var ahead = copy input
+    if not ahead.eat(style.open) { continue }
+    alphabet = if style is :unicode { lowered_digits[..] } else { plain_digits[..] }
+    if read_number(edit ahead, alphabet) is some(count) and ahead.eat(style.close) {
+      input = ahead
+      return count
+    }
+  }
+
+  none
+}
