@@ -88,3 +88,33 @@ pub fn read_subscript(edit input: Scanner) -> Int? {
 
   none
 }
+
+// The limit leaves out only the one Int that has no opposite.
+pub type Charge = Int where it != 0 and it > Int.min_value()
+
+// Returns 1 for a plus, and -1 for a minus or any of the dashes that stand in for one.
+pub fn read_sign(edit input: Scanner) -> Int? {
+  if eat_any(edit input, ["+", "⁺"]) { return 1 }
+  if eat_any(edit input, ["-", "−", "–", "‐", "‑", "⁻"]) { -1 } else { none }
+}
+
+// Reads a charge such as +, 2-, ²⁺, ^+^ or <sup>+</sup>, with or without a radical's dot.
+pub fn read_charge(edit input: Scanner) -> Charge? {
+  attempt(edit input, (edit ahead) => {
+    close = if ahead.eat("<sup>") { "</sup>" } else if ahead.eat("^") { "^" } else { "" }
+    _ = eat_dot(edit ahead)
+    size = read_plain(edit ahead) else read_raised(edit ahead) else 1
+    sign = try read_sign(edit ahead)
+
+    // Neither +2 nor ++ may pass for a single charge.
+    if (read_plain(edit ahead) else read_raised(edit ahead) else read_sign(edit ahead))
+        is not none {
+      return none
+    }
+
+    _ = eat_dot(edit ahead)
+    if ahead.eat(close) { Charge.of(sign * size) } else { none }
+  })
+}
+
+pub fn eat_dot(edit input: Scanner) -> Bool { eat_any(edit input, ["·", "•", "⋅", "∙", "˙"]) }

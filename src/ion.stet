@@ -1,0 +1,85 @@
+// Ion labels, such as [2M + Na - H2O]+, and what they do to a compound.
+import scan { Scanner }
+import ./atoms { Atoms }
+import ./formula
+import ./notation { Charge, attempt, skip_spaces }
+
+// A group that was added so many times, or lost if `times` is negative.
+pub data Change { times: Int, group: Atoms }
+
+pub data Ion { molecules: Int, changes: List<Change>, charge: Charge }
+
+// The label takes away more of this element than there is.
+pub data Shortage { symbol: Text }
+
+pub spec fn Ion.stated_count(self, compound: Atoms, symbol: Text) -> Int {
+  @molecules * compound.count(symbol)
+    + @changes.sum(change => change.times * change.group.count(symbol))
+}
+
+pub fn Ion.atoms(self, compound: Atoms) -> Atoms {
+  // The ion has exactly the atoms that its label says, and never fewer than none.
+  claim if succeeds {
+    every symbol: Text { result.count(symbol) == @stated_count(compound, symbol) }
+  }
+
+  claim if succeeds {
+    every symbol: Text { result.count(symbol) >= 0 }
+  }
+
+  // A label that's possible is never called impossible.
+  claim if fails Shortage(_) {
+    any symbol: Text { @stated_count(compound, symbol) < 0 }
+  }
+
+  var total = Atoms().plus(@molecules, compound)
+  for at, change in @changes {
+    invariant every symbol: Text {
+      total.count(symbol)
+        == @molecules * compound.count(symbol)
+          + @changes[..at].sum(done => done.times * done.group.count(symbol))
+    }
+
+    total = total.plus(change.times, change.group)
+  }
+
+  for symbol, count in total.counts {
+    prove count == @stated_count(compound, symbol)
+    if count < 0 { fail Shortage { symbol } }
+  }
+
+  total
+}
+
+// Reads the label that comes next. If there's none, the input stays where it was.
+pub fn read(edit input: Scanner) -> Ion? {
+  attempt(edit input, (edit ahead) => {
+    bracket = try formula.read_opening(edit ahead)
+    skip_spaces(edit ahead)
+    molecules = notation.read_plain(edit ahead) else 1
+    if not ahead.eat("M") { return none }
+    skip_spaces(edit ahead)
+
+    var changes = List<Change>()
+    while not ahead.eat(bracket.close) { changes.push(try read_change(edit ahead)) }
+
+    some(Ion { molecules, changes, charge: try notation.read_charge(edit ahead) })
+  })
+}
+
+fn read_change(edit input: Scanner) -> Change? {
+  sign = try notation.read_sign(edit input)
+  skip_spaces(edit input)
+  times = notation.read_plain(edit input) else 1
+  skip_spaces(edit input)
+  group = try formula.read(edit input)
+  skip_spaces(edit input)
+  Change { times: sign * times, group }
+}
+
+// Parses text that is one label and nothing else.
+pub fn parse(text: Str) -> Ion? {
+  var input = scan.new(text)
+  found = read(edit input)
+  if input.is_at_end() { found } else { none }
+}
