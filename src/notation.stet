@@ -1,5 +1,6 @@
 // The ways that manuscripts write spaces, subscripts and charges.
 import scan { Scanner }
+import unicode
 
 pub const digits = ascii_set("0123456789")
 
@@ -118,3 +119,11 @@ pub fn read_charge(edit input: Scanner) -> Charge? {
 }
 
 pub fn eat_dot(edit input: Scanner) -> Bool { eat_any(edit input, ["·", "•", "⋅", "∙", "˙"]) }
+
+pub fn is_in_word(char: Char) -> Bool {
+  char.is_digit() or unicode.is_letter(char) or lowered_digits.has(char)
+}
+
+pub fn is_at_word_end(input: Scanner) -> Bool {
+  not (input.peek() is some(char) and is_in_word(char))
+}

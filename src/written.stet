@@ -1,0 +1,114 @@
+// A formula as it stands in a manuscript, where it may have brackets around it, a charge, or
+// solvent after a dot.
+import scan { Scanner }
+import ./atoms { Atoms, TooLarge }
+import ./formula { Bracket }
+import ./notation { Charge, Subscript, attempt, digits, is_inline_space }
+import ./span { Span }
+
+// `parts` of the group for every `per` molecules of the compound.
+pub data Solvate { parts: Int, per: Int, group: Atoms }
+
+// The span and the text leave out the solvates, which are the author's and are never corrected.
+pub data WrittenFormula {
+  span: Span,
+  text: Text,
+  atoms: Atoms,
+  bracket: Bracket?,
+  charge: Charge?,
+  solvates: List<Solvate>,
+}
+
+// Reads a whole word that's a formula. It needs a subscript, or "UV" and "In" would be formulas.
+pub fn read(edit input: Scanner) -> WrittenFormula? {
+  attempt(edit input, (edit ahead) => {
+    start = ahead.offset()
+    (composition, bracket) = read_enclosed(edit ahead) else (try formula.read(edit ahead), none)
+    if not ahead.text_since(start).chars.any(char => char is '0'..='9' | '₀'..='₉') { return none }
+    charge = notation.read_charge(edit ahead)
+    span = Span.since(start, ahead)
+    text: Text = ahead.text_since(start)
+
+    var solvates = List<Solvate>()
+    while read_solvate(edit ahead) is some(solvate) { solvates.push(solvate) }
+
+    if not notation.is_at_word_end(ahead) { return none }
+    some(WrittenFormula { span, text, atoms: composition, bracket, charge, solvates })
+  })
+}
+
+// Reads a formula whose brackets only set it off from the text, as in [C15H11O7]+.
+fn read_enclosed(edit input: Scanner) -> (Atoms, Bracket?)? {
+  attempt(edit input, (edit ahead) => {
+    bracket = try formula.read_opening(edit ahead)
+    inside = try formula.read(edit ahead)
+    if not ahead.eat(bracket.close) { return none }
+    if notation.read_subscript(edit ahead) is not none { return none }
+    if formula.read(edit ahead) is not none { return none }
+    some((inside, some(bracket)))
+  })
+}
+
+fn read_solvate(edit input: Scanner) -> Solvate? {
+  attempt(edit input, (edit ahead) => {
+    // A full stop may stand in for the dot, but with a space it ends the sentence.
+    if ahead.eat(".") {
+      if ahead.peek() is some(char) and is_inline_space(char) { return none }
+    } else {
+      _ = ahead.eat_chars_while(is_inline_space)
+      if not notation.eat_dot(edit ahead) { return none }
+      _ = ahead.eat_chars_while(is_inline_space)
+    }
+
+    (parts, per) = try read_proportion(edit ahead)
+    _ = ahead.eat_chars_while(is_inline_space)
+    common = parts.gcd(per)
+    some(Solvate { parts: parts / common, per: per / common, group: try formula.read(edit ahead) })
+  })
+}
+
+table Fraction   | sign: Str | parts: Int | per: Int {
+  half           | "½"       | 1          | 2
+  third          | "⅓"       | 1          | 3
+  two_thirds     | "⅔"       | 2          | 3
+  quarter        | "¼"       | 1          | 4
+  three_quarters | "¾"       | 3          | 4
+}
+
+// Reads 2, 0.5, 1/2 or ½ as a fraction. No number at all means one.
+fn read_proportion(edit input: Scanner) -> (Int, Int)? {
+  for fraction in Fraction.all {
+    if input.eat(fraction.sign) { return (fraction.parts, fraction.per) }
+  }
+
+  whole: Text = input.eat_while(digits)
+  if whole.is_empty() { return (1, 1) }
+  if input.eat("/") {
+    return (try whole.to_int(), try notation.read_plain(edit input))
+  }
+
+  decimals = if input.eat(".") { input.eat_while(digits) } else { "" }
+  (try "{whole}{decimals}".to_int(), try 10.checked_pow(decimals.size))
+}
+
+// Returns a whole number of the compound's molecules along with their share of the solvates.
+pub fn WrittenFormula.solvated(self, compound: Atoms) -> Atoms {
+  var sample = copy compound, molecules = 1
+  for solvate in @solvates {
+    scale = solvate.per / molecules.gcd(solvate.per)
+    molecules = molecules.checked_mul(scale) else fail TooLarge {}
+    groups = solvate.parts.checked_mul(molecules / solvate.per) else fail TooLarge {}
+    sample = Atoms().plus(scale, sample).plus(groups, solvate.group)
+  }
+
+  sample
+}
+
+// Writes other atoms in this formula's style, followed by `charge`, which may be empty.
+pub fn WrittenFormula.rewritten(self, composition: Atoms, charge: Str = "") -> Text {
+  body = formula.write(composition, Subscript.used_in(@text))
+  if @bracket is some(bracket) { return "{bracket.open}{body}{bracket.close}{charge}" }
+
+  // Without brackets, O7 and 2+ would read as O72+.
+  if charge.skip(0, digits) > 0 { "[{body}]{charge}" } else { "{body}{charge}" }
+}
