@@ -1,0 +1,196 @@
+// Splits a manuscript into the things that its mass lines are made of. Words that only link them,
+// such as "for" and "at", are dropped. Any other prose becomes :other, which no line reaches
+// across.
+import scan { Scanner }
+import ./formula
+import ./ion { Ion }
+import ./masses { Amount }
+import ./notation { attempt, digits, eat_any, is_in_word, is_inline_space, skip_spaces }
+import ./span { Span }
+import ./theory { Figure, Places }
+import ./written { WrittenFormula }
+
+// `figure` is none if the digits aren't a plain decimal number, as with 303,0499.
+pub data Number { span: Span, text: Text, figure: Figure? }
+
+// `ion` is none if the text starts like a label but can't be read as one.
+pub data Label { text: Text, ion: Ion? }
+
+pub type Kind =
+  | number(Number)
+  | label(Label)
+  | formula(WrittenFormula)
+  | calculated
+  | requires
+  | found
+  | mass_to_charge
+  | closing_bracket
+  | sentence_end
+  | paragraph_start
+  | heading_start
+  | other
+
+// The strongest punctuation between a token and the one before it.
+pub type Gap = space | opening_bracket | comma
+
+pub data Token { kind: Kind, start: Size, gap: Gap }
+
+const linking_words: Set<Text> = Set.of([
+  "a", "an", "as", "at", "be", "da", "exact", "for", "ion", "is", "mass", "of", "peak", "the", "to",
+  "was",
+])
+
+table keyword(word: Str) -> Kind {
+  "calcd" or "calc" or "calculated" or "theoretical" => :calculated
+  "requires"                         => :requires
+  "found" or "observed" or "obsd" or "obs" or "measured" => :found
+  "experimental" or "exptl" or "exp" => :found
+  else                               => :other
+}
+
+// A number with one of these after it isn't a mass.
+const units: Set<Text> = Set.of(["ppm", "mda", "mmu", "ev", "mg", "min", "nm"])
+
+pub fn tokenize(text: Str) -> List<Token> {
+  var input = scan.new(text), gap = Gap.space
+  first = block_start(edit input) else :paragraph_start
+  var found: List<Token> = [Token { kind: first, start: 0, gap }]
+  var is_heading = first is :heading_start
+
+  while not input.is_at_end() {
+    start = input.offset()
+    next = if input.eat("\n") {
+      block_start(edit input) else if is_heading { some(Kind.paragraph_start) } else { none }
+    } else {
+      read_kind(edit input, found[found.size - 1], edit gap)
+    }
+
+    kind = next else continue
+    if kind is :paragraph_start | :heading_start { is_heading = kind is :heading_start }
+    is_repeat = kind is :other and found[found.size - 1].kind is :other
+    if not is_repeat and not (is_heading and kind is :sentence_end) {
+      found.push(Token { kind, start, gap })
+    }
+
+    gap = :space
+  }
+
+  found
+}
+
+// At the start of a line, says whether a new block begins. A list's item and a table's row are
+// paragraphs of their own.
+fn block_start(edit input: Scanner) -> Kind? {
+  _ = input.eat_chars_while(is_inline_space)
+  if not input.eat_while("#").is_empty() { return :heading_start }
+  if input.peek() == '\n' or eat_any(edit input, ["- ", "* ", "|"]) { return :paragraph_start }
+  none
+}
+
+// Consumes at least one character. Returns none for what's dropped.
+fn read_kind(edit input: Scanner, previous: Token, edit gap: Gap) -> Kind? {
+  if not input.eat_chars_while(is_inline_space).is_empty() { return none }
+  if eat_any(edit input, ["m/z", "m*/*z", "M/Z"]) { return :mass_to_charge }
+  if read_label(edit input) is some(label) { return :label(label) }
+  if read_formula(edit input) is some(kind) { return kind }
+  if previous.kind is :number(_) | :label(_) and skip_intensity(edit input) { return none }
+  if read_number(edit input) is some(number) {
+    return if has_unit(number, input) { :other } else { :number(number) }
+  }
+
+  word = input.eat_chars_while(is_in_word).lower_ascii()
+  if word.is_empty() { return read_punctuation(edit input, previous, edit gap) }
+  if word is "calcd" | "calc" | "obsd" | "obs" | "exptl" | "exp" {
+    _ = eat_any(edit input, [".", "'d", "’d"])
+  }
+
+  if word == "and" { gap = :comma }
+  if word == "and" or linking_words.has(word) { none } else { keyword(word) }
+}
+
+fn read_punctuation(edit input: Scanner, previous: Token, edit gap: Gap) -> Kind? {
+  if eat_any(edit input, ["<i>", "</i>", "<em>", "</em>", "<b>", "</b>", "(%)"]) { return none }
+  match try input.next() {
+    '*' | '_' | ':' | '=' => {}
+    ',' | ';' => gap = :comma
+    '(' => gap = :opening_bracket
+    ')' => {
+      // Brackets around one label or formula don't end anything.
+      is_enclosed = previous.gap is :opening_bracket
+        and previous.kind is :label(_) | :formula(_) | :mass_to_charge
+      if not is_enclosed { return :closing_bracket }
+    }
+    '.' | '?' | '!' => return :sentence_end
+    else => return :other
+  }
+
+  none
+}
+
+const label_ends = ascii_set("])\n")
+
+fn read_label(edit input: Scanner) -> Label? {
+  start = input.offset()
+  if ion.read(edit input) is some(read) {
+    return Label { text: input.text_since(start), ion: read }
+  }
+
+  attempt(edit input, (edit ahead) => {
+    _ = try formula.read_opening(edit ahead)
+    ahead.skip_while(digits)
+    if not ahead.eat("M") { return none }
+    skip_spaces(edit ahead)
+    _ = try notation.read_sign(edit ahead)
+    _ = ahead.eat_until_one_of(label_ends)
+    _ = eat_any(edit ahead, ["]", ")"])
+    _ = notation.read_charge(edit ahead)
+    some(Label { text: ahead.text_since(start), ion: none })
+  })
+}
+
+fn read_formula(edit input: Scanner) -> Kind? {
+  first = try written.read(edit input)
+
+  // No one part of "C15 H10 O7" may be corrected as if it were the whole formula.
+  var kind = Kind.formula(first)
+  loop {
+    var ahead = copy input
+    if not ahead.eat(" ") or ahead.peek() is not some('A'..='Z') { return kind }
+    if written.read(edit ahead) is none { return kind }
+    (input, kind) = (ahead, :other)
+  }
+}
+
+// Skips a peak's relative intensity, as in "302 (100)".
+fn skip_intensity(edit input: Scanner) -> Bool {
+  var ahead = copy input
+  is_there =
+    ahead.eat("(") and 1 <= ahead.eat_while(digits).size <= 3 and eat_any(edit ahead, [")", "%)"])
+  if is_there { input = ahead }
+  is_there
+}
+
+// Takes in every point and comma between digits, so that no part of a number is read by itself.
+fn read_number(edit input: Scanner) -> Number? {
+  start = input.offset()
+  if input.eat_while(digits).is_empty() { return none }
+  while input.rest.bytes is ['.' | ',', '0'..='9', ..] {
+    _ = input.next()
+    input.skip_while(digits)
+  }
+
+  text = input.text_since(start)
+  Number { span: Span.since(start, input), text, figure: parse_figure(text) }
+}
+
+fn parse_figure(text: Str) -> Figure? {
+  (_, decimals) = text.cut('.')
+  Figure { value: try Amount.read(text), places: try Places.of(decimals?.size else 0) }
+}
+
+fn has_unit(number: Number, after: Scanner) -> Bool {
+  if not number.text.has('.') and not notation.is_at_word_end(after) { return true }  // As in 1H.
+  var ahead = copy after
+  skip_spaces(edit ahead)
+  ahead.eat("%") or units.has(ahead.eat_chars_while(is_in_word).lower_ascii())
+}

@@ -1,0 +1,36 @@
+fn outline(text: Str) -> Text {
+  tokenize(text)[1..]
+    .map(token => match token.kind {
+      :number(number) => if number.figure is none { "?{number.text}" } else { "{number.text}" }
+      :label(label) => if label.ion is none { "?{label.text}" } else { "{label.text}" }
+      :formula(found) => "{found.text}"
+      :calculated => "calcd"
+      :requires => "requires"
+      :found => "found"
+      :mass_to_charge => "m/z"
+      :closing_bracket => ")"
+      :sentence_end => "."
+      :paragraph_start => "¶"
+      :heading_start => "#"
+      :other => "…"
+    })
+    .join(" ")
+}
+
+test "a mass line is reduced to its parts" {
+  expect outline("HRMS (ESI) *m/z*: 303.0502 [M+H]+ (Calcd. for\r\nC15H11O7, 303.0499).")
+    == "… ) m/z 303.0502 [M+H]+ calcd C15H11O7 303.0499 ) ."
+  expect outline("302 (100) ([M]+) was found") == "302 [M]+ found"
+}
+
+test "what can't be read is kept whole" {
+  expect outline("303,0499 1.2.3 0.1234567890123") == "?303,0499 ?1.2.3 ?0.1234567890123"
+  expect outline("[M - Glc]- 301") == "?[M - Glc]- 301"
+  expect outline("C15 H10 O7 requires") == "… requires"
+}
+
+test "a number with a unit isn't a mass" { expect outline("1H 1.2 ppm 70 eV 98.5%") == "…" }
+
+test "headings, blank lines and list items divide the text" {
+  expect outline("x\n## Part 2. Data\nx\nx\n \nx\n- x") == "… # … 2 … ¶ … ¶ … ¶ …"
+}
