@@ -5,6 +5,7 @@ import scan { Scanner }
 import ./formula
 import ./ion { Ion }
 import ./masses { Amount }
+import ./mentions { Mention }
 import ./notation { attempt, digits, eat_any, is_in_word, is_inline_space, skip_spaces }
 import ./span { Span }
 import ./theory { Figure, Places }
@@ -20,6 +21,7 @@ pub type Kind =
   | number(Number)
   | label(Label)
   | formula(WrittenFormula)
+  | mention(Mention)
   | calculated
   | requires
   | found
@@ -94,6 +96,7 @@ fn read_kind(edit input: Scanner, previous: Token, edit gap: Gap) -> Kind? {
   if read_label(edit input) is some(label) { return :label(label) }
   if read_formula(edit input) is some(kind) { return kind }
   if previous.kind is :number(_) | :label(_) and skip_intensity(edit input) { return none }
+  if mentions.read(edit input) is some(mention) { return :mention(mention) }
   if read_number(edit input) is some(number) {
     return if has_unit(number, input) { :other } else { :number(number) }
   }

@@ -4,6 +4,7 @@ fn outline(text: Str) -> Text {
       :number(number) => if number.figure is none { "?{number.text}" } else { "{number.text}" }
       :label(label) => if label.ion is none { "?{label.text}" } else { "{label.text}" }
       :formula(found) => "{found.text}"
+      :mention(mention) => "<{mention.names[0]}>"
       :calculated => "calcd"
       :requires => "requires"
       :found => "found"

@@ -1,0 +1,68 @@
+// Groups tokens into sentences, and works out which compound each is about.
+import ./mentions { Mention }
+import ./tokens { Token }
+
+pub type Subject = unnamed | one(Text) | several(Text, Text)
+
+// `tokens` leaves out the mentions.
+pub data Sentence { subject: Subject, tokens: List<Token> }
+
+spec fn Subject.allows_only(self, name: Text) -> Bool { self is :unnamed or self == :one(name) }
+
+fn Subject.including(self, names: [Text]) -> Subject {
+  // A compound is the subject only if no other has been named.
+  claim if result is :one(only) {
+    @allows_only(only) and every name in names { name == only }
+  }
+
+  first = match self {
+    :unnamed => names.first() else return :unnamed
+    :one(name) => name
+    :several(_, _) => return self
+  }
+
+  if names.first_where(name => name != first) is some(second) {
+    :several(first, second)
+  } else {
+    :one(first)
+  }
+}
+
+pub fn split(text: Str, all: [Token]) -> List<Sentence> {
+  var found = List<Sentence>(), section = Subject.unnamed, running = Subject.unnamed, start = 0
+  for end in 1..=all.size {
+    if end < all.size and not starts_with_break(all[end..]) { continue }
+    (opener, body) = (all[start].kind, all[start + 1..end])
+    start = end
+
+    named =
+      body.filter_map(token => if token.kind is :mention(mention) { some(mention) } else { none })
+    if opener is :paragraph_start { running = section }
+    if opener is :heading_start or changes_subject(text, body, named) { running = :unnamed }
+    running = running.including(named.flat_map(mention => mention.names))
+    if opener is :heading_start { section = running }
+
+    pins = named.filter(mention => mention.role is :pin).flat_map(mention => mention.names)
+    found.push(Sentence {
+      subject: if pins.is_empty() { running } else { Subject.unnamed.including(pins) },
+      tokens: body.filter(token => token.kind is not :mention(_) | :sentence_end),
+    })
+  }
+
+  found
+}
+
+// A full stop doesn't part the two halves of "Calcd … . Found …".
+fn starts_with_break(rest: [Token]) -> Bool {
+  if rest[0].kind is :paragraph_start | :heading_start { return true }
+  if rest[0].kind is not :sentence_end { return false }
+  after = rest[1..].first_items(2).map(token => token.kind)
+  after is not [:found | :calculated, ..] | [:formula(_), :requires]
+}
+
+// Says whether a sentence opens with a compound, or opens a line with a title.
+fn changes_subject(text: Str, body: [Token], named: [Mention]) -> Bool {
+  first = named.first() else return false
+  starts_line = text[..body[0].start].trim_end_chars("*").ends_with("\n")
+  body[0].kind is :mention(_) or (starts_line and first.role is :title)
+}
