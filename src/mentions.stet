@@ -23,7 +23,8 @@ pub fn read(edit input: Scanner) -> Mention? {
     if is_comment { skip_spaces(edit ahead) }
     names = read_spelled_out(edit ahead) else [try read_bare(edit ahead)]
     ahead.skip_while("*")
-    role = read_declaration(edit ahead) else role_before(ahead.rest, is_comment)
+    declaration = if names.size == 1 { read_declaration(edit ahead) } else { none }
+    role = declaration else role_before(ahead.rest, is_comment)
     some(Mention { names, role })
   })
 }
@@ -91,7 +92,7 @@ fn introduces_name(before: Str) -> Bool {
 fn read_declaration(edit input: Scanner) -> Role? {
   attempt(edit input, (edit ahead) => {
     skip_spaces(edit ahead)
-    skip_trivial_name(edit ahead)
+    if not skip_trivial_name(edit ahead) { return none }
     ahead.skip_while("*")
     skip_spaces(edit ahead)
     if not ahead.eat("=") { return none }
@@ -112,11 +113,14 @@ fn is_at_declaration_end(input: Scanner) -> Bool {
     or (has_space and ahead.eat("("))
 }
 
-// A name may have brackets of its own, as "((+)-catechin)" does.
-fn skip_trivial_name(edit input: Scanner) {
+// A name may have brackets of its own, as "((+)-catechin)" does. Returns false if what's in the
+// brackets isn't a name, as in "(R = H)".
+fn skip_trivial_name(edit input: Scanner) -> Bool {
   var depth = if input.eat("(") { 1 } else { 0 }
   while depth > 0 and input.peek() is not some('=' | '\n') and input.next() is some(char) {
     if char == '(' { depth += 1 }
     if char == ')' { depth -= 1 }
   }
+
+  depth == 0
 }

@@ -1,0 +1,7 @@
+// What the author is told.
+
+// Something that needs the author's attention, at a byte offset in the manuscript.
+pub data Flag { at: Size, message: Text }
+
+// Why a line can be neither corrected nor checked.
+pub data Unchecked { reason: Text }
