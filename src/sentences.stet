@@ -31,7 +31,7 @@ fn Subject.including(self, names: [Text]) -> Subject {
 pub fn split(text: Str, all: [Token]) -> List<Sentence> {
   var found = List<Sentence>(), section = Subject.unnamed, running = Subject.unnamed, start = 0
   for end in 1..=all.size {
-    if end < all.size and not starts_with_break(all[end..]) { continue }
+    if end < all.size and not starts_with_break(text, all[end..]) { continue }
     (opener, body) = (all[start].kind, all[start + 1..end])
     start = end
 
@@ -53,11 +53,12 @@ pub fn split(text: Str, all: [Token]) -> List<Sentence> {
 }
 
 // A full stop doesn't part the two halves of "Calcd … . Found …".
-fn starts_with_break(rest: [Token]) -> Bool {
+fn starts_with_break(text: Str, rest: [Token]) -> Bool {
   if rest[0].kind is :paragraph_start | :heading_start { return true }
   if rest[0].kind is not :sentence_end { return false }
   after = rest[1..].first_items(2).map(token => token.kind)
-  after is not [:found | :calculated, ..] | [:formula(_), :requires]
+  if after is not [:found | :calculated, ..] | [:formula(_), :requires] { return true }
+  text[rest[0].start..rest[1].start].bytes.any(byte => byte.is_letter())  // "The calculated …"
 }
 
 // Says whether a sentence opens with a compound, or opens a line with a title.

@@ -32,7 +32,7 @@ pub type Kind =
   | heading_start
   | other
 
-// The strongest punctuation between a token and the one before it.
+// The last punctuation before a token. A colon, a semicolon and "and" count as commas.
 pub type Gap = space | opening_bracket | comma
 
 pub data Token { kind: Kind, start: Size, gap: Gap }
@@ -114,8 +114,8 @@ fn read_kind(edit input: Scanner, previous: Token, edit gap: Gap) -> Kind? {
 fn read_punctuation(edit input: Scanner, previous: Token, edit gap: Gap) -> Kind? {
   if eat_any(edit input, ["<i>", "</i>", "<em>", "</em>", "<b>", "</b>", "(%)"]) { return none }
   match try input.next() {
-    '*' | '_' | ':' | '=' => {}
-    ',' | ';' => gap = :comma
+    '*' | '_' | '=' => {}
+    ',' | ';' | ':' => gap = :comma
     '(' => gap = :opening_bracket
     ')' => {
       // Brackets around one label or formula don't end anything.

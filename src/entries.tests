@@ -1,0 +1,74 @@
+import ./tokens
+
+fn statements(text: Str) -> List<Statement> {
+  sentences.split(text, tokens.tokenize(text)).flat_map(find).map(entry => entry.statement)
+}
+
+fn outline(text: Str) -> Text { statements(text).map(describe).join(" | ") }
+
+fn describe(statement: Statement) -> Text {
+  match statement {
+    :mass_line(line) => {
+      calculation = "{line.formula?.text else "-"} {line.calculated?.text else "-"}"
+      "{line.label} {calculation} found {line.measured?.text else "-"}"
+    }
+    :unreadable(_) => "?"
+  }
+}
+
+test "each journal's order gives the same line" {
+  text = each(
+    "HRESIMS m/z 303.0502 [M+H]+ (calcd for C15H11O7, 303.0499).",
+    "HRMS (ESI-TOF) m/z: [M+H]+ Calcd for C15H11O7 303.0499; Found 303.0502.",
+    "HRMS calcd. for C15H11O7 ([M+H]+): 303.0499. Found: 303.0502",
+    "calcd for C15H11O7 303.0499, found 303.0502 [M+H]+",
+    "Found: [M+H]+, 303.0502. C15H11O7 requires 303.0499",
+    "showed an [M+H]+ ion peak at m/z 303.0502 (calcd 303.0499 for C15H11O7, Δ 1.0 ppm)",
+    "HRMS for C15H11O7 [M+H]+ calcd 303.0499, observed m/z 303.0502",
+    "[M+H]+ (C15H11O7, calcd 303.0499), found 303.0502",
+  )
+  expect outline(text) == "[M+H]+ C15H11O7 303.0499 found 303.0502"
+}
+
+test "each ion in a list keeps its own values" {
+  expect outline("m/z 302 (100) [M]+, 285, 274 [M-CO]+")
+    == "[M]+ - - found 302 | [M-CO]+ - - found 274"
+  expect outline("m/z 285, [M+Na]+ 325") == "[M+Na]+ - - found 325"
+  expect outline("[M+H]+ calcd 303.0499, [M+Na]+ calcd 325.0319; 341.0060 [M+K]+")
+    == "[M+H]+ - 303.0499 found - | [M+Na]+ - 325.0319 found - | [M+K]+ - - found 341.0060"
+}
+
+test "a solvent isn't taken for the ion's formula" {
+  text =
+    each("HRMS (CH3OH) calcd for [M+H]+", "HRMS (CH3OH) [M+H]+ calcd", "in CH3OH: [M+H]+ calcd")
+  expect outline("{text} 303.0499") == "[M+H]+ - 303.0499 found -"
+}
+
+test "a value that might be a measurement is never taken for a calculated one" {
+  text = each(
+    "[M+H]+ 303.0499 (calcd), 303.0502 (found)",
+    "[M+H]+ 303.0499 calcd, 303.0502 by experiment",
+    "[M+H]+ 303.0499 calcd 303.0502 found",
+    "found/calcd for [M+H]+ 303.0502/303.0499",
+    "found and calculated for [M+H]+: 303.0502 and 303.0499",
+    "calcd for [M+H]+: 303.0502 (found), 303.0499",
+    "[M+H]+ calcd for C15H11O7; found 303.0502",
+    "303.0502 [M+H]+ (calcd for C15H11O7), 325.0321 [M+Na]+",
+    "303.0502 [M+H]+ calcd for C15H11O7, 325.0321 [M+Na]+",
+    "303.0502 [M+H]+ (calcd for C15H11O7, 1.0 ppm)",
+    "calcd for 12 [M+H]+ 303.0499",
+    "| [M+H]+ | 303.0499 | 303.0502 |",
+  )
+  found = statements(text)
+  expect found.any(statement => statement is :unreadable(_))
+  expect not found.any(statement => statement is :mass_line(line) and line.calculated is not none)
+}
+
+test "a measurement that can't be checked isn't passed over" {
+  text = each("m/z 303.0502", "303,0502 [M+H]+", "301.0 [M-Glc]-", "[M+H]+ appeared near m/z 305")
+  expect outline(text) == "?"
+}
+
+test "prose has no entries" {
+  expect outline("The [M+H]+ ion broke up. The calculated 1.345 was found in 10.1021/np5.") == ""
+}

@@ -1,0 +1,162 @@
+// Reads one ion's line, such as "m/z 303.0502 [M+H]+ (calcd for C15H11O7, 303.0499)". Journals put
+// its parts in many orders, so this takes them as they come, until one repeats or prose resumes.
+import ./findings { Unchecked }
+import ./ion { Ion }
+import ./tokens { Label, Number, Token }
+import ./values { Calculated, Measured }
+import ./written { WrittenFormula }
+
+pub data MassLine {
+  label: Text,
+  ion: Ion,
+  formula: WrittenFormula?,
+  calculated: Calculated?,
+  measured: Measured?,
+}
+
+// The parts that were found, which may or may not make a line.
+pub type Draft {
+  label: Label? = none,
+  formula: WrittenFormula? = none,
+  calculated: Number? = none,
+  measured: Number? = none,
+  says_calculated: Bool = false,
+  says_found: Bool = false,
+  follows_bare_found: Bool = false,
+  is_unclear: Bool = false,
+}
+
+pub fn Draft.new() -> Draft { Draft {} }
+
+// Takes the token at `at` if it belongs to this line, and says whether it did.
+pub fn Draft.accept(edit self, all: [Token], at: Size) -> Bool {
+  after = all[at + 1..]
+  match all[at].kind {
+    :mass_to_charge => {}
+    :label(label) if @label is none and not @is_next_label(all[at..]) => @label = label
+    :formula(found) if @formula is none and @is_ion_formula(all, at) => @formula = found
+    :calculated if not @says_calculated => @begin_calculation(all, at)
+    :requires if not @says_calculated and (@formula is not none or @label is not none) => {
+      @begin_calculation(all, at)
+    }
+    :number(number) if @awaits_calculated() => @calculated = number
+    :number(number) if @measured is none and (@says_found or not @says_calculated) => {
+      @measured = number
+    }
+    :found if @measured is none and not @awaits_calculated() and leads_to_number(after) => {
+      @says_found = true
+    }
+    :closing_bracket if @measured is none and after.first()?.kind is some(:found) => {}
+    else => {
+      if @claims_last_value(all, at) { @is_unclear = true }
+      return false
+    }
+  }
+
+  true
+}
+
+fn Draft.awaits_calculated(self) -> Bool { @says_calculated and @calculated is none }
+
+fn Draft.is_calculated(self, token: Token) -> Bool { @calculated?.span.start == token.start }
+
+fn Draft.begin_calculation(edit self, all: [Token], at: Size) {
+  @says_calculated = true
+  @follows_bare_found = values.awaits_measurement(all[..at])
+
+  // In "303.0499 calcd, 303.0502 by experiment", the word describes the number before it.
+  if at > 0 and all[at - 1..] is [before, word, after, ..] {
+    @is_unclear =
+      before.kind is :number(_) and word.gap is :space and after.gap is :comma and not @says_found
+  }
+}
+
+// In "285, [M+Na]+ 325", the label goes with the number after it.
+fn Draft.is_next_label(self, rest: [Token]) -> Bool {
+  [label, next, ..] = rest else return false
+  @measured is not none
+    and not @awaits_calculated()
+    and label.gap is :comma
+    and next.kind is :number(_)
+    and next.gap is :space
+}
+
+// A formula that's only near a line may be a solvent or a loss, so it has to touch the calculation.
+fn Draft.is_ion_formula(self, all: [Token], at: Size) -> Bool {
+  if @awaits_calculated() { return true }
+  if @says_calculated {
+    return @is_calculated(all[at - 1]) and all[at].gap is not :comma
+  }
+
+  match all[at + 1..].first_items(2).map(token => token.kind) {
+    [:requires, ..] => true
+    [:calculated, ..] => @label is not none
+    [:label(_), :requires | :calculated] => {
+      all[at + 1].gap is :space and all[at].kind is :formula(found) and found.bracket != :round
+    }
+    else => false
+  }
+}
+
+fn leads_to_number(rest: [Token]) -> Bool {
+  next = rest.first_where(token => token.kind is not :mass_to_charge | :label(_))
+  next is some(token) and token.kind is :number(_)
+}
+
+// Says whether the token that ends the line suggests that its "calculated" value was measured, as
+// in "calcd for C15H11O7, 325.0321 [M+Na]+", where the real one was left out.
+fn Draft.claims_last_value(self, all: [Token], at: Size) -> Bool {
+  if at == 0 or not @is_calculated(all[at - 1]) { return false }
+  match all[at].kind {
+    :label(_) => all[at].gap is not :comma
+    :found => not @says_found
+    else => false
+  }
+}
+
+// Says whether this is mass data, and not prose that happens to have a number or a label in it.
+// `is_spectrum` is true if the sentence has "m/z", and `has_label` if it has a label anywhere.
+pub fn Draft.is_data(self, is_spectrum: Bool, has_label: Bool) -> Bool {
+  if @label is not none {
+    return is_spectrum or @says_calculated or @measured is not none
+  }
+
+  if @says_calculated and @formula is not none { return true }
+  (is_spectrum or has_label or @says_calculated or @says_found)
+    and (is_accurate_mass(@measured) or is_accurate_mass(@calculated))
+}
+
+fn is_accurate_mass(number: Number?) -> Bool {
+  given = number else return false
+  (whole, decimals) = given.text.cut('.')
+  whole.size >= 2 and (decimals?.size else 0) >= 3
+}
+
+pub fn Draft.finish(self) -> MassLine {
+  label = @label else {
+    value = (@measured else @calculated)?.text else "the calculation"
+    fail Unchecked { reason: "{value} has no ion label beside it" }
+  }
+
+  read = label.ion else fail Unchecked { reason: "the label {label.text} can't be read" }
+  if @is_unclear or (@follows_bare_found and not @says_found) { fail values.unclear_roles() }
+  if @awaits_calculated() {
+    fail Unchecked { reason: "the calculation for {label.text} can't be read" }
+  }
+
+  if @calculated is none and @measured is none {
+    fail Unchecked { reason: "{label.text} has no value beside it" }
+  }
+
+  if @formula is some(found) and not found.solvates.is_empty() {
+    fail Unchecked { reason: "the formula for {label.text} has a part after a dot" }
+  }
+
+  MassLine {
+    label: label.text,
+    ion: read,
+    formula: @formula,
+    calculated: @calculated.map(number => Calculated.from(number)),
+    measured: @measured.map(number => Measured.from(number)),
+  }
+}

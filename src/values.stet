@@ -1,0 +1,40 @@
+// A number from the manuscript, once it's known whether it was calculated or measured.
+import ./findings { Unchecked }
+import ./span { Span }
+import ./theory { Figure, Places }
+import ./tokens { Number, Token }
+
+pub data Calculated { span: Span, text: Text, places: Places }
+
+// This has no span, so there's no way to write a correction for it.
+pub data Measured { text: Text, figure: Figure }
+
+pub fn Calculated.from(number: Number) -> Calculated {
+  places = figure_of(number).places
+
+  // A whole number may be a compound's, a reference's or a nominal mass.
+  if places == 0 {
+    fail Unchecked { reason: "the calculated value {number.text} has no decimals" }
+  }
+
+  Calculated { span: number.span, text: number.text, places }
+}
+
+pub fn Measured.from(number: Number) -> Measured {
+  Measured { text: number.text, figure: figure_of(number) }
+}
+
+fn figure_of(number: Number) -> Figure {
+  number.figure else fail Unchecked { reason: "the number {number.text} can't be read" }
+}
+
+pub fn unclear_roles() -> Unchecked {
+  Unchecked { reason: "it isn't clear which values are calculated and which are measured" }
+}
+
+// Says whether a "found" is still waiting for its value. Then the number after the next "calcd" may
+// be the measured one, as in "found/calcd 303.0502/303.0499".
+pub fn awaits_measurement(before: [Token]) -> Bool {
+  latest = before.last_where(token => token.kind is :found | :calculated | :requires | :number(_))
+  latest is some(token) and token.kind is :found
+}
