@@ -1,7 +1,10 @@
 // What the author is told.
+import ./corrections { Correction }
 
 // Something that needs the author's attention, at a byte offset in the manuscript.
 pub data Flag { at: Size, message: Text }
 
 // Why a line can be neither corrected nor checked.
 pub data Unchecked { reason: Text }
+
+pub data Findings { corrections: List<Correction> = [], flags: List<Flag> = [] }

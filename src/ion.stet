@@ -83,3 +83,12 @@ pub fn parse(text: Str) -> Ion? {
   found = read(edit input)
   if input.is_at_end() { found } else { none }
 }
+
+const closing_brackets = ascii_set("])}")
+
+// Returns a label's charge as the author spelled it.
+pub fn charge_text(label: Str) -> Str {
+  bracket = label.bytes.find_last_where(byte => closing_brackets.has(byte))
+    else panic("a label has brackets")
+  label[bracket + 1..]
+}

@@ -1,0 +1,56 @@
+import ./helpers { sample_table }
+
+const heading = "# Compound 1 = C15H10O7\n"
+
+// Refreshes text about quercetin, and returns what it becomes, followed by a line for each flag.
+fn refreshed(text: Str) -> Text {
+  outcome = refresh(heading + text, Settings { mass_table: sample_table() })
+  flags = outcome.findings.flags.map(flag => "\n! {flag.message}").join("")
+  outcome.revised.utf8_lossy().trim_prefix(heading) + flags
+}
+
+test "a miscopied formula and mass are corrected" {
+  expect refreshed("m/z 303.0502 [M + H]+ (calcd for C15H10O7, 303.0949)")
+    == "m/z 303.0502 [M + H]+ (calcd for C15H11O7, 303.0499)"
+  expect refreshed("[M − H]⁻ (calcd 301.045 for C₁₅H₉O₇⁺)")
+    == "[M − H]⁻ (calcd 301.035 for C₁₅H₉O₇⁻)"
+  expect refreshed("[M+2H]2+ calcd for C15H12O72+ 304.06")
+    == "[M+2H]2+ calcd for [C15H12O7]2+ 152.03"
+}
+
+test "a right formula keeps the author's order" {
+  text = "[M+Na]+ calcd for C15H5O2(OH)5Na 325.0319, found 325.0321"
+  expect refreshed(text) == text
+}
+
+test "a mass that fits another ion is flagged, and its line still follows its own label" {
+  expect refreshed("325.0321 [M+H]+ (calcd for C15H10NaO7, 325.0319). We saw [M+Na]+ or [M + Na]+.")
+    == """
+      325.0321 [M+H]+ (calcd for C15H11O7, 303.0499). We saw [M+Na]+ or [M + Na]+.
+      ! found 325.0321 is 72536.5 ppm above 303.0499 for [M+H]+; it would fit [M+Na]+ (325.0319)
+      """
+}
+
+test "a measurement is flagged even with no calculated value beside it" {
+  expect refreshed("305 [M+H]+. No [M+Li]+ or [M-NH3]+.") == """
+    305 [M+H]+. No [M+Li]+ or [M-NH3]+.
+    ! found 305 is 1.95 above 303.05 for [M+H]+; no other listed ion fits; [M+Li]+ needs a mass for Li
+    """
+}
+
+test "a line that can't be checked is flagged and left alone" {
+  (text, reason) = each(
+    ("[M-NH3]+ calcd 1.0", "the label takes away more N than there is"),
+    ("[M+Li]+ calcd for CH4 1.0", "the table has no mass for Li"),
+    ("[M-C15H10O7]- calcd 1.0", "the label leaves nothing to weigh"),
+    ("[99999M]+ calcd 1.0", "the formula is too large"),
+    ("[M+Br]- calcd for CH4⁸¹Br 1.0", "CH4⁸¹Br has 81Br, which no declaration or label gives it"),
+    ("Compound 2: [M]+ calcd 1.0", "compound 2 isn't declared"),
+    ("# Methods\n[M]+ calcd 1.0", "no compound is named in its paragraph or heading"),
+    (
+      "Unlike rutin (2), [M]+ calcd 1.0",
+      "it could be about compound 1 or 2, so add <!-- compound N --> to it",
+    ),
+  )
+  expect refreshed(text) == "{text}\n! not checked: {reason}"
+}

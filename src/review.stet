@@ -1,0 +1,157 @@
+// Compares one entry with its compound's composition, and says what to correct and what to flag.
+import ./atoms { Atoms, TooLarge }
+import ./compounds { Compounds }
+import ./corrections { Correction }
+import ./entries { Entry, Statement }
+import ./findings { Findings, Flag, Unchecked }
+import ./formula
+import ./ion { Ion, Shortage }
+import ./mass_lines { MassLine }
+import ./masses { Amount, MassTable, NotInTable }
+import ./span { Span }
+import ./theory { MassToCharge, Tolerances, Weightless }
+import ./values { Calculated, Measured }
+import ./written { WrittenFormula }
+
+pub data ListedIon { label: Text, ion: Ion }
+
+pub data Settings {
+  mass_table: MassTable,
+  tolerances: Tolerances = Tolerances {},
+  electron: Amount = theory.electron_mass,
+  listed_ions: List<ListedIon> = [],
+}
+
+spec fn is_theoretical(span: Span, statement: Statement) -> Bool {
+  match statement {
+    :mass_line(line) => line.formula?.span == span or line.calculated?.span == span
+    :unreadable(_) => false
+  }
+}
+
+pub fn review(entry: Entry, declared: Compounds, settings: Settings) -> Findings {
+  // Only formulas and calculated values are corrected, so never a measurement or a label.
+  claim every correction in result.corrections { is_theoretical(correction.span, entry.statement) }
+
+  // An entry that can't be read, or isn't about exactly one compound, is flagged and left alone.
+  claim if entry.statement is :unreadable(_) or entry.subject is not :one(_) {
+    result.corrections.is_empty() and not result.flags.is_empty()
+  }
+
+  // Whatever else is wrong with its line, a mass with no flag is within tolerance.
+  claim if result.flags.is_empty()
+      and entry.statement is :mass_line(line)
+      and line.measured is some(measured) {
+    expected_mass(line.ion, declared.composition(entry.subject), settings)
+      .is_near(measured.figure, settings.tolerances)
+  }
+
+  compare(entry, declared, settings) catch e {
+    reason: Text = match e {
+      Unchecked(problem) => problem.reason
+      Shortage(lost) => "the label takes away more {lost.symbol} than there is"
+      NotInTable(missing) => "the table has no mass for {missing.symbol}"
+      Weightless(_) => "the label leaves nothing to weigh"
+      TooLarge(_) => "the formula is too large"
+    }
+
+    Findings { flags: [Flag { at: entry.at, message: "not checked: {reason}" }] }
+  }
+}
+
+fn compare(entry: Entry, declared: Compounds, settings: Settings) -> Findings {
+  match entry.statement {
+    :unreadable(problem) => fail problem
+    :mass_line(line) =>
+      compare_mass_line(entry.at, line, declared.composition(entry.subject), settings)
+  }
+}
+
+fn expected_mass(label: Ion, compound: Atoms, settings: Settings) -> MassToCharge {
+  theory.mass_to_charge(label.atoms(compound), label.charge, settings.mass_table, settings.electron)
+}
+
+fn compare_mass_line(at: Size, line: MassLine, compound: Atoms, settings: Settings) -> Findings {
+  claim if succeeds {
+    result.flags.is_empty()
+      == if line.measured is some(measured) {
+        expected_mass(line.ion, compound, settings).is_near(measured.figure, settings.tolerances)
+      } else {
+        true
+      }
+  }
+
+  expected = expected_mass(line.ion, compound, settings)
+  var found = Findings {}
+  if line.formula is some(given) { correct_ion_formula(edit found, given, line, compound) }
+  if line.calculated is some(given) {
+    correct_value(edit found, given, expected.written(given.places), "m/z of {line.label}")
+  }
+
+  if line.measured is some(measured) and not expected.fits(measured.figure, settings.tolerances) {
+    gap = "{expected.deviation(measured.figure)} {expected.written(max(measured.figure.places, 2))}"
+    others = describe_alternatives(measured, compound, settings)
+    found.flags.push(Flag {
+      at,
+      message: "found {measured.text} is {gap} for {line.label}; {others}",
+    })
+  }
+
+  found
+}
+
+fn correct_value(edit found: Findings, given: Calculated, right: Str, what: Str) {
+  if given.text == right { return }
+  found.corrections.push(Correction { span: given.span, replacement: right, what })
+}
+
+fn correct_ion_formula(
+  edit found: Findings,
+  given: WrittenFormula,
+  line: MassLine,
+  compound: Atoms,
+) {
+  right = line.ion.atoms(compound)
+  refuse_other_isotopes(given, right)
+  if given.atoms == right and (given.charge is none or given.charge == line.ion.charge) { return }
+  charge = if given.charge is none { "" } else { ion.charge_text(line.label) }
+  replacement = given.rewritten(right, charge)
+  found.corrections.push(Correction {
+    span: given.span,
+    replacement,
+    what: "formula of {line.label}",
+  })
+}
+
+// An isotope in a formula is no slip of the pen, so it mustn't be corrected away.
+fn refuse_other_isotopes(given: WrittenFormula, right: Atoms) {
+  for symbol, _ in given.atoms.counts {
+    if formula.element_of(symbol) != symbol and right.count(symbol) == 0 {
+      fail Unchecked { reason: "{given.text} has {symbol}, which no declaration or label gives it" }
+    }
+  }
+}
+
+fn describe_alternatives(measured: Measured, compound: Atoms, settings: Settings) -> Text {
+  var fitting = List<Text>(), untried = ""
+  for other in settings.listed_ions {
+    mass = expected_mass(other.ion, compound, settings) catch e {
+      // Any other failure means that this compound can't form the ion.
+      if e is NotInTable(missing) {
+        untried.add("; {other.label} needs a mass for {missing.symbol}")
+      }
+
+      continue
+    }
+
+    if mass.fits(measured.figure, settings.tolerances) {
+      fitting.push("{other.label} ({mass.written(max(measured.figure.places, 2))})")
+    }
+  }
+
+  if fitting.is_empty() {
+    "no other listed ion fits{untried}"
+  } else {
+    "it would fit {fitting.join(" or ")}{untried}"
+  }
+}
