@@ -1,27 +1,68 @@
 // Finds the statements in a sentence that can be checked against a composition.
+import ./analyses { Analysis }
 import ./findings { Unchecked }
-import ./mass_lines { Draft, MassLine }
+import ./mass_lines { MassLine }
 import ./sentences { Sentence, Subject }
+import ./tokens { Token }
 
-pub type Statement = mass_line(MassLine) | unreadable(Unchecked)
+pub type Statement = mass_line(MassLine) | analysis(Analysis) | unreadable(Unchecked)
 
 pub data Entry { at: Size, subject: Subject, statement: Statement }
 
-pub fn find(sentence: Sentence) -> List<Entry> {
-  all = sentence.tokens
-  is_spectrum = all.any(token => token.kind is :mass_to_charge)
-  has_label = all.any(token => token.kind is :label(_))
-  var found = List<Entry>(), at: Size = 0
+// A position in a sentence, with what the sentence has that tells data from prose.
+type Reader {
+  all: [Token],
+  at: Size = 0,
+  is_spectrum: Bool,
+  has_label: Bool,
+  has_solvate: Bool,
+  has_analysis: Bool = false,
+}
 
-  while at < all.size {
-    first = at
-    var draft = Draft()
-    while at < all.size and draft.accept(all, at) { at += 1 }
-    if at == first { at += 1 }
-    if not draft.is_data(is_spectrum, has_label) { continue }
-    statement = Statement.mass_line(draft.finish()) catch problem { :unreadable(problem) }
-    found.push(Entry { at: all[first].start, subject: sentence.subject, statement })
+pub fn find(sentence: Sentence) -> List<Entry> {
+  all = sentence.tokens[..]
+  var found = List<Entry>()
+  var reader = Reader {
+    all,
+    is_spectrum: all.any(token => token.kind is :mass_to_charge),
+    has_label: all.any(token => token.kind is :label(_)),
+    has_solvate: all.any(token => token.kind is :formula(given) and not given.solvates.is_empty()),
+  }
+
+  while all.get(reader.at) is some(first) {
+    statement = reader.read_statement() else continue
+    found.push(Entry { at: first.start, subject: sentence.subject, statement })
   }
 
   found
+}
+
+// Moves on by at least one token, and returns none if what it passed was prose.
+fn Reader.read_statement(edit self) -> Statement? {
+  (if analyses.read(@all, @at) is some(draft) {
+    @take_analysis(draft)
+  } else {
+    @read_mass_line()
+  }) catch problem {
+    some(Statement.unreadable(problem))
+  }
+}
+
+fn Reader.take_analysis(edit self, draft: analyses.Draft) -> Statement? {
+  @at = draft.end
+  has_keyword_next = @all.get(@at)?.kind is some(:calculated | :found)
+  if draft.is_lone_value() and not has_keyword_next and not @has_analysis { return none }
+  @has_analysis = true
+  :analysis(draft.finish(@has_solvate))
+}
+
+fn Reader.read_mass_line(edit self) -> Statement? {
+  first = @at
+  var draft = mass_lines.Draft()
+  while @at < @all.size and analyses.read(@all, @at) is none and draft.accept(@all, @at) {
+    @at += 1
+  }
+
+  if @at == first { @at += 1 }
+  if draft.is_data(@is_spectrum, @has_label) { :mass_line(draft.finish()) } else { none }
 }

@@ -12,6 +12,11 @@ fn describe(statement: Statement) -> Text {
       calculation = "{line.formula?.text else "-"} {line.calculated?.text else "-"}"
       "{line.label} {calculation} found {line.measured?.text else "-"}"
     }
+    :analysis(analysis) => {
+      calculated = analysis.calculated.map(((element, value)) => " {element} {value.text}").join("")
+      measured = analysis.measured.map(((element, value)) => " {element} {value.text}").join("")
+      "{analysis.formula?.text else "-"}{calculated} found{measured}"
+    }
     :unreadable(_) => "?"
   }
 }
@@ -71,4 +76,36 @@ test "a measurement that can't be checked isn't passed over" {
 
 test "prose has no entries" {
   expect outline("The [M+H]+ ion broke up. The calculated 1.345 was found in 10.1021/np5.") == ""
+}
+
+test "each journal's order gives the same analysis" {
+  text = each(
+    "Anal. Calcd for C15H10O7: C, 59.61; H, 3.33. Found: C, 59.50; H, 3.40.",
+    "elemental analysis calcd (%) for C15H10O7: C 59.61, H 3.33; found: C 59.50, H 3.40",
+    "(Found: C, 59.50; H, 3.40. C15H10O7 requires C, 59.61; H, 3.33%)",
+    "anal. C 59.50%, H 3.40%, calcd for C15H10O7, C 59.61%, H 3.33%",
+  )
+  expect outline(text) == "C15H10O7 C 59.61 H 3.33 found C 59.50 H 3.40"
+}
+
+test "an analysis is kept apart from the spectra before it" {
+  expect outline("δ H 7.26 (s); m/z 303 [M+H]+. Calcd for C15H10O7: C, 59.61")
+    == "[M+H]+ - - found 303 | C15H10O7 C 59.61 found"
+}
+
+test "percentages in a doubtful layout are all left alone" {
+  found = statements(
+    each(
+      "Found/calcd: C, 59.50/59.61",
+      "Found (calcd for C15H10O7): C, 59.50 (59.61); H, 3.40 (3.33)",
+      "Calcd for C15H10O7: C, 59.61; H, 3.33; C, 59.50; H, 3.40",
+      "Calcd for C15H10O7: C, 59.50; H, 3.40 (found)",
+      "C 59.61, H 3.33 calcd, C 59.50, H 3.40 by experiment",
+      "C, 59.50 (calcd 59.61)",
+      "C15H10O7·H2O needles, calcd C, 56.26",
+      "Calcd for C15H10O7: C, 59,61",
+      "calcd for C15H10O7 Na, 325.0319",
+    )
+  )
+  expect not found.is_empty() and found.all(statement => statement is :unreadable(_))
 }

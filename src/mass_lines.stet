@@ -88,7 +88,7 @@ fn Draft.is_ion_formula(self, all: [Token], at: Size) -> Bool {
     return @is_calculated(all[at - 1]) and all[at].gap is not :comma
   }
 
-  match all[at + 1..].first_items(2).map(token => token.kind) {
+  match tokens.kinds(all[at + 1..], 2) {
     [:requires, ..] => true
     [:calculated, ..] => @label is not none
     [:label(_), :requires | :calculated] => {

@@ -54,3 +54,17 @@ test "a line that can't be checked is flagged and left alone" {
   )
   expect refreshed(text) == "{text}\n! not checked: {reason}"
 }
+
+test "an analysis is corrected, and keeps its solvate" {
+  expect refreshed("Calcd for C15H12O7·2H2O: C, 59.61; H, 4.71. Found: C, 53.1; H, 4.20.")
+    == "Calcd for C15H10O7·2H2O: C, 53.26; H, 4.17. Found: C, 53.1; H, 4.20."
+  expect refreshed("C15H10O7·0.5H2O requires C, 59.6%") == "C15H10O7·0.5H2O requires C, 57.9%"
+}
+
+test "a percentage is judged against theory, and not against a miscopied value" {
+  expect refreshed("Calcd: C, 56.91. Found: C, 56.90; H, 3.40; N, 0.5.") == """
+    Calcd: C, 59.61. Found: C, 56.90; H, 3.40; N, 0.5.
+    ! found C 56.90 is 2.710 points below 59.610
+    ! found N 0.5 is 0.500 points above 0.000
+    """
+}

@@ -1,4 +1,5 @@
 // Compares one entry with its compound's composition, and says what to correct and what to flag.
+import ./analyses { Analysis }
 import ./atoms { Atoms, TooLarge }
 import ./compounds { Compounds }
 import ./corrections { Correction }
@@ -25,6 +26,9 @@ pub data Settings {
 spec fn is_theoretical(span: Span, statement: Statement) -> Bool {
   match statement {
     :mass_line(line) => line.formula?.span == span or line.calculated?.span == span
+    :analysis(analysis) => {
+      analysis.formula?.span == span or any given in analysis.calculated { given.1.span == span }
+    }
     :unreadable(_) => false
   }
 }
@@ -46,6 +50,17 @@ pub fn review(entry: Entry, declared: Compounds, settings: Settings) -> Findings
       .is_near(measured.figure, settings.tolerances)
   }
 
+  // And so is each percentage of an analysis with no flag.
+  claim if result.flags.is_empty() and entry.statement is :analysis(analysis) {
+    every given in analysis.measured {
+      theory.share(
+        given.0,
+        sample(analysis, declared.composition(entry.subject)),
+        settings.mass_table,
+      ).is_near(given.1.figure, settings.tolerances)
+    }
+  }
+
   compare(entry, declared, settings) catch e {
     reason: Text = match e {
       Unchecked(problem) => problem.reason
@@ -62,6 +77,8 @@ pub fn review(entry: Entry, declared: Compounds, settings: Settings) -> Findings
 fn compare(entry: Entry, declared: Compounds, settings: Settings) -> Findings {
   match entry.statement {
     :unreadable(problem) => fail problem
+    :analysis(analysis) =>
+      compare_analysis(entry.at, analysis, declared.composition(entry.subject), settings)
     :mass_line(line) =>
       compare_mass_line(entry.at, line, declared.composition(entry.subject), settings)
   }
@@ -98,6 +115,41 @@ fn compare_mass_line(at: Size, line: MassLine, compound: Atoms, settings: Settin
   }
 
   found
+}
+
+// What was burned: the compound, with any solvates that the analysis gives it.
+fn sample(analysis: Analysis, compound: Atoms) -> Atoms {
+  if analysis.formula is some(given) { given.solvated(compound) } else { compound }
+}
+
+fn compare_analysis(at: Size, analysis: Analysis, compound: Atoms, settings: Settings) -> Findings {
+  burned = sample(analysis, compound)
+  var found = Findings {}
+  if analysis.formula is some(given) { correct_formula(edit found, given, compound) }
+  for (element, given) in analysis.calculated {
+    expected = theory.share(element, burned, settings.mass_table)
+    correct_value(edit found, given, expected.written(given.places), "percentage of {element}")
+  }
+
+  for (element, measured) in analysis.measured {
+    expected = theory.share(element, burned, settings.mass_table)
+    if expected.fits(measured.figure, settings.tolerances) { continue }
+    gap = "{expected.deviation(measured.figure)} {expected.written(3)}"
+    found.flags.push(Flag { at, message: "found {element} {measured.text} is {gap}" })
+  }
+
+  found
+}
+
+fn correct_formula(edit found: Findings, given: WrittenFormula, compound: Atoms) {
+  refuse_other_isotopes(given, compound)
+  if given.charge is not none {
+    fail Unchecked { reason: "{given.text} has a charge but no ion label" }
+  }
+
+  if given.atoms == compound { return }
+  replacement = given.rewritten(compound)
+  found.corrections.push(Correction { span: given.span, replacement, what: "formula" })
 }
 
 fn correct_value(edit found: Findings, given: Calculated, right: Str, what: Str) {

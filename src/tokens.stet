@@ -17,8 +17,12 @@ pub data Number { span: Span, text: Text, figure: Figure? }
 // `ion` is none if the text starts like a label but can't be read as one.
 pub data Label { text: Text, ion: Ion? }
 
+// An element with a number after it, as in "C, 59.61".
+pub data Percentage { element: Text, number: Number }
+
 pub type Kind =
   | number(Number)
+  | percentage(Percentage)
   | label(Label)
   | formula(WrittenFormula)
   | mention(Mention)
@@ -36,6 +40,11 @@ pub type Kind =
 pub type Gap = space | opening_bracket | comma
 
 pub data Token { kind: Kind, start: Size, gap: Gap }
+
+// Returns the kinds of the first few tokens, to match against a pattern.
+pub fn kinds(rest: [Token], count: Size) -> List<Kind> {
+  rest.first_items(count).map(token => token.kind)
+}
 
 const linking_words: Set<Text> = Set.of([
   "a", "an", "as", "at", "be", "da", "exact", "for", "ion", "is", "mass", "of", "peak", "the", "to",
@@ -95,10 +104,13 @@ fn read_kind(edit input: Scanner, previous: Token, edit gap: Gap) -> Kind? {
   if eat_any(edit input, ["m/z", "m*/*z", "M/Z"]) { return :mass_to_charge }
   if read_label(edit input) is some(label) { return :label(label) }
   if read_formula(edit input) is some(kind) { return kind }
+  if read_percentage(edit input, previous) is some(found) { return :percentage(found) }
   if previous.kind is :number(_) | :label(_) and skip_intensity(edit input) { return none }
   if mentions.read(edit input) is some(mention) { return :mention(mention) }
   if read_number(edit input) is some(number) {
-    return if has_unit(number, input) { :other } else { :number(number) }
+    if not has_unit(number, input) { return :number(number) }
+    _ = input.eat_chars_while(is_in_word)
+    return :other
   }
 
   word = input.eat_chars_while(is_in_word).lower_ascii()
@@ -162,6 +174,26 @@ fn read_formula(edit input: Scanner) -> Kind? {
     if written.read(edit ahead) is none { return kind }
     (input, kind) = (ahead, :other)
   }
+}
+
+fn read_percentage(edit input: Scanner, previous: Token) -> Percentage? {
+  attempt(edit input, (edit ahead) => {
+    element = try formula.read_element(edit ahead)
+    if not notation.is_at_word_end(ahead) { return none }
+    skip_spaces(edit ahead)
+    _ = eat_any(edit ahead, [",", ":", "="])
+    skip_spaces(edit ahead)
+    number = try read_number(edit ahead)
+    _ = ahead.eat_chars_while(is_inline_space)
+    is_likely = ahead.eat("%") or number.figure?.places != 0 or previous.kind is :percentage(_)
+
+    // In "C15H10O7 Na, 325.0319", the number is a mass.
+    is_too_large = number.figure is some(figure)
+      and figure.value > 100
+      and element != "C"
+      and previous.kind is not :percentage(_)
+    if is_likely and not is_too_large { some(Percentage { element, number }) } else { none }
+  })
 }
 
 // Skips a peak's relative intensity, as in "302 (100)".

@@ -5,6 +5,7 @@ fn outline(text: Str) -> Text {
       :label(label) => if label.ion is none { "?{label.text}" } else { "{label.text}" }
       :formula(found) => "{found.text}"
       :mention(mention) => "<{mention.names[0]}>"
+      :percentage(given) => "{given.element}={given.number.text}"
       :calculated => "calcd"
       :requires => "requires"
       :found => "found"

@@ -35,6 +35,8 @@ pub fn unclear_roles() -> Unchecked {
 // Says whether a "found" is still waiting for its value. Then the number after the next "calcd" may
 // be the measured one, as in "found/calcd 303.0502/303.0499".
 pub fn awaits_measurement(before: [Token]) -> Bool {
-  latest = before.last_where(token => token.kind is :found | :calculated | :requires | :number(_))
+  latest = before.last_where(
+    token => token.kind is :found | :calculated | :requires | :number(_) | :percentage(_)
+  )
   latest is some(token) and token.kind is :found
 }
