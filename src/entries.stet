@@ -4,8 +4,13 @@ import ./findings { Unchecked }
 import ./mass_lines { MassLine }
 import ./sentences { Sentence, Subject }
 import ./tokens { Token }
+import ./written { WrittenFormula }
 
-pub type Statement = mass_line(MassLine) | analysis(Analysis) | unreadable(Unchecked)
+pub type Statement =
+  | mass_line(MassLine)
+  | analysis(Analysis)
+  | molecular_formula(WrittenFormula)
+  | unreadable(Unchecked)
 
 pub data Entry { at: Size, subject: Subject, statement: Statement }
 
@@ -39,6 +44,7 @@ pub fn find(sentence: Sentence) -> List<Entry> {
 
 // Moves on by at least one token, and returns none if what it passed was prose.
 fn Reader.read_statement(edit self) -> Statement? {
+  if @read_molecular_formula() is some(given) { return :molecular_formula(given) }
   (if analyses.read(@all, @at) is some(draft) {
     @take_analysis(draft)
   } else {
@@ -46,6 +52,22 @@ fn Reader.read_statement(edit self) -> Statement? {
   }) catch problem {
     some(Statement.unreadable(problem))
   }
+}
+
+fn Reader.read_molecular_formula(edit self) -> WrittenFormula? {
+  if @all[@at].kind is not :molecular_formula { return none }
+
+  // Skips the verb in "was found to be", which marks no measurement.
+  next = if @all.get(@at + 1)?.kind is some(:found) { @at + 2 } else { @at + 1 }
+  some(:formula(given)) = @all.get(next)?.kind else return none
+
+  // With a label right after it, the formula may be the ion's.
+  if @all.get(next + 1) is some(after) and after.kind is :label(_) and after.gap is :space {
+    return none
+  }
+
+  @at = next + 1
+  given
 }
 
 fn Reader.take_analysis(edit self, draft: analyses.Draft) -> Statement? {

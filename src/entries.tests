@@ -17,6 +17,7 @@ fn describe(statement: Statement) -> Text {
       measured = analysis.measured.map(((element, value)) => " {element} {value.text}").join("")
       "{analysis.formula?.text else "-"}{calculated} found{measured}"
     }
+    :molecular_formula(given) => given.text
     :unreadable(_) => "?"
   }
 }

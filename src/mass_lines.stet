@@ -33,6 +33,7 @@ pub fn Draft.accept(edit self, all: [Token], at: Size) -> Bool {
   after = all[at + 1..]
   match all[at].kind {
     :mass_to_charge => {}
+    :molecular_formula if @awaits_calculated() => {}
     :label(label) if @label is none and not @is_next_label(all[at..]) => @label = label
     :formula(found) if @formula is none and @is_ion_formula(all, at) => @formula = found
     :calculated if not @says_calculated => @begin_calculation(all, at)

@@ -68,3 +68,23 @@ test "a percentage is judged against theory, and not against a miscopied value" 
     ! found N 0.5 is 0.500 points above 0.000
     """
 }
+
+test "a repeated molecular formula is corrected" {
+  lead = each(
+    "It had the molecular\nformula",
+    "Molecular formula:",
+    "The molecular formula of **1** was established as",
+    "Its molecular formula was found to be",
+  )
+  evidence = "(m/z 303.0502 [M+H]+, calcd 303.0499)"
+  expect refreshed("{lead} C15H1007 {evidence}") == "{lead} C15H10O7 {evidence}"
+}
+
+test "other formulas are left alone" {
+  text = each(
+    "It lost C6H10O5 in CH3OH.",
+    "The molecular formula of the sugar was C6H12O6.",
+    "It gave the molecular formula C15H11O7 [M+H]+.",
+  )
+  expect refreshed(text) == text
+}

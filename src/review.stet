@@ -29,6 +29,7 @@ spec fn is_theoretical(span: Span, statement: Statement) -> Bool {
     :analysis(analysis) => {
       analysis.formula?.span == span or any given in analysis.calculated { given.1.span == span }
     }
+    :molecular_formula(given) => given.span == span
     :unreadable(_) => false
   }
 }
@@ -77,6 +78,11 @@ pub fn review(entry: Entry, declared: Compounds, settings: Settings) -> Findings
 fn compare(entry: Entry, declared: Compounds, settings: Settings) -> Findings {
   match entry.statement {
     :unreadable(problem) => fail problem
+    :molecular_formula(given) => {
+      var found = Findings {}
+      correct_formula(edit found, given, declared.composition(entry.subject))
+      found
+    }
     :analysis(analysis) =>
       compare_analysis(entry.at, analysis, declared.composition(entry.subject), settings)
     :mass_line(line) =>

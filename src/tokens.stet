@@ -30,6 +30,7 @@ pub type Kind =
   | requires
   | found
   | mass_to_charge
+  | molecular_formula
   | closing_bracket
   | sentence_end
   | paragraph_start
@@ -48,7 +49,7 @@ pub fn kinds(rest: [Token], count: Size) -> List<Kind> {
 
 const linking_words: Set<Text> = Set.of([
   "a", "an", "as", "at", "be", "da", "exact", "for", "ion", "is", "mass", "of", "peak", "the", "to",
-  "was",
+  "was", "assigned", "deduced", "determined", "established",
 ])
 
 table keyword(word: Str) -> Kind {
@@ -102,6 +103,7 @@ fn block_start(edit input: Scanner) -> Kind? {
 fn read_kind(edit input: Scanner, previous: Token, edit gap: Gap) -> Kind? {
   if not input.eat_chars_while(is_inline_space).is_empty() { return none }
   if eat_any(edit input, ["m/z", "m*/*z", "M/Z"]) { return :mass_to_charge }
+  if eat_molecular_formula(edit input) { return :molecular_formula }
   if read_label(edit input) is some(label) { return :label(label) }
   if read_formula(edit input) is some(kind) { return kind }
   if read_percentage(edit input, previous) is some(found) { return :percentage(found) }
@@ -140,6 +142,15 @@ fn read_punctuation(edit input: Scanner, previous: Token, edit gap: Gap) -> Kind
   }
 
   none
+}
+
+fn eat_molecular_formula(edit input: Scanner) -> Bool {
+  var ahead = copy input
+  if not eat_any(edit ahead, ["molecular", "Molecular"]) { return false }
+  skip_spaces(edit ahead)
+  if not eat_any(edit ahead, ["formula", "Formula"]) { return false }
+  input = ahead
+  true
 }
 
 const label_ends = ascii_set("])\n")

@@ -6,6 +6,7 @@ fn outline(text: Str) -> Text {
       :formula(found) => "{found.text}"
       :mention(mention) => "<{mention.names[0]}>"
       :percentage(given) => "{given.element}={given.number.text}"
+      :molecular_formula => "formula"
       :calculated => "calcd"
       :requires => "requires"
       :found => "found"

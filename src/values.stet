@@ -35,8 +35,10 @@ pub fn unclear_roles() -> Unchecked {
 // Says whether a "found" is still waiting for its value. Then the number after the next "calcd" may
 // be the measured one, as in "found/calcd 303.0502/303.0499".
 pub fn awaits_measurement(before: [Token]) -> Bool {
-  latest = before.last_where(
-    token => token.kind is :found | :calculated | :requires | :number(_) | :percentage(_)
-  )
-  latest is some(token) and token.kind is :found
+  latest = before.find_last_where(token => {
+    token.kind is :found | :calculated | :requires | :number(_) | :percentage(_)
+  }) else return false
+
+  is_about_formula = before.get(latest - 1)?.kind is some(:molecular_formula)
+  before[latest].kind is :found and not is_about_formula
 }
