@@ -1,13 +1,14 @@
 // Reads an elemental analysis, such as "Calcd for C15H10O7: C, 59.61; H, 3.33. Found: C, 59.50;
 // H, 3.40". Either half may come first, or be missing.
 import ./findings { Unchecked }
-import ./tokens { Percentage, Token }
+import ./tokens { Number, Percentage, Token }
 import ./values { Calculated, Measured }
 import ./written { WrittenFormula }
 
 // Each value is paired with its element.
 pub data Analysis {
   formula: WrittenFormula?,
+  weight: Calculated?,  // As in "C15H10O7 (302.24)".
   calculated: List<(Text, Calculated)>,
   measured: List<(Text, Measured)>,
 }
@@ -16,6 +17,7 @@ pub data Analysis {
 pub type Draft {
   pub readonly end: Size,  // The position of the first token after it.
   formula: WrittenFormula? = none,
+  weight: Number? = none,
   calculated: List<Percentage> = [],
   measured: List<Percentage> = [],
   says_found: Bool = false,
@@ -65,14 +67,21 @@ fn Draft.read_found(edit self, all: [Token]) {
 }
 
 fn Draft.read_calculation(edit self, all: [Token]) {
-  (given, skipped) = match tokens.kinds(all[@end..], 2) {
-    [:calculated, :formula(found)] | [:formula(found), :calculated | :requires] => (some(found), 2)
-    [:calculated, ..] => (none, 1)
+  if all.get(@end)?.kind is not some(:calculated | :formula(_)) { return }
+  (given, weight, skipped): (WrittenFormula?, Number?, Int) = match tokens.kinds(all[@end..], 4) {
+    [:calculated, :formula(found), :number(number), :closing_bracket]
+        | [:formula(found), :number(number), :closing_bracket, :calculated | :requires] => {
+      (some(found), some(number), 4)
+    }
+    [:calculated, :formula(found), ..] | [:formula(found), :calculated | :requires, ..] => {
+      (some(found), none, 2)
+    }
+    [:calculated, ..] => (none, none, 1)
     else => return
   }
 
   @calculated = @read_percentages(all, @end + skipped)
-  if not @calculated.is_empty() { @formula = given }
+  if not @calculated.is_empty() { (@formula, @weight) = (given, weight) }
 }
 
 // One element and a number with nothing else may be a chemical shift, as in "δ H 7.26".
@@ -91,6 +100,7 @@ pub fn Draft.finish(self, has_solvate: Bool) -> Analysis {
 
   Analysis {
     formula: @formula,
+    weight: @weight.map(number => Calculated.from(number)),
     calculated: @calculated.map(given => (given.element, Calculated.from(given.number))),
     measured: @measured.map(given => (given.element, Measured.from(given.number))),
   }

@@ -88,3 +88,9 @@ test "other formulas are left alone" {
   )
   expect refreshed(text) == text
 }
+
+test "an analysis's formula weight is corrected" {
+  expect refreshed("Calcd for C15H10O7 (320.24): C, 59.61")
+    == "Calcd for C15H10O7 (302.24): C, 59.61"
+  expect refreshed("C15H10O7·½H2O (302.2): calcd C 57.9") == "C15H10O7·½H2O (311.2): calcd C 57.9"
+}

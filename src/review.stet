@@ -12,7 +12,7 @@ import ./masses { Amount, MassTable, NotInTable }
 import ./span { Span }
 import ./theory { MassToCharge, Tolerances, Weightless }
 import ./values { Calculated, Measured }
-import ./written { WrittenFormula }
+import ./written { Sample, WrittenFormula }
 
 pub data ListedIon { label: Text, ion: Ion }
 
@@ -27,7 +27,9 @@ spec fn is_theoretical(span: Span, statement: Statement) -> Bool {
   match statement {
     :mass_line(line) => line.formula?.span == span or line.calculated?.span == span
     :analysis(analysis) => {
-      analysis.formula?.span == span or any given in analysis.calculated { given.1.span == span }
+      analysis.formula?.span == span
+        or analysis.weight?.span == span
+        or any given in analysis.calculated { given.1.span == span }
     }
     :molecular_formula(given) => given.span == span
     :unreadable(_) => false
@@ -56,7 +58,7 @@ pub fn review(entry: Entry, declared: Compounds, settings: Settings) -> Findings
     every given in analysis.measured {
       theory.share(
         given.0,
-        sample(analysis, declared.composition(entry.subject)),
+        sample(analysis, declared.composition(entry.subject)).atoms,
         settings.mass_table,
       ).is_near(given.1.figure, settings.tolerances)
     }
@@ -124,21 +126,31 @@ fn compare_mass_line(at: Size, line: MassLine, compound: Atoms, settings: Settin
 }
 
 // What was burned: the compound, with any solvates that the analysis gives it.
-fn sample(analysis: Analysis, compound: Atoms) -> Atoms {
-  if analysis.formula is some(given) { given.solvated(compound) } else { compound }
+fn sample(analysis: Analysis, compound: Atoms) -> Sample {
+  if analysis.formula is some(given) {
+    given.solvated(compound)
+  } else {
+    Sample { atoms: compound, molecules: 1 }
+  }
 }
 
 fn compare_analysis(at: Size, analysis: Analysis, compound: Atoms, settings: Settings) -> Findings {
   burned = sample(analysis, compound)
   var found = Findings {}
   if analysis.formula is some(given) { correct_formula(edit found, given, compound) }
+  if analysis.weight is some(given) {
+    total = settings.mass_table.weigh(burned.atoms, :average)
+    right = theory.written_weight(total, burned.molecules, given.places)
+    correct_value(edit found, given, right, "formula weight")
+  }
+
   for (element, given) in analysis.calculated {
-    expected = theory.share(element, burned, settings.mass_table)
+    expected = theory.share(element, burned.atoms, settings.mass_table)
     correct_value(edit found, given, expected.written(given.places), "percentage of {element}")
   }
 
   for (element, measured) in analysis.measured {
-    expected = theory.share(element, burned, settings.mass_table)
+    expected = theory.share(element, burned.atoms, settings.mass_table)
     if expected.fits(measured.figure, settings.tolerances) { continue }
     gap = "{expected.deviation(measured.figure)} {expected.written(3)}"
     found.flags.push(Flag { at, message: "found {element} {measured.text} is {gap}" })

@@ -105,6 +105,11 @@ pub fn MassToCharge.written(self, places: Places) -> Text {
   write_fraction(@mass.units, i128(@charges) * one, places)
 }
 
+// Writes the weight of one molecule, given that of several.
+pub fn written_weight(total: Amount, molecules: Int, places: Places) -> Text {
+  write_fraction(total.units, i128(molecules) * one, places)
+}
+
 pub fn Share.written(self, places: Places) -> Text {
   write_fraction(i128(@part.units) * 100, @whole.units, places)
 }

@@ -91,8 +91,10 @@ fn read_proportion(edit input: Scanner) -> (Int, Int)? {
   (try "{whole}{decimals}".to_int(), try 10.checked_pow(decimals.size))
 }
 
-// Returns a whole number of the compound's molecules along with their share of the solvates.
-pub fn WrittenFormula.solvated(self, compound: Atoms) -> Atoms {
+// Enough of a compound's molecules for their solvates to be whole molecules too.
+pub data Sample { atoms: Atoms, molecules: Int }
+
+pub fn WrittenFormula.solvated(self, compound: Atoms) -> Sample {
   var sample = copy compound, molecules = 1
   for solvate in @solvates {
     scale = solvate.per / molecules.gcd(solvate.per)
@@ -101,7 +103,7 @@ pub fn WrittenFormula.solvated(self, compound: Atoms) -> Atoms {
     sample = Atoms().plus(scale, sample).plus(groups, solvate.group)
   }
 
-  sample
+  Sample { atoms: sample, molecules }
 }
 
 // Writes other atoms in this formula's style, followed by `charge`, which may be empty.

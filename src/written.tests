@@ -6,7 +6,7 @@ fn first_in(text: Str) -> WrittenFormula? {
 }
 
 fn sample(text: Str) -> Text? {
-  formula.write((try first_in(text)).solvated(atoms_in("CH4")))
+  formula.write((try first_in(text)).solvated(atoms_in("CH4")).atoms)
 }
 
 test "solvates are counted in whole numbers" {
