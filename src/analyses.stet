@@ -37,7 +37,8 @@ pub fn read(all: [Token], start: Size) -> Draft? {
   draft.is_unclear = match all.get(draft.end)?.kind {
     some(:number(_)) => true
     some(:found) => not draft.says_found
-    else => not draft.says_found and values.awaits_measurement(all[..start])
+    else => not draft.says_found
+      and (values.awaits_measurement(all[..start]) or values.is_aside(all[start..]))
   }
 
   draft

@@ -62,6 +62,10 @@ test "a value that might be a measurement is never taken for a calculated one" {
     "303.0502 [M+H]+ (calcd for C15H11O7), 325.0321 [M+Na]+",
     "303.0502 [M+H]+ calcd for C15H11O7, 325.0321 [M+Na]+",
     "303.0502 [M+H]+ (calcd for C15H11O7, 1.0 ppm)",
+    "[M+H]+ calcd for C15H11O7; m/z 303.0502",
+    "303.0502 [M+H]+, as calculated for C15H11O7, and 285.0391 (water loss)",
+    "As calculated, the [M+H]+ peak was at m/z 303.0502",
+    "As calculated, [M+H]+ 303.0502 was strongest",
     "calcd for 12 [M+H]+ 303.0499",
     "| [M+H]+ | 303.0499 | 303.0502 |",
   )
@@ -97,6 +101,7 @@ test "an analysis is kept apart from the spectra before it" {
 test "percentages in a doubtful layout are all left alone" {
   found = statements(
     each(
+      "As calculated, C 59.50 came out",
       "Found/calcd: C, 59.50/59.61",
       "Found (calcd for C15H10O7): C, 59.50 (59.61); H, 3.40 (3.33)",
       "Calcd for C15H10O7: C, 59.61; H, 3.33; C, 59.50; H, 3.40",

@@ -22,7 +22,8 @@ pub type Draft {
   measured: Number? = none,
   says_calculated: Bool = false,
   says_found: Bool = false,
-  follows_bare_found: Bool = false,
+  // Only a "found" value would show that the other isn't the measured one.
+  needs_found: Bool = false,
   is_unclear: Bool = false,
 }
 
@@ -31,6 +32,7 @@ pub fn Draft.new() -> Draft { Draft {} }
 // Takes the token at `at` if it belongs to this line, and says whether it did.
 pub fn Draft.accept(edit self, all: [Token], at: Size) -> Bool {
   after = all[at + 1..]
+  if @awaits_calculated() and @may_introduce_measurement(all, at) { @needs_found = true }
   match all[at].kind {
     :mass_to_charge => {}
     :molecular_formula if @awaits_calculated() => {}
@@ -61,9 +63,18 @@ fn Draft.awaits_calculated(self) -> Bool { @says_calculated and @calculated is n
 
 fn Draft.is_calculated(self, token: Token) -> Bool { @calculated?.span.start == token.start }
 
+// "Calculated" doesn't describe the number in "as calculated, the [M+H]+ peak was at 303.0502", and
+// may not in "calcd for [M+H]+; m/z 303.0502".
+fn Draft.may_introduce_measurement(self, all: [Token], at: Size) -> Bool {
+  token = all[at]
+  touches_keyword = all[at - 1].kind is :calculated | :requires and token.gap is :space
+  token.follows_prose
+    or (token.kind is :mass_to_charge and @measured is none and not touches_keyword)
+}
+
 fn Draft.begin_calculation(edit self, all: [Token], at: Size) {
   @says_calculated = true
-  @follows_bare_found = values.awaits_measurement(all[..at])
+  @needs_found = values.awaits_measurement(all[..at]) or values.is_aside(all[at..])
 
   // In "303.0499 calcd, 303.0502 by experiment", the word describes the number before it.
   if at > 0 and all[at - 1..] is [before, word, after, ..] {
@@ -140,7 +151,7 @@ pub fn Draft.finish(self) -> MassLine {
   }
 
   read = label.ion else fail Unchecked { reason: "the label {label.text} can't be read" }
-  if @is_unclear or (@follows_bare_found and not @says_found) { fail values.unclear_roles() }
+  if @is_unclear or (@needs_found and not @says_found) { fail values.unclear_roles() }
   if @awaits_calculated() {
     fail Unchecked { reason: "the calculation for {label.text} can't be read" }
   }

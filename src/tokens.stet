@@ -40,7 +40,11 @@ pub type Kind =
 // The last punctuation before a token. A colon, a semicolon and "and" count as commas.
 pub type Gap = space | opening_bracket | comma
 
-pub data Token { kind: Kind, start: Size, gap: Gap }
+// `follows_prose` is true if a word such as "the" or "was" was dropped just before it.
+pub data Token { kind: Kind, start: Size, gap: Gap, follows_prose: Bool = false }
+
+// What has been dropped since the last token.
+data Dropped { gap: Gap = :space, has_prose: Bool = false }
 
 // Returns the kinds of the first few tokens, to match against a pattern.
 pub fn kinds(rest: [Token], count: Size) -> List<Kind> {
@@ -48,8 +52,8 @@ pub fn kinds(rest: [Token], count: Size) -> List<Kind> {
 }
 
 const linking_words: Set<Text> = Set.of([
-  "a", "an", "as", "at", "be", "da", "exact", "for", "ion", "is", "mass", "of", "peak", "the", "to",
-  "was", "assigned", "deduced", "determined", "established",
+  "a", "an", "and", "as", "assigned", "at", "be", "deduced", "determined", "established", "ion",
+  "is", "of", "peak", "the", "to", "was",
 ])
 
 table keyword(word: Str) -> Kind {
@@ -64,9 +68,9 @@ table keyword(word: Str) -> Kind {
 const units: Set<Text> = Set.of(["ppm", "mda", "mmu", "ev", "mg", "min", "nm"])
 
 pub fn tokenize(text: Str) -> List<Token> {
-  var input = scan.new(text), gap = Gap.space
+  var input = scan.new(text), dropped = Dropped {}
   first = block_start(edit input) else :paragraph_start
-  var found: List<Token> = [Token { kind: first, start: 0, gap }]
+  var found: List<Token> = [Token { kind: first, start: 0, gap: :space }]
   var is_heading = first is :heading_start
 
   while not input.is_at_end() {
@@ -74,17 +78,17 @@ pub fn tokenize(text: Str) -> List<Token> {
     next = if input.eat("\n") {
       block_start(edit input) else if is_heading { some(Kind.paragraph_start) } else { none }
     } else {
-      read_kind(edit input, found[found.size - 1], edit gap)
+      read_kind(edit input, found[found.size - 1], edit dropped)
     }
 
     kind = next else continue
     if kind is :paragraph_start | :heading_start { is_heading = kind is :heading_start }
     is_repeat = kind is :other and found[found.size - 1].kind is :other
     if not is_repeat and not (is_heading and kind is :sentence_end) {
-      found.push(Token { kind, start, gap })
+      found.push(Token { kind, start, gap: dropped.gap, follows_prose: dropped.has_prose })
     }
 
-    gap = :space
+    dropped = Dropped {}
   }
 
   found
@@ -100,7 +104,7 @@ fn block_start(edit input: Scanner) -> Kind? {
 }
 
 // Consumes at least one character. Returns none for what's dropped.
-fn read_kind(edit input: Scanner, previous: Token, edit gap: Gap) -> Kind? {
+fn read_kind(edit input: Scanner, previous: Token, edit dropped: Dropped) -> Kind? {
   if not input.eat_chars_while(is_inline_space).is_empty() { return none }
   if eat_any(edit input, ["m/z", "m*/*z", "M/Z"]) { return :mass_to_charge }
   if eat_molecular_formula(edit input) { return :molecular_formula }
@@ -116,21 +120,24 @@ fn read_kind(edit input: Scanner, previous: Token, edit gap: Gap) -> Kind? {
   }
 
   word = input.eat_chars_while(is_in_word).lower_ascii()
-  if word.is_empty() { return read_punctuation(edit input, previous, edit gap) }
+  if word.is_empty() { return read_punctuation(edit input, previous, edit dropped) }
   if word is "calcd" | "calc" | "obsd" | "obs" | "exptl" | "exp" {
     _ = eat_any(edit input, [".", "'d", "’d"])
   }
 
-  if word == "and" { gap = :comma }
-  if word == "and" or linking_words.has(word) { none } else { keyword(word) }
+  if word is "for" | "exact" | "mass" | "da" { return none }
+  if not linking_words.has(word) { return keyword(word) }
+  if word == "and" { dropped.gap = :comma }
+  dropped.has_prose = true
+  none
 }
 
-fn read_punctuation(edit input: Scanner, previous: Token, edit gap: Gap) -> Kind? {
+fn read_punctuation(edit input: Scanner, previous: Token, edit dropped: Dropped) -> Kind? {
   if eat_any(edit input, ["<i>", "</i>", "<em>", "</em>", "<b>", "</b>", "(%)"]) { return none }
   match try input.next() {
     '*' | '_' | '=' => {}
-    ',' | ';' | ':' => gap = :comma
-    '(' => gap = :opening_bracket
+    ',' | ';' | ':' => dropped.gap = :comma
+    '(' => dropped.gap = :opening_bracket
     ')' => {
       // Brackets around one label or formula don't end anything.
       is_enclosed = previous.gap is :opening_bracket

@@ -42,3 +42,10 @@ pub fn awaits_measurement(before: [Token]) -> Bool {
   is_about_formula = before.get(latest - 1)?.kind is some(:molecular_formula)
   before[latest].kind is :found and not is_about_formula
 }
+
+// Says whether the "calculated" that comes first is set off from what follows, as in "As
+// calculated, …".
+pub fn is_aside(rest: [Token]) -> Bool {
+  [word, next, ..] = rest else return false
+  word.kind is :calculated and word.follows_prose and next.gap is :comma
+}
