@@ -22,6 +22,8 @@ type Reader {
   has_label: Bool,
   has_solvate: Bool,
   has_analysis: Bool = false,
+  lacks_measurement: Bool = false,  // The last mass line had only a calculated value.
+  after_found: Size? = none,        // A number here may be a repeat of the last "found" value.
 }
 
 pub fn find(sentence: Sentence) -> List<Entry> {
@@ -86,5 +88,12 @@ fn Reader.read_mass_line(edit self) -> Statement? {
   }
 
   if @at == first { @at += 1 }
-  if draft.is_data(@is_spectrum, @has_label) { :mass_line(draft.finish()) } else { none }
+  may_be_measurement = draft.is_bare_number() and (@lacks_measurement or @after_found == first)
+  if not may_be_measurement and not draft.is_data(@is_spectrum, @has_label) { return none }
+
+  @lacks_measurement = false
+  if draft.says_found { @after_found = @at }
+  line = draft.finish()
+  @lacks_measurement = line.measured is none
+  :mass_line(line)
 }

@@ -115,3 +115,18 @@ test "percentages in a doubtful layout are all left alone" {
   )
   expect not found.is_empty() and found.all(statement => statement is :unreadable(_))
 }
+
+test "a number that may be a line's measurement, or its second, is flagged" {
+  tail = each(", we got 305.05", " (305.05)", "; it was found near 305", ", found 303.05, 303.9")
+  expect outline("[M+H]+ calcd 303.05{tail}").ends_with(" | ?")
+}
+
+test "a label that's given twice has to agree" {
+  line = "[M+H]+ calcd 303.0499, found m/z 303.0502"
+  expect outline("{line} [M + H]+") == "[M+H]+ - 303.0499 found 303.0502"
+  expect outline("{line} [M+Na]+") == "?"
+}
+
+test "a percentage may come before its element, or be joined to it" {
+  expect outline(each("Found: 50.1% C; 3.4% H.", "Found: C, 50.1; H3.4.")) == "- found C 50.1 H 3.4"
+}

@@ -21,10 +21,11 @@ pub type Draft {
   calculated: Number? = none,
   measured: Number? = none,
   says_calculated: Bool = false,
-  says_found: Bool = false,
+  pub readonly says_found: Bool = false,
   // Only a "found" value would show that the other isn't the measured one.
   needs_found: Bool = false,
   is_unclear: Bool = false,
+  has_two_labels: Bool = false,
 }
 
 pub fn Draft.new() -> Draft { Draft {} }
@@ -37,6 +38,9 @@ pub fn Draft.accept(edit self, all: [Token], at: Size) -> Bool {
     :mass_to_charge => {}
     :molecular_formula if @awaits_calculated() => {}
     :label(label) if @label is none and not @is_next_label(all[at..]) => @label = label
+    :label(label) if @is_second_label(all, at) => {
+      @has_two_labels = @has_two_labels or label.ion != @label?.ion
+    }
     :formula(found) if @formula is none and @is_ion_formula(all, at) => @formula = found
     :calculated if not @says_calculated => @begin_calculation(all, at)
     :requires if not @says_calculated and (@formula is not none or @label is not none) => {
@@ -93,6 +97,15 @@ fn Draft.is_next_label(self, rest: [Token]) -> Bool {
     and next.gap is :space
 }
 
+// In "[M+H]+ calcd 303.0499, found 303.0502 [M+H]+", the label is given again, and has to agree.
+fn Draft.is_second_label(self, all: [Token], at: Size) -> Bool {
+  starts_line = all.get(at + 1)?.kind is some(:calculated) and all[at + 1].gap is :space
+  @says_found
+    and @measured?.span.start == all[at - 1].start
+    and all[at].gap is not :comma
+    and not starts_line
+}
+
 // A formula that's only near a line may be a solvent or a loss, so it has to touch the calculation.
 fn Draft.is_ion_formula(self, all: [Token], at: Size) -> Bool {
   if @awaits_calculated() { return true }
@@ -138,6 +151,11 @@ pub fn Draft.is_data(self, is_spectrum: Bool, has_label: Bool) -> Bool {
     and (is_accurate_mass(@measured) or is_accurate_mass(@calculated))
 }
 
+// Says whether this is just a number, of a size that a mass might have.
+pub fn Draft.is_bare_number(self) -> Bool {
+  @label is none and @measured is some(number) and number.text.cut('.').0.size >= 3
+}
+
 fn is_accurate_mass(number: Number?) -> Bool {
   given = number else return false
   (whole, decimals) = given.text.cut('.')
@@ -151,6 +169,10 @@ pub fn Draft.finish(self) -> MassLine {
   }
 
   read = label.ion else fail Unchecked { reason: "the label {label.text} can't be read" }
+  if @has_two_labels {
+    fail Unchecked { reason: "the line for {label.text} has another label too" }
+  }
+
   if @is_unclear or (@needs_found and not @says_found) { fail values.unclear_roles() }
   if @awaits_calculated() {
     fail Unchecked { reason: "the calculation for {label.text} can't be read" }

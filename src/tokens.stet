@@ -109,8 +109,9 @@ fn read_kind(edit input: Scanner, previous: Token, edit dropped: Dropped) -> Kin
   if eat_any(edit input, ["m/z", "m*/*z", "M/Z"]) { return :mass_to_charge }
   if eat_molecular_formula(edit input) { return :molecular_formula }
   if read_label(edit input) is some(label) { return :label(label) }
-  if read_formula(edit input) is some(kind) { return kind }
   if read_percentage(edit input, previous) is some(found) { return :percentage(found) }
+  if read_reversed_percentage(edit input) is some(found) { return :percentage(found) }
+  if read_formula(edit input) is some(kind) { return kind }
   if previous.kind is :number(_) | :label(_) and skip_intensity(edit input) { return none }
   if mentions.read(edit input) is some(mention) { return :mention(mention) }
   if read_number(edit input) is some(number) {
@@ -197,11 +198,12 @@ fn read_formula(edit input: Scanner) -> Kind? {
 fn read_percentage(edit input: Scanner, previous: Token) -> Percentage? {
   attempt(edit input, (edit ahead) => {
     element = try formula.read_element(edit ahead)
-    if not notation.is_at_word_end(ahead) { return none }
+    is_joined = not notation.is_at_word_end(ahead)
     skip_spaces(edit ahead)
     _ = eat_any(edit ahead, [",", ":", "="])
     skip_spaces(edit ahead)
     number = try read_number(edit ahead)
+    if is_joined and not number.text.has('.') { return none }  // That's a formula.
     _ = ahead.eat_chars_while(is_inline_space)
     is_likely = ahead.eat("%") or number.figure?.places != 0 or previous.kind is :percentage(_)
 
@@ -211,6 +213,17 @@ fn read_percentage(edit input: Scanner, previous: Token) -> Percentage? {
       and element != "C"
       and previous.kind is not :percentage(_)
     if is_likely and not is_too_large { some(Percentage { element, number }) } else { none }
+  })
+}
+
+// Reads "59.61% C".
+fn read_reversed_percentage(edit input: Scanner) -> Percentage? {
+  attempt(edit input, (edit ahead) => {
+    number = try read_number(edit ahead)
+    if not eat_any(edit ahead, ["%", " %"]) { return none }
+    skip_spaces(edit ahead)
+    element = try formula.read_element(edit ahead)
+    if notation.is_at_word_end(ahead) { some(Percentage { element, number }) } else { none }
   })
 }
 
