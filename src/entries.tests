@@ -25,6 +25,7 @@ fn describe(statement: Statement) -> Text {
 test "each journal's order gives the same line" {
   text = each(
     "HRESIMS m/z 303.0502 [M+H]+ (calcd for C15H11O7, 303.0499).",
+    "m/z 303.0502 [M+H]+ [calcd for C15H11O7, 303.0499]",
     "HRMS (ESI-TOF) m/z: [M+H]+ Calcd for C15H11O7 303.0499; Found 303.0502.",
     "HRMS calcd. for C15H11O7 ([M+H]+): 303.0499. Found: 303.0502",
     "calcd for C15H11O7 303.0499, found 303.0502 [M+H]+",

@@ -31,6 +31,7 @@ table Abbreviation | short: Str | formula: Str {
 pub table Bracket | open: Str | close: Str {
   round           | "("       | ")"
   square          | "["       | "]"
+  escaped         | `\[`      | `\]`  // As Markdown has them when it's converted from Word.
   curly           | "\{"      | "}"
 }
 

@@ -11,6 +11,7 @@ test "a label adds and takes away what it says" {
   expect of_quercetin("[M + H − 2H₂O]⁺") == "C15H7O5 1"
   expect of_quercetin("[M + FA – H]–") == "C16H11O9 -1"
   expect of_quercetin("(M+H-(CH3)2CO)+") == "C12H5O6 1"
+  expect of_quercetin(`\[M + H\]^+^`) == "C15H11O7 1"
   expect of_quercetin("[M - Na + Na]+") == "C15H10O7 1"
 }
 

@@ -139,6 +139,7 @@ fn read_punctuation(edit input: Scanner, previous: Token, edit dropped: Dropped)
     '*' | '_' | '=' => {}
     ',' | ';' | ':' => dropped.gap = :comma
     '(' => dropped.gap = :opening_bracket
+    '[' if input.rest.starts_with("calc") => dropped.gap = :opening_bracket
     ')' => {
       // Brackets around one label or formula don't end anything.
       is_enclosed = previous.gap is :opening_bracket

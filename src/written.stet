@@ -56,7 +56,10 @@ fn read_solvate(edit input: Scanner) -> Solvate? {
       if ahead.peek() is some(char) and is_inline_space(char) { return none }
     } else {
       _ = ahead.eat_chars_while(is_inline_space)
-      if not notation.eat_dot(edit ahead) { return none }
+      if not notation.eat_dot(edit ahead) and not notation.eat_any(edit ahead, ["×", "x "]) {
+        return none
+      }
+
       _ = ahead.eat_chars_while(is_inline_space)
     }
 

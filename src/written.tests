@@ -10,7 +10,7 @@ fn sample(text: Str) -> Text? {
 }
 
 test "solvates are counted in whole numbers" {
-  expect sample("CH4·2H2O") == "CH8O2"
+  expect sample(each("CH4·2H2O", "CH4 × 2 H2O", "CH4 x 2H2O")) == "CH8O2"
   expect sample("CH4" + each("·0.5H2O", ".0.50H2O", " • 1/2 H2O", "·½H₂O")) == "C2H10O"
   expect sample("CH4·1.0 H2O") == "CH6O"
   expect sample("CH4·HCl·1.5H2O·⅓N2") == "C6H48Cl6N4O9"
