@@ -35,8 +35,8 @@ pub table Bracket | open: Str | close: Str {
   curly           | "\{"      | "}"
 }
 
-// Keeps a long run of opening brackets from overflowing the stack.
-const max_nesting = 64
+// Keeps a long run of opening brackets from overflowing the stack, or being read again and again.
+pub const max_nesting = 64
 
 // Reads the longest formula that comes next. If there's none, the input stays where it was.
 pub fn read(edit input: Scanner) -> Atoms? { read_nested(edit input, 0) }

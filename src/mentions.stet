@@ -117,7 +117,9 @@ fn is_at_declaration_end(input: Scanner) -> Bool {
 // brackets isn't a name, as in "(R = H)".
 fn skip_trivial_name(edit input: Scanner) -> Bool {
   var depth = if input.eat("(") { 1 } else { 0 }
-  while depth > 0 and input.peek() is not some('=' | '\n') and input.next() is some(char) {
+  while 0 < depth <= formula.max_nesting
+      and input.peek() is not some('=' | '\n')
+      and input.next() is some(char) {
     if char == '(' { depth += 1 }
     if char == ')' { depth -= 1 }
   }

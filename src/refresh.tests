@@ -94,3 +94,118 @@ test "an analysis's formula weight is corrected" {
     == "Calcd for C15H10O7 (302.24): C, 59.61"
   expect refreshed("C15H10O7·½H2O (302.2): calcd C 57.9") == "C15H10O7·½H2O (311.2): calcd C 57.9"
 }
+
+// What follows is a plain model in floats, which calls none of the code that it checks.
+
+table Adduct     | label: Str   | molecules: Int | hydrogen: Int | oxygen: Int | charge: Int {
+  radical        | "[M]+•"      | 1              | 0             | 0           | 1
+  protonated     | "[M + H]+"   | 1              | 1             | 0           | 1
+  dehydrated     | "[M+H-H2O]+" | 1              | -1            | -1          | 1
+  dimer          | "[2M − H]⁻"  | 2              | -1            | 0           | -1
+  doubly_charged | "[M-2H]2-"   | 1              | -2            | 0           | -2
+}
+
+table Layout     | template: Str {
+  measured_first | "m/z MEASURED LABEL (calcd for FORMULA, THEORY)"
+  label_first    | "m/z: LABEL Calcd for FORMULA THEORY; Found MEASURED"
+  formula_first  | "calcd for FORMULA LABEL THEORY, found MEASURED"
+  british        | "Found: LABEL, MEASURED. FORMULA requires THEORY"
+}
+
+type Count = Int where 3 <= it <= 90
+type Drift = Int where -12 <= it <= 12
+
+data Isolate {
+  carbon: Count,
+  hydrogen: Count,
+  oxygen: Count,
+  adduct: Adduct,
+  layout: Layout,
+  ppm_off: Drift,
+  tenths_off: Drift,
+}
+
+fn Isolate.mass(self) -> F64 {
+  carbon = F64(@carbon * @adduct.molecules) * 12.0
+  hydrogen = F64(@hydrogen * @adduct.molecules + @adduct.hydrogen) * 1.00782503223
+  oxygen = F64(@oxygen * @adduct.molecules + @adduct.oxygen) * 15.99491461957
+  (carbon + hydrogen + oxygen - F64(@adduct.charge) * 0.000548579909) / F64(@adduct.charge.abs())
+}
+
+fn Isolate.percent(self) -> F64 {
+  carbon = F64(@carbon) * 12.011
+  100.0 * carbon / (carbon + F64(@hydrogen) * 1.008 + F64(@oxygen) * 15.999)
+}
+
+fn Isolate.found_mass(self) -> F64 { (@mass() * (1.0 + F64(@ppm_off) * 1e-6) * 1e4).round() / 1e4 }
+
+fn Isolate.found_percent(self) -> F64 { (@percent() * 10.0 + F64(@tenths_off)).round() / 10.0 }
+
+fn Isolate.flag_count(self) -> Int {
+  is_mass_off = (@found_mass() / @mass() - 1.0).abs() > 5e-6
+  [is_mass_off, (@found_percent() - @percent()).abs() > 0.4].count(is_off => is_off)
+}
+
+fn Isolate.paragraph(self, number: Int, is_right: Bool) -> Text {
+  times = @adduct.molecules
+  declared = "C{@carbon}H{@hydrogen}O{@oxygen}"
+  of_ion =
+    "C{@carbon * times}H{@hydrogen * times + @adduct.hydrogen}O{@oxygen * times + @adduct.oxygen}"
+  line = @layout.template
+    .replace("LABEL", @adduct.label)
+    .replace("MEASURED", @found_mass().to_fixed(4))
+    .replace("FORMULA", if is_right { of_ion.replace("H1O", "HO") } else { "C9H9" })
+    .replace("THEORY", if is_right { @mass().to_fixed(4) } else { @found_mass().to_fixed(4) })
+  analysis = if is_right { "{declared}: C, {@percent().to_fixed(2)}" } else { "CH4: C, 1.00" }
+  "Compound {number} = {declared}; HRMS {line}. Anal. Calcd for {analysis}. Found: C, {@found_percent().to_fixed(1)}.\n"
+}
+
+test "whole papers match a plain model" (isolates: List<Isolate>) {
+  var draft = "", expected = ""
+  for at, isolate in isolates {
+    draft.add(isolate.paragraph(at + 1, is_right: false))
+    expected.add(isolate.paragraph(at + 1, is_right: true))
+  }
+
+  outcome = refresh(draft, Settings { mass_table: sample_table() })
+  expect outcome.revised.utf8_lossy() == expected
+  expect outcome.findings.flags.size == isolates.sum(isolate => isolate.flag_count())
+  expect outcome.findings.flags.all(flag => flag.message.starts_with("found "))
+}
+
+const fragments: List<Text> = [
+  "calcd for ",
+  "found ",
+  "requires ",
+  "m/z ",
+  "[M+H]+ ",
+  "[M-2H]2- ",
+  "C9H9 ",
+  "C9H9+ ",
+  "CH4·½H2O ",
+  "111.1111 ",
+  "C, 11.11 ",
+  "found 777.7777 ",
+  "found C, 77.77 ",
+  "(",
+  ") ",
+  ", ",
+  ". ",
+  "\n\n",
+  "molecular formula ",
+  "the ",
+  "[M+H]+ calcd 111.1111 ",
+]
+
+test "in any jumble, what's found and every label stay, and a second run changes nothing" (
+  picks: List<u8>,
+) {
+  text = heading + picks.map(pick => fragments[Int(pick) % fragments.size]).join("")
+  settings = Settings { mass_table: sample_table() }
+  revised = refresh(text, settings).revised.utf8_lossy()
+  for kept in ["found 777.7777", "found C, 77.77", "[M+H]+", "[M-2H]2-"] {
+    expect revised.count(kept) == text.count(kept)
+  }
+
+  expect refresh(revised, settings).findings.corrections.is_empty()
+}

@@ -135,6 +135,9 @@ fn read_kind(edit input: Scanner, previous: Token, edit dropped: Dropped) -> Kin
 
 fn read_punctuation(edit input: Scanner, previous: Token, edit dropped: Dropped) -> Kind? {
   if eat_any(edit input, ["<i>", "</i>", "<em>", "</em>", "<b>", "</b>", "(%)"]) { return none }
+
+  // Passing all of "(MeOH)(…)" at once saves reading the rest of it again from each bracket.
+  if formula.read(edit input) is not none { return :other }
   match try input.next() {
     '*' | '_' | '=' => {}
     ',' | ';' | ':' => dropped.gap = :comma

@@ -1,0 +1,27 @@
+#!/bin/sh
+# Runs a manuscript far longer than a thesis, and some that are built to make a reader crawl.
+set -eu
+
+printf 'element,monoisotopic,average\nC,12,12.011\nH,1.007825,1.008\n' > table
+
+paper() {
+  awk -v mass="$1" 'BEGIN {
+    for (n = 1; n <= 20000; n++) {
+      printf "Compound %d = C10H16; m/z 136.1249 [M]+ (calcd for C10H16, %s). ", n, mass
+      print "Anal. Calcd for C10H16: C, 88.16; H, 11.84. Found: C, 88.01; H, 11.90.\n"
+    }
+  }'
+}
+
+paper 163.1247 > draft
+paper 136.1247 > expected
+"$PROGRAM" draft -m table > report
+cmp draft expected
+test "$(tail -n 1 report)" = '40,000 entries, 20,000 corrections, 0 flags'
+
+for piece in '(' '(C)' 'C(' '[M+' '[M+H]+ ' 'found ' 'calcd ' 'C, 1.5 ' 'compound 1 (' '*' '1.'; do
+  awk -v piece="$piece" 'BEGIN { for (n = 0; n < 50000; n++) printf "%s", piece }' > odd
+  code=0
+  timeout 30 "$PROGRAM" odd -m table --check > report || code=$?
+  [ "$code" = 1 ] || { echo "'$piece' repeated: exit code $code"; exit 1; }
+done
