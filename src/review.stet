@@ -135,6 +135,10 @@ fn sample(analysis: Analysis, compound: Atoms) -> Sample {
 }
 
 fn compare_analysis(at: Size, analysis: Analysis, compound: Atoms, settings: Settings) -> Findings {
+  claim if succeeds {
+    every correction in result.corrections { is_theoretical(correction.span, :analysis(analysis)) }
+  }
+
   burned = sample(analysis, compound)
   var found = Findings {}
   if analysis.formula is some(given) { correct_formula(edit found, given, compound) }
