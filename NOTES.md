@@ -13,3 +13,17 @@
 4. My ion label is never switched, even when another would fit.
 5. Only formulas and calculated values change. The rest of my paper stays, byte for byte, even after a crash.
 6. A line that could be about either of two compounds is left alone.
+
+## Other rules
+- A calculated value keeps its number of decimals, and a half rounds up. One with no decimals is flagged and left, since it may be a nominal mass or a compound's number.
+- A measurement is compared with the unrounded theory, and the edge of a tolerance is inside it. No allowance is made for the measurement's own rounding, so 325.03 is flagged against 325.0319.
+- A line's formula and calculated value follow its label, even when its measurement is flagged.
+- A label's charge is taken as written. It isn't checked against what was added or lost.
+- A formula with the right atoms keeps the author's order. A wrong one is rewritten in Hill order, with the same kind of subscript.
+- A declaration is one neutral formula. Solvents and salts go after a dot in the analysis, as in `·HCl·0.5H2O`, where they're counted and never changed.
+- If a compound's declarations disagree, or one can't be read, all its lines are flagged and left.
+- A formula with an isotope that neither the declaration nor the label has is flagged and left. Write `[M + H - Br + ⁸¹Br]+`.
+- In an analysis, an element's percentage includes its isotopes, so H includes D.
+- Me, Et, Pr, Bu, Ph, Ac, Ts, ACN, FA, TFA and DMSO are groups and solvents, and never elements.
+- Only formulas in a calculation, or after "molecular formula", are corrected. A stated error, such as "Δ 1.0 ppm", is left as reported.
+- Numbers have a decimal point, no commas, and at most 12 decimals. Masses go up to about 9 million, and brackets nest 64 deep.

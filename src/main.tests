@@ -97,3 +97,15 @@ test "two runs at once act as if one came after the other" (first: Concurrent, s
     with scenarios {
   with_tool(() => check_concurrent(first.arguments, second.arguments))
 }
+
+const example: [u8] = embed "../example/paper.md"
+
+test "the example keeps its flag after it's corrected" with scenarios {
+  with_tool(() => {
+    write_file("paper", example)
+    expect run_command("paper -m table").stdout.ends_with("\n5 entries, 4 corrections, 1 flag\n")
+    again = run_command("paper -m table")
+    expect again.exit_code == 1
+    expect again.stdout.ends_with("[M + Na]+ (433.1622)\n5 entries, 0 corrections, 1 flag\n")
+  })
+}
