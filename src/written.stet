@@ -43,7 +43,11 @@ fn read_enclosed(edit input: Scanner) -> (Atoms, Bracket?)? {
     bracket = try formula.read_opening(edit ahead)
     inside = try formula.read(edit ahead)
     if not ahead.eat(bracket.close) { return none }
-    if notation.read_subscript(edit ahead) is not none { return none }
+
+    // The 2 in [C15H8O7]2- is part of the charge.
+    var after = copy ahead
+    is_charged = notation.read_charge(edit after) is not none
+    if not is_charged and notation.read_subscript(edit ahead) is not none { return none }
     if formula.read(edit ahead) is not none { return none }
     some((inside, some(bracket)))
   })

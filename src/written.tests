@@ -32,3 +32,9 @@ test "a rewritten formula keeps its style" {
   expect as_ethyl("[CH3]+", "+") == "[C2H5]+"
   expect as_ethyl("CH32+", "2+") == "[C2H5]2+"
 }
+
+test "a number between a bracket and a sign is the charge" {
+  expect first_in("[C15H8O7]2-") is some(ion)
+    and ion.atoms == atoms_in("C15H8O7")
+    and ion.charge == -2
+}
