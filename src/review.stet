@@ -10,7 +10,7 @@ import ./ion { Ion, Shortage }
 import ./mass_lines { MassLine }
 import ./masses { Amount, MassTable, NotInTable }
 import ./span { Span }
-import ./theory { MassToCharge, Tolerances, Weightless }
+import ./theory { MassToCharge, Share, Tolerances, Weightless }
 import ./values { Calculated, Measured }
 import ./written { Sample, WrittenFormula }
 
@@ -55,12 +55,9 @@ pub fn review(entry: Entry, declared: Compounds, settings: Settings) -> Findings
 
   // And so is each percentage of an analysis with no flag.
   claim if result.flags.is_empty() and entry.statement is :analysis(analysis) {
-    every given in analysis.measured {
-      theory.share(
-        given.0,
-        sample(analysis, declared.composition(entry.subject)).atoms,
-        settings.mass_table,
-      ).is_near(given.1.figure, settings.tolerances)
+    shares = expected_shares(analysis, declared.composition(entry.subject), settings)
+    shares.size == analysis.measured.size and every index, given in analysis.measured {
+      shares[index].is_near(given.1.figure, settings.tolerances)
     }
   }
 
@@ -134,6 +131,12 @@ fn sample(analysis: Analysis, compound: Atoms) -> Sample {
   }
 }
 
+// Returns the theory for each measured percentage, in order.
+fn expected_shares(analysis: Analysis, compound: Atoms, settings: Settings) -> List<Share> {
+  burned = sample(analysis, compound)
+  analysis.measured.map(((element, _)) => theory.share(element, burned.atoms, settings.mass_table))
+}
+
 fn compare_analysis(at: Size, analysis: Analysis, compound: Atoms, settings: Settings) -> Findings {
   claim if succeeds {
     every correction in result.corrections { is_theoretical(correction.span, :analysis(analysis)) }
@@ -153,8 +156,8 @@ fn compare_analysis(at: Size, analysis: Analysis, compound: Atoms, settings: Set
     correct_value(edit found, given, expected.written(given.places), "percentage of {element}")
   }
 
-  for (element, measured) in analysis.measured {
-    expected = theory.share(element, burned.atoms, settings.mass_table)
+  for index, expected in expected_shares(analysis, compound, settings) {
+    (element, measured) = analysis.measured[index]
     if expected.fits(measured.figure, settings.tolerances) { continue }
     gap = "{expected.deviation(measured.figure)} {expected.written(3)}"
     found.flags.push(Flag { at, message: "found {element} {measured.text} is {gap}" })
