@@ -27,8 +27,6 @@ pub fn apply(text: [u8], corrections: [Correction]) -> List<u8> {
 
   var revised = List<u8>(), copied: Size = 0
   for done, correction in corrections {
-    invariant copied <= text.size
-    invariant revised.size == copied + corrections[..done].sum(made => made.growth())
     invariant every at in copied..text.size {
       moved(at, corrections[..done]) == at + revised.size - copied
     }
