@@ -109,3 +109,60 @@ test "the example keeps its flag after it's corrected" with scenarios {
     expect again.stdout.ends_with("[M + Na]+ (433.1622)\n5 entries, 0 corrections, 1 flag\n")
   })
 }
+
+const two_compounds = "<!-- Compound 1 = C15H10O7 -->\n<!-- Compound 2 = C30H26O12 -->\n\n"
+
+// Runs the command on a manuscript, and checks its report, its exit code and what it leaves.
+fn expect_run(text: Str, report: Str, exit_code: u8, revised: Str? = none, options: Str = "") {
+  write_file("paper", text)
+  expect run_command("paper -m table{options}") == CommandResult { exit_code, stdout: "{report}\n" }
+  expect read_file("paper") == (revised else text)
+}
+
+test "a name that ends in a digit keeps its own formula" with scenarios {
+  lines = """
+    Quercetin (1): HRESIMS m/z 303.0502 [M + H]+ (calcd for C15H11O7, 303.0499).
+    Procyanidin B2 (2): HRESIMS m/z 579.1500 [M + H]+ (calcd for C30H27O12, 579.1497).
+    """
+  with_tool(() => expect_run(two_compounds + lines, "2 entries, 0 corrections, 0 flags", 0))
+}
+
+test "names with subscripts, primes, brackets and italics are followed" with scenarios {
+  text = """
+    <!-- Ginsenoside Rg1 (3) = C42H72O14 -->
+    <!-- Compound 4 = C23H22O13 -->
+    <!-- Mangostin A′ (5) = C24H26O6 -->
+
+    ## Ginsenoside Rg<sub>1</sub> (3)
+
+    HRESIMS m/z 823.4820 [M + Na]+ (calcd for C42H72NaO14, 823.4841).
+
+    Quercetin 3-O-(6\u{2033}-acetylglucoside) (4): HRESIMS m/z 505.0990 [M − H]− (calcd for C23H22O13, 505.0988).
+    _Mangostin A′_ (5): HRESIMS m/z 411.1805 [M + H]+ (calcd for C24H27O6, 411.1802).
+    Ginsenoside Rg₁ (3): ESIMS m/z 823 [M + Na]+.
+    """
+  report = """
+    paper:7: corrected m/z of [M + Na]+: 823.4841 -> 823.4814
+    paper:9: corrected formula of [M − H]−: C23H22O13 -> C23H21O13
+    4 entries, 2 corrections, 0 flags
+    """
+  revised = text.replace("823.4841", "823.4814").replace("for C23H22O13", "for C23H21O13")
+  with_tool(() => expect_run(text, report, 0, revised))
+}
+
+test "a second name leaves a line in doubt, and an intensity or an uncertainty doesn't"
+    with scenarios {
+  text = two_compounds + """
+    ## Quercetin (1)
+
+    Procyanidin B2 (2) had the molecular formula C30H26O12.
+
+    Crystal data: a = 10.123 (2) Å. EIMS m/z 302 [M]+ (100), 274 [M − CO]+ (2), 153 (2). HREIMS m/z 302.0424 [M]+ (calcd for C15H10O7, 302.0241).
+    """
+  report = """
+    paper:6: FLAG: not checked: it could be about compound 1 or 2, so add <!-- compound N --> to it
+    paper:8: corrected m/z of [M]+: 302.0241 -> 302.0421
+    4 entries, 1 correction, 1 flag
+    """
+  with_tool(() => expect_run(text, report, 1, text.replace("302.0241", "302.0421")))
+}
