@@ -13,8 +13,10 @@
 4. My ion label is never switched, even when another would fit.
 5. Only formulas and calculated values change. The rest of my paper stays, byte for byte, even after a crash.
 6. A line that could be about either of two compounds is left alone.
+7. A line is never corrected from one compound when it names another as `Name (2)`.
 
 ## Other rules
+- A number by itself can end a name if it's one digit, or two after a word like "saponin" or "alkaloid". A longer one is taken for a peak, with its intensity.
 - A calculated value keeps its number of decimals, and a half rounds up. One with no decimals is flagged and left, since it may be a nominal mass or a compound's number.
 - A measurement is compared with the unrounded theory, and the edge of a tolerance is inside it. No allowance is made for the measurement's own rounding, so 325.03 is flagged against 325.0319.
 - A line's formula and calculated value follow its label, even when its measurement is flagged.

@@ -1,9 +1,11 @@
 // The ways that a manuscript names a compound by its number, and declares its composition.
 import scan { Scanner }
-import unicode
 import ./atoms { Atoms }
 import ./formula
-import ./notation { attempt, digits, eat_any, is_in_word, is_inline_space, skip_spaces }
+import ./names { Ending }
+import ./notation {
+  attempt, digits, eat_any, eat_emphasis, is_in_word, is_inline_space, skip_spaces,
+}
 
 pub type Role =
   | passing              // "Unlike compound 1, …"
@@ -17,15 +19,19 @@ pub data Mention { names: List<Text>, role: Role }
 // After these, a bare number is a compound, as in "the HRESIMS of 2".
 const evidence: List<Text> = ["MS", "spectrum", "spectra", "data", "analysis", "formula", "weight"]
 
-pub fn read(edit input: Scanner) -> Mention? {
+// What was read just before, where that has a bearing on a number in brackets.
+pub type Context = prose | formula(Atoms) | percentage | mention
+
+pub fn read(edit input: Scanner, context: Context) -> Mention? {
   attempt(edit input, (edit ahead) => {
     is_comment = ahead.eat("<!--")
     if is_comment { skip_spaces(edit ahead) }
-    names = read_spelled_out(edit ahead) else [try read_bare(edit ahead)]
-    ahead.skip_while("*")
-    declaration = if names.size == 1 { read_declaration(edit ahead) } else { none }
+    named = read_spelled_out(edit ahead)
+      else [try (read_bare(edit ahead) else read_after_name(edit ahead, context))]
+    _ = eat_emphasis(edit ahead)
+    declaration = if named.size == 1 { read_declaration(edit ahead) } else { none }
     role = declaration else role_before(ahead.rest, is_comment)
-    some(Mention { names, role })
+    some(Mention { names: named, role })
   })
 }
 
@@ -39,15 +45,15 @@ fn read_spelled_out(edit input: Scanner) -> List<Text>? {
   attempt(edit input, (edit ahead) => {
     if not eat_any(edit ahead, ["compound", "Compound", "COMPOUND"]) { return none }
     is_plural = eat_any(edit ahead, ["s", "S"])
-    var names: List<Text> = [try read_name(edit ahead)]
+    var named: List<Text> = [try read_name(edit ahead)]
     if is_plural {
       ahead.skip_while("*")
       skip_spaces(edit ahead)
       _ = eat_any(edit ahead, [",", "and", "or", "to", "&", "/", "-", "–", "−"])
-      if read_name(edit ahead) is some(second) { names.push(second) }
+      if read_name(edit ahead) is some(second) { named.push(second) }
     }
 
-    some(names)
+    some(named)
   })
 }
 
@@ -62,24 +68,66 @@ fn read_name(edit input: Scanner) -> Text? {
   })
 }
 
-// Reads the number in "**2**", "rutin (2)" or "the spectrum of 2".
+// Reads the number in "**2**", "(**2**)" or "the spectrum of 2".
 fn read_bare(edit input: Scanner) -> Text? {
-  before = input.text[..input.offset()]
-  is_bracketed = input.eat("(")
-  is_bold = eat_any(edit input, ["**", "<b>"])
+  attempt(edit input, (edit ahead) => {
+    before = ahead.text[..ahead.offset()]
+    is_bracketed = ahead.eat("(")
+    is_bold = eat_any(edit ahead, ["**", "<b>"])
+    name = try read_number(edit ahead)
+    if is_bold and not eat_any(edit ahead, ["**", "</b>"]) { return none }
+    if is_bracketed and not ahead.eat(")") { return none }
+    if is_bold or (not is_bracketed and introduces_name(before)) { some(name) } else { none }
+  })
+}
+
+// Reads a name that begins with a number, such as 12 or 3a.
+fn read_number(edit input: Scanner) -> Text? {
   if not (1 <= input.rest.skip(0, digits) <= 3) { return none }
   name = try read_name(edit input)
   if name != name.lower_ascii() or input.rest.bytes is ['.' | ',', '0'..='9', ..] { return none }
-  if is_bold and not eat_any(edit input, ["**", "</b>"]) { return none }
-  if is_bracketed and not input.eat(")") { return none }
-  is_compound = is_bold
-    or if is_bracketed { ends_in_letter(before) } else { introduces_name(before) }
+  name
+}
+
+// Reads the number in "rutin (2)" or "procyanidin B2 (2)".
+fn read_after_name(edit input: Scanner, context: Context) -> Text? {
+  (name, ending) = try read_bracketed(edit input)
+  is_compound = match context {
+    :prose => true
+    :formula(atoms) => ending is :letter | :bracket and not may_be_weight(name, atoms)
+    :percentage => ending is :letter
+    :mention => ending is :letter | :code
+  }
+
   if is_compound { name } else { none }
 }
 
-fn ends_in_letter(before: Str) -> Bool {
-  var rest = before.trim_end().trim_suffix("\u{a0}").trim_end_chars("*")
-  rest.next_back() is some(char) and unicode.is_letter(char)
+// Reads a number in brackets after what looks like a name, and says how that name ends.
+fn read_bracketed(edit input: Scanner) -> (Text, Ending)? {
+  before = input.text[..input.offset()]
+  if not input.eat("(") { return none }
+  _ = eat_emphasis(edit input)
+  name = try read_number(edit input)
+  _ = eat_emphasis(edit input)
+  if not input.eat(")") { return none }
+  ending = try names.ending(before)
+  if ending is not :letter and names.is_inside_term(before, input.rest) { return none }
+  (name, ending)
+}
+
+// A formula weighs at least as much as its carbon.
+fn may_be_weight(number: Str, atoms: Atoms) -> Bool {
+  number.to_int() is some(weight) and weight / 12 >= atoms.count("C")
+}
+
+// Says whether what was just read ends a name whose number comes next. Then it's no formula or
+// value, as the B2 in "procyanidin B2 (2)" isn't.
+pub fn is_at_name_end(input: Scanner) -> Bool {
+  var ahead = copy input
+  _ = eat_emphasis(edit ahead)
+  skip_spaces(edit ahead)
+  _ = eat_emphasis(edit ahead)
+  read_bracketed(edit ahead) is not none
 }
 
 fn introduces_name(before: Str) -> Bool {
@@ -93,7 +141,7 @@ fn read_declaration(edit input: Scanner) -> Role? {
   attempt(edit input, (edit ahead) => {
     skip_spaces(edit ahead)
     if not skip_trivial_name(edit ahead) { return none }
-    ahead.skip_while("*")
+    _ = eat_emphasis(edit ahead)
     skip_spaces(edit ahead)
     if not ahead.eat("=") { return none }
     skip_spaces(edit ahead)
@@ -107,6 +155,10 @@ fn read_declaration(edit input: Scanner) -> Role? {
 fn is_at_declaration_end(input: Scanner) -> Bool {
   var ahead = copy input
   if ahead.eat(".") { return notation.is_at_word_end(ahead) }
+  if not ahead.rest.starts_with("*") and eat_emphasis(edit ahead) {
+    return notation.is_at_word_end(ahead) and ahead.peek() != '{'  // C_15 isn't just carbon.
+  }
+
   has_space = not ahead.eat_chars_while(is_inline_space).is_empty()
   ahead.is_at_end()
     or eat_any(edit ahead, ["\n", ",", ";", ")", "*", "|", "-->"])

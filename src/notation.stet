@@ -59,6 +59,35 @@ pub fn is_inline_space(char: Char) -> Bool {
   char is ' ' | '\t' | '\r' | '\u{a0}' | '\u{2002}'..='\u{200b}' | '\u{202f}' | '\u{feff}'
 }
 
+pub const emphasis_marks: List<Text> = [
+  "*", "_", "<i>", "</i>", "<em>", "</em>", "<b>", "</b>", "<strong>", "</strong>",
+]
+
+// Skips the marks that begin or end italics and bold, and says whether there were any.
+pub fn eat_emphasis(edit input: Scanner) -> Bool {
+  start = input.offset()
+  while emphasis_marks.first_where(mark => input.rest.starts_with(mark)) is some(mark) {
+    _ = input.eat(mark)
+  }
+
+  input.offset() > start
+}
+
+pub fn without_emphasis(text: Str) -> Str { trim_end_where(text, _ => false, []) }
+
+// Trims emphasis, these marks and the characters that pass the test, in any order.
+pub fn trim_end_where(text: Str, is_trimmed: fn(Char) -> Bool, marks: [Text]) -> Str {
+  var kept = text
+  loop {
+    size = kept.size
+    for mark in emphasis_marks { kept = kept.trim_suffix(mark) }
+    for mark in marks { kept = kept.trim_suffix(mark) }
+    var shorter = kept
+    if shorter.next_back() is some(char) and is_trimmed(char) { kept = shorter }
+    if kept.size == size { return kept }
+  }
+}
+
 // Reads a whole number above zero.
 fn read_number(edit input: Scanner, alphabet: [Char]) -> Int? {
   attempt(edit input, (edit ahead) => {

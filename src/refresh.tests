@@ -217,7 +217,8 @@ const plant_names: List<Text> = [
   "Procyanidin C-1",
   "Gibberellin A12",
   "Saponin CP4",
-  "Saponin 3",
+  "Lignan 3",
+  "Saponin 12",
   "Ginsenoside Rg₁",
   "Ginsenoside Rg~1~",
   "Ginsenoside Rg<sub>1</sub>",
@@ -267,7 +268,7 @@ test "however a compound's name is written, its lines are corrected from its own
     It had the molecular formula FORMULA.
 
     # Results
-    We saw that {title} [M+H]+ calcd ION; for {title} calcd C, PERCENT.
+    We saw that {title} [M+H]+ calcd ION, found 579.1500; for {title} calcd C, PERCENT.
     """
   wrong = paper.replace("ION", "303.0499").replace("FORMULA", "C15H10O7").replace("PERCENT", "59.6")
   right =
@@ -288,10 +289,11 @@ test "other numbers in brackets don't put a line's compound in doubt" {
     "274 [M − CO]⁺ (base peak) (2)",
     "302 (M+) (100), 153 (C7H5O4) (2), 287 M − CH3 (2)",
     "a = 10.123 (2) Å, V = 1234(2), Z = 4 (2), C–O 1.362 (2)",
-    "space group P2(1)2(1)2(1) or P4(3)",
+    "space group P2(1)2(1)2(1), or in P4(3)",
     "H-2(6), C-3′(5′), Δ8(14), a lup-20(29)-ene",
     "compound 1 (12), quercetin (1) (12)",
     "Calcd for C15H10O7 (302): C, 59.61",
+    "Calcd for CCl4 (154): C, 7.81",
     "Calcd for C15H10O7·2H2O (338): C, 53.26",
   )
   expect refreshed("# Quercetin (1)\n{data}. It had the molecular formula CH4.")

@@ -1,5 +1,6 @@
 // Groups tokens into sentences, and works out which compound each is about.
 import ./mentions { Mention }
+import ./notation
 import ./tokens { Token }
 
 pub type Subject = unnamed | one(Text) | several(Text, Text)
@@ -64,6 +65,6 @@ fn starts_with_break(text: Str, rest: [Token]) -> Bool {
 // Says whether a sentence opens with a compound, or opens a line with a title.
 fn changes_subject(text: Str, body: [Token], named: [Mention]) -> Bool {
   first = named.first() else return false
-  starts_line = text[..body[0].start].trim_end_chars("*").ends_with("\n")
+  starts_line = notation.without_emphasis(text[..body[0].start]).ends_with("\n")
   body[0].kind is :mention(_) or (starts_line and first.role is :title)
 }

@@ -111,11 +111,14 @@ fn read_kind(edit input: Scanner, previous: Token, edit dropped: Dropped) -> Kin
   if read_label(edit input) is some(label) { return :label(label) }
   if read_percentage(edit input, previous) is some(found) { return :percentage(found) }
   if read_reversed_percentage(edit input) is some(found) { return :percentage(found) }
-  if read_formula(edit input) is some(kind) { return kind }
+  if read_formula(edit input, previous) is some(kind) { return kind }
   if previous.kind is :number(_) | :label(_) and skip_intensity(edit input) { return none }
-  if mentions.read(edit input) is some(mention) { return :mention(mention) }
+  if mentions.read(edit input, context(previous, dropped)) is some(mention) {
+    return :mention(mention)
+  }
+
   if read_number(edit input) is some(number) {
-    if not has_unit(number, input) { return :number(number) }
+    if not has_unit(number, input) and not mentions.is_at_name_end(input) { return :number(number) }
     _ = input.eat_chars_while(is_in_word)
     return :other
   }
@@ -133,13 +136,24 @@ fn read_kind(edit input: Scanner, previous: Token, edit dropped: Dropped) -> Kin
   none
 }
 
+fn context(previous: Token, dropped: Dropped) -> mentions.Context {
+  if dropped.has_prose { return :prose }
+  match previous.kind {
+    :formula(given) => :formula(given.atoms)
+    :percentage(_) => :percentage
+    :mention(_) => :mention
+    else => :prose
+  }
+}
+
 fn read_punctuation(edit input: Scanner, previous: Token, edit dropped: Dropped) -> Kind? {
-  if eat_any(edit input, ["<i>", "</i>", "<em>", "</em>", "<b>", "</b>", "(%)"]) { return none }
+  // One mark at a time, since the next may begin a bold number.
+  if notation.emphasis_marks.any(mark => input.eat(mark)) or input.eat("(%)") { return none }
 
   // Passing all of "(MeOH)(…)" at once saves reading the rest of it again from each bracket.
   if formula.read(edit input) is not none { return :other }
   match try input.next() {
-    '*' | '_' | '=' => {}
+    '=' => {}
     ',' | ';' | ':' => dropped.gap = :comma
     '(' => dropped.gap = :opening_bracket
     '[' if input.rest.starts_with("calc") => dropped.gap = :opening_bracket
@@ -186,8 +200,9 @@ fn read_label(edit input: Scanner) -> Label? {
   })
 }
 
-fn read_formula(edit input: Scanner) -> Kind? {
+fn read_formula(edit input: Scanner, previous: Token) -> Kind? {
   first = try written.read(edit input)
+  if may_end_name(first, previous) and mentions.is_at_name_end(input) { return :other }
 
   // No one part of "C15 H10 O7" may be corrected as if it were the whole formula.
   var kind = Kind.formula(first)
@@ -197,6 +212,12 @@ fn read_formula(edit input: Scanner) -> Kind? {
     if written.read(edit ahead) is none { return kind }
     (input, kind) = (ahead, :other)
   }
+}
+
+// Tells B2, C1 and Rg1 from C15H10O7 and CO2, which are formulas wherever they stand.
+fn may_end_name(given: WrittenFormula, previous: Token) -> Bool {
+  is_organic = ["H", "D", "O"].any(symbol => given.atoms.count(symbol) > 0)
+  given.atoms.count("C") == 0 or not (is_organic or previous.kind is :calculated)
 }
 
 fn read_percentage(edit input: Scanner, previous: Token) -> Percentage? {
