@@ -166,3 +166,32 @@ test "a second name leaves a line in doubt, and an intensity or an uncertainty d
     """
   with_tool(() => expect_run(text, report, 1, text.replace("302.0241", "302.0421")))
 }
+
+const quercetin = two_compounds + "## Quercetin (1)\n\n"
+
+test "an analysis in pairs is checked" with scenarios {
+  text = quercetin + "Anal. Calcd (found) for C15H10O7: C, 59.61 (58.50); H, 3.34 (3.40).\n"
+  report = """
+    paper:6: FLAG: found C 58.50 is 1.110 points below 59.610
+    1 entry, 0 corrections, 1 flag
+    """
+  with_tool(() => expect_run(text, report, 1))
+}
+
+test "the words give the order of each pair" with scenarios {
+  text = quercetin + """
+    Anal. Found (calcd) for C15H12O7·2H2O: C, 53.11 (53.62); H, 4.20 (4.17).
+
+    Anal. calcd/found: C, 59.16/59.50; H, 3.34/3.40.
+
+    Anal. found/calcd for C15H10O7: C, 59.50/59.61; H, 3.40/3.43.
+    """
+  report = """
+    paper:6: would correct formula: C15H12O7 -> C15H10O7
+    paper:6: would correct percentage of C: 53.62 -> 53.26
+    paper:8: would correct percentage of C: 59.16 -> 59.61
+    paper:10: would correct percentage of H: 3.43 -> 3.34
+    3 entries, 4 corrections, 0 flags
+    """
+  with_tool(() => expect_run(text, report, 1, options: " --check"))
+}
