@@ -299,3 +299,88 @@ test "other numbers in brackets don't put a line's compound in doubt" {
   expect refreshed("# Quercetin (1)\n{data}. It had the molecular formula CH4.")
     .contains("molecular formula C15H10O7.")
 }
+
+table Pairs            | words: Str      | pair: Str {
+  calculated_bracketed | "Calcd (found)" | "THEORY (MEASURED)"
+  found_bracketed      | "Found (calcd)" | "MEASURED (THEORY)"
+  calculated_slashed   | "Calcd/found"   | "THEORY/MEASURED"
+  found_slashed        | "Found/calcd"   | "MEASURED/THEORY"
+}
+
+type Capitals = as_given | lower | upper
+
+data PairedAnalysis {
+  isolate: Isolate,
+  pairs: Pairs,
+  capitals: Capitals,
+  has_formula: Bool,
+  has_percent_signs: Bool,
+}
+
+fn PairedAnalysis.text(self, is_right: Bool) -> Text {
+  declared = "C{@isolate.carbon}H{@isolate.hydrogen}O{@isolate.oxygen}"
+  given = "Anal. {@pairs.words}{if @has_formula { " for" } else { "" }}"
+  words = match @capitals {
+    :as_given => given
+    :lower => given.lower_ascii()
+    :upper => given.upper_ascii()
+  }
+
+  formula = if not @has_formula { "" } else if is_right { " {declared}" } else { " CH4" }
+  sign = if @has_percent_signs { "%" } else { "" }
+  carbon = @pairs.pair
+    .replace("THEORY", "{if is_right { @isolate.percent().to_fixed(2) } else { "1.00" }}{sign}")
+    .replace("MEASURED", "{@isolate.found_percent().to_fixed(1)}{sign}")
+  nitrogen =
+    @pairs.pair.replace("THEORY", if is_right { "0.0" } else { "9.9" }).replace("MEASURED", "0")
+  "\nCompound 2 = {declared}. {words}{formula}: C, {carbon}; N, {nitrogen}."
+}
+
+test "an analysis in pairs matches the model, and keeps what was measured" (given: PairedAnalysis) {
+  outcome = refresh(given.text(is_right: false), Settings { mass_table: sample_table() })
+  is_off = (given.isolate.found_percent() - given.isolate.percent()).abs() > 0.4
+  expect outcome.revised.utf8_lossy() == given.text(is_right: true) and outcome.entry_count == 1
+  expect outcome.findings.flags.size == if is_off { 1 } else { 0 }
+  expect outcome.findings.flags.all(flag => flag.message.starts_with("found C "))
+}
+
+test "whatever an analysis's words and layout, a bad carbon is flagged and kept" {
+  words = each(
+    "Anal. Calcd (found)",
+    "Calcd. (Found) (%)",
+    "Calcd / found",
+    "Anal. (calcd/found)",
+    "Anal. Calcd [found]",
+    "Elemental analysis, calcd vs. found",
+    "Anal. Calcd, found",
+    "Anal. Calcd for C15H10O7 (found)",
+  )
+  element = each("C, ", "C ", "%C ", "C% ", "carbon ")
+  values = each("59.61 (58.50)", "59.61/58.50", "59.61 [58.50]", "59.61% vs 58.50%", "60 (58)")
+  text = "{words}{each("", " for C15H10O7")}: {element}{values}{each("", "; H, 3.34 (3.40)")}."
+  expect refreshed(text).starts_with("{text}\n! ")
+}
+
+test "values that aren't paired as the words say are left alone, with one flag" {
+  text = each(
+    "Calcd (found) for CH4: C, 11.11 (59.50); H, 3.40.",
+    "Calcd (found): C, 11.11; H, 1.11 (3.40); O, 1.11 (37.00).",
+    "Calcd (found): C, 11.11 (59.50); H, 1.11/3.40.",
+    "Calcd (found): C, 11.11 (59.50); H, n/a; O, 1.11 (37.00).",
+    "Calcd (found): C, 11.11 (59.50); N, – (0.12).",
+    "Calcd (found): C, 11.11 (59.50) (59.55).",
+    "Calcd (found): C, 11.11 (59.50, 59.55); H, 1.11 (3.40).",
+    "Calcd/found: C, 11.11/59.50/59.55.",
+    "Calcd/found: C, 11.11 (59.50).",
+    "Found (calcd): C, 59.50; H, 3.40.",
+    "Found (calcd): C, 59.50 (11.11); C, 59.55 (11.11).",
+    "Found (calcd for CH4): C, 59.50 (11.11); H, 3.40 (1.11).",
+    "Anal. Calcd for CH4: C, 59.50/11.11; H, 3.40/1.11.",
+    "Anal. Calcd: C, 59.50 (11.11); H, 3.40 (1.11).",
+    "Anal. Found: C, 59.50 (11.11); H, 3.40 (1.11).",
+    "Anal. C, 59.50 (11.11); H, 3.40 (1.11).",
+    "Anal. for CH4: C, 59.50/11.11.",
+  )
+  reason = "it isn't clear which values are calculated and which are measured"
+  expect refreshed(text) == "{text}\n! not checked: {reason}"
+}
