@@ -14,6 +14,8 @@
 5. Only formulas and calculated values change. The rest of my paper stays, byte for byte, even after a crash.
 6. A line that could be about either of two compounds is left alone.
 7. A line is never corrected from one compound when it names another as `Name (2)`.
+8. In a pair, my measured value is never changed, whichever side it's on.
+9. An analysis that says which values were calculated and which were found is either checked or flagged.
 
 ## Other rules
 - A number by itself can end a name if it's one digit, or two after a word like "saponin" or "alkaloid". A longer one is taken for a peak, with its intensity.
@@ -26,6 +28,7 @@
 - If a compound's declarations disagree, or one can't be read, all its lines are flagged and left.
 - A formula with an isotope that neither the declaration nor the label has is flagged and left. Write `[M + H - Br + ⁸¹Br]+`.
 - In an analysis, an element's percentage includes its isotopes, so H includes D.
+- A formula before the words of a paired analysis is corrected only if it opens the analysis, since it may otherwise be a solvent. One in the middle of them, as in `found (calcd for C15H10O7)`, gets the analysis flagged and left.
 - Me, Et, Pr, Bu, Ph, Ac, Ts, ACN, FA, TFA and DMSO are groups and solvents, and never elements.
 - Only formulas in a calculation, or after "molecular formula", are corrected. A stated error, such as "Δ 1.0 ppm", is left as reported.
 - Numbers have a decimal point, no commas, and at most 12 decimals. Masses go up to about 9 million, and brackets nest 64 deep.

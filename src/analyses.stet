@@ -1,6 +1,7 @@
 // Reads an elemental analysis, such as "Calcd for C15H10O7: C, 59.61; H, 3.33. Found: C, 59.50;
-// H, 3.40". Either half may come first, or be missing.
+// H, 3.40". Either half may come first, or be missing, or the two may be given in pairs.
 import ./findings { Unchecked }
+import ./pairs
 import ./tokens { Number, Percentage, Token }
 import ./values { Calculated, Measured }
 import ./written { WrittenFormula }
@@ -26,6 +27,8 @@ pub type Draft {
 
 // Returns none if no list of percentages begins at this token.
 pub fn read(all: [Token], start: Size) -> Draft? {
+  if read_paired(all, start) is some(paired) { return paired }
+
   var draft = Draft { end: start }
   draft.measured = draft.read_percentages(all, start)
   draft.read_found(all)
@@ -41,8 +44,71 @@ pub fn read(all: [Token], start: Size) -> Draft? {
       and (values.awaits_measurement(all[..start]) or values.is_aside(all[start..]))
   }
 
+  // With no words for the order of a pair, either value may be the measured one.
+  if (draft.calculated + draft.measured).any(given => given.partner is not none) {
+    draft.is_unclear = true
+  }
+
   draft
 }
+
+// Reads "calcd (found) for C15H10O7: C, 59.61 (58.50)". It takes the whole list even if that can't
+// be read, so that no part of it is corrected by itself.
+fn read_paired(all: [Token], start: Size) -> Draft? {
+  var draft = Draft { end: start, says_found: true }
+
+  // Later in a sentence, a formula before the words may be a solvent's.
+  if is_at_opening(all, start) { draft.read_formula(all) }
+  words = try pairs.read_words(all[draft.end..])
+  draft.end += words.size
+  if draft.formula is none { draft.read_formula(all) }
+
+  listed = all[draft.end..].first_items(pairs.list_size(all[draft.end..]))
+  if listed.is_empty() { return none }
+  draft.end += listed.size
+  if words.order is some(order) and order.split(listed) is some(found) {
+    draft.calculated = found.map(pair => pair.calculated)
+    draft.measured = found.map(pair => pair.measured)
+  }
+
+  // The list may go on with a value that has no pair, as in "N, – (0.12)".
+  draft.is_unclear =
+    draft.measured.is_empty() or all.get(draft.end)?.kind is some(:number(_) | :element(_))
+  draft
+}
+
+fn is_at_opening(all: [Token], at: Size) -> Bool { at == 0 or all[at - 1].kind is :analysis }
+
+fn Draft.read_formula(edit self, all: [Token]) {
+  some(:formula(given)) = all.get(@end)?.kind else return
+  (@formula, @end) = (given, @end + 1)
+  if tokens.kinds(all[@end..], 2) is [:number(weight), :closing_bracket] {
+    (@weight, @end) = (weight, @end + 2)
+  }
+}
+
+// Says whether the words here begin an analysis, even if no percentage can be read after them.
+// `has_ions` is true if the sentence has a label or "m/z", whose values may be in pairs too.
+pub fn is_announced(all: [Token], at: Size, has_ions: Bool) -> Bool {
+  if all[at].kind is not :calculated | :found { return false }
+  is_introduced = match all.get(at - 1)?.kind {
+    some(:analysis) => true
+    some(:formula(_)) => is_at_opening(all, at - 1)
+    some(:element(symbol)) => is_usual_element(symbol) and not all[at].follows_prose
+    else => false
+  }
+
+  if is_introduced { return true }
+
+  words = pairs.read_words(all[at..]) else return false
+  next = all.get(at + words.size) else return false
+  not has_ions
+    and all[at].gap is not :opening_bracket
+    and (next.gap is :comma or next.kind is :formula(_))
+}
+
+// Other symbols often stand for something else, as D and S do in crystal data.
+fn is_usual_element(symbol: Str) -> Bool { symbol is "C" | "H" | "N" }
 
 // Moves the end only if there's a percentage at `from`.
 fn Draft.read_percentages(edit self, all: [Token], from: Size) -> List<Percentage> {
@@ -85,9 +151,15 @@ fn Draft.read_calculation(edit self, all: [Token]) {
   if not @calculated.is_empty() { (@formula, @weight) = (given, weight) }
 }
 
-// One element and a number with nothing else may be a chemical shift, as in "δ H 7.26".
-pub fn Draft.is_lone_value(self) -> Bool {
-  @measured.size == 1 and @calculated.is_empty() and not @says_found
+// One element and a number with nothing else may be a chemical shift, as in "δ H 7.26", and a whole
+// number in brackets may be an uncertainty. `compares` is true if the sentence says both
+// "calculated" and "found".
+pub fn Draft.may_be_prose(self, compares: Bool) -> Bool {
+  if not @calculated.is_empty() or @says_found { return false }
+  first = @measured[0]
+  if compares and not first.is_shift and is_usual_element(first.element) { return false }
+  partner = first.partner else return @measured.size == 1
+  first.is_shift or (partner.pairing is :brackets and not partner.number.text.has('.'))
 }
 
 // `has_solvate` says whether the sentence has a solvate's formula anywhere.

@@ -2,8 +2,10 @@
 import ./analyses { Analysis }
 import ./findings { Unchecked }
 import ./mass_lines { MassLine }
+import ./pairs
 import ./sentences { Sentence, Subject }
 import ./tokens { Token }
+import ./values
 import ./written { WrittenFormula }
 
 pub type Statement =
@@ -21,6 +23,7 @@ type Reader {
   is_spectrum: Bool,
   has_label: Bool,
   has_solvate: Bool,
+  compares: Bool,  // It says both "calculated" and "found".
   has_analysis: Bool = false,
   lacks_measurement: Bool = false,  // The last mass line had only a calculated value.
   after_found: Size? = none,        // A number here may be a repeat of the last "found" value.
@@ -34,6 +37,8 @@ pub fn find(sentence: Sentence) -> List<Entry> {
     is_spectrum: all.any(token => token.kind is :mass_to_charge),
     has_label: all.any(token => token.kind is :label(_)),
     has_solvate: all.any(token => token.kind is :formula(given) and not given.solvates.is_empty()),
+    compares: all.any(token => token.kind is :calculated | :requires)
+      and all.any(token => token.kind is :found),
   }
 
   while all.get(reader.at) is some(first) {
@@ -75,7 +80,7 @@ fn Reader.read_molecular_formula(edit self) -> WrittenFormula? {
 fn Reader.take_analysis(edit self, draft: analyses.Draft) -> Statement? {
   @at = draft.end
   has_keyword_next = @all.get(@at)?.kind is some(:calculated | :found)
-  if draft.is_lone_value() and not has_keyword_next and not @has_analysis { return none }
+  if draft.may_be_prose(@compares) and not has_keyword_next and not @has_analysis { return none }
   @has_analysis = true
   :analysis(draft.finish(@has_solvate))
 }
@@ -89,11 +94,21 @@ fn Reader.read_mass_line(edit self) -> Statement? {
 
   if @at == first { @at += 1 }
   may_be_measurement = draft.is_bare_number() and (@lacks_measurement or @after_found == first)
-  if not may_be_measurement and not draft.is_data(@is_spectrum, @has_label) { return none }
+  if not may_be_measurement and not draft.is_data(@is_spectrum, @has_label) {
+    @refuse_unread_analysis(first)
+    return none
+  }
 
   @lacks_measurement = false
   if draft.says_found { @after_found = @at }
   line = draft.finish()
   @lacks_measurement = line.measured is none
   :mass_line(line)
+}
+
+// An analysis that says what was calculated and what was found is never passed over.
+fn Reader.refuse_unread_analysis(edit self, start: Size) {
+  if not @compares or not analyses.is_announced(@all, start, @is_spectrum or @has_label) { return }
+  @at += pairs.list_size(@all[@at..])
+  fail values.unclear_roles()
 }

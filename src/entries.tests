@@ -103,7 +103,6 @@ test "percentages in a doubtful layout are all left alone" {
   found = statements(
     each(
       "As calculated, C 59.50 came out",
-      "Found/calcd: C, 59.50/59.61",
       "Found (calcd for C15H10O7): C, 59.50 (59.61); H, 3.40 (3.33)",
       "Calcd for C15H10O7: C, 59.61; H, 3.33; C, 59.50; H, 3.40",
       "Calcd for C15H10O7: C, 59.50; H, 3.40 (found)",
@@ -130,4 +129,30 @@ test "a label that's given twice has to agree" {
 
 test "a percentage may come before its element, or be joined to it" {
   expect outline(each("Found: 50.1% C; 3.4% H.", "Found: C, 50.1; H3.4.")) == "- found C 50.1 H 3.4"
+}
+
+test "each wording of pairs gives the same analysis" {
+  expect outline("Found/calcd: C, 59.50/59.61") == "- C 59.61 found C 59.50"
+  text = each(
+    "Anal. calcd. (found) for C15H10O7 (302.24): C 59.61 (59.50), H 3.33\n(3.40) %; mp 316",
+    "Elemental analysis (%) found / calculated for C15H10O7: C 59.50 / 59.61, H 3.40 / 3.33",
+    "Anal. for C15H10O7 (calcd/found): C, 59.61/59.50; H, 3.33/3.40",
+  )
+  expect outline(text) == "C15H10O7 C 59.61 H 3.33 found C 59.50 H 3.40"
+}
+
+test "an analysis in pairs is kept apart from what's around it" {
+  paired = "calcd (found): C, 59.61 (59.50)"
+  expect outline("m/z 303 [M+H]+, from CH3OH; {paired}. Found/calcd: H, 3.40/3.33; m/z 302 [M]+")
+    == "[M+H]+ - - found 303 | - C 59.61 found C 59.50 | - H 3.33 found H 3.40 | [M]+ - - found 302"
+}
+
+test "other pairs aren't analyses" {
+  text = each(
+    "The calculated δ C 156.4 (156.2) matched the observed δ C 156.1.",
+    "D calcd = 1.456, 1234 measured reflections, T = 93.1 (2) K, GOF S = 1.05.",
+    "C–N 1.451 (2), O 1.362 (3).",
+    "The curves (calculated/experimental), in Figure 3, agree.",
+  )
+  expect outline(text) == ""
 }

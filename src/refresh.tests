@@ -361,6 +361,11 @@ test "whatever an analysis's words and layout, a bad carbon is flagged and kept"
   expect refreshed(text).starts_with("{text}\n! ")
 }
 
+test "an analysis that goes element by element is flagged" {
+  text = each("Anal. C: calcd 59.61, found 58.50.", "H, found 4.40%, calcd 3.34%.")
+  expect refreshed(text).starts_with("{text}\n! not checked: ")
+}
+
 test "values that aren't paired as the words say are left alone, with one flag" {
   text = each(
     "Calcd (found) for CH4: C, 11.11 (59.50); H, 3.40.",
@@ -368,6 +373,8 @@ test "values that aren't paired as the words say are left alone, with one flag" 
     "Calcd (found): C, 11.11 (59.50); H, 1.11/3.40.",
     "Calcd (found): C, 11.11 (59.50); H, n/a; O, 1.11 (37.00).",
     "Calcd (found): C, 11.11 (59.50); N, – (0.12).",
+    "Calcd (found): C, 11.11 (59.50); N, n.d. (0.12).",
+    "Calcd/found: C, 11.11/59.50; N, –/0.12.",
     "Calcd (found): C, 11.11 (59.50) (59.55).",
     "Calcd (found): C, 11.11 (59.50, 59.55); H, 1.11 (3.40).",
     "Calcd/found: C, 11.11/59.50/59.55.",

@@ -17,12 +17,23 @@ pub data Number { span: Span, text: Text, figure: Figure? }
 // `ion` is none if the text starts like a label but can't be read as one.
 pub data Label { text: Text, ion: Ion? }
 
+pub type Pairing = brackets | slash
+
+// The second value in "C, 59.61 (58.50)" or "C, 59.61/58.50".
+pub data Partner { pairing: Pairing, number: Number }
+
 // An element with a number after it, as in "C, 59.61".
-pub data Percentage { element: Text, number: Number }
+pub data Percentage {
+  element: Text,
+  number: Number,
+  partner: Partner? = none,
+  is_shift: Bool = false,  // It comes after a δ, as in "δ H 7.26".
+}
 
 pub type Kind =
   | number(Number)
   | percentage(Percentage)
+  | element(Text)  // With no number after it, as in "N, n.d."
   | label(Label)
   | formula(WrittenFormula)
   | mention(Mention)
@@ -31,6 +42,8 @@ pub type Kind =
   | found
   | mass_to_charge
   | molecular_formula
+  | analysis  // "Anal." or "elemental analysis"
+  | slash     // Only after "calcd" or "found". Any other is prose.
   | closing_bracket
   | sentence_end
   | paragraph_start
@@ -58,10 +71,11 @@ const linking_words: Set<Text> = Set.of([
 
 table keyword(word: Str) -> Kind {
   "calcd" or "calc" or "calculated" or "theoretical" => :calculated
-  "requires"                         => :requires
+  "requires"                               => :requires
   "found" or "observed" or "obsd" or "obs" or "measured" => :found
-  "experimental" or "exptl" or "exp" => :found
-  else                               => :other
+  "experimental" or "exptl" or "exp"       => :found
+  "anal" or "elemental" or "microanalysis" => :analysis
+  else                                     => :other
 }
 
 // A number with one of these after it isn't a mass.
@@ -123,14 +137,19 @@ fn read_kind(edit input: Scanner, previous: Token, edit dropped: Dropped) -> Kin
     return :other
   }
 
-  word = input.eat_chars_while(is_in_word).lower_ascii()
+  spelled: Text = input.eat_chars_while(is_in_word)
+  word = spelled.lower_ascii()
   if word.is_empty() { return read_punctuation(edit input, previous, edit dropped) }
   if word is "calcd" | "calc" | "obsd" | "obs" | "exptl" | "exp" {
-    _ = eat_any(edit input, [".", "'d", "’d"])
+    _ = eat_any(edit input, [".", "'d", "’d", "'D", "’D"])
   }
 
   if word is "for" | "exact" | "mass" | "da" { return none }
-  if not linking_words.has(word) { return keyword(word) }
+  if word == "analysis" and previous.kind is :analysis { return none }
+  if not linking_words.has(word) {
+    return if formula.is_symbol(spelled) { :element(spelled) } else { keyword(word) }
+  }
+
   if word == "and" { dropped.gap = :comma }
   dropped.has_prose = true
   none
@@ -151,7 +170,7 @@ fn read_punctuation(edit input: Scanner, previous: Token, edit dropped: Dropped)
   if notation.emphasis_marks.any(mark => input.eat(mark)) or input.eat("(%)") { return none }
 
   // Passing all of "(MeOH)(…)" at once saves reading the rest of it again from each bracket.
-  if formula.read(edit input) is not none { return :other }
+  if not is_bracketed_keyword(input) and formula.read(edit input) is not none { return :other }
   match try input.next() {
     '=' => {}
     ',' | ';' | ':' => dropped.gap = :comma
@@ -163,11 +182,18 @@ fn read_punctuation(edit input: Scanner, previous: Token, edit dropped: Dropped)
         and previous.kind is :label(_) | :formula(_) | :mass_to_charge
       if not is_enclosed { return :closing_bracket }
     }
+    '/' if previous.kind is :calculated | :found => return :slash
     '.' | '?' | '!' => return :sentence_end
     else => return :other
   }
 
   none
+}
+
+// The letters of "(FOUND)" are all elements.
+fn is_bracketed_keyword(input: Scanner) -> Bool {
+  var ahead = copy input
+  ahead.eat("(") and keyword(ahead.eat_chars_while(is_in_word).lower_ascii()) is :found
 }
 
 fn eat_molecular_formula(edit input: Scanner) -> Bool {
@@ -222,6 +248,7 @@ fn may_end_name(given: WrittenFormula, previous: Token) -> Bool {
 
 fn read_percentage(edit input: Scanner, previous: Token) -> Percentage? {
   attempt(edit input, (edit ahead) => {
+    before = ahead.text[..ahead.offset()]
     element = try formula.read_element(edit ahead)
     is_joined = not notation.is_at_word_end(ahead)
     skip_spaces(edit ahead)
@@ -237,8 +264,35 @@ fn read_percentage(edit input: Scanner, previous: Token) -> Percentage? {
       and figure.value > 100
       and element != "C"
       and previous.kind is not :percentage(_)
-    if is_likely and not is_too_large { some(Percentage { element, number }) } else { none }
+    if not is_likely or is_too_large { return none }
+    is_shift = notation.trim_end_where(before, is_inline_space, []).ends_with("δ")
+    some(Percentage { element, number, partner: read_partner(edit ahead), is_shift })
   })
+}
+
+fn read_partner(edit input: Scanner) -> Partner? {
+  attempt(edit input, (edit ahead) => {
+    skip_spaces(edit ahead)
+    pairing: Pairing = if ahead.eat("(") {
+      :brackets
+    } else if ahead.eat("/") {
+      :slash
+    } else {
+      return none
+    }
+
+    skip_spaces(edit ahead)
+    number = try read_number(edit ahead)
+    skip_percent_sign(edit ahead)
+    if pairing is :brackets and not ahead.eat(")") { return none }
+    skip_percent_sign(edit ahead)
+    if ahead.peek() == '/' { none } else { some(Partner { pairing, number }) }
+  })
+}
+
+fn skip_percent_sign(edit input: Scanner) {
+  _ = input.eat_chars_while(is_inline_space)
+  _ = input.eat("%")
 }
 
 // Reads "59.61% C".

@@ -7,6 +7,9 @@ fn outline(text: Str) -> Text {
       :mention(mention) => "<{mention.names[0]}>"
       :percentage(given) => "{given.element}={given.number.text}"
       :molecular_formula => "formula"
+      :element(symbol) => "{symbol}"
+      :analysis => "anal"
+      :slash => "/"
       :calculated => "calcd"
       :requires => "requires"
       :found => "found"
