@@ -195,3 +195,29 @@ test "the words give the order of each pair" with scenarios {
     """
   with_tool(() => expect_run(text, report, 1, options: " --check"))
 }
+
+const shared_flag = "not checked: several ions share one calculation, so give each its own"
+
+test "two ions that share a bracket keep its values" with scenarios {
+  text = quercetin
+    + "HRESIMS m/z 303.0502 [M + H]+ and 325.0321 [M + Na]+ "
+    + "(calcd for C15H11O7, 303.0499 and C15H10O7Na, 325.0319).\n"
+  with_tool(
+    () => expect_run(text, "paper:6: FLAG: {shared_flag}\n3 entries, 0 corrections, 1 flag", 1)
+  )
+}
+
+test "ions that share a bracket are still compared, and an error is no second mass" with scenarios {
+  text = quercetin + """
+    HRESIMS m/z 303.0502 [M + H]+, 325.0391 [M + Na]+ (calcd 303.0499 and 325.0319, respectively).
+
+    HRESIMS m/z 303.0502 [M + H]+, 325.0321 [M + Na]+ (calcd for C15H10O7Na, 325.0391, Δ 0.7 ppm).
+    """
+  report = """
+    paper:6: FLAG: found 325.0391 is 22.2 ppm above 325.0319 for [M + Na]+; no other listed ion fits
+    paper:6: FLAG: {shared_flag}
+    paper:8: corrected m/z of [M + Na]+: 325.0391 -> 325.0319
+    5 entries, 1 correction, 2 flags
+    """
+  with_tool(() => expect_run(text, report, 1, text.replace("325.0391, Δ", "325.0319, Δ")))
+}
