@@ -391,3 +391,92 @@ test "values that aren't paired as the words say are left alone, with one flag" 
   reason = "it isn't clear which values are calculated and which are measured"
   expect refreshed(text) == "{text}\n! not checked: {reason}"
 }
+
+table Joiner | text: Str {
+  word       | " and "
+  comma      | ", "
+  semicolon  | "; "
+  prose      | " as well as "
+}
+
+table Peak      | template: Str {
+  mass_first    | "MEASURED LABEL"
+  label_first   | "LABEL MEASURED"
+  label_aside   | "MEASURED (LABEL)"
+  has_intensity | "MEASURED LABEL (45)"
+}
+
+table Calculation | open: Str       | template: Str               | close: Str {
+  bare            | "(calcd "       | "THEORY"                    | ", respectively)"
+  with_formula    | "(calcd for "   | "FORMULA, THEORY"           | ")"
+  formula_after   | "(calculated: " | "THEORY (FORMULA)"          | ")"
+  repeated        | "("             | "calcd for FORMULA, THEORY" | ")"
+  british         | "("             | "FORMULA requires THEORY"   | ")"
+  square          | "[calcd for "   | "FORMULA, THEORY"           | "]"
+  with_error      | "(calcd "       | "THEORY (Δ 1.0 ppm)"        | ")"
+  with_error_in_u | "(calcd "       | "THEORY, Δ = 0.0003"        | ")"
+}
+
+data Run {
+  isolate: Isolate,
+  first: (Adduct, Drift),
+  others: List<(Adduct, Drift)>,
+  peak: Peak,
+  between_peaks: Joiner,
+  calculation: Calculation,
+  between_values: Joiner,
+}
+
+// Two to four ions of one compound.
+fn Run.ions(self) -> List<Isolate> {
+  var ions: List<Isolate> = [@isolate]
+  for (adduct, ppm_off) in [@first] + @others.first_items(2) {
+    ions.push(Isolate { ..@isolate, adduct, ppm_off })
+  }
+
+  ions.map(ion => Isolate { ..ion, carbon: max(ion.carbon, 20) })
+}
+
+fn Run.text(self, theories: [F64], formula: Str) -> Text {
+  ions = @ions()
+  peaks = ions.map(ion => {
+    @peak.template
+      .replace("LABEL", ion.adduct.label)
+      .replace("MEASURED", ion.found_mass().to_fixed(4))
+  })
+
+  calculated = theories.map(theory => {
+    @calculation.template.replace("FORMULA", formula).replace("THEORY", theory.to_fixed(4))
+  })
+
+  bracket = "{@calculation.open}{calculated.join(@between_values.text)}{@calculation.close}"
+  declared = "C{ions[0].carbon}H{ions[0].hydrogen}O{ions[0].oxygen}"
+  "Compound 1 = {declared}; m/z {peaks.join(@between_peaks.text)} {bracket}."
+}
+
+test "a bracket that several ions share is kept, and each measurement is still compared" (
+  run: Run,
+) {
+  ions = run.ions()
+  text = run.text(ions.map(ion => ion.mass()), "C9H9")
+  outcome = refresh(text, Settings { mass_table: sample_table() })
+  expect outcome.revised.utf8_lossy() == text and outcome.entry_count == ions.size + 1
+
+  messages = outcome.findings.flags.map(flag => flag.message)
+  off = ions.filter(ion => (ion.found_mass() / ion.mass() - 1.0).abs() > 5e-6)
+  expect messages.size == off.size + 1
+  for at, ion in off {
+    expect messages[at].starts_with("found {ion.found_mass().to_fixed(4)} is")
+  }
+
+  expect messages[off.size]
+    == "not checked: several ions share one calculation, so give each its own"
+}
+
+test "a bracket with one mass belongs to the ion just before it" (run: Run) {
+  ions = run.ions()
+  outcome = refresh(run.text([111.1111], "C9H9"), Settings { mass_table: sample_table() })
+  expect outcome.revised.utf8_lossy().contains(ions[ions.size - 1].mass().to_fixed(4))
+  expect not outcome.revised.utf8_lossy().contains("111.1111")
+  expect outcome.entry_count == ions.size
+}
