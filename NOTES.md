@@ -29,6 +29,7 @@
 - A formula with an isotope that neither the declaration nor the label has is flagged and left. Write `[M + H - Br + ⁸¹Br]+`.
 - In an analysis, an element's percentage includes its isotopes, so H includes D.
 - A formula before the words of a paired analysis is corrected only if it opens the analysis, since it may otherwise be a solvent. One in the middle of them, as in `found (calcd for C15H10O7)`, gets the analysis flagged and left.
+- Several calculated masses after a run of ions are flagged and left even with no bracket around them. A bracket that has whole lines, each with its own measurement, is read line by line.
 - Me, Et, Pr, Bu, Ph, Ac, Ts, ACN, FA, TFA and DMSO are groups and solvents, and never elements.
 - Only formulas in a calculation, or after "molecular formula", are corrected. A stated error, such as "Δ 1.0 ppm", is left as reported.
 - Numbers have a decimal point, no commas, and at most 12 decimals. Masses go up to about 9 million, and brackets nest 64 deep.

@@ -4,6 +4,7 @@ import ./findings { Unchecked }
 import ./mass_lines { MassLine }
 import ./pairs
 import ./sentences { Sentence, Subject }
+import ./shared_calculations
 import ./tokens { Token }
 import ./values
 import ./written { WrittenFormula }
@@ -27,6 +28,7 @@ type Reader {
   has_analysis: Bool = false,
   lacks_measurement: Bool = false,  // The last mass line had only a calculated value.
   after_found: Size? = none,        // A number here may be a repeat of the last "found" value.
+  run_size: Int = 0,                // How many ions there have been since the last calculation.
 }
 
 pub fn find(sentence: Sentence) -> List<Entry> {
@@ -54,6 +56,9 @@ fn Reader.read_statement(edit self) -> Statement? {
   if @read_molecular_formula() is some(given) { return :molecular_formula(given) }
   (if analyses.read(@all, @at) is some(draft) {
     @take_analysis(draft)
+  } else if @shared_calculation(mass_lines.Draft()) is some(size) {
+    (@at, @run_size, @lacks_measurement) = (@at + size, 0, false)
+    fail Unchecked { reason: "several ions share one calculation, so give each its own" }
   } else {
     @read_mass_line()
   }) catch problem {
@@ -85,14 +90,28 @@ fn Reader.take_analysis(edit self, draft: analyses.Draft) -> Statement? {
   :analysis(draft.finish(@has_solvate))
 }
 
+// Returns the size of a calculation that begins here, if it has several masses and follows several
+// ions, of which `draft` may be the last.
+fn Reader.shared_calculation(self, draft: mass_lines.Draft) -> Size? {
+  if @run_size_after(draft) >= 2 { shared_calculations.size_at(@all, @at) } else { none }
+}
+
+fn Reader.run_size_after(self, draft: mass_lines.Draft) -> Int {
+  if draft.says_calculated { 0 } else if draft.has_ion() { @run_size + 1 } else { @run_size }
+}
+
 fn Reader.read_mass_line(edit self) -> Statement? {
   first = @at
   var draft = mass_lines.Draft()
-  while @at < @all.size and analyses.read(@all, @at) is none and draft.accept(@all, @at) {
+  while @at < @all.size
+      and analyses.read(@all, @at) is none
+      and @shared_calculation(draft) is none
+      and draft.accept(@all, @at) {
     @at += 1
   }
 
   if @at == first { @at += 1 }
+  @run_size = @run_size_after(draft)
   may_be_measurement = draft.is_bare_number() and (@lacks_measurement or @after_found == first)
   if not may_be_measurement and not draft.is_data(@is_spectrum, @has_label) {
     @refuse_unread_analysis(first)

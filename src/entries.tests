@@ -156,3 +156,45 @@ test "other pairs aren't analyses" {
   )
   expect outline(text) == ""
 }
+
+const two_ions = "m/z 303.0502 [M+H]+ and 325.0321 [M+Na]+"
+
+test "however several masses are calculated together, no ion takes one" {
+  calculation = each(
+    " (calcd 303.0499/325.0319)",
+    " (calcd 303 and 325)",
+    " (calcd 303.0499 resp. 325.0319)",
+    " [Calcd. 303.05 or 325.03]",
+    " (both calculated: 303.0499, 325.0319, resp.)",
+    " (calcd for [M+H]+ 303.0499, [M+Na]+ 325.0319)",
+    " (calcd for C15H11O7 and C15H10O7Na, 303.0499 and 325.0319)",
+    " (calcd 303.0499 [Δ 1.0 ppm] and 325.0319 [Δ 0.6 ppm])",
+    ", respectively (calcd 303.0499 and 325.0319)",
+    "; calcd 303.0499 and 325.0319",
+    ". C15H11O7 requires 303.0499, C15H10O7Na requires 325.0319",
+  )
+  expect outline(two_ions + calculation)
+    == "[M+H]+ - - found 303.0502 | [M+Na]+ - - found 325.0321 | ?"
+}
+
+test "other numbers near a calculation are no second mass" {
+  calculation = each(
+    "(calcd 325.0319, error 22.2)",
+    "(calcd 325.0319, 120 ppm)",
+    "(calcd 325.0319, 11 rings)",
+    "(calcd 325.0319; Smith 2019)",
+    "(calcd 325.0319), 341.0060",
+    "[calcd 325.0319] 341.0060",
+    "calcd 325.0319, 341.0060 [M+K]+",
+  )
+  expect outline("{two_ions} {calculation}").contains("[M+Na]+ - 325.0319 found 325.0321")
+}
+
+test "a bracket after a run of ions may have whole lines of its own" {
+  lines = each(
+    " (303.0502 [M+H]+, calcd 303.0499; 325.0321 [M+Na]+, calcd 325.0319)",
+    "; HRMS (calcd for [M+H]+ 303.0499, found 303.0502; calcd for [M+Na]+ 325.0319, found 325.0321)",
+  )
+  expect outline(two_ions + lines)
+    .ends_with("[M+H]+ - 303.0499 found 303.0502 | [M+Na]+ - 325.0319 found 325.0321")
+}

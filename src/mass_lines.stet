@@ -20,7 +20,8 @@ pub type Draft {
   formula: WrittenFormula? = none,
   calculated: Number? = none,
   measured: Number? = none,
-  says_calculated: Bool = false,
+  says_mass_to_charge: Bool = false,
+  pub readonly says_calculated: Bool = false,
   pub readonly says_found: Bool = false,
   // Only a "found" value would show that the other isn't the measured one.
   needs_found: Bool = false,
@@ -35,7 +36,7 @@ pub fn Draft.accept(edit self, all: [Token], at: Size) -> Bool {
   after = all[at + 1..]
   if @awaits_calculated() and @may_introduce_measurement(all, at) { @needs_found = true }
   match all[at].kind {
-    :mass_to_charge => {}
+    :mass_to_charge => @says_mass_to_charge = true
     :molecular_formula if @awaits_calculated() => {}
     :label(label) if @label is none and not @is_next_label(all[at..]) => @label = label
     :label(label) if @is_second_label(all, at) => {
@@ -149,6 +150,11 @@ pub fn Draft.is_data(self, is_spectrum: Bool, has_label: Bool) -> Bool {
   if @says_calculated and @formula is not none { return true }
   (is_spectrum or has_label or @says_calculated or @says_found)
     and (is_accurate_mass(@measured) or is_accurate_mass(@calculated))
+}
+
+// Says whether this is an ion's label or its mass, or both.
+pub fn Draft.has_ion(self) -> Bool {
+  @label is not none or is_accurate_mass(@measured) or (@says_mass_to_charge and @is_bare_number())
 }
 
 // Says whether this is just a number, of a size that a mass might have.

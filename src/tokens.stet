@@ -53,8 +53,13 @@ pub type Kind =
 // The last punctuation before a token. A colon, a semicolon and "and" count as commas.
 pub type Gap = space | opening_bracket | comma
 
-// `follows_prose` is true if a word such as "the" or "was" was dropped just before it.
-pub data Token { kind: Kind, start: Size, gap: Gap, follows_prose: Bool = false }
+pub data Token {
+  kind: Kind,
+  start: Size,
+  gap: Gap,
+  follows_prose: Bool = false,  // A word such as "the" or "was" was dropped just before it.
+  depth: Int = 0,               // Brackets opened, less those closed, up to the end of it.
+}
 
 // What has been dropped since the last token.
 data Dropped { gap: Gap = :space, has_prose: Bool = false }
@@ -85,7 +90,7 @@ pub fn tokenize(text: Str) -> List<Token> {
   var input = scan.new(text), dropped = Dropped {}
   first = block_start(edit input) else :paragraph_start
   var found: List<Token> = [Token { kind: first, start: 0, gap: :space }]
-  var is_heading = first is :heading_start
+  var is_heading = first is :heading_start, depth = 0
 
   while not input.is_at_end() {
     start = input.offset()
@@ -95,11 +100,14 @@ pub fn tokenize(text: Str) -> List<Token> {
       read_kind(edit input, found[found.size - 1], edit dropped)
     }
 
+    if input.text_since(start) is "(" | "[" { depth += 1 }
+    if input.text_since(start) is ")" | "]" { depth -= 1 }
+
     kind = next else continue
     if kind is :paragraph_start | :heading_start { is_heading = kind is :heading_start }
     is_repeat = kind is :other and found[found.size - 1].kind is :other
     if not is_repeat and not (is_heading and kind is :sentence_end) {
-      found.push(Token { kind, start, gap: dropped.gap, follows_prose: dropped.has_prose })
+      found.push(Token { kind, start, gap: dropped.gap, follows_prose: dropped.has_prose, depth })
     }
 
     dropped = Dropped {}
@@ -144,6 +152,8 @@ fn read_kind(edit input: Scanner, previous: Token, edit dropped: Dropped) -> Kin
     _ = eat_any(edit input, [".", "'d", "’d", "'D", "’D"])
   }
 
+  // The sentence goes on in "303.0499 resp. 325.0319".
+  if word == "resp" and input.rest.bytes is ['.', ' ', '0'..='9', ..] { _ = input.eat(".") }
   if word is "for" | "exact" | "mass" | "da" { return none }
   if word == "analysis" and previous.kind is :analysis { return none }
   if not linking_words.has(word) {
