@@ -195,6 +195,10 @@ const fragments: List<Text> = [
   "molecular formula ",
   "the ",
   "[M+H]+ calcd 111.1111 ",
+  "calcd (found) C, 11.11 (66.66) ",
+  "found/calcd C, 55.55/11.11 ",
+  "procyanidin B2 (1) ",
+  "(calcd 222.2222 and 333.3333) ",
 ]
 
 test "in any jumble, what's found and every label stay, and a second run changes nothing" (
@@ -203,7 +207,9 @@ test "in any jumble, what's found and every label stay, and a second run changes
   text = heading + picks.map(pick => fragments[Int(pick) % fragments.size]).join("")
   settings = Settings { mass_table: sample_table() }
   revised = refresh(text, settings).revised.utf8_lossy()
-  for kept in ["found 777.7777", "found C, 77.77", "[M+H]+", "[M-2H]2-"] {
+  for kept in [
+    "found 777.7777", "found C, 77.77", "(66.66)", "C, 55.55/", "B2 (1)", "[M+H]+", "[M-2H]2-",
+  ] {
     expect revised.count(kept) == text.count(kept)
   }
 
