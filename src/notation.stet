@@ -59,17 +59,18 @@ pub fn is_inline_space(char: Char) -> Bool {
   char is ' ' | '\t' | '\r' | '\u{a0}' | '\u{2002}'..='\u{200b}' | '\u{202f}' | '\u{feff}'
 }
 
-pub const emphasis_marks: List<Text> = [
+const emphasis_marks: List<Text> = [
   "*", "_", "<i>", "</i>", "<em>", "</em>", "<b>", "</b>", "<strong>", "</strong>",
 ]
+
+pub fn eat_emphasis_mark(edit input: Scanner) -> Bool {
+  input.peek() is some('*' | '_' | '<') and emphasis_marks.any(mark => input.eat(mark))
+}
 
 // Skips the marks that begin or end italics and bold, and says whether there were any.
 pub fn eat_emphasis(edit input: Scanner) -> Bool {
   start = input.offset()
-  while emphasis_marks.first_where(mark => input.rest.starts_with(mark)) is some(mark) {
-    _ = input.eat(mark)
-  }
-
+  while eat_emphasis_mark(edit input) {}
   input.offset() > start
 }
 

@@ -26,8 +26,8 @@ pub data Partner { pairing: Pairing, number: Number }
 pub data Percentage {
   element: Text,
   number: Number,
-  partner: Partner? = none,
-  is_shift: Bool = false,  // It comes after a δ, as in "δ H 7.26".
+  partner: Frozen<Partner>? = none,  // Few have one, and this keeps every token small.
+  is_shift: Bool = false,            // It comes after a δ, as in "δ H 7.26".
 }
 
 pub type Kind =
@@ -145,7 +145,7 @@ fn read_kind(edit input: Scanner, previous: Token, edit dropped: Dropped) -> Kin
     return :other
   }
 
-  spelled: Text = input.eat_chars_while(is_in_word)
+  spelled = input.eat_chars_while(is_in_word)
   word = spelled.lower_ascii()
   if word.is_empty() { return read_punctuation(edit input, previous, edit dropped) }
   if word is "calcd" | "calc" | "obsd" | "obs" | "exptl" | "exp" {
@@ -157,7 +157,9 @@ fn read_kind(edit input: Scanner, previous: Token, edit dropped: Dropped) -> Kin
   if word is "for" | "exact" | "mass" | "da" { return none }
   if word == "analysis" and previous.kind is :analysis { return none }
   if not linking_words.has(word) {
-    return if formula.is_symbol(spelled) { :element(spelled) } else { keyword(word) }
+    // With a hyphen, as in H-2, a symbol begins a position.
+    is_element = spelled.size <= 2 and input.peek() != '-' and formula.is_symbol(spelled)
+    return if is_element { :element(spelled) } else { keyword(word) }
   }
 
   if word == "and" { dropped.gap = :comma }
@@ -177,7 +179,7 @@ fn context(previous: Token, dropped: Dropped) -> mentions.Context {
 
 fn read_punctuation(edit input: Scanner, previous: Token, edit dropped: Dropped) -> Kind? {
   // One mark at a time, since the next may begin a bold number.
-  if notation.emphasis_marks.any(mark => input.eat(mark)) or input.eat("(%)") { return none }
+  if notation.eat_emphasis_mark(edit input) or input.eat("(%)") { return none }
 
   // Passing all of "(MeOH)(…)" at once saves reading the rest of it again from each bracket.
   if not is_bracketed_keyword(input) and formula.read(edit input) is not none { return :other }
@@ -280,7 +282,7 @@ fn read_percentage(edit input: Scanner, previous: Token) -> Percentage? {
   })
 }
 
-fn read_partner(edit input: Scanner) -> Partner? {
+fn read_partner(edit input: Scanner) -> Frozen<Partner>? {
   attempt(edit input, (edit ahead) => {
     skip_spaces(edit ahead)
     pairing: Pairing = if ahead.eat("(") {
@@ -296,7 +298,7 @@ fn read_partner(edit input: Scanner) -> Partner? {
     skip_percent_sign(edit ahead)
     if pairing is :brackets and not ahead.eat(")") { return none }
     skip_percent_sign(edit ahead)
-    if ahead.peek() == '/' { none } else { some(Partner { pairing, number }) }
+    if ahead.peek() == '/' { none } else { some(Frozen.of(Partner { pairing, number })) }
   })
 }
 
