@@ -5,6 +5,7 @@
 - **Which ions are "listed"?** Here, every label that the manuscript has anywhere, and any given by `--ion`.
 - **What is the tolerance?** Here, 5 ppm for a mass, 0.5 for a low-resolution mass and 0.4 points for a percentage. Each has an option.
 - **Does an ion's mass count its electrons?** Here it does. Many papers leave them out, so there is `--ignore-electrons`.
+- **Does a table's row count as an analysis that has to be checked or flagged?** Here it doesn't: columns aren't read, so percentages under `Calcd` and `Found` headings are passed over.
 
 ## Rules that must always hold
 1. A value that I measured is never changed.
