@@ -37,7 +37,7 @@ pub fn read(all: [Token], start: Size) -> Draft? {
   if draft.end == start { return none }
 
   // The lists may not be what they seem, as in "C, 59.61 (59.50)" or "C, 59.50 (found)".
-  draft.is_unclear = match all.get(draft.end)?.kind {
+  draft.is_unclear = draft.is_unclear or match all.get(draft.end)?.kind {
     some(:number(_)) => true
     some(:found) => not draft.says_found
     else => not draft.says_found
@@ -148,7 +148,9 @@ fn Draft.read_calculation(edit self, all: [Token]) {
   }
 
   @calculated = @read_percentages(all, @end + skipped)
-  if not @calculated.is_empty() { (@formula, @weight) = (given, weight) }
+  if @calculated.is_empty() { return }
+  (@formula, @weight) = (given, weight)
+  @is_unclear = values.is_called_found(all[@end..], not @measured.is_empty())
 }
 
 // One element and a number with nothing else may be a chemical shift, as in "δ H 7.26", and a whole

@@ -35,6 +35,7 @@ pub fn Draft.new() -> Draft { Draft {} }
 pub fn Draft.accept(edit self, all: [Token], at: Size) -> Bool {
   after = all[at + 1..]
   if @awaits_calculated() and @may_introduce_measurement(all, at) { @needs_found = true }
+  if @awaits_calculated() and @may_be_next_peak(all[at]) { @is_unclear = true }
   match all[at].kind {
     :mass_to_charge => @says_mass_to_charge = true
     :molecular_formula if @awaits_calculated() => {}
@@ -47,7 +48,10 @@ pub fn Draft.accept(edit self, all: [Token], at: Size) -> Bool {
     :requires if not @says_calculated and (@formula is not none or @label is not none) => {
       @begin_calculation(all, at)
     }
-    :number(number) if @awaits_calculated() => @calculated = number
+    :number(number) if @awaits_calculated() => {
+      @calculated = number
+      if values.is_called_found(after, @measured is not none) { @is_unclear = true }
+    }
     :number(number) if @measured is none and (@says_found or not @says_calculated) => {
       @measured = number
     }
@@ -75,6 +79,17 @@ fn Draft.may_introduce_measurement(self, all: [Token], at: Size) -> Bool {
   touches_keyword = all[at - 1].kind is :calculated | :requires and token.gap is :space
   token.follows_prose
     or (token.kind is :mass_to_charge and @measured is none and not touches_keyword)
+}
+
+// The calculated value may have been left out, as in "303.0502 [M+H]+ calcd for C15H11O7; m/z
+// 285.0391" or "… and 285.0391".
+fn Draft.may_be_next_peak(self, token: Token) -> Bool {
+  is_listed = token.follows_prose and token.gap is :comma
+  @measured is not none and match token.kind {
+    :mass_to_charge => is_listed or token.follows_stop
+    :number(_) => is_listed
+    else => false
+  }
 }
 
 fn Draft.begin_calculation(edit self, all: [Token], at: Size) {

@@ -199,6 +199,22 @@ const fragments: List<Text> = [
   "found/calcd C, 55.55/11.11 ",
   "procyanidin B2 (1) ",
   "(calcd 222.2222 and 333.3333) ",
+] + measurements
+
+// Each of these is a measurement, whatever comes before or after it.
+const measurements: List<Text> = [
+  "HRMS m/z 888.8881 ",
+  "; m/z 888.8882 (base peak) ",
+  "and m/z 888.8883 (water loss) ",
+  "999.9991 (found) ",
+  "999.9992 [M+H]+ (obsd.) ",
+  "999.9993 m/z (found) ",
+  "999.9994 [found] ",
+  "999.9995 [M+H]+ was observed too ",
+  "999.9996 found, 111.1111 calcd, so ",
+  "H, 9.91 (found) ",
+  "H, 9.92 [found] ",
+  "H, 9.93 found, N, 9.94 found, so ",
 ]
 
 test "in any jumble, what's found and every label stay, and a second run changes nothing" (
@@ -209,11 +225,63 @@ test "in any jumble, what's found and every label stay, and a second run changes
   revised = refresh(text, settings).revised.utf8_lossy()
   for kept in [
     "found 777.7777", "found C, 77.77", "(66.66)", "C, 55.55/", "B2 (1)", "[M+H]+", "[M-2H]2-",
-  ] {
+  ] + measurements {
     expect revised.count(kept) == text.count(kept)
   }
 
   expect refresh(revised, settings).findings.corrections.is_empty()
+}
+
+// A random jumble seldom makes a line that's corrected, and all of these do.
+const miscopied_lines: List<Text> = [
+  "m/z |303.0502 |[M+H]+ |(|calcd |for C9H9, |111.1111 |)",
+  "m/z |303.0502 |[M+H]+ |calcd |111.1111 ",
+  "[M+H]+ |calcd |111.1111 |; |found 303.0502 ",
+  "calcd |for C9H9, |111.1111 |[M+H]+ ",
+  "found 303.0502 |[M+H]+ |calcd |for C9H9, |111.1111 ",
+  "Found: 303.0502, |[M+H]+ |requires |111.1111 ",
+  "Anal. |Calcd |for C9H9: |C, 11.11 |. |Found: C, 59.50 ",
+  "Needles |; |calcd |C, 11.11 ",
+  "Found: C, 59.50. |C9H9 requires |C, 11.11 ",
+  "Anal. |calcd (found): |C, 11.11 (59.50) ",
+]
+
+// Puts the text between each two parts of each line, and also in place of the rest of the line.
+fn each_line_with(text: Str) -> Text {
+  parts = each(miscopied_lines).split('|').map(part => "{part}")
+  at = each(0..=parts.size)
+  "{parts[..at].join("")}{text}{if each(true, false) { parts[at..].join("") } else { "" }}"
+}
+
+test "each miscopied line is corrected when it's by itself" {
+  revised = refreshed(each(miscopied_lines).replace("|", ""))
+  expect not ["11.11", "C9H9", "!"].any(left => revised.contains(left))
+}
+
+test "a measurement after m/z, or before its word, is kept anywhere in a line" {
+  measurement = each(measurements)
+  expect refreshed(each_line_with(measurement)).contains(measurement)
+}
+
+test "a line's only values are left if later prose calls them found" {
+  text =
+    each("Calcd for C15H10O7: C, 59.50; H, 3.40 were found", "[M+H]+ calcd 303.0502 as we found")
+  expect refreshed(text).starts_with("{text}\n! not checked: it isn't clear which values")
+}
+
+test "an m/z or a later \"found\" doesn't hide a value that's plainly calculated" {
+  text = each(
+    "m/z 303.0502 [M+H]+ (calcd for C15H11O7, m/z THEORY)",
+    "calcd for C15H11O7 [M+H]+; m/z THEORY, found 303.0502",
+    "An ion at m/z 303.0502 [M+H]+ (calcd THEORY) was observed",
+    "The [M+H]+ ion (calcd THEORY) was not found",
+    "[M+H]+ calcd THEORY found: 303.0502",
+    "[M+H]+ calcd THEORY. Found, 303.0502. Calcd: C, 59.61",
+    "Found: [M+H]+, 303.0502. C15H11O7 requires THEORY. Experimental details follow",
+    "Found: [M+H]+, 303.0502. C15H11O7 requires THEORY, measured on a TOF",
+    "found 303.0502 [M+H]+ calcd THEORY found 325.0321 [M+Na]+ calcd 325.0319",
+  )
+  expect refreshed(text.replace("THEORY", "111.1111")) == text.replace("THEORY", "303.0499")
 }
 
 // Some of these end in what could be a formula, a number or an intensity.

@@ -58,11 +58,12 @@ pub data Token {
   start: Size,
   gap: Gap,
   follows_prose: Bool = false,  // A word such as "the" or "was" was dropped just before it.
+  follows_stop: Bool = false,   // It comes just after a semicolon or a full stop.
   depth: Int = 0,               // Brackets opened, less those closed, up to the end of it.
 }
 
 // What has been dropped since the last token.
-data Dropped { gap: Gap = :space, has_prose: Bool = false }
+data Dropped { gap: Gap = :space, has_prose: Bool = false, has_stop: Bool = false }
 
 // Returns the kinds of the first few tokens, to match against a pattern.
 pub fn kinds(rest: [Token], count: Size) -> List<Kind> {
@@ -106,11 +107,19 @@ pub fn tokenize(text: Str) -> List<Token> {
     kind = next else continue
     if kind is :paragraph_start | :heading_start { is_heading = kind is :heading_start }
     is_repeat = kind is :other and found[found.size - 1].kind is :other
-    if not is_repeat and not (is_heading and kind is :sentence_end) {
-      found.push(Token { kind, start, gap: dropped.gap, follows_prose: dropped.has_prose, depth })
+    is_stop = kind is :sentence_end
+    if not is_repeat and not (is_heading and is_stop) {
+      found.push(Token {
+        kind,
+        start,
+        gap: dropped.gap,
+        follows_prose: dropped.has_prose,
+        follows_stop: dropped.has_stop,
+        depth,
+      })
     }
 
-    dropped = Dropped {}
+    dropped = Dropped { has_stop: is_stop }
   }
 
   found
@@ -185,9 +194,10 @@ fn read_punctuation(edit input: Scanner, previous: Token, edit dropped: Dropped)
   if not is_bracketed_keyword(input) and formula.read(edit input) is not none { return :other }
   match try input.next() {
     '=' => {}
-    ',' | ';' | ':' => dropped.gap = :comma
+    ',' | ':' => dropped.gap = :comma
+    ';' => (dropped.gap, dropped.has_stop) = (:comma, true)
     '(' => dropped.gap = :opening_bracket
-    '[' if input.rest.starts_with("calc") => dropped.gap = :opening_bracket
+    '[' if input.rest.starts_with("calc") or is_at_found(input) => dropped.gap = :opening_bracket
     ')' => {
       // Brackets around one label or formula don't end anything.
       is_enclosed = previous.gap is :opening_bracket
@@ -205,7 +215,12 @@ fn read_punctuation(edit input: Scanner, previous: Token, edit dropped: Dropped)
 // The letters of "(FOUND)" are all elements.
 fn is_bracketed_keyword(input: Scanner) -> Bool {
   var ahead = copy input
-  ahead.eat("(") and keyword(ahead.eat_chars_while(is_in_word).lower_ascii()) is :found
+  ahead.eat("(") and is_at_found(ahead)
+}
+
+fn is_at_found(input: Scanner) -> Bool {
+  var ahead = copy input
+  keyword(ahead.eat_chars_while(is_in_word).lower_ascii()) is :found
 }
 
 fn eat_molecular_formula(edit input: Scanner) -> Bool {

@@ -1,5 +1,6 @@
 // A number from the manuscript, once it's known whether it was calculated or measured.
 import ./findings { Unchecked }
+import ./pairs
 import ./span { Span }
 import ./theory { Figure, Places }
 import ./tokens { Number, Token }
@@ -48,4 +49,34 @@ pub fn awaits_measurement(before: [Token]) -> Bool {
 pub fn is_aside(rest: [Token]) -> Bool {
   [word, next, ..] = rest else return false
   word.kind is :calculated and word.follows_prose and next.gap is :comma
+}
+
+// Says whether a "found" among the tokens after a value describes that value, as in "303.0502
+// [M+H]+ (found)". If the line has another measurement, the word has to be in the same phrase.
+pub fn is_called_found(after: [Token], has_measurement: Bool) -> Bool {
+  for at, token in after {
+    if token.follows_stop { return false }
+    if has_measurement and (token.gap is :comma or token.kind is :other) { return false }
+    if token.kind is :found { return not has_own_value(after[at..]) }
+    if token.kind is not :label(_) | :mass_to_charge | :formula(_) | :other { return false }
+  }
+
+  false
+}
+
+fn is_set_off(token: Token) -> Bool { token.gap is :comma or token.follows_stop }
+
+// Says whether the word that comes first introduces a value.
+fn has_own_value(rest: [Token]) -> Bool {
+  // In "303.0502 found, 303.0499 calcd", each word comes after its value.
+  if ends_phrase(rest) and rest.size > 2 and ends_phrase(rest[2..]) { return false }
+  next = rest[1..].first_where(token => token.kind is not :mass_to_charge | :label(_) | :formula(_))
+  next?.kind is some(:number(_) | :percentage(_)) or pairs.read_words(rest) is not none
+}
+
+fn ends_phrase(rest: [Token]) -> Bool {
+  rest[0].kind is :found | :calculated
+    and rest[0].gap is :space
+    and not rest[0].follows_stop
+    and (rest.size == 1 or is_set_off(rest[1]) or rest[1].kind is :closing_bracket)
 }
