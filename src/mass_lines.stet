@@ -44,6 +44,9 @@ pub fn Draft.accept(edit self, all: [Token], at: Size) -> Bool {
       @has_two_labels = @has_two_labels or label.ion != @label?.ion
     }
     :formula(found) if @formula is none and @is_ion_formula(all, at) => @formula = found
+    :formula(found) if found.is_introduced and @awaits_calculated() and @has_solvent() => {
+      @formula = found
+    }
     :calculated if not @says_calculated => @begin_calculation(all, at)
     :requires if not @says_calculated and (@formula is not none or @label is not none) => {
       @begin_calculation(all, at)
@@ -69,6 +72,8 @@ pub fn Draft.accept(edit self, all: [Token], at: Size) -> Bool {
 }
 
 fn Draft.awaits_calculated(self) -> Bool { @says_calculated and @calculated is none }
+
+fn Draft.has_solvent(self) -> Bool { @formula is some(given) and given.may_be_solvent() }
 
 fn Draft.is_calculated(self, token: Token) -> Bool { @calculated?.span.start == token.start }
 

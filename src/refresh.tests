@@ -199,7 +199,9 @@ const fragments: List<Text> = [
   "found/calcd C, 55.55/11.11 ",
   "procyanidin B2 (1) ",
   "(calcd 222.2222 and 333.3333) ",
-] + measurements
+]
+  + measurements
+  + solvents
 
 // Each of these is a measurement, whatever comes before or after it.
 const measurements: List<Text> = [
@@ -217,6 +219,16 @@ const measurements: List<Text> = [
   "H, 9.93 found, N, 9.94 found, so ",
 ]
 
+// None of these is the compound's formula, wherever it stands.
+const solvents: List<Text> = [
+  "(CH3OH) ",
+  "(CH3CN; ",
+  "in CH2Cl2 ", "(in CHCl3 ",
+  "from C₆H₅CH₃; ",
+  "over Na2SO4. ",
+  "procyanidin B2: ",
+]
+
 test "in any jumble, what's found and every label stay, and a second run changes nothing" (
   picks: List<u8>,
 ) {
@@ -225,7 +237,9 @@ test "in any jumble, what's found and every label stay, and a second run changes
   revised = refresh(text, settings).revised.utf8_lossy()
   for kept in [
     "found 777.7777", "found C, 77.77", "(66.66)", "C, 55.55/", "B2 (1)", "[M+H]+", "[M-2H]2-",
-  ] + measurements {
+  ]
+      + measurements
+      + solvents {
     expect revised.count(kept) == text.count(kept)
   }
 
@@ -240,9 +254,9 @@ const miscopied_lines: List<Text> = [
   "calcd |for C9H9, |111.1111 |[M+H]+ ",
   "found 303.0502 |[M+H]+ |calcd |for C9H9, |111.1111 ",
   "Found: 303.0502, |[M+H]+ |requires |111.1111 ",
-  "Anal. |Calcd |for C9H9: |C, 11.11 |. |Found: C, 59.50 ",
+  "Anal. |Calcd |for |C9H9: |C, 11.11 |. |Found: C, 59.50 ",
   "Needles |; |calcd |C, 11.11 ",
-  "Found: C, 59.50. |C9H9 requires |C, 11.11 ",
+  "Found: C, 59.50. |C9H9 |requires |C, 11.11 ",
   "Anal. |calcd (found): |C, 11.11 (59.50) ",
 ]
 
@@ -261,6 +275,31 @@ test "each miscopied line is corrected when it's by itself" {
 test "a measurement after m/z, or before its word, is kept anywhere in a line" {
   measurement = each(measurements)
   expect refreshed(each_line_with(measurement)).contains(measurement)
+}
+
+test "a solvent is kept anywhere in a line" {
+  solvent = each(solvents)
+  expect refreshed(each_line_with(solvent)).contains(solvent)
+}
+
+test "a small formula that only stands near a calculation is flagged, and a larger one corrected" {
+  text = each("Needles, FORMULA: calcd C, 59.61", "302 [M]+ (FORMULA, calcd 302.04)")
+  small = text.replace("FORMULA", "C8H10")
+  expect refreshed(small)
+    == "{small}\n! not checked: C8H10 may be a solvent, so put this line's formula after \"calcd for\""
+  expect refreshed(text.replace("FORMULA", "C9H10")) == text.replace("FORMULA", "C15H10O7")
+}
+
+test "a small formula that the words introduce is corrected, even with a solvent near it" {
+  text = each(
+    "Needles from CH3OH; calcd for FORMULA: C, 59.61",
+    "302 [M]+ (CH3OH; calcd for FORMULA, 302.04)",
+    "HRMS in CH3OH [M]+ calcd for FORMULA 302.04",
+    "[M]+ calcd FORMULA 302.04",
+    "FORMULA requires C, 59.61",
+    "Elemental analysis: FORMULA, calcd C, 59.61",
+  )
+  expect refreshed(text.replace("FORMULA", "CH4O")) == text.replace("FORMULA", "C15H10O7")
 }
 
 test "a line's only values are left if later prose calls them found" {

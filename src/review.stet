@@ -173,6 +173,7 @@ fn correct_formula(edit found: Findings, given: WrittenFormula, compound: Atoms)
   }
 
   if given.atoms == compound { return }
+  refuse_solvent(given)
   replacement = given.rewritten(compound)
   found.corrections.push(Correction { span: given.span, replacement, what: "formula" })
 }
@@ -191,6 +192,7 @@ fn correct_ion_formula(
   right = line.ion.atoms(compound)
   refuse_other_isotopes(given, right)
   if given.atoms == right and (given.charge is none or given.charge == line.ion.charge) { return }
+  refuse_solvent(given)
   charge = if given.charge is none { "" } else { ion.charge_text(line.label) }
   replacement = given.rewritten(right, charge)
   found.corrections.push(Correction {
@@ -198,6 +200,13 @@ fn correct_ion_formula(
     replacement,
     what: "formula of {line.label}",
   })
+}
+
+fn refuse_solvent(given: WrittenFormula) {
+  if not given.may_be_solvent() { return }
+  fail Unchecked {
+    reason: "{given.text} may be a solvent, so put this line's formula after \"calcd for\"",
+  }
 }
 
 // An isotope in a formula is no slip of the pen, so it mustn't be corrected away.

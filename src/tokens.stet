@@ -63,7 +63,12 @@ pub data Token {
 }
 
 // What has been dropped since the last token.
-data Dropped { gap: Gap = :space, has_prose: Bool = false, has_stop: Bool = false }
+data Dropped {
+  gap: Gap = :space,
+  has_prose: Bool = false,
+  has_stop: Bool = false,
+  has_for: Bool = false,
+}
 
 // Returns the kinds of the first few tokens, to match against a pattern.
 pub fn kinds(rest: [Token], count: Size) -> List<Kind> {
@@ -142,7 +147,7 @@ fn read_kind(edit input: Scanner, previous: Token, edit dropped: Dropped) -> Kin
   if read_label(edit input) is some(label) { return :label(label) }
   if read_percentage(edit input, previous) is some(found) { return :percentage(found) }
   if read_reversed_percentage(edit input) is some(found) { return :percentage(found) }
-  if read_formula(edit input, previous) is some(kind) { return kind }
+  if read_formula(edit input, previous, dropped) is some(kind) { return kind }
   if previous.kind is :number(_) | :label(_) and skip_intensity(edit input) { return none }
   if mentions.read(edit input, context(previous, dropped)) is some(mention) {
     return :mention(mention)
@@ -163,6 +168,7 @@ fn read_kind(edit input: Scanner, previous: Token, edit dropped: Dropped) -> Kin
 
   // The sentence goes on in "303.0499 resp. 325.0319".
   if word == "resp" and input.rest.bytes is ['.', ' ', '0'..='9', ..] { _ = input.eat(".") }
+  if word == "for" { dropped.has_for = true }
   if word is "for" | "exact" | "mass" | "da" { return none }
   if word == "analysis" and previous.kind is :analysis { return none }
   if not linking_words.has(word) {
@@ -253,18 +259,29 @@ fn read_label(edit input: Scanner) -> Label? {
   })
 }
 
-fn read_formula(edit input: Scanner, previous: Token) -> Kind? {
+fn read_formula(edit input: Scanner, previous: Token, dropped: Dropped) -> Kind? {
   first = try written.read(edit input)
   if may_end_name(first, previous) and mentions.is_at_name_end(input) { return :other }
+  is_bracketed = first.bracket == :round or dropped.gap is :opening_bracket
+  is_introduced =
+    not is_bracketed and (dropped.has_for or is_by_keyword(previous, first.span, input))
 
   // No one part of "C15 H10 O7" may be corrected as if it were the whole formula.
-  var kind = Kind.formula(first)
+  var kind = Kind.formula(WrittenFormula { ..first, is_introduced })
   loop {
     var ahead = copy input
     if not ahead.eat(" ") or ahead.peek() is not some('A'..='Z') { return kind }
     if written.read(edit ahead) is none { return kind }
     (input, kind) = (ahead, :other)
   }
+}
+
+// Says whether a formula is the one in "calcd CH4O" or "CH4O requires", but not "in CH4O requires".
+fn is_by_keyword(previous: Token, span: Span, after: Scanner) -> Bool {
+  if previous.kind is :calculated | :molecular_formula | :analysis { return true }
+  before = after.text[..span.start].trim_end().last_bytes(4).lower_ascii()
+  after.rest.trim_start().starts_with("requires")
+    and not (before.ends_with("in") or before == "from")
 }
 
 // Tells B2, C1 and Rg1 from C15H10O7 and CO2, which are formulas wherever they stand.

@@ -17,6 +17,15 @@ pub data WrittenFormula {
   bracket: Bracket?,
   charge: Charge?,
   solvates: List<Solvate>,
+  is_introduced: Bool = false,  // By words such as "calcd for" or "molecular formula".
+}
+
+// Xylene and octane are the largest of the usual solvents.
+const max_solvent_carbons = 8
+
+// Only its size tells the CH3OH in "[M+H]+ (CH3OH; calcd 303.0499)" from a miscopied formula.
+pub fn WrittenFormula.may_be_solvent(self) -> Bool {
+  not @is_introduced and @atoms.count("C") <= max_solvent_carbons
 }
 
 // Reads a whole word that's a formula. It needs a subscript, or "UV" and "In" would be formulas.
