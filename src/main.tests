@@ -3,6 +3,7 @@ import server/scenarios {
   CommandResult, check_all_or_nothing, check_concurrent, read_file, run_command, write_file,
 }
 import ./helpers
+import ./model { Paper }
 
 fn paper(calculation: Str) -> Text {
   "\u{feff}Compound 1 = C15H10O7\r\nm/z 303.0502 [M +\r\nH]+ (calcd for {calculation})"
@@ -53,6 +54,21 @@ test "the options set the tolerance, the other ions and the electrons" with scen
       == CommandResult { exit_code: 1, stdout }
     expect run_command("paper -m table --low-resolution 38").exit_code == 0
   })
+}
+
+test "the manuscript, the report and the exit code are the model's" (drawn: Paper) with scenarios {
+  with_tool(
+    () => for is_check in [true, false] {
+      expected = drawn.expected(is_check)
+      write_file("paper", expected.draft)
+      run = run_command("paper -m table{drawn.arguments()}{if is_check { " --check" } else { "" }}")
+      expect run.stdout == expected.report
+      expect read_file("paper") == if is_check { expected.draft } else { expected.revised }
+
+      is_done = expected.flags == 0 and read_file("paper") == expected.revised
+      expect run.exit_code == if is_done and not expected.draft.is_empty() { 0 } else { 1 }
+    }
+  )
 }
 
 test "a manuscript with nothing to check doesn't pass" with scenarios {
