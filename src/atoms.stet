@@ -36,6 +36,11 @@ pub fn Atoms.plus(take self, times: Int, group: Atoms) -> Atoms {
   self
 }
 
+pub fn Atoms.only(take self, is_kept: fn(Str) -> Bool) -> Atoms {
+  @counts.retain((symbol, _) => is_kept(symbol))
+  self
+}
+
 test "an element that's all taken away leaves no trace" {
   hydrogen = Atoms.one("H")
   expect Atoms.one("C").plus(4, hydrogen).count("H") == 4

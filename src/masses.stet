@@ -35,7 +35,24 @@ pub fn parse(text: Str) -> MassTable {
   MassTable { rows }
 }
 
+// In an Amount's units.
+pub spec fn MassTable.atomic_mass(self, symbol: Text, scale: Scale) -> Int {
+  row = @rows.get(symbol) else return 0
+  if scale is :average { row.average.units } else { row.monoisotopic.units }
+}
+
+pub spec fn MassTable.weight(self, composition: Atoms, scale: Scale) -> Int {
+  composition.counts.entry_list().sum(atom => atom.value * @atomic_mass(atom.key, scale))
+}
+
 pub fn MassTable.weigh(self, composition: Atoms, scale: Scale) -> Amount {
+  claim if succeeds { result.units == @weight(composition, scale) }
+
+  // No atom is left out for want of a mass.
+  claim if succeeds {
+    every symbol, _ in composition.counts { @atomic_mass(symbol, scale) > 0 }
+  }
+
   var total: Amount = 0
   for symbol, count in composition.counts {
     row = @rows.get(symbol) else fail NotInTable { symbol }

@@ -25,7 +25,7 @@ pub data Weightless {}
 pub const electron_mass: Amount = 0.000548579909  // CODATA 2018
 
 // How many of an Amount's units make 1.
-const one = 1_000_000_000_000
+pub const one = 1_000_000_000_000
 
 pub fn mass_to_charge(
   ion: Atoms,
@@ -33,6 +33,12 @@ pub fn mass_to_charge(
   mass_table: MassTable,
   electron: Amount,
 ) -> MassToCharge {
+  // A cation has lost electrons, and an anion has gained them.
+  claim if succeeds {
+    result.mass.units + charge * electron.units == mass_table.weight(ion, :monoisotopic)
+      and result.charges == max(charge, -charge)
+  }
+
   units = i128(mass_table.weigh(ion, :monoisotopic).units) - i128(electron.units) * charge
   if ion.counts.is_empty() or units <= 0 { fail Weightless {} }
   mass = Amount.units(Int.of(units) else fail atoms.TooLarge {})
@@ -41,13 +47,15 @@ pub fn mass_to_charge(
 
 // An analysis doesn't tell isotopes apart, so each counts toward its element.
 pub fn share(element: Str, sample: Atoms, mass_table: MassTable) -> Share {
-  var of_element = Atoms()
-  for symbol, count in sample.counts {
-    if formula.element_of(symbol) == element or symbol == element {
-      of_element = of_element.plus(count, Atoms.one(symbol))
-    }
+  claim if succeeds { result.whole.units == mass_table.weight(sample, :average) }
+  claim if succeeds {
+    result.part.units
+      == sample.counts.entry_list()
+        .filter(atom => atom.key == element or formula.element_of(atom.key) == element)
+        .sum(atom => atom.value * mass_table.atomic_mass(atom.key, :average))
   }
 
+  of_element = sample.only(symbol => formula.element_of(symbol) == element or symbol == element)
   Share { part: mass_table.weigh(of_element, :average), whole: mass_table.weigh(sample, :average) }
 }
 
@@ -101,16 +109,50 @@ fn Share.scaled_error(self, measured: Figure) -> i128 {
   i128(measured.value.units) * @whole.units - i128(@part.units) * 100 * one
 }
 
+// The digits of a number with so many decimals, without its point.
+spec fn digits_of(text: [u8], places: Places) -> [u8] {
+  point = text.size - places - 1
+  if places == 0 { return text }
+  if point >= 1 and text[point] == '.' { text[..point] + text[point + 1..] } else { [] }
+}
+
+// The text is the nearest number to numerator / denominator that has so many decimals, or the
+// greater of two that are as near.
+pub spec fn is_rounded(text: [u8], numerator: Int, denominator: Int, places: Places) -> Bool {
+  opaque
+  digits = digits_of(text, places)
+  halves = 2 * value_of_digits(digits, 10)
+  digits.size > 0
+    and (every digit in digits { '0' <= digit <= '9' })
+    and (halves - 1) * denominator <= 2 * numerator * 10.power(places) < (halves + 1) * denominator
+}
+
+pub spec fn MassToCharge.is_written_as(self, text: [u8], places: Places) -> Bool {
+  is_rounded(text, @mass.units, @charges * one, places)
+}
+
+pub spec fn Share.is_written_as(self, text: [u8], places: Places) -> Bool {
+  is_rounded(text, 100 * @part.units, @whole.units, places)
+}
+
 pub fn MassToCharge.written(self, places: Places) -> Text {
+  claim @is_written_as(result, places)
+
   write_fraction(@mass.units, i128(@charges) * one, places)
 }
 
 // Writes the weight of one molecule, given that of several.
 pub fn written_weight(total: Amount, molecules: Int, places: Places) -> Text {
+  claim if total >= 0 and molecules >= 1 {
+    is_rounded(result, total.units, molecules * one, places)
+  }
+
   write_fraction(total.units, i128(molecules) * one, places)
 }
 
 pub fn Share.written(self, places: Places) -> Text {
+  claim @is_written_as(result, places)
+
   write_fraction(i128(@part.units) * 100, @whole.units, places)
 }
 
@@ -136,12 +178,18 @@ fn side(error: i128) -> Str {
 }
 
 fn write_fraction(numerator: i128, denominator: i128, places: Places) -> Text {
+  claim if numerator >= 0 and denominator >= 1 {
+    is_rounded(result, numerator, denominator, places)
+  }
+
   scaled = numerator.mul_div(10.pow(places), denominator, :half_up)
     else panic("a mass or a percentage fits in an Amount")
   write_scaled(scaled, places)
 }
 
 fn write_scaled(scaled: i128, places: Places) -> Text {
+  claim if scaled >= 0 { digits_of(result, places) == zero_padded(scaled, places + 1) }
+
   var text = "{scaled}".pad_start(places + 1, '0')
   if places > 0 { text.insert(text.size - places, ".") }
   text

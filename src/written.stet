@@ -7,7 +7,12 @@ import ./notation { Charge, Subscript, attempt, digits, is_inline_space }
 import ./span { Span }
 
 // `parts` of the group for every `per` molecules of the compound.
-pub data Solvate { parts: Int, per: Int, group: Atoms }
+pub data Solvate { parts: Int, per: Int, group: Atoms } where per >= 1
+
+// How many such atoms this adds to so many molecules.
+spec fn Solvate.count(self, symbol: Text, molecules: Int) -> Int {
+  @parts * (molecules / @per) * @group.count(symbol)
+}
 
 // The span and the text leave out the solvates, which are the author's and are never corrected.
 pub data WrittenFormula {
@@ -111,15 +116,60 @@ fn read_proportion(edit input: Scanner) -> (Int, Int)? {
 pub data Sample { atoms: Atoms, molecules: Int }
 
 pub fn WrittenFormula.solvated(self, compound: Atoms) -> Sample {
-  var sample = copy compound, molecules = 1
-  for solvate in @solvates {
-    scale = solvate.per / molecules.gcd(solvate.per)
-    molecules = molecules.checked_mul(scale) else fail TooLarge {}
+  // Each molecule has exactly the stated proportion of each solvate.
+  claim if succeeds {
+    result.molecules >= 1 and every solvate in @solvates { result.molecules % solvate.per == 0 }
+  }
+
+  claim if succeeds {
+    every symbol: Text {
+      result.atoms.count(symbol)
+        == result.molecules * compound.count(symbol)
+          + @solvates.sum(solvate => solvate.count(symbol, result.molecules))
+    }
+  }
+
+  molecules = common_multiple(@solvates)
+  var sample = Atoms().plus(molecules, compound)
+  for at, solvate in @solvates {
+    invariant every symbol: Text {
+      sample.count(symbol)
+        == molecules * compound.count(symbol)
+          + @solvates[..at].sum(done => done.count(symbol, molecules))
+    }
+
     groups = solvate.parts.checked_mul(molecules / solvate.per) else fail TooLarge {}
-    sample = Atoms().plus(scale, sample).plus(groups, solvate.group)
+    sample = sample.plus(groups, solvate.group)
   }
 
   Sample { atoms: sample, molecules }
+}
+
+fn common_multiple(solvates: [Solvate]) -> Int {
+  claim if succeeds {
+    result >= 1 and every solvate in solvates { result % solvate.per == 0 }
+  }
+
+  var multiple = 1
+  for at, solvate in solvates {
+    invariant multiple >= 1 and every done in solvates[..at] { multiple % done.per == 0 }
+
+    multiple = least_multiple(multiple, solvate.per)
+  }
+
+  multiple
+}
+
+fn least_multiple(first: Int, second: Int) -> Int {
+  require first >= 1, second >= 1
+  claim if succeeds { result >= 1 and result % second == 0 }
+  claim if succeeds {
+    every factor: Int {
+      if factor >= 1 and first % factor == 0 { result % factor == 0 }
+    }
+  }
+
+  first.checked_mul(second / first.gcd(second)) else fail TooLarge {}
 }
 
 // Writes other atoms in this formula's style, followed by `charge`, which may be empty.
