@@ -8,3 +8,7 @@ pub data Flag { at: Size, message: Text }
 pub data Unchecked { reason: Text }
 
 pub data Findings { corrections: List<Correction> = [], flags: List<Flag> = [] }
+
+pub spec fn Findings.is_unchecked(self) -> Bool {
+  @corrections.is_empty() and @flags is [flag] and flag.message.starts_with("not checked: ")
+}

@@ -9,10 +9,12 @@ import ./formula
 import ./ion { Ion, Shortage }
 import ./mass_lines { MassLine }
 import ./masses { Amount, MassTable, NotInTable }
+import ./outcomes
 import ./span { Span }
 import ./theory { MassToCharge, Share, Tolerances, Weightless }
 import ./values { Calculated, Measured }
 import ./written { Sample, WrittenFormula }
+import ./notation { Charge }
 
 pub data ListedIon { label: Text, ion: Ion }
 
@@ -61,6 +63,27 @@ pub fn review(entry: Entry, declared: Compounds, settings: Settings) -> Findings
     }
   }
 
+  // Unless it's flagged as not checked, each of an entry's formulas and values comes out right.
+  claim if not result.is_unchecked() and entry.statement is :molecular_formula(given) {
+    outcomes.mends_molecular_formula(result.corrections, given, declared.composition(entry.subject))
+  }
+
+  claim if not result.is_unchecked() and entry.statement is :mass_line(line) {
+    of_ion = line.ion.atoms(declared.composition(entry.subject))
+    outcomes.mends_mass_line(result.corrections, line, of_ion, settings)
+  }
+
+  claim if not result.is_unchecked() and entry.statement is :analysis(analysis) {
+    compound = declared.composition(entry.subject)
+    outcomes.mends_analysis(
+      result.corrections,
+      analysis,
+      compound,
+      sample(analysis, compound),
+      settings.mass_table,
+    )
+  }
+
   compare(entry, declared, settings) catch e {
     reason: Text = match e {
       Unchecked(problem) => problem.reason
@@ -90,6 +113,12 @@ fn compare(entry: Entry, declared: Compounds, settings: Settings) -> Findings {
 }
 
 fn expected_mass(label: Ion, compound: Atoms, settings: Settings) -> MassToCharge {
+  claim if succeeds {
+    result.mass.units + label.charge * settings.electron.units
+        == settings.mass_table.weight(label.atoms(compound), :monoisotopic)
+      and result.charges == max(label.charge, -label.charge)
+  }
+
   theory.mass_to_charge(label.atoms(compound), label.charge, settings.mass_table, settings.electron)
 }
 
@@ -101,6 +130,10 @@ fn compare_mass_line(at: Size, line: MassLine, compound: Atoms, settings: Settin
       } else {
         true
       }
+  }
+
+  claim if succeeds {
+    outcomes.mends_mass_line(result.corrections, line, line.ion.atoms(compound), settings)
   }
 
   expected = expected_mass(line.ion, compound, settings)
@@ -124,6 +157,13 @@ fn compare_mass_line(at: Size, line: MassLine, compound: Atoms, settings: Settin
 
 // What was burned: the compound, with any solvates that the analysis gives it.
 fn sample(analysis: Analysis, compound: Atoms) -> Sample {
+  claim if succeeds {
+    match analysis.formula {
+      some(given) => identical(result, given.solvated(compound))
+      none => identical(result.atoms, compound) and result.molecules == 1
+    }
+  }
+
   if analysis.formula is some(given) {
     given.solvated(compound)
   } else {
@@ -133,6 +173,14 @@ fn sample(analysis: Analysis, compound: Atoms) -> Sample {
 
 // Returns the theory for each measured percentage, in order.
 fn expected_shares(analysis: Analysis, compound: Atoms, settings: Settings) -> List<Share> {
+  claim if succeeds {
+    mixture = sample(analysis, compound).atoms
+    result.size == analysis.measured.size and every index, (element, _) in analysis.measured {
+      result[index].part.units == theory.weight_of(element, mixture, settings.mass_table)
+        and result[index].whole.units == settings.mass_table.weight(mixture, :average)
+    }
+  }
+
   burned = sample(analysis, compound)
   analysis.measured.map(((element, _)) => theory.share(element, burned.atoms, settings.mass_table))
 }
@@ -140,6 +188,16 @@ fn expected_shares(analysis: Analysis, compound: Atoms, settings: Settings) -> L
 fn compare_analysis(at: Size, analysis: Analysis, compound: Atoms, settings: Settings) -> Findings {
   claim if succeeds {
     every correction in result.corrections { is_theoretical(correction.span, :analysis(analysis)) }
+  }
+
+  claim if succeeds {
+    outcomes.mends_analysis(
+      result.corrections,
+      analysis,
+      compound,
+      sample(analysis, compound),
+      settings.mass_table,
+    )
   }
 
   burned = sample(analysis, compound)
@@ -151,7 +209,14 @@ fn compare_analysis(at: Size, analysis: Analysis, compound: Atoms, settings: Set
     correct_value(edit found, given, right, "formula weight")
   }
 
-  for (element, given) in analysis.calculated {
+  for done, (element, given) in analysis.calculated {
+    invariant outcomes.covers_percentages(
+      found.corrections,
+      analysis.calculated[..done],
+      burned,
+      settings.mass_table,
+    )
+
     expected = theory.share(element, burned.atoms, settings.mass_table)
     correct_value(edit found, given, expected.written(given.places), "percentage of {element}")
   }
@@ -175,6 +240,7 @@ fn correct_formula(edit found: Findings, given: WrittenFormula, compound: Atoms)
   if given.atoms == compound { return }
   refuse_solvent(given)
   replacement = given.rewritten(compound)
+  check_reads_back(replacement, compound, none)
   found.corrections.push(Correction { span: given.span, replacement, what: "formula" })
 }
 
@@ -195,11 +261,17 @@ fn correct_ion_formula(
   refuse_solvent(given)
   charge = if given.charge is none { "" } else { ion.charge_text(line.label) }
   replacement = given.rewritten(right, charge)
+  check_reads_back(replacement, right, given.charge.map(_ => line.ion.charge))
   found.corrections.push(Correction {
     span: given.span,
     replacement,
     what: "formula of {line.label}",
   })
+}
+
+// Subscripts and charges can run together, so no formula is saved until it has been read back.
+fn check_reads_back(replacement: Str, composition: Atoms, charge: Charge?) {
+  if written.parse(replacement) != (composition, charge) { panic("a corrected formula reads back") }
 }
 
 fn refuse_solvent(given: WrittenFormula) {

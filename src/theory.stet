@@ -46,14 +46,15 @@ pub fn mass_to_charge(
 }
 
 // An analysis doesn't tell isotopes apart, so each counts toward its element.
+pub spec fn weight_of(element: Str, sample: Atoms, mass_table: MassTable) -> Int {
+  sample.counts.entry_list()
+    .filter(atom => atom.key == element or formula.element_of(atom.key) == element)
+    .sum(atom => atom.value * mass_table.atomic_mass(atom.key, :average))
+}
+
 pub fn share(element: Str, sample: Atoms, mass_table: MassTable) -> Share {
   claim if succeeds { result.whole.units == mass_table.weight(sample, :average) }
-  claim if succeeds {
-    result.part.units
-      == sample.counts.entry_list()
-        .filter(atom => atom.key == element or formula.element_of(atom.key) == element)
-        .sum(atom => atom.value * mass_table.atomic_mass(atom.key, :average))
-  }
+  claim if succeeds { result.part.units == weight_of(element, sample, mass_table) }
 
   of_element = sample.only(symbol => formula.element_of(symbol) == element or symbol == element)
   Share { part: mass_table.weigh(of_element, :average), whole: mass_table.weigh(sample, :average) }
@@ -142,10 +143,8 @@ pub fn MassToCharge.written(self, places: Places) -> Text {
 }
 
 // Writes the weight of one molecule, given that of several.
-pub fn written_weight(total: Amount, molecules: Int, places: Places) -> Text {
-  claim if total >= 0 and molecules >= 1 {
-    is_rounded(result, total.units, molecules * one, places)
-  }
+pub fn written_weight(total: Unsigned, molecules: Int, places: Places) -> Text {
+  claim if molecules >= 1 { is_rounded(result, total.units, molecules * one, places) }
 
   write_fraction(total.units, i128(molecules) * one, places)
 }

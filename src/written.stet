@@ -37,7 +37,7 @@ pub fn WrittenFormula.may_be_solvent(self) -> Bool {
 pub fn read(edit input: Scanner) -> WrittenFormula? {
   attempt(edit input, (edit ahead) => {
     start = ahead.offset()
-    (composition, bracket) = read_enclosed(edit ahead) else (try formula.read(edit ahead), none)
+    (composition, bracket) = try read_atoms(edit ahead)
     if not ahead.text_since(start).chars.any(char => char is '0'..='9' | '₀'..='₉') { return none }
     charge = notation.read_charge(edit ahead)
     span = Span.since(start, ahead)
@@ -49,6 +49,18 @@ pub fn read(edit input: Scanner) -> WrittenFormula? {
     if not notation.is_at_word_end(ahead) { return none }
     some(WrittenFormula { span, text, atoms: composition, bracket, charge, solvates })
   })
+}
+
+// Parses text that is one formula, with or without a charge, and nothing else.
+pub fn parse(text: Str) -> (Atoms, Charge?)? {
+  var input = scan.new(text)
+  (composition, _) = try read_atoms(edit input)
+  charge = notation.read_charge(edit input)
+  if input.is_at_end() { (composition, charge) } else { none }
+}
+
+fn read_atoms(edit input: Scanner) -> (Atoms, Bracket?)? {
+  read_enclosed(edit input) else (try formula.read(edit input), none)
 }
 
 // Reads a formula whose brackets only set it off from the text, as in [C15H11O7]+.

@@ -1,4 +1,5 @@
 import ./helpers { atoms_in }
+import ./ion
 
 fn first_in(text: Str) -> WrittenFormula? {
   var input = scan.new(text)
@@ -37,4 +38,34 @@ test "a number between a bracket and a sign is the charge" {
   expect first_in("[C15H8O7]2-") is some(ion)
     and ion.atoms == atoms_in("C15H8O7")
     and ion.charge == -2
+}
+
+// Ac, Pr and Ts are read as groups, so no composition has them.
+const symbols: List<Text> = "{formula.periodic_table} 2H 13C 81Br".words()
+  .filter(word => word is not "Ac" | "Pr" | "Ts")
+  .map(word => "{word}")
+
+const charges: List<Text> = [
+  "+", "−", "1+", "2-", "12+", "⁺", "²⁻", "+•", "•+", "·2+", "^2−^", "<sup>3+</sup>",
+]
+
+type Count = Int where 1 <= it <= 200
+
+test "any atoms read back once they're rewritten, in any style and with any label's charge" (
+  first: (u8, Count),
+  others: List<(u8, Count)>,
+  style: Subscript,
+  bracket: Bracket?,
+  spelling: u8?,
+) {
+  var composition = Atoms()
+  for (pick, count) in [first] + others {
+    composition = composition.plus(count, Atoms.one(symbols[Int(pick) % symbols.size]))
+  }
+
+  given = first_in("{bracket?.open else ""}CH{style.write(4)}{bracket?.close else ""}")
+    else panic("that's a formula")
+  label = "[M]" + (spelling.map(pick => charges[Int(pick) % charges.size]) else "")
+  expect parse(given.rewritten(composition, ion.charge_text(label)))
+    == (composition, ion.parse(label)?.charge)
 }

@@ -1,0 +1,144 @@
+// What it means for corrections to mend an entry: all that they write is right, and so is all that
+// they leave. Only claims use this module.
+import ./analyses { Analysis }
+import ./atoms { Atoms }
+import ./corrections { Correction }
+import ./mass_lines { MassLine }
+import ./masses { MassTable }
+import ./notation { Charge }
+import ./review { Settings }
+import ./span { Span }
+import ./theory { Places, is_rounded, one }
+import ./values { Calculated }
+import ./written { Sample, WrittenFormula }
+
+spec fn replaces(corrections: [Correction], span: Span) -> Bool {
+  any correction in corrections { correction.span == span }
+}
+
+spec fn spells(text: Text, atoms: Atoms, charge: Charge?) -> Bool {
+  written.parse(text) is some(read) and read.0 == atoms and read.1 == charge
+}
+
+// `charge` is the label's, and an ion's formula may leave it out.
+pub spec fn writes_formula(
+  correction: Correction,
+  formula: WrittenFormula?,
+  atoms: Atoms,
+  charge: Charge?,
+) -> Bool {
+  formula is some(given)
+    and correction.span == given.span
+    and spells(correction.replacement, atoms, if given.charge is none { none } else { charge })
+}
+
+pub spec fn covers_formula(
+  corrections: [Correction],
+  formula: WrittenFormula?,
+  atoms: Atoms,
+  charge: Charge?,
+) -> Bool {
+  given = formula else return true
+  replaces(corrections, given.span)
+    or (given.atoms == atoms and (given.charge is none or given.charge == charge))
+}
+
+pub spec fn mends_molecular_formula(
+  corrections: [Correction],
+  given: WrittenFormula,
+  compound: Atoms,
+) -> Bool {
+  covers_formula(corrections, given, compound, none)
+    and every correction in corrections { writes_formula(correction, given, compound, none) }
+}
+
+spec fn is_mass(
+  text: Text,
+  places: Places,
+  ion: Atoms,
+  charge: Charge,
+  settings: Settings,
+) -> Bool {
+  mass = settings.mass_table.weight(ion, :monoisotopic) - charge * settings.electron.units
+  is_rounded(text, mass, max(charge, -charge) * one, places)
+}
+
+pub spec fn mends_mass_line(
+  corrections: [Correction],
+  line: MassLine,
+  ion: Atoms,
+  settings: Settings,
+) -> Bool {
+  charge = line.ion.charge
+  writes_right = every correction in corrections {
+    writes_formula(correction, line.formula, ion, charge)
+      or (line.calculated is some(given)
+        and correction.span == given.span
+        and is_mass(correction.replacement, given.places, ion, charge, settings))
+  }
+
+  covers_mass = if line.calculated is some(given) {
+    replaces(corrections, given.span) or is_mass(given.text, given.places, ion, charge, settings)
+  } else {
+    true
+  }
+
+  writes_right and covers_formula(corrections, line.formula, ion, charge) and covers_mass
+}
+
+spec fn is_weight(text: Text, places: Places, sample: Sample, mass_table: MassTable) -> Bool {
+  is_rounded(text, mass_table.weight(sample.atoms, :average), sample.molecules * one, places)
+}
+
+spec fn is_percentage(
+  text: Text,
+  places: Places,
+  element: Text,
+  sample: Sample,
+  mass_table: MassTable,
+) -> Bool {
+  part = theory.weight_of(element, sample.atoms, mass_table)
+  is_rounded(text, 100 * part, mass_table.weight(sample.atoms, :average), places)
+}
+
+pub spec fn covers_percentages(
+  corrections: [Correction],
+  calculated: [(Text, Calculated)],
+  sample: Sample,
+  mass_table: MassTable,
+) -> Bool {
+  every (element, given) in calculated {
+    replaces(corrections, given.span)
+      or is_percentage(given.text, given.places, element, sample, mass_table)
+  }
+}
+
+pub spec fn mends_analysis(
+  corrections: [Correction],
+  analysis: Analysis,
+  compound: Atoms,
+  sample: Sample,
+  mass_table: MassTable,
+) -> Bool {
+  writes_right = every correction in corrections {
+    Correction { span, replacement, .. } = correction
+    writes_formula(correction, analysis.formula, compound, none)
+      or (analysis.weight is some(given)
+        and span == given.span
+        and is_weight(replacement, given.places, sample, mass_table))
+      or any (element, given) in analysis.calculated {
+        span == given.span and is_percentage(replacement, given.places, element, sample, mass_table)
+      }
+  }
+
+  covers_weight = if analysis.weight is some(given) {
+    replaces(corrections, given.span) or is_weight(given.text, given.places, sample, mass_table)
+  } else {
+    true
+  }
+
+  writes_right
+    and covers_formula(corrections, analysis.formula, compound, none)
+    and covers_weight
+    and covers_percentages(corrections, analysis.calculated, sample, mass_table)
+}
