@@ -16,6 +16,12 @@ spec fn moved(at: Int, corrections: [Correction]) -> Int {
     + corrections.sum(correction => if correction.span.end <= at { correction.growth() } else { 0 })
 }
 
+spec fn new_start(corrections: [Correction], index: Int) -> Int {
+  require 0 <= index < corrections.size
+
+  corrections[index].span.start + corrections[..index].sum(correction => correction.growth())
+}
+
 // The corrections have to be in order, and can't overlap.
 pub fn apply(text: [u8], corrections: [Correction]) -> List<u8> {
   // Every byte outside the corrections is kept in its place, and nothing else is added.
@@ -25,6 +31,11 @@ pub fn apply(text: [u8], corrections: [Correction]) -> List<u8> {
 
   claim result.size == text.size + corrections.sum(correction => correction.growth())
 
+  // And each replacement is written where its span was.
+  claim every index, correction in corrections {
+    appears_at(result, correction.replacement, new_start(corrections, index))
+  }
+
   var revised = List<u8>(), copied: Size = 0
   for done, correction in corrections {
     invariant every at in copied..text.size {
@@ -33,6 +44,11 @@ pub fn apply(text: [u8], corrections: [Correction]) -> List<u8> {
 
     invariant every at in 0..copied {
       if is_untouched(at, corrections) { revised.get(moved(at, corrections[..done])) == text[at] }
+    }
+
+    invariant revised.size == copied + corrections[..done].sum(made => made.growth())
+    invariant every index in 0..done {
+      appears_at(revised, corrections[index].replacement, new_start(corrections, index))
     }
 
     revised.extend(text[copied..correction.span.start])

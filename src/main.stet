@@ -57,10 +57,19 @@ fn refresh_file(path: Path, settings: Settings, is_check: Bool) -> Run {
   claim never uses files except [files.read, io.update]
   claim if is_check { io.update never called }
 
+  claim if succeeds {
+    identical(result.outcome, refresh.refresh(result.text, settings))
+  }
+
   if is_check { return run_on(io.read(path), path, settings) }
 
   var latest: Run? = none
   io.update(path, contents => {
+    // What's saved is the revision of what was read, and it's the one that's reported.
+    claim if succeeds {
+      latest is some(run) and contents == run.text.bytes and result == run.outcome.revised
+    }
+
     done = run_on(contents else fail io.error(path, :missing), path, settings)
     latest = done
     done.outcome.revised
@@ -86,6 +95,43 @@ fn report_error(exit_code: u8, message: Str) -> u8 {
 }
 
 fn main() -> u8 {
+  // The manuscript is refreshed as the options say.
+  claim before refresh_file(_, settings, is_check) {
+    any cli.read<Options>(_, _, _, _, _) returned given {
+      is_check == given.check
+        and settings.tolerances.ppm == given.ppm
+        and settings.tolerances.low_resolution == given.low_resolution
+        and settings.tolerances.percent == given.percent
+    }
+  }
+
+  // The report is of that run, and it's all printed unless the exit code is 3.
+  claim before report.write(_, text, outcome, is_saved) {
+    any refresh_file(_, _, is_check) returned done {
+      text == done.text and identical(outcome, done.outcome) and is_saved != is_check
+    }
+  }
+
+  claim after refresh_file(_, _, _) returned _ { report.write called }
+  claim every report.write(_, _, _, _) returned lines { result == 3 or io.printed() == lines.bytes }
+
+  // The exit code follows the flags.
+  claim every refresh_file(_, _, is_check) returned done {
+    found = done.outcome.findings
+    is_done = found.flags.size == 0 and (found.corrections.size == 0 or not is_check)
+    result
+      == if io.write_stdout failed _ {
+        3
+      } else if is_done and done.outcome.entry_count != 0 {
+        0
+      } else {
+        1
+      }
+  }
+
+  // A run that didn't get that far never passes.
+  claim if cli.read<Options> returned _ and not refresh_file returned _ { result == 2 }
+
   options = cli.read<Options>("massline") catch e { return cli.report(e) }
   run = refresh_file(options.manuscript.path(), read_settings(options), options.check) catch e {
     return match e {
