@@ -2,6 +2,7 @@
 import scan { Scanner }
 import ./atoms { Atoms }
 import ./notation { Subscript, attempt }
+import ./span { is_onward }
 
 pub const periodic_table = """
   H D T He Li Be B C N O F Ne Na Mg Al Si P S Cl Ar K Ca Sc Ti V Cr Mn Fe Co Ni Cu Zn Ga Ge As Se
@@ -49,6 +50,8 @@ pub fn parse(text: Str) -> Atoms? {
 }
 
 fn read_nested(edit input: Scanner, depth: Int) -> Atoms? {
+  claim is_onward(old input, input)
+
   if depth > max_nesting { return none }
   attempt(edit input, (edit ahead) => {
     var total = Atoms()
@@ -63,6 +66,8 @@ fn read_nested(edit input: Scanner, depth: Int) -> Atoms? {
 
 // Reads what one subscript applies to.
 fn read_group(edit input: Scanner, depth: Int) -> Atoms? {
+  claim is_onward(old input, input)
+
   for abbreviation in Abbreviation.all {
     if input.rest.strip_prefix(abbreviation.short) is some(after)
         and after.skip(0, lowercase) == 0 {
@@ -91,6 +96,8 @@ pub fn read_opening(edit input: Scanner) -> Bracket? {
 }
 
 pub fn read_element(edit input: Scanner) -> Text? {
+  claim is_onward(old input, input)
+
   if input.peek() is not some('A'..='Z') { return none }
   symbol: Text = input.rest.first_bytes(input.rest.skip(1, lowercase))
   if elements.has(symbol) and input.eat(symbol) { symbol } else { none }

@@ -3,6 +3,7 @@ import scan { Scanner }
 import ./atoms { Atoms }
 import ./formula
 import ./notation { Charge, attempt, skip_spaces }
+import ./span { is_onward }
 
 // A group that was added so many times, or lost if `times` is negative.
 pub data Change { times: Int, group: Atoms }
@@ -53,6 +54,8 @@ pub fn Ion.atoms(self, compound: Atoms) -> Atoms {
 
 // Reads the label that comes next. If there's none, the input stays where it was.
 pub fn read(edit input: Scanner) -> Ion? {
+  claim is_onward(old input, input)
+
   attempt(edit input, (edit ahead) => {
     bracket = try formula.read_opening(edit ahead)
     skip_spaces(edit ahead)
@@ -68,6 +71,8 @@ pub fn read(edit input: Scanner) -> Ion? {
 }
 
 fn read_change(edit input: Scanner) -> Change? {
+  claim is_onward(old input, input)
+
   sign = try notation.read_sign(edit input)
   skip_spaces(edit input)
   times = notation.read_plain(edit input) else 1

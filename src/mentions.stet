@@ -6,6 +6,7 @@ import ./names { Ending }
 import ./notation {
   attempt, digits, eat_any, eat_emphasis, is_in_word, is_inline_space, skip_spaces,
 }
+import ./span { is_onward }
 
 pub type Role =
   | passing              // "Unlike compound 1, …"
@@ -23,6 +24,8 @@ const evidence: List<Text> = ["MS", "spectrum", "spectra", "data", "analysis", "
 pub type Context = prose | formula(Atoms) | percentage | mention
 
 pub fn read(edit input: Scanner, context: Context) -> Mention? {
+  claim is_onward(old input, input)
+
   attempt(edit input, (edit ahead) => {
     is_comment = ahead.eat("<!--")
     if is_comment { skip_spaces(edit ahead) }
@@ -42,6 +45,8 @@ fn role_before(rest: Str, is_comment: Bool) -> Role {
 
 // Reads "compound 1" or "compounds 1 and 2". Two names are enough to show that there are several.
 fn read_spelled_out(edit input: Scanner) -> List<Text>? {
+  claim is_onward(old input, input)
+
   attempt(edit input, (edit ahead) => {
     if not eat_any(edit ahead, ["compound", "Compound", "COMPOUND"]) { return none }
     is_plural = eat_any(edit ahead, ["s", "S"])
@@ -70,6 +75,8 @@ fn read_name(edit input: Scanner) -> Text? {
 
 // Reads the number in "**2**", "(**2**)" or "the spectrum of 2".
 fn read_bare(edit input: Scanner) -> Text? {
+  claim is_onward(old input, input)
+
   attempt(edit input, (edit ahead) => {
     before = ahead.text[..ahead.offset()]
     is_bracketed = ahead.eat("(")
@@ -91,6 +98,8 @@ fn read_number(edit input: Scanner) -> Text? {
 
 // Reads the number in "rutin (2)" or "procyanidin B2 (2)".
 fn read_after_name(edit input: Scanner, context: Context) -> Text? {
+  claim is_onward(old input, input)
+
   (name, ending) = try read_bracketed(edit input)
   is_compound = match context {
     :prose => true
@@ -138,6 +147,8 @@ fn introduces_name(before: Str) -> Bool {
 
 // Reads "= C15H10O7" or "(quercetin) = C15H10O7", but not "= 3.2 µM".
 fn read_declaration(edit input: Scanner) -> Role? {
+  claim is_onward(old input, input)
+
   attempt(edit input, (edit ahead) => {
     skip_spaces(edit ahead)
     if not skip_trivial_name(edit ahead) { return none }
@@ -168,6 +179,8 @@ fn is_at_declaration_end(input: Scanner) -> Bool {
 // A name may have brackets of its own, as "((+)-catechin)" does. Returns false if what's in the
 // brackets isn't a name, as in "(R = H)".
 fn skip_trivial_name(edit input: Scanner) -> Bool {
+  claim is_onward(old input, input)
+
   var depth = if input.eat("(") { 1 } else { 0 }
   while 0 < depth <= formula.max_nesting
       and input.peek() is not some('=' | '\n')

@@ -1,6 +1,7 @@
 // The ways that manuscripts write spaces, subscripts and charges.
 import scan { Scanner }
 import unicode
+import ./span { is_onward }
 
 pub const digits = ascii_set("0123456789")
 
@@ -38,6 +39,8 @@ pub fn attempt<T: Owned>(edit input: Scanner, read: fn(edit Scanner) -> T?) -> T
 }
 
 pub fn eat_any(edit input: Scanner, spellings: [Str]) -> Bool {
+  claim is_onward(old input, input)
+
   for spelling in spellings {
     if input.eat(spelling) { return true }
   }
@@ -47,6 +50,8 @@ pub fn eat_any(edit input: Scanner, spellings: [Str]) -> Bool {
 
 // Skips spaces and at most one line break, since a blank line ends the paragraph.
 pub fn skip_spaces(edit input: Scanner) {
+  claim is_onward(old input, input)
+
   _ = input.eat_chars_while(is_inline_space)
   var next_line = copy input
   if not next_line.eat("\n") { return }
@@ -69,6 +74,8 @@ pub fn eat_emphasis_mark(edit input: Scanner) -> Bool {
 
 // Skips the marks that begin or end italics and bold, and says whether there were any.
 pub fn eat_emphasis(edit input: Scanner) -> Bool {
+  claim is_onward(old input, input)
+
   start = input.offset()
   while eat_emphasis_mark(edit input) {}
   input.offset() > start
@@ -91,6 +98,8 @@ pub fn trim_end_where(text: Str, is_trimmed: fn(Char) -> Bool, marks: [Text]) ->
 
 // Reads a whole number above zero.
 fn read_number(edit input: Scanner, alphabet: [Char]) -> Int? {
+  claim is_onward(old input, input)
+
   attempt(edit input, (edit ahead) => {
     var number = 0
     while ahead.peek() is some(char) and alphabet.find(char) is some(digit) {
@@ -131,6 +140,8 @@ pub fn read_sign(edit input: Scanner) -> Int? {
 
 // Reads a charge such as +, 2-, ²⁺, ^+^ or <sup>+</sup>, with or without a radical's dot.
 pub fn read_charge(edit input: Scanner) -> Charge? {
+  claim is_onward(old input, input)
+
   attempt(edit input, (edit ahead) => {
     close = if ahead.eat("<sup>") { "</sup>" } else if ahead.eat("^") { "^" } else { "" }
     _ = eat_dot(edit ahead)

@@ -4,3 +4,18 @@ import scan { Scanner }
 pub data Span { start: Size, end: Size } where start <= end
 
 pub fn Span.since(start: Size, input: Scanner) -> Span { Span { start, end: input.offset() } }
+
+// 1 if the byte at this offset is in the span, so that a sum says how many spans it's in.
+pub spec fn Span.uses(self, at: Int) -> Int {
+  if @start <= at < @end { 1 } else { 0 }
+}
+
+// The same, for what a scanner has passed.
+pub spec fn passed(before: Scanner, after: Scanner, at: Int) -> Int {
+  if before.offset() <= at < after.offset() { 1 } else { 0 }
+}
+
+// A reader may give up and go back, but never to before where it began.
+pub spec fn is_onward(before: Scanner, after: Scanner) -> Bool {
+  before.text.size == after.text.size and before.offset() <= after.offset()
+}

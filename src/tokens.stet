@@ -7,7 +7,7 @@ import ./ion { Ion }
 import ./masses { Amount }
 import ./mentions { Mention }
 import ./notation { attempt, digits, eat_any, is_in_word, is_inline_space, skip_spaces }
-import ./span { Span }
+import ./span { Span, is_onward, passed }
 import ./theory { Figure, Places }
 import ./written { WrittenFormula }
 
@@ -15,7 +15,7 @@ import ./written { WrittenFormula }
 pub data Number { span: Span, text: Text, figure: Figure? }
 
 // `ion` is none if the text starts like a label but can't be read as one.
-pub data Label { text: Text, ion: Ion? }
+pub data Label { span: ProofOnly<Span>, text: Text, ion: Ion? }
 
 pub type Pairing = brackets | slash
 
@@ -49,6 +49,24 @@ pub type Kind =
   | paragraph_start
   | heading_start
   | other
+
+pub spec fn Percentage.uses(self, at: Int) -> Int {
+  @number.span.uses(at) + if @partner is some(partner) { partner.number.span.uses(at) } else { 0 }
+}
+
+// How many of a token's numbers and formulas have the byte at this offset.
+pub spec fn Kind.value_uses(self, at: Int) -> Int {
+  match self {
+    :number(number) => number.span.uses(at)
+    :percentage(given) => given.uses(at)
+    :formula(given) => given.span.uses(at)
+    else => 0
+  }
+}
+
+pub spec fn Kind.uses(self, at: Int) -> Int {
+  if self is :label(label) { label.span.uses(at) } else { @value_uses(at) }
+}
 
 // The last punctuation before a token. A colon, a semicolon and "and" count as commas.
 pub type Gap = space | opening_bracket | comma
@@ -93,12 +111,19 @@ table keyword(word: Str) -> Kind {
 const units: Set<Text> = Set.of(["ppm", "mda", "mmu", "ev", "mg", "min", "nm"])
 
 pub fn tokenize(text: Str) -> List<Token> {
+  // No byte is in two numbers, formulas or labels.
+  claim every at: Int { result.sum(token => token.kind.uses(at)) <= 1 }
+
   var input = scan.new(text), dropped = Dropped {}
   first = block_start(edit input) else :paragraph_start
   var found: List<Token> = [Token { kind: first, start: 0, gap: :space }]
   var is_heading = first is :heading_start, depth = 0
 
   while not input.is_at_end() {
+    invariant every at: Int {
+      found.sum(token => token.kind.uses(at)) <= if at < input.offset() { 1 } else { 0 }
+    }
+
     start = input.offset()
     next = if input.eat("\n") {
       block_start(edit input) else if is_heading { some(Kind.paragraph_start) } else { none }
@@ -141,6 +166,11 @@ fn block_start(edit input: Scanner) -> Kind? {
 
 // Consumes at least one character. Returns none for what's dropped.
 fn read_kind(edit input: Scanner, previous: Token, edit dropped: Dropped) -> Kind? {
+  claim is_onward(old input, input)
+  claim if result is some(item) {
+    every at: Int { item.uses(at) <= passed(old input, input, at) }
+  }
+
   if not input.eat_chars_while(is_inline_space).is_empty() { return none }
   if eat_any(edit input, ["m/z", "m*/*z", "M/Z"]) { return :mass_to_charge }
   if eat_molecular_formula(edit input) { return :molecular_formula }
@@ -193,6 +223,11 @@ fn context(previous: Token, dropped: Dropped) -> mentions.Context {
 }
 
 fn read_punctuation(edit input: Scanner, previous: Token, edit dropped: Dropped) -> Kind? {
+  claim is_onward(old input, input)
+  claim if result is some(item) {
+    every at: Int { item.uses(at) <= passed(old input, input, at) }
+  }
+
   // One mark at a time, since the next may begin a bold number.
   if notation.eat_emphasis_mark(edit input) or input.eat("(%)") { return none }
 
@@ -241,10 +276,13 @@ fn eat_molecular_formula(edit input: Scanner) -> Bool {
 const label_ends = ascii_set("])\n")
 
 fn read_label(edit input: Scanner) -> Label? {
-  start = input.offset()
-  if ion.read(edit input) is some(read) {
-    return Label { text: input.text_since(start), ion: read }
+  claim is_onward(old input, input)
+  claim if result is some(item) {
+    every at: Int { item.span.uses(at) <= passed(old input, input, at) }
   }
+
+  start = input.offset()
+  if ion.read(edit input) is some(read) { return Label.since(start, input, read) }
 
   attempt(edit input, (edit ahead) => {
     _ = try formula.read_opening(edit ahead)
@@ -255,11 +293,21 @@ fn read_label(edit input: Scanner) -> Label? {
     _ = ahead.eat_until_one_of(label_ends)
     _ = eat_any(edit ahead, ["]", ")"])
     _ = notation.read_charge(edit ahead)
-    some(Label { text: ahead.text_since(start), ion: none })
+    some(Label.since(start, ahead, none))
   })
 }
 
+fn Label.since(start: Size, input: Scanner, take read: Ion?) -> Label {
+  span = Span.since(start, input)
+  Label { span: proof_only(span), text: input.text_since(start), ion: read }
+}
+
 fn read_formula(edit input: Scanner, previous: Token, dropped: Dropped) -> Kind? {
+  claim is_onward(old input, input)
+  claim if result is some(item) {
+    every at: Int { item.uses(at) <= passed(old input, input, at) }
+  }
+
   first = try written.read(edit input)
   if may_end_name(first, previous) and mentions.is_at_name_end(input) { return :other }
   is_bracketed = first.bracket == :round or dropped.gap is :opening_bracket
@@ -291,6 +339,11 @@ fn may_end_name(given: WrittenFormula, previous: Token) -> Bool {
 }
 
 fn read_percentage(edit input: Scanner, previous: Token) -> Percentage? {
+  claim is_onward(old input, input)
+  claim if result is some(item) {
+    every at: Int { item.uses(at) <= passed(old input, input, at) }
+  }
+
   attempt(edit input, (edit ahead) => {
     before = ahead.text[..ahead.offset()]
     element = try formula.read_element(edit ahead)
@@ -315,6 +368,11 @@ fn read_percentage(edit input: Scanner, previous: Token) -> Percentage? {
 }
 
 fn read_partner(edit input: Scanner) -> Frozen<Partner>? {
+  claim is_onward(old input, input)
+  claim if result is some(item) {
+    every at: Int { item.number.span.uses(at) <= passed(old input, input, at) }
+  }
+
   attempt(edit input, (edit ahead) => {
     skip_spaces(edit ahead)
     pairing: Pairing = if ahead.eat("(") {
@@ -341,6 +399,11 @@ fn skip_percent_sign(edit input: Scanner) {
 
 // Reads "59.61% C".
 fn read_reversed_percentage(edit input: Scanner) -> Percentage? {
+  claim is_onward(old input, input)
+  claim if result is some(item) {
+    every at: Int { item.uses(at) <= passed(old input, input, at) }
+  }
+
   attempt(edit input, (edit ahead) => {
     number = try read_number(edit ahead)
     if not eat_any(edit ahead, ["%", " %"]) { return none }
@@ -361,6 +424,11 @@ fn skip_intensity(edit input: Scanner) -> Bool {
 
 // Takes in every point and comma between digits, so that no part of a number is read by itself.
 fn read_number(edit input: Scanner) -> Number? {
+  claim is_onward(old input, input)
+  claim if result is some(item) {
+    every at: Int { item.span.uses(at) <= passed(old input, input, at) }
+  }
+
   start = input.offset()
   if input.eat_while(digits).is_empty() { return none }
   while input.rest.bytes is ['.' | ',', '0'..='9', ..] {

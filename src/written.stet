@@ -4,7 +4,7 @@ import scan { Scanner }
 import ./atoms { Atoms, TooLarge }
 import ./formula { Bracket }
 import ./notation { Charge, Subscript, attempt, digits, is_inline_space }
-import ./span { Span }
+import ./span { Span, is_onward, passed }
 
 // `parts` of the group for every `per` molecules of the compound.
 pub data Solvate { parts: Int, per: Int, group: Atoms } where per >= 1
@@ -35,6 +35,11 @@ pub fn WrittenFormula.may_be_solvent(self) -> Bool {
 
 // Reads a whole word that's a formula. It needs a subscript, or "UV" and "In" would be formulas.
 pub fn read(edit input: Scanner) -> WrittenFormula? {
+  claim is_onward(old input, input)
+  claim if result is some(item) {
+    every at: Int { item.span.uses(at) <= passed(old input, input, at) }
+  }
+
   attempt(edit input, (edit ahead) => {
     start = ahead.offset()
     (composition, bracket) = try read_atoms(edit ahead)
@@ -80,6 +85,8 @@ fn read_enclosed(edit input: Scanner) -> (Atoms, Bracket?)? {
 }
 
 fn read_solvate(edit input: Scanner) -> Solvate? {
+  claim is_onward(old input, input)
+
   attempt(edit input, (edit ahead) => {
     // A full stop may stand in for the dot, but with a space it ends the sentence.
     if ahead.eat(".") {
