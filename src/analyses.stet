@@ -2,7 +2,8 @@
 // H, 3.40". Either half may come first, or be missing, or the two may be given in pairs.
 import ./findings { Unchecked }
 import ./pairs
-import ./tokens { Number, Percentage, Token }
+import ./span { part_uses }
+import ./tokens { Number, Percentage, Token, uses_between }
 import ./values { Calculated, Measured }
 import ./written { WrittenFormula }
 
@@ -12,6 +13,14 @@ pub data Analysis {
   weight: Calculated?,  // As in "C15H10O7 (302.24)".
   calculated: List<(Text, Calculated)>,
   measured: List<(Text, Measured)>,
+}
+
+// How many of an analysis's formula and values have the byte at this offset.
+pub spec fn Analysis.uses(self, at: Int) -> Int {
+  part_uses(@formula?.span, at)
+    + part_uses(@weight?.span, at)
+    + @calculated.sum(given => given.1.span.uses(at))
+    + @measured.sum(given => given.1.span.uses(at))
 }
 
 // The parts that were found, which may or may not make an analysis.
@@ -25,8 +34,28 @@ pub type Draft {
   is_unclear: Bool = false,
 }
 
+spec fn list_uses(listed: [Percentage], at: Int) -> Int {
+  listed.sum(given => given.number.span.uses(at))
+}
+
+pub spec fn Draft.uses(self, at: Int) -> Int {
+  part_uses(@formula?.span, at)
+    + part_uses(@weight?.span, at)
+    + list_uses(@calculated, at)
+    + list_uses(@measured, at)
+}
+
+// A draft gains only the values of the tokens that it passes, and each of them once.
+spec fn Draft.grew_from(self, earlier: Draft, all: [Token]) -> Bool {
+  earlier.end <= @end and every at: Int {
+    @uses(at) <= earlier.uses(at) + uses_between(all, earlier.end, @end, at)
+  }
+}
+
 // Returns none if no list of percentages begins at this token.
 pub fn read(all: [Token], start: Size) -> Draft? {
+  claim if result is some(whole) { whole.grew_from(Draft { end: start }, all) }
+
   if read_paired(all, start) is some(paired) { return paired }
 
   var draft = Draft { end: start }
@@ -55,6 +84,8 @@ pub fn read(all: [Token], start: Size) -> Draft? {
 // Reads "calcd (found) for C15H10O7: C, 59.61 (58.50)". It takes the whole list even if that can't
 // be read, so that no part of it is corrected by itself.
 fn read_paired(all: [Token], start: Size) -> Draft? {
+  claim if result is some(whole) { whole.grew_from(Draft { end: start }, all) }
+
   var draft = Draft { end: start, says_found: true }
 
   // Later in a sentence, a formula before the words may be a solvent's.
@@ -65,6 +96,8 @@ fn read_paired(all: [Token], start: Size) -> Draft? {
 
   listed = all[draft.end..].first_items(pairs.list_size(all[draft.end..]))
   if listed.is_empty() { return none }
+  prove identical(listed, all[draft.end..draft.end + listed.size])
+  proof tokens.uses_of_slice(all, draft.end, draft.end + listed.size)
   draft.end += listed.size
   if words.order is some(order) and order.split(listed) is some(found) {
     draft.calculated = found.map(pair => pair.calculated)
@@ -80,6 +113,10 @@ fn read_paired(all: [Token], start: Size) -> Draft? {
 fn is_at_opening(all: [Token], at: Size) -> Bool { at == 0 or all[at - 1].kind is :analysis }
 
 fn Draft.read_formula(edit self, all: [Token]) {
+  claim @grew_from(old self, all)
+
+  proof tokens.next_token_adds_its_uses(all, @end)
+  proof tokens.next_token_adds_its_uses(all, @end + 1)
   some(:formula(given)) = all.get(@end)?.kind else return
   (@formula, @end) = (given, @end + 1)
   if tokens.kinds(all[@end..], 2) is [:number(weight), :closing_bracket] {
@@ -112,8 +149,19 @@ fn is_usual_element(symbol: Str) -> Bool { symbol is "C" | "H" | "N" }
 
 // Moves the end only if there's a percentage at `from`.
 fn Draft.read_percentages(edit self, all: [Token], from: Size) -> List<Percentage> {
+  claim identical(self, Draft { ..old self, end: @end })
+  claim @end == if result.is_empty() { old @end } else { from + result.size }
+  claim every at: Int {
+    list_uses(result, at) <= uses_between(all, from, from + result.size, at)
+  }
+
   var found = List<Percentage>()
   while all.get(from + found.size)?.kind is some(:percentage(next)) {
+    invariant every at: Int {
+      list_uses(found, at) <= uses_between(all, from, from + found.size, at)
+    }
+
+    proof tokens.next_token_adds_its_uses(all, from + found.size)
     found.push(next)
     @end = from + found.size
   }
@@ -122,6 +170,8 @@ fn Draft.read_percentages(edit self, all: [Token], from: Size) -> List<Percentag
 }
 
 fn Draft.read_found(edit self, all: [Token]) {
+  claim @grew_from(old self, all)
+
   if not @measured.is_empty() { return }
   skipped = match tokens.kinds(all[@end..], 2) {
     [:found, ..] => 1
@@ -134,6 +184,11 @@ fn Draft.read_found(edit self, all: [Token]) {
 }
 
 fn Draft.read_calculation(edit self, all: [Token]) {
+  claim @grew_from(old self, all)
+
+  proof tokens.next_token_adds_its_uses(all, @end)
+  proof tokens.next_token_adds_its_uses(all, @end + 1)
+  proof tokens.next_token_adds_its_uses(all, @end + 2)
   if all.get(@end)?.kind is not some(:calculated | :formula(_)) { return }
   (given, weight, skipped): (WrittenFormula?, Number?, Int) = match tokens.kinds(all[@end..], 4) {
     [:calculated, :formula(found), :number(number), :closing_bracket]
@@ -166,6 +221,10 @@ pub fn Draft.may_be_prose(self, compares: Bool) -> Bool {
 
 // `has_solvate` says whether the sentence has a solvate's formula anywhere.
 pub fn Draft.finish(self, has_solvate: Bool) -> Analysis {
+  claim if succeeds {
+    every at: Int { result.uses(at) == @uses(at) }
+  }
+
   is_unmarked = not @measured.is_empty() and not @says_found and @formula is none
   has_repeats = Set.of(@calculated.map(given => given.element)).size < @calculated.size
   if @is_unclear or is_unmarked or has_repeats { fail values.unclear_roles() }
@@ -173,10 +232,18 @@ pub fn Draft.finish(self, has_solvate: Bool) -> Analysis {
     fail Unchecked { reason: "it isn't clear whether the analysis is of the solvate" }
   }
 
-  Analysis {
-    formula: @formula,
-    weight: @weight.map(number => Calculated.from(number)),
-    calculated: @calculated.map(given => (given.element, Calculated.from(given.number))),
-    measured: @measured.map(given => (given.element, Measured.from(given.number))),
+  weight = @weight.map(number => Calculated.from(number))
+  calculated = @calculated.map(given => (given.element, Calculated.from(given.number)))
+  measured = @measured.map(given => (given.element, Measured.from(given.number)))
+  prove every index, given in calculated { given.1.span == @calculated[index].number.span }
+  prove every index, given in measured { given.1.span == @measured[index].number.span }
+  prove every at: Int {
+    calculated.sum(given => given.1.span.uses(at)) == list_uses(@calculated, at)
   }
+
+  prove every at: Int {
+    measured.sum(given => given.1.span.uses(at)) == list_uses(@measured, at)
+  }
+
+  Analysis { formula: @formula, weight, calculated, measured }
 }

@@ -6,12 +6,12 @@ pub data Correction { span: Span, replacement: Text, what: Text }
 
 spec fn Correction.growth(self) -> Int { @replacement.size - (@span.end - @span.start) }
 
-spec fn is_untouched(at: Int, corrections: [Correction]) -> Bool {
+pub spec fn is_untouched(at: Int, corrections: [Correction]) -> Bool {
   every correction in corrections { at < correction.span.start or correction.span.end <= at }
 }
 
 // Where a byte ends up once the corrections before it are made.
-spec fn moved(at: Int, corrections: [Correction]) -> Int {
+pub spec fn moved(at: Int, corrections: [Correction]) -> Int {
   at
     + corrections.sum(correction => if correction.span.end <= at { correction.growth() } else { 0 })
 }

@@ -5,7 +5,7 @@ import ./mass_lines { MassLine }
 import ./pairs
 import ./sentences { Sentence, Subject }
 import ./shared_calculations
-import ./tokens { Token }
+import ./tokens { Token, uses_between }
 import ./values
 import ./written { WrittenFormula }
 
@@ -14,6 +14,23 @@ pub type Statement =
   | analysis(Analysis)
   | molecular_formula(WrittenFormula)
   | unreadable(Unchecked)
+
+pub spec fn Statement.uses(self, at: Int) -> Int {
+  match self {
+    :mass_line(line) => line.uses(at)
+    :analysis(analysis) => analysis.uses(at)
+    :molecular_formula(given) => given.span.uses(at)
+    :unreadable(_) => 0
+  }
+}
+
+pub spec fn Statement.is_measured_at(self, at: Int) -> Bool {
+  match self {
+    :mass_line(line) => line.measured is some(given) and given.span.uses(at) == 1
+    :analysis(analysis) => any (_, given) in analysis.measured { given.span.uses(at) == 1 }
+    :molecular_formula(_) | :unreadable(_) => false
+  }
+}
 
 pub data Entry { at: Size, subject: Subject, statement: Statement }
 
@@ -31,7 +48,20 @@ type Reader {
   run_size: Int = 0,                // How many ions there have been since the last calculation.
 }
 
+// A statement has only the values of the tokens that were passed, and each of them once.
+spec fn Reader.took(self, statement: Statement?, earlier: Reader) -> Bool {
+  taken = statement else return true
+  every byte: Int {
+    taken.uses(byte) <= uses_between(@all, earlier.at, @at, byte)
+  }
+}
+
 pub fn find(sentence: Sentence) -> List<Entry> {
+  claim every byte: Int {
+    result.sum(entry => entry.statement.uses(byte))
+      <= sentence.tokens.sum(token => token.kind.value_uses(byte))
+  }
+
   all = sentence.tokens[..]
   var found = List<Entry>()
   var reader = Reader {
@@ -44,6 +74,11 @@ pub fn find(sentence: Sentence) -> List<Entry> {
   }
 
   while all.get(reader.at) is some(first) {
+    invariant identical(reader.all, all)
+    invariant every byte: Int {
+      found.sum(entry => entry.statement.uses(byte)) <= uses_between(all, 0, reader.at, byte)
+    }
+
     statement = reader.read_statement() else continue
     found.push(Entry { at: first.start, subject: sentence.subject, statement })
   }
@@ -53,6 +88,9 @@ pub fn find(sentence: Sentence) -> List<Entry> {
 
 // Moves on by at least one token, and returns none if what it passed was prose.
 fn Reader.read_statement(edit self) -> Statement? {
+  claim identical(@all, old @all) and old @at <= @at
+  claim @took(result, old self)
+
   if @read_molecular_formula() is some(given) { return :molecular_formula(given) }
   (if analyses.read(@all, @at) is some(draft) {
     @take_analysis(draft)
@@ -78,6 +116,7 @@ fn Reader.read_molecular_formula(edit self) -> WrittenFormula? {
     return none
   }
 
+  proof tokens.next_token_adds_its_uses(@all, next)
   @at = next + 1
   given
 }
@@ -101,12 +140,19 @@ fn Reader.run_size_after(self, draft: mass_lines.Draft) -> Int {
 }
 
 fn Reader.read_mass_line(edit self) -> Statement? {
+  claim identical(@all, old @all) and old @at <= @at
+  claim if succeeds { @took(result, old self) }
+
   first = @at
   var draft = mass_lines.Draft()
   while @at < @all.size
       and analyses.read(@all, @at) is none
       and @shared_calculation(draft) is none
       and draft.accept(@all, @at) {
+    invariant first <= @at and identical(@all, old @all)
+    invariant every byte: Int { draft.uses(byte) <= uses_between(@all, first, @at, byte) }
+
+    proof tokens.next_token_adds_its_uses(@all, @at)
     @at += 1
   }
 

@@ -2,6 +2,7 @@
 // its parts in many orders, so this takes them as they come, until one repeats or prose resumes.
 import ./findings { Unchecked }
 import ./ion { Ion }
+import ./span { part_uses }
 import ./tokens { Label, Number, Token }
 import ./values { Calculated, Measured }
 import ./written { WrittenFormula }
@@ -12,6 +13,12 @@ pub data MassLine {
   formula: WrittenFormula?,
   calculated: Calculated?,
   measured: Measured?,
+}
+
+// How many of a line's formula and values have the byte at this offset.
+pub spec fn MassLine.uses(self, at: Int) -> Int {
+  in_measured = if @measured is some(given) { given.span.uses(at) } else { 0 }
+  part_uses(@formula?.span, at) + part_uses(@calculated?.span, at) + in_measured
 }
 
 // The parts that were found, which may or may not make a line.
@@ -29,10 +36,19 @@ pub type Draft {
   has_two_labels: Bool = false,
 }
 
+pub spec fn Draft.uses(self, at: Int) -> Int {
+  part_uses(@formula?.span, at) + part_uses(@calculated?.span, at) + part_uses(@measured?.span, at)
+}
+
 pub fn Draft.new() -> Draft { Draft {} }
 
 // Takes the token at `at` if it belongs to this line, and says whether it did.
 pub fn Draft.accept(edit self, all: [Token], at: Size) -> Bool {
+  // A token is given at most one role.
+  claim every byte: Int {
+    @uses(byte) <= (old self).uses(byte) + if result { all[at].kind.value_uses(byte) } else { 0 }
+  }
+
   after = all[at + 1..]
   if @awaits_calculated() and @may_introduce_measurement(all, at) { @needs_found = true }
   if @awaits_calculated() and @may_be_next_peak(all[at]) { @is_unclear = true }
@@ -189,6 +205,10 @@ fn is_accurate_mass(number: Number?) -> Bool {
 }
 
 pub fn Draft.finish(self) -> MassLine {
+  claim if succeeds {
+    every at: Int { result.uses(at) == @uses(at) }
+  }
+
   label = @label else {
     value = (@measured else @calculated)?.text else "the calculation"
     fail Unchecked { reason: "{value} has no ion label beside it" }

@@ -31,6 +31,15 @@ pub fn read_words(rest: [Token]) -> Words? {
 
 // Returns none unless every token is a percentage that's paired in this way.
 pub fn Order.split(self, listed: [Token]) -> List<Pair>? {
+  // Each value is on just one side of its pair.
+  claim if result is some(both) {
+    every at: Int {
+      both.sum(pair => pair.calculated.number.span.uses(at))
+          + both.sum(pair => pair.measured.number.span.uses(at))
+        == listed.sum(token => token.kind.value_uses(at))
+    }
+  }
+
   var found = List<Pair>()
   for token in listed {
     :percentage(given) = token.kind else return none

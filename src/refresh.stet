@@ -1,4 +1,6 @@
 // Refreshes a whole manuscript.
+part proofs/refresh
+
 import ./compounds { Compounds }
 import ./corrections
 import ./entries { Entry }
@@ -11,7 +13,23 @@ import ./tokens { Token }
 pub data Refreshed { revised: List<u8>, findings: Findings, entry_count: Int }
 
 // All that a manuscript was found to say.
-data Reading { entries: List<Entry>, declared: Compounds, ions: List<ListedIon> }
+data Reading {
+  entries: List<Entry>,
+  declared: Compounds,
+  ions: List<ListedIon>,
+  tokens: ProofOnly<List<Token>>,
+}
+
+// A label counts even if it's in prose, or in a line that can't be read.
+spec fn Reading.is_measurement_or_label(self, at: Int) -> Bool {
+  (any entry in @entries { entry.statement.is_measured_at(at) })
+    or any token in @tokens { token.kind is :label(label) and label.span.uses(at) == 1 }
+}
+
+// How many formulas, calculated values, measurements and labels have the byte at this offset.
+spec fn Reading.uses(self, at: Int) -> Int {
+  @entries.sum(entry => entry.statement.uses(at)) + @tokens.sum(token => token.kind.label_uses(at))
+}
 
 pub fn refresh(text: Str, settings: Settings) -> Refreshed {
   // Every entry is reviewed, no flag is lost, and just the entries' corrections are made.
@@ -26,23 +44,60 @@ pub fn refresh(text: Str, settings: Settings) -> Refreshed {
 
   claim result.revised == corrections.apply(text, result.findings.corrections)
 
+  // Every byte of each measurement and each label is kept.
+  claim if read(text) returns whole {
+    made = result.findings.corrections
+    every at in 0..text.size {
+      if whole.is_measurement_or_label(at) {
+        corrections.is_untouched(at, made)
+          and result.revised.get(corrections.moved(at, made)) == text[at]
+      }
+    }
+  }
+
   reading = read(text)
   reviews = reading.reviews(settings)
   var found = Findings {
     corrections: reviews.flat_map(one => one.corrections),
-    flags: reading.declared.flags + reviews.flat_map(one => one.flags),
+    flags: (copy reading.declared.flags) + reviews.flat_map(one => one.flags),
   }
 
   found.corrections.sort_by(correction => correction.span.start)
   found.flags.sort_by(flag => flag.at)
+  prove every correction in found.corrections {
+    any entry in reading.entries { review.is_theoretical(correction.span, entry.statement) }
+  }
+
+  prove every at in 0..text.size {
+    every correction in found.corrections {
+      correction.span.uses(at) == 0 or not reading.is_measurement_or_label(at)
+    }
+  } by {
+    theory_is_apart(reading, at)
+  }
+
   revised = corrections.apply(text, found.corrections)
   Refreshed { revised, findings: found, entry_count: reading.entries.size }
 }
 
 fn read(text: Str) -> Reading {
+  // No byte is read twice, in one entry or in two.
+  claim every at: Int { result.uses(at) <= 1 }
+
   all = tokens.tokenize(text)
   (declared, ions) = (compounds.declared_in(all), without_repeats(labels_in(all)))
-  Reading { entries: sentences.split(text, all).flat_map(entries.find), declared, ions }
+  split = sentences.split(text, all)
+  var found = List<Entry>()
+  for done, sentence in split {
+    invariant every at: Int {
+      found.sum(entry => entry.statement.uses(at))
+        <= split[..done].sum(earlier => earlier.tokens.sum(token => token.kind.value_uses(at)))
+    }
+
+    found.append(entries.find(sentence))
+  }
+
+  Reading { entries: found, declared, ions, tokens: proof_only(all) }
 }
 
 fn Reading.reviews(self, settings: Settings) -> List<Findings> {

@@ -25,7 +25,7 @@ pub data Settings {
   listed_ions: List<ListedIon> = [],
 }
 
-spec fn is_theoretical(span: Span, statement: Statement) -> Bool {
+pub spec fn is_theoretical(span: Span, statement: Statement) -> Bool {
   match statement {
     :mass_line(line) => line.formula?.span == span or line.calculated?.span == span
     :analysis(analysis) => {

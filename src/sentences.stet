@@ -30,8 +30,19 @@ fn Subject.including(self, names: [Text]) -> Subject {
 }
 
 pub fn split(text: Str, all: [Token]) -> List<Sentence> {
+  // No value is in two sentences.
+  claim every at: Int {
+    result.sum(sentence => sentence.tokens.sum(token => token.kind.value_uses(at)))
+      <= all.sum(token => token.kind.value_uses(at))
+  }
+
   var found = List<Sentence>(), section = Subject.unnamed, running = Subject.unnamed, start = 0
   for end in 1..=all.size {
+    invariant 0 <= start <= all.size and every at: Int {
+      found.sum(sentence => sentence.tokens.sum(token => token.kind.value_uses(at)))
+        <= all[..start].sum(token => token.kind.value_uses(at))
+    }
+
     if end < all.size and not starts_with_break(text, all[end..]) { continue }
     (opener, body) = (all[start].kind, all[start + 1..end])
     start = end

@@ -15,6 +15,11 @@ pub spec fn passed(before: Scanner, after: Scanner, at: Int) -> Int {
   if before.offset() <= at < after.offset() { 1 } else { 0 }
 }
 
+// The same, for a part that may be missing.
+pub spec fn part_uses(span: Span?, at: Int) -> Int {
+  if span is some(given) { given.uses(at) } else { 0 }
+}
+
 // A reader may give up and go back, but never to before where it began.
 pub spec fn is_onward(before: Scanner, after: Scanner) -> Bool {
   before.text.size == after.text.size and before.offset() <= after.offset()

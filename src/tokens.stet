@@ -64,9 +64,11 @@ pub spec fn Kind.value_uses(self, at: Int) -> Int {
   }
 }
 
-pub spec fn Kind.uses(self, at: Int) -> Int {
-  if self is :label(label) { label.span.uses(at) } else { @value_uses(at) }
+pub spec fn Kind.label_uses(self, at: Int) -> Int {
+  if self is :label(label) { label.span.uses(at) } else { 0 }
 }
+
+pub spec fn Kind.uses(self, at: Int) -> Int { @value_uses(at) + @label_uses(at) }
 
 // The last punctuation before a token. A colon, a semicolon and "and" count as commas.
 pub type Gap = space | opening_bracket | comma
@@ -78,6 +80,38 @@ pub data Token {
   follows_prose: Bool = false,  // A word such as "the" or "was" was dropped just before it.
   follows_stop: Bool = false,   // It comes just after a semicolon or a full stop.
   depth: Int = 0,               // Brackets opened, less those closed, up to the end of it.
+}
+
+// How many numbers and formulas in the first `count` tokens have the byte at this offset.
+pub spec fn uses_before(all: [Token], count: Int, at: Int) -> Int {
+  opaque
+  all[..max(0, min(count, all.size))].sum(token => token.kind.value_uses(at))
+}
+
+pub spec fn uses_between(all: [Token], start: Int, end: Int, at: Int) -> Int {
+  uses_before(all, end, at) - uses_before(all, start, at)
+}
+
+proof fn uses_only_grow(all: [Token], start: Int, end: Int, at: Int) {
+  about uses_before(all, start, at), uses_before(all, end, at)
+  claim if start <= end { uses_before(all, start, at) <= uses_before(all, end, at) }
+}
+
+pub proof fn next_token_adds_its_uses(all: [Token], index: Int) {
+  claim if 0 <= index < all.size {
+    every at: Int {
+      uses_before(all, index + 1, at)
+        == uses_before(all, index, at) + all[index].kind.value_uses(at)
+    }
+  }
+}
+
+pub proof fn uses_of_slice(all: [Token], start: Int, end: Int) {
+  claim if 0 <= start <= end <= all.size {
+    every at: Int {
+      uses_between(all, start, end, at) == all[start..end].sum(token => token.kind.value_uses(at))
+    }
+  }
 }
 
 // What has been dropped since the last token.

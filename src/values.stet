@@ -7,8 +7,8 @@ import ./tokens { Number, Token }
 
 pub data Calculated { span: Span, text: Text, places: Places }
 
-// This has no span, so there's no way to write a correction for it.
-pub data Measured { text: Text, figure: Figure }
+// Only proofs can read its span, so there's no way to write a correction for it.
+pub data Measured { span: ProofOnly<Span>, text: Text, figure: Figure }
 
 pub fn Calculated.from(number: Number) -> Calculated {
   places = figure_of(number).places
@@ -22,7 +22,7 @@ pub fn Calculated.from(number: Number) -> Calculated {
 }
 
 pub fn Measured.from(number: Number) -> Measured {
-  Measured { text: number.text, figure: figure_of(number) }
+  Measured { span: proof_only(number.span), text: number.text, figure: figure_of(number) }
 }
 
 fn figure_of(number: Number) -> Figure {
