@@ -58,8 +58,7 @@ spec fn Reader.took(self, statement: Statement?, earlier: Reader) -> Bool {
 
 pub fn find(sentence: Sentence) -> List<Entry> {
   claim every byte: Int {
-    result.sum(entry => entry.statement.uses(byte))
-      <= sentence.tokens.sum(token => token.kind.value_uses(byte))
+    result.sum(entry => entry.statement.uses(byte)) <= sentence.uses(byte)
   }
 
   all = sentence.tokens[..]

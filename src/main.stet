@@ -102,6 +102,7 @@ fn main() -> u8 {
         and settings.tolerances.ppm == given.ppm
         and settings.tolerances.low_resolution == given.low_resolution
         and settings.tolerances.percent == given.percent
+        and settings.electron == if given.ignore_electrons { 0 } else { theory.electron_mass }
     }
   }
 

@@ -6,7 +6,7 @@ import ./corrections
 import ./entries { Entry }
 import ./findings { Findings }
 import ./review { ListedIon, Settings }
-import ./sentences
+import ./sentences { Sentence }
 import ./tokens { Token }
 
 // The findings are in the manuscript's order, and their places refer to the text as it was.
@@ -81,23 +81,41 @@ pub fn refresh(text: Str, settings: Settings) -> Refreshed {
 }
 
 fn read(text: Str) -> Reading {
+  // No entry that's found in a sentence is dropped, and the declarations are the manuscript's.
+  claim identical(result.tokens, tokens.tokenize(text))
+  claim identical(result.declared, compounds.declared_in(tokens.tokenize(text)))
+  claim identical(result.entries, entries_in(sentences.split(text, tokens.tokenize(text))))
+
   // No byte is read twice, in one entry or in two.
   claim every at: Int { result.uses(at) <= 1 }
 
   all = tokens.tokenize(text)
   (declared, ions) = (compounds.declared_in(all), without_repeats(labels_in(all)))
-  split = sentences.split(text, all)
+  found = entries_in(sentences.split(text, all))
+  prove every at: Int {
+    found.sum(entry => entry.statement.uses(at)) <= all.sum(token => token.kind.value_uses(at))
+  }
+
+  Reading { entries: found, declared, ions, tokens: proof_only(all) }
+}
+
+fn entries_in(split: [Sentence]) -> List<Entry> {
+  claim identical(result, split.flat_map(entries.find))
+  claim every at: Int {
+    result.sum(entry => entry.statement.uses(at)) <= split.sum(sentence => sentence.uses(at))
+  }
+
   var found = List<Entry>()
   for done, sentence in split {
+    invariant identical(found, split[..done].flat_map(entries.find))
     invariant every at: Int {
-      found.sum(entry => entry.statement.uses(at))
-        <= split[..done].sum(earlier => earlier.tokens.sum(token => token.kind.value_uses(at)))
+      found.sum(entry => entry.statement.uses(at)) <= split[..done].sum(earlier => earlier.uses(at))
     }
 
     found.append(entries.find(sentence))
   }
 
-  Reading { entries: found, declared, ions, tokens: proof_only(all) }
+  found
 }
 
 fn Reading.reviews(self, settings: Settings) -> List<Findings> {

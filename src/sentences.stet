@@ -8,6 +8,8 @@ pub type Subject = unnamed | one(Text) | several(Text, Text)
 // `tokens` leaves out the mentions.
 pub data Sentence { subject: Subject, tokens: List<Token> }
 
+pub spec fn Sentence.uses(self, at: Int) -> Int { @tokens.sum(token => token.kind.value_uses(at)) }
+
 spec fn Subject.allows_only(self, name: Text) -> Bool { self is :unnamed or self == :one(name) }
 
 fn Subject.including(self, names: [Text]) -> Subject {
@@ -32,19 +34,27 @@ fn Subject.including(self, names: [Text]) -> Subject {
 pub fn split(text: Str, all: [Token]) -> List<Sentence> {
   // No value is in two sentences.
   claim every at: Int {
-    result.sum(sentence => sentence.tokens.sum(token => token.kind.value_uses(at)))
-      <= all.sum(token => token.kind.value_uses(at))
+    result.sum(sentence => sentence.uses(at)) <= all.sum(token => token.kind.value_uses(at))
   }
 
   var found = List<Sentence>(), section = Subject.unnamed, running = Subject.unnamed, start = 0
   for end in 1..=all.size {
     invariant 0 <= start <= all.size and every at: Int {
-      found.sum(sentence => sentence.tokens.sum(token => token.kind.value_uses(at)))
+      found.sum(sentence => sentence.uses(at))
         <= all[..start].sum(token => token.kind.value_uses(at))
     }
 
     if end < all.size and not starts_with_break(text, all[end..]) { continue }
     (opener, body) = (all[start].kind, all[start + 1..end])
+    kept = body.filter(token => token.kind is not :mention(_) | :sentence_end)
+
+    // Without this step, the proof needs a long search.
+    prove every at: Int {
+      all[..start].sum(token => token.kind.value_uses(at))
+          + kept.sum(token => token.kind.value_uses(at))
+        <= all[..end].sum(token => token.kind.value_uses(at))
+    }
+
     start = end
 
     named =
@@ -57,7 +67,7 @@ pub fn split(text: Str, all: [Token]) -> List<Sentence> {
     pins = named.filter(mention => mention.role is :pin).flat_map(mention => mention.names)
     found.push(Sentence {
       subject: if pins.is_empty() { running } else { Subject.unnamed.including(pins) },
-      tokens: body.filter(token => token.kind is not :mention(_) | :sentence_end),
+      tokens: kept,
     })
   }
 

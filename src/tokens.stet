@@ -146,7 +146,10 @@ const units: Set<Text> = Set.of(["ppm", "mda", "mmu", "ev", "mg", "min", "nm"])
 
 pub fn tokenize(text: Str) -> List<Token> {
   // No byte is in two numbers, formulas or labels.
-  claim every at: Int { result.sum(token => token.kind.uses(at)) <= 1 }
+  claim every at: Int {
+    result.sum(token => token.kind.value_uses(at)) + result.sum(token => token.kind.label_uses(at))
+      <= 1
+  }
 
   var input = scan.new(text), dropped = Dropped {}
   first = block_start(edit input) else :paragraph_start
@@ -312,7 +315,7 @@ const label_ends = ascii_set("])\n")
 fn read_label(edit input: Scanner) -> Label? {
   claim is_onward(old input, input)
   claim if result is some(item) {
-    every at: Int { item.span.uses(at) <= passed(old input, input, at) }
+    every at: Int { item.span.uses(at) == passed(old input, input, at) }
   }
 
   start = input.offset()
@@ -460,7 +463,7 @@ fn skip_intensity(edit input: Scanner) -> Bool {
 fn read_number(edit input: Scanner) -> Number? {
   claim is_onward(old input, input)
   claim if result is some(item) {
-    every at: Int { item.span.uses(at) <= passed(old input, input, at) }
+    every at: Int { item.span.uses(at) == passed(old input, input, at) }
   }
 
   start = input.offset()
