@@ -115,8 +115,6 @@ fn is_at_opening(all: [Token], at: Size) -> Bool { at == 0 or all[at - 1].kind i
 fn Draft.read_formula(edit self, all: [Token]) {
   claim @grew_from(old self, all)
 
-  proof tokens.next_token_adds_its_uses(all, @end)
-  proof tokens.next_token_adds_its_uses(all, @end + 1)
   some(:formula(given)) = all.get(@end)?.kind else return
   (@formula, @end) = (given, @end + 1)
   if tokens.kinds(all[@end..], 2) is [:number(weight), :closing_bracket] {
@@ -157,10 +155,6 @@ fn Draft.read_percentages(edit self, all: [Token], from: Size) -> List<Percentag
 
   var found = List<Percentage>()
   while all.get(from + found.size)?.kind is some(:percentage(next)) {
-    invariant every at: Int {
-      list_uses(found, at) <= uses_between(all, from, from + found.size, at)
-    }
-
     proof tokens.next_token_adds_its_uses(all, from + found.size)
     found.push(next)
     @end = from + found.size
@@ -237,9 +231,6 @@ pub fn Draft.finish(self, has_solvate: Bool) -> Analysis {
   measured = @measured.map(given => (given.element, Measured.from(given.number)))
   prove every index, given in calculated { given.1.span == @calculated[index].number.span }
   prove every index, given in measured { given.1.span == @measured[index].number.span }
-  prove every at: Int {
-    calculated.sum(given => given.1.span.uses(at)) == list_uses(@calculated, at)
-  }
 
   prove every at: Int {
     measured.sum(given => given.1.span.uses(at)) == list_uses(@measured, at)

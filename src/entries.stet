@@ -73,7 +73,6 @@ pub fn find(sentence: Sentence) -> List<Entry> {
   }
 
   while all.get(reader.at) is some(first) {
-    invariant identical(reader.all, all)
     invariant every byte: Int {
       found.sum(entry => entry.statement.uses(byte)) <= uses_between(all, 0, reader.at, byte)
     }
@@ -115,7 +114,6 @@ fn Reader.read_molecular_formula(edit self) -> WrittenFormula? {
     return none
   }
 
-  proof tokens.next_token_adds_its_uses(@all, next)
   @at = next + 1
   given
 }
@@ -148,7 +146,6 @@ fn Reader.read_mass_line(edit self) -> Statement? {
       and analyses.read(@all, @at) is none
       and @shared_calculation(draft) is none
       and draft.accept(@all, @at) {
-    invariant first <= @at and identical(@all, old @all)
     invariant every byte: Int { draft.uses(byte) <= uses_between(@all, first, @at, byte) }
 
     proof tokens.next_token_adds_its_uses(@all, @at)

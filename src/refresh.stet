@@ -107,7 +107,6 @@ fn entries_in(split: [Sentence]) -> List<Entry> {
 
   var found = List<Entry>()
   for done, sentence in split {
-    invariant identical(found, split[..done].flat_map(entries.find))
     invariant every at: Int {
       found.sum(entry => entry.statement.uses(at)) <= split[..done].sum(earlier => earlier.uses(at))
     }

@@ -41,11 +41,7 @@ fn listing(items: [Item], file_name: Str, lines: LineIndex) -> Text {
   claim every item in items { result.contains(item.line(file_name, lines)) }
 
   var report = ""
-  for done, item in items {
-    invariant every earlier in items[..done] { report.contains(earlier.line(file_name, lines)) }
-
-    report.add(item.line(file_name, lines))
-  }
+  for item in items { report.add(item.line(file_name, lines)) }
 
   report
 }

@@ -170,11 +170,7 @@ fn common_multiple(solvates: [Solvate]) -> Int {
   }
 
   var multiple = 1
-  for at, solvate in solvates {
-    invariant multiple >= 1 and every done in solvates[..at] { multiple % done.per == 0 }
-
-    multiple = least_multiple(multiple, solvate.per)
-  }
+  for solvate in solvates { multiple = least_multiple(multiple, solvate.per) }
 
   multiple
 }

@@ -8,15 +8,6 @@ spec fn measured_uses(entry: Entry, at: Int) -> Int {
   if entry.statement.is_measured_at(at) { 1 } else { 0 }
 }
 
-proof fn roles_add_up(entry: Entry, at: Int) {
-  claim entry.statement.uses(at) >= measured_uses(entry, at)
-  claim every span: Span {
-    if review.is_theoretical(span, entry.statement) {
-      entry.statement.uses(at) >= span.uses(at) + measured_uses(entry, at)
-    }
-  }
-}
-
 proof fn theory_is_apart(reading: Reading, at: Int) {
   require reading.uses(at) <= 1
   claim every entry in reading.entries {
@@ -33,7 +24,5 @@ proof fn theory_is_apart(reading: Reading, at: Int) {
         entry.statement.uses(at) >= span.uses(at) + measured_uses(entry, at)
       }
     }
-  } by {
-    roles_add_up(entry, at)
   }
 }
