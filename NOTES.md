@@ -17,6 +17,9 @@
 7. A line is never corrected from one compound when it names another as `Name (2)`.
 8. In a pair, my measured value is never changed, whichever side it's on.
 9. An analysis that says which values were calculated and which were found is either checked or flagged.
+10. A solvent's formula is never taken for my compound's.
+11. A wrong formula or calculated value is corrected, unless I'm told that its line wasn't checked.
+12. Every flag is in the report, and a run with a flag never exits with 0.
 
 ## Other rules
 - A value after "calcd" is flagged and left if a "found" with no value of its own comes after it in its clause, as in `303.0502 [M+H]+ (found)`. So is one that may be the next peak, after `; m/z` or "and" in a line that has its measurement. After `calcd m/z` or `calcd for C15H11O7, m/z` in such a line, it's the calculated value.
