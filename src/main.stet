@@ -131,6 +131,7 @@ fn main() -> u8 {
   }
 
   // A run that didn't get that far never passes.
+  claim cli.read<Options> called
   claim if cli.read<Options> returned _ and not refresh_file returned _ { result == 2 }
 
   options = cli.read<Options>("massline") catch e { return cli.report(e) }

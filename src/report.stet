@@ -47,9 +47,18 @@ fn listing(items: [Item], file_name: Str, lines: LineIndex) -> Text {
 }
 
 fn Item.line(self, file_name: Str, lines: LineIndex) -> Text {
-  // A message quotes the manuscript, where a label may be wrapped over two lines.
-  shown = printf.replace_control_chars(@message.words().list().join(" "))
+  // A line has all the words of its message.
+  claim result.ends_with(printf.replace_control_chars(@one_line()) + "\n")
+
+  shown = printf.replace_control_chars(@one_line())
   "{file_name}:{lines.line_at(@at)}: {shown}\n"
+}
+
+// A message quotes the manuscript, where a label may be wrapped over two lines.
+fn Item.one_line(self) -> Text {
+  claim result == @message.word_list().join(" ")
+
+  @message.words().list().join(" ")
 }
 
 fn totals_line(outcome: Refreshed) -> Text {
