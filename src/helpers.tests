@@ -1,6 +1,8 @@
 import ./atoms { Atoms }
 import ./formula
 import ./masses { MassTable }
+import ./refresh
+import ./review { Settings }
 
 pub const masses_csv: [u8] = embed "../example/masses.csv"
 
@@ -9,3 +11,12 @@ pub fn sample_table() -> MassTable {
 }
 
 pub fn atoms_in(text: Str) -> Atoms { formula.parse(text) else panic("that's a formula") }
+
+pub const heading = "# Compound 1 = C15H10O7\n"
+
+// Refreshes text about quercetin, and returns what it becomes, followed by a line for each flag.
+pub fn refreshed(text: Str) -> Text {
+  outcome = refresh.refresh(heading + text, Settings { mass_table: sample_table() })
+  flags = outcome.findings.flags.map(flag => "\n! {flag.message}").join("")
+  outcome.revised.utf8_lossy().trim_prefix(heading) + flags
+}

@@ -1,13 +1,4 @@
-import ./helpers { sample_table }
-
-const heading = "# Compound 1 = C15H10O7\n"
-
-// Refreshes text about quercetin, and returns what it becomes, followed by a line for each flag.
-fn refreshed(text: Str) -> Text {
-  outcome = refresh(heading + text, Settings { mass_table: sample_table() })
-  flags = outcome.findings.flags.map(flag => "\n! {flag.message}").join("")
-  outcome.revised.utf8_lossy().trim_prefix(heading) + flags
-}
+import ./helpers { heading, refreshed, sample_table }
 
 test "a miscopied formula and mass are corrected" {
   expect refreshed("m/z 303.0502 [M + H]+ (calcd for C15H10O7, 303.0949)")
