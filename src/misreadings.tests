@@ -15,3 +15,34 @@ test "a measurement that stands where the calculated value belongs is kept" {
     )
   )
 }
+
+type Letter = u8 where 'a' <= it <= 'z'
+
+// A word that the reader can't know.
+data Word { letters: List<Letter> }
+
+fn Word.text(self) -> Text { "z" + @letters.map(letter => "{Char(letter)}").join("") }
+
+test "whatever words describe a line's only value, it isn't overwritten" (word: Word) {
+  line = each(
+    "[M+H]+ calcd for C15H11O7, 303.0502",
+    "calcd 303.0502 for C15H11O7 [M+H]+",
+    "Anal. Calcd for C15H10O7: C, 59.50; H, 3.40%",
+  )
+  remark = each(" WORD", " (WORD)", ", as WORD", " – WORD", "\nwas WORD")
+  expect is_flagged_and_left(line + remark.replace("WORD", word.text()))
+}
+
+test "words after a value don't matter if it's right, or has its measurement" (word: Word) {
+  (line, given) = each(
+    ("[M+H]+ calcd THEORY WORD", "303.0499"),
+    ("[M+H]+ (calcd THEORY) WORD", "330.0499"),
+    ("[M+H]+ [calcd THEORY] WORD", "330.0499"),
+    ("[M+H]+ calcd THEORY <!-- compound 1 -->; WORD", "330.0499"),
+    ("303.0502 [M+H]+, calcd THEORY WORD", "302.0421"),
+    ("303.0502 [M+H]+, calcd THEORY, WORD", "330.0499"),
+    ("[M+H]+ calcd THEORY, found 303.0502 WORD", "330.0499"),
+  )
+  text = line.replace("WORD", word.text())
+  expect refreshed(text.replace("THEORY", given)) == text.replace("THEORY", "303.0499")
+}
