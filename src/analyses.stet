@@ -32,6 +32,7 @@ pub type Draft {
   measured: List<Percentage> = [],
   says_found: Bool = false,
   is_unclear: Bool = false,
+  has_remark: Bool = false,  // Words follow the calculated values.
 }
 
 spec fn list_uses(listed: [Percentage], at: Int) -> Int {
@@ -200,6 +201,7 @@ fn Draft.read_calculation(edit self, all: [Token]) {
   if @calculated.is_empty() { return }
   (@formula, @weight) = (given, weight)
   @is_unclear = values.is_called_found(all[@end..], not @measured.is_empty())
+  @has_remark = values.has_remark(all[@end - 1..])
 }
 
 // One element and a number with nothing else may be a chemical shift, as in "δ H 7.26", and a whole
@@ -227,7 +229,8 @@ pub fn Draft.finish(self, has_solvate: Bool) -> Analysis {
   }
 
   weight = @weight.map(number => Calculated.from(number))
-  calculated = @calculated.map(given => (given.element, Calculated.from(given.number)))
+  is_doubtful = @has_remark and @measured.is_empty()
+  calculated = @calculated.map(given => (given.element, Calculated.from(given.number, is_doubtful)))
   measured = @measured.map(given => (given.element, Measured.from(given.number)))
   prove every index, given in calculated { given.1.span == @calculated[index].number.span }
   prove every index, given in measured { given.1.span == @measured[index].number.span }

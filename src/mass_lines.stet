@@ -2,6 +2,7 @@
 // its parts in many orders, so this takes them as they come, until one repeats or prose resumes.
 import ./findings { Unchecked }
 import ./ion { Ion }
+import ./masses { Amount }
 import ./span { part_uses }
 import ./tokens { Label, Number, Token }
 import ./values { Calculated, Measured }
@@ -21,6 +22,18 @@ pub spec fn MassLine.uses(self, at: Int) -> Int {
   part_uses(@formula?.span, at) + part_uses(@calculated?.span, at) + in_measured
 }
 
+// What it takes to be sure that the number after "calcd" is the calculated one.
+type Assurance = nothing | any_measurement | near_measurement | rewording
+
+// `rest` begins with that number.
+fn Assurance.needed(rest: [Token]) -> Assurance {
+  if values.may_precede_words(rest) { return :rewording }
+  if not values.has_remark(rest) { return :nothing }
+
+  // A word right after it may say what else it is, as in "10.5 DBE" or "285.0391 (water loss)".
+  if rest[1].is_word and rest[1].gap is not :comma { :near_measurement } else { :any_measurement }
+}
+
 // The parts that were found, which may or may not make a line.
 pub type Draft {
   label: Label? = none,
@@ -34,6 +47,7 @@ pub type Draft {
   needs_found: Bool = false,
   is_unclear: Bool = false,
   has_two_labels: Bool = false,
+  needs: Assurance = :nothing,
 }
 
 pub spec fn Draft.uses(self, at: Int) -> Int {
@@ -69,6 +83,7 @@ pub fn Draft.accept(edit self, all: [Token], at: Size) -> Bool {
     }
     :number(number) if @awaits_calculated() => {
       @calculated = number
+      @needs = Assurance.needed(all[at..])
       if values.is_called_found(after, @measured is not none) { @is_unclear = true }
     }
     :number(number) if @measured is none and (@says_found or not @says_calculated) => {
@@ -204,6 +219,20 @@ fn is_accurate_mass(number: Number?) -> Bool {
   whole.size >= 2 and (decimals?.size else 0) >= 3
 }
 
+// In daltons. It's enough for a mass that was calculated with a hydrogen too few.
+const max_near_gap: Amount = 2
+
+fn Draft.is_assured(self) -> Bool {
+  match @needs {
+    :nothing => true
+    :any_measurement => @measured is not none
+    :near_measurement => @measured?.figure is some(found)
+      and @calculated?.figure is some(given)
+      and (found.value - given.value).abs() <= max_near_gap
+    :rewording => false
+  }
+}
+
 pub fn Draft.finish(self) -> MassLine {
   claim if succeeds {
     every at: Int { result.uses(at) == @uses(at) }
@@ -236,7 +265,7 @@ pub fn Draft.finish(self) -> MassLine {
     label: label.text,
     ion: read,
     formula: @formula,
-    calculated: @calculated.map(number => Calculated.from(number)),
+    calculated: @calculated.map(number => Calculated.from(number, is_doubtful: not @is_assured())),
     measured: @measured.map(number => Measured.from(number)),
   }
 }

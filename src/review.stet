@@ -25,13 +25,17 @@ pub data Settings {
   listed_ions: List<ListedIon> = [],
 }
 
+spec fn is_surely_at(given: Calculated?, span: Span) -> Bool {
+  given is some(value) and value.span == span and not value.is_doubtful
+}
+
 pub spec fn is_theoretical(span: Span, statement: Statement) -> Bool {
   match statement {
-    :mass_line(line) => line.formula?.span == span or line.calculated?.span == span
+    :mass_line(line) => line.formula?.span == span or is_surely_at(line.calculated, span)
     :analysis(analysis) => {
       analysis.formula?.span == span
-        or analysis.weight?.span == span
-        or any given in analysis.calculated { given.1.span == span }
+        or is_surely_at(analysis.weight, span)
+        or any given in analysis.calculated { is_surely_at(given.1, span) }
     }
     :molecular_formula(given) => given.span == span
     :unreadable(_) => false
@@ -246,6 +250,10 @@ fn correct_formula(edit found: Findings, given: WrittenFormula, compound: Atoms)
 
 fn correct_value(edit found: Findings, given: Calculated, right: Str, what: Str) {
   if given.text == right { return }
+  if given.is_doubtful {
+    fail Unchecked { reason: "{given.text} may not be a calculated {what}, which would be {right}" }
+  }
+
   found.corrections.push(Correction { span: given.span, replacement: right, what })
 }
 

@@ -79,6 +79,7 @@ pub data Token {
   gap: Gap,
   follows_prose: Bool = false,  // A word such as "the" or "was" was dropped just before it.
   follows_stop: Bool = false,   // It comes just after a semicolon or a full stop.
+  is_word: Bool = false,        // It's prose, and not a unit or a sign such as "]" or "Δ".
   depth: Int = 0,               // Brackets opened, less those closed, up to the end of it.
 }
 
@@ -144,6 +145,8 @@ table keyword(word: Str) -> Kind {
 // A number with one of these after it isn't a mass.
 const units: Set<Text> = Set.of(["ppm", "mda", "mmu", "ev", "mg", "min", "nm"])
 
+fn is_prose_word(text: Str) -> Bool { text[0].is_letter() and not units.has(text.lower_ascii()) }
+
 pub fn tokenize(text: Str) -> List<Token> {
   // No byte is in two numbers, formulas or labels.
   claim every at: Int {
@@ -173,7 +176,10 @@ pub fn tokenize(text: Str) -> List<Token> {
 
     kind = next else continue
     if kind is :paragraph_start | :heading_start { is_heading = kind is :heading_start }
-    is_repeat = kind is :other and found[found.size - 1].kind is :other
+    is_word = kind is :other and is_prose_word(input.text_since(start))
+    is_repeat = kind is :other
+      and found[found.size - 1].kind is :other
+      and (found[found.size - 1].is_word or not is_word)
     is_stop = kind is :sentence_end
     if not is_repeat and not (is_heading and is_stop) {
       found.push(Token {
@@ -182,6 +188,7 @@ pub fn tokenize(text: Str) -> List<Token> {
         gap: dropped.gap,
         follows_prose: dropped.has_prose,
         follows_stop: dropped.has_stop,
+        is_word,
         depth,
       })
     }

@@ -5,12 +5,14 @@ import ./span { Span }
 import ./theory { Figure, Places }
 import ./tokens { Number, Token }
 
-pub data Calculated { span: Span, text: Text, places: Places }
+// A doubtful value stands where a calculated one would, but may be something else. It passes if
+// it's right, and is never overwritten.
+pub data Calculated { span: Span, text: Text, places: Places, is_doubtful: Bool }
 
 // Only proofs can read its span, so there's no way to write a correction for it.
 pub data Measured { span: ProofOnly<Span>, text: Text, figure: Figure }
 
-pub fn Calculated.from(number: Number) -> Calculated {
+pub fn Calculated.from(number: Number, is_doubtful: Bool = false) -> Calculated {
   places = figure_of(number).places
 
   // A whole number may be a compound's, a reference's or a nominal mass.
@@ -18,7 +20,7 @@ pub fn Calculated.from(number: Number) -> Calculated {
     fail Unchecked { reason: "the calculated value {number.text} has no decimals" }
   }
 
-  Calculated { span: number.span, text: number.text, places }
+  Calculated { span: number.span, text: number.text, places, is_doubtful }
 }
 
 pub fn Measured.from(number: Number) -> Measured {
@@ -62,6 +64,25 @@ pub fn is_called_found(after: [Token], has_measurement: Bool) -> Bool {
   }
 
   false
+}
+
+// Says whether the clause of the value that comes first goes on with words or another value, as in
+// "303.0502 by experiment" or "303.0502 (calcd 303.0499)".
+pub fn has_remark(rest: [Token]) -> Bool {
+  for token in rest[1..] {
+    if token.follows_stop or token.depth < rest[0].depth { return false }
+    if token.is_word or token.kind is :number(_) | :percentage(_) { return true }
+    if token.gap is :comma and token.kind is :label(_) | :calculated { return false }
+  }
+
+  false
+}
+
+// Says whether two values may each come before their word, as in "303.0502 observed, 303.0499
+// expected".
+pub fn may_precede_words(rest: [Token]) -> Bool {
+  [_, _, _, last, ..] = rest else return false
+  ends_phrase(rest[1..]) and last.is_word and last.gap is :space
 }
 
 fn is_set_off(token: Token) -> Bool { token.gap is :comma or token.follows_stop }
