@@ -46,3 +46,13 @@ test "words after a value don't matter if it's right, or has its measurement" (w
   text = line.replace("WORD", word.text())
   expect refreshed(text.replace("THEORY", given)) == text.replace("THEORY", "303.0499")
 }
+
+test "other quantities aren't overwritten as percentages" {
+  expect is_flagged_and_left(
+    each(
+      "Found: C, 59.50; H, 3.40. C15H10O7 requires C, 59.61; H, 3.34%; Rf 0.35.",
+      "The difference was significant (calculated P = 0.03).",
+      "DFT gave δ calcd C 156.4, found C 156.1.",
+    )
+  )
+}
