@@ -1,4 +1,5 @@
 // Text that's easy to misread. Each test is about a harm that a misreading would do.
+import ./formula
 import ./helpers { refreshed }
 
 fn is_flagged_and_left(text: Str) -> Bool { refreshed(text).starts_with("{text}\n! not checked: ") }
@@ -55,4 +56,27 @@ test "other quantities aren't overwritten as percentages" {
       "DFT gave δ calcd C 156.4, found C 156.1.",
     )
   )
+}
+
+fn each_symbol_except(left_out: Str) -> Text {
+  symbols = formula.periodic_table.words().map(word => "{word}")
+  each(symbols.filter(symbol => not left_out.words().has(symbol)))
+}
+
+test "without carbon, only a formula or \"Anal.\" makes a symbol's number a percentage" {
+  quantity = each_symbol_except("C") + each(" = 0.35", " 0.35")
+  expect is_flagged_and_left("It had a calculated {quantity}.")
+}
+
+test "a quantity after an analysis is kept, unless analyses report its symbol" {
+  symbol = each_symbol_except("C H N O S P F Cl Br I")
+  expect is_flagged_and_left("Found: C, 59.50. C15H10O7 requires C, 59.61; {symbol} 0.35.")
+}
+
+test "an analysis of one element, or of a metal, is still corrected" {
+  (text, right) = each(
+    ("Anal. Calcd: H, THEORY.", "3.34"),
+    ("Compound 2 = C15H9NaO7. Calcd for C15H9NaO7: Na, THEORY.", "7.09"),
+  )
+  expect refreshed(text.replace("THEORY", "1.11")) == text.replace("THEORY", right)
 }
