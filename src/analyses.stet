@@ -215,8 +215,22 @@ pub fn Draft.may_be_prose(self, compares: Bool) -> Bool {
   first.is_shift or (partner.pairing is :brackets and not partner.number.text.has('.'))
 }
 
-// `has_solvate` says whether the sentence has a solvate's formula anywhere.
-pub fn Draft.finish(self, has_solvate: Bool) -> Analysis {
+// Tells an analysis from "calculated P = 0.03" and "δ calcd C 156.4".
+fn Draft.is_surely_analysis(self, says_analysis: Bool) -> Bool {
+  says_analysis
+    or @formula is not none
+    or @calculated.any(given => given.element == "C" and not given.is_shift)
+}
+
+// Tells an element from the next quantity, as in "H, 3.34; Rf 0.35".
+fn Draft.may_report(self, symbol: Str) -> Bool {
+  symbol is "C" | "H" | "N" | "O" | "S" | "P" | "F" | "Cl" | "Br" | "I"
+    or (@formula is some(given) and given.atoms.count(symbol) > 0)
+}
+
+// `has_solvate` says whether the sentence has a solvate's formula anywhere, and `says_analysis`
+// whether it has a word such as "Anal."
+pub fn Draft.finish(self, has_solvate: Bool, says_analysis: Bool) -> Analysis {
   claim if succeeds {
     every at: Int { result.uses(at) == @uses(at) }
   }
@@ -229,8 +243,11 @@ pub fn Draft.finish(self, has_solvate: Bool) -> Analysis {
   }
 
   weight = @weight.map(number => Calculated.from(number))
-  is_doubtful = @has_remark and @measured.is_empty()
-  calculated = @calculated.map(given => (given.element, Calculated.from(given.number, is_doubtful)))
+  is_doubtful = (@has_remark and @measured.is_empty()) or not @is_surely_analysis(says_analysis)
+  calculated = @calculated.map(given => {
+    (given.element, Calculated.from(given.number, is_doubtful or not @may_report(given.element)))
+  })
+
   measured = @measured.map(given => (given.element, Measured.from(given.number)))
   prove every index, given in calculated { given.1.span == @calculated[index].number.span }
   prove every index, given in measured { given.1.span == @measured[index].number.span }

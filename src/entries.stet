@@ -41,6 +41,7 @@ type Reader {
   is_spectrum: Bool,
   has_label: Bool,
   has_solvate: Bool,
+  says_analysis: Bool,
   compares: Bool,  // It says both "calculated" and "found".
   has_analysis: Bool = false,
   lacks_measurement: Bool = false,  // The last mass line had only a calculated value.
@@ -68,6 +69,7 @@ pub fn find(sentence: Sentence) -> List<Entry> {
     is_spectrum: all.any(token => token.kind is :mass_to_charge),
     has_label: all.any(token => token.kind is :label(_)),
     has_solvate: all.any(token => token.kind is :formula(given) and not given.solvates.is_empty()),
+    says_analysis: all.any(token => token.kind is :analysis),
     compares: all.any(token => token.kind is :calculated | :requires)
       and all.any(token => token.kind is :found),
   }
@@ -123,7 +125,7 @@ fn Reader.take_analysis(edit self, draft: analyses.Draft) -> Statement? {
   has_keyword_next = @all.get(@at)?.kind is some(:calculated | :found)
   if draft.may_be_prose(@compares) and not has_keyword_next and not @has_analysis { return none }
   @has_analysis = true
-  :analysis(draft.finish(@has_solvate))
+  :analysis(draft.finish(@has_solvate, @says_analysis))
 }
 
 // Returns the size of a calculation that begins here, if it has several masses and follows several

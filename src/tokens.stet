@@ -27,7 +27,7 @@ pub data Percentage {
   element: Text,
   number: Number,
   partner: Frozen<Partner>? = none,  // Few have one, and this keeps every token small.
-  is_shift: Bool = false,            // It comes after a δ, as in "δ H 7.26".
+  is_shift: Bool = false,            // It comes after a δ, as in "δ H 7.26" or "δ calcd H 7.26".
 }
 
 pub type Kind =
@@ -389,7 +389,8 @@ fn read_percentage(edit input: Scanner, previous: Token) -> Percentage? {
   }
 
   attempt(edit input, (edit ahead) => {
-    before = ahead.text[..ahead.offset()]
+    before =
+      ahead.text[..if previous.kind is :calculated { previous.start } else { ahead.offset() }]
     element = try formula.read_element(edit ahead)
     is_joined = not notation.is_at_word_end(ahead)
     skip_spaces(edit ahead)
