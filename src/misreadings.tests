@@ -80,3 +80,16 @@ test "an analysis of one element, or of a metal, is still corrected" {
   )
   expect refreshed(text.replace("THEORY", "1.11")) == text.replace("THEORY", right)
 }
+
+test "no part of a formula is rewritten as if it were all of it" {
+  expect is_flagged_and_left(
+    each(
+      "Found: C, 56.20; H, 3.80. C15H10O7,H2O requires C, 56.26; H, 3.78.",
+      "Anal. for C15H10O7 2H2O, calcd: C, 53.26; H, 4.17.",
+      "It had the molecular formula C<sub>15</sub>H<sub>10</sub>O<sub>7 </sub>by MS.",
+      "It had the molecular formula C~15~H~9~^79^BrO~7~.",
+      "It had the molecular formula C15H1oO7.",
+      "C<sub>15 </sub>H<sub>10</sub>O<sub>7</sub> requires C, 59.61.",
+    )
+  )
+}
