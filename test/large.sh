@@ -27,3 +27,9 @@ for piece in '(' '(C)' 'C(' '[M+' '[M+H]+ ' 'found ' 'calcd ' 'C, 1.5 ' 'compoun
   timeout 30 "$PROGRAM" odd -m table --check > report || code=$?
   [ "$code" = 1 ] || { echo "'$piece' repeated: exit code $code"; exit 1; }
 done
+
+# A formula that only turns out to be unreadable at its end mustn't be read again from each part.
+awk 'BEGIN { for (n = 0; n < 50000; n++) printf "H2O·"; print "O2x" }' > odd
+code=0
+timeout 30 "$PROGRAM" odd -m table --check > report || code=$?
+[ "$code" = 1 ] || { echo "a long run of solvates: exit code $code"; exit 1; }
