@@ -17,7 +17,7 @@
 7. A line is never corrected from one compound when it names another as `Name (2)`.
 8. In a pair, my measured value is never changed, whichever side it's on.
 9. An analysis that says which values were calculated and which were found is either checked or flagged.
-10. A solvent's formula is never taken for my compound's.
+10. A solvent's formula, or one part of a formula, is never taken for my compound's.
 11. A wrong formula or calculated value is corrected, unless I'm told that its line wasn't checked.
 12. Every flag is in the report, and a run with a flag never exits with 0.
 
@@ -35,7 +35,7 @@
 - A formula with an isotope that neither the declaration nor the label has is flagged and left. Write `[M + H - Br + ⁸¹Br]+`.
 - A wrong percentage is flagged and left if it may be another quantity, as in `calculated P = 0.03` or `Rf 0.35`. To be corrected, its analysis needs carbon, a formula or "Anal.", and its element has to be C, H, N, O, S, P, a halogen or in that formula.
 - In an analysis, an element's percentage includes its isotopes, so H includes D.
-- A wrong formula with at most eight carbons may be a solvent, so its line is flagged and left unless the words introduce it: it has no round brackets, and follows "for", "calcd", "elemental analysis" or "molecular formula", or comes before "requires".
+- A wrong formula with at most eight carbons may be a solvent, so its line is flagged and left unless the words introduce it: it has no round brackets, and follows "for", "calcd", "elemental analysis" or "molecular formula", or has carbon and comes before "requires".
 - A formula before the words of a paired analysis is corrected only if it opens the analysis, since it may otherwise be a solvent. One in the middle of them, as in `found (calcd for C15H10O7)`, gets the analysis flagged and left.
 - Several calculated masses after a run of ions are flagged and left even with no bracket around them. A bracket that has whole lines, each with its own measurement, is read line by line.
 - Me, Et, Pr, Bu, Ph, Ac, Ts, ACN, FA, TFA and DMSO are groups and solvents, and never elements.

@@ -26,7 +26,7 @@ pub spec fn Analysis.uses(self, at: Int) -> Int {
 // The parts that were found, which may or may not make an analysis.
 pub type Draft {
   pub readonly end: Size,  // The position of the first token after it.
-  formula: WrittenFormula? = none,
+  pub readonly formula: WrittenFormula? = none,
   weight: Number? = none,
   calculated: List<Percentage> = [],
   measured: List<Percentage> = [],
@@ -184,7 +184,7 @@ fn Draft.read_calculation(edit self, all: [Token]) {
   proof tokens.next_token_adds_its_uses(all, @end)
   proof tokens.next_token_adds_its_uses(all, @end + 1)
   proof tokens.next_token_adds_its_uses(all, @end + 2)
-  if all.get(@end)?.kind is not some(:calculated | :formula(_)) { return }
+  if all.get(@end)?.kind is not some(:calculated | :formula(_) | :broken_formula) { return }
   (given, weight, skipped): (WrittenFormula?, Number?, Int) = match tokens.kinds(all[@end..], 4) {
     [:calculated, :formula(found), :number(number), :closing_bracket]
         | [:formula(found), :number(number), :closing_bracket, :calculated | :requires] => {
@@ -192,6 +192,9 @@ fn Draft.read_calculation(edit self, all: [Token]) {
     }
     [:calculated, :formula(found), ..] | [:formula(found), :calculated | :requires, ..] => {
       (some(found), none, 2)
+    }
+    [:calculated, :broken_formula, ..] | [:broken_formula, :calculated | :requires, ..] => {
+      (none, none, 2)
     }
     [:calculated, ..] => (none, none, 1)
     else => return

@@ -41,6 +41,7 @@ type Reader {
   is_spectrum: Bool,
   has_label: Bool,
   has_solvate: Bool,
+  has_broken_formula: Bool,
   says_analysis: Bool,
   compares: Bool,  // It says both "calculated" and "found".
   has_analysis: Bool = false,
@@ -69,6 +70,7 @@ pub fn find(sentence: Sentence) -> List<Entry> {
     is_spectrum: all.any(token => token.kind is :mass_to_charge),
     has_label: all.any(token => token.kind is :label(_)),
     has_solvate: all.any(token => token.kind is :formula(given) and not given.solvates.is_empty()),
+    has_broken_formula: all.any(token => token.kind is :broken_formula),
     says_analysis: all.any(token => token.kind is :analysis),
     compares: all.any(token => token.kind is :calculated | :requires)
       and all.any(token => token.kind is :found),
@@ -91,7 +93,7 @@ fn Reader.read_statement(edit self) -> Statement? {
   claim identical(@all, old @all) and old @at <= @at
   claim @took(result, old self)
 
-  if @read_molecular_formula() is some(given) { return :molecular_formula(given) }
+  if @read_molecular_formula() is some(statement) { return statement }
   (if analyses.read(@all, @at) is some(draft) {
     @take_analysis(draft)
   } else if @shared_calculation(mass_lines.Draft()) is some(size) {
@@ -104,11 +106,16 @@ fn Reader.read_statement(edit self) -> Statement? {
   }
 }
 
-fn Reader.read_molecular_formula(edit self) -> WrittenFormula? {
+fn Reader.read_molecular_formula(edit self) -> Statement? {
   if @all[@at].kind is not :molecular_formula { return none }
 
   // Skips the verb in "was found to be", which marks no measurement.
   next = if @all.get(@at + 1)?.kind is some(:found) { @at + 2 } else { @at + 1 }
+  if @all.get(next)?.kind is some(:broken_formula) {
+    @at = next + 1
+    return :unreadable(values.broken_formula())
+  }
+
   some(:formula(given)) = @all.get(next)?.kind else return none
 
   // With a label right after it, the formula may be the ion's.
@@ -117,7 +124,7 @@ fn Reader.read_molecular_formula(edit self) -> WrittenFormula? {
   }
 
   @at = next + 1
-  given
+  :molecular_formula(given)
 }
 
 fn Reader.take_analysis(edit self, draft: analyses.Draft) -> Statement? {
@@ -125,6 +132,7 @@ fn Reader.take_analysis(edit self, draft: analyses.Draft) -> Statement? {
   has_keyword_next = @all.get(@at)?.kind is some(:calculated | :found)
   if draft.may_be_prose(@compares) and not has_keyword_next and not @has_analysis { return none }
   @has_analysis = true
+  if @has_broken_formula and draft.formula is none { fail values.broken_formula() }
   :analysis(draft.finish(@has_solvate, @says_analysis))
 }
 

@@ -7,6 +7,7 @@ import ./notation {
   attempt, digits, eat_any, eat_emphasis, is_in_word, is_inline_space, skip_spaces,
 }
 import ./span { is_onward }
+import ./splits
 
 pub type Role =
   | passing              // "Unlike compound 1, …"
@@ -158,7 +159,10 @@ fn read_declaration(edit input: Scanner) -> Role? {
     skip_spaces(edit ahead)
     if ahead.peek() is not some('A'..='Z' | '(' | '[' | '{') { return none }
     composition = formula.read(edit ahead)
-    some(Role.declaration(if is_at_declaration_end(ahead) { composition } else { none }))
+    is_whole = composition is some(head)
+      and not splits.skip_rest(edit ahead, head)
+      and is_at_declaration_end(ahead)
+    some(Role.declaration(if is_whole { composition } else { none }))
   })
 }
 

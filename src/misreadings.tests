@@ -135,3 +135,7 @@ test "what only follows a formula is no part of it" {
   text = "Compound 1 = C15H10O7{after}. It had the molecular formula FORMULA{after}"
   expect refreshed(text.replace("FORMULA", "C9H9")) == text.replace("FORMULA", "C15H10O7")
 }
+
+test "a mixture of solvents is no broken formula" {
+  expect refreshed("From CHCl3-MeOH; calcd C, 11.11") == "From CHCl3-MeOH; calcd C, 59.61"
+}

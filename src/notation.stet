@@ -129,6 +129,10 @@ pub fn read_subscript(edit input: Scanner) -> Int? {
   none
 }
 
+pub fn has_subscript(formula: Str) -> Bool {
+  formula.chars.any(char => char is '0'..='9' | '₀'..='₉')
+}
+
 // The limit leaves out only the one Int that has no opposite.
 pub type Charge = Int where it != 0 and it > Int.min_value()
 

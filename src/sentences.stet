@@ -79,7 +79,10 @@ fn starts_with_break(text: Str, rest: [Token]) -> Bool {
   if rest[0].kind is :paragraph_start | :heading_start { return true }
   if rest[0].kind is not :sentence_end { return false }
   after = tokens.kinds(rest[1..], 2)
-  if after is not [:found | :calculated, ..] | [:formula(_), :requires] { return true }
+  if after is not [:found | :calculated, ..] | [:formula(_) | :broken_formula, :requires] {
+    return true
+  }
+
   text[rest[0].start..rest[1].start].bytes.any(byte => byte.is_letter())  // "The calculated …"
 }
 

@@ -8,6 +8,7 @@ import ./masses { Amount }
 import ./mentions { Mention }
 import ./notation { attempt, digits, eat_any, is_in_word, is_inline_space, skip_spaces }
 import ./span { Span, is_onward, passed }
+import ./splits
 import ./theory { Figure, Places }
 import ./written { WrittenFormula }
 
@@ -36,6 +37,7 @@ pub type Kind =
   | element(Text)  // With no number after it, as in "N, n.d."
   | label(Label)
   | formula(WrittenFormula)
+  | broken_formula  // As in "C15 H10 O7". It has no span, so it can't be corrected.
   | mention(Mention)
   | calculated
   | requires
@@ -352,27 +354,26 @@ fn read_formula(edit input: Scanner, previous: Token, dropped: Dropped) -> Kind?
     every at: Int { item.uses(at) <= passed(old input, input, at) }
   }
 
-  first = try written.read(edit input)
+  word = written.read(edit input)
+  is_whole_word = word is not none
+  first = word else try written.read_start(edit input)
   if may_end_name(first, previous) and mentions.is_at_name_end(input) { return :other }
+  is_split = splits.skip_rest(edit input, first.atoms)
   is_bracketed = first.bracket == :round or dropped.gap is :opening_bracket
-  is_introduced =
-    not is_bracketed and (dropped.has_for or is_by_keyword(previous, first.span, input))
+  is_introduced = not is_bracketed and (dropped.has_for or is_by_keyword(previous, first, input))
+  given = WrittenFormula { ..first, is_introduced }
+  if is_whole_word and not is_split { return :formula(given) }
 
-  // No one part of "C15 H10 O7" may be corrected as if it were the whole formula.
-  var kind = Kind.formula(WrittenFormula { ..first, is_introduced })
-  loop {
-    var ahead = copy input
-    if not ahead.eat(" ") or ahead.peek() is not some('A'..='Z') { return kind }
-    if written.read(edit ahead) is none { return kind }
-    (input, kind) = (ahead, :other)
-  }
+  // A mixture such as CHCl3-MeOH is just prose.
+  if given.may_be_solvent() { :other } else { :broken_formula }
 }
 
 // Says whether a formula is the one in "calcd CH4O" or "CH4O requires", but not "in CH4O requires".
-fn is_by_keyword(previous: Token, span: Span, after: Scanner) -> Bool {
+fn is_by_keyword(previous: Token, given: WrittenFormula, after: Scanner) -> Bool {
   if previous.kind is :calculated | :molecular_formula | :analysis { return true }
-  before = after.text[..span.start].trim_end().last_bytes(4).lower_ascii()
-  after.rest.trim_start().starts_with("requires")
+  before = after.text[..given.span.start].trim_end().last_bytes(4).lower_ascii()
+  splits.is_before_requires(after)
+    and given.atoms.count("C") > 0  // With none, it may be the end of a formula.
     and not (before.ends_with("in") or before == "from")
 }
 

@@ -4,6 +4,7 @@ fn outline(text: Str) -> Text {
       :number(number) => if number.figure is none { "?{number.text}" } else { "{number.text}" }
       :label(label) => if label.ion is none { "?{label.text}" } else { "{label.text}" }
       :formula(found) => "{found.text}"
+      :broken_formula => "?formula"
       :mention(mention) => "<{mention.names[0]}>"
       :percentage(given) => "{given.element}={given.number.text}"
       :molecular_formula => "formula"
@@ -32,7 +33,7 @@ test "a mass line is reduced to its parts" {
 test "what can't be read is kept whole" {
   expect outline("303,0499 1.2.3 0.1234567890123") == "?303,0499 ?1.2.3 ?0.1234567890123"
   expect outline("[M - Glc]- 301") == "?[M - Glc]- 301"
-  expect outline("C15 H10 O7 requires") == "… requires"
+  expect outline("C15 H10 O7 requires") == "?formula requires"
 }
 
 test "a number with a unit isn't a mass" { expect outline("1H 1.2 ppm 70 eV 98.5%") == "…" }

@@ -35,6 +35,10 @@ pub fn unclear_roles() -> Unchecked {
   Unchecked { reason: "it isn't clear which values are calculated and which are measured" }
 }
 
+pub fn broken_formula() -> Unchecked {
+  Unchecked { reason: "its formula can't be read, so write it in one piece, like C15H10O7·2H2O" }
+}
+
 // Says whether a "found" is still waiting for its value. Then the number after the next "calcd" may
 // be the measured one, as in "found/calcd 303.0502/303.0499".
 pub fn awaits_measurement(before: [Token]) -> Bool {
@@ -60,7 +64,9 @@ pub fn is_called_found(after: [Token], has_measurement: Bool) -> Bool {
     if token.follows_stop { return false }
     if has_measurement and (token.gap is :comma or token.kind is :other) { return false }
     if token.kind is :found { return not has_own_value(after[at..]) }
-    if token.kind is not :label(_) | :mass_to_charge | :formula(_) | :other { return false }
+    if token.kind is not :label(_) | :mass_to_charge | :formula(_) | :broken_formula | :other {
+      return false
+    }
   }
 
   false

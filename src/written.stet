@@ -26,7 +26,7 @@ pub data WrittenFormula {
 }
 
 // Xylene and octane are the largest of the usual solvents.
-const max_solvent_carbons = 8
+pub const max_solvent_carbons = 8
 
 // Only its size tells the CH3OH in "[M+H]+ (CH3OH; calcd 303.0499)" from a miscopied formula.
 pub fn WrittenFormula.may_be_solvent(self) -> Bool {
@@ -41,9 +41,22 @@ pub fn read(edit input: Scanner) -> WrittenFormula? {
   }
 
   attempt(edit input, (edit ahead) => {
+    found = try read_start(edit ahead)
+    if notation.is_at_word_end(ahead) { some(found) } else { none }
+  })
+}
+
+// Reads as much of a word as is a formula, such as the C15H1 of "C15H1oO7".
+pub fn read_start(edit input: Scanner) -> WrittenFormula? {
+  claim is_onward(old input, input)
+  claim if result is some(item) {
+    every at: Int { item.span.uses(at) <= passed(old input, input, at) }
+  }
+
+  attempt(edit input, (edit ahead) => {
     start = ahead.offset()
     (composition, bracket) = try read_atoms(edit ahead)
-    if not ahead.text_since(start).chars.any(char => char is '0'..='9' | '₀'..='₉') { return none }
+    if not notation.has_subscript(ahead.text_since(start)) { return none }
     charge = notation.read_charge(edit ahead)
     span = Span.since(start, ahead)
     text: Text = ahead.text_since(start)
@@ -51,7 +64,6 @@ pub fn read(edit input: Scanner) -> WrittenFormula? {
     var solvates = List<Solvate>()
     while read_solvate(edit ahead) is some(solvate) { solvates.push(solvate) }
 
-    if not notation.is_at_word_end(ahead) { return none }
     some(WrittenFormula { span, text, atoms: composition, bracket, charge, solvates })
   })
 }
