@@ -139,3 +139,9 @@ test "what only follows a formula is no part of it" {
 test "a mixture of solvents is no broken formula" {
   expect refreshed("From CHCl3-MeOH; calcd C, 11.11") == "From CHCl3-MeOH; calcd C, 59.61"
 }
+
+test "no part of a number is read as all of it" {
+  expect is_flagged_and_left(
+    each("m/z 303.0502 [M+H]+ (calcd for C15H11O7 303.049 93)", "m/z [M+H]+ 303·0902")
+  )
+}
