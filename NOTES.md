@@ -40,4 +40,4 @@
 - Several calculated masses after a run of ions are flagged and left even with no bracket around them. A bracket that has whole lines, each with its own measurement, is read line by line.
 - Me, Et, Pr, Bu, Ph, Ac, Ts, ACN, FA, TFA and DMSO are groups and solvents, and never elements.
 - Only formulas in a calculation, or after "molecular formula", are corrected. A stated error, such as "Δ 1.0 ppm", is left as reported.
-- Numbers have a decimal point, no commas, and at most 12 decimals. Masses go up to about 9 million, and brackets nest 64 deep.
+- Numbers have a decimal point, no commas, raised dots or spaces, and at most 12 decimals. Any other gets its line flagged and left. Masses go up to about 9 million, and brackets nest 64 deep.

@@ -468,7 +468,7 @@ fn skip_intensity(edit input: Scanner) -> Bool {
   is_there
 }
 
-// Takes in every point and comma between digits, so that no part of a number is read by itself.
+// Takes in every mark between digits, so that no part of a number is read by itself.
 fn read_number(edit input: Scanner) -> Number? {
   claim is_onward(old input, input)
   claim if result is some(item) {
@@ -477,13 +477,29 @@ fn read_number(edit input: Scanner) -> Number? {
 
   start = input.offset()
   if input.eat_while(digits).is_empty() { return none }
-  while input.rest.bytes is ['.' | ',', '0'..='9', ..] {
+  while continues_number(input.text_since(start), input) {
     _ = input.next()
     input.skip_while(digits)
   }
 
   text = input.text_since(start)
   Number { span: Span.since(start, input), text, figure: parse_figure(text) }
+}
+
+// Some journals raise the point, as in 303·0499, or group the decimals, as in 303.049 93.
+fn continues_number(so_far: Str, after: Scanner) -> Bool {
+  var ahead = copy after
+  if eat_any(edit ahead, [".", ","]) or notation.eat_dot(edit ahead) {
+    return ahead.peek() is some('0'..='9')
+  }
+
+  ends_group = so_far.size - so_far.trim_end_chars(digits).size == 3 and so_far.size > 3
+  ends_group
+    and ahead.next() is some(char)
+    and is_inline_space(char)
+    and 1 <= ahead.eat_while(digits).size <= 3
+    and notation.is_at_word_end(ahead)
+    and ahead.rest.bytes is not ['.', '0'..='9', ..]
 }
 
 fn parse_figure(text: Str) -> Figure? {
