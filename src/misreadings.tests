@@ -158,3 +158,14 @@ test "a number in two parts is flagged and left, in any role" (last_digits: u8) 
   text = line.replace("NUMBER", number)
   expect refreshed(text) == "{text}\n! not checked: the number {number} can't be read"
 }
+
+test "a low-resolution mass that can't be checked isn't passed over" {
+  expect is_flagged_and_left(
+    each(
+      "EIMS m/z 320 [M].+",
+      "ESIMS m/z 320.1 (MH+)",
+      "A peak at 320.1 corresponded to [M+H]+.",
+      "ESIMS m/z calcd 303.05, found 320.12",
+    )
+  )
+}
