@@ -169,3 +169,43 @@ test "a low-resolution mass that can't be checked isn't passed over" {
     )
   )
 }
+
+test "a wrong mass is flagged however its ion is written, and wherever that stands" {
+  label = each(
+    "[M+H]+",
+    "[M+H]",
+    "[ M + H ] +",
+    "[*M*+H]+",
+    "[<i>M</i>−H]−",
+    "[M＋H]＋",
+    "[MH]+",
+    "MNa⁺",
+    "M+H",
+    "M − CH3",
+    "M+",
+    "M•+",
+    "M<sup>+</sup>",
+    "[M] +",
+    "[M]^+",
+  )
+  line = each(
+    "m/z MASS LABEL",
+    "LABEL MASS",
+    "MASS (45.2%) LABEL",
+    "LABEL ≈ MASS",
+    "Its LABEL ion appeared at MASS.",
+    "A peak at MASS was due to LABEL.",
+    "| LABEL | MASS |",
+  )
+  text = line.replace("MASS", each("320", "320.1", "320.12", "1320.1")).replace("LABEL", label)
+  expect refreshed(text).starts_with("{text}\n! ")
+}
+
+test "other uses of M, and other numbers near a label, aren't flagged" {
+  text = each(
+    "It had ε 320 M-1 cm-1 in 0.1 M HCl, and killed 100 MCF-7 cells (MS-MS).",
+    "The [M+H]+ ion broke up at 350 °C (Smith 2019).",
+    "A fragment was observed at m/z 153.",
+  )
+  expect refreshed(text) == text
+}
