@@ -47,6 +47,8 @@ type Reader {
   has_analysis: Bool = false,
   lacks_measurement: Bool = false,  // The last mass line had only a calculated value.
   after_found: Size? = none,        // A number here may be a repeat of the last "found" value.
+  has_spare_label: Bool = false,    // One was passed over, for want of a value beside it.
+  has_spare_mass: Bool = false,     // One was passed over, for want of a label.
   run_size: Int = 0,                // How many ions there have been since the last calculation.
 }
 
@@ -167,6 +169,7 @@ fn Reader.read_mass_line(edit self) -> Statement? {
   may_be_measurement = draft.is_bare_number() and (@lacks_measurement or @after_found == first)
   if not may_be_measurement and not draft.is_data(@is_spectrum, @has_label) {
     @refuse_unread_analysis(first)
+    @refuse_parted_ion(draft)
     return none
   }
 
@@ -182,4 +185,13 @@ fn Reader.refuse_unread_analysis(edit self, start: Size) {
   if not @compares or not analyses.is_announced(@all, start, @is_spectrum or @has_label) { return }
   @at += pairs.list_size(@all[@at..])
   fail values.unclear_roles()
+}
+
+// Nor are a label and a mass with prose between them, as in "320.1 corresponded to [M+H]+".
+fn Reader.refuse_parted_ion(edit self, passed: mass_lines.Draft) {
+  if passed.has_label() { @has_spare_label = true }
+  if passed.has_mass() { @has_spare_mass = true }
+  if not (@has_spare_label and @has_spare_mass) { return }
+  (@has_spare_label, @has_spare_mass) = (false, false)
+  fail Unchecked { reason: "an ion's label and its mass have to be side by side" }
 }

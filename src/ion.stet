@@ -2,7 +2,7 @@
 import scan { Scanner }
 import ./atoms { Atoms }
 import ./formula
-import ./notation { Charge, attempt, skip_spaces }
+import ./notation { Charge, attempt, eat_any, is_inline_space, skip_spaces }
 import ./span { is_onward }
 
 // A group that was added so many times, or lost if `times` is negative.
@@ -80,6 +80,40 @@ fn read_change(edit input: Scanner) -> Change? {
   group = try formula.read(edit input)
   skip_spaces(edit input)
   Change { times: sign * times, group }
+}
+
+// Passes what names an ion in a way that isn't read, such as M+, MH+, M − CH3 or the end of [M].+.
+pub fn skip_informal(edit input: Scanner) -> Bool {
+  claim is_onward(old input, input)
+
+  var ahead = copy input
+  if not ahead.eat("M") { return false }
+  _ = eat_any(edit ahead, ["H", "Na", "K", "NH4"])
+  _ = notation.eat_emphasis(edit ahead)
+  is_ion = skip_change(edit ahead) or skip_informal_charge(edit ahead)
+  if is_ion { input = ahead }
+  is_ion
+}
+
+fn skip_change(edit input: Scanner) -> Bool {
+  claim is_onward(old input, input)
+
+  var ahead = copy input
+  _ = ahead.eat_chars_while(is_inline_space)
+  is_there = read_change(edit ahead) is not none
+  if is_there { input = ahead }
+  is_there
+}
+
+// With no bracket, a minus may be a hyphen or an exponent's, as in M-1 cm-1.
+fn skip_informal_charge(edit input: Scanner) -> Bool {
+  claim is_onward(old input, input)
+
+  is_bracketed = eat_any(edit input, ["]", `\]`])
+  if is_bracketed { _ = input.eat_chars_while(is_inline_space) }
+  _ = eat_any(edit input, ["<sup>", "^\{", "^"])
+  _ = input.eat(".") or notation.eat_dot(edit input)
+  notation.read_sign(edit input) is some(sign) and (is_bracketed or sign == 1)
 }
 
 // Parses text that is one label and nothing else.

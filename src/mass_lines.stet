@@ -198,7 +198,7 @@ pub fn Draft.is_data(self, is_spectrum: Bool, has_label: Bool) -> Bool {
     return is_spectrum or @says_calculated or @measured is not none
   }
 
-  if @says_calculated and @formula is not none { return true }
+  if @says_calculated and (@formula is not none or (is_spectrum and @has_mass())) { return true }
   (is_spectrum or has_label or @says_calculated or @says_found)
     and (is_accurate_mass(@measured) or is_accurate_mass(@calculated))
 }
@@ -211,6 +211,15 @@ pub fn Draft.has_ion(self) -> Bool {
 // Says whether this is just a number, of a size that a mass might have.
 pub fn Draft.is_bare_number(self) -> Bool {
   @label is none and @measured is some(number) and number.text.cut('.').0.size >= 3
+}
+
+pub fn Draft.has_label(self) -> Bool { @label is not none }
+
+// A whole number of four digits is more often a year.
+pub fn Draft.has_mass(self) -> Bool {
+  @is_bare_number()
+    and @measured is some(number)
+    and (number.text.size == 3 or number.text.has('.'))
 }
 
 fn is_accurate_mass(number: Number?) -> Bool {

@@ -138,8 +138,8 @@ pub type Charge = Int where it != 0 and it > Int.min_value()
 
 // Returns 1 for a plus, and -1 for a minus or any of the dashes that stand in for one.
 pub fn read_sign(edit input: Scanner) -> Int? {
-  if eat_any(edit input, ["+", "⁺"]) { return 1 }
-  if eat_any(edit input, ["-", "−", "–", "‐", "‑", "⁻"]) { -1 } else { none }
+  if eat_any(edit input, ["+", "⁺", "＋"]) { return 1 }
+  if eat_any(edit input, ["-", "−", "–", "‐", "‑", "⁻", "－"]) { -1 } else { none }
 }
 
 // Reads a charge such as +, 2-, ²⁺, ^+^ or <sup>+</sup>, with or without a radical's dot.

@@ -329,6 +329,7 @@ fn read_label(edit input: Scanner) -> Label? {
 
   start = input.offset()
   if ion.read(edit input) is some(read) { return Label.since(start, input, read) }
+  if ion.skip_informal(edit input) { return Label.since(start, input, none) }
 
   attempt(edit input, (edit ahead) => {
     _ = try formula.read_opening(edit ahead)
@@ -511,5 +512,5 @@ fn has_unit(number: Number, after: Scanner) -> Bool {
   if not number.text.has('.') and not notation.is_at_word_end(after) { return true }  // As in 1H.
   var ahead = copy after
   skip_spaces(edit ahead)
-  ahead.eat("%") or units.has(ahead.eat_chars_while(is_in_word).lower_ascii())
+  eat_any(edit ahead, ["%", "°"]) or units.has(ahead.eat_chars_while(is_in_word).lower_ascii())
 }
