@@ -209,3 +209,7 @@ test "other uses of M, and other numbers near a label, aren't flagged" {
   )
   expect refreshed(text) == text
 }
+
+test "a found percentage after a slip in its list isn't passed over" {
+  expect is_flagged_and_left("Calcd for C15H10O7: C, 59.61; H, 3.34. Found: C, 59.50; H; 4.40.")
+}
