@@ -213,3 +213,10 @@ test "other uses of M, and other numbers near a label, aren't flagged" {
 test "a found percentage after a slip in its list isn't passed over" {
   expect is_flagged_and_left("Calcd for C15H10O7: C, 59.61; H, 3.34. Found: C, 59.50; H; 4.40.")
 }
+
+test "a wrong last percentage is flagged, whatever marks are around its element" {
+  before = each("; ", ", ", ". ", ": ", " ", " and ", "\n")
+  after = each(", ", "; ", ". ", " – ", ", **", "% ", " (", ",, ", " ≈ ")
+  text = "{each("", "Calcd: C, 59.61; H, 3.34. ")}Found: C, 59.50{before}H{after}4.40."
+  expect refreshed(text).starts_with("{text}\n! ")
+}
