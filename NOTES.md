@@ -34,6 +34,7 @@
 - If a compound's declarations disagree, or one can't be read, all its lines are flagged and left.
 - A formula with an isotope that neither the declaration nor the label has is flagged and left. Write `[M + H - Br + ⁸¹Br]+`.
 - A wrong percentage is flagged and left if it may be another quantity, as in `calculated P = 0.03` or `Rf 0.35`. To be corrected, its analysis needs carbon, a formula or "Anal.", and its element has to be C, H, N, O, S, P, a halogen or in that formula.
+- An element with no readable value at the end of an analysis, even `N, n.d.`, is flagged. The values before it are still checked, unless they're in pairs.
 - In an analysis, an element's percentage includes its isotopes, so H includes D.
 - A wrong formula with at most eight carbons may be a solvent, so its line is flagged and left unless the words introduce it: it has no round brackets, and follows "for", "calcd", "elemental analysis" or "molecular formula", or has carbon and comes before "requires".
 - A formula before the words of a paired analysis is corrected only if it opens the analysis, since it may otherwise be a solvent. One in the middle of them, as in `found (calcd for C15H10O7)`, gets the analysis flagged and left.

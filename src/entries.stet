@@ -47,6 +47,7 @@ type Reader {
   has_analysis: Bool = false,
   lacks_measurement: Bool = false,  // The last mass line had only a calculated value.
   after_found: Size? = none,        // A number here may be a repeat of the last "found" value.
+  after_analysis: Size? = none,     // Where the last analysis that could be read ended.
   has_spare_label: Bool = false,    // One was passed over, for want of a value beside it.
   has_spare_mass: Bool = false,     // One was passed over, for want of a label.
   run_size: Int = 0,                // How many ions there have been since the last calculation.
@@ -98,6 +99,10 @@ fn Reader.read_statement(edit self) -> Statement? {
   if @read_molecular_formula() is some(statement) { return statement }
   (if analyses.read(@all, @at) is some(draft) {
     @take_analysis(draft)
+  } else if @after_analysis == @at and @all[@at].kind is :element(_) {
+    // The list broke off, as in "C, 59.50; H; 4.40".
+    @at += 1
+    fail Unchecked { reason: "an element of this analysis has no value that can be read" }
   } else if @shared_calculation(mass_lines.Draft()) is some(size) {
     (@at, @run_size, @lacks_measurement) = (@at + size, 0, false)
     fail Unchecked { reason: "several ions share one calculation, so give each its own" }
@@ -135,7 +140,9 @@ fn Reader.take_analysis(edit self, draft: analyses.Draft) -> Statement? {
   if draft.may_be_prose(@compares) and not has_keyword_next and not @has_analysis { return none }
   @has_analysis = true
   if @has_broken_formula and draft.formula is none { fail values.broken_formula() }
-  :analysis(draft.finish(@has_solvate, @says_analysis))
+  analysis = draft.finish(@has_solvate, @says_analysis)
+  @after_analysis = @at
+  :analysis(analysis)
 }
 
 // Returns the size of a calculation that begins here, if it has several masses and follows several

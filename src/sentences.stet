@@ -44,7 +44,10 @@ pub fn split(text: Str, all: [Token]) -> List<Sentence> {
         <= all[..start].sum(token => token.kind.value_uses(at))
     }
 
-    if end < all.size and not starts_with_break(text, all[end..]) { continue }
+    if end < all.size and (not starts_with_break(text, all[end..]) or is_in_found_list(all, end)) {
+      continue
+    }
+
     (opener, body) = (all[start].kind, all[start + 1..end])
     kept = body.filter(token => token.kind is not :mention(_) | :sentence_end)
 
@@ -84,6 +87,18 @@ fn starts_with_break(text: Str, rest: [Token]) -> Bool {
   }
 
   text[rest[0].start..rest[1].start].bytes.any(byte => byte.is_letter())  // "The calculated …"
+}
+
+// Nor does one that was typed for a semicolon, as in "Found: C, 59.50. H, 3.40".
+fn is_in_found_list(all: [Token], at: Size) -> Bool {
+  symbol: Text = match tokens.kinds(all[at..], 2) {
+    [:sentence_end, :percentage(next)] => next.element
+    [:sentence_end, :element(next)] => next
+    else => return false
+  }
+
+  opener = all[..at].find_last_where(token => token.kind is not :percentage(_)) else return false
+  symbol is "H" | "N" | "O" | "S" and opener < at - 1 and all[opener].kind is :found
 }
 
 // Says whether a sentence opens with a compound, or opens a line with a title.
