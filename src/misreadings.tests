@@ -220,3 +220,7 @@ test "a wrong last percentage is flagged, whatever marks are around its element"
   text = "{each("", "Calcd: C, 59.61; H, 3.34. ")}Found: C, 59.50{before}H{after}4.40."
   expect refreshed(text).starts_with("{text}\n! ")
 }
+
+test "a hydrate's found values aren't judged as the dry compound's" {
+  expect is_flagged_and_left("- Calcd for C15H10O7·2H2O: C, 53.26\n- Found: C, 59.50")
+}
