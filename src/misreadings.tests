@@ -224,3 +224,15 @@ test "a wrong last percentage is flagged, whatever marks are around its element"
 test "a hydrate's found values aren't judged as the dry compound's" {
   expect is_flagged_and_left("- Calcd for C15H10O7·2H2O: C, 53.26\n- Found: C, 59.50")
 }
+
+test "a value that's wrong for a solvate is flagged, whatever parts it from the calculation" {
+  (calculated, found) = ("Calcd for C15H10O7·2H2O: C, 53.26", "Found: C, 59.50")
+  between = each(". ", ".\n\n", "\n- ", " |\n| ", ". Anal. ", ". It was red. ", "\n# Compound 1\n")
+  text = each(calculated + between + found, found + between + calculated)
+  expect refreshed(text).starts_with("{text}\n! ")
+}
+
+test "another compound's solvate doesn't put found values in doubt" {
+  text = "Found: C, 59.50.\n\nCompound 2 = C15H10O7. Calcd for C15H10O7·2H2O: C, 53.26."
+  expect refreshed(text) == text
+}
