@@ -31,6 +31,7 @@
 - A label's charge is taken as written. It isn't checked against what was added or lost.
 - A formula with the right atoms keeps the author's order. A wrong one is rewritten in Hill order, with the same kind of subscript.
 - A declaration is one neutral formula. Solvents and salts go after a dot in the analysis, as in `·HCl·0.5H2O`, where they're counted and never changed.
+- Found percentages with no calculation beside them are flagged as not checked if their compound has a solvate anywhere.
 - If a compound's declarations disagree, or one can't be read, all its lines are flagged and left.
 - A formula with an isotope that neither the declaration nor the label has is flagged and left. Write `[M + H - Br + ⁸¹Br]+`.
 - A wrong percentage is flagged and left if it may be another quantity, as in `calculated P = 0.03` or `Rf 0.35`. To be corrected, its analysis needs carbon, a formula or "Anal.", and its element has to be C, H, N, O, S, P, a halogen or in that formula.

@@ -28,7 +28,7 @@ pub type Draft {
   pub readonly end: Size,  // The position of the first token after it.
   pub readonly formula: WrittenFormula? = none,
   weight: Number? = none,
-  calculated: List<Percentage> = [],
+  pub readonly calculated: List<Percentage> = [],
   measured: List<Percentage> = [],
   says_found: Bool = false,
   is_unclear: Bool = false,
@@ -231,9 +231,8 @@ fn Draft.may_report(self, symbol: Str) -> Bool {
     or (@formula is some(given) and given.atoms.count(symbol) > 0)
 }
 
-// `has_solvate` says whether the sentence has a solvate's formula anywhere, and `says_analysis`
-// whether it has a word such as "Anal."
-pub fn Draft.finish(self, has_solvate: Bool, says_analysis: Bool) -> Analysis {
+// `says_analysis` is true if the sentence has a word such as "Anal."
+pub fn Draft.finish(self, may_be_solvate: Bool, says_analysis: Bool) -> Analysis {
   claim if succeeds {
     every at: Int { result.uses(at) == @uses(at) }
   }
@@ -241,7 +240,7 @@ pub fn Draft.finish(self, has_solvate: Bool, says_analysis: Bool) -> Analysis {
   is_unmarked = not @measured.is_empty() and not @says_found and @formula is none
   has_repeats = Set.of(@calculated.map(given => given.element)).size < @calculated.size
   if @is_unclear or is_unmarked or has_repeats { fail values.unclear_roles() }
-  if has_solvate and @formula is none {
+  if may_be_solvate and @formula is none {
     fail Unchecked { reason: "it isn't clear whether the analysis is of the solvate" }
   }
 

@@ -41,6 +41,7 @@ type Reader {
   is_spectrum: Bool,
   has_label: Bool,
   has_solvate: Bool,
+  forms_solvate: Bool,
   has_broken_formula: Bool,
   says_analysis: Bool,
   compares: Bool,  // It says both "calculated" and "found".
@@ -72,7 +73,8 @@ pub fn find(sentence: Sentence) -> List<Entry> {
     all,
     is_spectrum: all.any(token => token.kind is :mass_to_charge),
     has_label: all.any(token => token.kind is :label(_)),
-    has_solvate: all.any(token => token.kind is :formula(given) and not given.solvates.is_empty()),
+    has_solvate: sentence.has_solvate(),
+    forms_solvate: sentence.forms_solvate,
     has_broken_formula: all.any(token => token.kind is :broken_formula),
     says_analysis: all.any(token => token.kind is :analysis),
     compares: all.any(token => token.kind is :calculated | :requires)
@@ -140,7 +142,10 @@ fn Reader.take_analysis(edit self, draft: analyses.Draft) -> Statement? {
   if draft.may_be_prose(@compares) and not has_keyword_next and not @has_analysis { return none }
   @has_analysis = true
   if @has_broken_formula and draft.formula is none { fail values.broken_formula() }
-  analysis = draft.finish(@has_solvate, @says_analysis)
+
+  // Found values by themselves may go with a calculation in another sentence.
+  may_be_solvate = @has_solvate or (@forms_solvate and draft.calculated.is_empty())
+  analysis = draft.finish(may_be_solvate, @says_analysis)
   @after_analysis = @at
   :analysis(analysis)
 }

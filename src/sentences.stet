@@ -5,8 +5,11 @@ import ./tokens { Token }
 
 pub type Subject = unnamed | one(Text) | several(Text, Text)
 
-// `tokens` leaves out the mentions.
-pub data Sentence { subject: Subject, tokens: List<Token> }
+pub data Sentence {
+  subject: Subject,
+  tokens: List<Token>,          // Without the mentions.
+  forms_solvate: Bool = false,  // Some sentence gives this subject a solvate.
+}
 
 pub spec fn Sentence.uses(self, at: Int) -> Int { @tokens.sum(token => token.kind.value_uses(at)) }
 
@@ -74,7 +77,15 @@ pub fn split(text: Str, all: [Token]) -> List<Sentence> {
     })
   }
 
+  solvated =
+    Set.of(found.filter(sentence => sentence.has_solvate()).map(sentence => sentence.subject))
+  for edit sentence in found { sentence.forms_solvate = solvated.has(sentence.subject) }
+
   found
+}
+
+pub fn Sentence.has_solvate(self) -> Bool {
+  @tokens.any(token => token.kind is :formula(given) and not given.solvates.is_empty())
 }
 
 // A full stop doesn't part the two halves of "Calcd … . Found …".
