@@ -236,3 +236,18 @@ test "another compound's solvate doesn't put found values in doubt" {
   text = "Found: C, 59.50.\n\nCompound 2 = C15H10O7. Calcd for C15H10O7·2H2O: C, 53.26."
   expect refreshed(text) == text
 }
+
+const dimer = "<!-- Compound 2 = C30H26O12 -->\n\n"
+const dimer_formula = "had the molecular formula C30H26O12."
+
+test "a compound that's only compared doesn't take over the sentence" {
+  expect is_flagged_and_left("{dimer}Compound 2 was more polar vs. **1** and {dimer_formula}")
+}
+
+test "a compound's number is followed in italics, and is read to its end" {
+  expect refreshed("{dimer}Compound {each("*2*", "1-Ac")} {dimer_formula}").contains(dimer_formula)
+}
+
+test "a title with no # in front ends the last compound's hold on its section" {
+  expect is_flagged_and_left("{dimer}**Procyanidin (2)**\n\nIt {dimer_formula}")
+}
