@@ -51,7 +51,7 @@ pub fn split(text: Str, all: [Token]) -> List<Sentence> {
       continue
     }
 
-    (opener, body) = (all[start].kind, all[start + 1..end])
+    (opener, body) = (all[start], all[start + 1..end])
     kept = body.filter(token => token.kind is not :mention(_) | :sentence_end)
 
     // Without this step, the proof needs a long search.
@@ -65,10 +65,13 @@ pub fn split(text: Str, all: [Token]) -> List<Sentence> {
 
     named =
       body.filter_map(token => if token.kind is :mention(mention) { some(mention) } else { none })
-    if opener is :paragraph_start { running = section }
-    if opener is :heading_start or changes_subject(text, body, named) { running = :unnamed }
+    if opener.kind is :paragraph_start { running = section }
+    if opener.kind is :heading_start or changes_subject(text, opener, body, named) {
+      running = :unnamed
+    }
+
     running = running.including(named.flat_map(mention => mention.names))
-    if opener is :heading_start { section = running }
+    if opener.kind is :heading_start { section = running }
 
     pins = named.filter(mention => mention.role is :pin).flat_map(mention => mention.names)
     found.push(Sentence {
@@ -113,8 +116,13 @@ fn is_in_found_list(all: [Token], at: Size) -> Bool {
 }
 
 // Says whether a sentence opens with a compound, or opens a line with a title.
-fn changes_subject(text: Str, body: [Token], named: [Mention]) -> Bool {
+fn changes_subject(text: Str, opener: Token, body: [Token], named: [Mention]) -> Bool {
   first = named.first() else return false
   starts_line = notation.without_emphasis(text[..body[0].start]).ends_with("\n")
-  body[0].kind is :mention(_) or (starts_line and first.role is :title)
+  if starts_line and first.role is :title { return true }
+
+  // A small letter shows that the full stop was an abbreviation's, and "As for" may compare.
+  letters = text.bytes[opener.start..body[0].start + 1].filter(byte => byte.is_letter())
+  goes_on = opener.kind is :sentence_end and letters.first() is some('a'..='z')
+  body[0].kind is :mention(_) and not goes_on and not letters.starts_with("As")
 }

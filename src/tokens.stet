@@ -220,6 +220,7 @@ fn read_kind(edit input: Scanner, previous: Token, edit dropped: Dropped) -> Kin
   if not input.eat_chars_while(is_inline_space).is_empty() { return none }
   if eat_any(edit input, ["m/z", "m*/*z", "M/Z"]) { return :mass_to_charge }
   if eat_molecular_formula(edit input) { return :molecular_formula }
+  if eat_any(edit input, ["e.g.", "i.e."]) { return :other }
   if read_label(edit input) is some(label) { return :label(label) }
   if read_percentage(edit input, previous) is some(found) { return :percentage(found) }
   if read_reversed_percentage(edit input) is some(found) { return :percentage(found) }
@@ -240,6 +241,11 @@ fn read_kind(edit input: Scanner, previous: Token, edit dropped: Dropped) -> Kin
   if word.is_empty() { return read_punctuation(edit input, previous, edit dropped) }
   if word is "calcd" | "calc" | "obsd" | "obs" | "exptl" | "exp" {
     _ = eat_any(edit input, [".", "'d", "’d", "'D", "’D"])
+  }
+
+  if word is "vs" | "cf" | "viz" | "fig" | "ref" {
+    _ = notation.eat_emphasis(edit input)
+    _ = input.eat(".")
   }
 
   // The sentence goes on in "303.0499 resp. 325.0319".
