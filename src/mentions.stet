@@ -49,18 +49,69 @@ fn read_spelled_out(edit input: Scanner) -> List<Text>? {
   claim is_onward(old input, input)
 
   attempt(edit input, (edit ahead) => {
-    if not eat_any(edit ahead, ["compound", "Compound", "COMPOUND"]) { return none }
-    is_plural = eat_any(edit ahead, ["s", "S"])
-    var named: List<Text> = [try read_name(edit ahead)]
-    if is_plural {
-      ahead.skip_while("*")
-      skip_spaces(edit ahead)
-      _ = eat_any(edit ahead, [",", "and", "or", "to", "&", "/", "-", "–", "−"])
-      if read_name(edit ahead) is some(second) { named.push(second) }
+    if not eat_any(edit ahead, ["compound", "Compound", "COMPOUND"]) {
+      if not eat_any(edit ahead, ["compd", "Compd", "cpd", "Cpd"]) { return none }
+      _ = ahead.eat(".")
     }
 
+    is_plural = eat_any(edit ahead, ["s", "S"])
+    var named: List<Text> = [try (read_full_number(edit ahead) else read_name(edit ahead))]
+    if read_second_name(edit ahead, is_plural) is some(second) { named.push(second) }
     some(named)
   })
+}
+
+fn read_second_name(edit input: Scanner, is_plural: Bool) -> Text? {
+  claim is_onward(old input, input)
+
+  attempt(edit input, (edit ahead) => {
+    _ = eat_emphasis(edit ahead)
+    skip_spaces(edit ahead)
+    is_joined = eat_any(edit ahead, ["and", "or", "&"])
+    if is_plural {
+      _ = eat_any(edit ahead, [",", "to", "/", "-", "–", "−"])
+      return read_full_number(edit ahead) else read_name(edit ahead)
+    }
+
+    // There's no second one in "compound 1 and 2D NMR".
+    name = try read_full_number(edit ahead)
+    if is_joined and name == name.lower_ascii() { some(name) } else { none }
+  })
+}
+
+// Reads the number after "compound", with whatever makes it another compound's: 1', 1.2 or 1-Ac.
+fn read_full_number(edit input: Scanner) -> Text? {
+  claim is_onward(old input, input)
+
+  attempt(edit input, (edit ahead) => {
+    _ = eat_emphasis(edit ahead)
+    if not eat_any(edit ahead, ["-", "&nbsp;", " #"]) { skip_spaces(edit ahead) }
+    if eat_any(edit ahead, ["no.", "No."]) { skip_spaces(edit ahead) }
+    _ = eat_emphasis(edit ahead)
+    if ahead.peek() is not some('0'..='9') { return none }
+
+    start = ahead.offset()
+    loop {
+      _ = ahead.eat_chars_while(char => is_in_word(char) or char is '′'..='\u{2034}')
+      if not eat_mark_in_number(edit ahead) { return some("{ahead.text_since(start)}") }
+    }
+  })
+}
+
+// The marks in "1's", "1. It" and "1-treated" are no part of the number.
+fn eat_mark_in_number(edit input: Scanner) -> Bool {
+  claim is_onward(old input, input)
+
+  var ahead = copy input
+  is_inside = match ahead.next() {
+    some('\'' | '’') => notation.is_at_word_end(ahead)
+    some('.') => ahead.peek() is some('0'..='9')
+    some('-' | '·') => ahead.peek() is some('A'..='Z')
+    else => false
+  }
+
+  if is_inside { input = ahead }
+  is_inside
 }
 
 // Reads a name such as 12, 3a, S1 or IV, but not an ordinary word.

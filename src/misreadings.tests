@@ -294,8 +294,7 @@ test "two numbers after \"compound\" leave the line in doubt" {
 }
 
 test "what only follows a compound's number is no part of it" {
-  text =
-    "Compound 1{each("'s solid", "-rich oil", ". It", " and the oil")} had the molecular formula "
+  text = "Compound 1{each("'s solid", "-rich oil", ". It", " and the oil", " and 2D NMR")} had the molecular formula "
   expect refreshed("{text}C9H9.") == "{text}C15H10O7."
 }
 
