@@ -25,6 +25,7 @@
 - A value after "calcd" is flagged and left if a "found" with no value of its own comes after it in its clause, as in `303.0502 [M+H]+ (found)`. So is one that may be the next peak, after `; m/z` or "and" in a line that has its measurement. After `calcd m/z` or `calcd for C15H11O7, m/z` in such a line, it's the calculated value.
 - A wrong value after "calcd" is flagged and left if its line has no measurement and its clause goes on with words or another value. So is one with a word right after it, as in `10.5 DBE`, unless it's within 2 of the line's measurement.
 - A compound doesn't change the subject after an abbreviation such as "vs." or "cf.", or in a sentence that opens with "As" or a small letter.
+- A heading has `#`, an underline or an `<h2>`-style tag. A paragraph that only ends like a title, as `**Rutin (2)**` does, puts the rest of another compound's section in doubt.
 - A number by itself can end a name if it's one digit, or two after a word like "saponin" or "alkaloid". A longer one is taken for a peak, with its intensity.
 - A calculated value keeps its number of decimals, and a half rounds up. One with no decimals is flagged and left, since it may be a nominal mass or a compound's number.
 - A measurement is compared with the unrounded theory, and the edge of a tolerance is inside it. No allowance is made for the measurement's own rounding, so 325.03 is flagged against 325.0319.

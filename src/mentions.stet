@@ -8,6 +8,7 @@ import ./notation {
 }
 import ./span { is_onward }
 import ./splits
+import ./tokens
 
 pub type Role =
   | passing              // "Unlike compound 1, …"
@@ -16,7 +17,11 @@ pub type Role =
   | declaration(Atoms?)  // "Compound 1 = C15H10O7", or none if the formula can't be read
 
 // There's more than one name in "compounds 1 and 2".
-pub data Mention { names: List<Text>, role: Role }
+pub data Mention {
+  names: List<Text>,
+  role: Role,
+  may_be_heading: Bool,  // It ends its paragraph as a title would, with no sentence's full stop.
+}
 
 // After these, a bare number is a compound, as in "the HRESIMS of 2".
 const evidence: List<Text> = ["MS", "spectrum", "spectra", "data", "analysis", "formula", "weight"]
@@ -35,8 +40,18 @@ pub fn read(edit input: Scanner, context: Context) -> Mention? {
     _ = eat_emphasis(edit ahead)
     declaration = if named.size == 1 { read_declaration(edit ahead) } else { none }
     role = declaration else role_before(ahead.rest, is_comment)
-    some(Mention { names: named, role })
+    may_be_heading = role is :passing | :title and ends_title(ahead)
+    some(Mention { names: named, role, may_be_heading })
   })
+}
+
+fn ends_title(input: Scanner) -> Bool {
+  var ahead = copy input
+  if ahead.eat(".") and not eat_emphasis(edit ahead) { return false }
+  _ = ahead.eat(":")
+  _ = eat_emphasis(edit ahead)
+  _ = ahead.eat_chars_while(is_inline_space)
+  ahead.eat("\n") and tokens.block_start(edit ahead) is not none
 }
 
 fn role_before(rest: Str, is_comment: Bool) -> Role {

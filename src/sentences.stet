@@ -72,6 +72,9 @@ pub fn split(text: Str, all: [Token]) -> List<Sentence> {
 
     running = running.including(named.flat_map(mention => mention.names))
     if opener.kind is :heading_start { section = running }
+    if section is not :unnamed and named.last() is some(last) and last.may_be_heading {
+      section = section.including(last.names)
+    }
 
     pins = named.filter(mention => mention.role is :pin).flat_map(mention => mention.names)
     found.push(Sentence {

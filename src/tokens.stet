@@ -203,11 +203,21 @@ pub fn tokenize(text: Str) -> List<Token> {
 
 // At the start of a line, says whether a new block begins. A list's item and a table's row are
 // paragraphs of their own.
-fn block_start(edit input: Scanner) -> Kind? {
+pub fn block_start(edit input: Scanner) -> Kind? {
   _ = input.eat_chars_while(is_inline_space)
   if not input.eat_while("#").is_empty() { return :heading_start }
   if input.peek() == '\n' or eat_any(edit input, ["- ", "* ", "|"]) { return :paragraph_start }
+  if input.rest.bytes is ['<', 'h', '1'..='6', ..] or is_underlined(input) { return :heading_start }
   none
+}
+
+// Says whether this line opens a paragraph, and has a row of = or - under it.
+fn is_underlined(input: Scanner) -> Bool {
+  (_, some(below)) = input.rest.cut('\n') else return false
+  underline = below.cut('\n').0.trim()
+  if underline.size < 3 or not underline.bytes.all(byte => byte is '=' | '-') { return false }
+  above = input.text[..input.offset()]
+  above.is_blank() or above[above.trim_end().size..].count("\n") >= 2
 }
 
 // Consumes at least one character. Returns none for what's dropped.
