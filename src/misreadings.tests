@@ -205,6 +205,7 @@ test "other uses of M, and other numbers near a label, aren't flagged" {
   text = each(
     "It had ε 320 M-1 cm-1 in 0.1 M HCl, and killed 100 MCF-7 cells (MS-MS).",
     "The [M+H]+ ion broke up at 350 °C (Smith 2019).",
+    "It was washed with 2 M-HCl, and with Tris 0.1 M + NaCl.",
     "A fragment was observed at m/z 153.",
   )
   expect refreshed(text) == text

@@ -231,7 +231,7 @@ fn read_kind(edit input: Scanner, previous: Token, edit dropped: Dropped) -> Kin
   if eat_any(edit input, ["m/z", "m*/*z", "M/Z"]) { return :mass_to_charge }
   if eat_molecular_formula(edit input) { return :molecular_formula }
   if eat_any(edit input, ["e.g.", "i.e."]) { return :other }
-  if read_label(edit input) is some(label) { return :label(label) }
+  if read_label(edit input, previous) is some(label) { return :label(label) }
   if read_percentage(edit input, previous) is some(found) { return :percentage(found) }
   if read_reversed_percentage(edit input) is some(found) { return :percentage(found) }
   if read_formula(edit input, previous, dropped) is some(kind) { return kind }
@@ -337,7 +337,7 @@ fn eat_molecular_formula(edit input: Scanner) -> Bool {
 
 const label_ends = ascii_set("])\n")
 
-fn read_label(edit input: Scanner) -> Label? {
+fn read_label(edit input: Scanner, previous: Token) -> Label? {
   claim is_onward(old input, input)
   claim if result is some(item) {
     every at: Int { item.span.uses(at) == passed(old input, input, at) }
@@ -345,7 +345,8 @@ fn read_label(edit input: Scanner) -> Label? {
 
   start = input.offset()
   if ion.read(edit input) is some(read) { return Label.since(start, input, read) }
-  if ion.skip_informal(edit input) { return Label.since(start, input, none) }
+  is_molarity = previous.kind is :number(number) and number.text.skip(0, digits) == 1
+  if not is_molarity and ion.skip_informal(edit input) { return Label.since(start, input, none) }
 
   attempt(edit input, (edit ahead) => {
     _ = try formula.read_opening(edit ahead)
