@@ -57,6 +57,9 @@ fn refresh_file(path: Path, settings: Settings, is_check: Bool) -> Run {
   claim never uses files except [files.read, io.update]
   claim if is_check { io.update never called }
 
+  // Without it, a run that succeeds has saved.
+  claim if succeeds and not is_check { io.update returned _ }
+
   claim if succeeds {
     identical(result.outcome, refresh.refresh(result.text, settings))
   }

@@ -8,8 +8,8 @@ import ./masses { MassTable }
 import ./notation { Charge }
 import ./review { Settings }
 import ./span { Span }
-import ./theory { Places, is_rounded, one }
-import ./values { Calculated }
+import ./theory { Places, Share, Tolerances, is_rounded, one }
+import ./values { Calculated, Measured }
 import ./written { Sample, WrittenFormula }
 
 spec fn replaces(corrections: [Correction], span: Span) -> Bool {
@@ -141,4 +141,15 @@ pub spec fn mends_analysis(
     and covers_formula(corrections, analysis.formula, compound, none)
     and covers_weight
     and covers_percentages(corrections, analysis.calculated, sample, mass_table)
+}
+
+// How many of the measured percentages are too far from their shares.
+pub spec fn count_outside(
+  shares: [Share],
+  measured: [(Text, Measured)],
+  limits: Tolerances,
+) -> Int {
+  share = shares.last() else return 0
+  is_near = measured.get(shares.size - 1) is some(given) and share.is_near(given.1.figure, limits)
+  count_outside(shares[..shares.size - 1], measured, limits) + if is_near { 0 } else { 1 }
 }

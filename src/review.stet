@@ -67,6 +67,12 @@ pub fn review(entry: Entry, declared: Compounds, settings: Settings) -> Findings
     }
   }
 
+  // One flag doesn't excuse the others: there's one for each percentage that's out, and no more.
+  claim if not result.is_unchecked() and entry.statement is :analysis(analysis) {
+    shares = expected_shares(analysis, declared.composition(entry.subject), settings)
+    result.flags.size == outcomes.count_outside(shares, analysis.measured, settings.tolerances)
+  }
+
   // Unless it's flagged as not checked, each of an entry's formulas and values comes out right.
   claim if not result.is_unchecked() and entry.statement is :molecular_formula(given) {
     outcomes.mends_molecular_formula(result.corrections, given, declared.composition(entry.subject))
