@@ -5,7 +5,12 @@
 - **Which ions are "listed"?** Here, every label that the manuscript has anywhere, and any given by `--ion`.
 - **What is the tolerance?** Here, 5 ppm for a mass, 0.5 for a low-resolution mass and 0.4 points for a percentage. Each has an option.
 - **Does an ion's mass count its electrons?** Here it does. Many papers leave them out, so there is `--ignore-electrons`.
-- **Does a table's row count as an analysis that has to be checked or flagged?** Here it doesn't: columns aren't read, so percentages under `Calcd` and `Found` headings are passed over.
+- **Does a table's row count as an analysis that has to be checked or flagged?** Here it doesn't: columns aren't read, so percentages under `Calcd` and `Found` headings are passed over. Flagging every such table would flag tables of NMR shifts too.
+- **Should a formula that's far from the declared one be flagged, and not corrected?** Here it's corrected, as a line pasted from another compound should be. So is the right formula in `The sugar had the molecular formula C6H12O6`, and that of a compound whose number isn't followed (README.md lists those).
+- **May "molecular formula" mean the ion's?** Here it does only with a label right after it, and is then passed over. So `the [M+Na]+ ion had the molecular formula C15H10O7Na` loses its Na. Keeping it would also keep an ion's formula that was copied by mistake.
+- **Is a hydrate with no dot a solvate?** Here it isn't, so `C15H10O7(H2O)2` and `for the dihydrate, calcd …` are corrected to the dry compound. They could be flagged instead.
+- **Is Ac in a label acetyl or acetate?** Here it's acetyl, so `[M+Ac]-` and `[M+HAc-H]-` have one oxygen fewer than their author may mean. `[M+OAc]-` is the acetate.
+- **Should a value with no label or word be flagged?** Here `m/z 320.12` and a lone `we got C, 58.50` are passed over. Flagging them would flag each fragment of a spectrum too.
 
 ## Rules that must always hold
 1. A value that I measured is never changed.
