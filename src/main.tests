@@ -237,3 +237,58 @@ test "ions that share a bracket are still compared, and an error is no second ma
     """
   with_tool(() => expect_run(text, report, 1, text.replace("325.0391, Δ", "325.0319, Δ")))
 }
+
+const with_gallic_acid =
+  "<!-- Compound 1 = C15H10O7 -->\n<!-- Compound 4 = C7H6O5 -->\n\n## Quercetin (1)\n\n"
+
+test "another substance's entries are flagged and left" with scenarios {
+  text = with_gallic_acid + """
+    The sugar had the molecular formula C6H12O6.
+
+    Acetylation gave the monoacetate, HRESIMS m/z 345.0607 [M + H]+ (calcd for C17H13O8, 345.0605).
+
+    Anal. Calcd for C21H20O12: C, 54.32; H, 4.34. Found: C, 54.20; H, 3.40.
+
+    HRESIMS m/z 627.0748 [M+Na]+ (calcd for C30H20NaO14, 627.0745).
+    """
+  advice = "may be another substance's, so number it or add <!-- compound N --> to it"
+  report = """
+    paper:6: FLAG: not checked: C6H12O6 {advice}
+    paper:8: FLAG: found 345.0607 is 138626.6 ppm above 303.0499 for [M + H]+; no other listed ion fits
+    paper:8: FLAG: not checked: C17H13O8 {advice}
+    paper:10: FLAG: found C 54.20 is 5.410 points below 59.610
+    paper:10: FLAG: not checked: C21H20O12 {advice}
+    paper:12: FLAG: found 627.0748 is 929271.7 ppm above 325.0319 for [M+Na]+; it would fit [2M+Na]+ (627.0745)
+    paper:12: FLAG: not checked: C30H20NaO14 {advice}
+    4 entries, 0 corrections, 7 flags
+    """
+  with_tool(() => expect_run(text, report, 1, options: " --ion [2M+Na]+"))
+}
+
+test "a formula is corrected if it's near, pinned, or has measurements that fit" with scenarios {
+  text = with_gallic_acid + """
+    It had the molecular formula C16H10O7.
+
+    It had the molecular formula C51H10O7 <!-- compound 1 -->.
+
+    HRESIMS m/z 303.0502 [M + H]+ (calcd for C24H27O6, 411.1802).
+
+    Anal. Calcd for C21H20O12: C, 54.32; H, 4.34. Found: C, 59.50; H, 3.40.
+    """
+  report = """
+    paper:6: corrected formula: C16H10O7 -> C15H10O7
+    paper:8: corrected formula: C51H10O7 -> C15H10O7
+    paper:10: corrected formula of [M + H]+: C24H27O6 -> C15H11O7
+    paper:10: corrected m/z of [M + H]+: 411.1802 -> 303.0499
+    paper:12: corrected formula: C21H20O12 -> C15H10O7
+    paper:12: corrected percentage of C: 54.32 -> 59.61
+    paper:12: corrected percentage of H: 4.34 -> 3.34
+    4 entries, 7 corrections, 0 flags
+    """
+  revised = text
+    .replace("C16H10O7", "C15H10O7")
+    .replace("C51H10O7", "C15H10O7")
+    .replace("C24H27O6, 411.1802", "C15H11O7, 303.0499")
+    .replace("C21H20O12: C, 54.32; H, 4.34", "C15H10O7: C, 59.61; H, 3.34")
+  with_tool(() => expect_run(text, report, 0, revised))
+}
