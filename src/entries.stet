@@ -32,7 +32,7 @@ pub spec fn Statement.is_measured_at(self, at: Int) -> Bool {
   }
 }
 
-pub data Entry { at: Size, subject: Subject, statement: Statement }
+pub data Entry { at: Size, subject: Subject, is_pinned: Bool, statement: Statement }
 
 // A position in a sentence, with what the sentence has that tells data from prose.
 type Reader {
@@ -87,7 +87,12 @@ pub fn find(sentence: Sentence) -> List<Entry> {
     }
 
     statement = reader.read_statement() else continue
-    found.push(Entry { at: first.start, subject: sentence.subject, statement })
+    found.push(Entry {
+      at: first.start,
+      subject: sentence.subject,
+      is_pinned: sentence.is_pinned,
+      statement,
+    })
   }
 
   found

@@ -320,3 +320,26 @@ test "a rule, or a sentence that ends in a compound, is no title" {
   text = "{dimer}{each("It isn't rutin (2).", "Text\n\n---")}\n\nIt had the molecular formula "
   expect refreshed("{text}C9H9.") == "{text}C15H10O7."
 }
+
+test "only a pin in its own sentence vouches for a far formula" {
+  (before, after) = each(
+    ("It was red <!-- compound 1 -->. Its sugar", ""),
+    ("Its sugar", " It was red <!-- compound 1 -->."),
+    ("# Quercetin <!-- compound 1 -->\nIts sugar", ""),
+    ("<!-- Compound 1 = C15H10O7 --> Its sugar", ""),
+    ("Compound 1", ""),
+  )
+  expect is_flagged_and_left("{before} had the molecular formula C6H12O6.{after}")
+}
+
+test "a far formula's calculation is left if nothing was measured" {
+  expect is_flagged_and_left(
+    each("[M+H]+ calcd for C17H13O8, 345.0605", "Calcd for C13H10O7 (278.22): C, 56.12")
+  )
+}
+
+test "a formula's carbons include their isotopes" {
+  text = "Compound 2 = C12[13C]3H10O7. It had the molecular formula "
+  expect refreshed("{text}C15H10O7") == "{text}C12[13C]3H10O7"
+  expect is_flagged_and_left("{text}C12H10O7")
+}

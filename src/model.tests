@@ -109,6 +109,7 @@ type Many = Int where 4 <= it <= 120
 type Few = Int where 0 <= it <= 3
 type Tenths = Int where 0 <= it <= 120
 type Drift = Int where -9 <= it <= 9
+type Slip = Int where -3 <= it <= 3
 type MeasuredPlaces = Int where 0 <= it <= 5
 type CalculatedPlaces = Int where 1 <= it <= 6
 
@@ -138,6 +139,14 @@ fn Value.part(self, placeholder: Str, what: Str, theory: Fraction) -> Part {
 
 data Line { template: Text, parts: List<Part>, flags: List<Text> }
 
+fn Line.left_with(self, reason: Str) -> Line {
+  Line {
+    template: @template,
+    parts: @parts.map(part => Part { ..part, right: part.given }),
+    flags: @flags + ["not checked: {reason}"],
+  }
+}
+
 type ChargeGiven = left_out | right | wrong
 
 data Isolate {
@@ -147,6 +156,8 @@ data Isolate {
   others: [Few; 10],
   style: Style,
   is_formula_miscopied: Bool,
+  extra_carbons: Slip,  // In a miscopied formula.
+  is_pinned: Bool,
   adduct: Adduct,
   really_seen: Adduct?,
   charge_given: ChargeGiven,
@@ -172,10 +183,26 @@ fn Isolate.in_ion(self, adduct: Adduct, atom: Atom) -> Int {
 
 fn Isolate.can_form(self, adduct: Adduct) -> Bool { @in_ion(adduct, :nitrogen) >= 0 }
 
+fn Isolate.slip_in(self, atom: Atom) -> Int {
+  if not @is_formula_miscopied { return 0 }
+  match atom {
+    :carbon => @extra_carbons
+    :hydrogen => 1
+    else => 0
+  }
+}
+
 fn Isolate.formula_part(self, what: Str, count: fn(Atom) -> Int) -> Part {
-  slip = if @is_formula_miscopied { 1 } else { 0 }
-  given = @style.formula(atom => count(atom) + if atom is :hydrogen { slip } else { 0 })
+  given = @style.formula(atom => count(atom) + @slip_in(atom))
   Part { placeholder: "FORMULA", what, given, right: @style.formula(count) }
+}
+
+// Leaves a line that may be another substance's. Its first part is its formula.
+fn Isolate.unless_foreign(self, take line: Line, has_measurements: Bool) -> Line {
+  fits = has_measurements and line.flags.is_empty()
+  if @slip_in(:carbon).abs() < 2 or @is_pinned or fits { return line }
+  advice = "so number it or add <!-- compound N --> to it"
+  line.left_with("{line.parts[0].given} may be another substance's, {advice}")
 }
 
 // Each tolerance is in tenths, or is none for the default.
@@ -265,14 +292,11 @@ fn Paper.mass_line(self, isolate: Isolate) -> Line {
   theory = @options.mass_of(isolate, isolate.adduct)
   parts: List<Part> = [isolate.ion_formula(), isolate.mass.part("THEORY", "m/z of {label}", theory)]
   if isolate.can_form(isolate.adduct) {
-    return Line { template, parts, flags: @mass_flags(isolate, measured) }
+    line = Line { template, parts, flags: @mass_flags(isolate, measured) }
+    return isolate.unless_foreign(line, has_measurements: true)
   }
 
-  Line {
-    template,
-    parts: parts.map(part => Part { ..part, right: part.given }),
-    flags: ["not checked: the label takes away more N than there is"],
-  }
+  Line { template, parts, flags: [] }.left_with("the label takes away more N than there is")
 }
 
 // What one kind of atom weighs in six molecules and their solvent.
@@ -313,7 +337,7 @@ fn Paper.analysis(self, isolate: Isolate) -> Line {
 
   sample = "FORMULA{isolate.solvate.text} (WEIGHT)"
   template = "Anal. Calcd for {sample}: {calculated.join("; ")}. Found: {found.join("; ")}"
-  Line { template, parts, flags }
+  isolate.unless_foreign(Line { template, parts, flags }, has_measurements: true)
 }
 
 pub data Expected {
@@ -324,12 +348,12 @@ pub data Expected {
   flags: Int = 0,
 }
 
-fn Expected.add(edit self, line: Line, verb: Str) {
+fn Expected.add(edit self, line: Line, pin: Str, verb: Str) {
   place = "paper:{@draft.count("\n") + 1}"
   for flag in line.flags { @report.add("{place}: FLAG: {flag}\n") }
   @flags += line.flags.size
 
-  var given = "{line.template}.\n", right = "{line.template}.\n"
+  var given = "{line.template}{pin}.\n", right = "{line.template}{pin}.\n"
   for part in line.parts {
     given = given.replace(part.placeholder, part.given)
     right = right.replace(part.placeholder, part.right)
@@ -348,9 +372,11 @@ pub fn Paper.expected(self, is_check: Bool) -> Expected {
   for at, isolate in @isolates {
     formula = isolate.formula_part("formula", atom => isolate.count(atom))
     template = "Compound {at + 1} = {formula.right}. It had the molecular formula FORMULA"
-    expected.add(Line { template, parts: [formula], flags: [] }, verb)
-    expected.add(@mass_line(isolate), verb)
-    expected.add(@analysis(isolate), verb)
+    repeated = Line { template, parts: [formula], flags: [] }
+    pin = if isolate.is_pinned { " <!-- compound {at + 1} -->" } else { "" }
+    expected.add(isolate.unless_foreign(repeated, has_measurements: false), pin, verb)
+    expected.add(@mass_line(isolate), pin, verb)
+    expected.add(@analysis(isolate), pin, verb)
   }
 
   entries = (3 * @isolates.size).with_noun("entry", "entries")

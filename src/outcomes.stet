@@ -3,6 +3,8 @@
 import ./analyses { Analysis }
 import ./atoms { Atoms }
 import ./corrections { Correction }
+import ./entries { Statement }
+import ./formula
 import ./mass_lines { MassLine }
 import ./masses { MassTable }
 import ./notation { Charge }
@@ -152,4 +154,29 @@ pub spec fn count_outside(
   share = shares.last() else return 0
   is_near = measured.get(shares.size - 1) is some(given) and share.is_near(given.1.figure, limits)
   count_outside(shares[..shares.size - 1], measured, limits) + if is_near { 0 } else { 1 }
+}
+
+spec fn carbons(atoms: Atoms) -> Int {
+  atoms.counts.entry_list()
+    .filter(atom => formula.element_of(atom.key) == "C")
+    .sum(atom => atom.value)
+}
+
+spec fn has_carbons_near(given: WrittenFormula?, right: Atoms) -> Bool {
+  stated = given else return true
+  -1 <= carbons(stated.atoms) - carbons(right) <= 1
+}
+
+pub spec fn is_within_a_carbon(statement: Statement, compound: Atoms) -> Bool {
+  match statement {
+    :mass_line(line) => line.ion.atoms(compound) returns ion and has_carbons_near(line.formula, ion)
+    :analysis(analysis) => has_carbons_near(analysis.formula, compound)
+    :molecular_formula(given) => has_carbons_near(given, compound)
+    :unreadable(_) => true
+  }
+}
+
+pub spec fn is_measured(statement: Statement) -> Bool {
+  (statement is :mass_line(line) and line.measured is not none)
+    or (statement is :analysis(analysis) and analysis.measured.size > 0)
 }

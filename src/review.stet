@@ -51,6 +51,13 @@ pub fn review(entry: Entry, declared: Compounds, settings: Settings) -> Findings
     result.corrections.is_empty() and not result.flags.is_empty()
   }
 
+  // With no pin, an entry is changed only if its formula is within a carbon of the right one, or it
+  // has measurements and none is flagged.
+  claim if not result.corrections.is_empty() and not entry.is_pinned {
+    outcomes.is_within_a_carbon(entry.statement, declared.composition(entry.subject))
+      or (outcomes.is_measured(entry.statement) and result.flags.is_empty())
+  }
+
   // Whatever else is wrong with its line, a mass with no flag is within tolerance.
   claim if result.flags.is_empty()
       and entry.statement is :mass_line(line)

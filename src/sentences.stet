@@ -8,6 +8,7 @@ pub type Subject = unnamed | one(Text) | several(Text, Text)
 pub data Sentence {
   subject: Subject,
   tokens: List<Token>,          // Without the mentions.
+  is_pinned: Bool,              // A comment in it gives the subject, as <!-- compound 1 --> does.
   forms_solvate: Bool = false,  // Some sentence gives this subject a solvate.
 }
 
@@ -80,6 +81,7 @@ pub fn split(text: Str, all: [Token]) -> List<Sentence> {
     found.push(Sentence {
       subject: if pins.is_empty() { running } else { Subject.unnamed.including(pins) },
       tokens: kept,
+      is_pinned: not pins.is_empty(),
     })
   }
 
