@@ -1,16 +1,9 @@
 # Notes
 
 ## Open questions
-- **How is a composition declared?** The spec doesn't say. Here it's `Compound 1 = C15H10O7`, anywhere in the manuscript, so that a miscopied formula can't be taken for the declaration.
-- **Which ions are "listed"?** Here, every label that the manuscript has anywhere, and any given by `--ion`.
-- **What is the tolerance?** Here, 5 ppm for a mass, 0.5 for a low-resolution mass and 0.4 points for a percentage. Each has an option.
-- **Does an ion's mass count its electrons?** Here it does. Many papers leave them out, so there is `--ignore-electrons`.
 - **Does a table's row count as an analysis that has to be checked or flagged?** Here it doesn't: columns aren't read, so percentages under `Calcd` and `Found` headings are passed over. Flagging every such table would flag tables of NMR shifts too.
-- **Should a formula that's far from the declared one be flagged, and not corrected?** Here it's corrected, as a line pasted from another compound should be. So is the right formula in `The sugar had the molecular formula C6H12O6`, and that of a compound whose number isn't followed (README.md lists those).
-- **May "molecular formula" mean the ion's?** Here it does only with a label right after it, and is then passed over. So `the [M+Na]+ ion had the molecular formula C15H10O7Na` loses its Na. Keeping it would also keep an ion's formula that was copied by mistake.
 - **Is a hydrate with no dot a solvate?** Here it isn't, so `C15H10O7(H2O)2` and `for the dihydrate, calcd …` are corrected to the dry compound. They could be flagged instead.
 - **Is Ac in a label acetyl or acetate?** Here it's acetyl, so `[M+Ac]-` and `[M+HAc-H]-` have one oxygen fewer than their author may mean. `[M+OAc]-` is the acetate.
-- **Should a value with no label or word be flagged?** Here `m/z 320.12` and a lone `we got C, 58.50` are passed over. Flagging them would flag each fragment of a spectrum too.
 
 ## Rules that must always hold
 1. A value that I measured is never changed.
@@ -25,6 +18,7 @@
 10. A solvent's formula, or one part of a formula, is never taken for my compound's.
 11. A wrong formula or calculated value is corrected, unless I'm told that its line wasn't checked.
 12. Every flag is in the report, and a run with a flag never exits with 0.
+13. A formula that's two or more carbons out is replaced only on my pin, or on measurements that fit.
 
 ## Other rules
 - A value after "calcd" is flagged and left if a "found" with no value of its own comes after it in its clause, as in `303.0502 [M+H]+ (found)`. So is one that may be the next peak, after `; m/z` or "and" in a line that has its measurement. After `calcd m/z` or `calcd for C15H11O7, m/z` in such a line, it's the calculated value.
@@ -34,7 +28,8 @@
 - A number by itself can end a name if it's one digit, or two after a word like "saponin" or "alkaloid". A longer one is taken for a peak, with its intensity.
 - A calculated value keeps its number of decimals, and a half rounds up. One with no decimals is flagged and left, since it may be a nominal mass or a compound's number.
 - A measurement is compared with the unrounded theory, and the edge of a tolerance is inside it. No allowance is made for the measurement's own rounding, so 325.03 is flagged against 325.0319.
-- A line's formula and calculated value follow its label, even when its measurement is flagged.
+- A line's formula and calculated value follow its label, even when its measurement is flagged, unless the formula is two or more carbons out. Isotopes count as carbons, and solvates don't.
+- A mass line doesn't vouch for a molecular formula in the same sentence, since each is an entry of its own.
 - A label's charge is taken as written. It isn't checked against what was added or lost.
 - A formula with the right atoms keeps the author's order. A wrong one is rewritten in Hill order, with the same kind of subscript.
 - A declaration is one neutral formula. Solvents and salts go after a dot in the analysis, as in `·HCl·0.5H2O`, where they're counted and never changed.

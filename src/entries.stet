@@ -32,6 +32,14 @@ pub spec fn Statement.is_measured_at(self, at: Int) -> Bool {
   }
 }
 
+pub fn Statement.has_measurement(self) -> Bool {
+  match self {
+    :mass_line(line) => line.measured is not none
+    :analysis(analysis) => not analysis.measured.is_empty()
+    :molecular_formula(_) | :unreadable(_) => false
+  }
+}
+
 pub data Entry { at: Size, subject: Subject, is_pinned: Bool, statement: Statement }
 
 // A position in a sentence, with what the sentence has that tells data from prose.

@@ -123,6 +123,13 @@ pub fn element_of(symbol: Str) -> Str {
   if symbol is "D" | "T" { "H" } else { symbol.trim_start_chars(notation.digits) }
 }
 
+// Counts every isotope of carbon.
+pub fn carbon_count(composition: Atoms) -> i128 {
+  composition.counts.entry_list()
+    .filter(atom => element_of(atom.key) == "C")
+    .sum(atom => i128(atom.value))
+}
+
 pub fn is_symbol(text: Str) -> Bool { elements.has(element_of(text)) }
 
 // Writes a formula in Hill order: carbon and then hydrogen, if there's carbon, and the rest by the

@@ -1,6 +1,6 @@
 // Text that's easy to misread. Each test is about a harm that a misreading would do.
 import ./formula
-import ./helpers { refreshed }
+import ./helpers { pin, refreshed }
 
 fn is_flagged_and_left(text: Str) -> Bool { refreshed(text).starts_with("{text}\n! not checked: ") }
 
@@ -83,7 +83,7 @@ test "an analysis of one element, or of a metal, is still corrected" {
 
 test "no part of a formula is rewritten as if it were all of it" {
   expect is_flagged_and_left(
-    each(
+    each("", pin) + each(
       "Found: C, 56.20; H, 3.80. C15H10O7,H2O requires C, 56.26; H, 3.78.",
       "Anal. for C15H10O7 2H2O, calcd: C, 53.26; H, 4.17.",
       "It had the molecular formula C<sub>15</sub>H<sub>10</sub>O<sub>7 </sub>by MS.",
@@ -113,7 +113,7 @@ test "however a formula is split, its line is flagged and left" {
     "Anal. for FORMULA, calcd: C, 56.26.",
     "m/z 302.0424 [M]+ (FORMULA requires 302.0421).",
   )
-  expect is_flagged_and_left(line.replace("FORMULA", each_split_formula()))
+  expect is_flagged_and_left(each("", pin) + line.replace("FORMULA", each_split_formula()))
 }
 
 test "however a declaration is split, nothing is corrected from a part of it" {
@@ -133,7 +133,7 @@ test "what only follows a formula is no part of it" {
     "\nIC50 3.2",
   )
   text = "Compound 1 = C15H10O7{after}. It had the molecular formula FORMULA{after}"
-  expect refreshed(text.replace("FORMULA", "C9H9")) == text.replace("FORMULA", "C15H10O7")
+  expect refreshed(text.replace("FORMULA", "C15H9")) == text.replace("FORMULA", "C15H10O7")
 }
 
 test "a mixture of solvents is no broken formula" {
@@ -238,19 +238,21 @@ test "another compound's solvate doesn't put found values in doubt" {
   expect refreshed(text) == text
 }
 
-const dimer = "<!-- Compound 2 = C30H26O12 -->\n\n"
-const dimer_formula = "had the molecular formula C30H26O12."
+// It has quercetin's carbons, so only its number keeps its formula from being replaced.
+const catechin = "<!-- Compound 2 = C15H14O6 -->\n\n"
+const catechin_formula = "had the molecular formula C15H14O6."
 
 test "a compound that's only compared doesn't take over the sentence" {
-  expect is_flagged_and_left("{dimer}Compound 2 was more polar vs. **1** and {dimer_formula}")
+  expect is_flagged_and_left("{catechin}Compound 2 was more polar vs. **1** and {catechin_formula}")
 }
 
 test "a compound's number is followed in italics, and is read to its end" {
-  expect refreshed("{dimer}Compound {each("*2*", "1-Ac")} {dimer_formula}").contains(dimer_formula)
+  expect refreshed("{catechin}Compound {each("*2*", "1-Ac")} {catechin_formula}")
+    .contains(catechin_formula)
 }
 
 test "a title with no # in front ends the last compound's hold on its section" {
-  expect is_flagged_and_left("{dimer}**Procyanidin (2)**\n\nIt {dimer_formula}")
+  expect is_flagged_and_left("{catechin}**Procyanidin (2)**\n\nIt {catechin_formula}")
 }
 
 test "no abbreviation or comparison hands a sentence to the compound after it" (word: Word) {
@@ -267,7 +269,7 @@ test "no abbreviation or comparison hands a sentence to the compound after it" (
     "too. As for NAME",
   )
   expect is_flagged_and_left(
-    "{dimer}Compound 2 was red, {comparison.replace("NAME", name)}, and it {dimer_formula}"
+    "{catechin}Compound 2 was red, {comparison.replace("NAME", name)}, and it {catechin_formula}"
   )
 }
 
@@ -285,18 +287,18 @@ test "whatever is around \"compound\" and its number, the line is that compound'
   )
   name = each("2", "1a", "1′", "1\u{2033}", "1'", "1.2", "1-Ac", "1·HCl")
   text = "Compound {name} = C30H26O12\n\n{word}{open}{name}{close} had the molecular formula "
-  expect refreshed("{text}C9H9.") == "{text}C30H26O12."
+  expect refreshed("{text}C30H9.") == "{text}C30H26O12."
 }
 
 test "two numbers after \"compound\" leave the line in doubt" {
   names =
     "{each("Compound", "Compounds")} {each("1", "**1**", "<b>1</b>")} {each("and", "or", "&")} 2"
-  expect is_flagged_and_left("{dimer}{names} {dimer_formula}")
+  expect is_flagged_and_left("{catechin}{names} {catechin_formula}")
 }
 
 test "what only follows a compound's number is no part of it" {
   text = "Compound 1{each("'s solid", "-rich oil", ". It", " and the oil", " and 2D NMR")} had the molecular formula "
-  expect refreshed("{text}C9H9.") == "{text}C15H10O7."
+  expect refreshed("{text}C15H9.") == "{text}C15H10O7."
 }
 
 test "under any kind of title, nothing is corrected from the compound before it" {
@@ -311,14 +313,13 @@ test "under any kind of title, nothing is corrected from the compound before it"
     "Dimer\n-----\n\n",
     "<h3>Dimer</h3>\n",
   )
-  text =
-    "{dimer}{title.replace("NAME", each("Procyanidin B2 (2)", "Compound 2"))}It {dimer_formula}"
+  text = "{catechin}{title.replace("NAME", each("Procyanidin B2 (2)", "Compound 2"))}It {catechin_formula}"
   expect refreshed(text).starts_with(text)
 }
 
 test "a rule, or a sentence that ends in a compound, is no title" {
-  text = "{dimer}{each("It isn't rutin (2).", "Text\n\n---")}\n\nIt had the molecular formula "
-  expect refreshed("{text}C9H9.") == "{text}C15H10O7."
+  text = "{catechin}{each("It isn't rutin (2).", "Text\n\n---")}\n\nIt had the molecular formula "
+  expect refreshed("{text}C15H9.") == "{text}C15H10O7."
 }
 
 test "only a pin in its own sentence vouches for a far formula" {

@@ -162,7 +162,7 @@ spec fn carbons(atoms: Atoms) -> Int {
     .sum(atom => atom.value)
 }
 
-spec fn has_carbons_near(given: WrittenFormula?, right: Atoms) -> Bool {
+pub spec fn has_carbons_near(given: WrittenFormula?, right: Atoms) -> Bool {
   stated = given else return true
   -1 <= carbons(stated.atoms) - carbons(right) <= 1
 }

@@ -1,4 +1,4 @@
-import ./helpers { heading, refreshed, sample_table }
+import ./helpers { heading, pin, refreshed, sample_table }
 
 test "a miscopied formula and mass are corrected" {
   expect refreshed("m/z 303.0502 [M + H]+ (calcd for C15H10O7, 303.0949)")
@@ -148,7 +148,8 @@ fn Isolate.paragraph(self, number: Int, is_right: Bool) -> Text {
     .replace("FORMULA", if is_right { of_ion.replace("H1O", "HO") } else { "C9H9" })
     .replace("THEORY", if is_right { @mass().to_fixed(4) } else { @found_mass().to_fixed(4) })
   analysis = if is_right { "{declared}: C, {@percent().to_fixed(2)}" } else { "CH4: C, 1.00" }
-  "Compound {number} = {declared}; HRMS {line}. Anal. Calcd for {analysis}. Found: C, {@found_percent().to_fixed(1)}.\n"
+  own_pin = "<!-- compound {number} -->"
+  "Compound {number} = {declared}; {own_pin} HRMS {line}. {own_pin} Anal. Calcd for {analysis}. Found: C, {@found_percent().to_fixed(1)}.\n"
 }
 
 test "whole papers match a plain model" (isolates: List<Isolate>) {
@@ -172,7 +173,9 @@ const fragments: List<Text> = [
   "[M+H]+ ",
   "[M-2H]2- ",
   "C9H9 ",
+  "C15H9 ",
   "C9H9+ ",
+  pin,
   "CH4·½H2O ",
   "111.1111 ",
   "C, 11.11 ",
@@ -239,15 +242,15 @@ test "in any jumble, what's found and every label stay, and a second run changes
 
 // A random jumble seldom makes a line that's corrected, and all of these do.
 const miscopied_lines: List<Text> = [
-  "m/z |303.0502 |[M+H]+ |(|calcd |for C9H9, |111.1111 |)",
+  "m/z |303.0502 |[M+H]+ |(|calcd |for C15H9, |111.1111 |)",
   "m/z |303.0502 |[M+H]+ |calcd |111.1111 ",
   "[M+H]+ |calcd |111.1111 |; |found 303.0502 ",
-  "calcd |for C9H9, |111.1111 |[M+H]+ ",
-  "found 303.0502 |[M+H]+ |calcd |for C9H9, |111.1111 ",
+  "calcd |for C15H9, |111.1111 |[M+H]+ ",
+  "found 303.0502 |[M+H]+ |calcd |for C15H9, |111.1111 ",
   "Found: 303.0502, |[M+H]+ |requires |111.1111 ",
-  "Anal. |Calcd |for |C9H9: |C, 11.11 |. |Found: C, 59.50 ",
+  "Anal. |Calcd |for |C15H9: |C, 11.11 |. |Found: C, 59.50 ",
   "Needles |; |calcd |C, 11.11 ",
-  "Found: C, 59.50. |C9H9 |requires |C, 11.11 ",
+  "Found: C, 59.50. |C15H9 |requires |C, 11.11 ",
   "Anal. |calcd (found): |C, 11.11 (59.50) ",
 ]
 
@@ -260,7 +263,7 @@ fn each_line_with(text: Str) -> Text {
 
 test "each miscopied line is corrected when it's by itself" {
   revised = refreshed(each(miscopied_lines).replace("|", ""))
-  expect not ["11.11", "C9H9", "!"].any(left => revised.contains(left))
+  expect not ["11.11", "C15H9", "!"].any(left => revised.contains(left))
 }
 
 test "a measurement after m/z, or before its word, is kept anywhere in a line" {
@@ -270,11 +273,11 @@ test "a measurement after m/z, or before its word, is kept anywhere in a line" {
 
 test "a solvent is kept anywhere in a line" {
   solvent = each(solvents)
-  expect refreshed(each_line_with(solvent)).contains(solvent)
+  expect refreshed(each("", pin) + each_line_with(solvent)).contains(solvent)
 }
 
 test "a small formula that only stands near a calculation is flagged, and a larger one corrected" {
-  text = each("Needles, FORMULA: calcd C, 59.61", "302 [M]+ (FORMULA, calcd 302.04)")
+  text = pin + each("Needles, FORMULA: calcd C, 59.61", "302 [M]+ (FORMULA, calcd 302.04)")
   small = text.replace("FORMULA", "C8H10")
   expect refreshed(small)
     == "{small}\n! not checked: C8H10 may be a solvent, so put this line's formula after \"calcd for\""
@@ -282,7 +285,7 @@ test "a small formula that only stands near a calculation is flagged, and a larg
 }
 
 test "a small formula that the words introduce is corrected, even with a solvent near it" {
-  text = each(
+  text = pin + each(
     "Needles from CH3OH; calcd for FORMULA: C, 59.61",
     "302 [M]+ (CH3OH; calcd for FORMULA, 302.04)",
     "HRMS in CH3OH [M]+ calcd for FORMULA 302.04",
@@ -374,7 +377,7 @@ test "however a compound's name is written, its lines are corrected from its own
     # Results
     We saw that {title} [M+H]+ calcd ION, found 579.1500; for {title} calcd C, PERCENT.
     """
-  wrong = paper.replace("ION", "303.0499").replace("FORMULA", "C15H10O7").replace("PERCENT", "59.6")
+  wrong = paper.replace("ION", "303.0499").replace("FORMULA", "C30H10O7").replace("PERCENT", "59.6")
   right =
     paper.replace("ION", "579.1497").replace("FORMULA", "C30H26O12").replace("PERCENT", "62.3")
   expect refreshed(wrong) == right
@@ -400,7 +403,7 @@ test "other numbers in brackets don't put a line's compound in doubt" {
     "Calcd for CCl4 (154): C, 7.81",
     "Calcd for C15H10O7·2H2O (338): C, 53.26",
   )
-  expect refreshed("# Quercetin (1)\n{data}. It had the molecular formula CH4.")
+  expect refreshed("# Quercetin (1)\n{data}. It had the molecular formula C15H4.")
     .contains("molecular formula C15H10O7.")
 }
 
@@ -437,7 +440,7 @@ fn PairedAnalysis.text(self, is_right: Bool) -> Text {
     .replace("MEASURED", "{@isolate.found_percent().to_fixed(1)}{sign}")
   nitrogen =
     @pairs.pair.replace("THEORY", if is_right { "0.0" } else { "9.9" }).replace("MEASURED", "0")
-  "\nCompound 2 = {declared}. {words}{formula}: C, {carbon}; N, {nitrogen}."
+  "\nCompound 2 = {declared}. <!-- compound 2 --> {words}{formula}: C, {carbon}; N, {nitrogen}."
 }
 
 test "an analysis in pairs matches the model, and keeps what was measured" (given: PairedAnalysis) {
@@ -555,7 +558,7 @@ fn Run.text(self, theories: [F64], formula: Str) -> Text {
 
   bracket = "{@calculation.open}{calculated.join(@between_values.text)}{@calculation.close}"
   declared = "C{ions[0].carbon}H{ions[0].hydrogen}O{ions[0].oxygen}"
-  "Compound 1 = {declared}; m/z {peaks.join(@between_peaks.text)} {bracket}."
+  "Compound 1 = {declared}; {pin}m/z {peaks.join(@between_peaks.text)} {bracket}."
 }
 
 test "a bracket that several ions share is kept, and each measurement is still compared" (

@@ -74,23 +74,26 @@ pub fn review(entry: Entry, declared: Compounds, settings: Settings) -> Findings
     }
   }
 
-  // One flag doesn't excuse the others: there's one for each percentage that's out, and no more.
+  // One flag doesn't excuse the others: there's one for each percentage that's out, and one more
+  // only if the analysis is left as it was.
   claim if not result.is_unchecked() and entry.statement is :analysis(analysis) {
     shares = expected_shares(analysis, declared.composition(entry.subject), settings)
-    result.flags.size == outcomes.count_outside(shares, analysis.measured, settings.tolerances)
+    result.flags.size
+      == outcomes.count_outside(shares, analysis.measured, settings.tolerances)
+        + if result.is_left() { 1 } else { 0 }
   }
 
   // Unless it's flagged as not checked, each of an entry's formulas and values comes out right.
-  claim if not result.is_unchecked() and entry.statement is :molecular_formula(given) {
+  claim if not result.is_left() and entry.statement is :molecular_formula(given) {
     outcomes.mends_molecular_formula(result.corrections, given, declared.composition(entry.subject))
   }
 
-  claim if not result.is_unchecked() and entry.statement is :mass_line(line) {
+  claim if not result.is_left() and entry.statement is :mass_line(line) {
     of_ion = line.ion.atoms(declared.composition(entry.subject))
     outcomes.mends_mass_line(result.corrections, line, of_ion, settings)
   }
 
-  claim if not result.is_unchecked() and entry.statement is :analysis(analysis) {
+  claim if not result.is_left() and entry.statement is :analysis(analysis) {
     compound = declared.composition(entry.subject)
     outcomes.mends_analysis(
       result.corrections,
@@ -101,7 +104,7 @@ pub fn review(entry: Entry, declared: Compounds, settings: Settings) -> Findings
     )
   }
 
-  compare(entry, declared, settings) catch e {
+  compare_if_own(entry, declared, settings) catch e {
     reason: Text = match e {
       Unchecked(problem) => problem.reason
       Shortage(lost) => "the label takes away more {lost.symbol} than there is"
@@ -110,8 +113,37 @@ pub fn review(entry: Entry, declared: Compounds, settings: Settings) -> Findings
       TooLarge(_) => "the formula is too large"
     }
 
-    Findings { flags: [Flag { at: entry.at, message: "not checked: {reason}" }] }
+    Findings { flags: [Flag.not_checked(entry.at, reason)] }
   }
+}
+
+// Names aren't followed, so the entry may be about a sugar or a derivative that has no number.
+fn compare_if_own(entry: Entry, declared: Compounds, settings: Settings) -> Findings {
+  found = compare(entry, declared, settings)
+  if entry.is_pinned or (entry.statement.has_measurement() and found.flags.is_empty()) {
+    return found
+  }
+
+  given = far_formula(entry.statement, declared.composition(entry.subject)) else return found
+  reason = "{given.text} may be another substance's, so number it or add <!-- compound N --> to it"
+  Findings { flags: found.flags + [Flag.not_checked(entry.at, reason)] }
+}
+
+// Returns the statement's formula if it's two or more carbons from the one that would replace it.
+fn far_formula(statement: Statement, compound: Atoms) -> WrittenFormula? {
+  match statement {
+    :mass_line(line) if is_far(line.formula, line.ion.atoms(compound)) => line.formula
+    :analysis(analysis) if is_far(analysis.formula, compound) => analysis.formula
+    :molecular_formula(given) if is_far(given, compound) => given
+    else => none
+  }
+}
+
+fn is_far(given: WrittenFormula?, right: Atoms) -> Bool {
+  claim result != outcomes.has_carbons_near(given, right)
+
+  given is some(stated)
+    and (formula.carbon_count(stated.atoms) - formula.carbon_count(right)).abs() >= 2
 }
 
 fn compare(entry: Entry, declared: Compounds, settings: Settings) -> Findings {
@@ -215,6 +247,22 @@ fn compare_analysis(at: Size, analysis: Analysis, compound: Atoms, settings: Set
       sample(analysis, compound),
       settings.mass_table,
     )
+  }
+
+  claim if succeeds {
+    shares = expected_shares(analysis, compound, settings)
+    result.flags.size == outcomes.count_outside(shares, analysis.measured, settings.tolerances)
+  }
+
+  claim if succeeds and result.flags.is_empty() {
+    shares = expected_shares(analysis, compound, settings)
+    shares.size == analysis.measured.size and every index, given in analysis.measured {
+      shares[index].is_near(given.1.figure, settings.tolerances)
+    }
+  }
+
+  claim if succeeds {
+    every flag in result.flags { flag.message.starts_with("found ") }
   }
 
   burned = sample(analysis, compound)
