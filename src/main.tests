@@ -292,3 +292,25 @@ test "a formula is corrected if it's near, pinned, or has measurements that fit"
     .replace("C21H20O12: C, 54.32; H, 4.34", "C15H10O7: C, 59.61; H, 3.34")
   with_tool(() => expect_run(text, report, 0, revised))
 }
+
+test "an acetate adduct keeps its oxygen, and a label that needs a guess isn't read"
+    with scenarios {
+  text = with_gallic_acid + """
+    HRESIMS m/z 361.0568 [M+HAc-H]- (calcd for C17H13O9, 361.0565).
+
+    HRESIMS m/z 361.0568 [M+Hac-H]- (calcd for C17H13O9, 361.0656).
+
+    HRESIMS m/z 361.0568 [M+Ac]- (calcd for C17H13O9, 361.0565).
+
+    HRESIMS m/z 347.0410 [M+FA]- (calcd for C16H11O9, 347.0409).
+
+    ESIMS m/z 361 [M+OAc]-, 347 [M+FA-H]-. EIMS m/z 259 [M − Ac]+.
+    """
+  report = """
+    paper:8: corrected m/z of [M+Hac-H]-: 361.0656 -> 361.0565
+    paper:10: FLAG: not checked: the label [M+Ac]- can't be read
+    paper:12: FLAG: not checked: the label [M+FA]- can't be read
+    7 entries, 1 correction, 2 flags
+    """
+  with_tool(() => expect_run(text, report, 1, text.replace("361.0656", "361.0565")))
+}
