@@ -30,3 +30,13 @@ test "a label that's incomplete or unclear is refused" {
 test "an ion can't lose what the compound doesn't have" {
   expect of_quercetin("[M+H-NH3]+") fails Shortage { symbol: "N" }
 }
+
+test "acetic acid is told from an acetyl group" {
+  expect of_quercetin(each("[M+H-2HAc]+", "[M+H-(Hac)2]+")) == "C11H3O3 1"
+  expect of_quercetin("[M+NHAc]+") == "C17H14NO8 1"
+  expect of_quercetin("[M+Ac]+") == "C17H13O8 1"
+  expect of_quercetin("[M-Ac]-") == "C13H7O6 -1"
+  expect of_quercetin("[M+Ac-2H]-") == "C17H11O8 -1"
+  expect of_quercetin("[M+FA+Cl]-") == "C16H12ClO9 -1"
+  expect of_quercetin("[M]-") == "C15H10O7 -1"
+}

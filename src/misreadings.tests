@@ -344,3 +344,38 @@ test "a formula's carbons include their isotopes" {
   expect refreshed("{text}C15H10O7") == "{text}C12[13C]3H10O7"
   expect is_flagged_and_left("{text}C12H10O7")
 }
+
+// Quercetin's adducts with the usual acids, and the ways that chemists write the acid and its
+// anion.
+table Acid        | whole: Str                             | anion: Str       | short: Str | line: Str {
+  formic          | "FA HCOOH HCO2H"                       | "HCOO HCO2"      | "FA"       | "m/z 347.0410 LABEL (calcd for C16H11O9, 347.0409)"
+  acetic          | "HAc Hac (HAc) HOAc AcOH HAcO CH3COOH" | "OAc AcO CH3COO" | "Ac"       | "m/z 361.0568 LABEL (calcd for C17H13O9, 361.0565)"
+  trifluoroacetic | "TFA CF3COOH"                          | "CF3COO"         | "TFA"      | "m/z 415.0284 LABEL (calcd for C17H10F3O9, 415.0282)"
+}
+
+test "however an acid or its anion is spelled, its adduct's right line passes" {
+  acid = each(Acid.all)
+  (whole, anion) = (each(acid.whole.words().list()), each(acid.anion.words().list()))
+  label = each("[M+{whole}-H]-", "[M − H + {whole}]⁻", "[M+{anion}]-")
+  text = acid.line.replace("LABEL", label)
+  expect refreshed(text) == text
+}
+
+test "a short name that may be the acid or its anion is flagged, and its line is left" {
+  acid = each(Acid.all)
+  label = each(
+    "[M+NAME]-",
+    "[ 2M +\nNAME ]⁻",
+    "\{M+NAME}−",
+    "[M+2NAME]2-",
+    "[M+(NAME)2]2-",
+    "[M+FA+NAME]2-",
+  ).replace("NAME", acid.short)
+  text = acid.line.replace("LABEL", label)
+  expect refreshed(text) == "{text}\n! not checked: the label {label} can't be read"
+}
+
+test "acetic acid keeps both its oxygens in a solvate too" {
+  text = "Calcd for C15H10O7·{each("HAc", "Hac", "HOAc")}: C, 56.36. Found: C, 56.30."
+  expect refreshed(text) == text
+}
