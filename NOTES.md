@@ -3,7 +3,6 @@
 ## Open questions
 - **Does a table's row count as an analysis that has to be checked or flagged?** Here it doesn't: columns aren't read, so percentages under `Calcd` and `Found` headings are passed over. Flagging every such table would flag tables of NMR shifts too.
 - **Is a hydrate with no dot a solvate?** Here it isn't, so `C15H10O7(H2O)2` and `for the dihydrate, calcd …` are corrected to the dry compound. They could be flagged instead.
-- **Is Ac in a label acetyl or acetate?** Here it's acetyl, so `[M+Ac]-` and `[M+HAc-H]-` have one oxygen fewer than their author may mean. `[M+OAc]-` is the acetate.
 
 ## Rules that must always hold
 1. A value that I measured is never changed.
@@ -42,6 +41,6 @@
 - A wrong formula with at most eight carbons may be a solvent, so its line is flagged and left unless the words introduce it: it has no round brackets, and follows "for", "calcd", "elemental analysis" or "molecular formula", or has carbon and comes before "requires".
 - A formula before the words of a paired analysis is corrected only if it opens the analysis, since it may otherwise be a solvent. One in the middle of them, as in `found (calcd for C15H10O7)`, gets the analysis flagged and left.
 - Several calculated masses after a run of ions are flagged and left even with no bracket around them. A bracket that has whole lines, each with its own measurement, is read line by line.
-- Me, Et, Pr, Bu, Ph, Ac, Ts, ACN, FA, TFA and DMSO are groups and solvents, and never elements.
+- Me, Et, Pr, Bu, Ph, Ac, Ts, ACN, FA, TFA and DMSO are groups and solvents, and never elements. `HAc` is acetic acid after a solvate's dot too, but only by itself, so `NHAc` keeps its acetyl group.
 - Only formulas in a calculation, or after "molecular formula", are corrected. A stated error, such as "Δ 1.0 ppm", is left as reported.
 - Numbers have a decimal point, no commas, raised dots or spaces, and at most 12 decimals. Any other gets its line flagged and left. Masses go up to about 9 million, and brackets nest 64 deep.

@@ -42,6 +42,31 @@ pub const max_nesting = 64
 // Reads the longest formula that comes next. If there's none, the input stays where it was.
 pub fn read(edit input: Scanner) -> Atoms? { read_nested(edit input, 0) }
 
+// Reads what a label adds or takes away, or a solvate. By itself, HAc is acetic acid, though it's a
+// hydrogen and an acetyl group in NHAc.
+pub fn read_molecule(edit input: Scanner) -> Atoms? {
+  claim is_onward(old input, input)
+
+  times = read_alone(edit input, ["HAc", "Hac"]) else return read(edit input)
+  parse("(CH3COOH){times}")
+}
+
+// Reads one of these names if it's a whole formula, as in FA or (FA)2, and returns how many there
+// are.
+pub fn read_alone(edit input: Scanner, names: [Str]) -> Int? {
+  claim is_onward(old input, input)
+
+  attempt(edit input, (edit ahead) => {
+    bracket = read_opening(edit ahead)
+    if not notation.eat_any(edit ahead, names) or not ahead.eat(bracket?.close else "") {
+      return none
+    }
+
+    times = notation.read_subscript(edit ahead) else 1
+    if notation.is_at_word_end(ahead) and read(edit ahead) is none { some(times) } else { none }
+  })
+}
+
 // Parses text that is one formula and nothing else.
 pub fn parse(text: Str) -> Atoms? {
   var input = scan.new(text)

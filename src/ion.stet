@@ -52,8 +52,9 @@ pub fn Ion.atoms(self, compound: Atoms) -> Atoms {
   total
 }
 
-// Reads the label that comes next. If there's none, the input stays where it was.
-pub fn read(edit input: Scanner) -> Ion? {
+// Reads the label that comes next. If there's none, the input stays where it was. The inner value
+// is none for a label whose ion would be a guess.
+pub fn read(edit input: Scanner) -> (Ion?)? {
   claim is_onward(old input, input)
 
   attempt(edit input, (edit ahead) => {
@@ -63,23 +64,44 @@ pub fn read(edit input: Scanner) -> Ion? {
     if not ahead.eat("M") { return none }
     skip_spaces(edit ahead)
 
-    var changes = List<Change>()
-    while not ahead.eat(bracket.close) { changes.push(try read_change(edit ahead)) }
+    var changes = List<Change>(), adds_only_acids = true
+    while not ahead.eat(bracket.close) {
+      adds_only_acids = adds_only_acids and adds_short_acid(ahead)
+      changes.push(try read_change(edit ahead))
+    }
 
-    some(Ion { molecules, changes, charge: try notation.read_charge(edit ahead) })
+    charge = try notation.read_charge(edit ahead)
+    is_guess = charge < 0 and adds_only_acids and not changes.is_empty()
+    some(if is_guess { none } else { some(Ion { molecules, changes, charge }) })
   })
 }
 
+// In [M+FA]-, such a name may stand for the acid's anion.
+fn adds_short_acid(input: Scanner) -> Bool {
+  var ahead = copy input
+  read_times(edit ahead) is some(times)
+    and times > 0
+    and formula.read_alone(edit ahead, ["Ac", "FA", "TFA"]) is not none
+}
+
 fn read_change(edit input: Scanner) -> Change? {
+  claim is_onward(old input, input)
+
+  times = try read_times(edit input)
+  group = try formula.read_molecule(edit input)
+  skip_spaces(edit input)
+  Change { times, group }
+}
+
+// Reads the "− 2" of "− 2H2O".
+fn read_times(edit input: Scanner) -> Int? {
   claim is_onward(old input, input)
 
   sign = try notation.read_sign(edit input)
   skip_spaces(edit input)
   times = notation.read_plain(edit input) else 1
   skip_spaces(edit input)
-  group = try formula.read(edit input)
-  skip_spaces(edit input)
-  Change { times: sign * times, group }
+  sign * times
 }
 
 // Passes what names an ion in a way that isn't read, such as M+, MH+, M − CH3 or the end of [M].+.
@@ -119,7 +141,7 @@ fn skip_informal_charge(edit input: Scanner) -> Bool {
 // Parses text that is one label and nothing else.
 pub fn parse(text: Str) -> Ion? {
   var input = scan.new(text)
-  found = read(edit input)
+  found = try read(edit input)
   if input.is_at_end() { found } else { none }
 }
 

@@ -115,7 +115,11 @@ fn read_solvate(edit input: Scanner) -> Solvate? {
     (parts, per) = try read_proportion(edit ahead)
     _ = ahead.eat_chars_while(is_inline_space)
     common = parts.gcd(per)
-    some(Solvate { parts: parts / common, per: per / common, group: try formula.read(edit ahead) })
+    some(Solvate {
+      parts: parts / common,
+      per: per / common,
+      group: try formula.read_molecule(edit ahead),
+    })
   })
 }
 
