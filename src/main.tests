@@ -314,3 +314,25 @@ test "an acetate adduct keeps its oxygen, and a label that needs a guess isn't r
     """
   with_tool(() => expect_run(text, report, 1, text.replace("361.0656", "361.0565")))
 }
+
+test "a hydrate with no dot is flagged and left" with scenarios {
+  text = with_gallic_acid + """
+    Anal. Calcd for C15H10O7(H2O)2: C, 53.26; H, 4.17. Found: C, 53.11; H, 4.20.
+
+    Anal. for the dihydrate, calcd C, 53.26; H, 4.17. Found: C, 53.11; H, 4.20.
+
+    The dihydrate gave Anal. Calcd for C15H10O7·2H2O: C, 53.62; H, 4.17. Found: C, 53.11; H, 4.20.
+
+    Freed of carbohydrate, it gave Anal. Calcd for C15H10O7: C, 59.16; H, 3.34. Found: C, 59.50; H, 3.40.
+    """
+  flag = "FLAG: not checked: write the hydrate's formula with a dot, like C15H10O7·2H2O"
+  report = """
+    paper:6: {flag}
+    paper:8: {flag}
+    paper:10: corrected percentage of C: 53.62 -> 53.26
+    paper:12: corrected percentage of C: 59.16 -> 59.61
+    4 entries, 2 corrections, 2 flags
+    """
+  revised = text.replace("53.62", "53.26").replace("59.16", "59.61")
+  with_tool(() => expect_run(text, report, 1, revised))
+}
