@@ -379,3 +379,61 @@ test "acetic acid keeps both its oxygens in a solvate too" {
   text = "Calcd for C15H10O7·{each("HAc", "Hac", "HOAc")}: C, 56.36. Found: C, 56.30."
   expect refreshed(text) == text
 }
+
+const hydrate_flag = "! not checked: write the hydrate's formula with a dot, like C15H10O7·2H2O"
+
+test "wherever a sentence names a hydrate, its analysis is left with one flag" {
+  name =
+    each("hydrate", "Hemihydrate", "*DIHYDRATE*", "1.5-hydrate", "trihydrates", "hydrated form")
+  analysis = each(
+    "calcd C, 53.26",
+    "Anal. Calcd for C15H10O7: C, 53.26. Found: C, 53.11",
+    "*Anal.* For C21H20O12 (338.27), calcd C, 53.26",
+    "Elem. Anal. Calcd (found): C, 53.26 (59.50)",
+    "Found: C, 59.50",
+  )
+  text = each(
+    "The NAME gave ANALYSIS.",
+    "Quercetin NAME (1): m.p. 314 °C (dec.),\nANALYSIS.",
+    "ANALYSIS (a NAME).",
+    "ANALYSIS; it was approx. a NAME <!-- compound 1 -->.",
+  )
+    .replace("NAME", name)
+    .replace("ANALYSIS", analysis)
+  expect refreshed(text) == "{text}\n{hydrate_flag}"
+}
+
+test "however water is bracketed, an analysis doesn't lose it" {
+  water = each("(H2O)", "(H₂O)₂", "[H~2~O]~2~", "(OH<sub>2</sub>)2", "(H2O)2·HCl")
+  analysis = each(
+    "Calcd for FORMULA: C, 53.26. Found: C, 59.50.",
+    "Found: C, 53.11. FORMULA requires C, 53.26.",
+    "Calcd (found) for FORMULA: C, 53.26 (53.11).",
+  )
+  text = each("", pin) + analysis.replace("FORMULA", each("C15H10O7", "C21H20O12") + water)
+  expect refreshed(text) == "{text}\n{hydrate_flag}"
+}
+
+test "bracketed water counts even if its formula is apart from the calculation" {
+  water = each("(H2O)2", "(2H2O)", " (2 H2O)", " (H2O)", "(H2O)0.5", " (·½H2O)", "[2H₂O]")
+  analysis = each(
+    "Needles of FORMULA gave calcd C, 53.26.",
+    "Anal. for FORMULA, calcd C, 53.26.",
+    "Calcd: C, 53.26 for FORMULA. Found: C, 59.50.",
+  )
+  expect is_flagged_and_left(analysis.replace("FORMULA", "C15H10O7{water}"))
+}
+
+test "other water, and other words with \"hydrate\" in them, don't hold an analysis back" {
+  (text, right) = each(
+    ("Free of Carbohydrates, it gave calcd C, THEORY.", "59.61"),
+    ("The dehydrated solid, an anhydrate, gave calcd C, THEORY.", "59.61"),
+    ("It formed a hydrate. Anal. Calcd for C15H10O7: C, THEORY.", "59.61"),
+    ("Calcd for C15H10O7: C, THEORY. It formed a hydrate.", "59.61"),
+    ("UV (H2O) 370 nm; Anal. Calcd: C, THEORY.", "59.61"),
+    ("Calcd for C15H5O2(OH)5: C, THEORY.", "59.61"),
+    ("Compound 2 = C15H14O9. Calcd for C15H10O7(H2O)2: C, THEORY.", "53.26"),
+    ("The hydrate had m/z 303.0502 [M+H]+ (calcd THEORY).", "303.05"),
+  )
+  expect refreshed(text.replace("THEORY", "11.11")) == text.replace("THEORY", right)
+}
