@@ -1,8 +1,8 @@
 # Notes
 
 ## Open questions
+- **Should "hydrate" hold back an analysis whose only solvate isn't water?** Here it doesn't, as the ticket words it. So `the dihydrate, calcd for C15H10O7·HCl` is corrected to the salt with no water. Nor does the word count in a heading or another sentence.
 - **Does a table's row count as an analysis that has to be checked or flagged?** Here it doesn't: columns aren't read, so percentages under `Calcd` and `Found` headings are passed over. Flagging every such table would flag tables of NMR shifts too.
-- **Is a hydrate with no dot a solvate?** Here it isn't, so `C15H10O7(H2O)2` and `for the dihydrate, calcd …` are corrected to the dry compound. They could be flagged instead.
 
 ## Rules that must always hold
 1. A value that I measured is never changed.
@@ -18,6 +18,7 @@
 11. A wrong formula or calculated value is corrected, unless I'm told that its line wasn't checked.
 12. Every flag is in the report, and a run with a flag never exits with 0.
 13. A formula that's two or more carbons out is replaced only on my pin, or on measurements that fit.
+14. A hydrate's analysis is never corrected to the dry compound's.
 
 ## Other rules
 - A value after "calcd" is flagged and left if a "found" with no value of its own comes after it in its clause, as in `303.0502 [M+H]+ (found)`. So is one that may be the next peak, after `; m/z` or "and" in a line that has its measurement. After `calcd m/z` or `calcd for C15H11O7, m/z` in such a line, it's the calculated value.
@@ -32,6 +33,9 @@
 - A label's charge is taken as written. It isn't checked against what was added or lost.
 - A formula with the right atoms keeps the author's order. A wrong one is rewritten in Hill order, with the same kind of subscript.
 - A declaration is one neutral formula. Solvents and salts go after a dot in the analysis, as in `·HCl·0.5H2O`, where they're counted and never changed.
+- "Hydrated" names a hydrate too, and "dehydrated" and "anhydrate" don't. For this, a sentence goes on past "Anal." and any full stop before a small letter, a digit or punctuation.
+- An analysis with no formula of its own is left as a hydrate's if a formula in its sentence has bracketed water. A molecular formula with bracketed water loses it, unless its sentence has a percentage.
+- A hydrate's analysis that can't be read, or whose compound is in doubt, gets just the flag for that.
 - Found percentages with no calculation beside them are flagged as not checked if their compound has a solvate anywhere.
 - If a compound's declarations disagree, or one can't be read, all its lines are flagged and left.
 - A formula with an isotope that neither the declaration nor the label has is flagged and left. Write `[M + H - Br + ⁸¹Br]+`.

@@ -48,9 +48,12 @@ type Reader {
   at: Size = 0,
   is_spectrum: Bool,
   has_label: Bool,
+  has_percentage: Bool,
   has_solvate: Bool,
   forms_solvate: Bool,
+  has_bracketed_water: Bool,
   has_broken_formula: Bool,
+  says_hydrate: Bool,
   says_analysis: Bool,
   compares: Bool,  // It says both "calculated" and "found".
   has_analysis: Bool = false,
@@ -81,8 +84,13 @@ pub fn find(sentence: Sentence) -> List<Entry> {
     all,
     is_spectrum: all.any(token => token.kind is :mass_to_charge),
     has_label: all.any(token => token.kind is :label(_)),
+    has_percentage: all.any(token => token.kind is :percentage(_)),
     has_solvate: sentence.has_solvate(),
     forms_solvate: sentence.forms_solvate,
+    has_bracketed_water: all.any(
+      token => token.kind is :formula(given) and given.has_bracketed_water
+    ),
+    says_hydrate: sentence.says_hydrate,
     has_broken_formula: all.any(token => token.kind is :broken_formula),
     says_analysis: all.any(token => token.kind is :analysis),
     compares: all.any(token => token.kind is :calculated | :requires)
@@ -146,6 +154,9 @@ fn Reader.read_molecular_formula(edit self) -> Statement? {
   }
 
   @at = next + 1
+
+  // If it lost its water, the next run would take the analysis for the dry compound's.
+  if given.has_bracketed_water and @has_percentage { return :unreadable(values.undotted_hydrate()) }
   :molecular_formula(given)
 }
 
@@ -158,7 +169,8 @@ fn Reader.take_analysis(edit self, draft: analyses.Draft) -> Statement? {
 
   // Found values by themselves may go with a calculation in another sentence.
   may_be_solvate = @has_solvate or (@forms_solvate and draft.calculated.is_empty())
-  analysis = draft.finish(may_be_solvate, @says_analysis)
+  is_of_hydrate = @says_hydrate or (@has_bracketed_water and draft.formula is none)
+  analysis = draft.finish(may_be_solvate, @says_analysis, is_of_hydrate)
   @after_analysis = @at
   :analysis(analysis)
 }

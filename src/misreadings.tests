@@ -395,7 +395,7 @@ test "wherever a sentence names a hydrate, its analysis is left with one flag" {
   text = each(
     "The NAME gave ANALYSIS.",
     "Quercetin NAME (1): m.p. 314 °C (dec.),\nANALYSIS.",
-    "ANALYSIS (a NAME).",
+    "ANALYSIS (as its NAME).",
     "ANALYSIS; it was approx. a NAME <!-- compound 1 -->.",
   )
     .replace("NAME", name)
@@ -419,6 +419,7 @@ test "bracketed water counts even if its formula is apart from the calculation" 
   analysis = each(
     "Needles of FORMULA gave calcd C, 53.26.",
     "Anal. for FORMULA, calcd C, 53.26.",
+    "It had the molecular formula FORMULA, calcd C, 53.26.",
     "Calcd: C, 53.26 for FORMULA. Found: C, 59.50.",
   )
   expect is_flagged_and_left(analysis.replace("FORMULA", "C15H10O7{water}"))

@@ -265,6 +265,8 @@ fn compare_analysis(at: Size, analysis: Analysis, compound: Atoms, settings: Set
     every flag in result.flags { flag.message.starts_with("found ") }
   }
 
+  if analysis.would_lose_water(compound) { fail values.undotted_hydrate() }
+
   burned = sample(analysis, compound)
   var found = Findings {}
   if analysis.formula is some(given) { correct_formula(edit found, given, compound) }

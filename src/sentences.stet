@@ -1,4 +1,5 @@
 // Groups tokens into sentences, and works out which compound each is about.
+import ./hydrates
 import ./mentions { Mention }
 import ./notation
 import ./tokens { Token }
@@ -10,6 +11,8 @@ pub data Sentence {
   tokens: List<Token>,          // Without the mentions.
   is_pinned: Bool,              // A comment in it gives the subject, as <!-- compound 1 --> does.
   forms_solvate: Bool = false,  // Some sentence gives this subject a solvate.
+  written_start: Size,          // Where it begins for a reader, who goes on past the stop of "m.p."
+  says_hydrate: Bool = false,   // Anywhere in what begins there.
 }
 
 pub spec fn Sentence.uses(self, at: Int) -> Int { @tokens.sum(token => token.kind.value_uses(at)) }
@@ -42,6 +45,7 @@ pub fn split(text: Str, all: [Token]) -> List<Sentence> {
   }
 
   var found = List<Sentence>(), section = Subject.unnamed, running = Subject.unnamed, start = 0
+  var written_start: Size = 0, hydrate_starts = Set<Size>()
   for end in 1..=all.size {
     invariant 0 <= start <= all.size and every at: Int {
       found.sum(sentence => sentence.uses(at))
@@ -77,17 +81,26 @@ pub fn split(text: Str, all: [Token]) -> List<Sentence> {
       section = section.including(last.names)
     }
 
+    if not is_abbreviation_stop(text, opener) { written_start = opener.start }
+    if hydrates.is_named_in(text[opener.start..all.get(end)?.start else text.size]) {
+      hydrate_starts.add(written_start)
+    }
+
     pins = named.filter(mention => mention.role is :pin).flat_map(mention => mention.names)
     found.push(Sentence {
       subject: if pins.is_empty() { running } else { Subject.unnamed.including(pins) },
       tokens: kept,
       is_pinned: not pins.is_empty(),
+      written_start,
     })
   }
 
   solvated =
     Set.of(found.filter(sentence => sentence.has_solvate()).map(sentence => sentence.subject))
-  for edit sentence in found { sentence.forms_solvate = solvated.has(sentence.subject) }
+  for edit sentence in found {
+    sentence.forms_solvate = solvated.has(sentence.subject)
+    sentence.says_hydrate = hydrate_starts.has(sentence.written_start)
+  }
 
   found
 }
@@ -118,6 +131,14 @@ fn is_in_found_list(all: [Token], at: Size) -> Bool {
 
   opener = all[..at].find_last_where(token => token.kind is not :percentage(_)) else return false
   symbol is "H" | "N" | "O" | "S" and opener < at - 1 and all[opener].kind is :found
+}
+
+// As in "Anal. For", "m.p. 314" or "(dec.)".
+fn is_abbreviation_stop(text: Str, token: Token) -> Bool {
+  if token.kind is not :sentence_end { return false }
+  notation.without_emphasis(text[..token.start]).last_bytes(4).lower_ascii() is "anal" | "elem"
+    or text[token.start + 1..].trim_start().get(0)
+      is some('a'..='z' | '0'..='9' | ',' | ';' | ':' | ')')
 }
 
 // Says whether a sentence opens with a compound, or opens a line with a title.

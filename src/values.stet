@@ -39,6 +39,10 @@ pub fn broken_formula() -> Unchecked {
   Unchecked { reason: "its formula can't be read, so write it in one piece, like C15H10O7·2H2O" }
 }
 
+pub fn undotted_hydrate() -> Unchecked {
+  Unchecked { reason: "write the hydrate's formula with a dot, like C15H10O7·2H2O" }
+}
+
 // Says whether a "found" is still waiting for its value. Then the number after the next "calcd" may
 // be the measured one, as in "found/calcd 303.0502/303.0499".
 pub fn awaits_measurement(before: [Token]) -> Bool {

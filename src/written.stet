@@ -22,6 +22,7 @@ pub data WrittenFormula {
   bracket: Bracket?,
   charge: Charge?,
   solvates: List<Solvate>,
+  has_bracketed_water: Bool,    // In it or right after it, as in C15H10O7(H2O)2 or C15H10O7 (2H2O).
   is_introduced: Bool = false,  // By words such as "calcd for" or "molecular formula".
 }
 
@@ -60,11 +61,20 @@ pub fn read_start(edit input: Scanner) -> WrittenFormula? {
     charge = notation.read_charge(edit ahead)
     span = Span.since(start, ahead)
     text: Text = ahead.text_since(start)
+    has_bracketed_water = holds_water(text) or is_at_bracketed_water(ahead)
 
     var solvates = List<Solvate>()
     while read_solvate(edit ahead) is some(solvate) { solvates.push(solvate) }
 
-    some(WrittenFormula { span, text, atoms: composition, bracket, charge, solvates })
+    some(WrittenFormula {
+      span,
+      text,
+      atoms: composition,
+      bracket,
+      charge,
+      solvates,
+      has_bracketed_water,
+    })
   })
 }
 
@@ -121,6 +131,28 @@ fn read_solvate(edit input: Scanner) -> Solvate? {
       group: try formula.read_molecule(edit ahead),
     })
   })
+}
+
+const water: Atoms? = formula.parse("H2O")
+
+// Brackets that open the formula don't count, since "(H2O)" by itself is a solvent.
+fn holds_water(text: Str) -> Bool {
+  var input = scan.new(text)
+  while input.next() is not none {
+    if is_at_bracketed_water(input) { return true }
+  }
+
+  false
+}
+
+fn is_at_bracketed_water(input: Scanner) -> Bool {
+  var ahead = copy input
+  _ = ahead.eat_chars_while(is_inline_space)
+  bracket = formula.read_opening(edit ahead) else return false
+  _ = notation.eat_dot(edit ahead)
+  _ = read_proportion(edit ahead)
+  _ = ahead.eat_chars_while(is_inline_space)
+  formula.read(edit ahead) == water and ahead.eat(bracket.close)
 }
 
 table Fraction   | sign: Str | parts: Int | per: Int {
