@@ -336,3 +336,26 @@ test "a hydrate with no dot is flagged and left" with scenarios {
   revised = text.replace("53.62", "53.26").replace("59.16", "59.61")
   with_tool(() => expect_run(text, report, 1, revised))
 }
+
+test "a table of calculated and found values is flagged, unless they're shifts" with scenarios {
+  text = with_gallic_acid + """
+    | Element | Calcd | Found |
+    |-|-|-|
+    | C | 59.16 | 58.50 |
+    | H | 3.34 | 3.40 |
+
+    | No. | Formula | Calculated mass | Observed mass |
+    |-|-|-|-|
+    | 1 | C15H10O6 | 303.0949 | 303.0902 |
+
+    | Position | δC calcd | δC found |
+    |-|-|-|
+    | 2 | 146.8 | 147.1 |
+    """
+  report = """
+    paper:6: FLAG: not checked: a table's columns aren't read
+    paper:11: FLAG: not checked: a table's columns aren't read
+    2 entries, 0 corrections, 2 flags
+    """
+  with_tool(() => expect_run(text, report, 1))
+}
