@@ -438,3 +438,39 @@ test "other water, and other words with \"hydrate\" in them, don't hold an analy
   )
   expect refreshed(text.replace("THEORY", "11.11")) == text.replace("THEORY", right)
 }
+
+const table_flag = "! not checked: a table's columns aren't read"
+
+test "whatever a table's words and layout, its calculated and found values get a flag" {
+  first =
+    each("Calcd", "calc'd (%)", "**CALCULATED**", "*m/z*<sub>calc</sub>", "Theory", "Required")
+  second = each("Found", "Obs.", "measured mass", "_Exptl_", "Expt (Δ ppm)")
+  layout = each(
+    "| Element | WORDS |\n|-|-|-|\n| C | 59.16 | 58.50 |",
+    "Table 2\r\n  |Element|WORDS|\r\n  | :-- | --: | :-: |\r\n  |C|59.16|58.50|\r\n",
+    "Element | WORDS\n--- | --- | ---\nC | 59.16 | 58.50",
+    "> | Element | WORDS |\n> |---|---|---|\n> | C | 59.16 | 58.50 |",
+    "+---+---+---+\n| Element | WORDS |\n+===+===+===+\n| C | 59.16 | 58.50 |\n+---+---+---+",
+    "  Element   WORDS\n  ------- ----- -----\n  Carbon   59.16 58.50",
+  )
+  text = layout.replace("WORDS", each("{first} | {second}", "{second} | {first}"))
+  expect refreshed(text) == "{text}\n{table_flag}"
+}
+
+test "other tables, and other lines with those words, aren't flagged" {
+  text = each(
+    "| No. | Calcd | Yield |\n|-|-|-|\n| 1 | 2 | 3 |",
+    "| No. | Calcium | Foundation |\n|-|-|-|\n| 1 | 2 | 3 |",
+    "| δ (ppm) | Calcd | Found |\n|-|-|-|\n| 1 | 2 | 3 |",
+    "| No. | Note |\n|-|-|\n| 1 | calculated spectra match those observed |\n| 2 | - |",
+    "Calculated spectra | observed spectra\n-----",
+    "Calculated spectra match those observed.\n- - -",
+  )
+  expect refreshed(text) == text
+}
+
+test "a whole line in a flagged table's row is still corrected" {
+  text = "| Calcd | Found |\n|-|-|\n| [M+H]+ calcd THEORY | |"
+  expect refreshed(text.replace("THEORY", "330.0499"))
+    == "{text.replace("THEORY", "303.0499")}\n{table_flag}"
+}
