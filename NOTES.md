@@ -2,7 +2,7 @@
 
 ## Open questions
 - **Should "hydrate" hold back an analysis whose only solvate isn't water?** Here it doesn't, as the ticket words it. So `the dihydrate, calcd for C15H10O7·HCl` is corrected to the salt with no water. Nor does the word count in a heading or another sentence.
-- **Does a table's row count as an analysis that has to be checked or flagged?** Here it doesn't: columns aren't read, so percentages under `Calcd` and `Found` headings are passed over. Flagging every such table would flag tables of NMR shifts too.
+- **Should a table be flagged if "Calcd" and "Found" are below its header?** Here only the header counts, so a second row of headings, or rows that begin with those words, are passed over. So is a table of masses whose header calls its error `δ`.
 
 ## Rules that must always hold
 1. A value that I measured is never changed.
@@ -19,6 +19,7 @@
 12. Every flag is in the report, and a run with a flag never exits with 0.
 13. A formula that's two or more carbons out is replaced only on my pin, or on measurements that fit.
 14. A hydrate's analysis is never corrected to the dry compound's.
+15. A table of calculated and found masses or percentages, with those headings, never passes in silence.
 
 ## Other rules
 - A value after "calcd" is flagged and left if a "found" with no value of its own comes after it in its clause, as in `303.0502 [M+H]+ (found)`. So is one that may be the next peak, after `; m/z` or "and" in a line that has its measurement. After `calcd m/z` or `calcd for C15H11O7, m/z` in such a line, it's the calculated value.
@@ -45,6 +46,7 @@
 - A wrong formula with at most eight carbons may be a solvent, so its line is flagged and left unless the words introduce it: it has no round brackets, and follows "for", "calcd", "elemental analysis" or "molecular formula", or has carbon and comes before "requires".
 - A formula before the words of a paired analysis is corrected only if it opens the analysis, since it may otherwise be a solvent. One in the middle of them, as in `found (calcd for C15H10O7)`, gets the analysis flagged and left.
 - Several calculated masses after a run of ions are flagged and left even with no bracket around them. A bracket that has whole lines, each with its own measurement, is read line by line.
+- A table's header is the line above a row of dashes, in a pipe table or one of Pandoc's. There "theory", "required" and "expected" mean calculated too, and "experiment", "expt" and "meas" mean measured.
 - Me, Et, Pr, Bu, Ph, Ac, Ts, ACN, FA, TFA and DMSO are groups and solvents, and never elements. `HAc` is acetic acid after a solvate's dot too, but only by itself, so `NHAc` keeps its acetyl group.
 - Only formulas in a calculation, or after "molecular formula", are corrected. A stated error, such as "Δ 1.0 ppm", is left as reported.
 - Numbers have a decimal point, no commas, raised dots or spaces, and at most 12 decimals. Any other gets its line flagged and left. Masses go up to about 9 million, and brackets nest 64 deep.

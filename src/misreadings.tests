@@ -443,8 +443,8 @@ const table_flag = "! not checked: a table's columns aren't read"
 
 test "whatever a table's words and layout, its calculated and found values get a flag" {
   first =
-    each("Calcd", "calc'd (%)", "**CALCULATED**", "*m/z*<sub>calc</sub>", "Theory", "Required")
-  second = each("Found", "Obs.", "measured mass", "_Exptl_", "Expt (Δ ppm)")
+    each("Calcd", "calc’d (%)", "**CALCULATED**", "*m/z*<sub>calc</sub>", "Theory", "Required")
+  second = each("Found", "Foundᵃ", "Obs.", "measured\u{a0}mass", "_Exptl_", "Expt (Δ ppm)")
   layout = each(
     "| Element | WORDS |\n|-|-|-|\n| C | 59.16 | 58.50 |",
     "Table 2\r\n  |Element|WORDS|\r\n  | :-- | --: | :-: |\r\n  |C|59.16|58.50|\r\n",

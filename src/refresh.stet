@@ -7,6 +7,7 @@ import ./entries { Entry }
 import ./findings { Findings }
 import ./review { ListedIon, Settings }
 import ./sentences { Sentence }
+import ./tables
 import ./tokens { Token }
 
 // The findings are in the manuscript's order, and their places refer to the text as it was.
@@ -81,17 +82,20 @@ pub fn refresh(text: Str, settings: Settings) -> Refreshed {
 }
 
 fn read(text: Str) -> Reading {
-  // No entry that's found in a sentence is dropped, and the declarations are the manuscript's.
+  // No table, and no entry in a sentence, is dropped, and the declarations are the manuscript's.
   claim identical(result.tokens, tokens.tokenize(text))
   claim identical(result.declared, compounds.declared_in(tokens.tokenize(text)))
-  claim identical(result.entries, entries_in(sentences.split(text, tokens.tokenize(text))))
+  claim identical(
+    result.entries,
+    entries_in(sentences.split(text, tokens.tokenize(text))) + tables.find(text),
+  )
 
   // No byte is read twice, in one entry or in two.
   claim every at: Int { result.uses(at) <= 1 }
 
   all = tokens.tokenize(text)
   (declared, ions) = (compounds.declared_in(all), without_repeats(labels_in(all)))
-  found = entries_in(sentences.split(text, all))
+  found = entries_in(sentences.split(text, all)) + tables.find(text)
   prove every at: Int {
     found.sum(entry => entry.statement.uses(at)) <= all.sum(token => token.kind.value_uses(at))
   }

@@ -135,7 +135,7 @@ const linking_words: Set<Text> = Set.of([
   "is", "of", "peak", "the", "to", "was",
 ])
 
-table keyword(word: Str) -> Kind {
+pub table keyword(word: Str) -> Kind {
   "calcd" or "calc" or "calculated" or "theoretical" => :calculated
   "requires"                               => :requires
   "found" or "observed" or "obsd" or "obs" or "measured" => :found
