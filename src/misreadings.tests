@@ -474,3 +474,8 @@ test "a whole line in a flagged table's row is still corrected" {
   expect refreshed(text.replace("THEORY", "330.0499"))
     == "{text.replace("THEORY", "303.0499")}\n{table_flag}"
 }
+
+test "an intensity before a label isn't taken for the mass" {
+  text = "ESIMS m/z 303 (100, [M+H]+), 325 (12, [M+Na]+)."
+  expect refreshed(text) == text
+}
