@@ -123,6 +123,7 @@ data Dropped {
   has_prose: Bool = false,
   has_stop: Bool = false,
   has_for: Bool = false,
+  awaits_intensity: Bool = false,  // A bracket has just opened, right after a mass.
 }
 
 // Returns the kinds of the first few tokens, to match against a pattern.
@@ -228,6 +229,10 @@ fn read_kind(edit input: Scanner, previous: Token, edit dropped: Dropped) -> Kin
   }
 
   if not input.eat_chars_while(is_inline_space).is_empty() { return none }
+  if replace(edit dropped.awaits_intensity, false) and skip_leading_intensity(edit input) {
+    return none
+  }
+
   if eat_any(edit input, ["m/z", "m*/*z", "M/Z"]) { return :mass_to_charge }
   if eat_molecular_formula(edit input) { return :molecular_formula }
   if eat_any(edit input, ["e.g.", "i.e."]) { return :other }
@@ -299,6 +304,9 @@ fn read_punctuation(edit input: Scanner, previous: Token, edit dropped: Dropped)
     '=' => {}
     ',' | ':' => dropped.gap = :comma
     ';' => (dropped.gap, dropped.has_stop) = (:comma, true)
+    '(' | '[' if follows_mass(previous, dropped) and is_at_intensity(input) => {
+      (dropped.gap, dropped.awaits_intensity) = (:opening_bracket, true)
+    }
     '(' => dropped.gap = :opening_bracket
     '[' if input.rest.starts_with("calc") or is_at_found(input) => dropped.gap = :opening_bracket
     ')' => {
@@ -484,6 +492,36 @@ fn skip_intensity(edit input: Scanner) -> Bool {
     ahead.eat("(") and 1 <= ahead.eat_while(digits).size <= 3 and eat_any(edit ahead, [")", "%)"])
   if is_there { input = ahead }
   is_there
+}
+
+// Skips the "100," in "303 (100, [M+H]+)".
+fn skip_leading_intensity(edit input: Scanner) -> Bool {
+  claim is_onward(old input, input)
+
+  var ahead = copy input
+  number = read_number(edit ahead) else return false
+  if number.text.to_int() is not some(0..=100) or not notation.is_at_word_end(ahead) {
+    return false
+  }
+
+  skip_percent_sign(edit ahead)
+  _ = eat_any(edit ahead, [",", ";"])
+  input = ahead
+  true
+}
+
+fn is_at_intensity(input: Scanner) -> Bool {
+  var ahead = copy input
+  _ = ahead.eat_chars_while(is_inline_space)
+  skip_leading_intensity(edit ahead)
+}
+
+// A number of one digit is no mass.
+fn follows_mass(previous: Token, dropped: Dropped) -> Bool {
+  previous.kind is :number(number)
+    and number.text.skip(0, digits) >= 2
+    and dropped.gap is :space
+    and not dropped.has_prose
 }
 
 // Takes in every mark between digits, so that no part of a number is read by itself.
