@@ -507,3 +507,8 @@ test "any other number that opens a bracket is still a measurement" {
   )
   expect refreshed(text).contains("\n! found {mass} is ")
 }
+
+test "a wrong value after \"cald\" doesn't pass" {
+  expect refreshed("303.0502 [M + H]+ (cald. for C15H11O6, 303.0949)")
+    == "303.0502 [M + H]+ (cald. for C15H11O7, 303.0499)"
+}
