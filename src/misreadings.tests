@@ -512,3 +512,17 @@ test "a wrong value after \"cald\" doesn't pass" {
   expect refreshed("303.0502 [M + H]+ (cald. for C15H11O6, 303.0949)")
     == "303.0502 [M + H]+ (cald. for C15H11O7, 303.0499)"
 }
+
+test "every spelling of \"calcd\" is read alike, in each kind of entry" {
+  plain = each(
+    "m/z 303.0502 [M+H]+ (calcd for C15H11O6, 303.0949)",
+    "m/z 303.0502 [M+H]+ [calcd for C15H11O6, 303.0949]",
+    "[M+H]+ calcd 303.0949, found 303.0902",
+    "Anal. calcd for C15H10O6: C, 59.16. Found: C, 58.50.",
+    "Found (calcd): C, 58.50 (59.16)",
+    "| calcd | Found |\n|-|-|",
+  )
+  word = each("calc", "calcd.", "calculated", "cald", "cald.")
+  spelled = if plain.contains("[calcd") { word } else { each(word, word.upper_ascii()) }
+  expect refreshed(plain.replace("calcd", spelled)) == refreshed(plain).replace("calcd", spelled)
+}
