@@ -137,7 +137,7 @@ const linking_words: Set<Text> = Set.of([
 ])
 
 pub table keyword(word: Str) -> Kind {
-  "calcd" or "calc" or "calculated" or "theoretical" => :calculated
+  "calcd" or "cald" or "calc" or "calculated" or "theoretical" => :calculated
   "requires"                               => :requires
   "found" or "observed" or "obsd" or "obs" or "measured" => :found
   "experimental" or "exptl" or "exp"       => :found
@@ -254,7 +254,7 @@ fn read_kind(edit input: Scanner, previous: Token, edit dropped: Dropped) -> Kin
   spelled = input.eat_chars_while(is_in_word)
   word = spelled.lower_ascii()
   if word.is_empty() { return read_punctuation(edit input, previous, edit dropped) }
-  if word is "calcd" | "calc" | "obsd" | "obs" | "exptl" | "exp" {
+  if word is "calcd" | "cald" | "calc" | "obsd" | "obs" | "exptl" | "exp" {
     _ = eat_any(edit input, [".", "'d", "’d", "'D", "’D"])
   }
 
@@ -308,7 +308,8 @@ fn read_punctuation(edit input: Scanner, previous: Token, edit dropped: Dropped)
       (dropped.gap, dropped.awaits_intensity) = (:opening_bracket, true)
     }
     '(' => dropped.gap = :opening_bracket
-    '[' if input.rest.starts_with("calc") or is_at_found(input) => dropped.gap = :opening_bracket
+    '[' if input.rest.starts_with("calc") or input.rest.starts_with("cald") or is_at_found(input) =>
+      dropped.gap = :opening_bracket
     ')' => {
       // Brackets around one label or formula don't end anything.
       is_enclosed = previous.gap is :opening_bracket
