@@ -359,3 +359,24 @@ test "a table of calculated and found values is flagged, unless they're shifts" 
     """
   with_tool(() => expect_run(text, report, 1))
 }
+
+test "an intensity, \"cald\" and a square bracket are read" with scenarios {
+  text = with_gallic_acid + """
+    ESIMS m/z 303 (100, [M+H]+), 329 (12, [M+Na]+).
+
+    HRESIMS m/z 303.0502 [M + H]+ (cald. for C15H11O6, 303.0949).
+
+    HRESIMS m/z 303.0502 [M + H]+ [Calcd for C15H11O7, 303.0949].
+
+    Anal. Cald. for C15H10O7: C, 59.16; H, 3.34. Found: C, 59.50; H, 3.40.
+    """
+  report = """
+    paper:6: FLAG: found 329 is 3.97 above 325.03 for [M+Na]+; no other listed ion fits
+    paper:8: would correct formula of [M + H]+: C15H11O6 -> C15H11O7
+    paper:8: would correct m/z of [M + H]+: 303.0949 -> 303.0499
+    paper:10: would correct m/z of [M + H]+: 303.0949 -> 303.0499
+    paper:12: would correct percentage of C: 59.16 -> 59.61
+    5 entries, 4 corrections, 1 flag
+    """
+  with_tool(() => expect_run(text, report, 1, options: " --check"))
+}
