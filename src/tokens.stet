@@ -162,6 +162,9 @@ pub fn tokenize(text: Str) -> List<Token> {
   var found: List<Token> = [Token { kind: first, start: 0, gap: :space }]
   var is_heading = first is :heading_start, depth = 0
 
+  // The depth inside "[calcd …]", which ends as a round bracket does.
+  var square_depth: Int? = none
+
   while not input.is_at_end() {
     invariant every at: Int {
       found.sum(token => token.kind.uses(at)) <= if at < input.offset() { 1 } else { 0 }
@@ -170,12 +173,16 @@ pub fn tokenize(text: Str) -> List<Token> {
     start = input.offset()
     next = if input.eat("\n") {
       block_start(edit input) else if is_heading { some(Kind.paragraph_start) } else { none }
+    } else if square_depth == depth and input.eat("]") {
+      some(Kind.closing_bracket)
     } else {
       read_kind(edit input, found[found.size - 1], edit dropped)
     }
 
     if input.text_since(start) is "(" | "[" { depth += 1 }
     if input.text_since(start) is ")" | "]" { depth -= 1 }
+    if input.text_since(start) == "[" and is_at_calculated(input) { square_depth = depth }
+    if square_depth is some(inside) and depth < inside { square_depth = none }
 
     kind = next else continue
     if kind is :paragraph_start | :heading_start { is_heading = kind is :heading_start }
@@ -308,8 +315,7 @@ fn read_punctuation(edit input: Scanner, previous: Token, edit dropped: Dropped)
       (dropped.gap, dropped.awaits_intensity) = (:opening_bracket, true)
     }
     '(' => dropped.gap = :opening_bracket
-    '[' if input.rest.starts_with("calc") or input.rest.starts_with("cald") or is_at_found(input) =>
-      dropped.gap = :opening_bracket
+    '[' if is_at_calculated(input) or is_at_found(input) => dropped.gap = :opening_bracket
     ')' => {
       // Brackets around one label or formula don't end anything.
       is_enclosed = previous.gap is :opening_bracket
@@ -333,6 +339,13 @@ fn is_bracketed_keyword(input: Scanner) -> Bool {
 fn is_at_found(input: Scanner) -> Bool {
   var ahead = copy input
   keyword(ahead.eat_chars_while(is_in_word).lower_ascii()) is :found
+}
+
+fn is_at_calculated(input: Scanner) -> Bool {
+  var ahead = copy input
+  skip_spaces(edit ahead)
+  _ = notation.eat_emphasis(edit ahead)
+  keyword(ahead.eat_chars_while(is_in_word).lower_ascii()) is :calculated
 }
 
 fn eat_molecular_formula(edit input: Scanner) -> Bool {
