@@ -541,3 +541,10 @@ test "a calculation in square brackets is read as in round ones" {
   square = refreshed(line.replace("<", "[").replace(">", "]"))
   expect square.replace("[", "(").replace("]", ")") == round.replace("[", "(").replace("]", ")")
 }
+
+const gallic_acid = "# Compound 4 = C7H6O5\n"
+
+test "a small molecular formula is corrected after its compound's number" {
+  text = "{gallic_acid}The molecular formula of **4** was determined as "
+  expect refreshed("{text}C7H6O4") == "{text}C7H6O5"
+}
