@@ -548,3 +548,15 @@ test "a small molecular formula is corrected after its compound's number" {
   text = "{gallic_acid}The molecular formula of **4** was determined as "
   expect refreshed("{text}C7H6O4") == "{text}C7H6O5"
 }
+
+test "each wording of a molecular formula corrects a small one too" {
+  name = each("", " of **4**", " of 4", " of compound 4", " (**4**)", " <!-- compound 4 -->")
+  verb = each(" ", ": ", " was ", " was determined as ", " was found to be ")
+  text = "{gallic_acid}The molecular formula{name}{verb}"
+  expect refreshed("{text}C7H6O4.") == "{text}C7H6O5."
+}
+
+test "a solvent in brackets after those words is still kept" {
+  solvent = each("(C6H6)", "(C7H8, 25 °C)", "was found (C6H5CH3)")
+  expect is_flagged_and_left("{gallic_acid}The molecular formula of **4** {solvent} is below.")
+}
