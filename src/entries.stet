@@ -157,7 +157,10 @@ fn Reader.read_molecular_formula(edit self) -> Statement? {
 
   // If it lost its water, the next run would take the analysis for the dry compound's.
   if given.has_bracketed_water and @has_percentage { return :unreadable(values.undotted_hydrate()) }
-  :molecular_formula(given)
+
+  // The words introduce it even if the compound's number or a verb comes between.
+  is_introduced = given.bracket != :round and @all[next].gap is not :opening_bracket
+  :molecular_formula(WrittenFormula { ..given, is_introduced })
 }
 
 fn Reader.take_analysis(edit self, draft: analyses.Draft) -> Statement? {

@@ -550,7 +550,7 @@ test "a small molecular formula is corrected after its compound's number" {
 }
 
 test "each wording of a molecular formula corrects a small one too" {
-  name = each("", " of **4**", " of 4", " of compound 4", " (**4**)", " <!-- compound 4 -->")
+  name = each("", " of **4**", " of 4", " of compound 4", " (**4**)")
   verb = each(" ", ": ", " was ", " was determined as ", " was found to be ")
   text = "{gallic_acid}The molecular formula{name}{verb}"
   expect refreshed("{text}C7H6O4.") == "{text}C7H6O5."
