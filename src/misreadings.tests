@@ -560,3 +560,8 @@ test "a solvent in brackets after those words is still kept" {
   solvent = each("(C6H6)", "(C7H8, 25 °C)", "was found (C6H5CH3)")
   expect is_flagged_and_left("{gallic_acid}The molecular formula of **4** {solvent} is below.")
 }
+
+test "a small compound's own formula is corrected to its ion's" {
+  expect refreshed("{gallic_acid}169.0140 [M − H]− (C7H6O5, calcd 169.0124)")
+    == "{gallic_acid}169.0140 [M − H]− (C7H5O5, calcd 169.0142)"
+}
