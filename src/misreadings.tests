@@ -565,3 +565,30 @@ test "a small compound's own formula is corrected to its ion's" {
   expect refreshed("{gallic_acid}169.0140 [M − H]− (C7H6O5, calcd 169.0124)")
     == "{gallic_acid}169.0140 [M − H]− (C7H5O5, calcd 169.0142)"
 }
+
+fn each_small_line() -> Text {
+  each(
+    "169.0140 [M-H]- (FORMULA, calcd 169.0142)",
+    "[M-H]- (FORMULA; calcd 169.0142), found 169.0140",
+    "HRMS FORMULA [M-H]- calcd 169.0142",
+    "[M-H]- calcd 169.0142 (FORMULA)",
+  )
+}
+
+test "wherever a small compound's own formula stands for its ion's, it's corrected" {
+  (given, right) = each(("C7H6O5", "C7H5O5"), ("C₇H₆O₅", "C₇H₅O₅"), ("[C7H6O5]-", "[C7H5O5]-"))
+  text = gallic_acid + each_small_line()
+  expect refreshed(text.replace("FORMULA", given)) == text.replace("FORMULA", right)
+}
+
+test "a solvent is kept even if it has the compound's carbons, or is its isomer" {
+  (declared, solvent) = each(
+    ("C7H6O5", "CH3OH"),
+    ("C7H6O5", "C7H8"),
+    ("C7H6O5", "C6H6"),
+    ("C7H6O5", "C6H5OCH3"),
+    ("C4H8O2", "CH3COOC2H5"),
+  )
+  text = "# Compound 4 = {declared}\n{each_small_line().replace("FORMULA", solvent)}"
+  expect is_flagged_and_left(text) and refreshed(text).contains("may be a solvent")
+}
