@@ -43,7 +43,7 @@
 - A wrong percentage is flagged and left if it may be another quantity, as in `calculated P = 0.03` or `Rf 0.35`. To be corrected, its analysis needs carbon, a formula or "Anal.", and its element has to be C, H, N, O, S, P, a halogen or in that formula.
 - An element with no readable value at the end of an analysis, even `N, n.d.`, is flagged. The values before it are still checked, unless they're in pairs.
 - In an analysis, an element's percentage includes its isotopes, so H includes D.
-- A wrong formula with at most eight carbons may be a solvent, so its line is flagged and left unless the words introduce it: it has no round brackets, and follows "for", "calcd", "elemental analysis" or "molecular formula" (even with "of **4** was" between), or has carbon and comes before "requires".
+- A wrong formula with at most eight carbons may be a solvent, so its line is flagged and left unless it's the compound's own, or the words introduce it: it has no round brackets, and follows "for", "calcd", "elemental analysis" or "molecular formula" (even with "of **4** was" between), or has carbon and comes before "requires".
 - A formula before the words of a paired analysis is corrected only if it opens the analysis, since it may otherwise be a solvent. One in the middle of them, as in `found (calcd for C15H10O7)`, gets the analysis flagged and left.
 - Several calculated masses after a run of ions are flagged and left even with no bracket around them. A bracket that has whole lines, each with its own measurement, is read line by line.
 - A table's header is the line above a row of dashes, in a pipe table or one of Pandoc's. There "theory", "required" and "expected" mean calculated too, and "experiment", "expt" and "meas" mean measured.

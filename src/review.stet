@@ -329,7 +329,7 @@ fn correct_ion_formula(
   right = line.ion.atoms(compound)
   refuse_other_isotopes(given, right)
   if given.atoms == right and (given.charge is none or given.charge == line.ion.charge) { return }
-  refuse_solvent(given)
+  if not given.is_plain_formula_of(compound) { refuse_solvent(given) }
   charge = if given.charge is none { "" } else { ion.charge_text(line.label) }
   replacement = given.rewritten(right, charge)
   check_reads_back(replacement, right, given.charge.map(_ => line.ion.charge))

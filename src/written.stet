@@ -34,6 +34,11 @@ pub fn WrittenFormula.may_be_solvent(self) -> Bool {
   not @is_introduced and @atoms.count("C") <= max_solvent_carbons
 }
 
+// A solvent that's only the compound's isomer is written in groups, as CH3COOC2H5 is.
+pub fn WrittenFormula.is_plain_formula_of(self, compound: Atoms) -> Bool {
+  @atoms == compound and @text.starts_with(@rewritten(compound))
+}
+
 // Reads a whole word that's a formula. It needs a subscript, or "UV" and "In" would be formulas.
 pub fn read(edit input: Scanner) -> WrittenFormula? {
   claim is_onward(old input, input)
