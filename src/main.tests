@@ -380,3 +380,30 @@ test "an intensity, \"cald\" and a square bracket are read" with scenarios {
     """
   with_tool(() => expect_run(text, report, 1, options: " --check"))
 }
+
+test "a unit or a small compound doesn't stop a correction, and a solvent does" with scenarios {
+  text = with_gallic_acid + """
+    HRESIMS m/z 303.0502 [M + H]+ (calcd 330.0499 amu).
+
+    ## Gallic acid (4)
+
+    The molecular formula of **4** was determined as C7H6O4.
+
+    HRESIMS m/z 169.0140 [M − H]− (C7H6O5, calcd 169.0124).
+
+    HRESIMS m/z 169.0140 [M − H]− (CH3OH; calcd 169.0142).
+    """
+  report = """
+    paper:6: corrected m/z of [M + H]+: 330.0499 -> 303.0499
+    paper:10: corrected formula: C7H6O4 -> C7H6O5
+    paper:12: corrected formula of [M − H]−: C7H6O5 -> C7H5O5
+    paper:12: corrected m/z of [M − H]−: 169.0124 -> 169.0142
+    paper:14: FLAG: not checked: CH3OH may be a solvent, so put this line's formula after "calcd for"
+    4 entries, 4 corrections, 1 flag
+    """
+  revised = text
+    .replace("330.0499", "303.0499")
+    .replace("C7H6O4", "C7H6O5")
+    .replace("C7H6O5, calcd 169.0124", "C7H5O5, calcd 169.0142")
+  with_tool(() => expect_run(text, report, 1, revised))
+}
