@@ -592,3 +592,16 @@ test "a solvent is kept even if it has the compound's carbons, or is its isomer"
   text = "# Compound 4 = {declared}\n{each_small_line().replace("FORMULA", solvent)}"
   expect is_flagged_and_left(text) and refreshed(text).contains("may be a solvent")
 }
+
+test "a line is read the same with any unit of mass as with none" {
+  line = each(
+    "303.0502UNIT [M+H]+ (calcd 330.0499UNIT)",
+    "[M+H]+ calcd 330.0499UNIT.",
+    "[M+H]+ calcd 330.0499UNIT, found 303.0902UNIT",
+    "303.0502UNIT (100, [M+H]+)",
+    "Calcd for C15H10O7 (320.24UNIT): C, 59.61",
+  )
+  unit = each(" ", "") + each("Da", "amu", "AMU", "u")
+  expect refreshed(line.replace("UNIT", unit)).replace(unit, "")
+    == refreshed(line.replace("UNIT", "")).replace(unit, "")
+}
