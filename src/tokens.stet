@@ -273,7 +273,7 @@ fn read_kind(edit input: Scanner, previous: Token, edit dropped: Dropped) -> Kin
   // The sentence goes on in "303.0499 resp. 325.0319".
   if word == "resp" and input.rest.bytes is ['.', ' ', '0'..='9', ..] { _ = input.eat(".") }
   if word == "for" { dropped.has_for = true }
-  if word is "for" | "exact" | "mass" | "da" { return none }
+  if word is "for" | "exact" | "mass" | "da" | "amu" or spelled == "u" { return none }
   if word == "analysis" and previous.kind is :analysis { return none }
   if not linking_words.has(word) {
     // With a hyphen, as in H-2, a symbol begins a position.
