@@ -605,3 +605,17 @@ test "a line is read the same with any unit of mass as with none" {
   expect refreshed(line.replace("UNIT", unit)).replace(unit, "")
     == refreshed(line.replace("UNIT", "")).replace(unit, "")
 }
+
+test "water in brackets is kept at the start of a formula too" {
+  text = "Calcd for {each("(H2O)", "[H₂O]₂")}C15H10O7: C, 56.26. Found: C, 56.20."
+  expect refreshed(text) == "{text}\n{hydrate_flag}"
+}
+
+test "a named hydrate's flag comes before any other doubt about its analysis" {
+  text = each(
+    "Anal. Calcd for the dihydrate: C, 53.26; H, 4.17. Found: C, 53.11; H, 4.20.",
+    "The dihydrate gave calcd C, 53.26; N, n.d.",
+    "The dihydrate of rutin (2) gave calcd C, 53.26.",
+  )
+  expect refreshed(text) == "{text}\n{hydrate_flag}"
+}
