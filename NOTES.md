@@ -36,7 +36,7 @@
 - A declaration is one neutral formula. Solvents and salts go after a dot in the analysis, as in `·HCl·0.5H2O`, where they're counted and never changed.
 - "Hydrated" names a hydrate too, and "dehydrated" and "anhydrate" don't. For this, a sentence goes on past "Anal." and any full stop before a small letter, a digit or punctuation.
 - An analysis with no formula of its own is left as a hydrate's if a formula in its sentence has bracketed water. A molecular formula with bracketed water loses it, unless its sentence has a percentage.
-- A hydrate's analysis that can't be read, or whose compound is in doubt, gets just the flag for that.
+- An analysis with no formula of its own, in a sentence that has a solvate after a dot, is flagged as perhaps the solvate's, even if the sentence says "hydrate".
 - Found percentages with no calculation beside them are flagged as not checked if their compound has a solvate anywhere.
 - If a compound's declarations disagree, or one can't be read, all its lines are flagged and left.
 - A formula with an isotope that neither the declaration nor the label has is flagged and left. Write `[M + H - Br + ⁸¹Br]+`.

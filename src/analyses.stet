@@ -1,6 +1,5 @@
 // Reads an elemental analysis, such as "Calcd for C15H10O7: C, 59.61; H, 3.33. Found: C, 59.50;
 // H, 3.40". Either half may come first, or be missing, or the two may be given in pairs.
-import ./atoms { Atoms }
 import ./findings { Unchecked }
 import ./pairs
 import ./span { part_uses }
@@ -14,7 +13,6 @@ pub data Analysis {
   weight: Calculated?,  // As in "C15H10O7 (302.24)".
   calculated: List<(Text, Calculated)>,
   measured: List<(Text, Measured)>,
-  is_of_hydrate: Bool,  // The rest of its sentence says so.
 }
 
 // How many of an analysis's formula and values have the byte at this offset.
@@ -23,13 +21,6 @@ pub spec fn Analysis.uses(self, at: Int) -> Int {
     + part_uses(@weight?.span, at)
     + @calculated.sum(given => given.1.span.uses(at))
     + @measured.sum(given => given.1.span.uses(at))
-}
-
-// Says whether the sample has water that a calculation from this compound would leave out.
-pub fn Analysis.would_lose_water(self, compound: Atoms) -> Bool {
-  given = @formula else return @is_of_hydrate
-  (@is_of_hydrate and given.solvates.is_empty())
-    or (given.has_bracketed_water and given.atoms != compound)
 }
 
 // The parts that were found, which may or may not make an analysis.
@@ -241,12 +232,7 @@ fn Draft.may_report(self, symbol: Str) -> Bool {
 }
 
 // `says_analysis` is true if the sentence has a word such as "Anal."
-pub fn Draft.finish(
-  self,
-  may_be_solvate: Bool,
-  says_analysis: Bool,
-  is_of_hydrate: Bool,
-) -> Analysis {
+pub fn Draft.finish(self, may_be_solvate: Bool, says_analysis: Bool) -> Analysis {
   claim if succeeds {
     every at: Int { result.uses(at) == @uses(at) }
   }
@@ -272,5 +258,5 @@ pub fn Draft.finish(
     measured.sum(given => given.1.span.uses(at)) == list_uses(@measured, at)
   }
 
-  Analysis { formula: @formula, weight, calculated, measured, is_of_hydrate }
+  Analysis { formula: @formula, weight, calculated, measured }
 }

@@ -168,14 +168,26 @@ fn Reader.take_analysis(edit self, draft: analyses.Draft) -> Statement? {
   has_keyword_next = @all.get(@at)?.kind is some(:calculated | :found)
   if draft.may_be_prose(@compares) and not has_keyword_next and not @has_analysis { return none }
   @has_analysis = true
+  if @is_of_undotted_hydrate(draft) { fail values.undotted_hydrate() }
   if @has_broken_formula and draft.formula is none { fail values.broken_formula() }
 
   // Found values by themselves may go with a calculation in another sentence.
   may_be_solvate = @has_solvate or (@forms_solvate and draft.calculated.is_empty())
-  is_of_hydrate = @says_hydrate or (@has_bracketed_water and draft.formula is none)
-  analysis = draft.finish(may_be_solvate, @says_analysis, is_of_hydrate)
+  analysis = draft.finish(may_be_solvate, @says_analysis)
   @after_analysis = @at
   :analysis(analysis)
+}
+
+// Water in the analysis's own formula may be part of the compound, so that's left for its review.
+fn Reader.is_of_undotted_hydrate(self, draft: analyses.Draft) -> Bool {
+  match draft.formula {
+    some(given) => @says_hydrate and given.solvates.is_empty()
+    none => @has_undotted_hydrate()
+  }
+}
+
+fn Reader.has_undotted_hydrate(self) -> Bool {
+  (@says_hydrate or @has_bracketed_water) and not @has_solvate
 }
 
 // Returns the size of a calculation that begins here, if it has several masses and follows several
@@ -224,7 +236,7 @@ fn Reader.read_mass_line(edit self) -> Statement? {
 fn Reader.refuse_unread_analysis(edit self, start: Size) {
   if not @compares or not analyses.is_announced(@all, start, @is_spectrum or @has_label) { return }
   @at += pairs.list_size(@all[@at..])
-  fail values.unclear_roles()
+  fail if @has_undotted_hydrate() { values.undotted_hydrate() } else { values.unclear_roles() }
 }
 
 // Nor are a label and a mass with prose between them, as in "320.1 corresponded to [M+H]+".

@@ -265,7 +265,9 @@ fn compare_analysis(at: Size, analysis: Analysis, compound: Atoms, settings: Set
     every flag in result.flags { flag.message.starts_with("found ") }
   }
 
-  if analysis.would_lose_water(compound) { fail values.undotted_hydrate() }
+  if analysis.formula is some(given) and given.has_bracketed_water and given.atoms != compound {
+    fail values.undotted_hydrate()
+  }
 
   burned = sample(analysis, compound)
   var found = Findings {}

@@ -66,7 +66,10 @@ pub fn read_start(edit input: Scanner) -> WrittenFormula? {
     charge = notation.read_charge(edit ahead)
     span = Span.since(start, ahead)
     text: Text = ahead.text_since(start)
-    has_bracketed_water = holds_water(text) or is_at_bracketed_water(ahead)
+
+    // By itself, "(H2O)" is a solvent.
+    has_bracketed_water =
+      (composition != water and holds_water(text)) or is_at_bracketed_water(ahead)
 
     var solvates = List<Solvate>()
     while read_solvate(edit ahead) is some(solvate) { solvates.push(solvate) }
@@ -140,14 +143,13 @@ fn read_solvate(edit input: Scanner) -> Solvate? {
 
 const water: Atoms? = formula.parse("H2O")
 
-// Brackets that open the formula don't count, since "(H2O)" by itself is a solvent.
 fn holds_water(text: Str) -> Bool {
   var input = scan.new(text)
-  while input.next() is not none {
-    if is_at_bracketed_water(input) { return true }
+  while not is_at_bracketed_water(input) {
+    if input.next() is none { return false }
   }
 
-  false
+  true
 }
 
 fn is_at_bracketed_water(input: Scanner) -> Bool {
