@@ -21,7 +21,8 @@ test "$(tail -n 1 report)" = '40,000 entries, 20,000 corrections, 0 flags'
 
 for piece in '(' '(C)' 'C(' '[M+' '[M+H]+ ' 'found ' 'calcd ' 'C, 1.5 ' 'compound 1 (' '*' '1.' \
   '(1)' 'a) (1) ' 'B2 (1) ' '_' 'calcd (found) ' 'calcd/found C, 1.5/1.5 ' 'Anal. found ' \
-  '[M+H]+ (' '[M+H]+ [M+H]+ (calcd ' '[M+H]+ [M+H]+ calcd '; do
+  '[M+H]+ (' '[M+H]+ [M+H]+ (calcd ' '[M+H]+ [M+H]+ calcd ' '303 (100, ' '[Calcd ' '[M+FA' \
+  '[M+(HAc' 'C(H2O)' 'CH4 (' 'carbohydrate' 'a. hydrate ' '|calcd|found|\n|-|-|\n'; do
   awk -v piece="$piece" 'BEGIN { for (n = 0; n < 50000; n++) printf "%s", piece }' > odd
   code=0
   timeout 30 "$PROGRAM" odd -m table --check > report || code=$?
