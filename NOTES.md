@@ -27,6 +27,7 @@
 - A compound doesn't change the subject after an abbreviation such as "vs." or "cf.", or in a sentence that opens with "As" or a small letter.
 - A heading has `#`, an underline or an `<h2>`-style tag. A paragraph that only ends like a title, as `**Rutin (2)**` does, puts the rest of another compound's section in doubt.
 - A number by itself can end a name if it's one digit, or two after a word like "saponin" or "alkaloid". A longer one is taken for a peak, with its intensity.
+- An intensity that opens a bracket may have a percent sign, and the bracket may be square. The mass before it needs two digits, so the 100 in `Figure 3 (100 [M+H]+)` is a measurement.
 - A calculated value keeps its number of decimals, and a half rounds up. One with no decimals is flagged and left, since it may be a nominal mass or a compound's number.
 - A measurement is compared with the unrounded theory, and the edge of a tolerance is inside it. No allowance is made for the measurement's own rounding, so 325.03 is flagged against 325.0319.
 - A line's formula and calculated value follow its label, even when its measurement is flagged, unless the formula is two or more carbons out. Isotopes count as carbons, and solvates don't.
