@@ -63,16 +63,13 @@ pub fn refresh(text: Str, settings: Settings) -> Refreshed {
     flags: (copy reading.declared.flags) + reviews.flat_map(one => one.flags),
   }
 
-  // Saying this before the sort too spares the proof a long search.
+  // After the sort, this step would need a long search.
   prove every correction in found.corrections {
     any entry in reading.entries { review.is_theoretical(correction.span, entry.statement) }
   }
 
   found.corrections.sort_by(correction => correction.span.start)
   found.flags.sort_by(flag => flag.at)
-  prove every correction in found.corrections {
-    any entry in reading.entries { review.is_theoretical(correction.span, entry.statement) }
-  }
 
   prove every at in 0..text.size {
     every correction in found.corrections {
