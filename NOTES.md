@@ -1,17 +1,18 @@
 # Notes
 
 ## Open questions
-- **Should "hydrate" hold back an analysis whose only solvate isn't water?** Here it doesn't, as the ticket words it. So `the dihydrate, calcd for C15H10O7·HCl` is corrected to the salt with no water. Nor does the word count in a heading or another sentence.
-- **Should a table be flagged if "Calcd" and "Found" are below its header?** Here only the header counts, so a second row of headings, or rows that begin with those words, are passed over. So is a table of masses whose header calls its error `δ`.
+- **Should a table be corrected where it names another compound and no compound cell settles it?** Here it isn't, since rules 6 and 7 outrank the ticket. That's a row like `| Rutin (2) | … |` with no compound column, in compound 1's section, or a whole line whose own cell names another compound. It's flagged if it needs a correction, until it has a pin.
+- **Should a pin outrank a row's compound cell?** Here a row whose pin and cell disagree is flagged and left.
+- **Is every "ppm" column a mass error?** Here one whose heading has H, C, "NMR", "shift", "content" or "concentration" isn't, since rule 1 outranks the ticket. A measurement under any other "ppm" heading would be recalculated as an error.
 
 ## Rules that must always hold
 1. A value that I measured is never changed.
 2. An ion's atoms are my compound's atoms, adjusted exactly as its label says.
 3. A measurement outside tolerance is always flagged. If one can't be checked, I'm told so.
 4. My ion label is never switched, even when another would fit.
-5. Only formulas and calculated values change. The rest of my paper stays, byte for byte, even after a crash.
+5. Only formulas, calculated values and a table's mass errors change. The rest of my paper stays, byte for byte, even after a crash.
 6. A line that could be about either of two compounds is left alone.
-7. A line is never corrected from one compound when it names another as `Name (2)`.
+7. A line is never corrected from one compound when it names another as `Name (2)`. Only a row's compound cell outranks what its other cells name.
 8. In a pair, my measured value is never changed, whichever side it's on.
 9. An analysis that says which values were calculated and which were found is either checked or flagged.
 10. A solvent's formula, or one part of a formula, is never taken for my compound's.
@@ -20,6 +21,9 @@
 13. A formula that's two or more carbons out is replaced only on my pin, or on measurements that fit.
 14. A hydrate's analysis is never corrected to the dry compound's.
 15. A table of calculated and found masses or percentages, with those headings, never passes in silence.
+16. Whatever the order of a table's columns, no measured cell or label ever changes.
+17. A row is corrected only from its own compound and ion.
+18. Every value in a measured column is compared with theory, or I'm told it wasn't.
 
 ## Other rules
 - A value after "calcd" is flagged and left if a "found" with no value of its own comes after it in its clause, as in `303.0502 [M+H]+ (found)`. So is one that may be the next peak, after `; m/z` or "and" in a line that has its measurement. After `calcd m/z` or `calcd for C15H11O7, m/z` in such a line, it's the calculated value.
@@ -37,7 +41,7 @@
 - A declaration is one neutral formula. Solvents and salts go after a dot in the analysis, as in `·HCl·0.5H2O`, where they're counted and never changed.
 - "Hydrated" names a hydrate too, and "dehydrated" and "anhydrate" don't. For this, a sentence goes on past "Anal." and any full stop before a small letter, a digit or punctuation.
 - An analysis with no formula of its own is left as a hydrate's if a formula in its sentence has bracketed water. A molecular formula with bracketed water loses it, unless its sentence has a percentage.
-- An analysis with no formula of its own, in a sentence that has a solvate after a dot, is flagged as perhaps the solvate's, even if the sentence says "hydrate".
+- An analysis with no formula of its own, in a sentence that has a solvate after a dot, is flagged as perhaps the solvate's, unless the sentence says "hydrate" and no water follows a dot. For these rules, a row of a table that's read is one sentence.
 - Found percentages with no calculation beside them are flagged as not checked if their compound has a solvate anywhere.
 - If a compound's declarations disagree, or one can't be read, all its lines are flagged and left.
 - A formula with an isotope that neither the declaration nor the label has is flagged and left. Write `[M + H - Br + ⁸¹Br]+`.
@@ -48,6 +52,14 @@
 - A formula before the words of a paired analysis is corrected only if it opens the analysis, since it may otherwise be a solvent. One in the middle of them, as in `found (calcd for C15H10O7)`, gets the analysis flagged and left.
 - Several calculated masses after a run of ions are flagged and left even with no bracket around them. A bracket that has whole lines, each with its own measurement, is read line by line.
 - A table's header is the line above a row of dashes, in a pipe table or one of Pandoc's. There "theory", "required" and "expected" mean calculated too, and "experiment", "expt" and "meas" mean measured.
+- A pipe table ends at its last line with a pipe before a blank line, a heading, or another header of calculated and measured values. Its outer pipes are optional, `\|` is no border, and it may be quoted with `>`.
+- A table isn't read if a heading of values has two elements, an isotope or a solvate, or has both words without pairing percentages. Nor is a table of percentages with an "ion formula".
+- A label that can't be read, such as `M+Na`, still makes its column the ion column, and counts as a second ion in a heading.
+- A cell may have its unit (`Da`, `amu`, `u`, `%` or `ppm`), and comments at either end. An intensity, a footnote's letter or half a pair can't be read.
+- A compound cell may also be like `Compound 2`, `2a` or `S1`. A dash there can't be read. Nor can an empty one in the first row, or under a row whose compound is unknown or whose cells don't match.
+- A row with only a compound, an ion or an error is no entry. A pin counts in any cell, for that row alone.
+- A table's percentages count as an analysis even with no carbon, formula or "Anal."
+- In a column with no role, a number is bare unless it has a label, "calcd" or "found", so `m/z 153.0182` gets no flag.
 - Me, Et, Pr, Bu, Ph, Ac, Ts, ACN, FA, TFA and DMSO are groups and solvents, and never elements. `HAc` is acetic acid after a solvate's dot too, but only by itself, so `NHAc` keeps its acetyl group.
-- Only formulas in a calculation, or after "molecular formula", are corrected. A stated error, such as "Δ 1.0 ppm", is left as reported.
+- Only formulas in a calculation, in a formula column or after "molecular formula" are corrected. An error that's stated in prose, such as "Δ 1.0 ppm", is left as reported.
 - Numbers have a decimal point, no commas, raised dots or spaces, and at most 12 decimals. Any other gets its line flagged and left. Masses go up to about 9 million, and brackets nest 64 deep.
