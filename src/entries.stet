@@ -51,6 +51,7 @@ type Reader {
   has_percentage: Bool,
   has_solvate: Bool,
   forms_solvate: Bool,
+  has_dotted_water: Bool,
   has_bracketed_water: Bool,
   has_broken_formula: Bool,
   says_hydrate: Bool,
@@ -87,6 +88,7 @@ pub fn find(sentence: Sentence) -> List<Entry> {
     has_percentage: all.any(token => token.kind is :percentage(_)),
     has_solvate: sentence.has_solvate(),
     forms_solvate: sentence.forms_solvate,
+    has_dotted_water: all.any(token => token.kind is :formula(given) and given.has_dotted_water()),
     has_bracketed_water: all.any(
       token => token.kind is :formula(given) and given.has_bracketed_water
     ),
@@ -181,13 +183,13 @@ fn Reader.take_analysis(edit self, draft: analyses.Draft) -> Statement? {
 // Water in the analysis's own formula may be part of the compound, so that's left for its review.
 fn Reader.is_of_undotted_hydrate(self, draft: analyses.Draft) -> Bool {
   match draft.formula {
-    some(given) => @says_hydrate and given.solvates.is_empty()
+    some(given) => @says_hydrate and not given.has_dotted_water()
     none => @has_undotted_hydrate()
   }
 }
 
 fn Reader.has_undotted_hydrate(self) -> Bool {
-  (@says_hydrate or @has_bracketed_water) and not @has_solvate
+  (@says_hydrate and not @has_dotted_water) or (@has_bracketed_water and not @has_solvate)
 }
 
 // Returns the size of a calculation that begins here, if it has several masses and follows several

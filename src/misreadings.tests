@@ -439,6 +439,19 @@ test "other water, and other words with \"hydrate\" in them, don't hold an analy
   expect refreshed(text.replace("THEORY", "11.11")) == text.replace("THEORY", right)
 }
 
+test "only water after a dot excuses the word \"hydrate\"" {
+  text = each(
+    "The dihydrate gave Anal. Calcd for FORMULA: C, 48.08. Found: C, 48.00.",
+    "The dihydrate of FORMULA gave calcd C, 48.08.",
+  ).replace("FORMULA", "C15H10O7" + each("·HCl", "·CH3OH", "·H2O2", "·0H2O"))
+  expect refreshed(text) == "{text}\n{hydrate_flag}"
+}
+
+test "a hydrate is corrected wherever its water follows a dot" {
+  text = "The dihydrate gave calcd for C15H10O7{each("·HCl·2H2O", "·2H₂O·HCl", "·HCl·(H2O)2")}: C, "
+  expect refreshed(text + "11.11") == text + "48.08"
+}
+
 const table_flag = "! not checked: a table's columns aren't read"
 
 test "whatever a table's words and layout, its calculated and found values get a flag" {

@@ -143,6 +143,17 @@ fn read_solvate(edit input: Scanner) -> Solvate? {
 
 const water: Atoms? = formula.parse("H2O")
 
+// The water may be in brackets after its dot, as in C15H10O7·(H2O)2.
+pub fn WrittenFormula.has_dotted_water(self) -> Bool {
+  @solvates.any(solvate => {
+    (hydrogen, oxygen) = (solvate.group.count("H"), solvate.group.count("O"))
+    solvate.parts > 0
+      and solvate.group.counts.size == 2
+      and oxygen > 0
+      and hydrogen - oxygen == oxygen
+  })
+}
+
 fn holds_water(text: Str) -> Bool {
   var input = scan.new(text)
   while not is_at_bracketed_water(input) {
