@@ -17,6 +17,8 @@ pub const heading = "# Compound 1 = C15H10O7\n"
 // With this, a formula isn't kept just for being far from the compound's.
 pub const pin = "<!-- compound 1 --> "
 
+pub const table_flag = "! not checked: a table's columns aren't read"
+
 // Refreshes text about quercetin, and returns what it becomes, followed by a line for each flag.
 pub fn refreshed(text: Str) -> Text {
   outcome = refresh.refresh(heading + text, Settings { mass_table: sample_table() })

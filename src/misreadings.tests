@@ -1,6 +1,6 @@
 // Text that's easy to misread. Each test is about a harm that a misreading would do.
 import ./formula
-import ./helpers { pin, refreshed }
+import ./helpers { pin, refreshed, table_flag }
 
 fn is_flagged_and_left(text: Str) -> Bool { refreshed(text).starts_with("{text}\n! not checked: ") }
 
@@ -451,8 +451,6 @@ test "a hydrate is corrected wherever its water follows a dot" {
   text = "The dihydrate gave calcd for C15H10O7{each("·HCl·2H2O", "·2H₂O·HCl", "·HCl·(H2O)2")}: C, "
   expect refreshed(text + "11.11") == text + "48.08"
 }
-
-const table_flag = "! not checked: a table's columns aren't read"
 
 test "whatever a table's words and layout, its calculated and found values get a flag" {
   first =

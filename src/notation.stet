@@ -4,6 +4,7 @@ import unicode
 import ./span { is_onward }
 
 pub const digits = ascii_set("0123456789")
+pub const letters = ascii_set_where(byte => byte.is_letter())
 
 const plain_digits: List<Char> = "0123456789".char_list()
 const lowered_digits: List<Char> = "₀₁₂₃₄₅₆₇₈₉".char_list()

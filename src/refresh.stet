@@ -89,7 +89,8 @@ fn read(text: Str) -> Reading {
   claim identical(result.declared, compounds.declared_in(tokens.tokenize(text)))
   claim identical(
     result.entries,
-    entries_in(sentences.split(text, tokens.tokenize(text))) + tables.find(text),
+    entries_in(sentences.split(text, tokens.tokenize(text)))
+      + tables.unread_entries(text, tables.find(text)),
   )
 
   // No byte is read twice, in one entry or in two.
@@ -97,7 +98,7 @@ fn read(text: Str) -> Reading {
 
   all = tokens.tokenize(text)
   (declared, ions) = (compounds.declared_in(all), without_repeats(labels_in(all)))
-  found = entries_in(sentences.split(text, all)) + tables.find(text)
+  found = entries_in(sentences.split(text, all)) + tables.unread_entries(text, tables.find(text))
   prove every at: Int {
     found.sum(entry => entry.statement.uses(at)) <= all.sum(token => token.kind.value_uses(at))
   }

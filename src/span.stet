@@ -5,6 +5,11 @@ pub data Span { start: Size, end: Size } where start <= end
 
 pub fn Span.since(start: Size, input: Scanner) -> Span { Span { start, end: input.offset() } }
 
+pub fn Span.of(self, text: Str) -> Str { text[@start..@end] }
+
+// Turns a span in a piece of the manuscript, which begins at `by`, into one in the whole.
+pub fn Span.shifted(self, by: Size) -> Span { Span { start: @start + by, end: @end + by } }
+
 // 1 if the byte at this offset is in the span, so that a sum says how many spans it's in.
 pub spec fn Span.uses(self, at: Int) -> Int {
   if @start <= at < @end { 1 } else { 0 }

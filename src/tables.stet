@@ -1,57 +1,123 @@
-// Notices a Markdown table of calculated and measured values. Its columns aren't read, so it can
-// only be flagged.
+// Finds a manuscript's tables, and where each of their cells is.
 import scan
+import ./cells
 import ./entries { Entry }
 import ./findings { Unchecked }
+import ./headings
 import ./notation { is_inline_space }
 import ./span { Span }
 import ./tokens
 
-// Returns an entry at the header of each such table.
-pub fn find(text: Str) -> List<Entry> {
-  claim every entry in result { entry.statement is :unreadable(_) }
+// The last two are Pandoc's.
+pub type Style = pipes | grid | spaces
 
-  var input = scan.new(text), found = List<Entry>(), above = Span { start: 0, end: 0 }
-  while not input.is_at_end() {
-    start = input.offset()
-    if is_under_header(input.eat_until('\n')) and compares_values(text[above.start..above.end]) {
-      problem = Unchecked { reason: "a table's columns aren't read" }
-      found.push(Entry {
-        at: above.start,
-        subject: :unnamed,
-        is_pinned: false,
-        statement: :unreadable(problem),
-      })
+pub data Line { span: Span, cells: List<Span> }
+
+pub data Table { style: Style, header: Line, body: List<Line> }
+
+pub fn find(text: Str) -> List<Table> {
+  lines = line_spans(text)
+  var found = List<Table>(), at = 0
+  while lines[at..] is [header, rule, ..] {
+    style = style_of_rule(rule.of(text)) else {
+      at += 1
+      continue
     }
 
-    above = Span.since(start, input)
+    is_quoted = rule.of(text).has('>')
+    body = body_in(lines[at + 2..], text, style)
+    found.push(Table {
+      style,
+      header: split(header, text, style, is_quoted),
+      body: body.map(line => split(line, text, style, is_quoted)),
+    })
+
+    at += 2 + body.size
+  }
+
+  found
+}
+
+fn line_spans(text: Str) -> List<Span> {
+  var input = scan.new(text), found = List<Span>()
+  while not input.is_at_end() {
+    start = input.offset()
+    _ = input.eat_until('\n')
+    found.push(Span.since(start, input))
     _ = input.eat("\n")
   }
 
   found
 }
 
-// As "|-|:-:|" is, and Pandoc's "+===+===+" and "----- -----". A table may be quoted with ">".
-fn is_under_header(line: Str) -> Bool {
-  line.chars.all(char => char is '-' | '=' | '|' | '+' | ':' | '>' or is_inline_space(char))
-    and ((line.has('|') and line.has('-'))
-      or (line.has('+') and line.has('='))
-      or line.words().filter(word => word.starts_with("--")).size >= 2)
+// The rule under a header is like "|-|:-:|", "+===+===+" or "----- -----". A table may be quoted
+// with ">".
+fn style_of_rule(line: Str) -> Style? {
+  if not line.chars.all(char => char is '-' | '=' | '|' | '+' | ':' or is_margin(char)) {
+    return none
+  }
+
+  if line.has('|') and line.has('-') { return :pipes }
+  if line.has('+') and line.has('=') { return :grid }
+  if line.words().filter(word => word.starts_with("--")).size >= 2 { :spaces } else { none }
 }
 
-// These are too vague to mark a value in a sentence, but not to head a column.
-const calculated_headings: List<Text> = ["theory", "theor", "theo", "required", "expected"]
-const measured_headings: List<Text> = ["experiment", "expt", "meas"]
+fn is_margin(char: Char) -> Bool { char == '>' or is_inline_space(char) }
 
-// With a δ, the values are chemical shifts.
-fn compares_values(header: Str) -> Bool {
-  // Any other character ends a word, even a footnote's raised letter.
-  words = header.lower_ascii().bytes
-    .split_where(byte => not byte.is_letter())
-    .map(word => word.utf8_lossy())
-  not header.contains("δ")
-    and words.any(
-      word => tokens.keyword(word) is :calculated | :requires or calculated_headings.has(word)
-    )
-    and words.any(word => tokens.keyword(word) is :found or measured_headings.has(word))
+// A row of dashes looks like a rule, so only the words above it show that another table begins.
+fn body_in(below: [Span], text: Str, style: Style) -> [Span] {
+  var size = 0
+  for at, span in below {
+    line = span.of(text)
+    var input = scan.new(line)
+    is_header = below.get(at + 1) is some(next)
+      and style_of_rule(next.of(text)) is not none
+      and headings.compares_values(line)
+    if is_header
+        or line.chars.all(is_margin)
+        or tokens.block_start(edit input) is some(:heading_start) {
+      break
+    }
+
+    if style is :spaces or line.has('|') { size = at + 1 }
+  }
+
+  below[..size]
 }
+
+fn split(line: Span, text: Str, style: Style, is_quoted: Bool) -> Line {
+  border = if style is :spaces { "  " } else { "|" }
+  var input = scan.new(line.of(text)), found = List<Span>()
+  _ = input.eat_chars_while(char => if is_quoted { is_margin(char) } else { is_inline_space(char) })
+  _ = input.eat(border)
+  loop {
+    start = input.offset()
+    while not input.is_at_end() and not input.rest.starts_with(border) {
+      if not input.eat(`\|`) { _ = input.next() }
+    }
+
+    found.push(Span.since(start, input).shifted(line.start))
+    _ = input.eat(border)
+    if style is :spaces { _ = input.eat_chars_while(is_inline_space) }
+    if input.rest.chars.all(is_inline_space) { return Line { span: line, cells: found } }
+  }
+}
+
+// Returns an entry at the header of each table of calculated and measured values.
+pub fn unread_entries(text: Str, all: [Table]) -> List<Entry> {
+  claim every entry in result { entry.statement is :unreadable(_) }
+
+  all.filter(one => one.compares_values(text) and not one.has_shifts(text)).map(one => Entry {
+    at: one.header.span.start,
+    subject: :unnamed,
+    is_pinned: false,
+    statement: :unreadable(Unchecked { reason: "a table's columns aren't read" }),
+  })
+}
+
+fn Table.compares_values(self, text: Str) -> Bool {
+  lone_words = @body.flat_map(line => line.cells.filter_map(cell => cells.lone_word(cell, text)))
+  headings.compares_values(@header.span.of(text)) or headings.compares_values(lone_words.join(" "))
+}
+
+fn Table.has_shifts(self, text: Str) -> Bool { @header.span.of(text).contains("δ") }

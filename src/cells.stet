@@ -1,0 +1,37 @@
+// Reads a table's cell that holds one thing, and nothing else.
+import scan { Scanner }
+import ./notation { eat_any, is_inline_space, letters }
+import ./span { Span }
+
+// Leaves out the spaces, emphasis and comments at each end of a cell.
+pub fn content(cell: Span, text: Str) -> Span {
+  var input = scan.new(cell.of(text))
+  skip_padding(edit input)
+  while input.rest.starts_with("<!--") and input.rest.contains("-->") {
+    _ = input.eat_until_text("-->")
+    _ = input.eat("-->")
+    skip_padding(edit input)
+  }
+
+  var kept = notation.trim_end_where(input.rest, is_inline_space, [])
+  while kept.strip_suffix("-->") is some(opened)
+      and opened.cut_last_text("<!--") is (before, some(comment))
+      and not comment.contains("-->") {
+    kept = notation.trim_end_where(before, is_inline_space, [])
+  }
+
+  Span { start: input.offset(), end: input.offset() + kept.size }.shifted(cell.start)
+}
+
+fn skip_padding(edit input: Scanner) {
+  while notation.eat_emphasis(edit input)
+    or not input.eat_chars_while(is_inline_space).is_empty() {}
+}
+
+// Marks may follow the word, as in "Calc'd" or "Found (%)".
+pub fn lone_word(cell: Span, text: Str) -> Text? {
+  var input = scan.new(content(cell, text).of(text))
+  word: Text = input.eat_while(letters)
+  _ = eat_any(edit input, ["'d", "’d", "'D", "’D"])
+  if input.rest.bytes.any(byte => byte.is_letter() or byte.is_digit()) { none } else { word }
+}

@@ -1,0 +1,59 @@
+import ./helpers { refreshed, table_flag }
+
+// Returns each table's cells, with a semicolon between its lines.
+fn outline(text: Str) -> List<Text> {
+  find(text).map(found => {
+    ([found.header] + found.body)
+      .map(line => line.cells.map(cell => cells.content(cell, text).of(text)).join(","))
+      .join(";")
+  })
+}
+
+test "every layout gives the same cells" {
+  text = each(
+    "| a | b |\n|-|-|\n| 1 | 2 |",
+    "Table 2\r\n  |a|b|\r\n  | :-- | --: |\r\n  |1|2| \r\n\r\n|3|4|",
+    "a | b\n--- | ---\n1 | 2\nA footnote.",
+    "> | a | b |\n> |---|---|\n> | 1 | 2\n>\n> | 3 | 4 |",
+    "| **a** | <i>b</i> |\n|-|-|\n| <!-- x --> _1_ | 2 <!-- x --><!-- y --> |\n# Next | part",
+    "+---+---+\n| a | b |\n+===+===+\n| 1 | 2 |\n+---+---+",
+    "  a     b\n  --- ---\n  1     2",
+  )
+  expect outline(text) == ["a,b;1,2"]
+}
+
+test "a cell may be empty, or have an escaped pipe" {
+  expect outline("a|b\n-|-\n|||\n>1|x\\|y") == ["a,b;,;>1,x\\|y"]
+}
+
+test "a row of dashes, or a line with no pipe, doesn't hide the rows below it" {
+  expect outline("|a|b|\n|-|-|\n|1|2|\n|-|-|\nSalts\n|3|4|") == ["a,b;1,2;-,-;Salts;3,4"]
+}
+
+test "another header of values begins another table" {
+  expect outline("|calcd|found|\n|-|-|\n|1|2|\n|found|calcd|\n|-|-|\n|3|4|")
+    == ["calcd,found;1,2", "found,calcd;3,4"]
+}
+
+test "words that stand alone below the header get the table one flag" {
+  text = each(
+    "| Value | Carbon |\n|-|-|\n| FIRST | 59.16 |\n| SECOND | 58.50 |",
+    "| Carbon | |\n|-|-|\n| SECOND | FIRST |\n| 58.50 | 59.16 |",
+    "| Calcd or found | Carbon |\n|-|-|\n| FIRST | 59.16 |\n| SECOND | 58.50 |",
+    "| Value | Carbon |\n+===+===+\n| FIRST | 59.16 |\n+---+---+\n| SECOND | 58.50 |\n+---+---+",
+    "Value   Carbon\n-----  ------\nFIRST   59.16\nSECOND   58.50",
+  )
+    .replace("FIRST", each("Calcd.", "**calc’d**", "THEORY"))
+    .replace("SECOND", each("Found (%)", "<i>Expt</i>", "obsᵃ"))
+  expect refreshed(text) == "{text}\n{table_flag}"
+}
+
+test "one word, words among others, and shifts get no flag" {
+  text = each(
+    "| Value | Carbon |\n|-|-|\n| Calcd | 59.16 |\n\n| Value | Carbon |\n|-|-|\n| Found | 58.50 |",
+    "| No. | Note |\n|-|-|\n| 1 | calculated |\n| 2 | found in bark |",
+    "| No. | δC | |\n|-|-|-|\n| | Calcd | Found |",
+    "| No. | Shift | |\n|-|-|-|\n| | δ calcd | δ found |",
+  )
+  expect refreshed(text) == text
+}
