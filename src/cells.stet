@@ -2,6 +2,7 @@
 import scan { Scanner }
 import ./notation { eat_any, is_inline_space, letters }
 import ./span { Span }
+import ./tokens { Label }
 
 // Leaves out the spaces, emphasis and comments at each end of a cell.
 pub fn content(cell: Span, text: Str) -> Span {
@@ -34,4 +35,12 @@ pub fn lone_word(cell: Span, text: Str) -> Text? {
   word: Text = input.eat_while(letters)
   _ = eat_any(edit input, ["'d", "’d", "'D", "’D"])
   if input.rest.bytes.any(byte => byte.is_letter() or byte.is_digit()) { none } else { word }
+}
+
+// The label may be one that can't be read.
+pub fn label(cell: Span, text: Str) -> Label? {
+  spelled = content(cell, text).of(text)
+  if not spelled.has('M') { return none }  // This saves reading most cells.
+  some(:label(found)) = tokens.tokenize(spelled).get(1)?.kind else return none
+  if found.text.trim_end() == spelled { found } else { none }
 }

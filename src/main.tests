@@ -407,3 +407,44 @@ test "a unit or a small compound doesn't stop a correction, and a solvent does" 
     .replace("C7H6O5, calcd 169.0124", "C7H5O5, calcd 169.0142")
   with_tool(() => expect_run(text, report, 1, revised))
 }
+
+const three_compounds = """
+  <!-- Compound 1 = C15H10O7 -->
+  <!-- Compound 2 = C24H26O6 -->
+  <!-- Compound 3 = C21H20O12 -->
+
+  ## Quercetin (1)\n\n
+  """
+
+test "a salt's hydrate, and tables that can't be read, are flagged" with scenarios {
+  text = three_compounds + """
+    The dihydrate gave Anal. Calcd for C15H10O7·HCl: C, 48.08; H, 4.03. Found: C, 48.00; H, 4.10.
+
+    | Value | Carbon | Hydrogen |
+    |-|-|-|
+    | Calcd | 59.16 | 3.34 |
+    | Found | 58.50 | 3.40 |
+
+    | No. | Ion | Calcd neutral mass | Found |
+    |-|-|-|-|
+    | 1 | [M+H]+ | 302.04 | 303.05 |
+
+    | No. | Ion | Calcd | Found | Found again |
+    |-|-|-|-|-|
+    | 1 | [M+H]+ | 303.09 | 303.05 | 303.06 |
+
+    | No. | δC calcd | δC found |
+    |-|-|-|
+    | 2 | 46.8 | 47.1 |
+    """
+  report = """
+    paper:7: FLAG: not checked: write the hydrate's formula with a dot, like C15H10O7·2H2O
+    paper:9: FLAG: not checked: a table's columns aren't read
+    paper:14: FLAG: not checked: a table's columns aren't read
+    paper:16: FLAG: not checked: an ion's label and its mass have to be side by side
+    paper:18: FLAG: not checked: a table's columns aren't read
+    paper:20: FLAG: not checked: an ion's label and its mass have to be side by side
+    6 entries, 0 corrections, 6 flags
+    """
+  with_tool(() => expect_run(text, report, 1))
+}

@@ -1,6 +1,7 @@
 // Finds a manuscript's tables, and where each of their cells is.
 import scan
 import ./cells
+import ./columns
 import ./entries { Entry }
 import ./findings { Unchecked }
 import ./headings
@@ -120,4 +121,10 @@ fn Table.compares_values(self, text: Str) -> Bool {
   headings.compares_values(@header.span.of(text)) or headings.compares_values(lone_words.join(" "))
 }
 
-fn Table.has_shifts(self, text: Str) -> Bool { @header.span.of(text).contains("δ") }
+// Beside ions, a δ may be a mass's error.
+fn Table.has_shifts(self, text: Str) -> Bool {
+  header = @header.span.of(text)
+  header.contains("δ")
+    and not headings.names_ions(header)
+    and not columns.roles(self, text).has(:ion)
+}

@@ -57,3 +57,12 @@ test "one word, words among others, and shifts get no flag" {
   )
   expect refreshed(text) == text
 }
+
+test "a δ doesn't mean shifts in a table of ions" {
+  text = each(
+    "| Adduct | Calcd | Found | Found again | δ |\n|-|-|-|-|-|\n| **[M+H]+** | | | | |",
+    "| Calcd *m*/*z* | Found | δ |\n|-|-|-|\n| 1 | 2 | 3 |",
+    "| [M+H]+ | δ |\n|-|-|\n| Calcd | |\n| Found | |",
+  )
+  expect refreshed(text) == "{text}\n{table_flag}"
+}

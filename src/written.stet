@@ -26,6 +26,9 @@ pub data WrittenFormula {
   is_introduced: Bool = false,  // By words such as "calcd for" or "molecular formula".
 }
 
+// Whose formula it's said to be. With `either`, only the formula itself can tell.
+pub type Owner = ion | compound | either
+
 // Xylene and octane are the largest of the usual solvents.
 pub const max_solvent_carbons = 8
 
