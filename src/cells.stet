@@ -1,8 +1,9 @@
 // Reads a table's cell that holds one thing, and nothing else.
 import scan { Scanner }
+import ./mentions
 import ./notation { eat_any, is_inline_space, letters }
 import ./span { Span }
-import ./tokens { Label }
+import ./tokens { Label, Number }
 
 // Leaves out the spaces, emphasis and comments at each end of a cell.
 pub fn content(cell: Span, text: Str) -> Span {
@@ -43,4 +44,41 @@ pub fn label(cell: Span, text: Str) -> Label? {
   if not spelled.has('M') { return none }  // This saves reading most cells.
   some(:label(found)) = tokens.tokenize(spelled).get(1)?.kind else return none
   if found.text.trim_end() == spelled { found } else { none }
+}
+
+pub fn has_no_value(cell: Span, text: Str) -> Bool {
+  spelled = content(cell, text).of(text)
+  spelled.chars.all(char => char is '-' | '‐'..='―' | '−' | '－')
+    or spelled.equals_no_case_ascii("n.d.")
+}
+
+// Reads "2", "**2**", "Compound 2" or "Rutin (2)", but not "Acetate of **2**".
+pub fn compound(cell: Span, text: Str) -> Text? {
+  spelled = content(cell, text).of(text)
+  if mentions.is_number(spelled) { return spelled }
+
+  all = tokens.tokenize(spelled)
+  some(:mention(last)) = all.last()?.kind else return none
+  [name] = last.names else return none
+  is_only = tokens.tokenize(cell.of(text)).all(token => {
+    :mention(other) = token.kind else return true
+    other.role is :pin or other.names == last.names
+  })
+
+  if is_only and (all.size == 2 or spelled.ends_with(")")) { name } else { none }
+}
+
+pub fn mass(cell: Span, text: Str) -> Number? {
+  inside = content(cell, text)
+  var input = scan.new(inside.of(text))
+  number = try read_value(edit input, ["Da", "amu", "u"])
+  if input.is_at_end() { number.shifted(inside.start) } else { none }
+}
+
+fn read_value(edit input: Scanner, units: [Str]) -> Number? {
+  number = try tokens.read_number(edit input)
+  skip_padding(edit input)
+  _ = eat_any(edit input, units)
+  skip_padding(edit input)
+  if number.figure is none { none } else { number }
 }

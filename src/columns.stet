@@ -1,7 +1,48 @@
-// Gives each of a table's columns its role.
+// Gives each of a table's columns its role, and says whether they can be read.
 import ./cells
 import ./headings { Role }
 import ./tables { Table }
+import ./tokens { Label }
+
+pub data Columns {
+  roles: List<Role>,
+  headings: List<Text>,
+  label: Label?,  // The one that serves every row, if there's no ion column.
+}
+
+// Returns none if the table's columns can't be read.
+pub fn read(given: Table, text: Str) -> Columns? {
+  if given.style is not :pipes or not headings.compares_values(given.header.span.of(text)) {
+    return none
+  }
+
+  found = roles(given, text)
+  if given.has_shifts(text) or not are_readable(found) { return none }
+
+  spelled = given.header.cells.map(cell => "{cell.of(text).trim()}")
+  var of_masses = List<Text>()
+  for at, role in found {
+    if role is :mass(_) { of_masses.push(spelled[at]) }
+  }
+
+  if of_masses.any(heading => headings.is_neutral(heading)) { return none }
+  label = if of_masses.is_empty() or found.has(:ion) { none } else { some(try only_ion(of_masses)) }
+  Columns { roles: found, headings: spelled, label }
+}
+
+fn are_readable(all: [Role]) -> Bool {
+  given = all.filter(role => role is not :other)
+  Set.of(given).size == given.size
+    and given.has(:mass(:calculated))
+    and given.has(:mass(:measured))
+    and given.all(role => role is :compound | :ion | :mass(_))
+}
+
+fn only_ion(of_masses: [Text]) -> Label? {
+  labels = of_masses.flat_map(heading => headings.labels_in(heading))
+  first = try labels.first()
+  if first.ion is not none and labels.all(label => label.ion == first.ion) { first } else { none }
+}
 
 pub fn roles(given: Table, text: Str) -> List<Role> {
   // A row with the wrong number of cells may have its label in the wrong column.

@@ -50,6 +50,11 @@ pub fn names_ions(header: Str) -> Bool {
   not labels_in(header).is_empty() or plain(header).contains("m/z")
 }
 
+pub fn is_neutral(heading: Str) -> Bool {
+  words_in(heading).any(word => word is "neutral" | "mw" | "weight")
+    or plain(heading).contains("m.w")
+}
+
 // In small letters, with no emphasis or spaces.
 fn plain(heading: Str) -> Text {
   var input = scan.new(heading), kept = ""

@@ -448,3 +448,41 @@ test "a salt's hydrate, and tables that can't be read, are flagged" with scenari
     """
   with_tool(() => expect_run(text, report, 1))
 }
+
+// Returns the text with just the corrections that the report lists.
+fn as_reported(text: Str, report: Str) -> Text {
+  var lines = text.lines().map(line => "{line}")
+  for item in report.lines() {
+    [place, _, change] = item.split_text(": ") else continue
+    (before, some(after)) = change.cut_text(" -> ") else continue
+    number = place.trim_prefix("paper:").to_int() else panic("a correction has its line")
+    lines[number - 1] = lines[number - 1].replace_first(before, after)
+  }
+
+  lines.join("\n")
+}
+
+test "a row that can't be read has one flag, and the others are checked" with scenarios {
+  text = three_compounds + """
+    | No. | Ion | Calcd | Found |
+    |-|-|-|-|
+    | 1 | [M+H]+ | 303.0949 | 303,0502 |
+    | 1 | | 325.0391 | 325.0321 |
+    | Mangostin | [M+H]+ | 411.1802 | 411.1805 |
+    | | [M+Na]+ | 433.1622 | 433.1625 |
+    | 9 | [M+H]+ | 303.0949 | 303.0502 |
+    | 1 | [M+H]+ | 303.0502 |
+    | 2 | [M+H]+ | 411.1820 | 411.1805 |
+    """
+  report = """
+    paper:9: FLAG: not checked: this row's "Found" cell can't be read
+    paper:10: FLAG: not checked: this row's "Ion" cell can't be read
+    paper:11: FLAG: not checked: this row's "No." cell can't be read
+    paper:12: FLAG: not checked: this row's "No." cell can't be read
+    paper:13: FLAG: not checked: compound 9 isn't declared
+    paper:14: FLAG: not checked: this row's cells don't match the header
+    paper:15: corrected m/z of [M+H]+: 411.1820 -> 411.1802
+    7 entries, 1 correction, 6 flags
+    """
+  with_tool(() => expect_run(text, report, 1, as_reported(text, report)))
+}

@@ -113,6 +113,14 @@ fn read_full_number(edit input: Scanner) -> Text? {
   })
 }
 
+// Says whether the text could follow "compound", as 2, 1-OAc and IV could. A longer word after a
+// digit, as in 7-Hydroxyflavone, is a chemical name.
+pub fn is_number(text: Str) -> Bool {
+  var input = scan.new(text)
+  (read_full_number(edit input) else read_name(edit input)) == text
+    and text.bytes.count(byte => byte.is_letter()) <= 3
+}
+
 // The marks in "1's", "1. It" and "1-treated" are no part of the number.
 fn eat_mark_in_number(edit input: Scanner) -> Bool {
   claim is_onward(old input, input)

@@ -6,6 +6,8 @@ import ./corrections
 import ./entries { Entry }
 import ./findings { Findings }
 import ./review { ListedIon, Settings }
+import ./row_entries
+import ./rows
 import ./sentences { Sentence }
 import ./tables
 import ./tokens { Token }
@@ -85,20 +87,21 @@ pub fn refresh(text: Str, settings: Settings) -> Refreshed {
 
 fn read(text: Str) -> Reading {
   // No table, and no entry in a sentence, is dropped, and the declarations are the manuscript's.
-  claim identical(result.tokens, tokens.tokenize(text))
-  claim identical(result.declared, compounds.declared_in(tokens.tokenize(text)))
+  claim identical(result.tokens, rows.tokenize(text, tables.find(text)))
+  claim identical(result.declared, compounds.declared_in(rows.tokenize(text, tables.find(text))))
   claim identical(
     result.entries,
-    entries_in(sentences.split(text, tokens.tokenize(text)))
+    entries_in(text, sentences.split(text, rows.tokenize(text, tables.find(text))))
       + tables.unread_entries(text, tables.find(text)),
   )
 
   // No byte is read twice, in one entry or in two.
   claim every at: Int { result.uses(at) <= 1 }
 
-  all = tokens.tokenize(text)
+  all_tables = tables.find(text)
+  all = rows.tokenize(text, all_tables)
   (declared, ions) = (compounds.declared_in(all), without_repeats(labels_in(all)))
-  found = entries_in(sentences.split(text, all)) + tables.unread_entries(text, tables.find(text))
+  found = entries_in(text, sentences.split(text, all)) + tables.unread_entries(text, all_tables)
   prove every at: Int {
     found.sum(entry => entry.statement.uses(at)) <= all.sum(token => token.kind.value_uses(at))
   }
@@ -106,8 +109,8 @@ fn read(text: Str) -> Reading {
   Reading { entries: found, declared, ions, tokens: proof_only(all) }
 }
 
-fn entries_in(split: [Sentence]) -> List<Entry> {
-  claim identical(result, split.flat_map(entries.find))
+fn entries_in(text: Str, split: [Sentence]) -> List<Entry> {
+  claim identical(result, split.flat_map(sentence => entries_of(sentence, text)))
   claim every at: Int {
     result.sum(entry => entry.statement.uses(at)) <= split.sum(sentence => sentence.uses(at))
   }
@@ -118,10 +121,17 @@ fn entries_in(split: [Sentence]) -> List<Entry> {
       found.sum(entry => entry.statement.uses(at)) <= split[..done].sum(earlier => earlier.uses(at))
     }
 
-    found.append(entries.find(sentence))
+    found.append(entries_of(sentence, text))
   }
 
   found
+}
+
+fn entries_of(sentence: Sentence, text: Str) -> List<Entry> {
+  match sentence.tokens.first()?.kind {
+    some(:row(row)) => row_entries.find(row, sentence, text)
+    else => entries.find(sentence)
+  }
 }
 
 fn Reading.reviews(self, settings: Settings) -> List<Findings> {

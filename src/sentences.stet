@@ -1,14 +1,16 @@
-// Groups tokens into sentences, and works out which compound each is about.
+// Groups tokens into sentences, and works out which compound each is about. A row of a table that's
+// read is one sentence.
 import ./hydrates
 import ./mentions { Mention }
 import ./notation
+import ./rows { Row }
 import ./tokens { Token }
 
 pub type Subject = unnamed | one(Text) | several(Text, Text)
 
 pub data Sentence {
   subject: Subject,
-  tokens: List<Token>,          // Without the mentions.
+  tokens: List<Token>,          // Without the mentions, unless it's a row.
   is_pinned: Bool,              // A comment in it gives the subject, as <!-- compound 1 --> does.
   forms_solvate: Bool = false,  // Some sentence gives this subject a solvate.
   written_start: Size,          // Where it begins for a reader, who goes on past the stop of "m.p."
@@ -52,12 +54,14 @@ pub fn split(text: Str, all: [Token]) -> List<Sentence> {
         <= all[..start].sum(token => token.kind.value_uses(at))
     }
 
+    row = if all.get(start + 1)?.kind is some(:row(given)) { some(given) } else { none }
+    if row is not none and end < all.size and all[end].kind is not :paragraph_start { continue }
     if end < all.size and (not starts_with_break(text, all[end..]) or is_in_found_list(all, end)) {
       continue
     }
 
     (opener, body) = (all[start], all[start + 1..end])
-    kept = body.filter(token => token.kind is not :mention(_) | :sentence_end)
+    kept = body.filter(token => row is not none or token.kind is not :mention(_) | :sentence_end)
 
     // Without this step, the proof needs a long search.
     prove every at: Int {
@@ -88,7 +92,11 @@ pub fn split(text: Str, all: [Token]) -> List<Sentence> {
 
     pins = named.filter(mention => mention.role is :pin).flat_map(mention => mention.names)
     found.push(Sentence {
-      subject: if pins.is_empty() { running } else { Subject.unnamed.including(pins) },
+      subject: match row?.compound {
+        some(own) => own.including(pins)
+        none if not pins.is_empty() => Subject.unnamed.including(pins)
+        none => if row is none { running } else { section }
+      },
       tokens: kept,
       is_pinned: not pins.is_empty(),
       written_start,
@@ -100,6 +108,29 @@ pub fn split(text: Str, all: [Token]) -> List<Sentence> {
   for edit sentence in found {
     sentence.forms_solvate = solvated.has(sentence.subject)
     sentence.says_hydrate = hydrate_starts.has(sentence.written_start)
+  }
+
+  found
+}
+
+// Returns the sentences in those of a row's cells that have no role.
+pub fn in_cells(row: Sentence, text: Str) -> List<Sentence> {
+  all = row.tokens[..]
+  var found = List<Sentence>(), start = 0
+  for end in 1..=all.size {
+    if end < all.size and all[end].kind is not :cell(_) { continue }
+    if all[start].kind is :cell(cell) and cell.is_prose {
+      found.append(split(text[..cell.end], all[start..end]))
+    }
+
+    start = end
+  }
+
+  for edit sentence in found {
+    sentence.subject = row.subject
+    sentence.is_pinned = row.is_pinned
+    sentence.forms_solvate = row.forms_solvate
+    sentence.says_hydrate = row.says_hydrate
   }
 
   found

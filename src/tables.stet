@@ -104,16 +104,23 @@ fn split(line: Span, text: Str, style: Style, is_quoted: Bool) -> Line {
   }
 }
 
-// Returns an entry at the header of each table of calculated and measured values.
+// Returns an entry at the header of each table of calculated and measured values that can't be
+// read.
 pub fn unread_entries(text: Str, all: [Table]) -> List<Entry> {
   claim every entry in result { entry.statement is :unreadable(_) }
 
-  all.filter(one => one.compares_values(text) and not one.has_shifts(text)).map(one => Entry {
-    at: one.header.span.start,
-    subject: :unnamed,
-    is_pinned: false,
-    statement: :unreadable(Unchecked { reason: "a table's columns aren't read" }),
-  })
+  all
+    .filter(
+      one => columns.read(one, text) is none
+        and one.compares_values(text)
+        and not one.has_shifts(text)
+    )
+    .map(one => Entry {
+      at: one.header.span.start,
+      subject: :unnamed,
+      is_pinned: false,
+      statement: :unreadable(Unchecked { reason: "a table's columns aren't read" }),
+    })
 }
 
 fn Table.compares_values(self, text: Str) -> Bool {
@@ -122,7 +129,7 @@ fn Table.compares_values(self, text: Str) -> Bool {
 }
 
 // Beside ions, a δ may be a mass's error.
-fn Table.has_shifts(self, text: Str) -> Bool {
+pub fn Table.has_shifts(self, text: Str) -> Bool {
   header = @header.span.of(text)
   header.contains("δ")
     and not headings.names_ions(header)

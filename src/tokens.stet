@@ -7,6 +7,7 @@ import ./ion { Ion }
 import ./masses { Amount }
 import ./mentions { Mention }
 import ./notation { attempt, digits, eat_any, is_in_word, is_inline_space, skip_spaces }
+import ./rows { Row }
 import ./span { Span, is_onward, passed }
 import ./splits
 import ./theory { Figure, Places }
@@ -31,6 +32,9 @@ pub data Percentage {
   is_shift: Bool = false,            // It comes after a δ, as in "δ H 7.26" or "δ calcd H 7.26".
 }
 
+// A cell of a table that's read. It's prose if its column has no role.
+pub data Cell { end: Size, is_prose: Bool }
+
 pub type Kind =
   | number(Number)
   | percentage(Percentage)
@@ -50,6 +54,8 @@ pub type Kind =
   | sentence_end
   | paragraph_start
   | heading_start
+  | row(Frozen<Row>)
+  | cell(Cell)
   | other
 
 pub spec fn Percentage.uses(self, at: Int) -> Int {
@@ -208,6 +214,35 @@ pub fn tokenize(text: Str) -> List<Token> {
 
   found
 }
+
+// Reads one stretch of a manuscript as if there were nothing around it.
+pub fn tokenize_part(text: Str, part: Span) -> List<Token> {
+  var found = tokenize(part.of(text))
+  for edit token in found {
+    token.start += part.start
+    token.kind.shift(part.start)
+  }
+
+  found
+}
+
+fn Kind.shift(edit self, by: Size) {
+  match edit self {
+    :number(number) => number.span = number.span.shifted(by)
+    :formula(given) => given.span = given.span.shifted(by)
+    :label(label) => label.span = proof_only(label.span.shifted(by))
+    :percentage(given) => {
+      given.number.span = given.number.span.shifted(by)
+      if given.partner is some(partner) {
+        given.partner =
+          Frozen.of(Partner { pairing: partner.pairing, number: partner.number.shifted(by) })
+      }
+    }
+    else => {}
+  }
+}
+
+pub fn Number.shifted(self, by: Size) -> Number { Number { ..self, span: @span.shifted(by) } }
 
 // At the start of a line, says whether a new block begins. A list's item and a table's row are
 // paragraphs of their own.
@@ -539,7 +574,7 @@ fn follows_mass(previous: Token, dropped: Dropped) -> Bool {
 }
 
 // Takes in every mark between digits, so that no part of a number is read by itself.
-fn read_number(edit input: Scanner) -> Number? {
+pub fn read_number(edit input: Scanner) -> Number? {
   claim is_onward(old input, input)
   claim if result is some(item) {
     every at: Int { item.span.uses(at) == passed(old input, input, at) }

@@ -19,6 +19,7 @@ fn outline(text: Str) -> Text {
       :sentence_end => "."
       :paragraph_start => "¶"
       :heading_start => "#"
+      :row(_) | :cell(_) => "|"
       :other => "…"
     })
     .join(" ")

@@ -1,0 +1,39 @@
+// Finds the entries in a table's row: the one that its columns make, and any whole lines in its
+// other cells.
+import ./entries { Entry, Statement }
+import ./mass_lines { MassLine }
+import ./rows { Row }
+import ./sentences { Sentence }
+import ./values { Calculated, Measured }
+
+pub fn find(row: Row, whole: Sentence, text: Str) -> List<Entry> {
+  var found = List<Entry>()
+  if (statement_of(row) catch problem { some(Statement.unreadable(problem)) }) is some(statement) {
+    at = whole.tokens[0].start
+    found.push(Entry { at, subject: whole.subject, is_pinned: whole.is_pinned, statement })
+  }
+
+  for sentence in sentences.in_cells(whole, text) { found.append(entries.find(sentence)) }
+
+  found
+}
+
+fn statement_of(row: Row) -> Statement? {
+  if row.problem is some(problem) { fail problem }
+  if row.values.is_empty() { return none }
+  :mass_line(mass_line(row))
+}
+
+fn mass_line(row: Row) -> MassLine {
+  label = row.label else panic("a row that lacks its ion has a problem")
+  ion = label.ion else panic("a row whose label can't be read has a problem")
+  var line = MassLine { label: label.text, ion, formula: none, calculated: none, measured: none }
+  for value in row.values {
+    match value {
+      :calculated_mass(number) => line.calculated = Calculated.from(number)
+      :measured_mass(number) => line.measured = Measured.from(number)
+    }
+  }
+
+  line
+}

@@ -1,0 +1,116 @@
+import ./helpers { refreshed, table_flag }
+
+// The section is compound 1's.
+const ions = "Compound 2 = C24H26O6\n\n| No. | Ion | Calcd | Found | Note |\n|-|-|-|-|-|\n"
+
+fn unreadable(heading: Str) -> Text {
+  "\n! not checked: this row's \"{heading}\" cell can't be read"
+}
+
+// Checks that the text's only change is from `wrong` to `right`, and that it has no flag.
+fn expect_corrected(text: Str, wrong: Str, right: Str) {
+  expect refreshed(text) == text.replace(wrong, right)
+}
+
+test "a row's compound is its cell's, whatever the section or other cells name" {
+  compound = each("2", "**2**", "_2_", "Rutin (2)", "*Rg~1~* (**2**)", "**B2 (2)**", "Compound 2")
+  text = ions + "| {compound} | [M+H]+ | 111.1111 | 411.1805 | Like quercetin (1) |"
+  expect_corrected(text, "111.1111", "411.1802")
+}
+
+test "a number with a mark is a compound of its own" {
+  name = each("2a", "2′", "2.1", "2-Ac", "S2", "II")
+  text = ions + "| {name} | [M+H]+ | 111.1111 | | |"
+  expect refreshed(text) == "{text}\n! not checked: compound {name} isn't declared"
+}
+
+test "a compound that can't be read leaves its row, and those that repeat it" {
+  compound = each(
+    "Rutin",
+    "7-Hydroxyflavone",
+    "1, 2",
+    "–",
+    "Acetate of **2**",
+    "Rutin (2) salt",
+    "**1** or X (2)",
+  )
+  text = ions + "| 2 | | | | |\n| {compound} | [M+H]+ | 111.1111 | | |\n| | [M+H]+ | 111.1111 | | |"
+  expect refreshed(text) == text + unreadable("No.").repeat(2)
+}
+
+test "an empty compound cell repeats only a row of its own table" {
+  expect_corrected(ions + "| 2 | | | | |\n| | [M+H]+ | 111.1111 | | |", "111.1111", "411.1802")
+  text = ions + "| 2 | [M+H]+ | | | |\n\n" + ions + "| | [M+H]+ | 111.1111 | | |"
+  expect refreshed(text) == text + unreadable("No.")
+}
+
+test "a row whose cells don't match has one flag, and no compound to repeat" {
+  row = each("| 2 | 999.9 [M+H]+ (calcd 111.1111) |", "| 2 | [M+H]+ | 111.1111 | 411.1805 | | |")
+  text = ions + "| 1 | | | | |\n{row}\n| | [M+H]+ | 111.1111 | | |"
+  expect refreshed(text)
+    == "{text}\n! not checked: this row's cells don't match the header{unreadable("No.")}"
+}
+
+test "a pin decides only where there's no compound cell" {
+  text = ions + "| 1 | [M+H]+ | 111.1111 | <!-- compound 2 --> | |"
+  expect refreshed(text).starts_with("{text}\n! not checked: it could be about compound 1 or 2")
+  expect_corrected(text.replace("No.", "Peak"), "111.1111", "411.1802")
+}
+
+test "a title just above a table puts its section in doubt" {
+  text = "**Rutin (2)**\n| Ion | Calcd | Found |\n|-|-|-|\n| [M+H]+ | 111.1111 | |"
+  expect refreshed(text).starts_with("{text}\n! not checked: it could be about compound 1 or 2")
+}
+
+test "a cell may have emphasis, a unit or no value" {
+  calculated = each("111.1111", "**111.1111** Da", "\u{a0}<i>111.1111</i> <!-- checked -->")
+  found = each("", "-", "—", "*N.D.*", "_303.0502_", "303 u")
+  expect_corrected(ions + "|1|**[M + H]^+^**|{calculated}|{found}||\r\n", "111.1111", "303.0499")
+}
+
+test "the leftmost cell that can't be read is its row's only flag" {
+  bad = each("303,0502", "ca. 303", "303.0502ᵃ", "303.05 (12)", "-303.05", "303.05 303.06", "[M+H")
+  (row, heading) = each(
+    ("| 1 | [M+H]+ | 111.1111 | {bad} | |", "Found"),
+    ("| 1 | [M+H]+ | {bad} | {bad} | |", "Calcd"),
+    ("| 1 | {bad} | {bad} | 999.9 | |", "Ion"),
+    ("| 1 | | | {bad} | |", "Ion"),
+  )
+  text = ions + "{row}\n| 1 | [M+H]+ | | | |"
+  expect refreshed(text) == text + unreadable(heading)
+}
+
+test "a calculated mass with no decimals is left, as in prose" {
+  text = ions + "| 1 | [M+H]+ | 302 | 303 | |"
+  expect refreshed(text) == "{text}\n! not checked: the calculated value 302 has no decimals"
+}
+
+test "a heading's label serves only if it's the one ion in sight" {
+  text = "| Calcd [M+H]+ | Found OTHER | Adduct |\n|-|-|-|\n| 111.1111 | 303.0502 | CELL |"
+  expect_corrected(text.replace("OTHER", each("", "[M + H]⁺")), "111.1111", "303.0499")
+
+  two_ions = text.replace("OTHER", each("[M+Na]+", "M+Na"))
+  expect refreshed(two_ions).starts_with("{two_ions}\n{table_flag}")
+
+  own_ion = text.replace("CELL", each("M+Na", "[M+FA]-"))
+  expect refreshed(own_ion) == own_ion + unreadable("Adduct")
+}
+
+test "a table with a neutral mass, a role twice or no ion isn't read" {
+  (heading, cell) = each(
+    ("Found MW | Ion", "[M+H]+"),
+    ("Found, *neutral* | Ion", "[M+H]+"),
+    ("Found weight | Ion", "[M+H]+"),
+    ("Found | Ion | Theory", "[M+H]+ | 1.0"),
+    ("Found | Ion | Fragment", "[M+H]+ | [M]+"),
+    ("Found | Ion | C found", "[M+H]+ | 59.50"),
+    ("Found | Ion", "protonated"),
+  )
+  text = "| Calcd | {heading} |\n|-|-|-|\n| 111.1111 | 303.0502 | {cell} |"
+  expect refreshed(text).starts_with("{text}\n{table_flag}")
+}
+
+test "a whole line in another cell is about its row's compound, and the prose after it isn't" {
+  text = ions + "| 2 | [M+H]+ | | | Red. [M+H]+ calcd 111.1111 |\n[M+H]+ calcd 222.2222"
+  expect refreshed(text) == text.replace("111.1111", "411.1802").replace("222.2222", "303.0499")
+}
