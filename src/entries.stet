@@ -46,6 +46,7 @@ pub data Entry { at: Size, subject: Subject, is_pinned: Bool, statement: Stateme
 type Reader {
   all: [Token],
   at: Size = 0,
+  is_in_cell: Bool,
   is_spectrum: Bool,
   has_label: Bool,
   has_percentage: Bool,
@@ -83,6 +84,7 @@ pub fn find(sentence: Sentence) -> List<Entry> {
   var found = List<Entry>()
   var reader = Reader {
     all,
+    is_in_cell: sentence.is_in_cell,
     is_spectrum: all.any(token => token.kind is :mass_to_charge),
     has_label: all.any(token => token.kind is :label(_)),
     has_percentage: all.any(token => token.kind is :percentage(_)),
@@ -221,7 +223,8 @@ fn Reader.read_mass_line(edit self) -> Statement? {
   if @at == first { @at += 1 }
   @run_size = @run_size_after(draft)
   may_be_measurement = draft.is_bare_number() and (@lacks_measurement or @after_found == first)
-  if not may_be_measurement and not draft.is_data(@is_spectrum, @has_label) {
+  is_data = draft.is_data(@is_spectrum, @has_label) and (draft.is_marked() or not @is_in_cell)
+  if not may_be_measurement and not is_data {
     @refuse_unread_analysis(first)
     @refuse_parted_ion(draft)
     return none

@@ -213,6 +213,8 @@ pub fn Draft.is_bare_number(self) -> Bool {
   @label is none and @measured is some(number) and number.text.cut('.').0.size >= 3
 }
 
+pub fn Draft.is_marked(self) -> Bool { @label is not none or @says_calculated or @says_found }
+
 pub fn Draft.has_label(self) -> Bool { @label is not none }
 
 // A whole number of four digits is more often a year.

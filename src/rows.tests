@@ -114,3 +114,15 @@ test "a whole line in another cell is about its row's compound, and the prose af
   text = ions + "| 2 | [M+H]+ | | | Red. [M+H]+ calcd 111.1111 |\n[M+H]+ calcd 222.2222"
   expect refreshed(text) == text.replace("111.1111", "411.1802").replace("222.2222", "303.0499")
 }
+
+test "bare numbers in another column get no flag" {
+  note = each("153.0182, 137.0233", "m/z 153.0182", "285.0394 [M+H-H2O]+, 153.0182 (45)", "9.772")
+  text = ions + "| 1 | [M+H]+ | 303.0499 | 303.0502 | {note} |"
+  expect refreshed(text) == text
+}
+
+test "a marked value in another column is still flagged if it can't be checked" {
+  note = each("found 285.0394", "285.0394 [M-Glc]+", "285.0394 may be [M+H-H2O]+")
+  text = ions + "| 1 | [M+H]+ | 303.0499 | 303.0502 | {note} |"
+  expect refreshed(text).starts_with("{text}\n! not checked: ")
+}

@@ -14,7 +14,8 @@ pub data Sentence {
   is_pinned: Bool,              // A comment in it gives the subject, as <!-- compound 1 --> does.
   forms_solvate: Bool = false,  // Some sentence gives this subject a solvate.
   written_start: Size,          // Where it begins for a reader, who goes on past the stop of "m.p."
-  says_hydrate: Bool = false,   // Anywhere in what begins there.
+  is_in_cell: Bool = false,
+  says_hydrate: Bool = false,  // Anywhere in what begins there.
 }
 
 pub spec fn Sentence.uses(self, at: Int) -> Int { @tokens.sum(token => token.kind.value_uses(at)) }
@@ -127,6 +128,7 @@ pub fn in_cells(row: Sentence, text: Str) -> List<Sentence> {
   }
 
   for edit sentence in found {
+    sentence.is_in_cell = true
     sentence.subject = row.subject
     sentence.is_pinned = row.is_pinned
     sentence.forms_solvate = row.forms_solvate
