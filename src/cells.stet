@@ -4,6 +4,7 @@ import ./mentions
 import ./notation { eat_any, is_inline_space, letters }
 import ./span { Span }
 import ./tokens { Label, Number }
+import ./written { WrittenFormula }
 
 // Leaves out the spaces, emphasis and comments at each end of a cell.
 pub fn content(cell: Span, text: Str) -> Span {
@@ -66,6 +67,15 @@ pub fn compound(cell: Span, text: Str) -> Text? {
   })
 
   if is_only and (all.size == 2 or spelled.ends_with(")")) { name } else { none }
+}
+
+// Its heading introduces it, so it's no solvent.
+pub fn formula(cell: Span, text: Str) -> WrittenFormula? {
+  inside = content(cell, text)
+  var input = scan.new(inside.of(text))
+  found = try written.read(edit input)
+  if not input.is_at_end() { return none }
+  WrittenFormula { ..found, span: found.span.shifted(inside.start), is_introduced: true }
 }
 
 pub fn mass(cell: Span, text: Str) -> Number? {

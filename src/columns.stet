@@ -35,7 +35,7 @@ fn are_readable(all: [Role]) -> Bool {
   Set.of(given).size == given.size
     and given.has(:mass(:calculated))
     and given.has(:mass(:measured))
-    and given.all(role => role is :compound | :ion | :mass(_))
+    and given.all(role => role is :compound | :ion | :formula(_) | :mass(_))
 }
 
 fn only_ion(of_masses: [Text]) -> Label? {

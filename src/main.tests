@@ -486,3 +486,74 @@ test "a row that can't be read has one flag, and the others are checked" with sc
     """
   with_tool(() => expect_run(text, report, 1, as_reported(text, report)))
 }
+
+test "a table of masses is corrected row by row" with scenarios {
+  text = three_compounds + """
+    | No. | Name | tR (min) | Molecular formula | Ion | Calcd *m/z* | Found *m/z* | MS/MS |
+    |-|-|-|-|-|-|-|-|
+    | **1** | Quercetin | 9.772 | C15H10O6 | [M+H]+ | 303.0949 | 303.0502 | 153.0182, 137.0233 |
+    | 2 | Mangostin | 18.420 | C24H26O6 | [M+H]+ | 411.1802 | 433.1625 | 393.1797 [M+H-H2O]+ |
+    | | | | | [M+Na]+ | **433.1662** | 433.1625 | – |
+    | *Glycosides* | | | | | | | |
+    | 3 | Glucoside of **1** | 6.351 | C21H19O12 | [M-H]- | 463.0877 | n.d. | 301.0351 |
+    """
+  report = """
+    paper:9: corrected formula: C15H10O6 -> C15H10O7
+    paper:9: corrected m/z of [M+H]+: 303.0949 -> 303.0499
+    paper:10: FLAG: found 433.1625 is 53461.4 ppm above 411.1802 for [M+H]+; it would fit [M+Na]+ (433.1622)
+    paper:10: FLAG: found 393.1797 is 25.6 ppm above 393.1697 for [M+H-H2O]+; no other listed ion fits
+    paper:11: corrected m/z of [M+Na]+: 433.1662 -> 433.1622
+    paper:13: corrected formula: C21H19O12 -> C21H20O12
+    paper:13: corrected m/z of [M-H]-: 463.0877 -> 463.0882
+    5 entries, 5 corrections, 2 flags
+    """
+  with_tool(() => expect_run(text, report, 1, as_reported(text, report)))
+}
+
+test "a table's formula is the compound's or the ion's, by its heading or its atoms"
+    with scenarios {
+  text = three_compounds + """
+    | Observed | Formula | Compd | [M − H]− theoretical |
+    |--:|:-:|---|--:|
+    | 301.0352 | C15H9O7 | Quercetin (1) | 301.0348 |
+    | 409.1660 | C24H26O6 | Mangostin (2) | 409.1657 |
+    | 409.1660 | C24H26O7 | 2 | 409.1657 |
+    | 463.0985 | C21H20O12− | 3 | 463.0882 |
+
+    | Adduct | Ion formula | Found | Calcd |
+    |-|-|-|-|
+    | [M+Na]+ | C15H10O7 | 325.0321 | 325.0391 |
+    """
+  report = """
+    paper:9: would correct m/z of [M − H]−: 301.0348 -> 301.0354
+    paper:11: would correct formula: C24H26O7 -> C24H26O6
+    paper:12: FLAG: found 463.0985 is 22.2 ppm above 463.0882 for [M − H]−; no other listed ion fits
+    paper:12: would correct formula of [M − H]−: C21H20O12− -> C21H19O12−
+    paper:16: would correct formula of [M+Na]+: C15H10O7 -> C15H10NaO7
+    paper:16: would correct m/z of [M+Na]+: 325.0391 -> 325.0319
+    5 entries, 5 corrections, 1 flag
+    """
+  with_tool(() => expect_run(text, report, 1, options: " --check"))
+}
+
+test "a far formula holds back its row, unless there's a pin or a fit" with scenarios {
+  text = three_compounds + """
+    | No. | Molecular formula | Ion | Calcd | Found |
+    |-|-|-|-|-|
+    | 2 | C15H10O7 | [M+H]+ | 303.0499 | 411.1805 |
+    | 2 | C15H10O7 | [M+H]+ | 303.0499 | 303.0502 |
+    | 3 | C12H20O12 | [M+H]+ | 465.1082 | – |
+    | 3 <!-- compound 3 --> | C12H20O12 | [M+H]+ | 465.1082 | – |
+    """
+  report = """
+    paper:9: corrected formula: C15H10O7 -> C24H26O6
+    paper:9: corrected m/z of [M+H]+: 303.0499 -> 411.1802
+    paper:10: FLAG: found 303.0502 is 262974.8 ppm below 411.1802 for [M+H]+; no other listed ion fits
+    paper:10: FLAG: not checked: C15H10O7 may be another substance's, so number it or add <!-- compound N --> to it
+    paper:11: FLAG: not checked: C12H20O12 may be another substance's, so number it or add <!-- compound N --> to it
+    paper:12: corrected formula: C12H20O12 -> C21H20O12
+    paper:12: corrected m/z of [M+H]+: 465.1082 -> 465.1028
+    4 entries, 4 corrections, 3 flags
+    """
+  with_tool(() => expect_run(text, report, 1, as_reported(text, report)))
+}

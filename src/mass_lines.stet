@@ -6,12 +6,13 @@ import ./masses { Amount }
 import ./span { part_uses }
 import ./tokens { Label, Number, Token }
 import ./values { Calculated, Measured }
-import ./written { WrittenFormula }
+import ./written { Owner, WrittenFormula }
 
 pub data MassLine {
   label: Text,
   ion: Ion,
   formula: WrittenFormula?,
+  owner: Owner = :ion,  // Of the formula. Only in a table may it be the compound's.
   calculated: Calculated?,
   measured: Measured?,
 }
@@ -269,7 +270,7 @@ pub fn Draft.finish(self) -> MassLine {
   }
 
   if @formula is some(found) and not found.solvates.is_empty() {
-    fail Unchecked { reason: "the formula for {label.text} has a part after a dot" }
+    fail values.solvated_ion(label.text)
   }
 
   MassLine {

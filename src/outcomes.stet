@@ -65,15 +65,24 @@ spec fn is_mass(
   is_rounded(text, mass, max(charge, -charge) * one, places)
 }
 
+// In a table, a formula may be the compound's, by its heading or for want of any sign of the ion.
+spec fn gives_compound(line: MassLine, ion: Atoms) -> Bool {
+  given = line.formula else return false
+  line.owner is :compound or (line.owner is :either and given.charge is none and given.atoms != ion)
+}
+
 pub spec fn mends_mass_line(
   corrections: [Correction],
   line: MassLine,
+  compound: Atoms,
   ion: Atoms,
   settings: Settings,
 ) -> Bool {
   charge = line.ion.charge
+  atoms = if gives_compound(line, ion) { compound } else { ion }
+  formula_charge = if gives_compound(line, ion) { none } else { some(charge) }
   writes_right = every correction in corrections {
-    writes_formula(correction, line.formula, ion, charge)
+    writes_formula(correction, line.formula, atoms, formula_charge)
       or (line.calculated is some(given)
         and correction.span == given.span
         and is_mass(correction.replacement, given.places, ion, charge, settings))
@@ -85,7 +94,7 @@ pub spec fn mends_mass_line(
     true
   }
 
-  writes_right and covers_formula(corrections, line.formula, ion, charge) and covers_mass
+  writes_right and covers_formula(corrections, line.formula, atoms, formula_charge) and covers_mass
 }
 
 spec fn is_weight(text: Text, places: Places, sample: Sample, mass_table: MassTable) -> Bool {
@@ -169,7 +178,8 @@ pub spec fn has_carbons_near(given: WrittenFormula?, right: Atoms) -> Bool {
 
 pub spec fn is_within_a_carbon(statement: Statement, compound: Atoms) -> Bool {
   match statement {
-    :mass_line(line) => line.ion.atoms(compound) returns ion and has_carbons_near(line.formula, ion)
+    :mass_line(line) => line.ion.atoms(compound) returns ion
+      and has_carbons_near(line.formula, if gives_compound(line, ion) { compound } else { ion })
     :analysis(analysis) => has_carbons_near(analysis.formula, compound)
     :molecular_formula(given) => has_carbons_near(given, compound)
     :unreadable(_) => true

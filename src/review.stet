@@ -89,8 +89,8 @@ pub fn review(entry: Entry, declared: Compounds, settings: Settings) -> Findings
   }
 
   claim if not result.is_left() and entry.statement is :mass_line(line) {
-    of_ion = line.ion.atoms(declared.composition(entry.subject))
-    outcomes.mends_mass_line(result.corrections, line, of_ion, settings)
+    compound = declared.composition(entry.subject)
+    outcomes.mends_mass_line(result.corrections, line, compound, line.ion.atoms(compound), settings)
   }
 
   claim if not result.is_left() and entry.statement is :analysis(analysis) {
@@ -132,10 +132,24 @@ fn compare_if_own(entry: Entry, declared: Compounds, settings: Settings) -> Find
 // Returns the statement's formula if it's two or more carbons from the one that would replace it.
 fn far_formula(statement: Statement, compound: Atoms) -> WrittenFormula? {
   match statement {
-    :mass_line(line) if is_far(line.formula, line.ion.atoms(compound)) => line.formula
+    :mass_line(line) if is_far(line.formula, formula_atoms(line, compound)) => line.formula
     :analysis(analysis) if is_far(analysis.formula, compound) => analysis.formula
     :molecular_formula(given) if is_far(given, compound) => given
     else => none
+  }
+}
+
+// Returns the atoms that the line's formula should have.
+fn formula_atoms(line: MassLine, compound: Atoms) -> Atoms {
+  if has_ion_formula(line, compound) { line.ion.atoms(compound) } else { compound }
+}
+
+fn has_ion_formula(line: MassLine, compound: Atoms) -> Bool {
+  match line.owner {
+    :ion => true
+    :compound => false
+    :either => line.formula is some(given)
+      and (given.charge is not none or given.atoms == line.ion.atoms(compound))
   }
 }
 
@@ -182,12 +196,19 @@ fn compare_mass_line(at: Size, line: MassLine, compound: Atoms, settings: Settin
   }
 
   claim if succeeds {
-    outcomes.mends_mass_line(result.corrections, line, line.ion.atoms(compound), settings)
+    outcomes.mends_mass_line(result.corrections, line, compound, line.ion.atoms(compound), settings)
   }
 
   expected = expected_mass(line.ion, compound, settings)
   var found = Findings {}
-  if line.formula is some(given) { correct_ion_formula(edit found, given, line, compound) }
+  if line.formula is some(given) {
+    if has_ion_formula(line, compound) {
+      correct_ion_formula(edit found, given, line, compound)
+    } else {
+      correct_formula(edit found, given, compound)
+    }
+  }
+
   if line.calculated is some(given) {
     correct_value(edit found, given, expected.written(given.places), "m/z of {line.label}")
   }
@@ -328,6 +349,7 @@ fn correct_ion_formula(
   line: MassLine,
   compound: Atoms,
 ) {
+  if not given.solvates.is_empty() { fail values.solvated_ion(line.label) }
   right = line.ion.atoms(compound)
   refuse_other_isotopes(given, right)
   if given.atoms == right and (given.charge is none or given.charge == line.ion.charge) { return }

@@ -21,15 +21,17 @@ pub fn find(row: Row, whole: Sentence, text: Str) -> List<Entry> {
 fn statement_of(row: Row) -> Statement? {
   if row.problem is some(problem) { fail problem }
   if row.values.is_empty() { return none }
+  if row.label is none and row.values is [:formula(given, _)] { return :molecular_formula(given) }
   :mass_line(mass_line(row))
 }
 
 fn mass_line(row: Row) -> MassLine {
-  label = row.label else panic("a row that lacks its ion has a problem")
+  label = row.label else panic("a row with a mass and no ion has a problem")
   ion = label.ion else panic("a row whose label can't be read has a problem")
   var line = MassLine { label: label.text, ion, formula: none, calculated: none, measured: none }
   for value in row.values {
     match value {
+      :formula(given, owner) => (line.formula, line.owner) = (given, owner)
       :calculated_mass(number) => line.calculated = Calculated.from(number)
       :measured_mass(number) => line.measured = Measured.from(number)
     }

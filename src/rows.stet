@@ -8,8 +8,9 @@ import ./sentences { Subject }
 import ./span { Span }
 import ./tables { Line, Table }
 import ./tokens { Cell, Label, Number, Token }
+import ./written { Owner, WrittenFormula }
 
-pub type Value = calculated_mass(Number) | measured_mass(Number)
+pub type Value = formula(WrittenFormula, Owner) | calculated_mass(Number) | measured_mass(Number)
 
 pub data Row {
   compound: Subject? = none,  // It's none if the table has no compound column.
@@ -71,14 +72,15 @@ fn Stream.add_unread(edit self, line: Line, text: Str, take row: Row) {
 
 fn Stream.add_row(edit self, line: Line, text: Str, layout: Columns, compound: Subject?) {
   var row = Row { compound, label: layout.label }, inside = List<Token>()
-  has_data = is_filled(line, text, layout, role => role is :mass(_))
+  has_data = is_filled(line, text, layout, role => role is :formula(_) | :mass(_))
+  needs_ion = is_filled(line, text, layout, role => role is :ion | :formula(:ion) | :mass(_))
   for at, cell in line.cells {
     role = layout.roles[at]
     found = read_values(role, cell, text)
     if role is :ion { row.label = cells.label(cell, text) }
     is_read = match role {
       :compound => compound is some(:one(_))
-      :ion => row.label?.ion is not none
+      :ion => row.label?.ion is not none or not needs_ion
       else => found is not none
     }
 
@@ -105,6 +107,7 @@ fn read_values(role: Role, cell: Span, text: Str) -> List<Value>? {
   var found = List<Value>()
   if cells.has_no_value(cell, text) { return found }
   match role {
+    :formula(owner) => found.push(:formula(try cells.formula(cell, text), owner))
     :mass(:calculated) => found.push(:calculated_mass(try cells.mass(cell, text)))
     :mass(_) => found.push(:measured_mass(try cells.mass(cell, text)))
     else => {}

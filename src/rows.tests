@@ -126,3 +126,39 @@ test "a marked value in another column is still flagged if it can't be checked" 
   text = ions + "| 1 | [M+H]+ | 303.0499 | 303.0502 | {note} |"
   expect refreshed(text).starts_with("{text}\n! not checked: ")
 }
+
+// The first row makes the ion column, whatever the second has.
+fn with_formula(heading: Str, row: Str) -> Text {
+  "| {heading} | Ion | Calcd | Found |\n|-|-|-|-|\n| | [M]+ | | |\n| {row} |"
+}
+
+test "a formula is corrected even with no value beside it" {
+  (heading, ion, right) = each(
+    ("Formula", "–", "C15H10O7"),
+    ("Formula", "[M+H]+", "C15H10O7"),
+    ("Molecular formula", "[2M+H]+", "C15H10O7"),
+    ("Molecular ion formula", "[M+H]+", "C15H11O7"),
+  )
+  expect_corrected(with_formula(heading, "**C15H11O6** | {ion} | |"), "C15H11O6", right)
+}
+
+test "a small compound's formula is no solvent in its column" {
+  text = "# Compound 4 = C7H6O5\n" + with_formula("Formula", "C7H6O4 | [M-H]- | 169.0142 |")
+  expect_corrected(text, "C7H6O4", "C7H6O5")
+}
+
+test "a formula that can't be checked leaves its whole row" {
+  (heading, given, reason) = each(
+    ("Formula", "C15 H10 O7", "this row's \"Formula\" cell can't be read"),
+    ("Molecular formula", "C15H11O7+", "C15H11O7+ has a charge but no ion label"),
+    ("Ion formula", "C15H10O7·H2O", "the formula for [M+H]+ has a part after a dot"),
+    ("Formula", "C15H9DO7", "C15H9DO7 has D, which no declaration or label gives it"),
+  )
+  text = with_formula(heading, "{given} | [M+H]+ | 111.1111 | 303.0502")
+  expect refreshed(text) == "{text}\n! not checked: {reason}"
+}
+
+test "an ion's formula isn't made the compound's for want of a label" {
+  text = with_formula("Ion formula", "C15H11O7 | | |")
+  expect refreshed(text) == text + unreadable("Ion")
+}

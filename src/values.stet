@@ -39,6 +39,10 @@ pub fn broken_formula() -> Unchecked {
   Unchecked { reason: "its formula can't be read, so write it in one piece, like C15H10O7·2H2O" }
 }
 
+pub fn solvated_ion(label: Str) -> Unchecked {
+  Unchecked { reason: "the formula for {label} has a part after a dot" }
+}
+
 pub fn undotted_hydrate() -> Unchecked {
   Unchecked { reason: "write the hydrate's formula with a dot, like C15H10O7·2H2O" }
 }
