@@ -2,6 +2,7 @@
 // H, 3.40". Either half may come first, or be missing, or the two may be given in pairs.
 import ./findings { Unchecked }
 import ./pairs
+import ./rows { Row }
 import ./span { part_uses }
 import ./tokens { Number, Percentage, Token, uses_between }
 import ./values { Calculated, Measured }
@@ -108,6 +109,21 @@ fn read_paired(all: [Token], start: Size) -> Draft? {
   // The list may go on with a value that has no pair, as in "N, – (0.12)".
   draft.is_unclear =
     draft.measured.is_empty() or all.get(draft.end)?.kind is some(:number(_) | :element(_))
+  draft
+}
+
+// A table's headings leave no doubt about which values were found.
+pub fn Draft.of_row(row: Row) -> Draft {
+  var draft = Draft { end: 0, says_found: true }
+  for value in row.values {
+    match value {
+      :formula(given, _) => draft.formula = given
+      :calculated_percentage(given) => draft.calculated.push(given)
+      :measured_percentage(given) => draft.measured.push(given)
+      else => {}
+    }
+  }
+
   draft
 }
 

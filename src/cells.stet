@@ -3,7 +3,7 @@ import scan { Scanner }
 import ./mentions
 import ./notation { eat_any, is_inline_space, letters }
 import ./span { Span }
-import ./tokens { Label, Number }
+import ./tokens { Label, Number, Pairing }
 import ./written { WrittenFormula }
 
 // Leaves out the spaces, emphasis and comments at each end of a cell.
@@ -78,10 +78,26 @@ pub fn formula(cell: Span, text: Str) -> WrittenFormula? {
   WrittenFormula { ..found, span: found.span.shifted(inside.start), is_introduced: true }
 }
 
-pub fn mass(cell: Span, text: Str) -> Number? {
+pub fn mass(cell: Span, text: Str) -> Number? { lone_value(cell, text, ["Da", "amu", "u"]) }
+
+pub fn percentage(cell: Span, text: Str) -> Number? { lone_value(cell, text, ["%"]) }
+
+// Reads "59.61 (59.50)" or "59.61/59.50".
+pub fn pair(cell: Span, text: Str, pairing: Pairing) -> (Number, Number)? {
   inside = content(cell, text)
   var input = scan.new(inside.of(text))
-  number = try read_value(edit input, ["Da", "amu", "u"])
+  first = try read_value(edit input, ["%"])
+  if not input.eat(if pairing is :brackets { "(" } else { "/" }) { return none }
+  skip_padding(edit input)
+  second = try read_value(edit input, ["%"])
+  if pairing is :brackets and not eat_any(edit input, [")%", ") %", ")"]) { return none }
+  if input.is_at_end() { (first.shifted(inside.start), second.shifted(inside.start)) } else { none }
+}
+
+fn lone_value(cell: Span, text: Str, units: [Str]) -> Number? {
+  inside = content(cell, text)
+  var input = scan.new(inside.of(text))
+  number = try read_value(edit input, units)
   if input.is_at_end() { number.shifted(inside.start) } else { none }
 }
 

@@ -31,11 +31,26 @@ pub fn read(given: Table, text: Str) -> Columns? {
 }
 
 fn are_readable(all: [Role]) -> Bool {
-  given = all.filter(role => role is not :other)
-  Set.of(given).size == given.size
-    and given.has(:mass(:calculated))
-    and given.has(:mass(:measured))
-    and given.all(role => role is :compound | :ion | :formula(_) | :mass(_))
+  given = all.flat_map(unpaired)
+  if given.has(:unclear) or given.has(:error) or Set.of(given).size < given.size { return false }
+  if not given.any(role => role is :percentage(_, _)) {
+    return given.has(:mass(:calculated)) and given.has(:mass(:measured))
+  }
+
+  given.any(role => role is :percentage(_, :calculated))
+    and given.any(role => role is :percentage(_, :measured))
+    and not given.any(role => role is :mass(_) | :formula(:ion))
+}
+
+fn unpaired(role: Role) -> List<Role> {
+  match role {
+    :other => []
+    :percentage(element, :paired(_)) => [
+      :percentage(element, :calculated),
+      :percentage(element, :measured),
+    ]
+    else => [role]
+  }
 }
 
 fn only_ion(of_masses: [Text]) -> Label? {

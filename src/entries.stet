@@ -75,14 +75,9 @@ spec fn Reader.took(self, statement: Statement?, earlier: Reader) -> Bool {
   }
 }
 
-pub fn find(sentence: Sentence) -> List<Entry> {
-  claim every byte: Int {
-    result.sum(entry => entry.statement.uses(byte)) <= sentence.uses(byte)
-  }
-
+fn Reader.new(sentence: Sentence) -> Reader {
   all = sentence.tokens[..]
-  var found = List<Entry>()
-  var reader = Reader {
+  Reader {
     all,
     is_in_cell: sentence.is_in_cell,
     is_spectrum: all.any(token => token.kind is :mass_to_charge),
@@ -100,6 +95,16 @@ pub fn find(sentence: Sentence) -> List<Entry> {
     compares: all.any(token => token.kind is :calculated | :requires)
       and all.any(token => token.kind is :found),
   }
+}
+
+pub fn find(sentence: Sentence) -> List<Entry> {
+  claim every byte: Int {
+    result.sum(entry => entry.statement.uses(byte)) <= sentence.uses(byte)
+  }
+
+  all = sentence.tokens[..]
+  var found = List<Entry>()
+  var reader = Reader.new(sentence)
 
   while all.get(reader.at) is some(first) {
     invariant every byte: Int {
@@ -116,6 +121,12 @@ pub fn find(sentence: Sentence) -> List<Entry> {
   }
 
   found
+}
+
+// Holds a row's analysis to the rules for one in a sentence.
+pub fn finish_analysis(draft: analyses.Draft, row: Sentence) -> Statement? {
+  var reader = Reader.new(row)
+  reader.take_analysis(draft)
 }
 
 // Moves on by at least one token, and returns none if what it passed was prose.

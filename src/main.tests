@@ -557,3 +557,27 @@ test "a far formula holds back its row, unless there's a pin or a fit" with scen
     """
   with_tool(() => expect_run(text, report, 1, as_reported(text, report)))
 }
+
+test "a table of percentages is corrected, in columns or in pairs" with scenarios {
+  text = three_compounds + """
+    | Compound | Formula | C calcd | Found C (%) | H calcd | Found H (%) |
+    |-|-|-|-|-|-|
+    | 1 | C15H10O7·2H2O | 59.61 | 53.11 | 4.17 | 4.70 |
+    | 2 | C24H28O6 | 70.32 | 70.11 | 6.38 | 6.45 |
+
+    | No. | C found (calcd) | H calcd/found |
+    |-|-|-|
+    | 3 | 53.20 (54.23) | 4.43/4.40 |
+    """
+  report = """
+    paper:9: FLAG: found H 4.70 is 0.528 points above 4.172
+    paper:9: corrected percentage of C: 59.61 -> 53.26
+    paper:10: corrected formula: C24H28O6 -> C24H26O6
+    paper:10: corrected percentage of C: 70.32 -> 70.23
+    paper:14: FLAG: found C 53.20 is 1.116 points below 54.316
+    paper:14: corrected percentage of C: 54.23 -> 54.32
+    paper:14: corrected percentage of H: 4.43 -> 4.34
+    3 entries, 5 corrections, 2 flags
+    """
+  with_tool(() => expect_run(text, report, 1, as_reported(text, report)))
+}

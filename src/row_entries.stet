@@ -1,5 +1,6 @@
 // Finds the entries in a table's row: the one that its columns make, and any whole lines in its
 // other cells.
+import ./analyses
 import ./entries { Entry, Statement }
 import ./mass_lines { MassLine }
 import ./rows { Row }
@@ -8,7 +9,8 @@ import ./values { Calculated, Measured }
 
 pub fn find(row: Row, whole: Sentence, text: Str) -> List<Entry> {
   var found = List<Entry>()
-  if (statement_of(row) catch problem { some(Statement.unreadable(problem)) }) is some(statement) {
+  if (statement_of(row, whole) catch problem { some(Statement.unreadable(problem)) })
+      is some(statement) {
     at = whole.tokens[0].start
     found.push(Entry { at, subject: whole.subject, is_pinned: whole.is_pinned, statement })
   }
@@ -18,9 +20,13 @@ pub fn find(row: Row, whole: Sentence, text: Str) -> List<Entry> {
   found
 }
 
-fn statement_of(row: Row) -> Statement? {
+fn statement_of(row: Row, whole: Sentence) -> Statement? {
   if row.problem is some(problem) { fail problem }
   if row.values.is_empty() { return none }
+  if row.is_analysis {
+    return entries.finish_analysis(analyses.Draft.of_row(row), whole)
+  }
+
   if row.label is none and row.values is [:formula(given, _)] { return :molecular_formula(given) }
   :mass_line(mass_line(row))
 }
@@ -34,6 +40,7 @@ fn mass_line(row: Row) -> MassLine {
       :formula(given, owner) => (line.formula, line.owner) = (given, owner)
       :calculated_mass(number) => line.calculated = Calculated.from(number)
       :measured_mass(number) => line.measured = Measured.from(number)
+      :calculated_percentage(_) | :measured_percentage(_) => {}
     }
   }
 

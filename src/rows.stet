@@ -7,16 +7,26 @@ import ./headings { Role }
 import ./sentences { Subject }
 import ./span { Span }
 import ./tables { Line, Table }
-import ./tokens { Cell, Label, Number, Token }
+import ./tokens { Cell, Label, Number, Percentage, Token }
 import ./written { Owner, WrittenFormula }
 
-pub type Value = formula(WrittenFormula, Owner) | calculated_mass(Number) | measured_mass(Number)
+pub type Value =
+  | formula(WrittenFormula, Owner)
+  | calculated_mass(Number)
+  | measured_mass(Number)
+  | calculated_percentage(Percentage)
+  | measured_percentage(Percentage)
 
 pub data Row {
   compound: Subject? = none,  // It's none if the table has no compound column.
+  is_analysis: Bool = false,
   label: Label? = none,
   values: List<Value> = [],
   problem: Unchecked? = none,
+}
+
+pub fn Row.has_solvate(self) -> Bool {
+  @values.any(value => value is :formula(given, _) and not given.solvates.is_empty())
 }
 
 // The tokens of a manuscript, as far as `end`.
@@ -71,8 +81,10 @@ fn Stream.add_unread(edit self, line: Line, text: Str, take row: Row) {
 }
 
 fn Stream.add_row(edit self, line: Line, text: Str, layout: Columns, compound: Subject?) {
-  var row = Row { compound, label: layout.label }, inside = List<Token>()
-  has_data = is_filled(line, text, layout, role => role is :formula(_) | :mass(_))
+  is_analysis = layout.roles.any(role => role is :percentage(_, _))
+  var row = Row { compound, is_analysis, label: layout.label }, inside = List<Token>()
+  has_data =
+    is_filled(line, text, layout, role => role is :formula(_) | :mass(_) | :percentage(_, _))
   needs_ion = is_filled(line, text, layout, role => role is :ion | :formula(:ion) | :mass(_))
   for at, cell in line.cells {
     role = layout.roles[at]
@@ -110,6 +122,29 @@ fn read_values(role: Role, cell: Span, text: Str) -> List<Value>? {
     :formula(owner) => found.push(:formula(try cells.formula(cell, text), owner))
     :mass(:calculated) => found.push(:calculated_mass(try cells.mass(cell, text)))
     :mass(_) => found.push(:measured_mass(try cells.mass(cell, text)))
+    :percentage(element, :calculated) => {
+      found.push(:calculated_percentage(Percentage {
+        element,
+        number: try cells.percentage(cell, text),
+      }))
+    }
+    :percentage(element, :measured) => {
+      found.push(:measured_percentage(Percentage {
+        element,
+        number: try cells.percentage(cell, text),
+      }))
+    }
+    :percentage(element, :paired(order)) => {
+      (first, second) = try cells.pair(cell, text, order.pairing)
+      (calculated, measured) = if order.is_calculated_first {
+        (first, second)
+      } else {
+        (second, first)
+      }
+
+      found.push(:calculated_percentage(Percentage { element, number: calculated }))
+      found.push(:measured_percentage(Percentage { element, number: measured }))
+    }
     else => {}
   }
 

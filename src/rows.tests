@@ -162,3 +162,72 @@ test "an ion's formula isn't made the compound's for want of a label" {
   text = with_formula("Ion formula", "C15H11O7 | | |")
   expect refreshed(text) == text + unreadable("Ion")
 }
+
+test "a pair keeps its measured side, however it's written" {
+  (words, cell) = each(
+    ("calcd (found)", "11.11 (59.50)"),
+    ("found (calcd)", "**59.50**% (*11.11*%)"),
+    ("calcd/found", "11.11 / 59.50"),
+    ("found/calcd", "59.50/11.11 %"),
+  )
+  expect_corrected("| C {words} |\n|-|\n| {cell} |\n| n.d. |", "11.11", "59.61")
+}
+
+test "a cell that isn't paired as its heading says can't be read" {
+  (heading, cell) = each(
+    ("C calcd (found)", "59.50"),
+    ("C calcd (found)", "59.50/11.11"),
+    ("C calcd (found)", "– (58.50)"),
+    ("C calcd/found", "11.11/59.50/58.50"),
+    ("C calcd", "59.50 (11.11)"),
+  )
+  text = "| H calcd/found | {heading} |\n|-|-|\n| 1.11/3.40 | {cell} |"
+  expect refreshed(text) == text + unreadable(heading)
+}
+
+test "shifts, and an element's role twice, aren't read as percentages" {
+  (header, flag) = each(
+    ("δC calcd | δC found", ""),
+    ("Calcd ¹³C | Found ¹³C", "\n{table_flag}"),
+    ("Calcd (C) | Found (C) | Theory (C)", "\n{table_flag}"),
+  )
+  text = "| {header} |\n|-|-|\n| 46.8 | 47.1 |"
+  expect refreshed(text) == text + flag
+}
+
+const samples = "| Name | Formula | C calcd | C found |\n|-|-|-|-|\n"
+
+test "a hydrate's row is never corrected to the dry compound's" {
+  sample = each(
+    "Dihydrate | C15H10O7",
+    "Dihydrate. Red | C15H10O7·HCl",
+    "Dihydrate |",
+    "| C15H10O7(H2O)2",
+    "C15H10O7(H2O)2 |",
+    "C15H10O7·2H2O |",
+  )
+  text = samples + "| {sample} | 53.26 | 53.11 |"
+  expect refreshed(text).starts_with("{text}\n! not checked: ")
+}
+
+test "\"hydrate\" counts only in its own row" {
+  text = """
+    The hydrate
+    Hydrate or not | Formula | C calcd | C found
+    -|-|-|-
+    dry | C15H10O7 | 11.11 | 59.50
+    dihydrate | C15H10O7·2H2O | 53.26 | 53.11
+    dry | | 11.11 | 59.50
+    and the hydrate
+    """
+  expect_corrected(text, "11.11", "59.61")
+}
+
+test "found values alone may be a solvate's, whether it's in a row or in prose" {
+  text = samples + each(
+    "| | C15H10O7·2H2O | 53.26 | |\n\nFound: C, 53.11.",
+    "| | | | 53.11 |\n\nCalcd for C15H10O7·2H2O: C, 53.26.",
+  )
+  expect refreshed(text)
+    == "{text}\n! not checked: it isn't clear whether the analysis is of the solvate"
+}

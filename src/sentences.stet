@@ -139,7 +139,11 @@ pub fn in_cells(row: Sentence, text: Str) -> List<Sentence> {
 }
 
 pub fn Sentence.has_solvate(self) -> Bool {
-  @tokens.any(token => token.kind is :formula(given) and not given.solvates.is_empty())
+  @tokens.any(token => match token.kind {
+    :formula(given) => not given.solvates.is_empty()
+    :row(row) => row.has_solvate()
+    else => false
+  })
 }
 
 // A full stop doesn't part the two halves of "Calcd … . Found …".
