@@ -1,5 +1,6 @@
 // Reads a table's cell that holds one thing, and nothing else.
 import scan { Scanner }
+import ./mass_errors { StatedError }
 import ./mentions
 import ./notation { eat_any, is_inline_space, letters }
 import ./span { Span }
@@ -92,6 +93,17 @@ pub fn pair(cell: Span, text: Str, pairing: Pairing) -> (Number, Number)? {
   second = try read_value(edit input, ["%"])
   if pairing is :brackets and not eat_any(edit input, [")%", ") %", ")"]) { return none }
   if input.is_at_end() { (first.shifted(inside.start), second.shifted(inside.start)) } else { none }
+}
+
+pub fn error(cell: Span, text: Str, minus: Str) -> StatedError? {
+  inside = content(cell, text)
+  var input = scan.new(inside.of(text))
+  sign = notation.read_sign(edit input)
+  _ = input.eat_chars_while(is_inline_space)
+  number = try read_value(edit input, ["ppm"])
+  if not input.is_at_end() { return none }
+  span = Span { start: 0, end: number.span.end }.shifted(inside.start)
+  StatedError { span, is_negative: sign == -1, size: try number.figure, minus }
 }
 
 fn lone_value(cell: Span, text: Str, units: [Str]) -> Number? {

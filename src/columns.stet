@@ -7,6 +7,7 @@ import ./tokens { Label }
 pub data Columns {
   roles: List<Role>,
   headings: List<Text>,
+  minus: Text,
   label: Label?,  // The one that serves every row, if there's no ion column.
 }
 
@@ -27,12 +28,13 @@ pub fn read(given: Table, text: Str) -> Columns? {
 
   if of_masses.any(heading => headings.is_neutral(heading)) { return none }
   label = if of_masses.is_empty() or found.has(:ion) { none } else { some(try only_ion(of_masses)) }
-  Columns { roles: found, headings: spelled, label }
+  minus = if given.span().of(text).contains("−") { "−" } else { "-" }
+  Columns { roles: found, headings: spelled, minus, label }
 }
 
 fn are_readable(all: [Role]) -> Bool {
   given = all.flat_map(unpaired)
-  if given.has(:unclear) or given.has(:error) or Set.of(given).size < given.size { return false }
+  if given.has(:unclear) or Set.of(given).size < given.size { return false }
   if not given.any(role => role is :percentage(_, _)) {
     return given.has(:mass(:calculated)) and given.has(:mass(:measured))
   }

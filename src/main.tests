@@ -581,3 +581,32 @@ test "a table of percentages is corrected, in columns or in pairs" with scenario
     """
   with_tool(() => expect_run(text, report, 1, as_reported(text, report)))
 }
+
+test "an error is recalculated with its mass, if the measurement fits" with scenarios {
+  text = three_compounds + """
+    | No. | Ion | Calcd | Found | δ (ppm) |
+    |-|-|-|-|-|
+    | 2 | [M+H]+ | 411.1808 | 411.1805 | −0.7 |
+    | 3 | [M-H]- | 463.0877 | 463.0879 | +0.43 |
+    | 1 | [M+H]+ | 303.0949 | 303.0502 | +1.0 |
+    | 1 | [M+Na]+ | 325.0319 | 325.0321 | 0.8 |
+    | 2 | [M+Na]+ | 433.1627 | 433.1667 | 9.2 |
+
+    | Error (ppm) | Ion | Calcd | Found |
+    |-|-|-|-|
+    | 1.3 | [M-H]- | 301.0348 | 301.0352 |
+    """
+  report = """
+    paper:9: corrected m/z of [M+H]+: 411.1808 -> 411.1802
+    paper:9: corrected error in ppm: −0.7 -> 0.7
+    paper:10: corrected m/z of [M-H]-: 463.0877 -> 463.0882
+    paper:10: corrected error in ppm: +0.43 -> −0.65
+    paper:11: corrected m/z of [M+H]+: 303.0949 -> 303.0499
+    paper:13: FLAG: found 433.1667 is 10.5 ppm above 433.1622 for [M+Na]+; no other listed ion fits
+    paper:13: corrected m/z of [M+Na]+: 433.1627 -> 433.1622
+    paper:17: corrected error in ppm: 1.3 -> -0.7
+    paper:17: corrected m/z of [M-H]-: 301.0348 -> 301.0354
+    6 entries, 8 corrections, 1 flag
+    """
+  with_tool(() => expect_run(text, report, 1, as_reported(text, report)))
+}

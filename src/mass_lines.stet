@@ -2,6 +2,7 @@
 // its parts in many orders, so this takes them as they come, until one repeats or prose resumes.
 import ./findings { Unchecked }
 import ./ion { Ion }
+import ./mass_errors { StatedError }
 import ./masses { Amount }
 import ./span { part_uses }
 import ./tokens { Label, Number, Token }
@@ -15,12 +16,16 @@ pub data MassLine {
   owner: Owner = :ion,  // Of the formula. Only in a table may it be the compound's.
   calculated: Calculated?,
   measured: Measured?,
+  error: Frozen<StatedError>? = none,  // Only a table's is read.
 }
 
 // How many of a line's formula and values have the byte at this offset.
 pub spec fn MassLine.uses(self, at: Int) -> Int {
   in_measured = if @measured is some(given) { given.span.uses(at) } else { 0 }
-  part_uses(@formula?.span, at) + part_uses(@calculated?.span, at) + in_measured
+  part_uses(@formula?.span, at)
+    + part_uses(@calculated?.span, at)
+    + in_measured
+    + part_uses(@error?.span, at)
 }
 
 // What it takes to be sure that the number after "calcd" is the calculated one.

@@ -31,7 +31,8 @@ spec fn is_surely_at(given: Calculated?, span: Span) -> Bool {
 
 pub spec fn is_theoretical(span: Span, statement: Statement) -> Bool {
   match statement {
-    :mass_line(line) => line.formula?.span == span or is_surely_at(line.calculated, span)
+    :mass_line(line) =>
+      line.formula?.span == span or is_surely_at(line.calculated, span) or line.error?.span == span
     :analysis(analysis) => {
       analysis.formula?.span == span
         or is_surely_at(analysis.weight, span)
@@ -43,7 +44,7 @@ pub spec fn is_theoretical(span: Span, statement: Statement) -> Bool {
 }
 
 pub fn review(entry: Entry, declared: Compounds, settings: Settings) -> Findings {
-  // Only formulas and calculated values are corrected, so never a measurement or a label.
+  // Only formulas, calculated values and errors are corrected, so never a measurement or a label.
   claim every correction in result.corrections { is_theoretical(correction.span, entry.statement) }
 
   // An entry that can't be read, or isn't about exactly one compound, is flagged and left alone.
@@ -210,7 +211,15 @@ fn compare_mass_line(at: Size, line: MassLine, compound: Atoms, settings: Settin
   }
 
   if line.calculated is some(given) {
-    correct_value(edit found, given, expected.written(given.places), "m/z of {line.label}")
+    right = expected.written(given.places)
+    correct_value(edit found, given, right, "m/z of {line.label}")
+    if given.text != right
+        and line.error is some(stated)
+        and line.measured is some(measured)
+        and expected.fits(measured.figure, settings.tolerances)
+        and stated.correction(measured.figure, right) is some(correction) {
+      found.corrections.push(correction)
+    }
   }
 
   if line.measured is some(measured) and not expected.fits(measured.figure, settings.tolerances) {

@@ -27,7 +27,11 @@ fn statement_of(row: Row, whole: Sentence) -> Statement? {
     return entries.finish_analysis(analyses.Draft.of_row(row), whole)
   }
 
-  if row.label is none and row.values is [:formula(given, _)] { return :molecular_formula(given) }
+  if row.label is none
+      and row.values.filter(value => value is not :error(_)) is [:formula(given, _)] {
+    return :molecular_formula(given)
+  }
+
   :mass_line(mass_line(row))
 }
 
@@ -40,6 +44,7 @@ fn mass_line(row: Row) -> MassLine {
       :formula(given, owner) => (line.formula, line.owner) = (given, owner)
       :calculated_mass(number) => line.calculated = Calculated.from(number)
       :measured_mass(number) => line.measured = Measured.from(number)
+      :error(stated) => line.error = Frozen.of(stated)
       :calculated_percentage(_) | :measured_percentage(_) => {}
     }
   }

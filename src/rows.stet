@@ -4,6 +4,7 @@ import ./cells
 import ./columns { Columns }
 import ./findings { Unchecked }
 import ./headings { Role }
+import ./mass_errors { StatedError }
 import ./sentences { Subject }
 import ./span { Span }
 import ./tables { Line, Table }
@@ -14,6 +15,7 @@ pub type Value =
   | formula(WrittenFormula, Owner)
   | calculated_mass(Number)
   | measured_mass(Number)
+  | error(StatedError)
   | calculated_percentage(Percentage)
   | measured_percentage(Percentage)
 
@@ -88,7 +90,7 @@ fn Stream.add_row(edit self, line: Line, text: Str, layout: Columns, compound: S
   needs_ion = is_filled(line, text, layout, role => role is :ion | :formula(:ion) | :mass(_))
   for at, cell in line.cells {
     role = layout.roles[at]
-    found = read_values(role, cell, text)
+    found = read_values(role, cell, text, layout.minus)
     if role is :ion { row.label = cells.label(cell, text) }
     is_read = match role {
       :compound => compound is some(:one(_))
@@ -101,7 +103,7 @@ fn Stream.add_row(edit self, line: Line, text: Str, layout: Columns, compound: S
     }
 
     inside.append(cell_tokens(cell, text, is_prose: role is :other))
-    if found is some(given) { row.values.extend(given) }
+    if has_data and found is some(given) { row.values.extend(given) }
   }
 
   @add_line(line, text, row, inside)
@@ -115,13 +117,14 @@ fn is_filled(line: Line, text: Str, layout: Columns, counts: fn(Role) -> Bool) -
 }
 
 // Returns none if the cell can't be read.
-fn read_values(role: Role, cell: Span, text: Str) -> List<Value>? {
+fn read_values(role: Role, cell: Span, text: Str, minus: Str) -> List<Value>? {
   var found = List<Value>()
   if cells.has_no_value(cell, text) { return found }
   match role {
     :formula(owner) => found.push(:formula(try cells.formula(cell, text), owner))
     :mass(:calculated) => found.push(:calculated_mass(try cells.mass(cell, text)))
     :mass(_) => found.push(:measured_mass(try cells.mass(cell, text)))
+    :error => found.push(:error(try cells.error(cell, text, minus)))
     :percentage(element, :calculated) => {
       found.push(:calculated_percentage(Percentage {
         element,

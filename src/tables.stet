@@ -16,6 +16,10 @@ pub data Line { span: Span, cells: List<Span> }
 
 pub data Table { style: Style, header: Line, body: List<Line> }
 
+pub fn Table.span(self) -> Span {
+  Span { start: @header.span.start, end: @body.last()?.span.end else @header.span.end }
+}
+
 pub fn find(text: Str) -> List<Table> {
   lines = line_spans(text)
   var found = List<Table>(), at = 0

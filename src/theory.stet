@@ -176,7 +176,7 @@ fn side(error: i128) -> Str {
   if error < 0 { "below" } else { "above" }
 }
 
-fn write_fraction(numerator: i128, denominator: i128, places: Places) -> Text {
+pub fn write_fraction(numerator: i128, denominator: i128, places: Places) -> Text {
   claim if numerator >= 0 and denominator >= 1 {
     is_rounded(result, numerator, denominator, places)
   }
