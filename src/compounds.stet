@@ -66,12 +66,16 @@ pub fn Compounds.composition(self, subject: Subject) -> Atoms {
 
   match subject {
     :unnamed => fail Unchecked { reason: "no compound is named in its paragraph or heading" }
-    :several(first, second) => fail Unchecked {
-      reason: "it could be about compound {first} or {second}, so add <!-- compound N --> to it",
-    }
+    :several(first, second) => fail either_of(first, second)
     :one(name) => {
       known = @by_name.get(name) else fail Unchecked { reason: "compound {name} isn't declared" }
       known else fail Unchecked { reason: "the declaration of compound {name} is in doubt" }
     }
+  }
+}
+
+pub fn either_of(first: Str, second: Str) -> Unchecked {
+  Unchecked {
+    reason: "it could be about compound {first} or {second}, so add <!-- compound N --> to it",
   }
 }

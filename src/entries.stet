@@ -40,7 +40,13 @@ pub fn Statement.has_measurement(self) -> Bool {
   }
 }
 
-pub data Entry { at: Size, subject: Subject, is_pinned: Bool, statement: Statement }
+pub data Entry {
+  at: Size,
+  subject: Subject,
+  is_pinned: Bool,
+  statement: Statement,
+  rival: Text? = none,
+}
 
 // A position in a sentence, with what the sentence has that tells data from prose.
 type Reader {
@@ -117,6 +123,7 @@ pub fn find(sentence: Sentence) -> List<Entry> {
       subject: sentence.subject,
       is_pinned: sentence.is_pinned,
       statement,
+      rival: sentence.rival,
     })
   }
 

@@ -52,6 +52,8 @@ pub fn review(entry: Entry, declared: Compounds, settings: Settings) -> Findings
     result.corrections.is_empty() and not result.flags.is_empty()
   }
 
+  claim if entry.rival is not none { result.corrections.is_empty() }
+
   // With no pin, an entry is changed only if its formula is within a carbon of the right one, or it
   // has measurements and none is flagged.
   claim if not result.corrections.is_empty() and not entry.is_pinned {
@@ -121,6 +123,12 @@ pub fn review(entry: Entry, declared: Compounds, settings: Settings) -> Findings
 // Names aren't followed, so the entry may be about a sugar or a derivative that has no number.
 fn compare_if_own(entry: Entry, declared: Compounds, settings: Settings) -> Findings {
   found = compare(entry, declared, settings)
+  if not found.corrections.is_empty()
+      and entry.rival is some(other)
+      and entry.subject is :one(own) {
+    fail compounds.either_of(own, other)
+  }
+
   if entry.is_pinned or (entry.statement.has_measurement() and found.flags.is_empty()) {
     return found
   }

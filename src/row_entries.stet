@@ -12,7 +12,13 @@ pub fn find(row: Row, whole: Sentence, text: Str) -> List<Entry> {
   if (statement_of(row, whole) catch problem { some(Statement.unreadable(problem)) })
       is some(statement) {
     at = whole.tokens[0].start
-    found.push(Entry { at, subject: whole.subject, is_pinned: whole.is_pinned, statement })
+    found.push(Entry {
+      at,
+      subject: whole.subject,
+      is_pinned: whole.is_pinned,
+      statement,
+      rival: whole.rival,
+    })
   }
 
   for sentence in sentences.in_cells(whole, text) { found.append(entries.find(sentence)) }

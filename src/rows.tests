@@ -1,4 +1,4 @@
-import ./helpers { refreshed, table_flag }
+import ./helpers { pin, refreshed, table_flag }
 
 // The section is compound 1's.
 const ions = "Compound 2 = C24H26O6\n\n| No. | Ion | Calcd | Found | Note |\n|-|-|-|-|-|\n"
@@ -230,4 +230,24 @@ test "found values alone may be a solvate's, whether it's in a row or in prose" 
   )
   expect refreshed(text)
     == "{text}\n! not checked: it isn't clear whether the analysis is of the solvate"
+}
+
+test "what names another compound isn't corrected without a pin or a compound cell" {
+  name = each("Rutin (2)", "**2**", "Compound 2")
+  text = each(
+    ions.replace("No.", "Sample") + "| {name} | [M+H]+ | 111.1111 | | PIN |",
+    ions.replace("No.", "Sample") + "| {name} | [M+H]+ | | | [M+H]+ calcd 111.1111 PIN |",
+    ions + "| 1 PIN | [M+H]+ | | | {name} gave [M+H]+ calcd 111.1111 |",
+  )
+  loose = text.replace("PIN", "")
+  expect refreshed(loose).starts_with("{loose}\n! not checked: it could be about compound 1 or 2")
+  expect_corrected(text.replace("PIN", pin), "111.1111", "303.0499")
+
+  right = loose.replace("111.1111", "303.0499")
+  expect refreshed(right) == right
+}
+
+test "a compound that's only referred to leaves the section to decide" {
+  text = ions.replace("No.", "Sample") + "| Aglycone of **2** | [M+H]+ | 111.1111 | | |"
+  expect_corrected(text, "111.1111", "303.0499")
 }

@@ -15,6 +15,8 @@ pub data Sentence {
   forms_solvate: Bool = false,  // Some sentence gives this subject a solvate.
   written_start: Size,          // Where it begins for a reader, who goes on past the stop of "m.p."
   is_in_cell: Bool = false,
+  // Another compound that a row or a cell names, which may be its real subject.
+  rival: Text? = none,
   says_hydrate: Bool = false,  // Anywhere in what begins there.
 }
 
@@ -101,6 +103,11 @@ pub fn split(text: Str, all: [Token]) -> List<Sentence> {
       tokens: kept,
       is_pinned: not pins.is_empty(),
       written_start,
+      rival: if row is some(given) and given.compound is none and pins.is_empty() {
+        rival_of(section, body, text)
+      } else {
+        none
+      },
     })
   }
 
@@ -121,7 +128,15 @@ pub fn in_cells(row: Sentence, text: Str) -> List<Sentence> {
   for end in 1..=all.size {
     if end < all.size and all[end].kind is not :cell(_) { continue }
     if all[start].kind is :cell(cell) and cell.is_prose {
-      found.append(split(text[..cell.end], all[start..end]))
+      var inside = split(text[..cell.end], all[start..end])
+      rival = if row.is_pinned {
+        none
+      } else {
+        row.rival else rival_of(row.subject, all[start..end], text)
+      }
+
+      for edit sentence in inside { sentence.rival = rival }
+      found.append(inside)
     }
 
     start = end
@@ -136,6 +151,18 @@ pub fn in_cells(row: Sentence, text: Str) -> List<Sentence> {
   }
 
   found
+}
+
+// Returns another compound that's named as in "rutin (2)", or that opens a cell. One that's only
+// referred to, as in "glucoside of **1**", doesn't count.
+fn rival_of(subject: Subject, all: [Token], text: Str) -> Text? {
+  for at, token in all {
+    :mention(mention) = token.kind else continue
+    if text[token.start] != '(' and all.get(at - 1)?.kind is not some(:cell(_)) { continue }
+    if mention.names.first_where(name => subject != :one(name)) is some(other) { return other }
+  }
+
+  none
 }
 
 pub fn Sentence.has_solvate(self) -> Bool {
