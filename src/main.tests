@@ -3,7 +3,7 @@ import server/scenarios {
   CommandResult, check_all_or_nothing, check_concurrent, read_file, run_command, write_file,
 }
 import ./helpers
-import ./model { Paper }
+import ./model { Paper, Tabled }
 
 fn paper(calculation: Str) -> Text {
   "\u{feff}Compound 1 = C15H10O7\r\nm/z 303.0502 [M +\r\nH]+ (calcd for {calculation})"
@@ -69,6 +69,16 @@ test "the manuscript, the report and the exit code are the model's" (drawn: Pape
       expect run.exit_code == if is_done and not expected.draft.is_empty() { 0 } else { 1 }
     }
   )
+}
+
+test "in any order of columns, tables come out as the model's do" (drawn: Tabled) with scenarios {
+  with_tool(() => {
+    expected = drawn.expected()
+    write_file("paper", expected.draft)
+    expect run_command("paper -m table{drawn.paper.arguments()}").stdout == expected.report
+    expect read_file("paper") == expected.revised
+    expect run_command("paper -m table{drawn.paper.arguments()}").stdout.contains(" 0 corrections")
+  })
 }
 
 test "a manuscript with nothing to check doesn't pass" with scenarios {

@@ -311,6 +311,13 @@ fn Isolate.weight_of(self, atom: Atom) -> Int {
   (6 * @count(atom) + in_solvent) * atom.average
 }
 
+const burned_elements: List<Text> = ["C", "H", "Cl", "N"]
+
+fn Isolate.percentage(self, element: Str) -> Fraction {
+  part = Atom.all.sum(atom => if atom.element == element { @weight_of(atom) } else { 0 })
+  Fraction { top: i128(part) * 100, bottom: Atom.all.sum(atom => @weight_of(atom)) }
+}
+
 fn Paper.analysis(self, isolate: Isolate) -> Line {
   whole = Atom.all.sum(atom => isolate.weight_of(atom))
   var calculated = List<Text>(), found = List<Text>(), flags = List<Text>()
@@ -319,9 +326,8 @@ fn Paper.analysis(self, isolate: Isolate) -> Line {
     isolate.weight.part("WEIGHT", "formula weight", Fraction { top: whole, bottom: 6 * dalton }),
   ]
 
-  for at, element in ["C", "H", "Cl", "N"] {
-    part = Atom.all.sum(atom => if atom.element == element { isolate.weight_of(atom) } else { 0 })
-    (value, theory) = (isolate.percentages[at], Fraction { top: i128(part) * 100, bottom: whole })
+  for at, element in burned_elements {
+    (value, theory) = (isolate.percentages[at], isolate.percentage(element))
     parts.push(value.part("<{element}>", "percentage of {element}", theory))
     calculated.push("{element}, <{element}>")
 
@@ -348,12 +354,12 @@ pub data Expected {
   flags: Int = 0,
 }
 
-fn Expected.add(edit self, line: Line, pin: Str, verb: Str) {
+fn Expected.add(edit self, line: Line, ending: Str, verb: Str) {
   place = "paper:{@draft.count("\n") + 1}"
   for flag in line.flags { @report.add("{place}: FLAG: {flag}\n") }
   @flags += line.flags.size
 
-  var given = "{line.template}{pin}.\n", right = "{line.template}{pin}.\n"
+  var given = "{line.template}{ending}\n", right = "{line.template}{ending}\n"
   for part in line.parts {
     given = given.replace(part.placeholder, part.given)
     right = right.replace(part.placeholder, part.right)
@@ -374,15 +380,18 @@ pub fn Paper.expected(self, is_check: Bool) -> Expected {
     template = "Compound {at + 1} = {formula.right}. It had the molecular formula FORMULA"
     repeated = Line { template, parts: [formula], flags: [] }
     pin = if isolate.is_pinned { " <!-- compound {at + 1} -->" } else { "" }
-    expected.add(isolate.unless_foreign(repeated, has_measurements: false), pin, verb)
-    expected.add(@mass_line(isolate), pin, verb)
-    expected.add(@analysis(isolate), pin, verb)
+    expected.add(isolate.unless_foreign(repeated, has_measurements: false), "{pin}.", verb)
+    expected.add(@mass_line(isolate), "{pin}.", verb)
+    expected.add(@analysis(isolate), "{pin}.", verb)
   }
 
-  entries = (3 * @isolates.size).with_noun("entry", "entries")
-  totals = "{expected.corrections.with_noun("correction")}, {expected.flags.with_noun("flag")}"
-  expected.report.add("{entries}, {totals}\n")
+  expected.add_totals(3 * @isolates.size)
   expected
+}
+
+fn Expected.add_totals(edit self, entries: Int) {
+  totals = "{@corrections.with_noun("correction")}, {@flags.with_noun("flag")}"
+  @report.add("{entries.with_noun("entry", "entries")}, {totals}\n")
 }
 
 fn tolerance_option(name: Str, tenths: Tenths?) -> Text {
@@ -396,4 +405,134 @@ pub fn Paper.arguments(self) -> Text {
     + tolerance_option("percent", @options.percent)
     + (if @options.ignores_electrons { " --ignore-electrons" } else { "" })
     + (if @options.extra_ion is some(adduct) { " --ion {adduct.text()}" } else { "" })
+}
+
+// A paper whose isolates are the rows of two tables. Each rank gives a column its place.
+pub type Tabled {
+  pub readonly paper: Paper,
+  ranks: [u8; 9],
+  gives_ion_formula: Bool,
+  error_places: Few,
+}
+
+data Column { heading: Text, cell: Text }
+
+fn Tabled.ordered(self, columns: [(Text, Text)]) -> List<Column> {
+  List
+    .filled_by(columns.size, at => at)
+    .sorted_by(at => @ranks[at])
+    .map(at => Column { heading: columns[at].0, cell: columns[at].1 })
+}
+
+// Adds the header too, above the first row.
+fn Expected.add_row(edit self, columns: [Column], line: Line, is_first: Bool, verb: Str) {
+  if is_first {
+    header =
+      "\n| {columns.map(column => column.heading).join(" | ")} |\n{"|-".repeat(columns.size)}|"
+    @add(Line { template: header, parts: [], flags: [] }, "", verb)
+  }
+
+  template = "| {columns.map(column => column.cell).join(" | ")} |"
+  parts = line.parts
+    .filter(part => template.contains(part.placeholder))
+    .sorted_by(part => template.cut_text(part.placeholder).0.size)
+  @add(Line { template, parts, flags: line.flags }, "", verb)
+}
+
+fn Tabled.error_part(self, isolate: Isolate, measured: Fraction, is_due: Bool) -> Part {
+  given = Fraction { top: 1, bottom: 1 }.text(@error_places)
+  part = Part { placeholder: "ERROR", what: "error in ppm", given, right: given }
+  if not is_due { return part }
+
+  places = isolate.mass.calculated_places
+  theory = @paper.options.mass_of(isolate, isolate.adduct)
+  written = Fraction { top: theory.rounded(places), bottom: 10.pow(places) }
+  ppm = Fraction {
+    top: measured.distance(written).top * 1_000_000,
+    bottom: measured.bottom * written.top,
+  }
+
+  is_negative = measured.side_of(written) == "below" and ppm.rounded(@error_places) > 0
+  minus = if @paper.isolates.any(other => other.adduct.sign == "−") { "−" } else { "-" }
+  Part { ..part, right: "{if is_negative { minus } else { "" }}{ppm.text(@error_places)}" }
+}
+
+fn Tabled.mass_row(self, isolate: Isolate, number: Str) -> (List<Column>, Line) {
+  label = isolate.adduct.text()
+  measured =
+    isolate.mass.measured(@paper.options.mass_of(isolate, isolate.really_seen else isolate.adduct))
+  columns = @ordered([
+    ("No.", number),
+    ("Name", "Like compound 9"),
+    (if @gives_ion_formula { "Ion formula" } else { "Molecular formula" }, "FORMULA"),
+    ("Adduct", label),
+    ("Calcd", "THEORY"),
+    ("Found", measured.text(isolate.mass.measured_places)),
+    ("Δ (ppm)", "ERROR"),
+  ])
+
+  can_form = isolate.can_form(isolate.adduct)
+  flags: List<Text> = if can_form { @paper.mass_flags(isolate, measured) } else { [] }
+  parts: List<Part> = [
+    if @gives_ion_formula {
+      isolate.ion_formula()
+    } else {
+      isolate.formula_part("formula", atom => isolate.count(atom))
+    },
+    isolate.mass.part("THEORY", "m/z of {label}", @paper.options.mass_of(isolate, isolate.adduct)),
+    @error_part(isolate, measured, isolate.mass.is_miscopied and flags.is_empty()),
+  ]
+
+  line = Line { template: "", parts, flags }
+  if not can_form {
+    return (columns, line.left_with("the label takes away more N than there is"))
+  }
+
+  (columns, isolate.unless_foreign(line, has_measurements: true))
+}
+
+fn Tabled.analysis_row(self, isolate: Isolate, number: Str) -> (List<Column>, Line) {
+  found = List.filled_by(burned_elements.size, at => {
+    value = isolate.percentages[at]
+    value.measured(isolate.percentage(burned_elements[at])).text(value.measured_places)
+  })
+
+  columns = @ordered([
+    ("Compd", number),
+    ("Formula", "FORMULA{isolate.solvate.text}"),
+    ("C calcd", "<C>"),
+    ("Found C", found[0]),
+    ("H theory", "<H>"),
+    ("Found H", found[1]),
+    ("Found Cl (calcd)", "{found[2]} (<Cl>)"),
+    ("Calcd/Found N", "<N>/{found[3]}"),
+  ])
+
+  // A flag begins like the heading of its column.
+  header = columns.map(column => column.heading.lower_ascii() + " ").join("")
+  var line = @paper.analysis(isolate)
+  line.flags.sort_by(flag => header.cut_text(flag.lower_ascii().first_bytes(8)).0.size)
+  (columns, line)
+}
+
+pub fn Tabled.expected(self) -> Expected {
+  var expected = Expected {}, pins = List<Text>()
+  for at, isolate in @paper.isolates {
+    template = "Compound {at + 1} = {isolate.style.formula(atom => isolate.count(atom))}"
+    expected.add(Line { template, parts: [], flags: [] }, ".", "corrected")
+    pins.push(if isolate.is_pinned { " <!-- compound {at + 1} -->" } else { "" })
+  }
+
+  for at, isolate in @paper.isolates {
+    (columns, line) = @mass_row(isolate, "{at + 1}{pins[at]}")
+    expected.add_row(columns, line, at == 0, "corrected")
+  }
+
+  for at, isolate in @paper.isolates {
+    (columns, line) = @analysis_row(isolate, "Isolate ({at + 1}){pins[at]}")
+    expected.add_row(columns, line, at == 0, "corrected")
+  }
+
+  expected.add_totals(2 * @paper.isolates.size)
+  expected
 }

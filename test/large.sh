@@ -34,3 +34,34 @@ awk 'BEGIN { for (n = 0; n < 50000; n++) printf "H2O·"; print "O2x" }' > odd
 code=0
 timeout 30 "$PROGRAM" odd -m table --check > report || code=$?
 [ "$code" = 1 ] || { echo "a long run of solvates: exit code $code"; exit 1; }
+
+rows() {
+  awk -v mass="$1" -v error="$2" 'BEGIN {
+    print "Compound 1 = C10H16\n\n| No. | Formula | Ion | Calcd | Found | ppm | MS/MS |\n|-|-|-|-|-|-|-|"
+    for (n = 0; n < 20000; n++) {
+      printf "| 1 | C10H16 | [M]+ | %s | 136.1249 | %s | 121.1012 [M-CH3]+, 93.0699 |\n", mass, error
+    }
+  }'
+}
+
+rows 163.1247 9.9 > draft
+rows 136.1247 1.5 > expected
+"$PROGRAM" draft -m table > report
+cmp draft expected
+test "$(tail -n 1 report)" = '40,000 entries, 40,000 corrections, 0 flags'
+
+# Each piece is repeated in a heading, and in each cell of a row.
+for piece in '|' '|x' '|C calcd' '*' ' ' '9' '<!--' '<!-- -->' '-->' '[M+H]+ ' 'C2 ' 'x (1) ' '1H ' \
+  '|\n|-|-'; do
+  awk -v piece="$piece" 'function cell(start) {
+    printf "|%s", start
+    for (n = 0; n < 50000; n++) printf "%s", piece
+  }
+  BEGIN {
+    printf "|No.|Ion|Found|Note"; cell("Calcd "); print "|\n|-|-|-|-|-|"
+    cell("x"); printf "|[M]+"; cell("x"); cell(""); cell(""); print "|"
+  }' > odd
+  code=0
+  timeout 30 "$PROGRAM" odd -m table --check > report || code=$?
+  [ "$code" = 1 ] || { echo "'$piece' repeated in a table: exit code $code"; exit 1; }
+done
