@@ -3,7 +3,7 @@ import ./analyses { Analysis }
 import ./findings { Unchecked }
 import ./mass_lines { MassLine }
 import ./pairs
-import ./sentences { Sentence, Subject }
+import ./sentences { Sentence, Solvation, Subject }
 import ./shared_calculations
 import ./tokens { Token, uses_between }
 import ./values
@@ -56,10 +56,8 @@ type Reader {
   is_spectrum: Bool,
   has_label: Bool,
   has_percentage: Bool,
-  has_solvate: Bool,
+  solvation: Solvation,
   forms_solvate: Bool,
-  has_dotted_water: Bool,
-  has_bracketed_water: Bool,
   has_broken_formula: Bool,
   says_hydrate: Bool,
   says_analysis: Bool,
@@ -89,12 +87,8 @@ fn Reader.new(sentence: Sentence) -> Reader {
     is_spectrum: all.any(token => token.kind is :mass_to_charge),
     has_label: all.any(token => token.kind is :label(_)),
     has_percentage: all.any(token => token.kind is :percentage(_)),
-    has_solvate: sentence.has_solvate(),
+    solvation: sentence.solvation(),
     forms_solvate: sentence.forms_solvate,
-    has_dotted_water: all.any(token => token.kind is :formula(given) and given.has_dotted_water()),
-    has_bracketed_water: all.any(
-      token => token.kind is :formula(given) and given.has_bracketed_water
-    ),
     says_hydrate: sentence.says_hydrate,
     has_broken_formula: all.any(token => token.kind is :broken_formula),
     says_analysis: all.any(token => token.kind is :analysis),
@@ -194,7 +188,7 @@ fn Reader.take_analysis(edit self, draft: analyses.Draft) -> Statement? {
   if @has_broken_formula and draft.formula is none { fail values.broken_formula() }
 
   // Found values by themselves may go with a calculation in another sentence.
-  may_be_solvate = @has_solvate or (@forms_solvate and draft.calculated.is_empty())
+  may_be_solvate = @solvation.has_solvate or (@forms_solvate and draft.calculated.is_empty())
   analysis = draft.finish(may_be_solvate, @says_analysis)
   @after_analysis = @at
   :analysis(analysis)
@@ -209,7 +203,8 @@ fn Reader.is_of_undotted_hydrate(self, draft: analyses.Draft) -> Bool {
 }
 
 fn Reader.has_undotted_hydrate(self) -> Bool {
-  (@says_hydrate and not @has_dotted_water) or (@has_bracketed_water and not @has_solvate)
+  (@says_hydrate and not @solvation.has_dotted_water)
+    or (@solvation.has_bracketed_water and not @solvation.has_solvate)
 }
 
 // Returns the size of a calculation that begins here, if it has several masses and follows several

@@ -33,10 +33,14 @@ fn statement_of(row: Row, whole: Sentence) -> Statement? {
     return entries.finish_analysis(analyses.Draft.of_row(row), whole)
   }
 
-  if row.label is none
-      and row.values.filter(value => value is not :error(_)) is [:formula(given, _)] {
-    return :molecular_formula(given)
+  // If it lost its water, the next run would take an analysis in a cell for the dry compound's.
+  if row.formula()?.has_bracketed_water == true
+      and whole.tokens.any(token => token.kind is :percentage(_)) {
+    fail values.undotted_hydrate()
   }
+
+  // With a mass and no ion, the row would have a problem.
+  if row.label is none and row.formula() is some(given) { return :molecular_formula(given) }
 
   :mass_line(mass_line(row))
 }

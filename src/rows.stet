@@ -27,8 +27,12 @@ pub data Row {
   problem: Unchecked? = none,
 }
 
-pub fn Row.has_solvate(self) -> Bool {
-  @values.any(value => value is :formula(given, _) and not given.solvates.is_empty())
+pub fn Row.formula(self) -> WrittenFormula? {
+  for value in @values {
+    if value is :formula(given, _) { return given }
+  }
+
+  none
 }
 
 // The tokens of a manuscript, as far as `end`.

@@ -251,3 +251,15 @@ test "a compound that's only referred to leaves the section to decide" {
   text = ions.replace("No.", "Sample") + "| Aglycone of **2** | [M+H]+ | 111.1111 | | |"
   expect_corrected(text, "111.1111", "303.0499")
 }
+
+test "an analysis in a cell isn't corrected to the dry compound's beside a hydrate's formula" {
+  hydrate = "C15H10O7" + each("·2H2O", "(H2O)2")
+  text = """
+    | {each("Formula", "Sample")} | Calcd [M+H]+ | Found | Analysis |
+    |-|-|-|-|
+    | {hydrate} | | | Calcd: C, 53.26. Found: C, 53.11 |
+    """
+  once = refreshed(text)
+  expect once.contains("C, 53.26") and once.contains("\n! not checked: ")
+  expect refreshed(once).contains("C, 53.26")
+}

@@ -5,8 +5,16 @@ import ./mentions { Mention }
 import ./notation
 import ./rows { Row }
 import ./tokens { Token }
+import ./written { WrittenFormula }
 
 pub type Subject = unnamed | one(Text) | several(Text, Text)
+
+// What the formulas of a sentence say about its sample.
+pub data Solvation {
+  has_solvate: Bool = false,
+  has_dotted_water: Bool = false,
+  has_bracketed_water: Bool = false,
+}
 
 pub data Sentence {
   subject: Subject,
@@ -15,6 +23,7 @@ pub data Sentence {
   forms_solvate: Bool = false,  // Some sentence gives this subject a solvate.
   written_start: Size,          // Where it begins for a reader, who goes on past the stop of "m.p."
   is_in_cell: Bool = false,
+  row_solvation: Solvation = Solvation {},
   // Another compound that a row or a cell names, which may be its real subject.
   rival: Text? = none,
   says_hydrate: Bool = false,  // Anywhere in what begins there.
@@ -111,8 +120,9 @@ pub fn split(text: Str, all: [Token]) -> List<Sentence> {
     })
   }
 
-  solvated =
-    Set.of(found.filter(sentence => sentence.has_solvate()).map(sentence => sentence.subject))
+  solvated = Set.of(
+    found.filter(sentence => sentence.solvation().has_solvate).map(sentence => sentence.subject)
+  )
   for edit sentence in found {
     sentence.forms_solvate = solvated.has(sentence.subject)
     sentence.says_hydrate = hydrate_starts.has(sentence.written_start)
@@ -142,8 +152,10 @@ pub fn in_cells(row: Sentence, text: Str) -> List<Sentence> {
     start = end
   }
 
+  solvation = row.solvation()
   for edit sentence in found {
     sentence.is_in_cell = true
+    sentence.row_solvation = solvation
     sentence.subject = row.subject
     sentence.is_pinned = row.is_pinned
     sentence.forms_solvate = row.forms_solvate
@@ -165,12 +177,20 @@ fn rival_of(subject: Subject, all: [Token], text: Str) -> Text? {
   none
 }
 
-pub fn Sentence.has_solvate(self) -> Bool {
-  @tokens.any(token => match token.kind {
-    :formula(given) => not given.solvates.is_empty()
-    :row(row) => row.has_solvate()
-    else => false
-  })
+pub fn Sentence.solvation(self) -> Solvation {
+  var found = @row_solvation
+  for token in @tokens {
+    if token.kind is :formula(given) { found.add(given) }
+    if token.kind is :row(row) and row.formula() is some(given) { found.add(given) }
+  }
+
+  found
+}
+
+fn Solvation.add(edit self, given: WrittenFormula) {
+  if not given.solvates.is_empty() { @has_solvate = true }
+  if given.has_dotted_water() { @has_dotted_water = true }
+  if given.has_bracketed_water { @has_bracketed_water = true }
 }
 
 // A full stop doesn't part the two halves of "Calcd … . Found …".
