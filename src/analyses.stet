@@ -114,6 +114,8 @@ fn read_paired(all: [Token], start: Size) -> Draft? {
 
 // A table's headings leave no doubt about which values were found.
 pub fn Draft.of_row(row: Row) -> Draft {
+  claim every at: Int { result.uses(at) <= row.uses(at) }
+
   var draft = Draft { end: 0, says_found: true }
   for value in row.values {
     match value {

@@ -3,12 +3,14 @@ import scan { Scanner }
 import ./mass_errors { StatedError }
 import ./mentions
 import ./notation { eat_any, is_inline_space, letters }
-import ./span { Span }
+import ./span { Span, is_onward, passed }
 import ./tokens { Label, Number, Pairing }
 import ./written { WrittenFormula }
 
 // Leaves out the spaces, emphasis and comments at each end of a cell.
 pub fn content(cell: Span, text: Str) -> Span {
+  claim cell.start <= result.start and result.end <= cell.end
+
   var input = scan.new(cell.of(text))
   skip_padding(edit input)
   while input.rest.starts_with("<!--") and input.rest.contains("-->") {
@@ -28,6 +30,8 @@ pub fn content(cell: Span, text: Str) -> Span {
 }
 
 fn skip_padding(edit input: Scanner) {
+  claim is_onward(old input, input)
+
   while notation.eat_emphasis(edit input)
     or not input.eat_chars_while(is_inline_space).is_empty() {}
 }
@@ -72,6 +76,10 @@ pub fn compound(cell: Span, text: Str) -> Text? {
 
 // Its heading introduces it, so it's no solvent.
 pub fn formula(cell: Span, text: Str) -> WrittenFormula? {
+  claim if result is some(item) {
+    every at: Int { item.span.uses(at) <= cell.uses(at) }
+  }
+
   inside = content(cell, text)
   var input = scan.new(inside.of(text))
   found = try written.read(edit input)
@@ -85,6 +93,10 @@ pub fn percentage(cell: Span, text: Str) -> Number? { lone_value(cell, text, ["%
 
 // Reads "59.61 (59.50)" or "59.61/59.50".
 pub fn pair(cell: Span, text: Str, pairing: Pairing) -> (Number, Number)? {
+  claim if result is some(item) {
+    every at: Int { item.0.span.uses(at) + item.1.span.uses(at) <= cell.uses(at) }
+  }
+
   inside = content(cell, text)
   var input = scan.new(inside.of(text))
   first = try read_value(edit input, ["%"])
@@ -96,6 +108,10 @@ pub fn pair(cell: Span, text: Str, pairing: Pairing) -> (Number, Number)? {
 }
 
 pub fn error(cell: Span, text: Str, minus: Str) -> StatedError? {
+  claim if result is some(item) {
+    every at: Int { item.span.uses(at) <= cell.uses(at) }
+  }
+
   inside = content(cell, text)
   var input = scan.new(inside.of(text))
   sign = notation.read_sign(edit input)
@@ -107,6 +123,10 @@ pub fn error(cell: Span, text: Str, minus: Str) -> StatedError? {
 }
 
 fn lone_value(cell: Span, text: Str, units: [Str]) -> Number? {
+  claim if result is some(item) {
+    every at: Int { item.span.uses(at) <= cell.uses(at) }
+  }
+
   inside = content(cell, text)
   var input = scan.new(inside.of(text))
   number = try read_value(edit input, units)
@@ -114,6 +134,11 @@ fn lone_value(cell: Span, text: Str, units: [Str]) -> Number? {
 }
 
 fn read_value(edit input: Scanner, units: [Str]) -> Number? {
+  claim is_onward(old input, input)
+  claim if result is some(item) {
+    every at: Int { item.span.uses(at) <= passed(old input, input, at) }
+  }
+
   number = try tokens.read_number(edit input)
   skip_padding(edit input)
   _ = eat_any(edit input, units)

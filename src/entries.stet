@@ -126,6 +126,10 @@ pub fn find(sentence: Sentence) -> List<Entry> {
 
 // Holds a row's analysis to the rules for one in a sentence.
 pub fn finish_analysis(draft: analyses.Draft, row: Sentence) -> Statement? {
+  claim if succeeds and result is some(statement) {
+    every at: Int { statement.uses(at) <= draft.uses(at) }
+  }
+
   var reader = Reader.new(row)
   reader.take_analysis(draft)
 }

@@ -7,8 +7,24 @@ import ./theory { Figure }
 // The span takes in the sign. `minus` is the one that its table uses.
 pub data StatedError { span: Span, is_negative: Bool, size: Figure, minus: Text }
 
+// The text is (found − calculated) / calculated × 10⁶ to this error's decimals, with a sign only if
+// it's below zero.
+pub spec fn StatedError.is_written_as(self, text: Text, found: Figure, calculated: Text) -> Bool {
+  opaque
+  mass = Amount.read(calculated) else return false
+  difference = found.value.units - mass.units
+  any size: Text {
+    theory.is_rounded(size, max(difference, -difference) * 1_000_000, mass.units, @size.places)
+      and text == if difference < 0 and Amount.read(size) != 0 { @minus + size } else { size }
+  }
+}
+
 // Returns none if the error already has the right value, or there's no mass to divide by.
 pub fn StatedError.correction(self, found: Figure, calculated: Str) -> Correction? {
+  claim if result is some(made) {
+    made.span == @span and @is_written_as(made.replacement, found, calculated)
+  }
+
   mass = try Amount.read(calculated)
   if mass <= 0 { return none }
 

@@ -71,6 +71,16 @@ spec fn gives_compound(line: MassLine, ion: Atoms) -> Bool {
   line.owner is :compound or (line.owner is :either and given.charge is none and given.atoms != ion)
 }
 
+// An error is worked out from the measurement, and the mass that another correction writes.
+spec fn writes_error(correction: Correction, all: [Correction], line: MassLine) -> Bool {
+  (some(stated), some(measured), some(given)) =
+    (line.error, line.measured, line.calculated) else return false
+  correction.span == stated.span and any mass in all {
+    mass.span == given.span
+      and stated.is_written_as(correction.replacement, measured.figure, mass.replacement)
+  }
+}
+
 pub spec fn mends_mass_line(
   corrections: [Correction],
   line: MassLine,
@@ -83,6 +93,7 @@ pub spec fn mends_mass_line(
   formula_charge = if gives_compound(line, ion) { none } else { some(charge) }
   writes_right = every correction in corrections {
     writes_formula(correction, line.formula, atoms, formula_charge)
+      or writes_error(correction, corrections, line)
       or (line.calculated is some(given)
         and correction.span == given.span
         and is_mass(correction.replacement, given.places, ion, charge, settings))

@@ -128,9 +128,13 @@ fn entries_in(text: Str, split: [Sentence]) -> List<Entry> {
 }
 
 fn entries_of(sentence: Sentence, text: Str) -> List<Entry> {
-  match sentence.tokens.first()?.kind {
-    some(:row(row)) => row_entries.find(row, sentence, text)
-    else => entries.find(sentence)
+  claim every at: Int {
+    result.sum(entry => entry.statement.uses(at)) <= sentence.uses(at)
+  }
+
+  match sentences.row_in(sentence.tokens) {
+    some(row) => row_entries.find(row, sentence, text)
+    none => entries.find(sentence)
   }
 }
 

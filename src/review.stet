@@ -69,7 +69,14 @@ pub fn review(entry: Entry, declared: Compounds, settings: Settings) -> Findings
       .is_near(measured.figure, settings.tolerances)
   }
 
-  // And so is each percentage of an analysis with no flag.
+  // A mass that's flagged keeps its stated error.
+  claim if not result.flags.is_empty() and entry.statement is :mass_line(line) {
+    every correction in result.corrections {
+      correction.span == line.formula?.span or correction.span == line.calculated?.span
+    }
+  }
+
+  // Each percentage of an analysis with no flag is within tolerance too.
   claim if result.flags.is_empty() and entry.statement is :analysis(analysis) {
     shares = expected_shares(analysis, declared.composition(entry.subject), settings)
     shares.size == analysis.measured.size and every index, given in analysis.measured {

@@ -8,6 +8,12 @@ import ./sentences { Sentence }
 import ./values { Calculated, Measured }
 
 pub fn find(row: Row, whole: Sentence, text: Str) -> List<Entry> {
+  require not whole.tokens.is_empty()
+  claim every byte: Int {
+    result.sum(entry => entry.statement.uses(byte))
+      <= row.uses(byte) + whole.tokens[1..].sum(token => token.kind.value_uses(byte))
+  }
+
   var found = List<Entry>()
   if (statement_of(row, whole) catch problem { some(Statement.unreadable(problem)) })
       is some(statement) {
@@ -21,12 +27,27 @@ pub fn find(row: Row, whole: Sentence, text: Str) -> List<Entry> {
     })
   }
 
-  for sentence in sentences.in_cells(whole, text) { found.append(entries.find(sentence)) }
+  inside = sentences.in_cells(whole, text)
+  for done, sentence in inside {
+    invariant every byte: Int {
+      found.sum(entry => entry.statement.uses(byte))
+        <= row.uses(byte) + inside[..done].sum(earlier => earlier.uses(byte))
+    }
+
+    found.append(entries.find(sentence))
+  }
 
   found
 }
 
 fn statement_of(row: Row, whole: Sentence) -> Statement? {
+  claim if succeeds and result is some(statement) {
+    every at: Int { statement.uses(at) <= row.uses(at) }
+  }
+
+  // A row with a value or a problem is never passed over.
+  claim if succeeds and result is none { row.values.is_empty() and row.problem is none }
+
   if row.problem is some(problem) { fail problem }
   if row.values.is_empty() { return none }
   if row.is_analysis {
@@ -46,6 +67,10 @@ fn statement_of(row: Row, whole: Sentence) -> Statement? {
 }
 
 fn mass_line(row: Row) -> MassLine {
+  claim if succeeds {
+    every at: Int { result.uses(at) <= row.uses(at) }
+  }
+
   label = row.label else panic("a row with a mass and no ion has a problem")
   ion = label.ion else panic("a row whose label can't be read has a problem")
   var line = MassLine { label: label.text, ion, formula: none, calculated: none, measured: none }

@@ -1,5 +1,5 @@
 // Reads the rows of tables into the manuscript's tokens. A row is a paragraph, in which one token
-// holds what its columns say, and then each cell has the tokens of its own text.
+// holds what its columns say, and then each cell with no value has the tokens of its own text.
 import ./cells
 import ./columns { Columns }
 import ./findings { Unchecked }
@@ -8,7 +8,7 @@ import ./mass_errors { StatedError }
 import ./sentences { Subject }
 import ./span { Span }
 import ./tables { Line, Table }
-import ./tokens { Cell, Label, Number, Percentage, Token }
+import ./tokens { Cell, Label, Number, Percentage, Token, total_uses }
 import ./written { Owner, WrittenFormula }
 
 pub type Value =
@@ -19,12 +19,29 @@ pub type Value =
   | calculated_percentage(Percentage)
   | measured_percentage(Percentage)
 
+pub spec fn Value.uses(self, at: Int) -> Int {
+  match self {
+    :formula(given, _) => given.span.uses(at)
+    :calculated_mass(number) | :measured_mass(number) => number.span.uses(at)
+    :error(stated) => stated.span.uses(at)
+    :calculated_percentage(given) | :measured_percentage(given) => given.number.span.uses(at)
+  }
+}
+
 pub data Row {
   compound: Subject? = none,  // It's none if the table has no compound column.
   is_analysis: Bool = false,
   label: Label? = none,
   values: List<Value> = [],
   problem: Unchecked? = none,
+}
+
+pub spec fn Row.uses(self, at: Int) -> Int {
+  opaque
+
+  claim result >= 0
+
+  @values.sum(value => value.uses(at))
 }
 
 pub fn Row.formula(self) -> WrittenFormula? {
@@ -35,28 +52,43 @@ pub fn Row.formula(self) -> WrittenFormula? {
   none
 }
 
+// A row, with the tokens of its cells.
+data ReadRow { row: Row, inside: List<Token> }
+
+spec fn ReadRow.uses(self, at: Int) -> Int { @row.uses(at) + total_uses(@inside, at) }
+
 // The tokens of a manuscript, as far as `end`.
 type Stream { tokens: List<Token> = [], end: Size = 0 }
+  claim every at: Int {
+    total_uses(@tokens, at) <= if at < @end { 1 } else { 0 }
+  }
 
 pub fn tokenize(text: Str, all: [Table]) -> List<Token> {
+  // No byte is in two values or labels.
+  claim every at: Int {
+    result.sum(token => token.kind.value_uses(at)) + result.sum(token => token.kind.label_uses(at))
+      <= 1
+  }
+
   var stream = Stream {}
   for given in all {
     layout = columns.read(given, text) else continue
-    stream.add_unread(given.header, text, Row {})
+    stream.add_row(given.header, text, unread_row(given.header, text, none))
     var compound: Subject? = none
     for line in given.body {
       if line.cells.size == layout.roles.size {
         compound = compound_of(line, text, layout, compound)
-        stream.add_row(line, text, layout, compound)
+        stream.add_row(line, text, read_row(line, text, layout, compound))
       } else {
         compound = none
         problem = Unchecked { reason: "this row's cells don't match the header" }
-        stream.add_unread(line, text, Row { problem })
+        stream.add_row(line, text, unread_row(line, text, problem))
       }
     }
   }
 
   stream.add_prose(text, text.size)
+  proof tokens.uses_are_values_or_labels(stream.tokens)
   stream.tokens
 }
 
@@ -72,27 +104,44 @@ fn Stream.add_prose(edit self, text: Str, end: Size) {
 }
 
 // The prose before a row takes in its first pipe, which shows that a title above it has ended.
-fn Stream.add_line(edit self, line: Line, text: Str, take row: Row, take inside: List<Token>) {
-  start = line.cells[0].start
+fn Stream.add_row(edit self, line: Line, text: Str, take read: ReadRow) {
+  proved require every at: Int { read.uses(at) <= line.uses_before(line.cells.size, at) }
+
+  Span { start, end } = line.inside()
   @add_prose(text, start)
   @tokens.push(Token { kind: :paragraph_start, start, gap: :space })
-  @tokens.push(Token { kind: :row(Frozen.of(row)), start, gap: :space })
-  @tokens.append(inside)
-  @end = line.span.end
+  @tokens.push(Token { kind: :row(Frozen.of(read.row)), start, gap: :space })
+  @tokens.append(read.inside)
+  @end = end
 }
 
 // Such a line has no values or whole lines, but its labels and declarations still count.
-fn Stream.add_unread(edit self, line: Line, text: Str, take row: Row) {
-  @add_line(line, text, row, line.cells.flat_map(cell => cell_tokens(cell, text, is_prose: false)))
+fn unread_row(line: Line, text: Str, take problem: Unchecked?) -> ReadRow {
+  claim every at: Int { result.uses(at) <= line.uses_before(line.cells.size, at) }
+
+  var inside = List<Token>()
+  for done, cell in line.cells {
+    invariant every at: Int { total_uses(inside, at) <= line.uses_before(done, at) }
+
+    inside.append(cell_tokens(cell, text, is_prose: false))
+  }
+
+  ReadRow { row: Row { problem }, inside }
 }
 
-fn Stream.add_row(edit self, line: Line, text: Str, layout: Columns, compound: Subject?) {
+fn read_row(line: Line, text: Str, layout: Columns, compound: Subject?) -> ReadRow {
+  claim every at: Int { result.uses(at) <= line.uses_before(line.cells.size, at) }
+
   is_analysis = layout.roles.any(role => role is :percentage(_, _))
   var row = Row { compound, is_analysis, label: layout.label }, inside = List<Token>()
   has_data =
     is_filled(line, text, layout, role => role is :formula(_) | :mass(_) | :percentage(_, _))
   needs_ion = is_filled(line, text, layout, role => role is :ion | :formula(:ion) | :mass(_))
   for at, cell in line.cells {
+    invariant every byte: Int {
+      row.uses(byte) + total_uses(inside, byte) <= line.uses_before(at, byte)
+    }
+
     role = layout.roles[at]
     found = read_values(role, cell, text, layout.minus)
     if role is :ion { row.label = cells.label(cell, text) }
@@ -106,11 +155,15 @@ fn Stream.add_row(edit self, line: Line, text: Str, layout: Columns, compound: S
       row.problem = Unchecked { reason: "this row's \"{layout.headings[at]}\" cell can't be read" }
     }
 
-    inside.append(cell_tokens(cell, text, is_prose: role is :other))
-    if has_data and found is some(given) { row.values.extend(given) }
+    if has_data and found is some(given) and not given.is_empty() {
+      row.values.extend(given)
+      inside.append(mentions_in(cell, text))
+    } else {
+      inside.append(cell_tokens(cell, text, is_prose: role is :other))
+    }
   }
 
-  @add_line(line, text, row, inside)
+  ReadRow { row, inside }
 }
 
 // Says whether there's anything in a cell whose role passes the test.
@@ -159,7 +212,18 @@ fn read_values(role: Role, cell: Span, text: Str, minus: Str) -> List<Value>? {
 }
 
 fn cell_tokens(cell: Span, text: Str, is_prose: Bool) -> List<Token> {
+  claim every at: Int { total_uses(result, at) <= cell.uses(at) }
+
   var found = tokens.tokenize_part(text, cell)
   found[0].kind = :cell(Cell { end: cell.end, is_prose })
   found
+}
+
+// A value may have a pin or a declaration in a comment beside it.
+fn mentions_in(cell: Span, text: Str) -> List<Token> {
+  claim every at: Int { total_uses(result, at) == 0 }
+
+  found =
+    cell_tokens(cell, text, is_prose: false).filter(token => token.kind is :cell(_) | :mention(_))
+  if found.size > 1 { found } else { [] }
 }

@@ -57,6 +57,11 @@ test "a pin decides only where there's no compound cell" {
   expect_corrected(text.replace("No.", "Peak"), "111.1111", "411.1802")
 }
 
+test "a pin beside a value counts after an empty cell" {
+  text = "Compound 2 = C24H26O6\n\n| Note | C calcd | C found |\n|-|-|-|\n| | 11.11 <!-- compound 2 --> | |"
+  expect_corrected(text, "11.11", "70.23")
+}
+
 test "a title just above a table puts its section in doubt" {
   text = "**Rutin (2)**\n| Ion | Calcd | Found |\n|-|-|-|\n| [M+H]+ | 111.1111 | |"
   expect refreshed(text).starts_with("{text}\n! not checked: it could be about compound 1 or 2")

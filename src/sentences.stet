@@ -4,7 +4,7 @@ import ./hydrates
 import ./mentions { Mention }
 import ./notation
 import ./rows { Row }
-import ./tokens { Token }
+import ./tokens { Cell, Token }
 import ./written { WrittenFormula }
 
 pub type Subject = unnamed | one(Text) | several(Text, Text)
@@ -66,14 +66,11 @@ pub fn split(text: Str, all: [Token]) -> List<Sentence> {
         <= all[..start].sum(token => token.kind.value_uses(at))
     }
 
-    row = if all.get(start + 1)?.kind is some(:row(given)) { some(given) } else { none }
-    if row is not none and end < all.size and all[end].kind is not :paragraph_start { continue }
-    if end < all.size and (not starts_with_break(text, all[end..]) or is_in_found_list(all, end)) {
-      continue
-    }
+    if end < all.size and not ends_at(text, all, start, end) { continue }
 
     (opener, body) = (all[start], all[start + 1..end])
-    kept = body.filter(token => row is not none or token.kind is not :mention(_) | :sentence_end)
+    row = row_in(body)
+    kept = kept_tokens(body, is_row: row is not none)
 
     // Without this step, the proof needs a long search.
     prove every at: Int {
@@ -131,32 +128,61 @@ pub fn split(text: Str, all: [Token]) -> List<Sentence> {
   found
 }
 
+pub fn row_in(body: [Token]) -> Frozen<Row>? {
+  if body.first() is some(token) and token.kind is :row(row) { row } else { none }
+}
+
+fn ends_at(text: Str, all: [Token], start: Size, end: Size) -> Bool {
+  if all[start + 1].kind is :row(_) { return all[end].kind is :paragraph_start }
+  starts_with_break(text, all[end..]) and not is_in_found_list(all, end)
+}
+
+// A row needs them all, for its cells to be split in their turn.
+fn kept_tokens(body: [Token], is_row: Bool) -> List<Token> {
+  claim every at: Int {
+    result.sum(token => token.kind.value_uses(at)) <= body.sum(token => token.kind.value_uses(at))
+  }
+
+  body.filter(token => is_row or token.kind is not :mention(_) | :sentence_end)
+}
+
 // Returns the sentences in those of a row's cells that have no role.
 pub fn in_cells(row: Sentence, text: Str) -> List<Sentence> {
-  all = row.tokens[..]
+  claim every at: Int {
+    result.sum(sentence => sentence.uses(at))
+      <= row.tokens[1..].sum(token => token.kind.value_uses(at))
+  }
+
+  all = row.tokens[1..]
+  solvation = row.solvation()
   var found = List<Sentence>(), start = 0
   for end in 1..=all.size {
-    if end < all.size and all[end].kind is not :cell(_) { continue }
-    if all[start].kind is :cell(cell) and cell.is_prose {
-      var inside = split(text[..cell.end], all[start..end])
-      rival = if row.is_pinned {
-        none
-      } else {
-        row.rival else rival_of(row.subject, all[start..end], text)
-      }
-
-      for edit sentence in inside { sentence.rival = rival }
-      found.append(inside)
+    invariant 0 <= start <= all.size and every at: Int {
+      found.sum(sentence => sentence.uses(at))
+        <= all[..start].sum(token => token.kind.value_uses(at))
     }
 
+    if end < all.size and all[end].kind is not :cell(_) { continue }
+    found.append(in_cell(all[start..end], row, solvation, text))
     start = end
   }
 
-  solvation = row.solvation()
+  found
+}
+
+fn in_cell(all: [Token], row: Sentence, solvation: Solvation, text: Str) -> List<Sentence> {
+  claim every at: Int {
+    result.sum(sentence => sentence.uses(at)) <= all.sum(token => token.kind.value_uses(at))
+  }
+
+  :cell(Cell { end, is_prose: true }) = all[0].kind else return []
+  rival = if row.is_pinned { none } else { row.rival else rival_of(row.subject, all, text) }
+  var found = split(text[..end], all)
   for edit sentence in found {
     sentence.is_in_cell = true
     sentence.row_solvation = solvation
     sentence.subject = row.subject
+    sentence.rival = rival
     sentence.is_pinned = row.is_pinned
     sentence.forms_solvate = row.forms_solvate
     sentence.says_hydrate = row.says_hydrate

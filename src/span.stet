@@ -10,6 +10,11 @@ pub fn Span.of(self, text: Str) -> Str { text[@start..@end] }
 // Turns a span in a piece of the manuscript, which begins at `by`, into one in the whole.
 pub fn Span.shifted(self, by: Size) -> Span { Span { start: @start + by, end: @end + by } }
 
+// The same, for a span that only proofs can read.
+pub spec fn Span.placed_in(self, piece: Span) -> Span {
+  Span { start: min(piece.start + @start, piece.end), end: min(piece.start + @end, piece.end) }
+}
+
 // 1 if the byte at this offset is in the span, so that a sum says how many spans it's in.
 pub spec fn Span.uses(self, at: Int) -> Int {
   if @start <= at < @end { 1 } else { 0 }

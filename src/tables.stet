@@ -13,6 +13,17 @@ import ./tokens
 pub type Style = pipes | grid | spaces
 
 pub data Line { span: Span, cells: List<Span> }
+  where every at in 1..cells.size { cells[0].start <= cells[at - 1].end <= cells[at].start }
+
+// From the start of its first cell to the end of its last.
+pub fn Line.inside(self) -> Span {
+  Span { start: @cells[0].start, end: @cells[@cells.size - 1].end }
+}
+
+// 1 if the byte at this offset is in the first `count` cells, or between them.
+pub spec fn Line.uses_before(self, count: Int, at: Int) -> Int {
+  if 1 <= count <= @cells.size and @cells[0].start <= at < @cells[count - 1].end { 1 } else { 0 }
+}
 
 pub data Table { style: Style, header: Line, body: List<Line> }
 

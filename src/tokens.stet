@@ -68,6 +68,7 @@ pub spec fn Kind.value_uses(self, at: Int) -> Int {
     :number(number) => number.span.uses(at)
     :percentage(given) => given.uses(at)
     :formula(given) => given.span.uses(at)
+    :row(row) => row.uses(at)
     else => 0
   }
 }
@@ -89,6 +90,15 @@ pub data Token {
   follows_stop: Bool = false,   // It comes just after a semicolon or a full stop.
   is_word: Bool = false,        // It's prose, and not a unit or a sign such as "]" or "Δ".
   depth: Int = 0,               // Brackets opened, less those closed, up to the end of it.
+}
+
+pub spec fn total_uses(all: [Token], at: Int) -> Int { all.sum(token => token.kind.uses(at)) }
+
+pub proof fn uses_are_values_or_labels(all: [Token]) {
+  claim every at: Int {
+    total_uses(all, at)
+      == all.sum(token => token.kind.value_uses(at)) + all.sum(token => token.kind.label_uses(at))
+  }
 }
 
 // How many numbers and formulas in the first `count` tokens have the byte at this offset.
@@ -159,8 +169,7 @@ fn is_prose_word(text: Str) -> Bool { text[0].is_letter() and not units.has(text
 pub fn tokenize(text: Str) -> List<Token> {
   // No byte is in two numbers, formulas or labels.
   claim every at: Int {
-    result.sum(token => token.kind.value_uses(at)) + result.sum(token => token.kind.label_uses(at))
-      <= 1
+    total_uses(result, at) <= if 0 <= at < text.size { 1 } else { 0 }
   }
 
   var input = scan.new(text), dropped = Dropped {}
@@ -172,8 +181,9 @@ pub fn tokenize(text: Str) -> List<Token> {
   var square_depth: Int? = none
 
   while not input.is_at_end() {
+    invariant input.text.size == text.size
     invariant every at: Int {
-      found.sum(token => token.kind.uses(at)) <= if at < input.offset() { 1 } else { 0 }
+      total_uses(found, at) <= if 0 <= at < input.offset() { 1 } else { 0 }
     }
 
     start = input.offset()
@@ -217,20 +227,32 @@ pub fn tokenize(text: Str) -> List<Token> {
 
 // Reads one stretch of a manuscript as if there were nothing around it.
 pub fn tokenize_part(text: Str, part: Span) -> List<Token> {
+  claim every at: Int { total_uses(result, at) <= part.uses(at) }
+
   var found = tokenize(part.of(text))
-  for edit token in found {
+  if part.start == 0 { return found }
+
+  spec unshifted = found
+  for done, edit token in found {
+    invariant every at: Int {
+      total_uses(found[..done], at) <= total_uses(unshifted[..done], at - part.start)
+    }
+
     token.start += part.start
-    token.kind.shift(part.start)
+    token.kind.place_in(part)
   }
 
   found
 }
 
-fn Kind.shift(edit self, by: Size) {
+fn Kind.place_in(edit self, part: Span) {
+  claim every at: Int { @uses(at) <= (old self).uses(at - part.start) }
+
+  by = part.start
   match edit self {
     :number(number) => number.span = number.span.shifted(by)
     :formula(given) => given.span = given.span.shifted(by)
-    :label(label) => label.span = proof_only(label.span.shifted(by))
+    :label(label) => label.span = proof_only(label.span.placed_in(part))
     :percentage(given) => {
       given.number.span = given.number.span.shifted(by)
       if given.partner is some(partner) {
@@ -238,6 +260,7 @@ fn Kind.shift(edit self, by: Size) {
           Frozen.of(Partner { pairing: partner.pairing, number: partner.number.shifted(by) })
       }
     }
+    :row(_) => panic("text by itself has no rows")
     else => {}
   }
 }
@@ -247,6 +270,8 @@ pub fn Number.shifted(self, by: Size) -> Number { Number { ..self, span: @span.s
 // At the start of a line, says whether a new block begins. A list's item and a table's row are
 // paragraphs of their own.
 pub fn block_start(edit input: Scanner) -> Kind? {
+  claim is_onward(old input, input)
+
   _ = input.eat_chars_while(is_inline_space)
   if not input.eat_while("#").is_empty() { return :heading_start }
   if input.peek() == '\n' or eat_any(edit input, ["- ", "* ", "|"]) { return :paragraph_start }
