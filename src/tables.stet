@@ -88,7 +88,7 @@ fn body_in(below: [Span], text: Str, style: Style) -> [Span] {
     var input = scan.new(line)
     is_header = below.get(at + 1) is some(next)
       and style_of_rule(next.of(text)) is not none
-      and headings.compares_values(line)
+      and may_be_header(line)
     if is_header
         or line.chars.all(is_margin)
         or tokens.block_start(edit input) is some(:heading_start) {
@@ -99,6 +99,12 @@ fn body_in(below: [Span], text: Str, style: Style) -> [Span] {
   }
 
   below[..size]
+}
+
+// A row may have both words too, in a whole line with its values.
+fn may_be_header(line: Str) -> Bool {
+  headings.compares_values(line)
+    and not any at in 0..line.size { line.bytes[at..] is ['0'..='9', '.', '0'..='9', ..] }
 }
 
 fn split(line: Span, text: Str, style: Style, is_quoted: Bool) -> Line {

@@ -35,6 +35,11 @@ test "another header of values begins another table" {
     == ["calcd,found;1,2", "found,calcd;3,4"]
 }
 
+test "a whole line above a row of dashes is no header" {
+  expect outline("|a|b|\n|-|-|\n|1|calcd 1.5, found 1.6|\n|-|-|")
+    == ["a,b;1,calcd 1.5, found 1.6;-,-"]
+}
+
 test "words that stand alone below the header get the table one flag" {
   text = each(
     "| Value | Carbon |\n|-|-|\n| FIRST | 59.16 |\n| SECOND | 58.50 |",
