@@ -99,7 +99,10 @@ fn compound_of(line: Line, text: Str, layout: Columns, above: Subject?) -> Subje
 }
 
 fn Stream.add_prose(edit self, text: Str, end: Size) {
-  @tokens.append(tokens.tokenize_part(text, Span { start: @end, end }))
+  found = tokens.tokenize_part(text, Span { start: @end, end })
+
+  // The first stretch may be all of a long paper, and appending would copy it.
+  if @tokens.is_empty() { @tokens = found } else { @tokens.append(found) }
   @end = end
 }
 
