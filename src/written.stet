@@ -220,6 +220,7 @@ pub fn WrittenFormula.solvated(self, compound: Atoms) -> Sample {
   molecules = common_multiple(@solvates)
   var sample = Atoms().plus(molecules, compound)
   for at, solvate in @solvates {
+    // The sample has the compound, and the solvates so far.
     invariant every symbol: Text {
       sample.count(symbol)
         == molecules * compound.count(symbol)
