@@ -1,9 +1,7 @@
 # Notes
 
 ## Open questions
-- **Should a table be corrected where it names another compound and no compound cell settles it?** Here it isn't, since rules 6 and 7 outrank the ticket. That's a row like `| Rutin (2) | … |` with no compound column, in compound 1's section, or a whole line whose own cell names another compound. It's flagged if it needs a correction, until it has a pin.
-- **Should a pin outrank a row's compound cell?** Here a row whose pin and cell disagree is flagged and left.
-- **Is every "ppm" column a mass error?** Here one whose heading has H, C, "NMR", "shift", "content" or "concentration" isn't, since rule 1 outranks the ticket. A measurement under any other "ppm" heading would be recalculated as an error.
+- **Should `--decimals` round measured masses too?** The ticket says "the masses in my mass lines and table rows". Here only calculated ones change, since rule 1 outranks the ticket. A measured mass with other decimals stays as written, and gets no flag for that.
 
 ## Rules that must always hold
 1. A value that I measured is never changed.
@@ -24,6 +22,8 @@
 16. Whatever the order of a table's columns, no measured cell or label ever changes.
 17. A row is corrected only from its own compound and ion.
 18. Every value in a measured column is compared with theory, or I'm told it wasn't.
+19. A second run with the same options corrects nothing.
+20. Without `--decimals`, every mass keeps its number of decimals.
 
 ## Other rules
 - A value after "calcd" is flagged and left if a "found" with no value of its own comes after it in its clause, as in `303.0502 [M+H]+ (found)`. So is one that may be the next peak, after `; m/z` or "and" in a line that has its measurement. After `calcd m/z` or `calcd for C15H11O7, m/z` in such a line, it's the calculated value.
@@ -32,7 +32,8 @@
 - A heading has `#`, an underline or an `<h2>`-style tag. A paragraph that only ends like a title, as `**Rutin (2)**` does, puts the rest of another compound's section in doubt.
 - A number by itself can end a name if it's one digit, or two after a word like "saponin" or "alkaloid". A longer one is taken for a peak, with its intensity.
 - An intensity that opens a bracket may have a percent sign, and the bracket may be square. The mass before it needs two digits, so the 100 in `Figure 3 (100 [M+H]+)` is a measurement.
-- A calculated value keeps its number of decimals, and a half rounds up. One with no decimals is flagged and left, since it may be a nominal mass or a compound's number.
+- A calculated value is rounded once, from the exact theory, and a half rounds up. It keeps its number of decimals, unless it's a mass with two or more and `--decimals` is given. One with no decimals is flagged and left, since it may be a nominal mass or a compound's number.
+- A change of decimals is a correction like any other. So an entry that would be flagged and left for a wrong mass is flagged and left for one with other decimals, even if it passes without `--decimals`.
 - A measurement is compared with the unrounded theory, and the edge of a tolerance is inside it. No allowance is made for the measurement's own rounding, so 325.03 is flagged against 325.0319.
 - A line's formula and calculated value follow its label, even when its measurement is flagged, unless the formula is two or more carbons out. Isotopes count as carbons, and solvates don't.
 - A mass line doesn't vouch for a molecular formula in the same sentence, since each is an entry of its own.
@@ -57,7 +58,8 @@
 - A label that can't be read, such as `M+Na`, still makes its column the ion column, and counts as a second ion in a heading.
 - A cell may have its unit (`Da`, `amu`, `u`, `%` or `ppm`), and comments at either end. An intensity, a footnote's letter or half a pair can't be read.
 - A compound cell may also be like `Compound 2`, `2a` or `S1`. A dash there can't be read. Nor can an empty one in the first row, or under a row whose compound is unknown or whose cells don't match.
-- A row with only a compound, an ion or an error is no entry. A pin counts in any cell, for that row alone.
+- A row with only a compound, an ion or an error is no entry. A pin counts in any cell, for that row alone. A row whose pin and compound cell disagree is flagged and left.
+- A "ppm" heading names a shift or a content if it has H, C, "NMR", "shift", "content" or "concentration". A "ppm" column that isn't the error has no role, even if it says "found" or has an ion's label in a cell.
 - A table's percentages count as an analysis even with no carbon, formula or "Anal."
 - In a column with no role, a number is bare unless it has a label, "calcd" or "found", so `m/z 153.0182` gets no flag.
 - Me, Et, Pr, Bu, Ph, Ac, Ts, ACN, FA, TFA and DMSO are groups and solvents, and never elements. `HAc` is acetic acid after a solvate's dot too, but only by itself, so `NHAc` keeps its acetyl group.
