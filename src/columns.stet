@@ -72,11 +72,12 @@ pub fn roles(given: Table, text: Str) -> List<Role> {
     }
   }
 
-  var found = given.header.cells.map(cell => headings.role(cells.content(cell, text).of(text)))
+  spelled = given.header.cells.map(cell => cells.content(cell, text).of(text))
+  var found = spelled.map(heading => headings.role(heading))
   leftmost = found.find(:compound)
   for at, edit role in found {
     if role is :compound and leftmost != at { role = :other }
-    if role is :other and with_label.has(at) { role = :ion }
+    if role is :other and with_label.has(at) and not headings.says_ppm(spelled[at]) { role = :ion }
   }
 
   found

@@ -69,8 +69,8 @@ fn plain(heading: Str) -> Text {
 pub fn role(heading: Str) -> Role {
   words = words_in(heading)
   if plain(heading).trim_suffix(".") is "no" | "compound" | "compd" { return :compound }
-  if words.has("ppm") {
-    return if is_measured_in_ppm(heading) { :other } else { :error }
+  if says_ppm(heading) {
+    return if names_error(heading) and not is_measured_in_ppm(heading) { :error } else { :other }
   }
 
   if not words.any(word => word is "formula" | "formulas" | "formulae") {
@@ -80,6 +80,21 @@ pub fn role(heading: Str) -> Role {
   :formula(
     if words.has("ion") { :ion } else if words.has("molecular") { :compound } else { :either }
   )
+}
+
+pub fn says_ppm(heading: Str) -> Bool { words_in(heading).has("ppm") }
+
+const error_words: List<Text> = [
+  "error", "err", "diff", "difference", "deviation", "accuracy", "delta",
+]
+
+// Markdown may put a backslash before a bracket.
+const bracket_marks = ascii_set(`()[]{}\`)
+
+fn names_error(heading: Str) -> Bool {
+  plain(heading).trim_chars(bracket_marks) == "ppm"
+    or heading.chars.any(char => char is 'Δ' | '∆' | 'δ')
+    or words_in(heading).any(word => error_words.has(word))
 }
 
 // A shift or a content isn't a mass's error, and must never be recalculated as one.

@@ -1,6 +1,7 @@
 test "a heading takes the first role that fits" {
   expect role(each("No", "no.", "**COMPOUND**", "<i>Compd</i>.")) == :compound
-  expect role(each("Δppm", "δ (ppm)", "Found − calcd (PPM)", "[M+H]+ formula error, ppm")) == :error
+  expect role(each("Δppm", "δ (ppm)", "Diff. found − calcd (PPM)", "[M+H]+ formula error, ppm"))
+    == :error
   expect role(each("Ion formula", "Molecular ion formula")) == :formula(:ion)
   expect role("Calcd *molecular* formula") == :formula(:compound)
   expect role(each("FORMULA", "Composition formula")) == :formula(:either)
@@ -39,4 +40,27 @@ test "values that would need a guess are unclear" {
 
 test "what was measured in ppm is no error" {
   expect role(each("δH (ppm)", "¹³C (ppm)", "Shift, ppm", "Content (ppm)")) == :other
+  expect role(each("Δδ (¹H, ppm)", "Shift difference (ppm)", "Content error (ppm)")) == :other
+}
+
+test "a ppm column is the error if it says nothing else, or says so" {
+  expect role(each("ppm", "(PPM)", "[ *ppm* ]", `\[ppm\]`, "<b>\{ppm}</b>")) == :error
+  expect role(each("Δ", "∆", "δ") + each("ppm", "m (ppm)")) == :error
+  word = each("Error", "err.", "DIFF", "*difference*", "deviation", "accuracy", "Delta")
+  expect role(each("Mass {word} (ppm)", "ppm {word}")) == :error
+}
+
+test "any other ppm column has no role" {
+  heading = each(
+    "LOD (ppm)",
+    "ppm in bark",
+    "ppm (2019)",
+    "µ (ppm)",
+    "Berry (ppm)",
+    "Diffusate (ppm)",
+    "Found (ppm)",
+    "Found − calcd (PPM)",
+    "Formula (ppm)",
+  )
+  expect role(heading) == :other
 }

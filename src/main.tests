@@ -620,3 +620,28 @@ test "an error is recalculated with its mass, if the measurement fits" with scen
     """
   with_tool(() => expect_run(text, report, 1, as_reported(text, report)))
 }
+
+test "only a ppm column that's headed as an error is recalculated" with scenarios {
+  text = three_compounds + """
+    | No. | Ion | Calcd | Found | Amount in bark (ppm) |
+    |-|-|-|-|-|
+    | 1 | [M+H]+ | 303.0505 | 303.0502 | 125.4 |
+
+    | No. | Ion | Calcd | Found | LOD (ppm) | Diff. (ppm) |
+    |-|-|-|-|-|-|
+    | 2 | [M+H]+ | 411.1808 | 411.1805 | 0.05 | -0.7 |
+
+    | No. | Ion | Calcd | Found | ppm |
+    |-|-|-|-|-|
+    | 3 | [M-H]- | 463.0877 | 463.0885 | 1.7 |
+    """
+  report = """
+    paper:9: corrected m/z of [M+H]+: 303.0505 -> 303.0499
+    paper:13: corrected m/z of [M+H]+: 411.1808 -> 411.1802
+    paper:13: corrected error in ppm: -0.7 -> 0.7
+    paper:17: corrected m/z of [M-H]-: 463.0877 -> 463.0882
+    paper:17: corrected error in ppm: 1.7 -> 0.6
+    3 entries, 5 corrections, 0 flags
+    """
+  with_tool(() => expect_run(text, report, 0, as_reported(text, report)))
+}

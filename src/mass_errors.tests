@@ -42,3 +42,9 @@ test "an error that can't be read leaves its row" {
   text = row("111.1111", "303.0502", each("<1", "±0.5", "0,7", "+-1"))
   expect refreshed(text) == "{text}\n! not checked: this row's \"ppm\" cell can't be read"
 }
+
+test "whatever another ppm column holds, it's kept, and doesn't stop its row" {
+  cell = each("9.9", "<0.05", "[M+Na]+")
+  text = row("111.1111", "303.0502", cell).replace("ppm", "LOD (ppm)")
+  expect refreshed(text) == text.replace("111.1111", "303.0499")
+}
