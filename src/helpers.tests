@@ -3,6 +3,7 @@ import ./formula
 import ./masses { MassTable }
 import ./refresh
 import ./review { Settings }
+import ./theory { MassPlaces }
 
 pub const masses_csv: [u8] = embed "../example/masses.csv"
 
@@ -20,8 +21,8 @@ pub const pin = "<!-- compound 1 --> "
 pub const table_flag = "! not checked: a table's columns aren't read"
 
 // Refreshes text about quercetin, and returns what it becomes, followed by a line for each flag.
-pub fn refreshed(text: Str) -> Text {
-  outcome = refresh.refresh(heading + text, Settings { mass_table: sample_table() })
+pub fn refreshed(text: Str, decimals: MassPlaces? = none) -> Text {
+  outcome = refresh.refresh(heading + text, Settings { mass_table: sample_table(), decimals })
   flags = outcome.findings.flags.map(flag => "\n! {flag.message}").join("")
   outcome.revised.utf8_lossy().trim_prefix(heading) + flags
 }

@@ -7,7 +7,7 @@ import ./masses
 import ./refresh { Refreshed }
 import ./report
 import ./review { ListedIon, Settings }
-import ./theory { Ppm, Tolerances, Unsigned }
+import ./theory { MassPlaces, Ppm, Tolerances, Unsigned }
 
 type IonLabel = Text where ion.parse(it) is not none, "must be a label such as [M+K]+"
 
@@ -22,6 +22,7 @@ data Options {
   low_resolution: Unsigned = 0.5,  // the tolerance for a mass with fewer
   percent: Unsigned = 0.4,         // the tolerance for an element's percentage
   ignore_electrons: Bool,          // don't adjust an ion's mass for its electrons
+  decimals: MassPlaces?,           // give calculated masses N decimals, unless they have only one
 }
 
 Options is cli.Cli {
@@ -46,6 +47,7 @@ fn read_settings(options: Options) -> Settings {
       percent: options.percent,
     },
     electron: if options.ignore_electrons { 0 } else { theory.electron_mass },
+    decimals: options.decimals,
     listed_ions: options.ion.map(label => {
       ListedIon { label, ion: ion.parse(label) else panic("an IonLabel can be parsed") }
     }),
@@ -106,6 +108,7 @@ fn main() -> u8 {
         and settings.tolerances.low_resolution == given.low_resolution
         and settings.tolerances.percent == given.percent
         and settings.electron == if given.ignore_electrons { 0 } else { theory.electron_mass }
+        and settings.decimals == given.decimals
     }
   }
 

@@ -100,6 +100,12 @@ test "bad input stops the run before anything is written" with scenarios {
       ("paper -m twice", "twice: C is listed twice"),
       ("paper -m table --ion M+H", "must be a label such as [M+K]+"),
       ("paper -m table --ppm -1", "can't be negative"),
+      ("paper -m table --decimals 1", "--decimals"),
+      ("paper -m table --decimals 7", "must be a whole number from 2 to 6"),
+      ("paper -m table --decimals -4", "--decimals"),
+      ("paper -m table --decimals 4.0", "--decimals"),
+      ("paper -m table --decimals four", "--decimals"),
+      ("paper -m table --decimals", "--decimals"),
     ] {
       refused = run_command(arguments)
       expect refused.exit_code == 2 and refused.stderr.contains(message)
@@ -644,4 +650,84 @@ test "only a ppm column that's headed as an error is recalculated" with scenario
     3 entries, 5 corrections, 0 flags
     """
   with_tool(() => expect_run(text, report, 0, as_reported(text, report)))
+}
+
+test "--decimals rounds each accurate mass once, from its theory" with scenarios {
+  text = three_compounds + """
+    HRESIMS m/z 303.0502 [M+H]+ (calcd for C15H11O7, 303.050).
+    HRMS (ESI) m/z: [M+Na]+ Calcd for C15H10O7Na 325.03187; Found 325.0321.
+    HRESIMS m/z 301.0352 [M-H]- (calcd for C15H9O7, 301.0354).
+    HRESIMS m/z 150.0142 [M-2H]2- (calcd for C15H8O7, 150.01405).
+    ESIMS m/z 303.1 [M+H]+ (calcd 303.9).
+    Anal. Calcd for C15H10O7·2H2O (338.27): C, 53.26; H, 4.17. Found: C, 53.11; H, 4.20.
+    """
+  report = """
+    paper:7: corrected m/z of [M+H]+: 303.050 -> 303.0499
+    paper:8: corrected m/z of [M+Na]+: 325.03187 -> 325.0319
+    paper:10: corrected m/z of [M-2H]2-: 150.01405 -> 150.0140
+    paper:11: corrected m/z of [M+H]+: 303.9 -> 303.0
+    6 entries, 4 corrections, 0 flags
+    """
+  revised = text
+    .replace("303.050)", "303.0499)")
+    .replace("325.03187", "325.0319")
+    .replace("150.01405", "150.0140")
+    .replace("303.9", "303.0")
+  with_tool(() => {
+    expect_run(text, report, 0, revised, " --decimals 4")
+    expect_run(revised, "6 entries, 0 corrections, 0 flags", 0, options: " --decimals 4 --check")
+  })
+}
+
+test "--check reports a row's change of decimals, with its error" with scenarios {
+  text = three_compounds + """
+    | No. | tR (min) | Ion | Calcd | Found | Error (ppm) |
+    |-|-|-|-|-|-|
+    | 1 | 9.772 | [M+H]+ | 303.05 | 303.0502 | 0.7 |
+    | 2 | 18.42 | [M+H]+ | **411.18022** | 411.1805 | 0.68 |
+    | | | [M+Na]+ | 433.162 | n.d. | – |
+    | 3 | 6.351 | [M-H]- | 463.0882 | 463.0885 | 0.6 |
+
+    | No. | C calcd | C found |
+    |-|-|-|
+    | 2 | 70.23 | 70.11 |
+    """
+  report = """
+    paper:9: would correct m/z of [M+H]+: 303.05 -> 303.0499
+    paper:9: would correct error in ppm: 0.7 -> 1.0
+    paper:10: would correct m/z of [M+H]+: 411.18022 -> 411.1802
+    paper:10: would correct error in ppm: 0.68 -> 0.73
+    paper:11: would correct m/z of [M+Na]+: 433.162 -> 433.1622
+    5 entries, 5 corrections, 0 flags
+    """
+  with_tool(() => expect_run(text, report, 1, options: " --decimals 4 --check"))
+}
+
+test "--decimals follows the label, and leaves another substance's line" with scenarios {
+  text = three_compounds.replace("Quercetin (1)", "Isoquercitrin (3)") + """
+    HRESIMS m/z 231.041 [M-2H]2- (calcd for C21H18O12, 231.0405).
+    HRESIMS m/z 487.085 [M+H]+ (calcd for C21H20O12, 465.1028).
+    HRMS [M+Na]+ calcd for C21H20O12Na 487.08.
+    HRMS [M+Na]+ calcd for C6H12O6Na 203.0526.
+    """
+  report = """
+    paper:7: corrected m/z of [M-2H]2-: 231.0405 -> 231.040
+    paper:8: FLAG: found 487.085 is 47263.2 ppm above 465.103 for [M+H]+; it would fit [M+Na]+ (487.085)
+    paper:8: corrected formula of [M+H]+: C21H20O12 -> C21H21O12
+    paper:8: corrected m/z of [M+H]+: 465.1028 -> 465.103
+    paper:9: corrected m/z of [M+Na]+: 487.08 -> 487.085
+    paper:10: FLAG: not checked: C6H12O6Na may be another substance's, so number it or add <!-- compound N --> to it
+    4 entries, 4 corrections, 2 flags
+    """
+  with_tool(() => expect_run(text, report, 1, as_reported(text, report), " --decimals 3"))
+}
+
+test "--decimals goes up to six" with scenarios {
+  text = three_compounds.replace("Quercetin (1)", "Mangostin (2)")
+    + "HRMS [M+H]+ calcd for C24H27O6 411.1802."
+  report = """
+    paper:7: corrected m/z of [M+H]+: 411.1802 -> 411.180215
+    1 entry, 1 correction, 0 flags
+    """
+  with_tool(() => expect_run(text, report, 0, as_reported(text, report), " --decimals 6"))
 }

@@ -112,6 +112,7 @@ type Drift = Int where -9 <= it <= 9
 type Slip = Int where -3 <= it <= 3
 type MeasuredPlaces = Int where 0 <= it <= 5
 type CalculatedPlaces = Int where 1 <= it <= 6
+type JournalPlaces = Int where 2 <= it <= 6
 
 // How one value is reported. The measurement is off by `drift` in its last place.
 data Value {
@@ -212,12 +213,24 @@ data Options {
   percent: Tenths?,
   ignores_electrons: Bool,
   extra_ion: Adduct?,
+  decimals: JournalPlaces?,
+}
+
+fn Options.places_of(self, mass: Value) -> Int {
+  is_low_resolution = mass.calculated_places < 2
+  if not is_low_resolution and @decimals is some(places) { places } else { mass.calculated_places }
 }
 
 fn Options.mass_of(self, isolate: Isolate, adduct: Adduct) -> Fraction {
   lost = if @ignores_electrons { 0 } else { adduct.charge * electron }
   atoms = Atom.all.sum(atom => isolate.in_ion(adduct, atom) * atom.exact)
   Fraction { top: atoms - lost, bottom: adduct.charge.abs() * dalton }
+}
+
+fn Options.mass_part(self, isolate: Isolate) -> Part {
+  theory = @mass_of(isolate, isolate.adduct)
+  part = isolate.mass.part("THEORY", "m/z of {isolate.adduct.text()}", theory)
+  Part { ..part, right: theory.text(@places_of(isolate.mass)) }
 }
 
 // Returns none if the mass is within tolerance.
@@ -289,8 +302,7 @@ fn Paper.mass_line(self, isolate: Isolate) -> Line {
   template = "HRMS " + isolate.layout.template
     .replace("LABEL", label)
     .replace("MEASURED", measured.text(isolate.mass.measured_places))
-  theory = @options.mass_of(isolate, isolate.adduct)
-  parts: List<Part> = [isolate.ion_formula(), isolate.mass.part("THEORY", "m/z of {label}", theory)]
+  parts: List<Part> = [isolate.ion_formula(), @options.mass_part(isolate)]
   if isolate.can_form(isolate.adduct) {
     line = Line { template, parts, flags: @mass_flags(isolate, measured) }
     return isolate.unless_foreign(line, has_measurements: true)
@@ -405,6 +417,7 @@ pub fn Paper.arguments(self) -> Text {
     + tolerance_option("percent", @options.percent)
     + (if @options.ignores_electrons { " --ignore-electrons" } else { "" })
     + (if @options.extra_ion is some(adduct) { " --ion {adduct.text()}" } else { "" })
+    + (if @options.decimals is some(places) { " --decimals {places}" } else { "" })
 }
 
 // A paper whose isolates are the rows of two tables. Each rank gives a column its place.
@@ -444,7 +457,7 @@ fn Tabled.error_part(self, isolate: Isolate, measured: Fraction, is_due: Bool) -
   part = Part { placeholder: "ERROR", what: "error in ppm", given, right: given }
   if not is_due { return part }
 
-  places = isolate.mass.calculated_places
+  places = @paper.options.places_of(isolate.mass)
   theory = @paper.options.mass_of(isolate, isolate.adduct)
   written = Fraction { top: theory.rounded(places), bottom: 10.pow(places) }
   ppm = Fraction {
@@ -473,14 +486,15 @@ fn Tabled.mass_row(self, isolate: Isolate, number: Str) -> (List<Column>, Line) 
 
   can_form = isolate.can_form(isolate.adduct)
   flags: List<Text> = if can_form { @paper.mass_flags(isolate, measured) } else { [] }
+  mass = @paper.options.mass_part(isolate)
   parts: List<Part> = [
     if @gives_ion_formula {
       isolate.ion_formula()
     } else {
       isolate.formula_part("formula", atom => isolate.count(atom))
     },
-    isolate.mass.part("THEORY", "m/z of {label}", @paper.options.mass_of(isolate, isolate.adduct)),
-    @error_part(isolate, measured, isolate.mass.is_miscopied and flags.is_empty()),
+    mass,
+    @error_part(isolate, measured, mass.given != mass.right and flags.is_empty()),
   ]
 
   line = Line { template: "", parts, flags }

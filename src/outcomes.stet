@@ -54,14 +54,10 @@ pub spec fn mends_molecular_formula(
     and every correction in corrections { writes_formula(correction, given, compound, none) }
 }
 
-spec fn is_mass(
-  text: Text,
-  places: Places,
-  ion: Atoms,
-  charge: Charge,
-  settings: Settings,
-) -> Bool {
+// A mass that had fewer than two decimals keeps them, and so does any if no number was asked for.
+spec fn is_mass(text: Text, had: Places, ion: Atoms, charge: Charge, settings: Settings) -> Bool {
   mass = settings.mass_table.weight(ion, :monoisotopic) - charge * settings.electron.units
+  places: Places = if had <= 1 { had } else { settings.decimals else had }
   is_rounded(text, mass, max(charge, -charge) * one, places)
 }
 

@@ -1,4 +1,5 @@
 import ./helpers { heading, pin, refreshed, sample_table }
+import ./theory { MassPlaces }
 
 test "a miscopied formula and mass are corrected" {
   expect refreshed("m/z 303.0502 [M + H]+ (calcd for C15H10O7, 303.0949)")
@@ -223,11 +224,16 @@ const solvents: List<Text> = [
   "procyanidin B2: ",
 ]
 
+fn jumble(picks: [u8]) -> Text {
+  heading + picks.map(pick => fragments[Int(pick) % fragments.size]).join("")
+}
+
 test "in any jumble, what's found and every label stay, and a second run changes nothing" (
   picks: List<u8>,
+  decimals: MassPlaces?,
 ) {
-  text = heading + picks.map(pick => fragments[Int(pick) % fragments.size]).join("")
-  settings = Settings { mass_table: sample_table() }
+  text = jumble(picks)
+  settings = Settings { mass_table: sample_table(), decimals }
   revised = refresh(text, settings).revised.utf8_lossy()
   for kept in [
     "found 777.7777", "found C, 77.77", "(66.66)", "C, 55.55/", "B2 (1)", "[M+H]+", "[M-2H]2-",
@@ -238,6 +244,41 @@ test "in any jumble, what's found and every label stay, and a second run changes
   }
 
   expect refresh(revised, settings).findings.corrections.is_empty()
+}
+
+test "in any jumble, what's flagged and left is still left with other decimals" (
+  picks: List<u8>,
+  decimals: MassPlaces,
+) {
+  whole = read(jumble(picks))
+  plain = Settings { mass_table: sample_table() }
+  with_decimals = whole.reviews(Settings { ..plain, decimals })
+  for at, found in whole.reviews(plain) {
+    if has_not_checked(found) {
+      expect has_not_checked(with_decimals[at]) and with_decimals[at].corrections.is_empty()
+    }
+  }
+}
+
+fn has_not_checked(found: Findings) -> Bool {
+  found.flags.any(flag => flag.message.starts_with("not checked: "))
+}
+
+test "a measured mass keeps its decimals, whatever the calculated one is given" {
+  text = each(
+    "m/z FOUND [M+H]+ (calcd THEORY)",
+    "| Calcd [M+H]+ | Found |\n|-|-|\n| THEORY | FOUND |",
+  ).replace("FOUND", each("303", "303.05", "303.050", "303.05021"))
+  expect refreshed(text.replace("THEORY", "303.05"), 4) == text.replace("THEORY", "303.0499")
+}
+
+test "a mass that may not be the line's to correct keeps its decimals, and is flagged" {
+  text = each(
+    "[M+H]+ calcd 303.050 by experiment",
+    "Compound 2 = C24H26O6\n\n| Name | Calcd [M+H]+ | Found |\n|-|-|-|\n| Rutin (2) | 303.050 | |",
+  )
+  expect refreshed(text, each(none, some(3))) == text
+  expect refreshed(text, 4).starts_with("{text}\n! not checked: ")
 }
 
 // A random jumble seldom makes a line that's corrected, and all of these do.

@@ -11,7 +11,7 @@ import ./mass_lines { MassLine }
 import ./masses { Amount, MassTable, NotInTable }
 import ./outcomes
 import ./span { Span }
-import ./theory { MassToCharge, Share, Tolerances, Weightless }
+import ./theory { MassPlaces, MassToCharge, Places, Share, Tolerances, Weightless }
 import ./values { Calculated, Measured }
 import ./written { Sample, WrittenFormula }
 import ./notation { Charge }
@@ -22,7 +22,13 @@ pub data Settings {
   mass_table: MassTable,
   tolerances: Tolerances = Tolerances {},
   electron: Amount = theory.electron_mass,
+  decimals: MassPlaces? = none,
   listed_ions: List<ListedIon> = [],
+}
+
+// A low-resolution mass keeps its decimals.
+fn Settings.mass_places(self, given: Calculated) -> Places {
+  if @decimals is some(wanted) and given.places >= 2 { wanted } else { given.places }
 }
 
 spec fn is_surely_at(given: Calculated?, span: Span) -> Bool {
@@ -226,7 +232,7 @@ fn compare_mass_line(at: Size, line: MassLine, compound: Atoms, settings: Settin
   }
 
   if line.calculated is some(given) {
-    right = expected.written(given.places)
+    right = expected.written(settings.mass_places(given))
     correct_value(edit found, given, right, "m/z of {line.label}")
     if given.text != right
         and line.error is some(stated)

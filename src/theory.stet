@@ -6,6 +6,7 @@ import ./masses { Amount, MassTable }
 import ./notation { Charge }
 
 pub type Places = Int where 0 <= it <= 12
+pub type MassPlaces = Int where 2 <= it <= 6, "must be a whole number from 2 to 6"
 type Positive = Amount where it > 0
 pub type Unsigned = Amount where it >= 0, "can't be negative"
 pub type Ppm = Decimal(3) where it >= 0, "can't be negative"
