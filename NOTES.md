@@ -34,6 +34,7 @@
 - An intensity that opens a bracket may have a percent sign, and the bracket may be square. The mass before it needs two digits, so the 100 in `Figure 3 (100 [M+H]+)` is a measurement.
 - A calculated value is rounded once, from the exact theory, and a half rounds up. It keeps its number of decimals, unless it's a mass with two or more and `--decimals` is given. One with no decimals is flagged and left, since it may be a nominal mass or a compound's number.
 - A change of decimals is a correction like any other. So an entry that would be flagged and left for a wrong mass is flagged and left for one with other decimals, even if it passes without `--decimals`.
+- With `--decimals 3`, a mass is flagged and left if just a space parts it from a whole number of up to three digits, since `303.050 12` would read as one number.
 - A measurement is compared with the unrounded theory, and the edge of a tolerance is inside it. No allowance is made for the measurement's own rounding, so 325.03 is flagged against 325.0319.
 - A line's formula and calculated value follow its label, even when its measurement is flagged, unless the formula is two or more carbons out. Isotopes count as carbons, and solvates don't.
 - A mass line doesn't vouch for a molecular formula in the same sentence, since each is an entry of its own.

@@ -281,6 +281,21 @@ test "a mass that may not be the line's to correct keeps its decimals, and is fl
   expect refreshed(text, 4).starts_with("{text}\n! not checked: ")
 }
 
+test "a mass isn't given three decimals if the next number would join them" {
+  text = "m/z 303.0502 [M+H]+ calcd 303.0499 12 [M+Na]+ calcd 325.0391, found 325.0321"
+  flag = "! not checked: 303.050 would run into the number after it"
+  expect refreshed(text, 3).starts_with("{text}\n{flag}")
+  expect refreshed(text, 2).contains("calcd 303.05 12")
+  expect refreshed(text.replace(" 12", ", 12"), 3).contains("calcd 303.050, 12")
+}
+
+test "with any decimals, a second run corrects nothing, whatever number is put in a line" {
+  number = each("12 ", "325 [M+Na]+ calcd 111.1111, found 325.0321 ")
+  settings = Settings { mass_table: sample_table(), decimals: MassPlaces(each(2..=6)) }
+  revised = refresh(heading + each_line_with(number), settings).revised.utf8_lossy()
+  expect refresh(revised, settings).findings.corrections.is_empty()
+}
+
 // A random jumble seldom makes a line that's corrected, and all of these do.
 const miscopied_lines: List<Text> = [
   "m/z |303.0502 |[M+H]+ |(|calcd |for C15H9, |111.1111 |)",

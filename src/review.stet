@@ -12,6 +12,7 @@ import ./masses { Amount, MassTable, NotInTable }
 import ./outcomes
 import ./span { Span }
 import ./theory { MassPlaces, MassToCharge, Places, Share, Tolerances, Weightless }
+import ./tokens
 import ./values { Calculated, Measured }
 import ./written { Sample, WrittenFormula }
 import ./notation { Charge }
@@ -232,8 +233,17 @@ fn compare_mass_line(at: Size, line: MassLine, compound: Atoms, settings: Settin
   }
 
   if line.calculated is some(given) {
-    right = expected.written(settings.mass_places(given))
+    places = settings.mass_places(given)
+    right = expected.written(places)
     correct_value(edit found, given, right, "m/z of {line.label}")
+
+    // The next run would read "303.050 12" as one number, and what follows it differently.
+    if places == tokens.group_size and given.is_before_group {
+      fail Unchecked {
+        reason: "{right} would run into the number after it, so put a comma between",
+      }
+    }
+
     if given.text != right
         and line.error is some(stated)
         and line.measured is some(measured)

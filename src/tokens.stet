@@ -14,7 +14,7 @@ import ./theory { Figure, Places }
 import ./written { WrittenFormula }
 
 // `figure` is none if the digits aren't a plain decimal number, as with 303,0499.
-pub data Number { span: Span, text: Text, figure: Figure? }
+pub data Number { span: Span, text: Text, figure: Figure?, is_before_group: Bool }
 
 // `ion` is none if the text starts like a label but can't be read as one.
 pub data Label { span: ProofOnly<Span>, text: Text, ion: Ion? }
@@ -613,7 +613,12 @@ pub fn read_number(edit input: Scanner) -> Number? {
   }
 
   text = input.text_since(start)
-  Number { span: Span.since(start, input), text, figure: parse_figure(text) }
+  Number {
+    span: Span.since(start, input),
+    text,
+    figure: parse_figure(text),
+    is_before_group: is_at_group(input),
+  }
 }
 
 // Some journals raise the point, as in 303·0499, or group the decimals, as in 303.049 93.
@@ -623,11 +628,18 @@ fn continues_number(so_far: Str, after: Scanner) -> Bool {
     return ahead.peek() is some('0'..='9')
   }
 
-  ends_group = so_far.size - so_far.trim_end_chars(digits).size == 3 and so_far.size > 3
-  ends_group
-    and ahead.next() is some(char)
+  ends_group = so_far.size - so_far.trim_end_chars(digits).size == group_size
+  ends_group and so_far.size > group_size and is_at_group(ahead)
+}
+
+pub const group_size = 3
+
+// Says whether a space and a few digits come next, which could be a number's next group.
+fn is_at_group(input: Scanner) -> Bool {
+  var ahead = copy input
+  ahead.next() is some(char)
     and is_inline_space(char)
-    and 1 <= ahead.eat_while(digits).size <= 3
+    and 1 <= ahead.eat_while(digits).size <= group_size
     and notation.is_at_word_end(ahead)
     and ahead.rest.bytes is not ['.', '0'..='9', ..]
 }

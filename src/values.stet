@@ -7,7 +7,13 @@ import ./tokens { Number, Token }
 
 // A doubtful value stands where a calculated one would, but may be something else. It passes if
 // it's right, and is never overwritten.
-pub data Calculated { span: Span, text: Text, places: Places, is_doubtful: Bool }
+pub data Calculated {
+  span: Span,
+  text: Text,
+  places: Places,
+  is_doubtful: Bool,
+  is_before_group: Bool,
+}
 
 // Only proofs can read its span, so there's no way to write a correction for it.
 pub data Measured { span: ProofOnly<Span>, text: Text, figure: Figure }
@@ -20,7 +26,13 @@ pub fn Calculated.from(number: Number, is_doubtful: Bool = false) -> Calculated 
     fail Unchecked { reason: "the calculated value {number.text} has no decimals" }
   }
 
-  Calculated { span: number.span, text: number.text, places, is_doubtful }
+  Calculated {
+    span: number.span,
+    text: number.text,
+    places,
+    is_doubtful,
+    is_before_group: number.is_before_group,
+  }
 }
 
 pub fn Measured.from(number: Number) -> Measured {
