@@ -19,6 +19,10 @@ paper 136.1247 > expected
 cmp draft expected
 test "$(tail -n 1 report)" = '40,000 entries, 20,000 corrections, 0 flags'
 
+paper 136.125 > expected
+"$PROGRAM" draft -m table --decimals 3 > report
+cmp draft expected
+
 for piece in '(' '(C)' 'C(' '[M+' '[M+H]+ ' 'found ' 'calcd ' 'C, 1.5 ' 'compound 1 (' '*' '1.' \
   '(1)' 'a) (1) ' 'B2 (1) ' '_' 'calcd (found) ' 'calcd/found C, 1.5/1.5 ' 'Anal. found ' \
   '[M+H]+ (' '[M+H]+ [M+H]+ (calcd ' '[M+H]+ [M+H]+ calcd ' '303 (100, ' '[Calcd ' '[M+FA' \
@@ -49,6 +53,10 @@ rows 136.1247 1.5 > expected
 "$PROGRAM" draft -m table > report
 cmp draft expected
 test "$(tail -n 1 report)" = '40,000 entries, 40,000 corrections, 0 flags'
+
+rows 136.125 -0.7 > expected
+"$PROGRAM" draft -m table --decimals 3 > report
+cmp draft expected
 
 # Each piece is repeated in a heading, and in each cell of a row.
 for piece in '|' '|x' '|C calcd' '*' ' ' '9' '<!--' '<!-- -->' '-->' '[M+H]+ ' 'C2 ' 'x (1) ' '1H ' \
