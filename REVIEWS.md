@@ -136,3 +136,133 @@ Something wrong is left or written, with no flag:
 - `--decimals 2` turns the error of 325.0321 against 325.0319 from 0.6 into 6.5 ppm.
 - A miscopied `C15H11O6` under `[M+H]+ formula` becomes the neutral `C15H10O7`.
 - `Found: 305.05` passes if it's in the paragraph after `[M+H]+ calcd 303.05`.
+
+## 2027-01-08, at 9c8094e
+The code is as it was for the review above, so its bugs stand. I tried about 230 lines and tables of other kinds: values before their words, abbreviations, markup, comments, headings, and tables with a second header. That found ten more bugs, numbered on from those. To repeat one, use the same opening and command.
+
+These showed no fault:
+- 5,000 random compounds with nested brackets, groups, isotopes, every style of subscript, multiple charges and fractional solvates. Each corrected mass, weight and carbon percentage matched exact arithmetic done outside the program.
+- Eleven ordinary lines, broken at each space by a line end, CRLF or a no-break space. The result was the same, except that a line end inside a solvate gets its analysis flagged and left.
+- Tables of masses with reordered, extra, repeated or empty columns, or decimal commas, and extreme tolerances and `--ion` labels. Each was read rightly or refused. A manuscript keeps its permissions.
+- Long sequences, an SVG, a 5 MB embedded image and 2,000 different labels. Each took under a second, and none was changed.
+
+### Bugs, worst first
+**11. A measurement is overwritten if each value comes before its words.**
+
+    HRMS m/z 303.0499 calcd for C15H11O7 [M+H]+, 303.0902 by experiment.
+
+    Anal. C, 59.61; H, 3.34 calcd for C15H10O7; C, 59.50; H, 3.40 by experiment.
+
+- Right: the measurements stay (SPEC.md, rule 1), and the mass, which is 133 ppm out, gets a flag. README.md says that a wrong value before "by experiment" is flagged and left.
+- Got: `303.0902 -> 303.0499`, `59.50 -> 59.61` and `3.40 -> 3.34`, with no flag and exit code 0. So the paper now reports perfect results. The mass is also overwritten before `detected`, `obtained`, `(actual)`, `experimentally observed` and `(ESI, found)`. NOTES.md's exception for a value "within 2 of the line's measurement" allows some of these, but rule 1 doesn't.
+
+**12. Rows under a second header are corrected by the first, even their measurements.**
+
+    | Compound | Ion | Calcd | Found |
+    |-|-|-|-|
+    | 1 | [M+H]+ | 303.0499 | 303.0502 |
+    | Compound | Ion | Found | Calcd |
+    | 2 | [M+H]+ | 287.0552 | 287.0550 |
+
+- Right: no change. A table ends at "another header of calculated and measured values" (NOTES.md), and no measured cell ever changes (rule 16).
+- Got: the measured `287.0552` becomes `287.0550`. The only flag says that the second header's "Compound" cell can't be read.
+- Right values are also spoiled when the second header keeps the order. With `Calcd [M+Na]+` below `Calcd [M+H]+`, `309.0370` becomes `287.0550`. With `H calcd` below `C calcd`, `3.34` becomes `59.61`.
+
+**13. A table that isn't read ignores its `Compound` column, but is still corrected.**
+
+    | Compound | Molecular formula | Remarks |
+    |-|-|-|
+    | 2 | C15H10O6 | [M+H]+ calcd 287.0550 |
+
+- Right: no change, since the row is compound 2's and is right (rule 17). Unlike in bug 5, the heading and the cell are just as README.md asks.
+- Got: `287.0550 -> 303.0499`, no flag, exit code 0. A cell with `molecular formula C15H10O6` gets `C15H10O7`. With a measurement in the cell there's a flag, but the calculation is still replaced.
+
+**14. A hidden declaration, or a pin, takes over the rest of its paragraph.**
+
+    <!-- Compound 2 = C15H10O6 -->
+    Quercetin had the molecular formula C15H10O7.
+
+    <!-- compound 2 --> Kaempferol had the molecular formula C15H10O6. Quercetin had the molecular formula C15H10O7.
+
+- Right: quercetin's formula stays, or is flagged and left (rule 6). It's in compound 1's section. README.md says to declare a compound "anywhere", and that a pin is for its sentence and may go at the start.
+- Got: in both paragraphs, `C15H10O7 -> C15H10O6`, with no flag and exit code 0. With the pin before its full stop, the next sentence is flagged and left.
+
+**15. A measurement that's far out passes in silence after a full stop that ends no sentence.**
+
+    HRMS [M+H]+ calcd. 303.0499, expt. 303.0902.
+
+    HRMS [M+H]+ 303.0499 (theor.), 303.0902 (found).
+
+    HRMS [M+H]+ calcd 303.0499, found 303. 9902.
+
+- Right: a flag for each (SPEC.md, rule 3). `expt 303.0902`, with no stop, gets one.
+- Got: no flag, exit code 0. The same happens after `meas.` and `det.`, and with `found 303.O902` (a letter O), though NOTES.md says that any malformed number is flagged.
+- A wrong calculation passes too (rule 11), in `m/z 303.0502 [M+H]+ (cal. for C15H11O6, 303.0949)` and with `(theor. 303.0949)`.
+
+**16. A solvate's right analysis is made the dry compound's, though it's written with a dot.**
+
+    | Compound | Formula | C calcd | C found |
+    |-|-|-|-|
+    | 1 | C15H10O7·2H2O | | 53.11 |
+    | | | 53.26 | |
+
+    Anal. (C15H10O7·0.1 hexane) Calcd: C, 60.28; H, 3.70. Found: C, 60.00; H, 3.60.
+
+- Right: no change, or flagged and left (rule 14, and NOTES.md on a sentence with a solvate after a dot).
+- Got: `53.26 -> 59.61`, `60.28 -> 59.61` and `3.70 -> 3.34`, with no flag and exit code 0. It also happens with `·2 water` and `·dioxane`, and in a second row for a duplicate analysis. There the good measurements are then flagged.
+
+**17. A compound's number is cut short, or its heading is missed, so it gets compound 1's formula.**
+
+    Compound 1′ = C16H12O7
+
+    Compound **1**′ had the molecular formula C16H12O7.
+
+    <a id="k"></a><h2>Kaempferol (2)</h2>
+
+    The molecular formula C15H10O6 was assigned.
+
+- Right: no change. After "compound", `1′` is a number of its own (README.md), and an `<h2>` tag makes a heading (NOTES.md).
+- Got: both become `C15H10O7`, with no flag and exit code 0. So do the formulas of `Compound **1**a`, `**1**-Me` and `1<sub>a</sub>`, and those under `<H2>`, or an underlined heading with an anchor on the line above.
+- The reverse happens too. In compound 2's section, a comment `# as for compound 1` in a fenced code block, or a wrapped line that starts `#3 also held compound 1`, gives the rest of the section to compound 1.
+
+**18. An analysis that says what was calculated and found passes in silence.**
+
+    Compound 4: Anal. (C15H9BrO7) C, H; Br: calcd, 20.96; found, 14.40.
+
+    Anal. for C15H10O7: carbon, calcd 55.61, found 50.10; hydrogen, calcd 3.34, found 4.40.
+
+- Right: each is checked or flagged (rule 9). The first is the usual short way to report the one element that failed, and it does get a flag if that element is C.
+- Got: no entry, no flag, exit code 0. The same happens with `O: calcd, 37.05; found, 31.10`.
+
+**19. A right formula that's split gets its atoms twice.**
+
+    The molecular formula C15&nbsp;H10&nbsp;O7 was assigned.
+
+- Right: flagged and left, as README.md says of a split formula (rule 10).
+- Got: `C15H10O7&nbsp;H10&nbsp;O7`, no flag, exit code 0. A soft hyphen or a word joiner before `O7` gives what prints as `C15H10O7O7`. `C15H10O 7` becomes `C15H10O7 7`, and `C15H10O$_{7}$` and `C15H10O⁷` get a second 7 too.
+
+**20. A line with no label is rewritten for the next line's ion.**
+
+    HRMS calcd for C15H11O7+ 303.0499, found 303.0502; [M+Na]+ calcd 325.0319, found 325.0321.
+
+- Right: the first half is flagged as having no label, and left. The second half is whole, and passes. Bug 3 is the same in the other direction.
+- Got: `calcd for C15H10NaO7+ 325.0319, found 303.0502`, and then both good measurements are flagged.
+
+### Gaps that could hurt, for the owner to decide
+I saw each of these. They follow README.md or NOTES.md, or an owner might accept them.
+
+Something wrong passes, with no flag:
+- Tables of masses pass in silence, as bug 8's percentages do, despite rule 15. That happens with `Calcd m/z | Found m/z` in a second header row, with `Calcd | Found | δ (ppm)` and no ion, with tabs for borders and no ion, and in rows that a blank line parts from their table.
+- A wrong formula passes in `The molecular formula of quercetin (1) was C15H10O6`, and after "was confirmed as" or "was determined by HRESIMS to be". It's corrected after "of **1** was".
+- A low-resolution mass passes if its label is `\[M \+ H\]+`, `[M&nbsp;+&nbsp;H]+` or `[**1** + H]+`.
+
+Right text is overwritten, with no flag:
+- The error in `(calcd for C15H11O7, 0.0003 Da)` becomes `303.0499 Da`, and `(calcd for H2O, 18.0106)` after `[M+H-H2O]+` becomes the ion's calculation.
+- An error gets the wrong sign under `Error (calcd − found) (ppm)`, and can get a minus under `Absolute error (ppm)`.
+- `calcd for molecular formula C15H10O7` gets the ion's formula, though README.md says that those words mean the neutral compound's.
+
+Right text is overwritten, and only the measurement is flagged:
+- `382.9586 [M+H]+ (calcd 382.9584 for 81Br)` gets the mass for ⁷⁹Br, and `[M+35Cl]-` is given 35 chlorines.
+- `Compound 1-d3` is taken for compound 1.
+
+False flags: a 500 KB image that's embedded as base64 got three, and a 5 MB one got 48, so such a paper can't exit with 0.
