@@ -731,3 +731,64 @@ test "--decimals goes up to six" with scenarios {
     """
   with_tool(() => expect_run(text, report, 0, as_reported(text, report), " --decimals 6"))
 }
+
+const two_flavonols = """
+  <!-- Compound 1 = C15H10O7 -->
+  <!-- Compound 2 = C15H10O6 -->
+
+  ## Quercetin (1)\n\n
+  """
+
+test "a measurement that comes before its words is flagged and left" with scenarios {
+  text = two_flavonols + """
+    HRMS m/z 303.0499 calcd for C15H11O7 [M+H]+, 303.0902 by experiment.
+
+    HRMS m/z 303.0499 [M + H]+ calcd for C15H11O7; 303.0502 was recorded.
+
+    Anal. C, 59.61; H, 3.34 calcd for C15H10O7; C, 59.50; H, 3.40 by experiment.
+    """
+  report = """
+    paper:6: FLAG: not checked: 303.0902 may not be a calculated m/z of [M+H]+, which would be 303.0499
+    paper:8: FLAG: not checked: 303.0502 may not be a calculated m/z of [M + H]+, which would be 303.0499
+    paper:10: FLAG: not checked: 59.50 may not be a calculated percentage of C, which would be 59.61
+    3 entries, 0 corrections, 3 flags
+    """
+  with_tool(() => expect_run(text, report, 1))
+}
+
+test "an error, a formula or what's past the clause doesn't stop a correction" with scenarios {
+  text = two_flavonols + """
+    The ion at m/z 303.0502 [M+H]+ (calcd 303.0949 for C15H11O7) gave its formula.
+
+    HRMS m/z 303.0502 [M+H]+ (calcd for C15H11O7, 303.0949 Da, error 1.0 ppm).
+
+    HRMS m/z 303.0502, calcd 303.0949 for C15H11O7 [M+H]+.
+
+    HRMS m/z 303.0502 [M+H]+, calcd for C15H11O7 303.0949; for NMR data see the table.
+
+    HRMS found 303.0502 [M+H]+, calcd 303.0949 by summation.
+    """
+  report = """
+    paper:6: corrected m/z of [M+H]+: 303.0949 -> 303.0499
+    paper:8: corrected m/z of [M+H]+: 303.0949 -> 303.0499
+    paper:10: corrected m/z of [M+H]+: 303.0949 -> 303.0499
+    paper:12: corrected m/z of [M+H]+: 303.0949 -> 303.0499
+    paper:14: corrected m/z of [M+H]+: 303.0949 -> 303.0499
+    5 entries, 5 corrections, 0 flags
+    """
+  with_tool(() => expect_run(text, report, 0, as_reported(text, report)))
+}
+
+test "--decimals doesn't pad a measurement that comes before its words" with scenarios {
+  text = two_flavonols + """
+    HRMS m/z 303.0499 calcd for C15H11O7 [M+H]+, 303.050 obtained.
+
+    HRMS m/z 303.050 [M+H]+ (calcd for C15H11O7, 303.050).
+    """
+  report = """
+    paper:6: FLAG: not checked: 303.050 may not be a calculated m/z of [M+H]+, which would be 303.0499
+    paper:8: corrected m/z of [M+H]+: 303.050 -> 303.0499
+    2 entries, 1 correction, 1 flag
+    """
+  with_tool(() => expect_run(text, report, 1, as_reported(text, report), " --decimals 4"))
+}
