@@ -1,10 +1,10 @@
 # Notes
 
 ## Open questions
-- **Should `--decimals` round measured masses too?** The ticket says "the masses in my mass lines and table rows". Here only calculated ones change, since rule 1 outranks the ticket. A measured mass with other decimals stays as written, and gets no flag for that.
+None.
 
 ## Rules that must always hold
-1. A value that I measured is never changed.
+1. A value that I measured is never changed. `--decimals` never rounds or pads one, or flags its decimals.
 2. An ion's atoms are my compound's atoms, adjusted exactly as its label says.
 3. A measurement outside tolerance is always flagged. If one can't be checked, I'm told so.
 4. My ion label is never switched, even when another would fit.
@@ -27,7 +27,8 @@
 
 ## Other rules
 - A value after "calcd" is flagged and left if a "found" with no value of its own comes after it in its clause, as in `303.0502 [M+H]+ (found)`. So is one that may be the next peak, after `; m/z` or "and" in a line that has its measurement. After `calcd m/z` or `calcd for C15H11O7, m/z` in such a line, it's the calculated value.
-- A wrong value after "calcd" is flagged and left if its line has no measurement and its clause goes on with words or another value. So is one with a word right after it, as in `10.5 DBE`, unless it's within 2 of the line's measurement.
+- A wrong value after "calcd" is flagged and left if its line has no measurement and its clause goes on with words or another value. Even in a line whose measurement is marked, so is one with a word right after it, as in `10.5 DBE`, unless it's within 2 of that measurement.
+- Words after a value include "was determined", "respectively", "for compound 1" and a comment's, but not "and", a pin, a tag or a footnote's mark. A bracket around just the value isn't the calculation's, so words after it count. A clause also ends at a table's pipe, the next "calcd", or a comma before another label and its value.
 - A compound doesn't change the subject after an abbreviation such as "vs." or "cf.", or in a sentence that opens with "As" or a small letter.
 - A heading has `#`, an underline or an `<h2>`-style tag. A paragraph that only ends like a title, as `**Rutin (2)**` does, puts the rest of another compound's section in doubt.
 - A number by itself can end a name if it's one digit, or two after a word like "saponin" or "alkaloid". A longer one is taken for a peak, with its intensity.

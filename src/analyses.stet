@@ -33,7 +33,8 @@ pub type Draft {
   measured: List<Percentage> = [],
   says_found: Bool = false,
   is_unclear: Bool = false,
-  has_remark: Bool = false,  // Words follow the calculated values.
+  has_remark: Bool = false,       // Words or another value follow the calculated values.
+  has_words_after: Bool = false,  // They follow the last of those values, in its clause.
 }
 
 spec fn list_uses(listed: [Percentage], at: Int) -> Int {
@@ -223,6 +224,7 @@ fn Draft.read_calculation(edit self, all: [Token]) {
   (@formula, @weight) = (given, weight)
   @is_unclear = values.is_called_found(all[@end..], not @measured.is_empty())
   @has_remark = values.has_remark(all[@end - 1..])
+  @has_words_after = all[@end - 1].has_words_after
 }
 
 // One element and a number with nothing else may be a chemical shift, as in "δ H 7.26", and a whole
@@ -263,7 +265,9 @@ pub fn Draft.finish(self, may_be_solvate: Bool, says_analysis: Bool) -> Analysis
   }
 
   weight = @weight.map(number => Calculated.from(number))
-  is_doubtful = (@has_remark and @measured.is_empty()) or not @is_surely_analysis(says_analysis)
+  is_doubtful = (@has_remark and @measured.is_empty())
+    or (@has_words_after and not @says_found)
+    or not @is_surely_analysis(says_analysis)
   calculated = @calculated.map(given => {
     (given.element, Calculated.from(given.number, is_doubtful or not @may_report(given.element)))
   })

@@ -84,7 +84,7 @@ pub fn role(heading: Str) -> Role {
 
 pub fn says_ppm(heading: Str) -> Bool { words_in(heading).has("ppm") }
 
-const error_words: List<Text> = [
+pub const error_words: List<Text> = [
   "error", "err", "diff", "difference", "deviation", "accuracy", "delta",
 ]
 

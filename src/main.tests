@@ -790,5 +790,7 @@ test "--decimals doesn't pad a measurement that comes before its words" with sce
     paper:8: corrected m/z of [M+H]+: 303.050 -> 303.0499
     2 entries, 1 correction, 1 flag
     """
-  with_tool(() => expect_run(text, report, 1, as_reported(text, report), " --decimals 4"))
+  with_tool(
+    () => expect_run(text, report, 1, text.replace("303.050)", "303.0499)"), " --decimals 4")
+  )
 }

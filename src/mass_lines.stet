@@ -54,6 +54,7 @@ pub type Draft {
   is_unclear: Bool = false,
   has_two_labels: Bool = false,
   needs: Assurance = :nothing,
+  has_words_after: Bool = false,  // They follow the calculated value, in its clause.
 }
 
 pub spec fn Draft.uses(self, at: Int) -> Int {
@@ -90,6 +91,7 @@ pub fn Draft.accept(edit self, all: [Token], at: Size) -> Bool {
     :number(number) if @awaits_calculated() => {
       @calculated = number
       @needs = Assurance.needed(all[at..])
+      @has_words_after = all[at].has_words_after
       if values.is_called_found(after, @measured is not none) { @is_unclear = true }
     }
     :number(number) if @measured is none and (@says_found or not @says_calculated) => {
@@ -240,6 +242,8 @@ fn is_accurate_mass(number: Number?) -> Bool {
 const max_near_gap: Amount = 2
 
 fn Draft.is_assured(self) -> Bool {
+  // Each value may come before its words, as in "303.0499 calcd for …, 303.0902 by experiment".
+  if @has_words_after and not @says_found { return false }
   match @needs {
     :nothing => true
     :any_measurement => @measured is not none

@@ -40,6 +40,7 @@ fn each_reversed_line(measured: Str) -> Text {
     "m/z 303.0499 calcd for C15H11O7 [M+H]+, {measured}",
     "m/z 303.0499 [M+H]+ calcd for C15H11O7; {measured} Da",
     "[M+H]+ 303.0499 (calcd for C15H11O7, {measured}",
+    "m/z 303.0499 [M+H]+ calcd for C15H11O7 ({measured})",
     "m/z 303.0499 calcd {measured} for C15H11O7 [M+H]+",
     "Anal. C, 59.61; H, 3.34 calcd for C15H10O7; C, 59.50; H, 3.40",
     "Anal. 59.61% C, 3.34% H calcd for C15H10O7: 59.50% C, 3.40% H",
@@ -84,6 +85,8 @@ test "units, formulas, labels, errors and markup after a value are no words" {
     " (C15H11O7)",
     " amu, Δ = −0.3 mmu",
     " (Δppm 1.0)",
+    ", Δ *m/z* 0.0003",
+    ", [M+Na]+ found 325.0321 by ESI",
     ", mass error: 1.0 ppm",
     ", diff. 0.3 mDa",
     ", with an error of 1.0 ppm",
@@ -103,14 +106,14 @@ test "an unmarked analysis is corrected if no words follow its last value" {
   expect refreshed(text.replace("THEORY", "59.16")) == text.replace("THEORY", "59.61")
 }
 
-test "words after a value don't matter if it's right, or has its measurement" (word: Word) {
+test "words after a value don't matter if it's right, or its measurement is marked" (word: Word) {
   (line, given) = each(
     ("[M+H]+ calcd THEORY WORD", "303.0499"),
     ("[M+H]+ (calcd THEORY) WORD", "330.0499"),
     ("[M+H]+ [calcd THEORY] WORD", "330.0499"),
     ("[M+H]+ calcd THEORY <!-- compound 1 -->; WORD", "330.0499"),
-    ("303.0502 [M+H]+, calcd THEORY WORD", "302.0421"),
-    ("303.0502 [M+H]+, calcd THEORY, WORD", "330.0499"),
+    ("found 303.0502 [M+H]+, calcd THEORY WORD", "302.0421"),
+    ("found 303.0502 [M+H]+, calcd THEORY, WORD", "330.0499"),
     ("[M+H]+ calcd THEORY, found 303.0502 WORD", "330.0499"),
   )
   text = line.replace("WORD", word.text())

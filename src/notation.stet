@@ -82,6 +82,40 @@ pub fn eat_emphasis(edit input: Scanner) -> Bool {
   input.offset() > start
 }
 
+const raised_letters: List<Char> = "ᵃᵇᶜᵈᵉᶠᵍʰⁱʲᵏˡᵐⁿᵒᵖʳˢᵗᵘᵛʷˣʸᶻ".char_list()
+
+// Skips a footnote's mark, such as ᵃ, ², ^a^, <sup>a,b</sup> or [^note].
+pub fn eat_footnote(edit input: Scanner) -> Bool {
+  raised = input.eat_chars_while(char => raised_letters.has(char) or raised_digits.has(char))
+  if not raised.is_empty() { return true }
+
+  var ahead = copy input
+  is_there = if ahead.eat("[^") {
+    not ahead.eat_chars_while(char => is_in_word(char) or char == '-').is_empty() and ahead.eat("]")
+  } else {
+    eat_any(edit ahead, ["<sup>", "^"])
+      and ahead
+        .eat_chars_while(char => char is 'a'..='z' | '0'..='9' | ',')
+        .split(',')
+        .all(mark => { mark.size == 1 or mark.to_int() is not none })
+      and eat_any(edit ahead, ["</sup>", "^"])
+  }
+
+  if is_there { input = ahead }
+  is_there
+}
+
+// Skips a tag such as <sup> or <br/>, or a no-break space's entity.
+pub fn eat_markup(edit input: Scanner) -> Bool {
+  var ahead = copy input
+  is_there = ahead.eat("&nbsp;")
+    or (eat_any(edit ahead, ["</", "<"])
+      and not ahead.eat_while(letters).is_empty()
+      and eat_any(edit ahead, [">", "/>", " />"]))
+  if is_there { input = ahead }
+  is_there
+}
+
 pub fn without_emphasis(text: Str) -> Str { trim_end_where(text, _ => false, []) }
 
 // Trims emphasis, these marks and the characters that pass the test, in any order.

@@ -638,8 +638,15 @@ test "a bracket that several ions share is kept, and each measurement is still c
 
 test "a bracket with one mass belongs to the ion just before it" (run: Run) {
   ions = run.ions()
-  outcome = refresh(run.text([111.1111], "C9H9"), Settings { mass_table: sample_table() })
-  expect outcome.revised.utf8_lossy().contains(ions[ions.size - 1].mass().to_fixed(4))
-  expect not outcome.revised.utf8_lossy().contains("111.1111")
+  (text, right) = (run.text([111.1111], "C9H9"), ions[ions.size - 1].mass().to_fixed(4))
+  outcome = refresh(text, Settings { mass_table: sample_table() })
   expect outcome.entry_count == ions.size
+  if run.calculation is :bare {
+    // The word "respectively" follows the value, and no "found" marks the measurement.
+    expect outcome.revised.utf8_lossy() == text
+    expect outcome.findings.flags.any(flag => flag.message.ends_with("which would be {right}"))
+  } else {
+    expect outcome.revised.utf8_lossy().contains(right)
+    expect not outcome.revised.utf8_lossy().contains("111.1111")
+  }
 }

@@ -7,6 +7,7 @@ import ./ion { Ion }
 import ./masses { Amount }
 import ./mentions { Mention }
 import ./notation { attempt, digits, eat_any, is_in_word, is_inline_space, skip_spaces }
+import ./remarks
 import ./rows { Row }
 import ./span { Span, is_onward, passed }
 import ./splits
@@ -86,10 +87,11 @@ pub data Token {
   kind: Kind,
   start: Size,
   gap: Gap,
-  follows_prose: Bool = false,  // A word such as "the" or "was" was dropped just before it.
-  follows_stop: Bool = false,   // It comes just after a semicolon or a full stop.
-  is_word: Bool = false,        // It's prose, and not a unit or a sign such as "]" or "Δ".
-  depth: Int = 0,               // Brackets opened, less those closed, up to the end of it.
+  follows_prose: Bool = false,    // A word such as "the" or "was" was dropped just before it.
+  follows_stop: Bool = false,     // It comes just after a semicolon or a full stop.
+  is_word: Bool = false,          // It's prose, and not a unit or a sign such as "]" or "Δ".
+  has_words_after: Bool = false,  // In its clause. It's only set for a value after "calcd".
+  depth: Int = 0,                 // Brackets opened, less those closed, up to the end of it.
 }
 
 pub spec fn total_uses(all: [Token], at: Int) -> Int { all.sum(token => token.kind.uses(at)) }
@@ -162,7 +164,7 @@ pub table keyword(word: Str) -> Kind {
 }
 
 // A number with one of these after it isn't a mass.
-const units: Set<Text> = Set.of(["ppm", "mda", "mmu", "ev", "mg", "min", "nm"])
+pub const units: Set<Text> = Set.of(["ppm", "mda", "mmu", "ev", "mg", "min", "nm"])
 
 fn is_prose_word(text: Str) -> Bool { text[0].is_letter() and not units.has(text.lower_ascii()) }
 
@@ -175,7 +177,7 @@ pub fn tokenize(text: Str) -> List<Token> {
   var input = scan.new(text), dropped = Dropped {}
   first = block_start(edit input) else :paragraph_start
   var found: List<Token> = [Token { kind: first, start: 0, gap: :space }]
-  var is_heading = first is :heading_start, depth = 0
+  var is_heading = first is :heading_start, depth = 0, calculation_depth = 0
 
   // The depth inside "[calcd …]", which ends as a round bracket does.
   var square_depth: Int? = none
@@ -207,6 +209,9 @@ pub fn tokenize(text: Str) -> List<Token> {
       and found[found.size - 1].kind is :other
       and (found[found.size - 1].is_word or not is_word)
     is_stop = kind is :sentence_end
+    if kind is :calculated | :requires { calculation_depth = depth }
+    has_words_after =
+      may_be_calculated(kind, found) and remarks.follow(input, depth - calculation_depth)
     if not is_repeat and not (is_heading and is_stop) {
       found.push(Token {
         kind,
@@ -215,6 +220,7 @@ pub fn tokenize(text: Str) -> List<Token> {
         follows_prose: dropped.has_prose,
         follows_stop: dropped.has_stop,
         is_word,
+        has_words_after,
         depth,
       })
     }
@@ -223,6 +229,13 @@ pub fn tokenize(text: Str) -> List<Token> {
   }
 
   found
+}
+
+// Of a run of numbers only the first may be, so the run isn't read again from each of them.
+fn may_be_calculated(kind: Kind, before: [Token]) -> Bool {
+  if kind is not :number(_) { return kind is :percentage(_) }
+  before.last_where(token => token.kind is :number(_) | :calculated | :requires)?.kind
+    is some(:calculated | :requires)
 }
 
 // Reads one stretch of a manuscript as if there were nothing around it.
@@ -303,7 +316,8 @@ fn read_kind(edit input: Scanner, previous: Token, edit dropped: Dropped) -> Kin
   if eat_any(edit input, ["m/z", "m*/*z", "M/Z"]) { return :mass_to_charge }
   if eat_molecular_formula(edit input) { return :molecular_formula }
   if eat_any(edit input, ["e.g.", "i.e."]) { return :other }
-  if read_label(edit input, previous) is some(label) { return :label(label) }
+  is_molarity = previous.kind is :number(number) and number.text.skip(0, digits) == 1
+  if read_label(edit input, is_molarity) is some(label) { return :label(label) }
   if read_percentage(edit input, previous) is some(found) { return :percentage(found) }
   if read_reversed_percentage(edit input) is some(found) { return :percentage(found) }
   if read_formula(edit input, previous, dropped) is some(kind) { return kind }
@@ -419,7 +433,7 @@ fn eat_molecular_formula(edit input: Scanner) -> Bool {
 
 const label_ends = ascii_set("])\n")
 
-fn read_label(edit input: Scanner, previous: Token) -> Label? {
+pub fn read_label(edit input: Scanner, is_molarity: Bool = false) -> Label? {
   claim is_onward(old input, input)
   claim if result is some(item) {
     every at: Int { item.span.uses(at) == passed(old input, input, at) }
@@ -427,7 +441,6 @@ fn read_label(edit input: Scanner, previous: Token) -> Label? {
 
   start = input.offset()
   if ion.read(edit input) is some(read) { return Label.since(start, input, read) }
-  is_molarity = previous.kind is :number(number) and number.text.skip(0, digits) == 1
   if not is_molarity and ion.skip_informal(edit input) { return Label.since(start, input, none) }
 
   attempt(edit input, (edit ahead) => {
