@@ -794,3 +794,29 @@ test "--decimals doesn't pad a measurement that comes before its words" with sce
     () => expect_run(text, report, 1, text.replace("303.050)", "303.0499)"), " --decimals 4")
   )
 }
+
+test "a table with a calculation or a formula of something else isn't read" with scenarios {
+  text = two_flavonols + """
+    | Compound | Ion | Observed m/z | Calculated content (mg/g) |
+    |-|-|-|-|
+    | 1 | [M+H]+ | 303.0502 | 12.48 |
+
+    | Compound | Ion | Expected RT | Observed RT |
+    |-|-|-|-|
+    | 1 | [M+H]+ | 9.77 | 9.75 |
+
+    | Compound | Ion | Calcd | Found | Fragment formula |
+    |-|-|-|-|-|
+    | 1 | [M+H]+ | 303.0499 | 303.0502 | C7H5O4 |
+    """
+  report = """
+    paper:6: FLAG: not checked: a table's columns aren't read
+    paper:8: FLAG: not checked: 303.0502 has no ion label beside it
+    paper:10: FLAG: not checked: a table's columns aren't read
+    paper:14: FLAG: not checked: a table's columns aren't read
+    paper:16: FLAG: not checked: 303.0499 has no ion label beside it
+    paper:16: FLAG: not checked: 303.0502 has no ion label beside it
+    6 entries, 0 corrections, 6 flags
+    """
+  with_tool(() => expect_run(text, report, 1))
+}
