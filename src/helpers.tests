@@ -26,3 +26,10 @@ pub fn refreshed(text: Str, decimals: MassPlaces? = none) -> Text {
   flags = outcome.findings.flags.map(flag => "\n! {flag.message}").join("")
   outcome.revised.utf8_lossy().trim_prefix(heading) + flags
 }
+
+type Letter = u8 where 'a' <= it <= 'z'
+
+// A word that the reader can't know.
+pub data Word { letters: List<Letter> }
+
+pub fn Word.text(self) -> Text { "z" + @letters.map(letter => "{Char(letter)}").join("") }

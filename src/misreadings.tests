@@ -1,6 +1,6 @@
 // Text that's easy to misread. Each test is about a harm that a misreading would do.
 import ./formula
-import ./helpers { pin, refreshed, table_flag }
+import ./helpers { Word, pin, refreshed, table_flag }
 
 fn is_flagged_and_left(text: Str) -> Bool { refreshed(text).starts_with("{text}\n! not checked: ") }
 
@@ -16,13 +16,6 @@ test "a measurement that stands where the calculated value belongs is kept" {
     )
   )
 }
-
-type Letter = u8 where 'a' <= it <= 'z'
-
-// A word that the reader can't know.
-data Word { letters: List<Letter> }
-
-fn Word.text(self) -> Text { "z" + @letters.map(letter => "{Char(letter)}").join("") }
 
 test "whatever words describe a line's only value, it isn't overwritten" (word: Word) {
   line = each(

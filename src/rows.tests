@@ -1,4 +1,4 @@
-import ./helpers { pin, refreshed, table_flag }
+import ./helpers { Word, pin, refreshed, table_flag }
 
 // The section is compound 1's.
 const ions = "Compound 2 = C24H26O6\n\n| No. | Ion | Calcd | Found | Note |\n|-|-|-|-|-|\n"
@@ -267,4 +267,59 @@ test "an analysis in a cell isn't corrected to the dry compound's beside a hydra
   once = refreshed(text)
   expect once.contains("C, 53.26") and once.contains("\n! not checked: ")
   expect refreshed(once).contains("C, 53.26")
+}
+
+// Each kind of column that's corrected, with EXTRA in its heading and a wrong value under it.
+fn each_corrected_column() -> Text {
+  (header, row) = each(
+    ("Ion | Found | Calcd EXTRA", "[M+H]+ | 303.0502 | 12.48"),
+    ("Ion | Found | EXTRA expected m/z", "[M+H]+ | 303.0502 | 12.48"),
+    ("Ion | Found | Calcd | EXTRA formula", "[M+H]+ | 303.0502 | 303.0499 | C7H5O4"),
+    ("C found | C calcd EXTRA", "59.50 | 1.362"),
+    ("C calcd (found) EXTRA", "1.362 (59.50)"),
+  )
+  "| {header} |\n|-|-|\n| {row} |"
+}
+
+fn is_unread(text: Str) -> Bool { refreshed(text).starts_with("{text}\n{table_flag}") }
+
+test "any unknown word in a corrected column's heading keeps its table from being read" (
+  word: Word,
+) {
+  extra = each("WORD", "(WORD)", "*WORD*", "<sub>WORD</sub>").replace("WORD", word.text())
+  expect is_unread(each_corrected_column().replace("EXTRA", extra))
+}
+
+test "so does any unknown unit, sign or number" {
+  extra =
+    each("(Å)", "(°)", "(µg)", "(g)", "(‰)", "Δ", "λ", "IC50", "CO2", "-2", "MS/MS", "MS²", "含量")
+  expect is_unread(each_corrected_column().replace("EXTRA", extra))
+}
+
+test "what's known for one role isn't known for another" {
+  expect is_unread(
+    each(
+      "| Ion | Found | {each("Calcd (%)", "Calcd M", "Calcd composition")} |\n|-|-|\n| [M+H]+ | | 1.5 |",
+      "| C found | {each("C calcd (Da)", "C calcd [M+H]+", "C–C calcd")} |\n|-|-|\n| | 1.5 |",
+      "| C calcd/found | {each("Formula mass", "Found formula")} |\n|-|-|\n| | C15H9 |",
+    )
+  )
+}
+
+test "ordinary headings are still read" {
+  mass = each(
+    "Theoretical exact mass (m/z)",
+    "Calc’d monoisotopic mass, Da",
+    "<i>m</i>/<i>z</i><sub>theor.</sub><sup>a</sup>",
+    "HR-ESI-MS<br>calcdᵇ for C15H11O7",
+    "Expected \\[M + H\\]+ ion[^1]",
+    "Calculated mass-to-charge ratio",
+  )
+  formula = each("Proposed formula", "Mol. formula (M)", "Predicted elemental formula†")
+  text = "| Ion | {formula} | {mass} | Found |\n|-|-|\n| [M+H]+ | C15H10O7 | 111.1111 | |"
+  expect_corrected(text, "111.1111", "303.0499")
+
+  carbon = each("Anal. calcd C (wt %)", "C, required (% w/w)", "Calculated percentage of C")
+  expect_corrected("| {carbon} | C found |\n|-|-|\n| 11.11 | |", "11.11", "59.61")
+  expect_corrected("| C calcd (%) / C found (%) |\n|-|\n| 11.11/59.50 |", "11.11", "59.61")
 }
