@@ -24,6 +24,7 @@ None.
 18. Every value in a measured column is compared with theory, or I'm told it wasn't.
 19. A second run with the same options corrects nothing.
 20. Without `--decimals`, every mass keeps its number of decimals.
+21. A column is changed only if everything in its heading is known for its role.
 
 ## Other rules
 - A value after "calcd" is flagged and left if a "found" with no value of its own comes after it in its clause, as in `303.0502 [M+H]+ (found)`. So is one that may be the next peak, after `; m/z` or "and" in a line that has its measurement. After `calcd m/z` or `calcd for C15H11O7, m/z` in such a line, it's the calculated value.

@@ -1,6 +1,7 @@
 // What the heading of a table's column says.
 import scan
 import ./formula
+import ./known_words
 import ./notation { eat_any, is_inline_space, letters }
 import ./pairs { Order }
 import ./tokens { Label, Pairing }
@@ -15,7 +16,7 @@ pub type Role =
   | formula(Owner)
   | mass(Side)
   | percentage(Text, Side)  // Of this element.
-  | unclear                 // Values whose meaning would be a guess.
+  | unclear                 // Values or formulas whose meaning would be a guess.
   | ion
   | other
 
@@ -23,11 +24,11 @@ pub type Role =
 const calculated_headings: List<Text> = ["theory", "theor", "theo", "required", "expected"]
 const measured_headings: List<Text> = ["experiment", "expt", "meas"]
 
-fn means_calculated(word: Str) -> Bool {
+pub fn means_calculated(word: Str) -> Bool {
   tokens.keyword(word) is :calculated | :requires or calculated_headings.has(word)
 }
 
-fn means_measured(word: Str) -> Bool {
+pub fn means_measured(word: Str) -> Bool {
   tokens.keyword(word) is :found or measured_headings.has(word)
 }
 
@@ -77,6 +78,7 @@ pub fn role(heading: Str) -> Role {
     return value_role(heading)
   }
 
+  if not known_words.fit_formula(heading) { return :unclear }
   :formula(
     if words.has("ion") { :ion } else if words.has("molecular") { :compound } else { :either }
   )
@@ -120,9 +122,15 @@ fn value_role(heading: Str) -> Role {
   }
 
   if has_solvate(heading) { return :unclear }
+
+  // A measured column is never changed, so its heading may say anything.
   match symbols_in(heading) {
-    [] if side is not :paired(_) => :mass(side)
-    [symbol] if not symbol[0].is_digit() => :percentage(symbol, side)
+    [] if side is :measured or (side is :calculated and known_words.fit_mass(heading)) =>
+      :mass(side)
+    [symbol, ..] if symbol[0].is_digit() => :unclear
+    [symbol] if side is :measured or known_words.fit_percentage(heading, symbol) => {
+      :percentage(symbol, side)
+    }
     else => :unclear
   }
 }
