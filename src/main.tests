@@ -820,3 +820,28 @@ test "a table with a calculation or a formula of something else isn't read" with
     """
   with_tool(() => expect_run(text, report, 1))
 }
+
+test "a shift or a spread in ppm is kept, and a mass error is recalculated" with scenarios {
+  text = two_flavonols + """
+    | Compound | Ion | Calcd | Found | Chemical shifts δ (ppm) |
+    |-|-|-|-|-|
+    | 1 | [M+H]+ | 303.0949 | 303.0502 | 12.48 |
+
+    | Compound | Ion | Calcd | Found | δ 5-OH (ppm) | Standard deviation (ppm) |
+    |-|-|-|-|-|-|
+    | 1 | [M+H]+ | 303.0949 | 303.0502 | 12.48 | 0.4 |
+
+    | Compound | Proposed formula | Ion | Theoretical exact mass (m/z) | Found | Mass error (ppm) |
+    |-|-|-|-|-|-|
+    | 1 | C15H10O6 | [M+H]+ | 303.0949 | 303.0502 | -147.5 |
+    """
+  report = """
+    paper:8: corrected m/z of [M+H]+: 303.0949 -> 303.0499
+    paper:12: corrected m/z of [M+H]+: 303.0949 -> 303.0499
+    paper:16: corrected formula: C15H10O6 -> C15H10O7
+    paper:16: corrected m/z of [M+H]+: 303.0949 -> 303.0499
+    paper:16: corrected error in ppm: -147.5 -> 1.0
+    3 entries, 5 corrections, 0 flags
+    """
+  with_tool(() => expect_run(text, report, 0, as_reported(text, report)))
+}
