@@ -323,3 +323,39 @@ test "ordinary headings are still read" {
   expect_corrected("| {carbon} | C found |\n|-|-|\n| 11.11 | |", "11.11", "59.61")
   expect_corrected("| C calcd (%) / C found (%) |\n|-|\n| 11.11/59.50 |", "11.11", "59.61")
 }
+
+// Refreshes a row with a wrong mass and 12.48 in ppm, and says what that should become.
+fn expect_ppm(heading: Str, right: Str) {
+  text = "| Ion | Calcd | Found | {heading} |\n|-|-|-|-|\n| [M+H]+ | 111.1111 | 303.0502 | 12.48 |"
+  expect refreshed(text) == text.replace("111.1111", "303.0499").replace("12.48", right)
+}
+
+test "a ppm column with any unknown word is kept, and its table is still read" (word: Word) {
+  heading = each("WORD SIGN (ppm)", "SIGN<sub>WORD</sub>, ppm", "SIGN (ppm WORD)")
+  sign = each("δ", "Δ", "delta", "error", "deviation")
+  expect_ppm(heading.replace("WORD", word.text()).replace("SIGN", sign), "12.48")
+}
+
+test "however a shift is headed, it's kept" {
+  shift = each(
+    "δ NH",
+    "δ H6",
+    "δ(OCH3)",
+    "δF",
+    "³¹P δ",
+    "δ 5",
+    "δ in CD3OD",
+    "Δδ",
+    "δ found",
+    "δ calcd",
+    "δ found − calcd",
+    "δ difference",
+    "Delta obs",
+  )
+  expect_ppm("{shift} (ppm)", "12.48")
+}
+
+test "an ordinary error is still recalculated" {
+  error = each("δ", "δ*m*", "Δ*m/z*", "Mass error", "Rel. errorᵃ", "Mass accuracy", "Error δ")
+  expect_ppm(each("{error} (ppm)", "{error} in ppm"), "0.99")
+}
