@@ -62,7 +62,7 @@ None.
 - A cell may have its unit (`Da`, `amu`, `u`, `%` or `ppm`), and comments at either end. An intensity, a footnote's letter or half a pair can't be read.
 - A compound cell may also be like `Compound 2`, `2a` or `S1`. A dash there can't be read. Nor can an empty one in the first row, or under a row whose compound is unknown or whose cells don't match.
 - A row with only a compound, an ion or an error is no entry. A pin counts in any cell, for that row alone. A row whose pin and compound cell disagree is flagged and left.
-- A "ppm" heading names a shift or a content if it has H, C, "NMR", "shift", "content" or "concentration". A "ppm" column that isn't the error has no role, even if it says "found" or has an ion's label in a cell.
+- A "ppm" column that isn't the error has no role, even if it says "found" or has an ion's label in a cell.
 - A table's percentages count as an analysis even with no carbon, formula or "Anal."
 - In a column with no role, a number is bare unless it has a label, "calcd" or "found", so `m/z 153.0182` gets no flag.
 - Me, Et, Pr, Bu, Ph, Ac, Ts, ACN, FA, TFA and DMSO are groups and solvents, and never elements. `HAc` is acetic acid after a solvate's dot too, but only by itself, so `NHAc` keeps its acetyl group.

@@ -71,7 +71,7 @@ pub fn role(heading: Str) -> Role {
   words = words_in(heading)
   if plain(heading).trim_suffix(".") is "no" | "compound" | "compd" { return :compound }
   if says_ppm(heading) {
-    return if names_error(heading) and not is_measured_in_ppm(heading) { :error } else { :other }
+    return if names_error(heading) and known_words.fit_error(heading) { :error } else { :other }
   }
 
   if not words.any(word => word is "formula" | "formulas" | "formulae") {
@@ -97,12 +97,6 @@ fn names_error(heading: Str) -> Bool {
   plain(heading).trim_chars(bracket_marks) == "ppm"
     or heading.chars.any(char => char is 'Δ' | '∆' | 'δ')
     or words_in(heading).any(word => error_words.has(word))
-}
-
-// A shift or a content isn't a mass's error, and must never be recalculated as one.
-fn is_measured_in_ppm(heading: Str) -> Bool {
-  symbols_in(heading).any(symbol => symbol.trim_start_chars(notation.digits) is "H" | "C")
-    or words_in(heading).any(word => word is "nmr" | "shift" | "content" | "concentration")
 }
 
 fn value_role(heading: Str) -> Role {

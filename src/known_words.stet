@@ -31,6 +31,11 @@ const of_formulas = set_of("""
   {any_label}
   """)
 
+const of_errors = set_of("ppm Δ ∆ mass m m/z mz relative rel formula {any_label}")
+
+// A δ usually means a shift, as in "Δδ" or "δ difference".
+const beside_small_delta = set_of("δ ppm mass m m/z mz error err")
+
 // MS/MS gives a fragment's mass.
 pub fn fit_mass(heading: Str) -> Bool {
   terms = terms_in(heading)
@@ -48,6 +53,17 @@ pub fn fit_percentage(heading: Str, element: Str) -> Bool {
 
 pub fn fit_formula(heading: Str) -> Bool {
   terms_in(heading).all(term => of_formulas.has(term) or headings.means_calculated(term))
+}
+
+pub fn fit_error(heading: Str) -> Bool {
+  terms = terms_in(heading)
+  if terms.has("δ") { return terms.all(term => beside_small_delta.has(term)) }
+  match terms.filter(term => not of_errors.has(term) and not headings.error_words.has(term)) {
+    [] => true
+    // The other order would have the other sign.
+    [first, second] => headings.means_measured(first) and headings.means_calculated(second)
+    else => false
+  }
 }
 
 // Returns a heading's words, units and signs in small letters, without those that only link them.
