@@ -845,3 +845,35 @@ test "a shift or a spread in ppm is kept, and a mass error is recalculated" with
     """
   with_tool(() => expect_run(text, report, 0, as_reported(text, report)))
 }
+
+test "a second header and the rows under it are one entry, which is left" with scenarios {
+  text = two_flavonols + """
+    | Compound | Ion | Calcd | Found |
+    |-|-|-|-|
+    | 1 | [M+H]+ | 303.0949 | 303.0502 |
+    | Compound | Ion | Found | Calcd |
+    | 2 | [M+H]+ | 287.0552 | 287.0550 |
+    | 2 | [M+Na]+ | 309.0372 | 309.0370 |
+
+    | Compound | Calcd [M+H]+ | Found |
+    |-|-|-|
+    | 1 | 303.0499 | 303.0502 |
+    | Compound | Calcd [M+Na]+ | Found |
+    | 2 | 309.0370 | 309.0372 |
+
+    | Compound | Ion | Calcd | Found |
+    |-|-|-|-|
+    | 1 | [M+H]+ | 303.0499 | 303.0502 |
+    | Compound | Ion | Found | Calcd |
+    |-|-|-|-|
+    | 2 | [M+H]+ | 287.0552 | 287.0505 |
+    """
+  report = """
+    paper:8: corrected m/z of [M+H]+: 303.0949 -> 303.0499
+    paper:9: FLAG: not checked: start a new table at this second header
+    paper:16: FLAG: not checked: start a new table at this second header
+    paper:24: corrected m/z of [M+H]+: 287.0505 -> 287.0550
+    6 entries, 2 corrections, 2 flags
+    """
+  with_tool(() => expect_run(text, report, 1, as_reported(text, report)))
+}
