@@ -13,12 +13,9 @@ pub data Columns {
 
 // Returns none if the table's columns can't be read.
 pub fn read(given: Table, text: Str) -> Columns? {
-  if given.style is not :pipes or not headings.compares_values(given.header.span.of(text)) {
-    return none
-  }
-
+  if not given.may_be_read(text) { return none }
   found = roles(given, text)
-  if given.has_shifts(text) or not are_readable(found) { return none }
+  if not are_readable(found) { return none }
 
   spelled = given.header.cells.map(cell => "{cell.of(text).trim()}")
   var of_masses = List<Text>()
@@ -62,10 +59,13 @@ fn only_ion(of_masses: [Text]) -> Label? {
 }
 
 pub fn roles(given: Table, text: Str) -> List<Role> {
+  // A header right above a second one has no rows of its own to show which column has the ions.
+  lines = if given.body.is_empty() { given.rest[..] } else { given.body[..] }
+
   // A row with the wrong number of cells may have its label in the wrong column.
-  has_whole_row = given.body.any(line => line.cells.size == given.header.cells.size)
+  has_whole_row = lines.any(line => line.cells.size == given.header.cells.size)
   var with_label = Set<Int>()
-  for line in given.body {
+  for line in lines {
     if has_whole_row and line.cells.size != given.header.cells.size { continue }
     for at, cell in line.cells {
       if not with_label.has(at) and cells.label(cell, text) is not none { with_label.add(at) }

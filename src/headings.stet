@@ -33,7 +33,7 @@ pub fn means_measured(word: Str) -> Bool {
 }
 
 // Any other character ends a word, even a footnote's raised letter.
-fn words_in(text: Str) -> List<Text> {
+pub fn words_in(text: Str) -> List<Text> {
   text.lower_ascii().bytes.split_where(byte => not byte.is_letter()).map(word => word.utf8_lossy())
 }
 

@@ -72,24 +72,31 @@ pub fn tokenize(text: Str, all: [Table]) -> List<Token> {
 
   var stream = Stream {}
   for given in all {
-    layout = columns.read(given, text) else continue
-    stream.add_row(given.header, text, unread_row(given.header, text, none))
-    var compound: Subject? = none
-    for line in given.body {
-      if line.cells.size == layout.roles.size {
-        compound = compound_of(line, text, layout, compound)
-        stream.add_row(line, text, read_row(line, text, layout, compound))
-      } else {
-        compound = none
-        problem = Unchecked { reason: "this row's cells don't match the header" }
-        stream.add_row(line, text, unread_row(line, text, problem))
-      }
+    if columns.read(given, text) is some(layout) { stream.add_table(given, text, layout) }
+    for at, line in given.rest {
+      problem = Unchecked { reason: "start a new table at this second header" }
+      stream.add_row(line, text, unread_row(line, text, if at == 0 { problem } else { none }))
     }
   }
 
   stream.add_prose(text, text.size)
   proof tokens.uses_are_values_or_labels(stream.tokens)
   stream.tokens
+}
+
+fn Stream.add_table(edit self, given: Table, text: Str, layout: Columns) {
+  @add_row(given.header, text, unread_row(given.header, text, none))
+  var compound: Subject? = none
+  for line in given.body {
+    if line.cells.size == layout.roles.size {
+      compound = compound_of(line, text, layout, compound)
+      @add_row(line, text, read_row(line, text, layout, compound))
+    } else {
+      compound = none
+      problem = Unchecked { reason: "this row's cells don't match the header" }
+      @add_row(line, text, unread_row(line, text, problem))
+    }
+  }
 }
 
 fn compound_of(line: Line, text: Str, layout: Columns, above: Subject?) -> Subject? {

@@ -6,6 +6,7 @@ import ./entries { Entry }
 import ./findings { Unchecked }
 import ./headings
 import ./notation { is_inline_space }
+import ./second_headers
 import ./span { Span }
 import ./tokens
 
@@ -25,10 +26,14 @@ pub spec fn Line.uses_before(self, count: Int, at: Int) -> Int {
   if 1 <= count <= @cells.size and @cells[0].start <= at < @cells[count - 1].end { 1 } else { 0 }
 }
 
-pub data Table { style: Style, header: Line, body: List<Line> }
+// `rest` is a second header and the rows under it, which are no part of the body.
+pub data Table { style: Style, header: Line, body: List<Line>, rest: List<Line> = [] }
 
 pub fn Table.span(self) -> Span {
-  Span { start: @header.span.start, end: @body.last()?.span.end else @header.span.end }
+  Span {
+    start: @header.span.start,
+    end: (@rest.last() else @body.last())?.span.end else @header.span.end,
+  }
 }
 
 pub fn find(text: Str) -> List<Table> {
@@ -42,12 +47,17 @@ pub fn find(text: Str) -> List<Table> {
 
     is_quoted = rule.of(text).has('>')
     body = body_in(lines[at + 2..], text, style)
-    found.push(Table {
+    var whole = Table {
       style,
       header: split(header, text, style, is_quoted),
       body: body.map(line => split(line, text, style, is_quoted)),
-    })
+    }
 
+    if second_headers.find(whole, text) is some(second) {
+      whole.rest = whole.body.split_off(second)
+    }
+
+    found.push(whole)
     at += 2 + body.size
   }
 
@@ -144,15 +154,21 @@ pub fn unread_entries(text: Str, all: [Table]) -> List<Entry> {
     })
 }
 
+// Says whether it's a pipe table whose header has calculated and measured values, and not shifts.
+pub fn Table.may_be_read(self, text: Str) -> Bool {
+  @style is :pipes and headings.compares_values(@header.span.of(text)) and not @has_shifts(text)
+}
+
 fn Table.compares_values(self, text: Str) -> Bool {
   lone_words = @body.flat_map(line => line.cells.filter_map(cell => cells.lone_word(cell, text)))
   headings.compares_values(@header.span.of(text)) or headings.compares_values(lone_words.join(" "))
 }
 
 // Beside ions, a δ may be a mass's error.
-pub fn Table.has_shifts(self, text: Str) -> Bool {
+fn Table.has_shifts(self, text: Str) -> Bool {
   header = @header.span.of(text)
   header.contains("δ")
+    and @rest.is_empty()  // The ions may all be under the second header.
     and not headings.names_ions(header)
     and not columns.roles(self, text).has(:ion)
 }
