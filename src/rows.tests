@@ -419,3 +419,22 @@ test "a table of shifts is passed over with any number of headers" {
   text = "| No. | δC calcd | δC found |\n|-|-|-|\n| No. | δH calcd | δH found |\n| 2 | 6.8 | 7.1 |"
   expect refreshed(text) == text
 }
+
+test "in a table that's flagged as unread, a whole line is about its row's compound" {
+  column = each("Fragment formula", "Expected RT", "Found again")
+  (rows, is_known) = each(
+    ("| 2 |", true),
+    ("| **2** |", true),
+    ("| 2 | | | | | |\n| |", true),
+    ("| Mangostin |", false),
+  )
+  text = ions.replace("Note", "{column} | Note")
+    + "{rows} [M+H]+ | | | | Red. [M+Na]+ calcd 111.1111 |\n[M+H]+ calcd 222.2222"
+  right = text.replace("222.2222", "303.0499")
+  expect refreshed(text)
+    == if is_known {
+      "{right.replace("111.1111", "433.1622")}\n{table_flag}"
+    } else {
+      "{right}\n{table_flag}\n! not checked: compound Mangostin isn't declared"
+    }
+}
