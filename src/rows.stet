@@ -5,6 +5,7 @@ import ./columns { Columns }
 import ./findings { Unchecked }
 import ./headings { Role }
 import ./mass_errors { StatedError }
+import ./mentions { Mention }
 import ./sentences { Subject }
 import ./span { Span }
 import ./tables { Line, Table }
@@ -72,7 +73,11 @@ pub fn tokenize(text: Str, all: [Table]) -> List<Token> {
 
   var stream = Stream {}
   for given in all {
-    if columns.read(given, text) is some(layout) { stream.add_table(given, text, layout) }
+    match columns.read(given, text) {
+      some(layout) => stream.add_table(given, text, layout)
+      none => if given.may_be_read(text) { stream.add_unread_table(given, text) }
+    }
+
     for at, line in given.rest {
       problem = Unchecked { reason: "start a new table at this second header" }
       stream.add_row(line, text, unread_row(line, text, if at == 0 { problem } else { none }))
@@ -99,6 +104,28 @@ fn Stream.add_table(edit self, given: Table, text: Str, layout: Columns) {
   }
 }
 
+// Its rows stay prose, but one with something to correct opens with its compound, so that it isn't
+// taken for the section's.
+fn Stream.add_unread_table(edit self, given: Table, text: Str) {
+  column = columns.roles(given, text).find(:compound) else return
+  var name = ""
+  for line in given.body {
+    cell = line.cells.get(column) else continue
+    spelled = cells.content(cell, text).of(text)
+    if not spelled.is_empty() { name = cells.compound(cell, text) else spelled }
+
+    whole = line.inside()
+    var found = tokens.tokenize_part(text, whole)
+    if name.is_empty()
+        or not found.any(token => token.kind is :calculated | :requires | :molecular_formula) {
+      continue
+    }
+
+    found[0].kind = :mention(Mention { names: [name], role: :passing, may_be_heading: false })
+    @add_paragraph(whole, text, found)
+  }
+}
+
 fn compound_of(line: Line, text: Str, layout: Columns, above: Subject?) -> Subject? {
   cell = line.cells[try layout.roles.find(:compound)]
   if cells.content(cell, text).of(text).is_empty() { return some(above else Subject.unnamed) }
@@ -113,16 +140,22 @@ fn Stream.add_prose(edit self, text: Str, end: Size) {
   @end = end
 }
 
-// The prose before a row takes in its first pipe, which shows that a title above it has ended.
 fn Stream.add_row(edit self, line: Line, text: Str, take read: ReadRow) {
   proved require every at: Int { read.uses(at) <= line.uses_before(line.cells.size, at) }
 
-  Span { start, end } = line.inside()
-  @add_prose(text, start)
-  @tokens.push(Token { kind: :paragraph_start, start, gap: :space })
-  @tokens.push(Token { kind: :row(Frozen.of(read.row)), start, gap: :space })
-  @tokens.append(read.inside)
-  @end = end
+  whole = line.inside()
+  opening = Token { kind: :row(Frozen.of(read.row)), start: whole.start, gap: :space }
+  @add_paragraph(whole, text, [opening] + read.inside)
+}
+
+// The prose before a row takes in its first pipe, which shows that a title above it has ended.
+fn Stream.add_paragraph(edit self, row: Span, text: Str, take inside: List<Token>) {
+  proved require every at: Int { total_uses(inside, at) <= row.uses(at) }
+
+  @add_prose(text, row.start)
+  @tokens.push(Token { kind: :paragraph_start, start: row.start, gap: :space })
+  @tokens.append(inside)
+  @end = row.end
 }
 
 // Such a line has no values or whole lines, but its labels and declarations still count.
