@@ -877,3 +877,42 @@ test "a second header and the rows under it are one entry, which is left" with s
     """
   with_tool(() => expect_run(text, report, 1, as_reported(text, report)))
 }
+
+test "an abbreviation's full stop hides no measurement and no calculation" with scenarios {
+  text = two_flavonols + """
+    HRMS [M+H]+ calcd. 303.0499, expt. 303.0902.
+
+    HRMS [M+H]+ calcd. 303.0949, meas 303.0502.
+
+    HRMS [M+H]+ calcd. 303.0499, det. 303.0902.
+
+    HRMS [M+H]+ 303.0499 (theor.), 303.0902 (found).
+
+    HRMS m/z 303.0502 [M+H]+ (cal. for C15H11O6, 303.0949).
+    """
+  report = """
+    paper:6: FLAG: found 303.0902 is 132.9 ppm above 303.0499 for [M+H]+; no other listed ion fits
+    paper:8: corrected m/z of [M+H]+: 303.0949 -> 303.0499
+    paper:10: FLAG: not checked: 303.0902 has no ion label beside it
+    paper:12: FLAG: not checked: 303.0902 has no ion label beside it
+    paper:14: FLAG: not checked: 303.0949 has no ion label beside it
+    8 entries, 1 correction, 4 flags
+    """
+  with_tool(() => expect_run(text, report, 1, as_reported(text, report)))
+}
+
+test "a number with a space or a letter in it can't be read" with scenarios {
+  text = two_flavonols + """
+    HRMS [M+H]+ calcd 303.0499, found 303. 9902.
+
+    HRMS [M+H]+ calcd 303.0499, found 303.O902.
+
+    ESIMS [M+H]+ calcd 303.0, found 303. 1H NMR data are in the table.
+    """
+  report = """
+    paper:6: FLAG: not checked: the number 303. 9902 can't be read
+    paper:8: FLAG: not checked: the number 303.O902 can't be read
+    3 entries, 0 corrections, 2 flags
+    """
+  with_tool(() => expect_run(text, report, 1))
+}
