@@ -55,7 +55,7 @@ None.
 - A wrong formula with at most eight carbons may be a solvent, so its line is flagged and left unless it's the compound's own, or the words introduce it: it has no round brackets, and follows "for", "calcd", "elemental analysis" or "molecular formula" (even with "of **4** was" between), or has carbon and comes before "requires".
 - A formula before the words of a paired analysis is corrected only if it opens the analysis, since it may otherwise be a solvent. One in the middle of them, as in `found (calcd for C15H10O7)`, gets the analysis flagged and left.
 - Several calculated masses after a run of ions are flagged and left even with no bracket around them. A bracket that has whole lines, each with its own measurement, is read line by line.
-- A table's header is the line above a row of dashes, in a pipe table or one of Pandoc's. There "theory", "required" and "expected" mean calculated too, and "experiment", "expt" and "meas" mean measured.
+- A table's header is the line above a row of dashes, in a pipe table or one of Pandoc's. There "theory", "required" and "expected" mean calculated too, and "experiment" means measured.
 - A pipe table ends at its last line with a pipe before a blank line, a heading, or another header of calculated and measured values that has dashes under it. Its outer pipes are optional, `\|` is no border, and it may be quoted with `>`.
 - A second header is flagged even if it only repeats the first, or the first isn't read. It isn't looked for in Pandoc's tables or one of shifts. Declarations and labels under it still count.
 - A table isn't read if a heading of values has two elements, an isotope or a solvate, or has both words without pairing percentages. Nor is a table of percentages with an "ion formula".

@@ -22,7 +22,7 @@ pub type Role =
 
 // These are too vague to mark a value in a sentence, but not to head a column.
 const calculated_headings: List<Text> = ["theory", "theor", "theo", "required", "expected"]
-const measured_headings: List<Text> = ["experiment", "expt", "meas"]
+const measured_headings: List<Text> = ["experiment"]
 
 pub fn means_calculated(word: Str) -> Bool {
   tokens.keyword(word) is :calculated | :requires or calculated_headings.has(word)

@@ -705,7 +705,7 @@ test "\"expt\" and \"meas\" are read as \"found\" is, in each kind of entry" {
     "Anal. Calcd for C15H10O6: C, 59.16. found: C, 58.50.",
     "Calcd (found): C, 59.16 (58.50)",
   )
-  word = each("expt", "Expt", "meas", "MEAS") + each("", ".")
+  word = each("expt", "Expt", "Meas", "MEAS") + each("", ".")
   expect refreshed(plain.replace("found", word)).replace(word, "found") == refreshed(plain)
 }
 

@@ -57,6 +57,7 @@ table Layout     | template: Str {
   label_first    | "m/z: LABEL Calcd for FORMULA THEORY; Found MEASURED"
   formula_first  | "calcd for FORMULA LABEL THEORY, found m/z MEASURED"
   british        | "Found: LABEL, MEASURED. FORMULA requires THEORY"
+  abbreviated    | "LABEL calcd. for FORMULA THEORY, expt. MEASURED by ESI"
 }
 
 type Style = plain | unicode | pandoc | html

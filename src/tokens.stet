@@ -158,7 +158,7 @@ pub table keyword(word: Str) -> Kind {
   "calcd" or "cald" or "calc" or "calculated" or "theoretical" => :calculated
   "requires"                               => :requires
   "found" or "observed" or "obsd" or "obs" or "measured" => :found
-  "experimental" or "exptl" or "exp"       => :found
+  "experimental" or "exptl" or "expt" or "exp" or "meas" => :found
   "anal" or "elemental" or "microanalysis" => :analysis
   else                                     => :other
 }
@@ -335,19 +335,9 @@ fn read_kind(edit input: Scanner, previous: Token, edit dropped: Dropped) -> Kin
   spelled = input.eat_chars_while(is_in_word)
   word = spelled.lower_ascii()
   if word.is_empty() { return read_punctuation(edit input, previous, edit dropped) }
-  if word is "calcd" | "cald" | "calc" | "obsd" | "obs" | "exptl" | "exp" {
-    _ = eat_any(edit input, [".", "'d", "’d", "'D", "’D"])
-  }
-
-  if word is "vs" | "cf" | "viz" | "fig" | "ref" {
-    _ = notation.eat_emphasis(edit input)
-    _ = input.eat(".")
-  }
-
-  // The sentence goes on in "303.0499 resp. 325.0319".
-  if word == "resp" and input.rest.bytes is ['.', ' ', '0'..='9', ..] { _ = input.eat(".") }
+  skip_abbreviation_end(edit input, word)
   if word == "for" { dropped.has_for = true }
-  if word is "for" | "exact" | "mass" | "da" | "amu" or spelled == "u" { return none }
+  if is_dropped(word) and spelled != "U" { return none }
   if word == "analysis" and previous.kind is :analysis { return none }
   if not linking_words.has(word) {
     // With a hyphen, as in H-2, a symbol begins a position.
@@ -358,6 +348,37 @@ fn read_kind(edit input: Scanner, previous: Token, edit dropped: Dropped) -> Kin
   if word == "and" { dropped.gap = :comma }
   dropped.has_prose = true
   none
+}
+
+// Passes a full stop that ends no sentence, or the end of "calc'd".
+fn skip_abbreviation_end(edit input: Scanner, word: Str) {
+  claim is_onward(old input, input)
+
+  is_keyword =
+    word is "calcd" | "cald" | "calc" | "obsd" | "obs" | "exptl" | "expt" | "exp" | "meas"
+  if is_keyword and eat_any(edit input, ["'d", "’d", "'D", "’D"]) { return }
+
+  var ahead = copy input
+  _ = notation.eat_emphasis(edit ahead)
+  if not ahead.eat(".") { return }
+  goes_on = is_keyword
+    or word is "det" | "theor" | "cal" | "vs" | "cf" | "viz" | "fig" | "ref"
+    or (word == "resp" and ahead.rest.bytes is [' ', '0'..='9', ..])  // "303.0499 resp. 325.0319"
+    or (is_unknown(word) and is_at_mass(ahead))
+  if goes_on { input = ahead }
+}
+
+// No line reaches across such a word, so dropping a stop after it can't join two lines.
+fn is_unknown(word: Str) -> Bool {
+  keyword(word) is :other and not linking_words.has(word) and not is_dropped(word)
+}
+
+fn is_dropped(word: Str) -> Bool { word is "for" | "exact" | "mass" | "da" | "amu" | "u" }
+
+fn is_at_mass(input: Scanner) -> Bool {
+  var ahead = copy input
+  skip_spaces(edit ahead)
+  ahead.eat_while(digits).size >= 3 and ahead.rest.bytes is ['.', '0'..='9', ..]
 }
 
 fn context(previous: Token, dropped: Dropped) -> mentions.Context {
