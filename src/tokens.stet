@@ -9,6 +9,7 @@ import ./mentions { Mention }
 import ./notation { attempt, digits, eat_any, is_in_word, is_inline_space, skip_spaces }
 import ./remarks
 import ./rows { Row }
+import ./slips
 import ./span { Span, is_onward, passed }
 import ./splits
 import ./theory { Figure, Places }
@@ -326,7 +327,7 @@ fn read_kind(edit input: Scanner, previous: Token, edit dropped: Dropped) -> Kin
     return :mention(mention)
   }
 
-  if read_number(edit input) is some(number) {
+  if read_value(edit input, is_percentage: false) is some(number) {
     if not has_unit(number, input) and not mentions.is_at_name_end(input) { return :number(number) }
     _ = input.eat_chars_while(is_in_word)
     return :other
@@ -531,7 +532,14 @@ fn read_percentage(edit input: Scanner, previous: Token) -> Percentage? {
     skip_spaces(edit ahead)
     _ = eat_any(edit ahead, [",", ":", "="])
     skip_spaces(edit ahead)
-    number = try read_number(edit ahead)
+
+    // A formula goes on with letters, as P2O5 does, and may end its sentence.
+    number = try if is_joined {
+      read_number(edit ahead)
+    } else {
+      read_value(edit ahead, is_percentage: true)
+    }
+
     if is_joined and not number.text.has('.') { return none }  // That's a formula.
     _ = ahead.eat_chars_while(is_inline_space)
     is_likely = ahead.eat("%") or number.figure?.places != 0 or previous.kind is :percentage(_)
@@ -564,7 +572,7 @@ fn read_partner(edit input: Scanner) -> Frozen<Partner>? {
     }
 
     skip_spaces(edit ahead)
-    number = try read_number(edit ahead)
+    number = try read_value(edit ahead, is_percentage: true)
     skip_percent_sign(edit ahead)
     if pairing is :brackets and not ahead.eat(")") { return none }
     skip_percent_sign(edit ahead)
@@ -585,7 +593,7 @@ fn read_reversed_percentage(edit input: Scanner) -> Percentage? {
   }
 
   attempt(edit input, (edit ahead) => {
-    number = try read_number(edit ahead)
+    number = try read_value(edit ahead, is_percentage: true)
     if not eat_any(edit ahead, ["%", " %"]) { return none }
     skip_spaces(edit ahead)
     element = try formula.read_element(edit ahead)
@@ -630,6 +638,24 @@ fn follows_mass(previous: Token, dropped: Dropped) -> Bool {
     and number.text.skip(0, digits) >= 2
     and dropped.gap is :space
     and not dropped.has_prose
+}
+
+// Reads a number in prose, with the rest of it if it has a slip. Then it has no figure.
+fn read_value(edit input: Scanner, is_percentage: Bool) -> Number? {
+  claim is_onward(old input, input)
+  claim if result is some(item) {
+    every at: Int { item.span.uses(at) == passed(old input, input, at) }
+  }
+
+  start = input.offset()
+  head = try read_number(edit input)
+  if not slips.skip_rest(edit input, head.text, is_percentage) { return head }
+  Number {
+    span: Span.since(start, input),
+    text: input.text_since(start),
+    figure: none,
+    is_before_group: false,
+  }
 }
 
 // Takes in every mark between digits, so that no part of a number is read by itself.
@@ -685,7 +711,11 @@ fn parse_figure(text: Str) -> Figure? {
 
 fn has_unit(number: Number, after: Scanner) -> Bool {
   if not number.text.has('.') and not notation.is_at_word_end(after) { return true }  // As in 1H.
-  var ahead = copy after
+  is_at_unit(after)
+}
+
+pub fn is_at_unit(input: Scanner) -> Bool {
+  var ahead = copy input
   skip_spaces(edit ahead)
   eat_any(edit ahead, ["%", "°"]) or units.has(ahead.eat_chars_while(is_in_word).lower_ascii())
 }
