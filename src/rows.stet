@@ -122,7 +122,9 @@ fn Stream.add_unread_table(edit self, given: Table, text: Str) {
     }
 
     found[0].kind = :mention(Mention { names: [name], role: :passing, may_be_heading: false })
-    @add_paragraph(whole, text, found)
+    @open_row(whole, text)
+    @tokens.append(found)
+    @end = whole.end
   }
 }
 
@@ -144,18 +146,18 @@ fn Stream.add_row(edit self, line: Line, text: Str, take read: ReadRow) {
   proved require every at: Int { read.uses(at) <= line.uses_before(line.cells.size, at) }
 
   whole = line.inside()
-  opening = Token { kind: :row(Frozen.of(read.row)), start: whole.start, gap: :space }
-  @add_paragraph(whole, text, [opening] + read.inside)
+  @open_row(whole, text)
+  @tokens.push(Token { kind: :row(Frozen.of(read.row)), start: whole.start, gap: :space })
+  @tokens.append(read.inside)
+  @end = whole.end
 }
 
 // The prose before a row takes in its first pipe, which shows that a title above it has ended.
-fn Stream.add_paragraph(edit self, row: Span, text: Str, take inside: List<Token>) {
-  proved require every at: Int { total_uses(inside, at) <= row.uses(at) }
+fn Stream.open_row(edit self, row: Span, text: Str) {
+  claim @end == row.start
 
   @add_prose(text, row.start)
   @tokens.push(Token { kind: :paragraph_start, start: row.start, gap: :space })
-  @tokens.append(inside)
-  @end = row.end
 }
 
 // Such a line has no values or whole lines, but its labels and declarations still count.

@@ -2,12 +2,16 @@
 // roles may be wrong for those rows.
 import ./cells
 import ./headings { Role }
+import ./notation
 import ./tables { Line, Table }
 import ./tokens
 
 // Returns its position in the table's body.
 pub fn find(given: Table, text: Str) -> Size? {
-  if not given.may_be_read(text) { return none }
+  if given.body.all(line => has_decimal_value(line, text)) or not given.may_be_read(text) {
+    return none
+  }
+
   first = spelled(given.header, text)
   header = FirstHeader {
     roles: first.map(heading => headings.role(heading)),
@@ -15,7 +19,9 @@ pub fn find(given: Table, text: Str) -> Size? {
     has_label: first.any(heading => not headings.labels_in(heading).is_empty()),
   }
 
-  given.body.find_where(line => not header.has_value(line, text) and header.is_replaced(line, text))
+  given.body.find_where(
+    line => not has_decimal_value(line, text) and header.is_replaced(line, text)
+  )
 }
 
 data FirstHeader { roles: List<Role>, headings: Set<Text>, has_label: Bool }
@@ -28,13 +34,14 @@ fn FirstHeader.heads_values(self, at: Size) -> Bool {
   @roles.get(at) is some(:mass(_) | :percentage(_, _) | :unclear)
 }
 
-// In other columns, a whole number may be a compound's.
-fn FirstHeader.has_value(self, line: Line, text: Str) -> Bool {
-  has_own = any at, cell in line.cells {
-    @heads_values(at) and (cells.mass(cell, text) else cells.percentage(cell, text)) is not none
-  }
+// A number with a unit, as in "Found (± 0.5 mDa)", is a value only if it opens its cell.
+fn has_decimal_value(line: Line, text: Str) -> Bool {
+  opens_cell = line.cells.any(cell => {
+    content = cells.content(cell, text).of(text)
+    content.bytes[content.skip(0, notation.digits)..] is ['.', '0'..='9', ..]
+  })
 
-  has_own or line.cells.any(cell => {
+  opens_cell or line.cells.any(cell => {
     tokens.tokenize(cell.of(text)).any(token => {
       token.kind is :percentage(_) or (token.kind is :number(number) and number.text.has('.'))
     })
@@ -46,6 +53,7 @@ fn FirstHeader.is_replaced(self, line: Line, text: Str) -> Bool {
   var in_values = List<Text>(), has_label = false
   for at, cell in line.cells {
     if cells.has_no_value(cell, text) { continue }
+    if @heads_values(at) and cells.mass(cell, text) is not none { return false }
     if @heads_values(at) { in_values.push(all[at]) }
     if @heads_values(at) or @roles.get(at) is some(:compound) {
       has_label = has_label or not headings.labels_in(all[at]).is_empty()

@@ -178,7 +178,10 @@ pub fn tokenize(text: Str) -> List<Token> {
   var input = scan.new(text), dropped = Dropped {}
   first = block_start(edit input) else :paragraph_start
   var found: List<Token> = [Token { kind: first, start: 0, gap: :space }]
-  var is_heading = first is :heading_start, depth = 0, calculation_depth = 0
+  var is_heading = first is :heading_start, depth = 0
+
+  // The depth at this paragraph's last "calcd".
+  var calculation_depth: Int? = none
 
   // The depth inside "[calcd …]", which ends as a round bracket does.
   var square_depth: Int? = none
@@ -210,9 +213,11 @@ pub fn tokenize(text: Str) -> List<Token> {
       and found[found.size - 1].kind is :other
       and (found[found.size - 1].is_word or not is_word)
     is_stop = kind is :sentence_end
+    if kind is :paragraph_start { calculation_depth = none }
     if kind is :calculated | :requires { calculation_depth = depth }
-    has_words_after =
-      may_be_calculated(kind, found) and remarks.follow(input, depth - calculation_depth)
+    has_words_after = calculation_depth is some(outside)
+      and may_be_calculated(kind, found)
+      and remarks.follow(input, depth - outside)
     if not is_repeat and not (is_heading and is_stop) {
       found.push(Token {
         kind,

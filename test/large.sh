@@ -26,7 +26,8 @@ cmp draft expected
 for piece in '(' '(C)' 'C(' '[M+' '[M+H]+ ' 'found ' 'calcd ' 'C, 1.5 ' 'compound 1 (' '*' '1.' \
   '(1)' 'a) (1) ' 'B2 (1) ' '_' 'calcd (found) ' 'calcd/found C, 1.5/1.5 ' 'Anal. found ' \
   '[M+H]+ (' '[M+H]+ [M+H]+ (calcd ' '[M+H]+ [M+H]+ calcd ' '303 (100, ' '[Calcd ' '[M+FA' \
-  '[M+(HAc' 'C(H2O)' 'CH4 (' 'carbohydrate' 'a. hydrate ' '|calcd|found|\n|-|-|\n'; do
+  '[M+(HAc' 'C(H2O)' 'CH4 (' 'carbohydrate' 'a. hydrate ' '|calcd|found|\n|-|-|\n' \
+  'calcd 1.5 (' 'calcd 1.5, error ' '1.5% C2 ' '303. ' '1O' '3.O' 'x. 303.1 '; do
   awk -v piece="$piece" 'BEGIN { for (n = 0; n < 50000; n++) printf "%s", piece }' > odd
   code=0
   timeout 30 "$PROGRAM" odd -m table --check > report || code=$?
@@ -38,6 +39,17 @@ awk 'BEGIN { for (n = 0; n < 50000; n++) printf "H2O·"; print "O2x" }' > odd
 code=0
 timeout 30 "$PROGRAM" odd -m table --check > report || code=$?
 [ "$code" = 1 ] || { echo "a long run of solvates: exit code $code"; exit 1; }
+
+# Nor may a clause with no words in it be read again from each of its parts.
+for piece in '1.5 ' '(C2)' 'Δ ' 'error of ' ', [M]+ ' '<sup>' '^1' '[^' 'C, 1.5 ' '<!-- '; do
+  awk -v piece="$piece" 'BEGIN {
+    printf "[M]+ calcd 1.5 "
+    for (n = 0; n < 50000; n++) printf "%s", piece
+  }' > odd
+  code=0
+  timeout 30 "$PROGRAM" odd -m table --check > report || code=$?
+  [ "$code" = 1 ] || { echo "'$piece' repeated after a value: exit code $code"; exit 1; }
+done
 
 rows() {
   awk -v mass="$1" -v error="$2" 'BEGIN {
@@ -58,9 +70,17 @@ rows 136.125 -0.7 > expected
 "$PROGRAM" draft -m table --decimals 3 > report
 cmp draft expected
 
+# However many rows are under a second header, they're one entry.
+{ rows 136.1247 1.5; rows 163.1247 9.9 | sed '1,2d; 4d'; } > draft
+cp draft expected
+code=0
+"$PROGRAM" draft -m table > report || code=$?
+cmp draft expected
+test "$code $(tail -n 1 report)" = '1 40,001 entries, 0 corrections, 1 flag'
+
 # Each piece is repeated in a heading, and in each cell of a row.
 for piece in '|' '|x' '|C calcd' '*' ' ' '9' '<!--' '<!-- -->' '-->' '[M+H]+ ' 'C2 ' 'x (1) ' '1H ' \
-  '|\n|-|-'; do
+  '|\n|-|-' '(C)' 'm/z ' '^1' '[^'; do
   awk -v piece="$piece" 'function cell(start) {
     printf "|%s", start
     for (n = 0; n < 50000; n++) printf "%s", piece
