@@ -1,4 +1,5 @@
 # Reviews
+Since these reviews, bugs 1, 2, 11, 12 and 15 have been fixed, within the limits that README.md gives. Bug 13 is fixed only for a table that has calculated and measured values in its header. The others stand.
 
 ## 2027-01-08, at 07e8ed4
 I ran the built program on about 160 handwritten lines and tables, and found the ten bugs below. All are in how the manuscript is read.

@@ -93,7 +93,7 @@ const phrases: List<(List<Text>, Text)> = [
   (["mass-to-charge", "ratio"], "mass-to-charge"),
 ]
 
-const punctuation: List<Char> = `.,:;/\()[]{}*_~^$†‡§+⁺⁻−–—‐‑-`.char_list()
+const punctuation: List<Char> = ".,:;/\\()[]\{}*_~^$`†‡§+⁺⁻−–—‐‑-".char_list()
 
 fn eat_punctuation(edit input: Scanner) -> Bool {
   var ahead = copy input

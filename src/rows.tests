@@ -314,6 +314,7 @@ test "ordinary headings are still read" {
     "HR-ESI-MS<br>calcdᵇ for C15H11O7",
     "Expected \\[M + H\\]+ ion[^1]",
     "Calculated mass-to-charge ratio",
+    "`Calcd` $m/z$",
   )
   formula = each("Proposed formula", "Mol. formula (M)", "Predicted elemental formula†")
   text = "| Ion | {formula} | {mass} | Found |\n|-|-|\n| [M+H]+ | C15H10O7 | 111.1111 | |"
