@@ -142,21 +142,53 @@ test "the example keeps its flag after it's corrected" with scenarios {
   })
 }
 
-const two_compounds = "<!-- Compound 1 = C15H10O7 -->\n<!-- Compound 2 = C30H26O12 -->\n\n"
+table Compound  | number: Int | title: Str       | formula: Str {
+  quercetin     | 1           | "Quercetin"      | "C15H10O7"
+  kaempferol    | 2           | "Kaempferol"     | "C15H10O6"
+  mangostin     | 2           | "Mangostin"      | "C24H26O6"
+  procyanidin   | 2           | "Procyanidin B2" | "C30H26O12"
+  isoquercitrin | 3           | "Isoquercitrin"  | "C21H20O12"
+  gallic_acid   | 4           | "Gallic acid"    | "C7H6O5"
+}
 
-// Runs the command on a manuscript, and checks its report, its exit code and what it leaves.
-fn expect_run(text: Str, report: Str, exit_code: u8, revised: Str? = none, options: Str = "") {
+// Declares quercetin and the others, one on each line, and opens a compound's section.
+fn opening(others: List<Compound>, section: Compound? = :quercetin) -> Text {
+  declared = ([Compound.quercetin] + others)
+    .map(one => "<!-- Compound {one.number} = {one.formula} -->\n")
+    .join("")
+  subject = section else return "{declared}\n"
+  "{declared}\n## {subject.title} ({subject.number})\n\n"
+}
+
+// Runs the command on a manuscript, and checks its report and its exit code, and that it saves just
+// the corrections that it says it made.
+fn expect_run(text: Str, report: Str, exit_code: u8, options: Str = "") {
   write_file("paper", text)
   expect run_command("paper -m table{options}") == CommandResult { exit_code, stdout: "{report}\n" }
-  expect read_file("paper") == (revised else text)
+  expect read_file("paper") == as_reported(text, report)
+}
+
+// Makes each correction at the last match in its line, since a measurement may be spelled the same.
+fn as_reported(text: Str, report: Str) -> Text {
+  var lines = text.split('\n').map(line => "{line}")
+  for item in report.lines() {
+    [place, action, change] = item.split_text(": ") else continue
+    if not action.starts_with("corrected ") { continue }
+    (before, some(after)) = change.cut_text(" -> ") else panic("a correction has an arrow")
+    number = place.trim_prefix("paper:").to_int() else panic("a correction has its line")
+    (head, some(tail)) = lines[number - 1].cut_last_text(before) else panic("it's in that line")
+    lines[number - 1] = "{head}{after}{tail}"
+  }
+
+  lines.join("\n")
 }
 
 test "a name that ends in a digit keeps its own formula" with scenarios {
-  lines = """
+  text = opening([:procyanidin], section: none) + """
     Quercetin (1): HRESIMS m/z 303.0502 [M + H]+ (calcd for C15H11O7, 303.0499).
     Procyanidin B2 (2): HRESIMS m/z 579.1500 [M + H]+ (calcd for C30H27O12, 579.1497).
     """
-  with_tool(() => expect_run(two_compounds + lines, "2 entries, 0 corrections, 0 flags", 0))
+  with_tool(() => expect_run(text, "2 entries, 0 corrections, 0 flags", 0))
 }
 
 test "names with subscripts, primes, brackets and italics are followed" with scenarios {
@@ -178,13 +210,12 @@ test "names with subscripts, primes, brackets and italics are followed" with sce
     paper:9: corrected formula of [M − H]−: C23H22O13 -> C23H21O13
     4 entries, 2 corrections, 0 flags
     """
-  revised = text.replace("823.4841", "823.4814").replace("for C23H22O13", "for C23H21O13")
-  with_tool(() => expect_run(text, report, 0, revised))
+  with_tool(() => expect_run(text, report, 0))
 }
 
 test "a second name leaves a line in doubt, and an intensity or an uncertainty doesn't"
     with scenarios {
-  text = two_compounds + """
+  text = opening([:procyanidin], section: none) + """
     ## Quercetin (1)
 
     Procyanidin B2 (2) had the molecular formula C30H26O12.
@@ -196,13 +227,12 @@ test "a second name leaves a line in doubt, and an intensity or an uncertainty d
     paper:8: corrected m/z of [M]+: 302.0241 -> 302.0421
     4 entries, 1 correction, 1 flag
     """
-  with_tool(() => expect_run(text, report, 1, text.replace("302.0241", "302.0421")))
+  with_tool(() => expect_run(text, report, 1))
 }
 
-const quercetin = two_compounds + "## Quercetin (1)\n\n"
-
 test "an analysis in pairs is checked" with scenarios {
-  text = quercetin + "Anal. Calcd (found) for C15H10O7: C, 59.61 (58.50); H, 3.34 (3.40).\n"
+  text = opening([:procyanidin])
+    + "Anal. Calcd (found) for C15H10O7: C, 59.61 (58.50); H, 3.34 (3.40).\n"
   report = """
     paper:6: FLAG: found C 58.50 is 1.110 points below 59.610
     1 entry, 0 corrections, 1 flag
@@ -211,7 +241,7 @@ test "an analysis in pairs is checked" with scenarios {
 }
 
 test "the words give the order of each pair" with scenarios {
-  text = quercetin + """
+  text = opening([:procyanidin]) + """
     Anal. Found (calcd) for C15H12O7·2H2O: C, 53.11 (53.62); H, 4.20 (4.17).
 
     Anal. calcd/found: C, 59.16/59.50; H, 3.34/3.40.
@@ -225,13 +255,13 @@ test "the words give the order of each pair" with scenarios {
     paper:10: would correct percentage of H: 3.43 -> 3.34
     3 entries, 4 corrections, 0 flags
     """
-  with_tool(() => expect_run(text, report, 1, options: " --check"))
+  with_tool(() => expect_run(text, report, 1, " --check"))
 }
 
 const shared_flag = "not checked: several ions share one calculation, so give each its own"
 
 test "two ions that share a bracket keep its values" with scenarios {
-  text = quercetin
+  text = opening([:procyanidin])
     + "HRESIMS m/z 303.0502 [M + H]+ and 325.0321 [M + Na]+ "
     + "(calcd for C15H11O7, 303.0499 and C15H10O7Na, 325.0319).\n"
   with_tool(
@@ -240,7 +270,7 @@ test "two ions that share a bracket keep its values" with scenarios {
 }
 
 test "ions that share a bracket are still compared, and an error is no second mass" with scenarios {
-  text = quercetin + """
+  text = opening([:procyanidin]) + """
     HRESIMS m/z 303.0502 [M + H]+, 325.0391 [M + Na]+ (calcd 303.0499 and 325.0319, respectively).
 
     HRESIMS m/z 303.0502 [M + H]+, 325.0321 [M + Na]+ (calcd for C15H10O7Na, 325.0391, Δ 0.7 ppm).
@@ -251,14 +281,11 @@ test "ions that share a bracket are still compared, and an error is no second ma
     paper:8: corrected m/z of [M + Na]+: 325.0391 -> 325.0319
     5 entries, 1 correction, 2 flags
     """
-  with_tool(() => expect_run(text, report, 1, text.replace("325.0391, Δ", "325.0319, Δ")))
+  with_tool(() => expect_run(text, report, 1))
 }
 
-const with_gallic_acid =
-  "<!-- Compound 1 = C15H10O7 -->\n<!-- Compound 4 = C7H6O5 -->\n\n## Quercetin (1)\n\n"
-
 test "another substance's entries are flagged and left" with scenarios {
-  text = with_gallic_acid + """
+  text = opening([:gallic_acid]) + """
     The sugar had the molecular formula C6H12O6.
 
     Acetylation gave the monoacetate, HRESIMS m/z 345.0607 [M + H]+ (calcd for C17H13O8, 345.0605).
@@ -278,11 +305,11 @@ test "another substance's entries are flagged and left" with scenarios {
     paper:12: FLAG: not checked: C30H20NaO14 {advice}
     4 entries, 0 corrections, 7 flags
     """
-  with_tool(() => expect_run(text, report, 1, options: " --ion [2M+Na]+"))
+  with_tool(() => expect_run(text, report, 1, " --ion [2M+Na]+"))
 }
 
 test "a formula is corrected if it's near, pinned, or has measurements that fit" with scenarios {
-  text = with_gallic_acid + """
+  text = opening([:gallic_acid]) + """
     It had the molecular formula C16H10O7.
 
     It had the molecular formula C51H10O7 <!-- compound 1 -->.
@@ -301,17 +328,12 @@ test "a formula is corrected if it's near, pinned, or has measurements that fit"
     paper:12: corrected percentage of H: 4.34 -> 3.34
     4 entries, 7 corrections, 0 flags
     """
-  revised = text
-    .replace("C16H10O7", "C15H10O7")
-    .replace("C51H10O7", "C15H10O7")
-    .replace("C24H27O6, 411.1802", "C15H11O7, 303.0499")
-    .replace("C21H20O12: C, 54.32; H, 4.34", "C15H10O7: C, 59.61; H, 3.34")
-  with_tool(() => expect_run(text, report, 0, revised))
+  with_tool(() => expect_run(text, report, 0))
 }
 
 test "an acetate adduct keeps its oxygen, and a label that needs a guess isn't read"
     with scenarios {
-  text = with_gallic_acid + """
+  text = opening([:gallic_acid]) + """
     HRESIMS m/z 361.0568 [M+HAc-H]- (calcd for C17H13O9, 361.0565).
 
     HRESIMS m/z 361.0568 [M+Hac-H]- (calcd for C17H13O9, 361.0656).
@@ -328,11 +350,11 @@ test "an acetate adduct keeps its oxygen, and a label that needs a guess isn't r
     paper:12: FLAG: not checked: the label [M+FA]- can't be read
     7 entries, 1 correction, 2 flags
     """
-  with_tool(() => expect_run(text, report, 1, text.replace("361.0656", "361.0565")))
+  with_tool(() => expect_run(text, report, 1))
 }
 
 test "a hydrate with no dot is flagged and left" with scenarios {
-  text = with_gallic_acid + """
+  text = opening([:gallic_acid]) + """
     Anal. Calcd for C15H10O7(H2O)2: C, 53.26; H, 4.17. Found: C, 53.11; H, 4.20.
 
     Anal. for the dihydrate, calcd C, 53.26; H, 4.17. Found: C, 53.11; H, 4.20.
@@ -349,12 +371,11 @@ test "a hydrate with no dot is flagged and left" with scenarios {
     paper:12: corrected percentage of C: 59.16 -> 59.61
     4 entries, 2 corrections, 2 flags
     """
-  revised = text.replace("53.62", "53.26").replace("59.16", "59.61")
-  with_tool(() => expect_run(text, report, 1, revised))
+  with_tool(() => expect_run(text, report, 1))
 }
 
 test "a table of calculated and found values is flagged, unless they're shifts" with scenarios {
-  text = with_gallic_acid + """
+  text = opening([:gallic_acid]) + """
     | Element | Calcd | Found |
     |-|-|-|
     | C | 59.16 | 58.50 |
@@ -377,7 +398,7 @@ test "a table of calculated and found values is flagged, unless they're shifts" 
 }
 
 test "an intensity, \"cald\" and a square bracket are read" with scenarios {
-  text = with_gallic_acid + """
+  text = opening([:gallic_acid]) + """
     ESIMS m/z 303 (100, [M+H]+), 329 (12, [M+Na]+).
 
     HRESIMS m/z 303.0502 [M + H]+ (cald. for C15H11O6, 303.0949).
@@ -394,11 +415,11 @@ test "an intensity, \"cald\" and a square bracket are read" with scenarios {
     paper:12: would correct percentage of C: 59.16 -> 59.61
     5 entries, 4 corrections, 1 flag
     """
-  with_tool(() => expect_run(text, report, 1, options: " --check"))
+  with_tool(() => expect_run(text, report, 1, " --check"))
 }
 
 test "a unit or a small compound doesn't stop a correction, and a solvent does" with scenarios {
-  text = with_gallic_acid + """
+  text = opening([:gallic_acid]) + """
     HRESIMS m/z 303.0502 [M + H]+ (calcd 330.0499 amu).
 
     ## Gallic acid (4)
@@ -417,23 +438,11 @@ test "a unit or a small compound doesn't stop a correction, and a solvent does" 
     paper:14: FLAG: not checked: CH3OH may be a solvent, so put this line's formula after "calcd for"
     4 entries, 4 corrections, 1 flag
     """
-  revised = text
-    .replace("330.0499", "303.0499")
-    .replace("C7H6O4", "C7H6O5")
-    .replace("C7H6O5, calcd 169.0124", "C7H5O5, calcd 169.0142")
-  with_tool(() => expect_run(text, report, 1, revised))
+  with_tool(() => expect_run(text, report, 1))
 }
 
-const three_compounds = """
-  <!-- Compound 1 = C15H10O7 -->
-  <!-- Compound 2 = C24H26O6 -->
-  <!-- Compound 3 = C21H20O12 -->
-
-  ## Quercetin (1)\n\n
-  """
-
 test "a salt's hydrate, and tables that can't be read, are flagged" with scenarios {
-  text = three_compounds + """
+  text = opening([:mangostin, :isoquercitrin]) + """
     The dihydrate gave Anal. Calcd for C15H10O7·HCl: C, 48.08; H, 4.03. Found: C, 48.00; H, 4.10.
 
     | Value | Carbon | Hydrogen |
@@ -465,21 +474,8 @@ test "a salt's hydrate, and tables that can't be read, are flagged" with scenari
   with_tool(() => expect_run(text, report, 1))
 }
 
-// Returns the text with just the corrections that the report lists.
-fn as_reported(text: Str, report: Str) -> Text {
-  var lines = text.lines().map(line => "{line}")
-  for item in report.lines() {
-    [place, _, change] = item.split_text(": ") else continue
-    (before, some(after)) = change.cut_text(" -> ") else continue
-    number = place.trim_prefix("paper:").to_int() else panic("a correction has its line")
-    lines[number - 1] = lines[number - 1].replace_first(before, after)
-  }
-
-  lines.join("\n")
-}
-
 test "a row that can't be read has one flag, and the others are checked" with scenarios {
-  text = three_compounds + """
+  text = opening([:mangostin, :isoquercitrin]) + """
     | No. | Ion | Calcd | Found |
     |-|-|-|-|
     | 1 | [M+H]+ | 303.0949 | 303,0502 |
@@ -500,11 +496,11 @@ test "a row that can't be read has one flag, and the others are checked" with sc
     paper:15: corrected m/z of [M+H]+: 411.1820 -> 411.1802
     7 entries, 1 correction, 6 flags
     """
-  with_tool(() => expect_run(text, report, 1, as_reported(text, report)))
+  with_tool(() => expect_run(text, report, 1))
 }
 
 test "a table of masses is corrected row by row" with scenarios {
-  text = three_compounds + """
+  text = opening([:mangostin, :isoquercitrin]) + """
     | No. | Name | tR (min) | Molecular formula | Ion | Calcd *m/z* | Found *m/z* | MS/MS |
     |-|-|-|-|-|-|-|-|
     | **1** | Quercetin | 9.772 | C15H10O6 | [M+H]+ | 303.0949 | 303.0502 | 153.0182, 137.0233 |
@@ -523,12 +519,12 @@ test "a table of masses is corrected row by row" with scenarios {
     paper:13: corrected m/z of [M-H]-: 463.0877 -> 463.0882
     5 entries, 5 corrections, 2 flags
     """
-  with_tool(() => expect_run(text, report, 1, as_reported(text, report)))
+  with_tool(() => expect_run(text, report, 1))
 }
 
 test "a table's formula is the compound's or the ion's, by its heading or its atoms"
     with scenarios {
-  text = three_compounds + """
+  text = opening([:mangostin, :isoquercitrin]) + """
     | Observed | Formula | Compd | [M − H]− theoretical |
     |--:|:-:|---|--:|
     | 301.0352 | C15H9O7 | Quercetin (1) | 301.0348 |
@@ -549,11 +545,11 @@ test "a table's formula is the compound's or the ion's, by its heading or its at
     paper:16: would correct m/z of [M+Na]+: 325.0391 -> 325.0319
     5 entries, 5 corrections, 1 flag
     """
-  with_tool(() => expect_run(text, report, 1, options: " --check"))
+  with_tool(() => expect_run(text, report, 1, " --check"))
 }
 
 test "a far formula holds back its row, unless there's a pin or a fit" with scenarios {
-  text = three_compounds + """
+  text = opening([:mangostin, :isoquercitrin]) + """
     | No. | Molecular formula | Ion | Calcd | Found |
     |-|-|-|-|-|
     | 2 | C15H10O7 | [M+H]+ | 303.0499 | 411.1805 |
@@ -571,11 +567,11 @@ test "a far formula holds back its row, unless there's a pin or a fit" with scen
     paper:12: corrected m/z of [M+H]+: 465.1082 -> 465.1028
     4 entries, 4 corrections, 3 flags
     """
-  with_tool(() => expect_run(text, report, 1, as_reported(text, report)))
+  with_tool(() => expect_run(text, report, 1))
 }
 
 test "a table of percentages is corrected, in columns or in pairs" with scenarios {
-  text = three_compounds + """
+  text = opening([:mangostin, :isoquercitrin]) + """
     | Compound | Formula | C calcd | Found C (%) | H calcd | Found H (%) |
     |-|-|-|-|-|-|
     | 1 | C15H10O7·2H2O | 59.61 | 53.11 | 4.17 | 4.70 |
@@ -595,11 +591,11 @@ test "a table of percentages is corrected, in columns or in pairs" with scenario
     paper:14: corrected percentage of H: 4.43 -> 4.34
     3 entries, 5 corrections, 2 flags
     """
-  with_tool(() => expect_run(text, report, 1, as_reported(text, report)))
+  with_tool(() => expect_run(text, report, 1))
 }
 
 test "an error is recalculated with its mass, if the measurement fits" with scenarios {
-  text = three_compounds + """
+  text = opening([:mangostin, :isoquercitrin]) + """
     | No. | Ion | Calcd | Found | δ (ppm) |
     |-|-|-|-|-|
     | 2 | [M+H]+ | 411.1808 | 411.1805 | −0.7 |
@@ -624,11 +620,11 @@ test "an error is recalculated with its mass, if the measurement fits" with scen
     paper:17: corrected m/z of [M-H]-: 301.0348 -> 301.0354
     6 entries, 8 corrections, 1 flag
     """
-  with_tool(() => expect_run(text, report, 1, as_reported(text, report)))
+  with_tool(() => expect_run(text, report, 1))
 }
 
 test "only a ppm column that's headed as an error is recalculated" with scenarios {
-  text = three_compounds + """
+  text = opening([:mangostin, :isoquercitrin]) + """
     | No. | Ion | Calcd | Found | Amount in bark (ppm) |
     |-|-|-|-|-|
     | 1 | [M+H]+ | 303.0505 | 303.0502 | 125.4 |
@@ -649,11 +645,11 @@ test "only a ppm column that's headed as an error is recalculated" with scenario
     paper:17: corrected error in ppm: 1.7 -> 0.6
     3 entries, 5 corrections, 0 flags
     """
-  with_tool(() => expect_run(text, report, 0, as_reported(text, report)))
+  with_tool(() => expect_run(text, report, 0))
 }
 
 test "--decimals rounds each accurate mass once, from its theory" with scenarios {
-  text = three_compounds + """
+  text = opening([:mangostin, :isoquercitrin]) + """
     HRESIMS m/z 303.0502 [M+H]+ (calcd for C15H11O7, 303.050).
     HRMS (ESI) m/z: [M+Na]+ Calcd for C15H10O7Na 325.03187; Found 325.0321.
     HRESIMS m/z 301.0352 [M-H]- (calcd for C15H9O7, 301.0354).
@@ -668,19 +664,15 @@ test "--decimals rounds each accurate mass once, from its theory" with scenarios
     paper:11: corrected m/z of [M+H]+: 303.9 -> 303.0
     6 entries, 4 corrections, 0 flags
     """
-  revised = text
-    .replace("303.050)", "303.0499)")
-    .replace("325.03187", "325.0319")
-    .replace("150.01405", "150.0140")
-    .replace("303.9", "303.0")
   with_tool(() => {
-    expect_run(text, report, 0, revised, " --decimals 4")
-    expect_run(revised, "6 entries, 0 corrections, 0 flags", 0, options: " --decimals 4 --check")
+    expect_run(text, report, 0, " --decimals 4")
+    revised = as_reported(text, report)
+    expect_run(revised, "6 entries, 0 corrections, 0 flags", 0, " --decimals 4 --check")
   })
 }
 
 test "--check reports a row's change of decimals, with its error" with scenarios {
-  text = three_compounds + """
+  text = opening([:mangostin, :isoquercitrin]) + """
     | No. | tR (min) | Ion | Calcd | Found | Error (ppm) |
     |-|-|-|-|-|-|
     | 1 | 9.772 | [M+H]+ | 303.05 | 303.0502 | 0.7 |
@@ -700,11 +692,11 @@ test "--check reports a row's change of decimals, with its error" with scenarios
     paper:11: would correct m/z of [M+Na]+: 433.162 -> 433.1622
     5 entries, 5 corrections, 0 flags
     """
-  with_tool(() => expect_run(text, report, 1, options: " --decimals 4 --check"))
+  with_tool(() => expect_run(text, report, 1, " --decimals 4 --check"))
 }
 
 test "--decimals follows the label, and leaves another substance's line" with scenarios {
-  text = three_compounds.replace("Quercetin (1)", "Isoquercitrin (3)") + """
+  text = opening([:mangostin, :isoquercitrin], section: :isoquercitrin) + """
     HRESIMS m/z 231.041 [M-2H]2- (calcd for C21H18O12, 231.0405).
     HRESIMS m/z 487.085 [M+H]+ (calcd for C21H20O12, 465.1028).
     HRMS [M+Na]+ calcd for C21H20O12Na 487.08.
@@ -719,28 +711,21 @@ test "--decimals follows the label, and leaves another substance's line" with sc
     paper:10: FLAG: not checked: C6H12O6Na may be another substance's, so number it or add <!-- compound N --> to it
     4 entries, 4 corrections, 2 flags
     """
-  with_tool(() => expect_run(text, report, 1, as_reported(text, report), " --decimals 3"))
+  with_tool(() => expect_run(text, report, 1, " --decimals 3"))
 }
 
 test "--decimals goes up to six" with scenarios {
-  text = three_compounds.replace("Quercetin (1)", "Mangostin (2)")
+  text = opening([:mangostin, :isoquercitrin], section: :mangostin)
     + "HRMS [M+H]+ calcd for C24H27O6 411.1802."
   report = """
     paper:7: corrected m/z of [M+H]+: 411.1802 -> 411.180215
     1 entry, 1 correction, 0 flags
     """
-  with_tool(() => expect_run(text, report, 0, as_reported(text, report), " --decimals 6"))
+  with_tool(() => expect_run(text, report, 0, " --decimals 6"))
 }
 
-const two_flavonols = """
-  <!-- Compound 1 = C15H10O7 -->
-  <!-- Compound 2 = C15H10O6 -->
-
-  ## Quercetin (1)\n\n
-  """
-
 test "a measurement that comes before its words is flagged and left" with scenarios {
-  text = two_flavonols + """
+  text = opening([:kaempferol]) + """
     HRMS m/z 303.0499 calcd for C15H11O7 [M+H]+, 303.0902 by experiment.
 
     HRMS m/z 303.0499 [M + H]+ calcd for C15H11O7; 303.0502 was recorded.
@@ -757,7 +742,7 @@ test "a measurement that comes before its words is flagged and left" with scenar
 }
 
 test "an error, a formula or what's past the clause doesn't stop a correction" with scenarios {
-  text = two_flavonols + """
+  text = opening([:kaempferol]) + """
     The ion at m/z 303.0502 [M+H]+ (calcd 303.0949 for C15H11O7) gave its formula.
 
     HRMS m/z 303.0502 [M+H]+ (calcd for C15H11O7, 303.0949 Da, error 1.0 ppm).
@@ -776,11 +761,11 @@ test "an error, a formula or what's past the clause doesn't stop a correction" w
     paper:14: corrected m/z of [M+H]+: 303.0949 -> 303.0499
     5 entries, 5 corrections, 0 flags
     """
-  with_tool(() => expect_run(text, report, 0, as_reported(text, report)))
+  with_tool(() => expect_run(text, report, 0))
 }
 
 test "--decimals doesn't pad a measurement that comes before its words" with scenarios {
-  text = two_flavonols + """
+  text = opening([:kaempferol]) + """
     HRMS m/z 303.0499 calcd for C15H11O7 [M+H]+, 303.050 obtained.
 
     HRMS m/z 303.050 [M+H]+ (calcd for C15H11O7, 303.050).
@@ -790,13 +775,11 @@ test "--decimals doesn't pad a measurement that comes before its words" with sce
     paper:8: corrected m/z of [M+H]+: 303.050 -> 303.0499
     2 entries, 1 correction, 1 flag
     """
-  with_tool(
-    () => expect_run(text, report, 1, text.replace("303.050)", "303.0499)"), " --decimals 4")
-  )
+  with_tool(() => expect_run(text, report, 1, " --decimals 4"))
 }
 
 test "a table with a calculation or a formula of something else isn't read" with scenarios {
-  text = two_flavonols + """
+  text = opening([:kaempferol]) + """
     | Compound | Ion | Observed m/z | Calculated content (mg/g) |
     |-|-|-|-|
     | 1 | [M+H]+ | 303.0502 | 12.48 |
@@ -822,7 +805,7 @@ test "a table with a calculation or a formula of something else isn't read" with
 }
 
 test "a shift or a spread in ppm is kept, and a mass error is recalculated" with scenarios {
-  text = two_flavonols + """
+  text = opening([:kaempferol]) + """
     | Compound | Ion | Calcd | Found | Chemical shifts δ (ppm) |
     |-|-|-|-|-|
     | 1 | [M+H]+ | 303.0949 | 303.0502 | 12.48 |
@@ -843,11 +826,11 @@ test "a shift or a spread in ppm is kept, and a mass error is recalculated" with
     paper:16: corrected error in ppm: -147.5 -> 1.0
     3 entries, 5 corrections, 0 flags
     """
-  with_tool(() => expect_run(text, report, 0, as_reported(text, report)))
+  with_tool(() => expect_run(text, report, 0))
 }
 
 test "a second header and the rows under it are one entry, which is left" with scenarios {
-  text = two_flavonols + """
+  text = opening([:kaempferol]) + """
     | Compound | Ion | Calcd | Found |
     |-|-|-|-|
     | 1 | [M+H]+ | 303.0949 | 303.0502 |
@@ -875,11 +858,11 @@ test "a second header and the rows under it are one entry, which is left" with s
     paper:24: corrected m/z of [M+H]+: 287.0505 -> 287.0550
     6 entries, 2 corrections, 2 flags
     """
-  with_tool(() => expect_run(text, report, 1, as_reported(text, report)))
+  with_tool(() => expect_run(text, report, 1))
 }
 
 test "an abbreviation's full stop hides no measurement and no calculation" with scenarios {
-  text = two_flavonols + """
+  text = opening([:kaempferol]) + """
     HRMS [M+H]+ calcd. 303.0499, expt. 303.0902.
 
     HRMS [M+H]+ calcd. 303.0949, meas 303.0502.
@@ -898,11 +881,11 @@ test "an abbreviation's full stop hides no measurement and no calculation" with 
     paper:14: FLAG: not checked: 303.0949 has no ion label beside it
     8 entries, 1 correction, 4 flags
     """
-  with_tool(() => expect_run(text, report, 1, as_reported(text, report)))
+  with_tool(() => expect_run(text, report, 1))
 }
 
 test "a number with a space or a letter in it can't be read" with scenarios {
-  text = two_flavonols + """
+  text = opening([:kaempferol]) + """
     HRMS [M+H]+ calcd 303.0499, found 303. 9902.
 
     HRMS [M+H]+ calcd 303.0499, found 303.O902.
