@@ -899,3 +899,134 @@ test "a number with a space or a letter in it can't be read" with scenarios {
     """
   with_tool(() => expect_run(text, report, 1))
 }
+
+test "each tolerance applies to its own kind of measurement" with scenarios {
+  text = opening([:kaempferol]) + """
+    HRESIMS m/z 303.0505 [M+H]+ (calcd for C15H11O7, 303.0499).
+
+    HRESIMS m/z 303.0506 [M+H]+ (calcd for C15H11O7, 303.0499).
+
+    ESIMS m/z 303.2 [M+H]+, 325.3 [M+Na]+.
+
+    Anal. Calcd for C15H10O7: C, 59.61; H, 3.34. Found: C, 59.32; H, 3.64.
+    """
+  report = """
+    paper:8: FLAG: found 303.0506 is 2.2 ppm above 303.0499 for [M+H]+; no other listed ion fits
+    paper:10: FLAG: found 325.3 is 0.27 above 325.03 for [M+Na]+; no other listed ion fits
+    paper:12: FLAG: found H 3.64 is 0.305 points above 3.335
+    5 entries, 0 corrections, 3 flags
+    """
+  with_tool(() => expect_run(text, report, 1, " --ppm 2 --low-resolution 0.2 --percent 0.3"))
+}
+
+test "--ignore-electrons applies to lines, rows and their errors" with scenarios {
+  text = opening([:kaempferol]) + """
+    HRESIMS m/z 303.0502 [M+H]+ (calcd for C15H11O7, 303.0499).
+
+    | No. | Ion | Calcd | Found | Error (ppm) |
+    |-|-|-|-|-|
+    | 2 | [M-H]- | 285.0405 | 285.0402 | -1.1 |
+    """
+  report = """
+    paper:6: corrected m/z of [M+H]+: 303.0499 -> 303.0505
+    paper:10: corrected m/z of [M-H]-: 285.0405 -> 285.0399
+    paper:10: corrected error in ppm: -1.1 -> 1.1
+    2 entries, 3 corrections, 0 flags
+    """
+  with_tool(() => expect_run(text, report, 0, " --ignore-electrons"))
+}
+
+test "nested brackets, isotopes and each kind of subscript are read" with scenarios {
+  text = """
+    <!-- Compound 3 = CH3[(CH2)7]2COOH -->
+    <!-- Compound 4 = C15H7D3O7 -->
+
+    Compound 3: HRESIMS m/z 535.4699 [2M+Na]+ (calcd for C₃₂H₆₄O₄, 535.4679).
+
+    Compound 3 had the molecular formula C<sub>16</sub>H<sub>34</sub>O<sub>2</sub>.
+
+    Compound 4: HRESIMS m/z 306.0690 [M+H]+ (calcd for C~15~H~11~O~7~, 303.0499).
+    """
+  report = """
+    paper:4: corrected formula of [2M+Na]+: C₃₂H₆₄O₄ -> C₃₂H₆₄NaO₄
+    paper:4: corrected m/z of [2M+Na]+: 535.4679 -> 535.4697
+    paper:6: corrected formula: C<sub>16</sub>H<sub>34</sub>O<sub>2</sub> -> C<sub>16</sub>H<sub>32</sub>O<sub>2</sub>
+    paper:8: corrected formula of [M+H]+: C~15~H~11~O~7~ -> C~15~H~8~D~3~O~7~
+    paper:8: corrected m/z of [M+H]+: 303.0499 -> 306.0688
+    3 entries, 5 corrections, 0 flags
+    """
+  with_tool(() => expect_run(text, report, 0))
+}
+
+test "an impossible label, a missing mass and a second declaration are flagged" with scenarios {
+  text = opening([:kaempferol]) + """
+    HRMS [M+H-NH3]+ calcd 286.0234, found 286.0236.
+
+    HRMS [M+K]+ calcd 341.0085, found 341.0060.
+
+    <!-- Compound 2 = C15H12O6 -->
+
+    Compound 2: HRMS [M+H]+ calcd 287.0505, found 287.0552.
+    """
+  report = """
+    paper:6: FLAG: not checked: the label takes away more N than there is
+    paper:8: FLAG: not checked: the table has no mass for K
+    paper:10: FLAG: compound 2 is declared as both C15H10O6 and C15H12O6
+    paper:12: FLAG: not checked: the declaration of compound 2 is in doubt
+    3 entries, 0 corrections, 4 flags
+    """
+  with_tool(() => {
+    rows = helpers.masses_csv.utf8_lossy()
+    write_file("table", rows.lines().filter(row => not row.starts_with("K,")).join("\n"))
+    expect_run(text, report, 1)
+  })
+}
+
+test "what settles a doubt depends on where the words after a value stand" with scenarios {
+  text = opening([:kaempferol]) + """
+    HRMS found 303.0502 [M+H]+, calcd 302.0421 by summation.
+
+    HRMS found 303.0502 [M+H]+, calcd 330.0499 by summation.
+
+    HRMS found 303.0502 [M+H]+, calcd 330.0499, by summation.
+
+    HRMS m/z 303.0502 [M+H]+, calcd 302.0421, by summation.
+
+    HRMS [M+H]+ calcd 303.0502 was determined.
+
+    HRMS [M+H]+ calcd 303.0499 by summation.
+    """
+  report = """
+    paper:6: corrected m/z of [M+H]+: 302.0421 -> 303.0499
+    paper:8: FLAG: not checked: 330.0499 may not be a calculated m/z of [M+H]+, which would be 303.0499
+    paper:10: corrected m/z of [M+H]+: 330.0499 -> 303.0499
+    paper:12: FLAG: not checked: 302.0421 may not be a calculated m/z of [M+H]+, which would be 303.0499
+    paper:14: FLAG: not checked: 303.0502 may not be a calculated m/z of [M+H]+, which would be 303.0499
+    6 entries, 2 corrections, 3 flags
+    """
+  with_tool(() => expect_run(text, report, 1))
+}
+
+test "a line in an unread table is its row's compound's, and one after it is the section's"
+    with scenarios {
+  text = opening([:kaempferol]) + """
+    | Compound | Expected RT | Observed RT | Note |
+    |-|-|-|-|
+    | 2 | 11.2 | 11.3 | [M+H]+ calcd 287.0505, found 287.0552 |
+    | | 11.2 | 11.3 | [M+Na]+ calcd 309.0370, found 309.0372 |
+
+    HRMS [M+H]+ calcd 303.0949, found 303.0502.
+    """
+  report = """
+    paper:6: FLAG: not checked: a table's columns aren't read
+    paper:8: corrected m/z of [M+H]+: 287.0505 -> 287.0550
+    paper:11: corrected m/z of [M+H]+: 303.0949 -> 303.0499
+    4 entries, 2 corrections, 1 flag
+    """
+  with_tool(() => expect_run(text, report, 1))
+}
+
+test "a manuscript with only declarations and prose doesn't pass" with scenarios {
+  text = opening([:kaempferol]) + "It was a yellow powder, from CH3OH.\n"
+  with_tool(() => expect_run(text, "0 entries, 0 corrections, 0 flags", 1))
+}
