@@ -2,7 +2,9 @@
 import server/scenarios {
   CommandResult, check_all_or_nothing, check_concurrent, read_file, run_command, write_file,
 }
-import ./helpers
+import ./helpers {
+  either_compound, second_header, shared_calculation, undotted_hydrate, unread_table,
+}
 import ./model { Paper, Tabled }
 
 fn paper(calculation: Str) -> Text {
@@ -223,7 +225,7 @@ test "a second name leaves a line in doubt, and an intensity or an uncertainty d
     Crystal data: a = 10.123 (2) Å. EIMS m/z 302 [M]+ (100), 274 [M − CO]+ (2), 153 (2). HREIMS m/z 302.0424 [M]+ (calcd for C15H10O7, 302.0241).
     """
   report = """
-    paper:6: FLAG: not checked: it could be about compound 1 or 2, so add <!-- compound N --> to it
+    paper:6: FLAG: not checked: {either_compound}
     paper:8: corrected m/z of [M]+: 302.0241 -> 302.0421
     4 entries, 1 correction, 1 flag
     """
@@ -258,15 +260,15 @@ test "the words give the order of each pair" with scenarios {
   with_tool(() => expect_run(text, report, 1, " --check"))
 }
 
-const shared_flag = "not checked: several ions share one calculation, so give each its own"
-
 test "two ions that share a bracket keep its values" with scenarios {
   text = opening([:procyanidin])
     + "HRESIMS m/z 303.0502 [M + H]+ and 325.0321 [M + Na]+ "
     + "(calcd for C15H11O7, 303.0499 and C15H10O7Na, 325.0319).\n"
-  with_tool(
-    () => expect_run(text, "paper:6: FLAG: {shared_flag}\n3 entries, 0 corrections, 1 flag", 1)
-  )
+  report = """
+    paper:6: FLAG: not checked: {shared_calculation}
+    3 entries, 0 corrections, 1 flag
+    """
+  with_tool(() => expect_run(text, report, 1))
 }
 
 test "ions that share a bracket are still compared, and an error is no second mass" with scenarios {
@@ -277,7 +279,7 @@ test "ions that share a bracket are still compared, and an error is no second ma
     """
   report = """
     paper:6: FLAG: found 325.0391 is 22.2 ppm above 325.0319 for [M + Na]+; no other listed ion fits
-    paper:6: FLAG: {shared_flag}
+    paper:6: FLAG: not checked: {shared_calculation}
     paper:8: corrected m/z of [M + Na]+: 325.0391 -> 325.0319
     5 entries, 1 correction, 2 flags
     """
@@ -363,10 +365,9 @@ test "a hydrate with no dot is flagged and left" with scenarios {
 
     Freed of carbohydrate, it gave Anal. Calcd for C15H10O7: C, 59.16; H, 3.34. Found: C, 59.50; H, 3.40.
     """
-  flag = "FLAG: not checked: write the hydrate's formula with a dot, like C15H10O7·2H2O"
   report = """
-    paper:6: {flag}
-    paper:8: {flag}
+    paper:6: FLAG: not checked: {undotted_hydrate}
+    paper:8: FLAG: not checked: {undotted_hydrate}
     paper:10: corrected percentage of C: 53.62 -> 53.26
     paper:12: corrected percentage of C: 59.16 -> 59.61
     4 entries, 2 corrections, 2 flags
@@ -390,8 +391,8 @@ test "a table of calculated and found values is flagged, unless they're shifts" 
     | 2 | 146.8 | 147.1 |
     """
   report = """
-    paper:6: FLAG: not checked: a table's columns aren't read
-    paper:11: FLAG: not checked: a table's columns aren't read
+    paper:6: FLAG: not checked: {unread_table}
+    paper:11: FLAG: not checked: {unread_table}
     2 entries, 0 corrections, 2 flags
     """
   with_tool(() => expect_run(text, report, 1))
@@ -463,11 +464,11 @@ test "a salt's hydrate, and tables that can't be read, are flagged" with scenari
     | 2 | 46.8 | 47.1 |
     """
   report = """
-    paper:7: FLAG: not checked: write the hydrate's formula with a dot, like C15H10O7·2H2O
-    paper:9: FLAG: not checked: a table's columns aren't read
-    paper:14: FLAG: not checked: a table's columns aren't read
+    paper:7: FLAG: not checked: {undotted_hydrate}
+    paper:9: FLAG: not checked: {unread_table}
+    paper:14: FLAG: not checked: {unread_table}
     paper:16: FLAG: not checked: an ion's label and its mass have to be side by side
-    paper:18: FLAG: not checked: a table's columns aren't read
+    paper:18: FLAG: not checked: {unread_table}
     paper:20: FLAG: not checked: an ion's label and its mass have to be side by side
     6 entries, 0 corrections, 6 flags
     """
@@ -793,10 +794,10 @@ test "a table with a calculation or a formula of something else isn't read" with
     | 1 | [M+H]+ | 303.0499 | 303.0502 | C7H5O4 |
     """
   report = """
-    paper:6: FLAG: not checked: a table's columns aren't read
+    paper:6: FLAG: not checked: {unread_table}
     paper:8: FLAG: not checked: 303.0502 has no ion label beside it
-    paper:10: FLAG: not checked: a table's columns aren't read
-    paper:14: FLAG: not checked: a table's columns aren't read
+    paper:10: FLAG: not checked: {unread_table}
+    paper:14: FLAG: not checked: {unread_table}
     paper:16: FLAG: not checked: 303.0499 has no ion label beside it
     paper:16: FLAG: not checked: 303.0502 has no ion label beside it
     6 entries, 0 corrections, 6 flags
@@ -853,8 +854,8 @@ test "a second header and the rows under it are one entry, which is left" with s
     """
   report = """
     paper:8: corrected m/z of [M+H]+: 303.0949 -> 303.0499
-    paper:9: FLAG: not checked: start a new table at this second header
-    paper:16: FLAG: not checked: start a new table at this second header
+    paper:9: FLAG: not checked: {second_header}
+    paper:16: FLAG: not checked: {second_header}
     paper:24: corrected m/z of [M+H]+: 287.0505 -> 287.0550
     6 entries, 2 corrections, 2 flags
     """
@@ -1018,7 +1019,7 @@ test "a line in an unread table is its row's compound's, and one after it is the
     HRMS [M+H]+ calcd 303.0949, found 303.0502.
     """
   report = """
-    paper:6: FLAG: not checked: a table's columns aren't read
+    paper:6: FLAG: not checked: {unread_table}
     paper:8: corrected m/z of [M+H]+: 287.0505 -> 287.0550
     paper:11: corrected m/z of [M+H]+: 303.0949 -> 303.0499
     4 entries, 2 corrections, 1 flag

@@ -1,4 +1,4 @@
-import ./helpers { refreshed }
+import ./helpers { not_checked, refreshed }
 
 fn row(calculated: Str, found: Str, error: Str) -> Text {
   "| Calcd [M+H]+ | Found | ppm |\n|-|-|-|\n| {calculated} | {found} | {error} |"
@@ -40,7 +40,7 @@ test "a minus counts anywhere in its own table, and nowhere else" {
 
 test "an error that can't be read leaves its row" {
   text = row("111.1111", "303.0502", each("<1", "±0.5", "0,7", "+-1"))
-  expect refreshed(text) == "{text}\n! not checked: this row's \"ppm\" cell can't be read"
+  expect refreshed(text) == text + not_checked("this row's \"ppm\" cell can't be read")
 }
 
 test "whatever another ppm column holds, it's kept, and doesn't stop its row" {

@@ -1,8 +1,9 @@
 // Text that's easy to misread. Each test is about a harm that a misreading would do.
 import ./formula
-import ./helpers { Word, pin, refreshed, table_flag }
-
-fn is_flagged_and_left(text: Str) -> Bool { refreshed(text).starts_with("{text}\n! not checked: ") }
+import ./helpers {
+  Word, is_flagged_and_left, is_left_with_any_flag, not_checked, pin, refreshed, undotted_hydrate,
+  unread_table,
+}
 
 test "a measurement that stands where the calculated value belongs is kept" {
   expect is_flagged_and_left(
@@ -65,7 +66,7 @@ test "words count even if the reader drops them, or takes them for something els
     " (измерено)",
   )
   text = each_reversed_line("303.0502") + remark
-  expect refreshed(text).starts_with("{text}\n! ")
+  expect is_left_with_any_flag(text)
 }
 
 test "units, formulas, labels, errors and markup after a value are no words" {
@@ -221,7 +222,7 @@ test "a number in two parts is flagged and left, in any role" (last_digits: u8) 
     "Calcd for C15H10O7 (NUMBER): C, 59.61",
   )
   text = line.replace("NUMBER", number)
-  expect refreshed(text) == "{text}\n! not checked: the number {number} can't be read"
+  expect refreshed(text) == text + not_checked("the number {number} can't be read")
 }
 
 test "a low-resolution mass that can't be checked isn't passed over" {
@@ -263,7 +264,7 @@ test "a wrong mass is flagged however its ion is written, and wherever that stan
     "| LABEL | MASS |",
   )
   text = line.replace("MASS", each("320", "320.1", "320.12", "1320.1")).replace("LABEL", label)
-  expect refreshed(text).starts_with("{text}\n! ")
+  expect is_left_with_any_flag(text)
 }
 
 test "other uses of M, and other numbers near a label, aren't flagged" {
@@ -284,7 +285,7 @@ test "a wrong last percentage is flagged, whatever marks are around its element"
   before = each("; ", ", ", ". ", ": ", " ", " and ", "\n")
   after = each(", ", "; ", ". ", " – ", ", **", "% ", " (", ",, ", " ≈ ")
   text = "{each("", "Calcd: C, 59.61; H, 3.34. ")}Found: C, 59.50{before}H{after}4.40."
-  expect refreshed(text).starts_with("{text}\n! ")
+  expect is_left_with_any_flag(text)
 }
 
 test "a hydrate's found values aren't judged as the dry compound's" {
@@ -295,7 +296,7 @@ test "a value that's wrong for a solvate is flagged, whatever parts it from the 
   (calculated, found) = ("Calcd for C15H10O7·2H2O: C, 53.26", "Found: C, 59.50")
   between = each(". ", ".\n\n", "\n- ", " |\n| ", ". Anal. ", ". It was red. ", "\n# Compound 1\n")
   text = each(calculated + between + found, found + between + calculated)
-  expect refreshed(text).starts_with("{text}\n! ")
+  expect is_left_with_any_flag(text)
 }
 
 test "another compound's solvate doesn't put found values in doubt" {
@@ -437,15 +438,13 @@ test "a short name that may be the acid or its anion is flagged, and its line is
     "[M+FA+NAME]2-",
   ).replace("NAME", acid.short)
   text = acid.line.replace("LABEL", label)
-  expect refreshed(text) == "{text}\n! not checked: the label {label} can't be read"
+  expect refreshed(text) == text + not_checked("the label {label} can't be read")
 }
 
 test "acetic acid keeps both its oxygens in a solvate too" {
   text = "Calcd for C15H10O7·{each("HAc", "Hac", "HOAc")}: C, 56.36. Found: C, 56.30."
   expect refreshed(text) == text
 }
-
-const hydrate_flag = "! not checked: write the hydrate's formula with a dot, like C15H10O7·2H2O"
 
 test "wherever a sentence names a hydrate, its analysis is left with one flag" {
   name =
@@ -465,7 +464,7 @@ test "wherever a sentence names a hydrate, its analysis is left with one flag" {
   )
     .replace("NAME", name)
     .replace("ANALYSIS", analysis)
-  expect refreshed(text) == "{text}\n{hydrate_flag}"
+  expect refreshed(text) == text + not_checked(undotted_hydrate)
 }
 
 test "however water is bracketed, an analysis doesn't lose it" {
@@ -476,7 +475,7 @@ test "however water is bracketed, an analysis doesn't lose it" {
     "Calcd (found) for FORMULA: C, 53.26 (53.11).",
   )
   text = each("", pin) + analysis.replace("FORMULA", each("C15H10O7", "C21H20O12") + water)
-  expect refreshed(text) == "{text}\n{hydrate_flag}"
+  expect refreshed(text) == text + not_checked(undotted_hydrate)
 }
 
 test "bracketed water counts even if its formula is apart from the calculation" {
@@ -509,7 +508,7 @@ test "only water after a dot excuses the word \"hydrate\"" {
     "The dihydrate gave Anal. Calcd for FORMULA: C, 48.08. Found: C, 48.00.",
     "The dihydrate of FORMULA gave calcd C, 48.08.",
   ).replace("FORMULA", "C15H10O7" + each("·HCl", "·CH3OH", "·H2O2", "·0H2O"))
-  expect refreshed(text) == "{text}\n{hydrate_flag}"
+  expect refreshed(text) == text + not_checked(undotted_hydrate)
 }
 
 test "a hydrate is corrected wherever its water follows a dot" {
@@ -530,7 +529,7 @@ test "whatever a table's words and layout, its calculated and found values get a
     "  Element   WORDS\n  ------- ----- -----\n  Carbon   59.16 58.50",
   )
   text = layout.replace("WORDS", each("{first} | {second}", "{second} | {first}"))
-  expect refreshed(text) == "{text}\n{table_flag}"
+  expect refreshed(text) == text + not_checked(unread_table)
 }
 
 test "other tables, and other lines with those words, aren't flagged" {
@@ -548,7 +547,7 @@ test "other tables, and other lines with those words, aren't flagged" {
 test "a whole line in a flagged table's row is still corrected" {
   text = "| Calcd | Found |\n|-|-|\n| [M+H]+ calcd THEORY | |"
   expect refreshed(text.replace("THEORY", "330.0499"))
-    == "{text.replace("THEORY", "303.0499")}\n{table_flag}"
+    == text.replace("THEORY", "303.0499") + not_checked(unread_table)
 }
 
 test "an intensity before a label isn't taken for the mass" {
@@ -684,7 +683,7 @@ test "a line is read the same with any unit of mass as with none" {
 
 test "water in brackets is kept at the start of a formula too" {
   text = "Calcd for {each("(H2O)", "[H₂O]₂")}C15H10O7: C, 56.26. Found: C, 56.20."
-  expect refreshed(text) == "{text}\n{hydrate_flag}"
+  expect refreshed(text) == text + not_checked(undotted_hydrate)
 }
 
 test "a named hydrate's flag comes before any other doubt about its analysis" {
@@ -693,7 +692,7 @@ test "a named hydrate's flag comes before any other doubt about its analysis" {
     "The dihydrate gave calcd C, 53.26; N, n.d.",
     "The dihydrate of rutin (2) gave calcd C, 53.26.",
   )
-  expect refreshed(text) == "{text}\n{hydrate_flag}"
+  expect refreshed(text) == text + not_checked(undotted_hydrate)
 }
 
 test "\"expt\" and \"meas\" are read as \"found\" is, in each kind of entry" {
@@ -724,7 +723,7 @@ test "a full stop after an abbreviation makes no difference" {
 
 test "whatever abbreviation comes before a bad mass, it's flagged" (word: Word) {
   text = "[M+H]+ calcd 303.0499, {word.text()}.{each(" ", "\n")}{each("303.0902", "303.09")}."
-  expect refreshed(text).starts_with("{text}\n! ")
+  expect is_left_with_any_flag(text)
 }
 
 // Puts a space beside the point, or a letter in place of any digit but the first.
@@ -750,7 +749,7 @@ test "a number with a slip in it is flagged and left, in any role" (decimals: De
   )
   number = each_slip(right)
   text = line.replace("NUMBER", number)
-  expect refreshed(text) == "{text}\n! not checked: the number {number} can't be read"
+  expect refreshed(text) == text + not_checked("the number {number} can't be read")
 }
 
 test "a sentence may begin with a number after a whole one" {

@@ -1,4 +1,7 @@
-import ./helpers { heading, pin, refreshed, sample_table }
+import ./helpers {
+  either_compound, heading, is_flagged_and_left, is_left_with_any_flag, not_checked, pin, refreshed,
+  sample_table, shared_calculation, unclear_roles,
+}
 import ./theory { MassPlaces }
 
 test "a miscopied formula and mass are corrected" {
@@ -44,7 +47,7 @@ test "a line that can't be checked is flagged and left alone" {
       "it could be about compound 1 or 2, so add <!-- compound N --> to it",
     ),
   )
-  expect refreshed(text) == "{text}\n! not checked: {reason}"
+  expect refreshed(text) == text + not_checked(reason)
 }
 
 test "an analysis is corrected, and keeps its solvate" {
@@ -278,13 +281,12 @@ test "a mass that may not be the line's to correct keeps its decimals, and is fl
     "Compound 2 = C24H26O6\n\n| Name | Calcd [M+H]+ | Found |\n|-|-|-|\n| Rutin (2) | 303.050 | |",
   )
   expect refreshed(text, each(none, some(3))) == text
-  expect refreshed(text, 4).starts_with("{text}\n! not checked: ")
+  expect is_flagged_and_left(text, decimals: 4)
 }
 
 test "a mass isn't given three decimals if the next number would join them" {
   text = "m/z 303.0502 [M+H]+ calcd 303.0499 12 [M+Na]+ calcd 325.0391, found 325.0321"
-  flag = "! not checked: 303.050 would run into the number after it"
-  expect refreshed(text, 3).starts_with("{text}\n{flag}")
+  expect is_flagged_and_left(text, "303.050 would run into the number after it", decimals: 3)
   expect refreshed(text, 2).contains("calcd 303.05 12")
   expect refreshed(text.replace(" 12", ", 12"), 3).contains("calcd 303.050, 12")
 }
@@ -336,7 +338,7 @@ test "a small formula that only stands near a calculation is flagged, and a larg
   text = pin + each("Needles, FORMULA: calcd C, 59.61", "302 [M]+ (FORMULA, calcd 302.04)")
   small = text.replace("FORMULA", "C8H10")
   expect refreshed(small)
-    == "{small}\n! not checked: C8H10 may be a solvent, so put this line's formula after \"calcd for\""
+    == small + not_checked("C8H10 may be a solvent, so put this line's formula after \"calcd for\"")
   expect refreshed(text.replace("FORMULA", "C9H10")) == text.replace("FORMULA", "C15H10O7")
 }
 
@@ -355,7 +357,7 @@ test "a small formula that the words introduce is corrected, even with a solvent
 test "a line's only values are left if later prose calls them found" {
   text =
     each("Calcd for C15H10O7: C, 59.50; H, 3.40 were found", "[M+H]+ calcd 303.0502 as we found")
-  expect refreshed(text).starts_with("{text}\n! not checked: it isn't clear which values")
+  expect is_flagged_and_left(text, unclear_roles)
 }
 
 test "an m/z or a later \"found\" doesn't hide a value that's plainly calculated" {
@@ -441,7 +443,7 @@ test "however a compound's name is written, its lines are corrected from its own
 
 test "however a compound's name is written, its lines aren't corrected from another's" {
   text = "Here {each_title()} had the molecular formula C30H26O12."
-  expect refreshed(text).starts_with("{text}\n! not checked: it could be about compound 1 or 2")
+  expect is_flagged_and_left(text, either_compound)
 }
 
 test "other numbers in brackets don't put a line's compound in doubt" {
@@ -521,12 +523,12 @@ test "whatever an analysis's words and layout, a bad carbon is flagged and kept"
   element = each("C, ", "C ", "%C ", "C% ", "carbon ")
   values = each("59.61 (58.50)", "59.61/58.50", "59.61 [58.50]", "59.61% vs 58.50%", "60 (58)")
   text = "{words}{each("", " for C15H10O7")}: {element}{values}{each("", "; H, 3.34 (3.40)")}."
-  expect refreshed(text).starts_with("{text}\n! ")
+  expect is_left_with_any_flag(text)
 }
 
 test "an analysis that goes element by element is flagged" {
   text = each("Anal. C: calcd 59.61, found 58.50.", "H, found 4.40%, calcd 3.34%.")
-  expect refreshed(text).starts_with("{text}\n! not checked: ")
+  expect is_flagged_and_left(text)
 }
 
 test "values that aren't paired as the words say are left alone, with one flag" {
@@ -551,8 +553,7 @@ test "values that aren't paired as the words say are left alone, with one flag" 
     "Anal. C, 59.50 (11.11); H, 3.40 (1.11).",
     "Anal. for CH4: C, 59.50/11.11.",
   )
-  reason = "it isn't clear which values are calculated and which are measured"
-  expect refreshed(text) == "{text}\n! not checked: {reason}"
+  expect refreshed(text) == text + not_checked(unclear_roles)
 }
 
 table Joiner | text: Str {
@@ -632,8 +633,7 @@ test "a bracket that several ions share is kept, and each measurement is still c
     expect messages[at].starts_with("found {ion.found_mass().to_fixed(4)} is")
   }
 
-  expect messages[off.size]
-    == "not checked: several ions share one calculation, so give each its own"
+  expect messages[off.size] == "not checked: {shared_calculation}"
 }
 
 test "a bracket with one mass belongs to the ion just before it" (run: Run) {

@@ -1,16 +1,12 @@
-import ./helpers { Word, pin, refreshed, table_flag }
+import ./helpers {
+  Word, either_compound, expect_corrected, is_flagged_and_left, not_checked, pin, refreshed,
+  second_header, unread_table,
+}
 
 // The section is compound 1's.
 const ions = "Compound 2 = C24H26O6\n\n| No. | Ion | Calcd | Found | Note |\n|-|-|-|-|-|\n"
 
-fn unreadable(heading: Str) -> Text {
-  "\n! not checked: this row's \"{heading}\" cell can't be read"
-}
-
-// Checks that the text's only change is from `wrong` to `right`, and that it has no flag.
-fn expect_corrected(text: Str, wrong: Str, right: Str) {
-  expect refreshed(text) == text.replace(wrong, right)
-}
+fn unreadable(heading: Str) -> Text { not_checked("this row's \"{heading}\" cell can't be read") }
 
 test "a row's compound is its cell's, whatever the section or other cells name" {
   compound = each("2", "**2**", "_2_", "Rutin (2)", "*Rg~1~* (**2**)", "**B2 (2)**", "Compound 2")
@@ -21,7 +17,7 @@ test "a row's compound is its cell's, whatever the section or other cells name" 
 test "a number with a mark is a compound of its own" {
   name = each("2a", "2′", "2.1", "2-Ac", "S2", "II")
   text = ions + "| {name} | [M+H]+ | 111.1111 | | |"
-  expect refreshed(text) == "{text}\n! not checked: compound {name} isn't declared"
+  expect refreshed(text) == text + not_checked("compound {name} isn't declared")
 }
 
 test "a compound that can't be read leaves its row, and those that repeat it" {
@@ -48,12 +44,12 @@ test "a row whose cells don't match has one flag, and no compound to repeat" {
   row = each("| 2 | 999.9 [M+H]+ (calcd 111.1111) |", "| 2 | [M+H]+ | 111.1111 | 411.1805 | | |")
   text = ions + "| 1 | | | | |\n{row}\n| | [M+H]+ | 111.1111 | | |"
   expect refreshed(text)
-    == "{text}\n! not checked: this row's cells don't match the header{unreadable("No.")}"
+    == text + not_checked("this row's cells don't match the header") + unreadable("No.")
 }
 
 test "a pin decides only where there's no compound cell" {
   text = ions + "| 1 | [M+H]+ | 111.1111 | <!-- compound 2 --> | |"
-  expect refreshed(text).starts_with("{text}\n! not checked: it could be about compound 1 or 2")
+  expect is_flagged_and_left(text, either_compound)
   expect_corrected(text.replace("No.", "Peak"), "111.1111", "411.1802")
 }
 
@@ -64,7 +60,7 @@ test "a pin beside a value counts after an empty cell" {
 
 test "a title just above a table puts its section in doubt" {
   text = "**Rutin (2)**\n| Ion | Calcd | Found |\n|-|-|-|\n| [M+H]+ | 111.1111 | |"
-  expect refreshed(text).starts_with("{text}\n! not checked: it could be about compound 1 or 2")
+  expect is_flagged_and_left(text, either_compound)
 }
 
 test "a cell may have emphasis, a unit or no value" {
@@ -87,7 +83,7 @@ test "the leftmost cell that can't be read is its row's only flag" {
 
 test "a calculated mass with no decimals is left, as in prose" {
   text = ions + "| 1 | [M+H]+ | 302 | 303 | |"
-  expect refreshed(text) == "{text}\n! not checked: the calculated value 302 has no decimals"
+  expect refreshed(text) == text + not_checked("the calculated value 302 has no decimals")
 }
 
 test "a heading's label serves only if it's the one ion in sight" {
@@ -95,7 +91,7 @@ test "a heading's label serves only if it's the one ion in sight" {
   expect_corrected(text.replace("OTHER", each("", "[M + H]⁺")), "111.1111", "303.0499")
 
   two_ions = text.replace("OTHER", each("[M+Na]+", "M+Na"))
-  expect refreshed(two_ions).starts_with("{two_ions}\n{table_flag}")
+  expect is_flagged_and_left(two_ions, unread_table)
 
   own_ion = text.replace("CELL", each("M+Na", "[M+FA]-"))
   expect refreshed(own_ion) == own_ion + unreadable("Adduct")
@@ -112,7 +108,7 @@ test "a table with a neutral mass, a role twice or no ion isn't read" {
     ("Found | Ion", "protonated"),
   )
   text = "| Calcd | {heading} |\n|-|-|-|\n| 111.1111 | 303.0502 | {cell} |"
-  expect refreshed(text).starts_with("{text}\n{table_flag}")
+  expect is_flagged_and_left(text, unread_table)
 }
 
 test "a whole line in another cell is about its row's compound, and the prose after it isn't" {
@@ -129,7 +125,7 @@ test "bare numbers in another column get no flag" {
 test "a marked value in another column is still flagged if it can't be checked" {
   note = each("found 285.0394", "285.0394 [M-Glc]+", "285.0394 may be [M+H-H2O]+")
   text = ions + "| 1 | [M+H]+ | 303.0499 | 303.0502 | {note} |"
-  expect refreshed(text).starts_with("{text}\n! not checked: ")
+  expect is_flagged_and_left(text)
 }
 
 // The first row makes the ion column, whatever the second has.
@@ -160,7 +156,7 @@ test "a formula that can't be checked leaves its whole row" {
     ("Formula", "C15H9DO7", "C15H9DO7 has D, which no declaration or label gives it"),
   )
   text = with_formula(heading, "{given} | [M+H]+ | 111.1111 | 303.0502")
-  expect refreshed(text) == "{text}\n! not checked: {reason}"
+  expect refreshed(text) == text + not_checked(reason)
 }
 
 test "an ion's formula isn't made the compound's for want of a label" {
@@ -193,8 +189,8 @@ test "a cell that isn't paired as its heading says can't be read" {
 test "shifts, and an element's role twice, aren't read as percentages" {
   (header, flag) = each(
     ("δC calcd | δC found", ""),
-    ("Calcd ¹³C | Found ¹³C", "\n{table_flag}"),
-    ("Calcd (C) | Found (C) | Theory (C)", "\n{table_flag}"),
+    ("Calcd ¹³C | Found ¹³C", not_checked(unread_table)),
+    ("Calcd (C) | Found (C) | Theory (C)", not_checked(unread_table)),
   )
   text = "| {header} |\n|-|-|\n| 46.8 | 47.1 |"
   expect refreshed(text) == text + flag
@@ -212,7 +208,7 @@ test "a hydrate's row is never corrected to the dry compound's" {
     "C15H10O7·2H2O |",
   )
   text = samples + "| {sample} | 53.26 | 53.11 |"
-  expect refreshed(text).starts_with("{text}\n! not checked: ")
+  expect is_flagged_and_left(text)
 }
 
 test "\"hydrate\" counts only in its own row" {
@@ -234,7 +230,7 @@ test "found values alone may be a solvate's, whether it's in a row or in prose" 
     "| | | | 53.11 |\n\nCalcd for C15H10O7·2H2O: C, 53.26.",
   )
   expect refreshed(text)
-    == "{text}\n! not checked: it isn't clear whether the analysis is of the solvate"
+    == text + not_checked("it isn't clear whether the analysis is of the solvate")
 }
 
 test "what names another compound isn't corrected without a pin or a compound cell" {
@@ -245,7 +241,7 @@ test "what names another compound isn't corrected without a pin or a compound ce
     ions + "| 1 PIN | [M+H]+ | | | {name} gave [M+H]+ calcd 111.1111 |",
   )
   loose = text.replace("PIN", "")
-  expect refreshed(loose).starts_with("{loose}\n! not checked: it could be about compound 1 or 2")
+  expect is_flagged_and_left(loose, either_compound)
   expect_corrected(text.replace("PIN", pin), "111.1111", "303.0499")
 
   right = loose.replace("111.1111", "303.0499")
@@ -265,7 +261,7 @@ test "an analysis in a cell isn't corrected to the dry compound's beside a hydra
     | {hydrate} | | | Calcd: C, 53.26. Found: C, 53.11 |
     """
   once = refreshed(text)
-  expect once.contains("C, 53.26") and once.contains("\n! not checked: ")
+  expect once.contains("C, 53.26") and once.contains(not_checked(""))
   expect refreshed(once).contains("C, 53.26")
 }
 
@@ -281,7 +277,7 @@ fn each_corrected_column() -> Text {
   "| {header} |\n|-|-|\n| {row} |"
 }
 
-fn is_unread(text: Str) -> Bool { refreshed(text).starts_with("{text}\n{table_flag}") }
+fn is_unread(text: Str) -> Bool { is_flagged_and_left(text, unread_table) }
 
 test "any unknown word in a corrected column's heading keeps its table from being read" (
   word: Word,
@@ -361,8 +357,6 @@ test "an ordinary error is still recalculated" {
   expect_ppm(each("{error} (ppm)", "{error} in ppm"), "0.99")
 }
 
-const second_header_flag = "\n! not checked: start a new table at this second header"
-
 test "in any order of its columns, nothing under a second header changes" (
   ranks: [u8; 5],
   word: Word,
@@ -380,7 +374,7 @@ test "in any order of its columns, nothing under a second header changes" (
   header = "| {ordered.map(column => column.0).join(" | ")} |\n"
   row = "| {ordered.map(column => column.1).join(" | ")} |\n"
   text = "{ions}| 1 | [M+H]+ | 111.1111 | | |\n{header}{row}{each("", header + row)}"
-  expect refreshed(text) == text.replace("111.1111", "303.0499") + second_header_flag
+  expect refreshed(text) == text.replace("111.1111", "303.0499") + not_checked(second_header)
 }
 
 test "a second header may change only the ion, the element, the solvate or the words" {
@@ -396,12 +390,12 @@ test "a second header may change only the ion, the element, the solvate or the w
     ("No. | C calcd/found | Note", "| C found/calcd |"),
   )
   text = "| {first} |\n|-|-|-|\n| {second} |\n| 1 | 11.11 | 22.22 |"
-  expect refreshed(text) == text + second_header_flag
+  expect refreshed(text) == text + not_checked(second_header)
 }
 
 test "under a table that isn't read, a second header's rows are left too" {
   text = "| Calcd | Found |\n|-|-|\n| Found | Calcd |\n| [M+H]+ calcd 111.1111 | |"
-  expect refreshed(text) == "{text}\n{table_flag}{second_header_flag}"
+  expect refreshed(text) == text + not_checked(unread_table) + not_checked(second_header)
 }
 
 test "a row with remarks, or a subheading, is no second header" {
@@ -413,7 +407,7 @@ test "a row with remarks, or a subheading, is no second header" {
     "| *Calculated and found for glycosides* | | | | |",
   )
   revised = refreshed("{ions}{row}\n| 1 | [M+H]+ | 111.1111 | | |")
-  expect not revised.contains("111.1111") and not revised.contains(second_header_flag)
+  expect not revised.contains("111.1111") and not revised.contains(not_checked(second_header))
 }
 
 test "a table of shifts is passed over with any number of headers" {
@@ -434,8 +428,8 @@ test "in a table that's flagged as unread, a whole line is about its row's compo
   right = text.replace("222.2222", "303.0499")
   expect refreshed(text)
     == if is_known {
-      "{right.replace("111.1111", "433.1622")}\n{table_flag}"
+      right.replace("111.1111", "433.1622") + not_checked(unread_table)
     } else {
-      "{right}\n{table_flag}\n! not checked: compound Mangostin isn't declared"
+      right + not_checked(unread_table) + not_checked("compound Mangostin isn't declared")
     }
 }

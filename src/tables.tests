@@ -1,4 +1,4 @@
-import ./helpers { refreshed, table_flag }
+import ./helpers { not_checked, refreshed, unread_table }
 
 // Returns each table's cells, with a semicolon between its lines.
 fn outline(text: Str) -> List<Text> {
@@ -50,7 +50,7 @@ test "words that stand alone below the header get the table one flag" {
   )
     .replace("FIRST", each("Calcd.", "**calc’d**", "THEORY"))
     .replace("SECOND", each("Found (%)", "<i>Expt</i>", "obsᵃ"))
-  expect refreshed(text) == "{text}\n{table_flag}"
+  expect refreshed(text) == text + not_checked(unread_table)
 }
 
 test "one word, words among others, and shifts get no flag" {
@@ -69,5 +69,5 @@ test "a δ doesn't mean shifts in a table of ions" {
     "| Calcd *m*/*z* | Found | δ |\n|-|-|-|\n| 1 | 2 | 3 |",
     "| [M+H]+ | δ |\n|-|-|\n| Calcd | |\n| Found | |",
   )
-  expect refreshed(text) == "{text}\n{table_flag}"
+  expect refreshed(text) == text + not_checked(unread_table)
 }
