@@ -5,6 +5,7 @@ import ./mentions
 import ./notation { eat_any, is_inline_space, letters }
 import ./span { Span, is_onward, passed }
 import ./tokens { Label, Number, Pairing }
+import ./vocabulary
 import ./written { WrittenFormula }
 
 // Leaves out the spaces, emphasis and comments at each end of a cell.
@@ -40,7 +41,7 @@ fn skip_padding(edit input: Scanner) {
 pub fn lone_word(cell: Span, text: Str) -> Text? {
   var input = scan.new(content(cell, text).of(text))
   word: Text = input.eat_while(letters)
-  _ = eat_any(edit input, ["'d", "’d", "'D", "’D"])
+  _ = vocabulary.eat_contraction(edit input)
   if input.rest.bytes.any(byte => byte.is_letter() or byte.is_digit()) { none } else { word }
 }
 
@@ -87,7 +88,9 @@ pub fn formula(cell: Span, text: Str) -> WrittenFormula? {
   WrittenFormula { ..found, span: found.span.shifted(inside.start), is_introduced: true }
 }
 
-pub fn mass(cell: Span, text: Str) -> Number? { lone_value(cell, text, ["Da", "amu", "u"]) }
+pub fn mass(cell: Span, text: Str) -> Number? {
+  lone_value(cell, text, vocabulary.mass_unit_spellings)
+}
 
 pub fn percentage(cell: Span, text: Str) -> Number? { lone_value(cell, text, ["%"]) }
 

@@ -5,6 +5,7 @@ import ./known_words
 import ./notation { eat_any, is_inline_space, letters }
 import ./pairs { Order }
 import ./tokens { Label, Pairing }
+import ./vocabulary
 import ./written { Owner }
 
 // Which values a column has.
@@ -25,11 +26,11 @@ const calculated_headings: List<Text> = ["theory", "theor", "theo", "required", 
 const measured_headings: List<Text> = ["experiment"]
 
 pub fn means_calculated(word: Str) -> Bool {
-  tokens.keyword(word) is :calculated | :requires or calculated_headings.has(word)
+  vocabulary.keyword(word) is :calculated | :requires or calculated_headings.has(word)
 }
 
 pub fn means_measured(word: Str) -> Bool {
-  tokens.keyword(word) is :found or measured_headings.has(word)
+  vocabulary.keyword(word) is :found or measured_headings.has(word)
 }
 
 // Any other character ends a word, even a footnote's raised letter.
@@ -86,17 +87,13 @@ pub fn role(heading: Str) -> Role {
 
 pub fn says_ppm(heading: Str) -> Bool { words_in(heading).has("ppm") }
 
-pub const error_words: List<Text> = [
-  "error", "err", "diff", "difference", "deviation", "accuracy", "delta",
-]
-
 // Markdown may put a backslash before a bracket.
 const bracket_marks = ascii_set(`()[]{}\`)
 
 fn names_error(heading: Str) -> Bool {
   plain(heading).trim_chars(bracket_marks) == "ppm"
-    or heading.chars.any(char => char is 'Δ' | '∆' | 'δ')
-    or words_in(heading).any(word => error_words.has(word))
+    or vocabulary.error_signs.any(sign => heading.contains(sign))
+    or words_in(heading).any(word => vocabulary.error_words.has(word))
 }
 
 fn value_role(heading: Str) -> Role {

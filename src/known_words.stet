@@ -2,23 +2,23 @@
 // another quantity's, as in "Calculated content (mg/g)". README.md lists these words.
 import scan { Scanner }
 import ./headings
-import ./notation { eat_any, is_inline_space }
+import ./notation { is_inline_space }
 import ./tokens
+import ./vocabulary { set_of }
 import ./written
 
 // These stand for any ion label, and any formula that has carbon and hydrogen.
 const any_label = "<label>"
 const any_formula = "<formula>"
 
-fn set_of(words: Str) -> Set<Text> { Set.of(words.words().map(word => "{word}")) }
-
 const linking = set_of("of the for in")
 
 const of_masses = set_of("""
   mass masses exact accurate monoisotopic value values ion ions adduct molecular precursor parent
-  peak positive negative mode m/z mz mass-to-charge da dalton daltons amu u ms hr esi ei fab tof
-  hrms esims hresi hresims hreims hrfabms {any_label} {any_formula}
+  peak positive negative mode m/z mz mass-to-charge ms hr esi ei fab tof hrms esims hresi hresims
+  hreims hrfabms {any_label} {any_formula}
   """)
+  .union(vocabulary.mass_units_and_names)
 
 const of_percentages = set_of("""
   % percent percentage content wt w/w weight mass value values anal analysis elemental
@@ -31,9 +31,12 @@ const of_formulas = set_of("""
   {any_label}
   """)
 
-const of_errors = set_of("ppm Δ ∆ mass m m/z mz relative rel formula {any_label}")
+const of_errors = set_of("""
+  ppm mass m m/z mz relative rel formula {vocabulary.error_signs.join(" ")} {any_label}
+  """)
+  .union(vocabulary.error_words)
 
-// A δ usually means a shift, as in "Δδ" or "δ difference".
+// A δ usually means a shift, as in "Δδ" or "δ difference", so less is known beside one.
 const beside_small_delta = set_of("δ ppm mass m m/z mz error err")
 
 // MS/MS gives a fragment's mass.
@@ -58,7 +61,7 @@ pub fn fit_formula(heading: Str) -> Bool {
 pub fn fit_error(heading: Str) -> Bool {
   terms = terms_in(heading)
   if terms.has("δ") { return terms.all(term => beside_small_delta.has(term)) }
-  match terms.filter(term => not of_errors.has(term) and not headings.error_words.has(term)) {
+  match terms.filter(term => not of_errors.has(term)) {
     [] => true
     // The other order would have the other sign.
     [first, second] => headings.means_measured(first) and headings.means_calculated(second)
@@ -115,6 +118,6 @@ fn read_term(edit input: Scanner) -> Text {
 
   if input.eat_while(notation.letters).is_empty() { _ = input.next() }
   term = input.text_since(start).lower_ascii()
-  _ = eat_any(edit input, ["'d", "’d", "'D", "’D"])
+  _ = vocabulary.eat_contraction(edit input)
   term
 }

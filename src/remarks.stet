@@ -2,10 +2,10 @@
 // reads the text itself, since tokens leave out words such as "was determined".
 import scan { Scanner }
 import unicode
-import ./headings
 import ./mentions
 import ./notation { eat_any, letters, skip_spaces }
 import ./tokens
+import ./vocabulary { set_of }
 import ./written
 
 // Says whether any come in the rest of the clause. `open` brackets have been opened between "calcd"
@@ -15,7 +15,7 @@ pub fn follow(after: Scanner, open: Int) -> Bool {
   loop {
     if skip_notation(edit input) or skip_stated_error(edit input) { continue }
     word = input.eat_chars_while(unicode.is_letter).lower_ascii()
-    if depth == 0 and tokens.keyword(word) is :calculated | :requires { return false }
+    if depth == 0 and vocabulary.keyword(word) is :calculated | :requires { return false }
     if not word.is_empty() {
       if is_remark(word, input) { return true }
       continue
@@ -34,12 +34,13 @@ pub fn follow(after: Scanner, open: Int) -> Bool {
   }
 }
 
-const units: Set<Text> =
-  Set.of(["da", "dalton", "daltons", "amu", "u", "th", "g", "mol", "wt", "percent"])
+// No unit is a remark, whatever it's a unit of.
+const units =
+  set_of("th g mol wt percent").union(vocabulary.mass_units_and_names).union(vocabulary.other_units)
 
 fn is_remark(word: Str, after: Scanner) -> Bool {
   if word == "for" { return not is_at_formula_or_label(after) }
-  word != "and" and not units.has(word) and not tokens.units.has(word)
+  word != "and" and not units.has(word)
 }
 
 fn is_at_formula_or_label(input: Scanner) -> Bool {
@@ -56,7 +57,7 @@ fn is_at_next_ion(input: Scanner) -> Bool {
   skip_gap(edit ahead)
   word = ahead.eat_while(letters).lower_ascii()
   skip_gap(edit ahead)
-  (word.is_empty() or tokens.keyword(word) is :found) and ahead.peek() is some('0'..='9')
+  (word.is_empty() or vocabulary.keyword(word) is :found) and ahead.peek() is some('0'..='9')
 }
 
 fn skip_gap(edit input: Scanner) {
@@ -70,8 +71,6 @@ fn skip_formula_or_label(edit input: Scanner) -> Bool {
   tokens.read_label(edit input) is not none or written.read_start(edit input) is not none
 }
 
-const mass_to_charge: [Str; 4] = ["m/z", "m*/*z", "m</i>/<i>z", "M/Z"]
-
 // Passes what has letters or a full stop in it, but is no word.
 fn skip_notation(edit input: Scanner) -> Bool {
   tokens.read_number(edit input) is not none
@@ -79,7 +78,7 @@ fn skip_notation(edit input: Scanner) -> Bool {
     or skip_pin(edit input)
     or notation.eat_footnote(edit input)
     or notation.eat_markup(edit input)
-    or eat_any(edit input, mass_to_charge)
+    or eat_mass_to_charge(edit input)
     or input.eat("w/w")
     or eat_abbreviation(edit input, ["a.m.u"])
 }
@@ -100,21 +99,25 @@ fn eat_abbreviation(edit input: Scanner, spellings: [Str]) -> Bool {
   true
 }
 
+// With its letters in tags, it makes no token, but it's no remark either.
+fn eat_mass_to_charge(edit input: Scanner) -> Bool {
+  vocabulary.eat_mass_to_charge(edit input) or input.eat("m</i>/<i>z")
+}
+
 // These count for nothing only beside a word for the error, as in "with a mass error of".
-const around_error: Set<Text> = Set.of([
-  "with", "a", "an", "the", "mass", "relative", "of", "in", "is", "was", "m", "ppm", "mda", "mmu",
-])
+const around_error =
+  set_of("with a an the mass relative of in is was m").union(vocabulary.error_units)
 
 // Passes the words of a stated error, and leaves its number.
 fn skip_stated_error(edit input: Scanner) -> Bool {
   var ahead = copy input, is_error = false
   loop {
-    if eat_any(edit ahead, ["Δ", "∆", "δ"])
+    if eat_any(edit ahead, vocabulary.error_signs)
         or eat_abbreviation(edit ahead, ["err", "Err", "diff", "Diff"]) {
       is_error = true
-    } else if not eat_any(edit ahead, mass_to_charge) {
+    } else if not eat_mass_to_charge(edit ahead) {
       word = ahead.eat_while(letters).lower_ascii()
-      if headings.error_words.has(word) {
+      if vocabulary.error_words.has(word) {
         is_error = true
       } else if not around_error.has(word) {
         return is_error

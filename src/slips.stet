@@ -4,6 +4,7 @@ import scan { Scanner }
 import ./notation { digits, is_in_word, is_inline_space, skip_spaces }
 import ./span { is_onward }
 import ./tokens
+import ./vocabulary { set_of }
 
 const digit_like = ascii_set("0123456789OolI")
 
@@ -50,7 +51,7 @@ fn skip_parted_decimals(edit input: Scanner, is_percentage: Bool) -> Bool {
 }
 
 // These follow a value, and not a sentence's opening number.
-const after_value: Set<Text> = Set.of(["da", "amu", "u", "and", "by", "for", "in"])
+const after_value = vocabulary.mass_units.union(set_of("and by for in"))
 
 // Says whether the digits just read begin "1H", "3-O-methyl", "2,3-diol" or another number.
 fn begins_term(after: Scanner) -> Bool {
@@ -69,5 +70,5 @@ fn is_at_other_word(input: Scanner) -> Bool {
   skip_spaces(edit ahead)
   _ = notation.eat_emphasis(edit ahead)
   word = ahead.eat_chars_while(is_in_word).lower_ascii()
-  not word.is_empty() and not after_value.has(word) and tokens.keyword(word) is :other
+  not word.is_empty() and not after_value.has(word) and vocabulary.keyword(word) is :other
 }

@@ -13,6 +13,7 @@ import ./slips
 import ./span { Span, is_onward, passed }
 import ./splits
 import ./theory { Figure, Places }
+import ./vocabulary { is_at_calculated, is_at_found }
 import ./written { WrittenFormula }
 
 // `figure` is none if the digits aren't a plain decimal number, as with 303,0499.
@@ -150,25 +151,6 @@ pub fn kinds(rest: [Token], count: Size) -> List<Kind> {
   rest.first_items(count).map(token => token.kind)
 }
 
-const linking_words: Set<Text> = Set.of([
-  "a", "an", "and", "as", "assigned", "at", "be", "deduced", "determined", "established", "ion",
-  "is", "of", "peak", "the", "to", "was",
-])
-
-pub table keyword(word: Str) -> Kind {
-  "calcd" or "cald" or "calc" or "calculated" or "theoretical" => :calculated
-  "requires"                               => :requires
-  "found" or "observed" or "obsd" or "obs" or "measured" => :found
-  "experimental" or "exptl" or "expt" or "exp" or "meas" => :found
-  "anal" or "elemental" or "microanalysis" => :analysis
-  else                                     => :other
-}
-
-// A number with one of these after it isn't a mass.
-pub const units: Set<Text> = Set.of(["ppm", "mda", "mmu", "ev", "mg", "min", "nm"])
-
-fn is_prose_word(text: Str) -> Bool { text[0].is_letter() and not units.has(text.lower_ascii()) }
-
 pub fn tokenize(text: Str) -> List<Token> {
   // No byte is in two numbers, formulas or labels.
   claim every at: Int {
@@ -208,7 +190,7 @@ pub fn tokenize(text: Str) -> List<Token> {
 
     kind = next else continue
     if kind is :paragraph_start | :heading_start { is_heading = kind is :heading_start }
-    is_word = kind is :other and is_prose_word(input.text_since(start))
+    is_word = kind is :other and vocabulary.is_prose_word(input.text_since(start))
     is_repeat = kind is :other
       and found[found.size - 1].kind is :other
       and (found[found.size - 1].is_word or not is_word)
@@ -319,8 +301,8 @@ fn read_kind(edit input: Scanner, previous: Token, edit dropped: Dropped) -> Kin
     return none
   }
 
-  if eat_any(edit input, ["m/z", "m*/*z", "M/Z"]) { return :mass_to_charge }
-  if eat_molecular_formula(edit input) { return :molecular_formula }
+  if vocabulary.eat_mass_to_charge(edit input) { return :mass_to_charge }
+  if vocabulary.eat_molecular_formula(edit input) { return :molecular_formula }
   if eat_any(edit input, ["e.g.", "i.e."]) { return :other }
   is_molarity = previous.kind is :number(number) and number.text.skip(0, digits) == 1
   if read_label(edit input, is_molarity) is some(label) { return :label(label) }
@@ -341,50 +323,19 @@ fn read_kind(edit input: Scanner, previous: Token, edit dropped: Dropped) -> Kin
   spelled = input.eat_chars_while(is_in_word)
   word = spelled.lower_ascii()
   if word.is_empty() { return read_punctuation(edit input, previous, edit dropped) }
-  skip_abbreviation_end(edit input, word)
+  vocabulary.skip_abbreviation_end(edit input, word)
   if word == "for" { dropped.has_for = true }
-  if is_dropped(word) and spelled != "U" { return none }
+  if vocabulary.notation_words.has(word) and spelled != "U" { return none }
   if word == "analysis" and previous.kind is :analysis { return none }
-  if not linking_words.has(word) {
+  if not vocabulary.linking_words.has(word) {
     // With a hyphen, as in H-2, a symbol begins a position.
     is_element = spelled.size <= 2 and input.peek() != '-' and formula.is_symbol(spelled)
-    return if is_element { :element(spelled) } else { keyword(word) }
+    return if is_element { :element(spelled) } else { vocabulary.keyword(word) }
   }
 
   if word == "and" { dropped.gap = :comma }
   dropped.has_prose = true
   none
-}
-
-// Passes a full stop that ends no sentence, or the end of "calc'd".
-fn skip_abbreviation_end(edit input: Scanner, word: Str) {
-  claim is_onward(old input, input)
-
-  is_keyword =
-    word is "calcd" | "cald" | "calc" | "obsd" | "obs" | "exptl" | "expt" | "exp" | "meas"
-  if is_keyword and eat_any(edit input, ["'d", "’d", "'D", "’D"]) { return }
-
-  var ahead = copy input
-  _ = notation.eat_emphasis(edit ahead)
-  if not ahead.eat(".") { return }
-  goes_on = is_keyword
-    or word is "det" | "theor" | "cal" | "vs" | "cf" | "viz" | "fig" | "ref"
-    or (word == "resp" and ahead.rest.bytes is [' ', '0'..='9', ..])  // "303.0499 resp. 325.0319"
-    or (is_unknown(word) and is_at_mass(ahead))
-  if goes_on { input = ahead }
-}
-
-// No line reaches across such a word, so dropping a stop after it can't join two lines.
-fn is_unknown(word: Str) -> Bool {
-  keyword(word) is :other and not linking_words.has(word) and not is_dropped(word)
-}
-
-fn is_dropped(word: Str) -> Bool { word is "for" | "exact" | "mass" | "da" | "amu" | "u" }
-
-fn is_at_mass(input: Scanner) -> Bool {
-  var ahead = copy input
-  skip_spaces(edit ahead)
-  ahead.eat_while(digits).size >= 3 and ahead.rest.bytes is ['.', '0'..='9', ..]
 }
 
 fn context(previous: Token, dropped: Dropped) -> mentions.Context {
@@ -435,27 +386,6 @@ fn read_punctuation(edit input: Scanner, previous: Token, edit dropped: Dropped)
 fn is_bracketed_keyword(input: Scanner) -> Bool {
   var ahead = copy input
   ahead.eat("(") and is_at_found(ahead)
-}
-
-fn is_at_found(input: Scanner) -> Bool {
-  var ahead = copy input
-  keyword(ahead.eat_chars_while(is_in_word).lower_ascii()) is :found
-}
-
-fn is_at_calculated(input: Scanner) -> Bool {
-  var ahead = copy input
-  skip_spaces(edit ahead)
-  _ = notation.eat_emphasis(edit ahead)
-  keyword(ahead.eat_chars_while(is_in_word).lower_ascii()) is :calculated
-}
-
-fn eat_molecular_formula(edit input: Scanner) -> Bool {
-  var ahead = copy input
-  if not eat_any(edit ahead, ["molecular", "Molecular"]) { return false }
-  skip_spaces(edit ahead)
-  if not eat_any(edit ahead, ["formula", "Formula"]) { return false }
-  input = ahead
-  true
 }
 
 const label_ends = ascii_set("])\n")
@@ -722,5 +652,6 @@ fn has_unit(number: Number, after: Scanner) -> Bool {
 pub fn is_at_unit(input: Scanner) -> Bool {
   var ahead = copy input
   skip_spaces(edit ahead)
-  eat_any(edit ahead, ["%", "°"]) or units.has(ahead.eat_chars_while(is_in_word).lower_ascii())
+  eat_any(edit ahead, ["%", "°"])
+    or vocabulary.other_units.has(ahead.eat_chars_while(is_in_word).lower_ascii())
 }
