@@ -4,9 +4,11 @@ import ./findings { Unchecked }
 import ./pairs
 import ./rows { Row }
 import ./span { part_uses }
-import ./tokens { Number, Percentage, Token, uses_between }
+import ./tokens { Token, uses_between }
 import ./values { Calculated, Measured }
 import ./written { WrittenFormula }
+import ./numbers { Number }
+import ./percentages { Percentage }
 
 // Each value is paired with its element.
 pub data Analysis {

@@ -4,9 +4,11 @@ import ./mass_errors { StatedError }
 import ./mentions
 import ./notation { eat_any, is_inline_space, letters }
 import ./span { Span, is_onward, passed }
-import ./tokens { Label, Number, Pairing }
+import ./tokens { Label }
 import ./vocabulary
 import ./written { WrittenFormula }
+import ./numbers { Number }
+import ./percentages { Pairing }
 
 // Leaves out the spaces, emphasis and comments at each end of a cell.
 pub fn content(cell: Span, text: Str) -> Span {
@@ -142,7 +144,7 @@ fn read_value(edit input: Scanner, units: [Str]) -> Number? {
     every at: Int { item.span.uses(at) <= passed(old input, input, at) }
   }
 
-  number = try tokens.read_number(edit input)
+  number = try numbers.read(edit input)
   skip_padding(edit input)
   _ = eat_any(edit input, units)
   skip_padding(edit input)

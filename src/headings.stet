@@ -4,9 +4,10 @@ import ./formula
 import ./known_words
 import ./notation { eat_any, is_inline_space, letters }
 import ./pairs { Order }
-import ./tokens { Label, Pairing }
+import ./tokens { Label }
 import ./vocabulary
 import ./written { Owner }
+import ./percentages { Pairing }
 
 // Which values a column has.
 pub type Side = calculated | measured | paired(Order)

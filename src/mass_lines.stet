@@ -5,9 +5,10 @@ import ./ion { Ion }
 import ./mass_errors { StatedError }
 import ./masses { Amount }
 import ./span { part_uses }
-import ./tokens { Label, Number, Token }
+import ./tokens { Label, Token }
 import ./values { Calculated, Measured }
 import ./written { Owner, WrittenFormula }
+import ./numbers { Number }
 
 pub data MassLine {
   label: Text,

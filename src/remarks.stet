@@ -7,6 +7,7 @@ import ./notation { eat_any, letters, skip_spaces }
 import ./tokens
 import ./vocabulary { set_of }
 import ./written
+import ./numbers
 
 // Says whether any come in the rest of the clause. `open` brackets have been opened between "calcd"
 // and the value, so they aren't the calculation's own.
@@ -73,7 +74,7 @@ fn skip_formula_or_label(edit input: Scanner) -> Bool {
 
 // Passes what has letters or a full stop in it, but is no word.
 fn skip_notation(edit input: Scanner) -> Bool {
-  tokens.read_number(edit input) is not none
+  numbers.read(edit input) is not none
     or skip_formula_or_label(edit input)
     or skip_pin(edit input)
     or notation.eat_footnote(edit input)

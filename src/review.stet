@@ -16,6 +16,7 @@ import ./tokens
 import ./values { Calculated, Measured }
 import ./written { Sample, WrittenFormula }
 import ./notation { Charge }
+import ./numbers
 
 pub data ListedIon { label: Text, ion: Ion }
 
@@ -238,7 +239,7 @@ fn compare_mass_line(at: Size, line: MassLine, compound: Atoms, settings: Settin
     correct_value(edit found, given, right, "m/z of {line.label}")
 
     // The next run would read "303.050 12" as one number, and what follows it differently.
-    if places == tokens.group_size and given.is_before_group {
+    if places == numbers.group_size and given.is_before_group {
       fail Unchecked {
         reason: "{right} would run into the number after it, so put a comma between",
       }

@@ -9,8 +9,10 @@ import ./mentions { Mention }
 import ./sentences { Subject }
 import ./span { Span }
 import ./tables { Line, Table }
-import ./tokens { Cell, Label, Number, Percentage, Token, total_uses }
+import ./tokens { Cell, Label, Token, total_uses }
 import ./written { Owner, WrittenFormula }
+import ./numbers { Number }
+import ./percentages { Percentage }
 
 pub type Value =
   | formula(WrittenFormula, Owner)

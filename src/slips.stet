@@ -5,6 +5,7 @@ import ./notation { digits, is_in_word, is_inline_space, skip_spaces }
 import ./span { is_onward }
 import ./tokens
 import ./vocabulary { set_of }
+import ./numbers
 
 const digit_like = ascii_set("0123456789OolI")
 
@@ -62,7 +63,7 @@ fn begins_term(after: Scanner) -> Bool {
 
 // As in "250 mg was", "20 fractions were" or a list's "2."
 fn begins_sentence(number: Str, is_wrapped: Bool, after: Scanner) -> Bool {
-  tokens.is_at_unit(after) or (number.size <= 2 and (is_wrapped or is_at_other_word(after)))
+  numbers.is_at_unit(after) or (number.size <= 2 and (is_wrapped or is_at_other_word(after)))
 }
 
 fn is_at_other_word(input: Scanner) -> Bool {

@@ -4,36 +4,21 @@
 import scan { Scanner }
 import ./formula
 import ./ion { Ion }
-import ./masses { Amount }
-import ./mentions { Mention }
+import ./mentions { Context, Mention }
 import ./notation { attempt, digits, eat_any, is_in_word, is_inline_space, skip_spaces }
 import ./remarks
 import ./rows { Row }
 import ./slips
 import ./span { Span, is_onward, passed }
 import ./splits
-import ./theory { Figure, Places }
 import ./vocabulary { is_at_calculated, is_at_found }
 import ./written { WrittenFormula }
-
-// `figure` is none if the digits aren't a plain decimal number, as with 303,0499.
-pub data Number { span: Span, text: Text, figure: Figure?, is_before_group: Bool }
+import ./numbers { Number }
+import ./percentages { Partner, Percentage }
+import ./intensities
 
 // `ion` is none if the text starts like a label but can't be read as one.
 pub data Label { span: ProofOnly<Span>, text: Text, ion: Ion? }
-
-pub type Pairing = brackets | slash
-
-// The second value in "C, 59.61 (58.50)" or "C, 59.61/58.50".
-pub data Partner { pairing: Pairing, number: Number }
-
-// An element with a number after it, as in "C, 59.61".
-pub data Percentage {
-  element: Text,
-  number: Number,
-  partner: Frozen<Partner>? = none,  // Few have one, and this keeps every token small.
-  is_shift: Bool = false,            // It comes after a δ, as in "δ H 7.26" or "δ calcd H 7.26".
-}
 
 // A cell of a table that's read. It's prose if its column has no role.
 pub data Cell { end: Size, is_prose: Bool }
@@ -60,10 +45,6 @@ pub type Kind =
   | row(Frozen<Row>)
   | cell(Cell)
   | other
-
-pub spec fn Percentage.uses(self, at: Int) -> Int {
-  @number.span.uses(at) + if @partner is some(partner) { partner.number.span.uses(at) } else { 0 }
-}
 
 // How many of a token's numbers and formulas have the byte at this offset.
 pub spec fn Kind.value_uses(self, at: Int) -> Int {
@@ -266,8 +247,6 @@ fn Kind.place_in(edit self, part: Span) {
   }
 }
 
-pub fn Number.shifted(self, by: Size) -> Number { Number { ..self, span: @span.shifted(by) } }
-
 // At the start of a line, says whether a new block begins. A list's item and a table's row are
 // paragraphs of their own.
 pub fn block_start(edit input: Scanner) -> Kind? {
@@ -297,7 +276,7 @@ fn read_kind(edit input: Scanner, previous: Token, edit dropped: Dropped) -> Kin
   }
 
   if not input.eat_chars_while(is_inline_space).is_empty() { return none }
-  if replace(edit dropped.awaits_intensity, false) and skip_leading_intensity(edit input) {
+  if replace(edit dropped.awaits_intensity, false) and intensities.skip_leading(edit input) {
     return none
   }
 
@@ -306,16 +285,22 @@ fn read_kind(edit input: Scanner, previous: Token, edit dropped: Dropped) -> Kin
   if eat_any(edit input, ["e.g.", "i.e."]) { return :other }
   is_molarity = previous.kind is :number(number) and number.text.skip(0, digits) == 1
   if read_label(edit input, is_molarity) is some(label) { return :label(label) }
-  if read_percentage(edit input, previous) is some(found) { return :percentage(found) }
-  if read_reversed_percentage(edit input) is some(found) { return :percentage(found) }
+  if percentages.read(edit input, previous) is some(found) { return :percentage(found) }
+  if percentages.read_reversed(edit input) is some(found) { return :percentage(found) }
   if read_formula(edit input, previous, dropped) is some(kind) { return kind }
-  if previous.kind is :number(_) | :label(_) and skip_intensity(edit input) { return none }
+  if previous.kind is :number(_) | :label(_) and intensities.skip_bracketed(edit input) {
+    return none
+  }
+
   if mentions.read(edit input, context(previous, dropped)) is some(mention) {
     return :mention(mention)
   }
 
-  if read_value(edit input, is_percentage: false) is some(number) {
-    if not has_unit(number, input) and not mentions.is_at_name_end(input) { return :number(number) }
+  if numbers.read_in_prose(edit input, is_percentage: false) is some(number) {
+    if not numbers.has_unit(number, input) and not mentions.is_at_name_end(input) {
+      return :number(number)
+    }
+
     _ = input.eat_chars_while(is_in_word)
     return :other
   }
@@ -338,7 +323,7 @@ fn read_kind(edit input: Scanner, previous: Token, edit dropped: Dropped) -> Kin
   none
 }
 
-fn context(previous: Token, dropped: Dropped) -> mentions.Context {
+fn context(previous: Token, dropped: Dropped) -> Context {
   if dropped.has_prose { return :prose }
   match previous.kind {
     :formula(given) => :formula(given.atoms)
@@ -363,7 +348,7 @@ fn read_punctuation(edit input: Scanner, previous: Token, edit dropped: Dropped)
     '=' => {}
     ',' | ':' => dropped.gap = :comma
     ';' => (dropped.gap, dropped.has_stop) = (:comma, true)
-    '(' | '[' if follows_mass(previous, dropped) and is_at_intensity(input) => {
+    '(' | '[' if follows_mass(previous, dropped) and intensities.is_at_leading(input) => {
       (dropped.gap, dropped.awaits_intensity) = (:opening_bracket, true)
     }
     '(' => dropped.gap = :opening_bracket
@@ -453,205 +438,10 @@ fn may_end_name(given: WrittenFormula, previous: Token) -> Bool {
   given.atoms.count("C") == 0 or not (is_organic or previous.kind is :calculated)
 }
 
-fn read_percentage(edit input: Scanner, previous: Token) -> Percentage? {
-  claim is_onward(old input, input)
-  claim if result is some(item) {
-    every at: Int { item.uses(at) <= passed(old input, input, at) }
-  }
-
-  attempt(edit input, (edit ahead) => {
-    before =
-      ahead.text[..if previous.kind is :calculated { previous.start } else { ahead.offset() }]
-    element = try formula.read_element(edit ahead)
-    is_joined = not notation.is_at_word_end(ahead)
-    skip_spaces(edit ahead)
-    _ = eat_any(edit ahead, [",", ":", "="])
-    skip_spaces(edit ahead)
-
-    // A formula goes on with letters, as P2O5 does, and may end its sentence.
-    number = try if is_joined {
-      read_number(edit ahead)
-    } else {
-      read_value(edit ahead, is_percentage: true)
-    }
-
-    if is_joined and not number.text.has('.') { return none }  // That's a formula.
-    _ = ahead.eat_chars_while(is_inline_space)
-    is_likely = ahead.eat("%") or number.figure?.places != 0 or previous.kind is :percentage(_)
-
-    // In "C15H10O7 Na, 325.0319", the number is a mass.
-    is_too_large = number.figure is some(figure)
-      and figure.value > 100
-      and element != "C"
-      and previous.kind is not :percentage(_)
-    if not is_likely or is_too_large { return none }
-    is_shift = notation.trim_end_where(before, is_inline_space, []).ends_with("δ")
-    some(Percentage { element, number, partner: read_partner(edit ahead), is_shift })
-  })
-}
-
-fn read_partner(edit input: Scanner) -> Frozen<Partner>? {
-  claim is_onward(old input, input)
-  claim if result is some(item) {
-    every at: Int { item.number.span.uses(at) <= passed(old input, input, at) }
-  }
-
-  attempt(edit input, (edit ahead) => {
-    skip_spaces(edit ahead)
-    pairing: Pairing = if ahead.eat("(") {
-      :brackets
-    } else if ahead.eat("/") {
-      :slash
-    } else {
-      return none
-    }
-
-    skip_spaces(edit ahead)
-    number = try read_value(edit ahead, is_percentage: true)
-    skip_percent_sign(edit ahead)
-    if pairing is :brackets and not ahead.eat(")") { return none }
-    skip_percent_sign(edit ahead)
-    if ahead.peek() == '/' { none } else { some(Frozen.of(Partner { pairing, number })) }
-  })
-}
-
-fn skip_percent_sign(edit input: Scanner) {
-  _ = input.eat_chars_while(is_inline_space)
-  _ = input.eat("%")
-}
-
-// Reads "59.61% C".
-fn read_reversed_percentage(edit input: Scanner) -> Percentage? {
-  claim is_onward(old input, input)
-  claim if result is some(item) {
-    every at: Int { item.uses(at) <= passed(old input, input, at) }
-  }
-
-  attempt(edit input, (edit ahead) => {
-    number = try read_value(edit ahead, is_percentage: true)
-    if not eat_any(edit ahead, ["%", " %"]) { return none }
-    skip_spaces(edit ahead)
-    element = try formula.read_element(edit ahead)
-    if notation.is_at_word_end(ahead) { some(Percentage { element, number }) } else { none }
-  })
-}
-
-// Skips a peak's relative intensity, as in "302 (100)".
-fn skip_intensity(edit input: Scanner) -> Bool {
-  var ahead = copy input
-  is_there =
-    ahead.eat("(") and 1 <= ahead.eat_while(digits).size <= 3 and eat_any(edit ahead, [")", "%)"])
-  if is_there { input = ahead }
-  is_there
-}
-
-// Skips the "100," in "303 (100, [M+H]+)".
-fn skip_leading_intensity(edit input: Scanner) -> Bool {
-  claim is_onward(old input, input)
-
-  var ahead = copy input
-  number = read_number(edit ahead) else return false
-  if number.text.to_int() is not some(0..=100) or not notation.is_at_word_end(ahead) {
-    return false
-  }
-
-  skip_percent_sign(edit ahead)
-  _ = eat_any(edit ahead, [",", ";"])
-  input = ahead
-  true
-}
-
-fn is_at_intensity(input: Scanner) -> Bool {
-  var ahead = copy input
-  _ = ahead.eat_chars_while(is_inline_space)
-  skip_leading_intensity(edit ahead)
-}
-
 // A number of one digit is no mass.
 fn follows_mass(previous: Token, dropped: Dropped) -> Bool {
   previous.kind is :number(number)
     and number.text.skip(0, digits) >= 2
     and dropped.gap is :space
     and not dropped.has_prose
-}
-
-// Reads a number in prose, with the rest of it if it has a slip. Then it has no figure.
-fn read_value(edit input: Scanner, is_percentage: Bool) -> Number? {
-  claim is_onward(old input, input)
-  claim if result is some(item) {
-    every at: Int { item.span.uses(at) == passed(old input, input, at) }
-  }
-
-  start = input.offset()
-  head = try read_number(edit input)
-  if not slips.skip_rest(edit input, head.text, is_percentage) { return head }
-  Number {
-    span: Span.since(start, input),
-    text: input.text_since(start),
-    figure: none,
-    is_before_group: false,
-  }
-}
-
-// Takes in every mark between digits, so that no part of a number is read by itself.
-pub fn read_number(edit input: Scanner) -> Number? {
-  claim is_onward(old input, input)
-  claim if result is some(item) {
-    every at: Int { item.span.uses(at) == passed(old input, input, at) }
-  }
-
-  start = input.offset()
-  if input.eat_while(digits).is_empty() { return none }
-  while continues_number(input.text_since(start), input) {
-    _ = input.next()
-    input.skip_while(digits)
-  }
-
-  text = input.text_since(start)
-  Number {
-    span: Span.since(start, input),
-    text,
-    figure: parse_figure(text),
-    is_before_group: is_at_group(input),
-  }
-}
-
-// Some journals raise the point, as in 303·0499, or group the decimals, as in 303.049 93.
-fn continues_number(so_far: Str, after: Scanner) -> Bool {
-  var ahead = copy after
-  if eat_any(edit ahead, [".", ","]) or notation.eat_dot(edit ahead) {
-    return ahead.peek() is some('0'..='9')
-  }
-
-  ends_group = so_far.size - so_far.trim_end_chars(digits).size == group_size
-  ends_group and so_far.size > group_size and is_at_group(ahead)
-}
-
-pub const group_size = 3
-
-// Says whether a space and a few digits come next, which could be a number's next group.
-fn is_at_group(input: Scanner) -> Bool {
-  var ahead = copy input
-  ahead.next() is some(char)
-    and is_inline_space(char)
-    and 1 <= ahead.eat_while(digits).size <= group_size
-    and notation.is_at_word_end(ahead)
-    and ahead.rest.bytes is not ['.', '0'..='9', ..]
-}
-
-fn parse_figure(text: Str) -> Figure? {
-  (_, decimals) = text.cut('.')
-  Figure { value: try Amount.read(text), places: try Places.of(decimals?.size else 0) }
-}
-
-fn has_unit(number: Number, after: Scanner) -> Bool {
-  if not number.text.has('.') and not notation.is_at_word_end(after) { return true }  // As in 1H.
-  is_at_unit(after)
-}
-
-pub fn is_at_unit(input: Scanner) -> Bool {
-  var ahead = copy input
-  skip_spaces(edit ahead)
-  eat_any(edit ahead, ["%", "°"])
-    or vocabulary.other_units.has(ahead.eat_chars_while(is_in_word).lower_ascii())
 }

@@ -3,7 +3,8 @@ import ./findings { Unchecked }
 import ./pairs
 import ./span { Span }
 import ./theory { Figure, Places }
-import ./tokens { Number, Token }
+import ./tokens { Token }
+import ./numbers { Number }
 
 // A doubtful value stands where a calculated one would, but may be something else. It passes if
 // it's right, and is never overwritten.
