@@ -1,14 +1,14 @@
 // Reads an elemental analysis, such as "Calcd for C15H10O7: C, 59.61; H, 3.33. Found: C, 59.50;
 // H, 3.40". Either half may come first, or be missing, or the two may be given in pairs.
 import ./findings { Unchecked }
+import ./numbers { Number }
 import ./pairs
+import ./percentages { Percentage }
 import ./rows { Row }
 import ./span { part_uses }
 import ./tokens { Token, uses_between }
 import ./values { Calculated, Measured }
 import ./written { WrittenFormula }
-import ./numbers { Number }
-import ./percentages { Percentage }
 
 // Each value is paired with its element.
 pub data Analysis {

@@ -1,14 +1,15 @@
 // Reads a table's cell that holds one thing, and nothing else.
 import scan { Scanner }
+import ./labels { Label }
 import ./mass_errors { StatedError }
 import ./mentions
 import ./notation { eat_any, is_inline_space, letters }
-import ./span { Span, is_onward, passed }
-import ./tokens { Label }
-import ./vocabulary
-import ./written { WrittenFormula }
 import ./numbers { Number }
 import ./percentages { Pairing }
+import ./span { Span, is_onward, passed }
+import ./tokens
+import ./vocabulary
+import ./written { WrittenFormula }
 
 // Leaves out the spaces, emphasis and comments at each end of a cell.
 pub fn content(cell: Span, text: Str) -> Span {

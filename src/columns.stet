@@ -1,8 +1,9 @@
 // Gives each of a table's columns its role, and says whether they can be read.
 import ./cells
 import ./headings { Role }
+import ./labels { Label }
 import ./tables { Table }
-import ./tokens { Label }
+import ./tokens
 
 pub data Columns {
   roles: List<Role>,
@@ -53,9 +54,9 @@ fn unpaired(role: Role) -> List<Role> {
 }
 
 fn only_ion(of_masses: [Text]) -> Label? {
-  labels = of_masses.flat_map(heading => headings.labels_in(heading))
-  first = try labels.first()
-  if first.ion is not none and labels.all(label => label.ion == first.ion) { first } else { none }
+  named = of_masses.flat_map(heading => headings.labels_in(heading))
+  first = try named.first()
+  if first.ion is not none and named.all(label => label.ion == first.ion) { first } else { none }
 }
 
 pub fn roles(given: Table, text: Str) -> List<Role> {

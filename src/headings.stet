@@ -2,12 +2,13 @@
 import scan
 import ./formula
 import ./known_words
+import ./labels { Label }
 import ./notation { eat_any, is_inline_space, letters }
 import ./pairs { Order }
-import ./tokens { Label }
+import ./percentages { Pairing }
+import ./tokens
 import ./vocabulary
 import ./written { Owner }
-import ./percentages { Pairing }
 
 // Which values a column has.
 pub type Side = calculated | measured | paired(Order)

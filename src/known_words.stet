@@ -2,6 +2,7 @@
 // another quantity's, as in "Calculated content (mg/g)". README.md lists these words.
 import scan { Scanner }
 import ./headings
+import ./labels
 import ./notation { is_inline_space }
 import ./tokens
 import ./vocabulary { set_of }
@@ -100,7 +101,7 @@ const punctuation: List<Char> = ".,:;/\\()[]\{}*_~^$`†‡§+⁺⁻−–—‐
 
 fn eat_punctuation(edit input: Scanner) -> Bool {
   var ahead = copy input
-  is_there = tokens.read_label(edit ahead) is none
+  is_there = labels.read(edit ahead) is none
     and ahead.next() is some(char)
     and (is_inline_space(char) or punctuation.has(char))
   if is_there { input = ahead }
@@ -110,7 +111,7 @@ fn eat_punctuation(edit input: Scanner) -> Bool {
 // Consumes at least one character.
 fn read_term(edit input: Scanner) -> Text {
   start = input.offset()
-  if tokens.read_label(edit input) is not none { return any_label }
+  if labels.read(edit input) is not none { return any_label }
   if written.read_start(edit input) is some(given) {
     is_organic = given.atoms.count("C") > 0 and given.atoms.count("H") > 0
     return if is_organic { any_formula } else { given.text }

@@ -2,13 +2,14 @@
 // its parts in many orders, so this takes them as they come, until one repeats or prose resumes.
 import ./findings { Unchecked }
 import ./ion { Ion }
+import ./labels { Label }
 import ./mass_errors { StatedError }
 import ./masses { Amount }
+import ./numbers { Number }
 import ./span { part_uses }
-import ./tokens { Label, Token }
+import ./tokens { Token }
 import ./values { Calculated, Measured }
 import ./written { Owner, WrittenFormula }
-import ./numbers { Number }
 
 pub data MassLine {
   label: Text,

@@ -1,6 +1,7 @@
 // The ways that a manuscript names a compound by its number, and declares its composition.
 import scan { Scanner }
 import ./atoms { Atoms }
+import ./blocks
 import ./formula
 import ./names { Ending }
 import ./notation {
@@ -51,7 +52,7 @@ fn ends_title(input: Scanner) -> Bool {
   _ = ahead.eat(":")
   _ = eat_emphasis(edit ahead)
   _ = ahead.eat_chars_while(is_inline_space)
-  ahead.eat("\n") and tokens.block_start(edit ahead) is not none
+  ahead.eat("\n") and blocks.read_start(edit ahead) is not none
 }
 
 fn role_before(rest: Str, is_comment: Bool) -> Role {

@@ -1,7 +1,7 @@
 // The words that announce an analysis in pairs, and give the order of each pair, as in "Calcd
 // (found) for C15H10O7: C, 59.61 (58.50); H, 3.34 (3.40)".
-import ./tokens { Token }
 import ./percentages { Pairing, Percentage }
+import ./tokens { Token }
 
 pub data Order { pairing: Pairing, is_calculated_first: Bool }
 

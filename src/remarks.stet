@@ -2,12 +2,14 @@
 // reads the text itself, since tokens leave out words such as "was determined".
 import scan { Scanner }
 import unicode
+import ./blocks
+import ./labels
 import ./mentions
 import ./notation { eat_any, letters, skip_spaces }
+import ./numbers
 import ./tokens
 import ./vocabulary { set_of }
 import ./written
-import ./numbers
 
 // Says whether any come in the rest of the clause. `open` brackets have been opened between "calcd"
 // and the value, so they aren't the calculation's own.
@@ -29,7 +31,7 @@ pub fn follow(after: Scanner, open: Int) -> Bool {
       some(')' | ']') if outer > 0 => outer -= 1
       some(')' | ']' | ';' | '.' | '?' | '!') if depth == 0 => return false
       some(',') if depth == 0 and is_at_next_ion(input) => return false
-      some('\n') if tokens.block_start(edit input) is not none => return false
+      some('\n') if blocks.read_start(edit input) is not none => return false
       else => {}
     }
   }
@@ -54,7 +56,7 @@ fn is_at_formula_or_label(input: Scanner) -> Bool {
 fn is_at_next_ion(input: Scanner) -> Bool {
   var ahead = copy input
   skip_gap(edit ahead)
-  if tokens.read_label(edit ahead) is none { return false }
+  if labels.read(edit ahead) is none { return false }
   skip_gap(edit ahead)
   word = ahead.eat_while(letters).lower_ascii()
   skip_gap(edit ahead)
@@ -69,7 +71,7 @@ fn skip_gap(edit input: Scanner) {
 }
 
 fn skip_formula_or_label(edit input: Scanner) -> Bool {
-  tokens.read_label(edit input) is not none or written.read_start(edit input) is not none
+  labels.read(edit input) is not none or written.read_start(edit input) is not none
 }
 
 // Passes what has letters or a full stop in it, but is no word.

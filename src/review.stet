@@ -9,14 +9,14 @@ import ./formula
 import ./ion { Ion, Shortage }
 import ./mass_lines { MassLine }
 import ./masses { Amount, MassTable, NotInTable }
+import ./notation { Charge }
+import ./numbers
 import ./outcomes
 import ./span { Span }
 import ./theory { MassPlaces, MassToCharge, Places, Share, Tolerances, Weightless }
 import ./tokens
 import ./values { Calculated, Measured }
 import ./written { Sample, WrittenFormula }
-import ./notation { Charge }
-import ./numbers
 
 pub data ListedIon { label: Text, ion: Ion }
 

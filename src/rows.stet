@@ -4,15 +4,16 @@ import ./cells
 import ./columns { Columns }
 import ./findings { Unchecked }
 import ./headings { Role }
+import ./labels { Label }
 import ./mass_errors { StatedError }
 import ./mentions { Mention }
+import ./numbers { Number }
+import ./percentages { Percentage }
 import ./sentences { Subject }
 import ./span { Span }
 import ./tables { Line, Table }
-import ./tokens { Cell, Label, Token, total_uses }
+import ./tokens { Cell, Token, total_uses }
 import ./written { Owner, WrittenFormula }
-import ./numbers { Number }
-import ./percentages { Percentage }
 
 pub type Value =
   | formula(WrittenFormula, Owner)

@@ -2,10 +2,10 @@
 // taken for all of it, since 303 would pass as a low-resolution mass.
 import scan { Scanner }
 import ./notation { digits, is_in_word, is_inline_space, skip_spaces }
+import ./numbers
 import ./span { is_onward }
 import ./tokens
 import ./vocabulary { set_of }
-import ./numbers
 
 const digit_like = ascii_set("0123456789OolI")
 

@@ -1,5 +1,6 @@
 // Finds a manuscript's tables, and where each of their cells is.
 import scan
+import ./blocks
 import ./cells
 import ./columns
 import ./entries { Entry }
@@ -101,7 +102,7 @@ fn body_in(below: [Span], text: Str, style: Style) -> [Span] {
       and may_be_header(line)
     if is_header
         or line.chars.all(is_margin)
-        or tokens.block_start(edit input) is some(:heading_start) {
+        or blocks.read_start(edit input) is some(:heading_start) {
       break
     }
 

@@ -2,23 +2,21 @@
 // such as "for" and "at", are dropped. Any other prose becomes :other, which no line reaches
 // across.
 import scan { Scanner }
+import ./blocks
 import ./formula
-import ./ion { Ion }
+import ./formula_tokens
+import ./intensities
+import ./labels { Label }
 import ./mentions { Context, Mention }
 import ./notation { attempt, digits, eat_any, is_in_word, is_inline_space, skip_spaces }
+import ./numbers { Number }
+import ./percentages { Partner, Percentage }
 import ./remarks
 import ./rows { Row }
 import ./slips
 import ./span { Span, is_onward, passed }
-import ./splits
 import ./vocabulary { is_at_calculated, is_at_found }
 import ./written { WrittenFormula }
-import ./numbers { Number }
-import ./percentages { Partner, Percentage }
-import ./intensities
-
-// `ion` is none if the text starts like a label but can't be read as one.
-pub data Label { span: ProofOnly<Span>, text: Text, ion: Ion? }
 
 // A cell of a table that's read. It's prose if its column has no role.
 pub data Cell { end: Size, is_prose: Bool }
@@ -139,7 +137,7 @@ pub fn tokenize(text: Str) -> List<Token> {
   }
 
   var input = scan.new(text), dropped = Dropped {}
-  first = block_start(edit input) else :paragraph_start
+  first = blocks.read_start(edit input) else :paragraph_start
   var found: List<Token> = [Token { kind: first, start: 0, gap: :space }]
   var is_heading = first is :heading_start, depth = 0
 
@@ -157,7 +155,7 @@ pub fn tokenize(text: Str) -> List<Token> {
 
     start = input.offset()
     next = if input.eat("\n") {
-      block_start(edit input) else if is_heading { some(Kind.paragraph_start) } else { none }
+      blocks.read_start(edit input) else if is_heading { some(Kind.paragraph_start) } else { none }
     } else if square_depth == depth and input.eat("]") {
       some(Kind.closing_bracket)
     } else {
@@ -247,27 +245,6 @@ fn Kind.place_in(edit self, part: Span) {
   }
 }
 
-// At the start of a line, says whether a new block begins. A list's item and a table's row are
-// paragraphs of their own.
-pub fn block_start(edit input: Scanner) -> Kind? {
-  claim is_onward(old input, input)
-
-  _ = input.eat_chars_while(is_inline_space)
-  if not input.eat_while("#").is_empty() { return :heading_start }
-  if input.peek() == '\n' or eat_any(edit input, ["- ", "* ", "|"]) { return :paragraph_start }
-  if input.rest.bytes is ['<', 'h', '1'..='6', ..] or is_underlined(input) { return :heading_start }
-  none
-}
-
-// Says whether this line opens a paragraph, and has a row of = or - under it.
-fn is_underlined(input: Scanner) -> Bool {
-  (_, some(below)) = input.rest.cut('\n') else return false
-  underline = below.cut('\n').0.trim()
-  if underline.size < 3 or not underline.bytes.all(byte => byte is '=' | '-') { return false }
-  above = input.text[..input.offset()]
-  above.is_blank() or above[above.trim_end().size..].count("\n") >= 2
-}
-
 // Consumes at least one character. Returns none for what's dropped.
 fn read_kind(edit input: Scanner, previous: Token, edit dropped: Dropped) -> Kind? {
   claim is_onward(old input, input)
@@ -284,10 +261,13 @@ fn read_kind(edit input: Scanner, previous: Token, edit dropped: Dropped) -> Kin
   if vocabulary.eat_molecular_formula(edit input) { return :molecular_formula }
   if eat_any(edit input, ["e.g.", "i.e."]) { return :other }
   is_molarity = previous.kind is :number(number) and number.text.skip(0, digits) == 1
-  if read_label(edit input, is_molarity) is some(label) { return :label(label) }
+  if labels.read(edit input, is_molarity) is some(label) { return :label(label) }
   if percentages.read(edit input, previous) is some(found) { return :percentage(found) }
   if percentages.read_reversed(edit input) is some(found) { return :percentage(found) }
-  if read_formula(edit input, previous, dropped) is some(kind) { return kind }
+  if formula_tokens.read(edit input, previous, dropped.gap, dropped.has_for) is some(kind) {
+    return kind
+  }
+
   if previous.kind is :number(_) | :label(_) and intensities.skip_bracketed(edit input) {
     return none
   }
@@ -371,71 +351,6 @@ fn read_punctuation(edit input: Scanner, previous: Token, edit dropped: Dropped)
 fn is_bracketed_keyword(input: Scanner) -> Bool {
   var ahead = copy input
   ahead.eat("(") and is_at_found(ahead)
-}
-
-const label_ends = ascii_set("])\n")
-
-pub fn read_label(edit input: Scanner, is_molarity: Bool = false) -> Label? {
-  claim is_onward(old input, input)
-  claim if result is some(item) {
-    every at: Int { item.span.uses(at) == passed(old input, input, at) }
-  }
-
-  start = input.offset()
-  if ion.read(edit input) is some(read) { return Label.since(start, input, read) }
-  if not is_molarity and ion.skip_informal(edit input) { return Label.since(start, input, none) }
-
-  attempt(edit input, (edit ahead) => {
-    _ = try formula.read_opening(edit ahead)
-    ahead.skip_while(digits)
-    if not ahead.eat("M") { return none }
-    skip_spaces(edit ahead)
-    _ = try notation.read_sign(edit ahead)
-    _ = ahead.eat_until_one_of(label_ends)
-    _ = eat_any(edit ahead, ["]", ")"])
-    _ = notation.read_charge(edit ahead)
-    some(Label.since(start, ahead, none))
-  })
-}
-
-fn Label.since(start: Size, input: Scanner, take read: Ion?) -> Label {
-  span = Span.since(start, input)
-  Label { span: proof_only(span), text: input.text_since(start), ion: read }
-}
-
-fn read_formula(edit input: Scanner, previous: Token, dropped: Dropped) -> Kind? {
-  claim is_onward(old input, input)
-  claim if result is some(item) {
-    every at: Int { item.uses(at) <= passed(old input, input, at) }
-  }
-
-  word = written.read(edit input)
-  is_whole_word = word is not none
-  first = word else try written.read_start(edit input)
-  if may_end_name(first, previous) and mentions.is_at_name_end(input) { return :other }
-  is_split = splits.skip_rest(edit input, first.atoms)
-  is_bracketed = first.bracket == :round or dropped.gap is :opening_bracket
-  is_introduced = not is_bracketed and (dropped.has_for or is_by_keyword(previous, first, input))
-  given = WrittenFormula { ..first, is_introduced }
-  if is_whole_word and not is_split { return :formula(given) }
-
-  // A mixture such as CHCl3-MeOH is just prose.
-  if given.may_be_solvent() { :other } else { :broken_formula }
-}
-
-// Says whether a formula is the one in "calcd CH4O" or "CH4O requires", but not "in CH4O requires".
-fn is_by_keyword(previous: Token, given: WrittenFormula, after: Scanner) -> Bool {
-  if previous.kind is :calculated | :molecular_formula | :analysis { return true }
-  before = after.text[..given.span.start].trim_end().last_bytes(4).lower_ascii()
-  splits.is_before_requires(after)
-    and given.atoms.count("C") > 0  // With none, it may be the end of a formula.
-    and not (before.ends_with("in") or before == "from")
-}
-
-// Tells B2, C1 and Rg1 from C15H10O7 and CO2, which are formulas wherever they stand.
-fn may_end_name(given: WrittenFormula, previous: Token) -> Bool {
-  is_organic = ["H", "D", "O"].any(symbol => given.atoms.count(symbol) > 0)
-  given.atoms.count("C") == 0 or not (is_organic or previous.kind is :calculated)
 }
 
 // A number of one digit is no mass.
