@@ -7,6 +7,7 @@ import ./notation { eat_any, is_inline_space, letters }
 import ./numbers { Number }
 import ./percentages { Pairing }
 import ./span { Span, is_onward, passed }
+import ./tokenizer
 import ./tokens
 import ./vocabulary
 import ./written { WrittenFormula }
@@ -52,7 +53,7 @@ pub fn lone_word(cell: Span, text: Str) -> Text? {
 pub fn label(cell: Span, text: Str) -> Label? {
   spelled = content(cell, text).of(text)
   if not spelled.has('M') { return none }  // This saves reading most cells.
-  some(:label(found)) = tokens.tokenize(spelled).get(1)?.kind else return none
+  some(:label(found)) = tokenizer.tokenize(spelled).get(1)?.kind else return none
   if found.text.trim_end() == spelled { found } else { none }
 }
 
@@ -67,10 +68,10 @@ pub fn compound(cell: Span, text: Str) -> Text? {
   spelled = content(cell, text).of(text)
   if mentions.is_number(spelled) { return spelled }
 
-  all = tokens.tokenize(spelled)
+  all = tokenizer.tokenize(spelled)
   some(:mention(last)) = all.last()?.kind else return none
   [name] = last.names else return none
-  is_only = tokens.tokenize(cell.of(text)).all(token => {
+  is_only = tokenizer.tokenize(cell.of(text)).all(token => {
     :mention(other) = token.kind else return true
     other.role is :pin or other.names == last.names
   })

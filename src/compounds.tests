@@ -1,5 +1,7 @@
+import ./tokenizer
+
 fn first_compound(text: Str) -> Text {
-  formula.write(declared_in(tokens.tokenize(text)).composition(:one("1")))
+  formula.write(declared_in(tokenizer.tokenize(text)).composition(:one("1")))
 }
 
 test "each way to declare a composition" {
@@ -21,7 +23,7 @@ test "other uses of = declare nothing" {
 test "a declaration that's unreadable or contradicted is flagged, and none of them is used" {
   doubtful = each("CH3", "C H4", "CH4·HCl", "CH4.HCl", "CH4(OH", "CH4+", "Methane")
   text = "Compound 1 = CH4\nCompound 1 = {doubtful}\nCompound 1 = CH4"
-  expect declared_in(tokens.tokenize(text)).flags.size == 1
+  expect declared_in(tokenizer.tokenize(text)).flags.size == 1
   expect first_compound(text) fails Unchecked {
     reason: "the declaration of compound 1 is in doubt",
   }

@@ -6,6 +6,7 @@ import ./labels { Label }
 import ./notation { eat_any, is_inline_space, letters }
 import ./pairs { Order }
 import ./percentages { Pairing }
+import ./tokenizer
 import ./tokens
 import ./vocabulary
 import ./written { Owner }
@@ -46,7 +47,7 @@ pub fn compares_values(header: Str) -> Bool {
 }
 
 pub fn labels_in(heading: Str) -> List<Label> {
-  tokens.tokenize(heading)
+  tokenizer.tokenize(heading)
     .filter_map(token => if token.kind is :label(label) { some(label) } else { none })
 }
 
@@ -137,7 +138,7 @@ fn pairing_between(first: Str, second: Str, heading: Str) -> Pairing? {
 
 // The rows would be worked out for the dry compound.
 fn has_solvate(heading: Str) -> Bool {
-  tokens.tokenize(heading).any(token => {
+  tokenizer.tokenize(heading).any(token => {
     token.kind is :formula(given) and (given.has_bracketed_water or not given.solvates.is_empty())
   })
 }
@@ -145,7 +146,7 @@ fn has_solvate(heading: Str) -> Bool {
 // Returns the symbols that stand outside labels and formulas, such as "C", or "13C" for an isotope.
 fn symbols_in(heading: Str) -> List<Text> {
   var outside: Text = heading, found = List<Text>()
-  for token in tokens.tokenize(heading) {
+  for token in tokenizer.tokenize(heading) {
     if token.kind is :label(label) { outside = outside.replace_first(label.text, " ") }
     if token.kind is :formula(given) { outside = outside.replace_first(given.text, " ") }
   }

@@ -12,6 +12,7 @@ import ./percentages { Percentage }
 import ./sentences { Subject }
 import ./span { Span }
 import ./tables { Line, Table }
+import ./tokenizer
 import ./tokens { Cell, Token, total_uses }
 import ./written { Owner, WrittenFormula }
 
@@ -118,7 +119,7 @@ fn Stream.add_unread_table(edit self, given: Table, text: Str) {
     if not spelled.is_empty() { name = cells.compound(cell, text) else spelled }
 
     whole = line.inside()
-    var found = tokens.tokenize_part(text, whole)
+    var found = tokenizer.tokenize_part(text, whole)
     if name.is_empty()
         or not found.any(token => token.kind is :calculated | :requires | :molecular_formula) {
       continue
@@ -138,7 +139,7 @@ fn compound_of(line: Line, text: Str, layout: Columns, above: Subject?) -> Subje
 }
 
 fn Stream.add_prose(edit self, text: Str, end: Size) {
-  found = tokens.tokenize_part(text, Span { start: @end, end })
+  found = tokenizer.tokenize_part(text, Span { start: @end, end })
 
   // The first stretch may be all of a long paper, and appending would copy it.
   if @tokens.is_empty() { @tokens = found } else { @tokens.append(found) }
@@ -262,7 +263,7 @@ fn read_values(role: Role, cell: Span, text: Str, minus: Str) -> List<Value>? {
 fn cell_tokens(cell: Span, text: Str, is_prose: Bool) -> List<Token> {
   claim every at: Int { total_uses(result, at) <= cell.uses(at) }
 
-  var found = tokens.tokenize_part(text, cell)
+  var found = tokenizer.tokenize_part(text, cell)
   found[0].kind = :cell(Cell { end: cell.end, is_prose })
   found
 }

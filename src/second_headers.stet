@@ -4,6 +4,7 @@ import ./cells
 import ./headings { Role }
 import ./notation
 import ./tables { Line, Table }
+import ./tokenizer
 import ./tokens
 
 // Returns its position in the table's body.
@@ -42,7 +43,7 @@ fn has_decimal_value(line: Line, text: Str) -> Bool {
   })
 
   opens_cell or line.cells.any(cell => {
-    tokens.tokenize(cell.of(text)).any(token => {
+    tokenizer.tokenize(cell.of(text)).any(token => {
       token.kind is :percentage(_) or (token.kind is :number(number) and number.text.has('.'))
     })
   })

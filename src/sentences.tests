@@ -1,6 +1,8 @@
+import ./tokenizer
+
 // Returns the subject of each sentence that has "m/z" in it.
 fn subjects(text: Str) -> Text {
-  split(text, tokens.tokenize(text))
+  split(text, tokenizer.tokenize(text))
     .filter(sentence => sentence.tokens.any(token => token.kind is :mass_to_charge))
     .map(sentence => match sentence.subject {
       :unnamed => "-"
