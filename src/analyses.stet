@@ -1,5 +1,6 @@
 // Reads an elemental analysis, such as "Calcd for C15H10O7: C, 59.61; H, 3.33. Found: C, 59.50;
 // H, 3.40". Either half may come first, or be missing, or the two may be given in pairs.
+import ./doubts { Doubt, Measurement }
 import ./findings { Unchecked }
 import ./numbers { Number }
 import ./pairs
@@ -34,9 +35,7 @@ pub type Draft {
   pub readonly calculated: List<Percentage> = [],
   measured: List<Percentage> = [],
   says_found: Bool = false,
-  is_unclear: Bool = false,
-  has_remark: Bool = false,       // Words or another value follow the calculated values.
-  has_words_after: Bool = false,  // They follow the last of those values, in its clause.
+  doubts: List<Doubt> = [],
 }
 
 spec fn list_uses(listed: [Percentage], at: Int) -> Int {
@@ -58,7 +57,7 @@ spec fn Draft.grew_from(self, earlier: Draft, all: [Token]) -> Bool {
 }
 
 // Returns none if no list of percentages begins at this token.
-pub fn read(all: [Token], start: Size) -> Draft? {
+pub fn read(all: [Token], start: Size, text: Str) -> Draft? {
   claim if result is some(whole) { whole.grew_from(Draft { end: start }, all) }
 
   if read_paired(all, start) is some(paired) { return paired }
@@ -66,24 +65,27 @@ pub fn read(all: [Token], start: Size) -> Draft? {
   var draft = Draft { end: start }
   draft.measured = draft.read_percentages(all, start)
   draft.read_found(all)
-  draft.read_calculation(all)
+  draft.read_calculation(all, text)
   draft.read_found(all)
   if draft.end == start { return none }
 
-  // The lists may not be what they seem, as in "C, 59.61 (59.50)" or "C, 59.50 (found)".
-  draft.is_unclear = draft.is_unclear or match all.get(draft.end)?.kind {
-    some(:number(_)) => true
-    some(:found) => not draft.says_found
-    else => not draft.says_found
-      and (values.awaits_measurement(all[..start]) or values.is_aside(all[start..]))
+  if doubts.may_announce_found(all, start) or all.get(draft.end)?.kind is some(:found) {
+    draft.doubts.push(:may_be_found)
   }
 
+  if not draft.measured.is_empty() and draft.formula is none { draft.doubts.push(:unmarked_list) }
+
   // With no words for the order of a pair, either value may be the measured one.
-  if (draft.calculated + draft.measured).any(given => given.partner is not none) {
-    draft.is_unclear = true
+  has_pairs = (draft.calculated + draft.measured).any(given => given.partner is not none)
+  if has_pairs or all.get(draft.end)?.kind is some(:number(_)) or draft.has_repeats() {
+    draft.doubts.push(:irregular_list)
   }
 
   draft
+}
+
+fn Draft.has_repeats(self) -> Bool {
+  Set.of(@calculated.map(given => given.element)).size < @calculated.size
 }
 
 // Reads "calcd (found) for C15H10O7: C, 59.61 (58.50)". It takes the whole list even if that can't
@@ -110,8 +112,11 @@ fn read_paired(all: [Token], start: Size) -> Draft? {
   }
 
   // The list may go on with a value that has no pair, as in "N, – (0.12)".
-  draft.is_unclear =
-    draft.measured.is_empty() or all.get(draft.end)?.kind is some(:number(_) | :element(_))
+  goes_on = all.get(draft.end)?.kind is some(:number(_) | :element(_))
+  if draft.measured.is_empty() or goes_on or draft.has_repeats() {
+    draft.doubts.push(:irregular_list)
+  }
+
   draft
 }
 
@@ -199,7 +204,7 @@ fn Draft.read_found(edit self, all: [Token]) {
   @says_found = not @measured.is_empty()
 }
 
-fn Draft.read_calculation(edit self, all: [Token]) {
+fn Draft.read_calculation(edit self, all: [Token], text: Str) {
   claim @grew_from(old self, all)
 
   proof tokens.next_token_adds_its_uses(all, @end)
@@ -224,9 +229,7 @@ fn Draft.read_calculation(edit self, all: [Token]) {
   @calculated = @read_percentages(all, @end + skipped)
   if @calculated.is_empty() { return }
   (@formula, @weight) = (given, weight)
-  @is_unclear = values.is_called_found(all[@end..], not @measured.is_empty())
-  @has_remark = values.has_remark(all[@end - 1..])
-  @has_words_after = all[@end - 1].has_words_after
+  @doubts = doubts.after_value(all, @end - 1, text, not @measured.is_empty())
 }
 
 // One element and a number with nothing else may be a chemical shift, as in "δ H 7.26", and a whole
@@ -259,17 +262,13 @@ pub fn Draft.finish(self, may_be_solvate: Bool, says_analysis: Bool) -> Analysis
     every at: Int { result.uses(at) == @uses(at) }
   }
 
-  is_unmarked = not @measured.is_empty() and not @says_found and @formula is none
-  has_repeats = Set.of(@calculated.map(given => given.element)).size < @calculated.size
-  if @is_unclear or is_unmarked or has_repeats { fail values.unclear_roles() }
+  measurement = Measurement { is_there: not @measured.is_empty(), is_marked: @says_found }
+  is_doubtful = doubts.remain(@doubts, measurement) or not @is_surely_analysis(says_analysis)
   if may_be_solvate and @formula is none {
     fail Unchecked { reason: "it isn't clear whether the analysis is of the solvate" }
   }
 
   weight = @weight.map(number => Calculated.from(number))
-  is_doubtful = (@has_remark and @measured.is_empty())
-    or (@has_words_after and not @says_found)
-    or not @is_surely_analysis(says_analysis)
   calculated = @calculated.map(given => {
     (given.element, Calculated.from(given.number, is_doubtful or not @may_report(given.element)))
   })

@@ -1,6 +1,8 @@
 // Finds the statements in a sentence that can be checked against a composition.
 import ./analyses { Analysis }
+import ./doubts
 import ./findings { Unchecked }
+import ./formula_tokens
 import ./mass_lines { MassLine }
 import ./pairs
 import ./sentences { Sentence, Solvation, Subject }
@@ -51,6 +53,7 @@ pub data Entry {
 // A position in a sentence, with what the sentence has that tells data from prose.
 type Reader {
   all: [Token],
+  text: Str,
   at: Size = 0,
   is_in_cell: Bool,
   is_spectrum: Bool,
@@ -79,10 +82,11 @@ spec fn Reader.took(self, statement: Statement?, earlier: Reader) -> Bool {
   }
 }
 
-fn Reader.new(sentence: Sentence) -> Reader {
+fn Reader.new(sentence: Sentence, text: Str) -> Reader {
   all = sentence.tokens[..]
   Reader {
     all,
+    text,
     is_in_cell: sentence.is_in_cell,
     is_spectrum: all.any(token => token.kind is :mass_to_charge),
     has_label: all.any(token => token.kind is :label(_)),
@@ -97,14 +101,14 @@ fn Reader.new(sentence: Sentence) -> Reader {
   }
 }
 
-pub fn find(sentence: Sentence) -> List<Entry> {
+pub fn find(sentence: Sentence, text: Str) -> List<Entry> {
   claim every byte: Int {
     result.sum(entry => entry.statement.uses(byte)) <= sentence.uses(byte)
   }
 
   all = sentence.tokens[..]
   var found = List<Entry>()
-  var reader = Reader.new(sentence)
+  var reader = Reader.new(sentence, text)
 
   while all.get(reader.at) is some(first) {
     invariant every byte: Int {
@@ -125,12 +129,12 @@ pub fn find(sentence: Sentence) -> List<Entry> {
 }
 
 // Holds a row's analysis to the rules for one in a sentence.
-pub fn finish_analysis(draft: analyses.Draft, row: Sentence) -> Statement? {
+pub fn finish_analysis(draft: analyses.Draft, row: Sentence, text: Str) -> Statement? {
   claim if succeeds and result is some(statement) {
     every at: Int { statement.uses(at) <= draft.uses(at) }
   }
 
-  var reader = Reader.new(row)
+  var reader = Reader.new(row, text)
   reader.take_analysis(draft)
 }
 
@@ -140,7 +144,7 @@ fn Reader.read_statement(edit self) -> Statement? {
   claim @took(result, old self)
 
   if @read_molecular_formula() is some(statement) { return statement }
-  (if analyses.read(@all, @at) is some(draft) {
+  (if analyses.read(@all, @at, @text) is some(draft) {
     @take_analysis(draft)
   } else if @after_analysis == @at and @all[@at].kind is :element(_) {
     // The list broke off, as in "C, 59.50; H; 4.40".
@@ -163,7 +167,7 @@ fn Reader.read_molecular_formula(edit self) -> Statement? {
   next = if @all.get(@at + 1)?.kind is some(:found) { @at + 2 } else { @at + 1 }
   if @all.get(next)?.kind is some(:broken_formula) {
     @at = next + 1
-    return :unreadable(values.broken_formula())
+    return :unreadable(formula_tokens.broken_formula())
   }
 
   some(:formula(given)) = @all.get(next)?.kind else return none
@@ -189,7 +193,7 @@ fn Reader.take_analysis(edit self, draft: analyses.Draft) -> Statement? {
   if draft.may_be_prose(@compares) and not has_keyword_next and not @has_analysis { return none }
   @has_analysis = true
   if @is_of_undotted_hydrate(draft) { fail values.undotted_hydrate() }
-  if @has_broken_formula and draft.formula is none { fail values.broken_formula() }
+  if @has_broken_formula and draft.formula is none { fail formula_tokens.broken_formula() }
 
   // Found values by themselves may go with a calculation in another sentence.
   may_be_solvate = @solvation.has_solvate or (@forms_solvate and draft.calculated.is_empty())
@@ -228,9 +232,9 @@ fn Reader.read_mass_line(edit self) -> Statement? {
   first = @at
   var draft = mass_lines.Draft()
   while @at < @all.size
-      and analyses.read(@all, @at) is none
+      and analyses.read(@all, @at, @text) is none
       and @shared_calculation(draft) is none
-      and draft.accept(@all, @at) {
+      and draft.accept(@all, @at, @text) {
     invariant every byte: Int { draft.uses(byte) <= uses_between(@all, first, @at, byte) }
 
     proof tokens.next_token_adds_its_uses(@all, @at)
@@ -258,7 +262,7 @@ fn Reader.read_mass_line(edit self) -> Statement? {
 fn Reader.refuse_unread_analysis(edit self, start: Size) {
   if not @compares or not analyses.is_announced(@all, start, @is_spectrum or @has_label) { return }
   @at += pairs.list_size(@all[@at..])
-  fail if @has_undotted_hydrate() { values.undotted_hydrate() } else { values.unclear_roles() }
+  fail if @has_undotted_hydrate() { values.undotted_hydrate() } else { doubts.unclear_roles() }
 }
 
 // Nor are a label and a mass with prose between them, as in "320.1 corresponded to [M+H]+".

@@ -1,7 +1,9 @@
 import ./tokenizer
 
 fn statements(text: Str) -> List<Statement> {
-  sentences.split(text, tokenizer.tokenize(text)).flat_map(find).map(entry => entry.statement)
+  sentences.split(text, tokenizer.tokenize(text))
+    .flat_map(sentence => find(sentence, text))
+    .map(entry => entry.statement)
 }
 
 fn outline(text: Str) -> Text { statements(text).map(describe).join(" | ") }

@@ -1,5 +1,6 @@
 // Reads a formula in prose, where it may be in pieces, a solvent or just the end of a name.
 import scan { Scanner }
+import ./findings { Unchecked }
 import ./mentions
 import ./span { is_onward, passed }
 import ./splits
@@ -40,4 +41,8 @@ fn is_by_keyword(previous: Token, given: WrittenFormula, after: Scanner) -> Bool
 fn may_end_name(given: WrittenFormula, previous: Token) -> Bool {
   is_organic = ["H", "D", "O"].any(symbol => given.atoms.count(symbol) > 0)
   given.atoms.count("C") == 0 or not (is_organic or previous.kind is :calculated)
+}
+
+pub fn broken_formula() -> Unchecked {
+  Unchecked { reason: "its formula can't be read, so write it in one piece, like C15H10O7·2H2O" }
 }

@@ -1,5 +1,6 @@
 // Reads one ion's line, such as "m/z 303.0502 [M+H]+ (calcd for C15H11O7, 303.0499)". Journals put
 // its parts in many orders, so this takes them as they come, until one repeats or prose resumes.
+import ./doubts { Doubt, Measurement }
 import ./findings { Unchecked }
 import ./ion { Ion }
 import ./labels { Label }
@@ -30,18 +31,6 @@ pub spec fn MassLine.uses(self, at: Int) -> Int {
     + part_uses(@error?.span, at)
 }
 
-// What it takes to be sure that the number after "calcd" is the calculated one.
-type Assurance = nothing | any_measurement | near_measurement | rewording
-
-// `rest` begins with that number.
-fn Assurance.needed(rest: [Token]) -> Assurance {
-  if values.may_precede_words(rest) { return :rewording }
-  if not values.has_remark(rest) { return :nothing }
-
-  // A word right after it may say what else it is, as in "10.5 DBE" or "285.0391 (water loss)".
-  if rest[1].is_word and rest[1].gap is not :comma { :near_measurement } else { :any_measurement }
-}
-
 // The parts that were found, which may or may not make a line.
 pub type Draft {
   label: Label? = none,
@@ -51,12 +40,8 @@ pub type Draft {
   says_mass_to_charge: Bool = false,
   pub readonly says_calculated: Bool = false,
   pub readonly says_found: Bool = false,
-  // Only a "found" value would show that the other isn't the measured one.
-  needs_found: Bool = false,
-  is_unclear: Bool = false,
   has_two_labels: Bool = false,
-  needs: Assurance = :nothing,
-  has_words_after: Bool = false,  // They follow the calculated value, in its clause.
+  doubts: List<Doubt> = [],
 }
 
 pub spec fn Draft.uses(self, at: Int) -> Int {
@@ -66,15 +51,15 @@ pub spec fn Draft.uses(self, at: Int) -> Int {
 pub fn Draft.new() -> Draft { Draft {} }
 
 // Takes the token at `at` if it belongs to this line, and says whether it did.
-pub fn Draft.accept(edit self, all: [Token], at: Size) -> Bool {
+pub fn Draft.accept(edit self, all: [Token], at: Size, text: Str) -> Bool {
   // A token is given at most one role.
   claim every byte: Int {
     @uses(byte) <= (old self).uses(byte) + if result { all[at].kind.value_uses(byte) } else { 0 }
   }
 
   after = all[at + 1..]
-  if @awaits_calculated() and @may_introduce_measurement(all, at) { @needs_found = true }
-  if @awaits_calculated() and @may_be_next_peak(all[at]) { @is_unclear = true }
+  if @awaits_calculated() and @may_introduce_measurement(all, at) { @doubts.push(:may_be_found) }
+  if @awaits_calculated() and @may_be_next_peak(all[at]) { @doubts.push(:may_be_next_peak) }
   match all[at].kind {
     :mass_to_charge => @says_mass_to_charge = true
     :molecular_formula if @awaits_calculated() => {}
@@ -92,9 +77,7 @@ pub fn Draft.accept(edit self, all: [Token], at: Size) -> Bool {
     }
     :number(number) if @awaits_calculated() => {
       @calculated = number
-      @needs = Assurance.needed(all[at..])
-      @has_words_after = all[at].has_words_after
-      if values.is_called_found(after, @measured is not none) { @is_unclear = true }
+      @doubts.append(doubts.after_mass(all, at, text, @measured is not none))
     }
     :number(number) if @measured is none and (@says_found or not @says_calculated) => {
       @measured = number
@@ -104,7 +87,7 @@ pub fn Draft.accept(edit self, all: [Token], at: Size) -> Bool {
     }
     :closing_bracket if @measured is none and after.first()?.kind is some(:found) => {}
     else => {
-      if @claims_last_value(all, at) { @is_unclear = true }
+      if @doubt_at_end(all, at) is some(doubt) { @doubts.push(doubt) }
       return false
     }
   }
@@ -140,13 +123,16 @@ fn Draft.may_be_next_peak(self, token: Token) -> Bool {
 
 fn Draft.begin_calculation(edit self, all: [Token], at: Size) {
   @says_calculated = true
-  @needs_found = values.awaits_measurement(all[..at]) or values.is_aside(all[at..])
-
-  // In "303.0499 calcd, 303.0502 by experiment", the word describes the number before it.
-  if at > 0 and all[at - 1..] is [before, word, after, ..] {
-    @is_unclear =
-      before.kind is :number(_) and word.gap is :space and after.gap is :comma and not @says_found
+  if doubts.may_announce_found(all, at) { @doubts.push(:may_be_found) }
+  if at > 0 and not @says_found and describes_number_before(all[at - 1..]) {
+    @doubts.push(:keyword_follows_value)
   }
+}
+
+// The word does in "303.0499 calcd, 303.0502 by experiment".
+fn describes_number_before(rest: [Token]) -> Bool {
+  [before, word, after, ..] = rest else return false
+  before.kind is :number(_) and word.gap is :space and after.gap is :comma
 }
 
 // In "285, [M+Na]+ 325", the label goes with the number after it.
@@ -190,14 +176,14 @@ fn leads_to_number(rest: [Token]) -> Bool {
   next is some(token) and token.kind is :number(_)
 }
 
-// Says whether the token that ends the line suggests that its "calculated" value was measured, as
-// in "calcd for C15H11O7, 325.0321 [M+Na]+", where the real one was left out.
-fn Draft.claims_last_value(self, all: [Token], at: Size) -> Bool {
-  if at == 0 or not @is_calculated(all[at - 1]) { return false }
+// The token that ends the line may suggest that its "calculated" value was measured, as in "calcd
+// for C15H11O7, 325.0321 [M+Na]+", where the real one was left out.
+fn Draft.doubt_at_end(self, all: [Token], at: Size) -> Doubt? {
+  if at == 0 or not @is_calculated(all[at - 1]) { return none }
   match all[at].kind {
-    :label(_) => all[at].gap is not :comma
-    :found => not @says_found
-    else => false
+    :label(_) if all[at].gap is not :comma => :may_be_next_peak
+    :found if not @says_found => :called_found
+    else => none
   }
 }
 
@@ -243,17 +229,11 @@ fn is_accurate_mass(number: Number?) -> Bool {
 // In daltons. It's enough for a mass that was calculated with a hydrogen too few.
 const max_near_gap: Amount = 2
 
-fn Draft.is_assured(self) -> Bool {
-  // Each value may come before its words, as in "303.0499 calcd for …, 303.0902 by experiment".
-  if @has_words_after and not @says_found { return false }
-  match @needs {
-    :nothing => true
-    :any_measurement => @measured is not none
-    :near_measurement => @measured?.figure is some(found)
-      and @calculated?.figure is some(given)
-      and (found.value - given.value).abs() <= max_near_gap
-    :rewording => false
-  }
+fn Draft.measurement(self) -> Measurement {
+  is_near = @measured?.figure is some(found)
+    and @calculated?.figure is some(given)
+    and (found.value - given.value).abs() <= max_near_gap
+  Measurement { is_there: @measured is not none, is_marked: @says_found, is_near }
 }
 
 pub fn Draft.finish(self) -> MassLine {
@@ -271,7 +251,7 @@ pub fn Draft.finish(self) -> MassLine {
     fail Unchecked { reason: "the line for {label.text} has another label too" }
   }
 
-  if @is_unclear or (@needs_found and not @says_found) { fail values.unclear_roles() }
+  is_doubtful = doubts.remain(@doubts, @measurement())
   if @awaits_calculated() {
     fail Unchecked { reason: "the calculation for {label.text} can't be read" }
   }
@@ -288,7 +268,7 @@ pub fn Draft.finish(self) -> MassLine {
     label: label.text,
     ion: read,
     formula: @formula,
-    calculated: @calculated.map(number => Calculated.from(number, is_doubtful: not @is_assured())),
+    calculated: @calculated.map(number => Calculated.from(number, is_doubtful)),
     measured: @measured.map(number => Measured.from(number)),
   }
 }

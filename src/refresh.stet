@@ -134,7 +134,7 @@ fn entries_of(sentence: Sentence, text: Str) -> List<Entry> {
 
   match sentences.row_in(sentence.tokens) {
     some(row) => row_entries.find(row, sentence, text)
-    none => entries.find(sentence)
+    none => entries.find(sentence, text)
   }
 }
 

@@ -8,13 +8,18 @@ import ./mentions
 import ./notation { eat_any, letters, skip_spaces }
 import ./numbers
 import ./tokens
+import ./tokens { Token }
 import ./vocabulary { set_of }
 import ./written
 
-// Says whether any come in the rest of the clause. `open` brackets have been opened between "calcd"
-// and the value, so they aren't the calculation's own.
-pub fn follow(after: Scanner, open: Int) -> Bool {
-  var input = copy after, depth = 0, outer = open
+// Says whether any come in the rest of the value's clause. `keyword` is its "calcd".
+pub fn follow(value: Token, keyword: Token, text: Str) -> Bool {
+  // The value stays in sight, or the next line would seem to open a paragraph.
+  var input = scan.new(text[value.start..value.rest.end])
+  _ = input.eat(text[value.start..value.rest.start])
+
+  // The outer brackets were opened after the keyword, so they aren't the calculation's own.
+  var depth = 0, outer = value.depth - keyword.depth
   loop {
     if skip_notation(edit input) or skip_stated_error(edit input) { continue }
     word = input.eat_chars_while(unicode.is_letter).lower_ascii()

@@ -15,7 +15,7 @@ pub fn find(row: Row, whole: Sentence, text: Str) -> List<Entry> {
   }
 
   var found = List<Entry>()
-  if (statement_of(row, whole) catch problem { some(Statement.unreadable(problem)) })
+  if (statement_of(row, whole, text) catch problem { some(Statement.unreadable(problem)) })
       is some(statement) {
     at = whole.tokens[0].start
     found.push(Entry {
@@ -34,13 +34,13 @@ pub fn find(row: Row, whole: Sentence, text: Str) -> List<Entry> {
         <= row.uses(byte) + inside[..done].sum(earlier => earlier.uses(byte))
     }
 
-    found.append(entries.find(sentence))
+    found.append(entries.find(sentence, text))
   }
 
   found
 }
 
-fn statement_of(row: Row, whole: Sentence) -> Statement? {
+fn statement_of(row: Row, whole: Sentence, text: Str) -> Statement? {
   claim if succeeds and result is some(statement) {
     every at: Int { statement.uses(at) <= row.uses(at) }
   }
@@ -51,7 +51,7 @@ fn statement_of(row: Row, whole: Sentence) -> Statement? {
   if row.problem is some(problem) { fail problem }
   if row.values.is_empty() { return none }
   if row.is_analysis {
-    return entries.finish_analysis(analyses.Draft.of_row(row), whole)
+    return entries.finish_analysis(analyses.Draft.of_row(row), whole, text)
   }
 
   // If it lost its water, the next run would take an analysis in a cell for the dry compound's.

@@ -151,7 +151,7 @@ fn Stream.add_row(edit self, line: Line, text: Str, take read: ReadRow) {
 
   whole = line.inside()
   @open_row(whole, text)
-  @tokens.push(Token { kind: :row(Frozen.of(read.row)), start: whole.start, gap: :space })
+  @tokens.push(Token.opener(:row(Frozen.of(read.row)), whole.start))
   @tokens.append(read.inside)
   @end = whole.end
 }
@@ -161,7 +161,7 @@ fn Stream.open_row(edit self, row: Span, text: Str) {
   claim @end == row.start
 
   @add_prose(text, row.start)
-  @tokens.push(Token { kind: :paragraph_start, start: row.start, gap: :space })
+  @tokens.push(Token.opener(:paragraph_start, row.start))
 }
 
 // Such a line has no values or whole lines, but its labels and declarations still count.

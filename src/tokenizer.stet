@@ -33,11 +33,8 @@ pub fn tokenize(text: Str) -> List<Token> {
 
   var input = scan.new(text), dropped = Dropped {}
   first = blocks.read_start(edit input) else :paragraph_start
-  var found: List<Token> = [Token { kind: first, start: 0, gap: :space }]
+  var found: List<Token> = [Token.opener(first, 0)]
   var is_heading = first is :heading_start, depth = 0
-
-  // The depth at this paragraph's last "calcd".
-  var calculation_depth: Int? = none
 
   // The depth inside "[calcd …]", which ends as a round bracket does.
   var square_depth: Int? = none
@@ -72,20 +69,15 @@ pub fn tokenize(text: Str) -> List<Token> {
       and found[found.size - 1].kind is :other
       and (found[found.size - 1].is_word or not is_word)
     is_stop = kind is :sentence_end
-    if kind is :paragraph_start { calculation_depth = none }
-    if kind is :calculated | :requires { calculation_depth = depth }
-    has_words_after = calculation_depth is some(outside)
-      and may_be_calculated(kind, found)
-      and remarks.follow(input, depth - outside)
     if not is_repeat and not (is_heading and is_stop) {
       found.push(Token {
         kind,
         start,
+        rest: Span { start: input.offset(), end: text.size },
         gap: dropped.gap,
         follows_prose: dropped.has_prose,
         follows_stop: dropped.has_stop,
         is_word,
-        has_words_after,
         depth,
       })
     }
@@ -94,13 +86,6 @@ pub fn tokenize(text: Str) -> List<Token> {
   }
 
   found
-}
-
-// Of a run of numbers only the first may be, so the run isn't read again from each of them.
-fn may_be_calculated(kind: Kind, before: [Token]) -> Bool {
-  if kind is not :number(_) { return kind is :percentage(_) }
-  before.last_where(token => token.kind is :number(_) | :calculated | :requires)?.kind
-    is some(:calculated | :requires)
 }
 
 // Reads one stretch of a manuscript as if there were nothing around it.
@@ -117,6 +102,7 @@ pub fn tokenize_part(text: Str, part: Span) -> List<Token> {
     }
 
     token.start += part.start
+    token.rest = token.rest.shifted(part.start)
     token.kind.place_in(part)
   }
 

@@ -47,12 +47,17 @@ pub type Gap = space | opening_bracket | comma
 pub data Token {
   kind: Kind,
   start: Size,
-  gap: Gap,
-  follows_prose: Bool = false,    // A word such as "the" or "was" was dropped just before it.
-  follows_stop: Bool = false,     // It comes just after a semicolon or a full stop.
-  is_word: Bool = false,          // It's prose, and not a unit or a sign such as "]" or "Δ".
-  has_words_after: Bool = false,  // In its clause. It's only set for a value after "calcd".
-  depth: Int = 0,                 // Brackets opened, less those closed, up to the end of it.
+  rest: Span,  // What follows it, to the end of the prose or the cell that it was read from.
+  gap: Gap = :space,
+  follows_prose: Bool = false,  // A word such as "the" or "was" was dropped just before it.
+  follows_stop: Bool = false,   // It comes just after a semicolon or a full stop.
+  is_word: Bool = false,        // It's prose, and not a unit or a sign such as "]" or "Δ".
+  depth: Int = 0,               // Brackets opened, less those closed, up to the end of it.
+}
+
+// Makes a token that opens a block, a row or a cell, and has no text of its own.
+pub fn Token.opener(take kind: Kind, start: Size) -> Token {
+  Token { kind, start, rest: Span { start, end: start } }
 }
 
 // Returns the kinds of the first few tokens, to match against a pattern.
