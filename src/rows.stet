@@ -161,7 +161,7 @@ fn Stream.open_row(edit self, row: Span, text: Str) {
   claim @end == row.start
 
   @add_prose(text, row.start)
-  @tokens.push(Token.opener(:paragraph_start, row.start))
+  @tokens.push(Token.opener(:block_start(:paragraph), row.start))
 }
 
 // Such a line has no values or whole lines, but its labels and declarations still count.

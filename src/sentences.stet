@@ -83,13 +83,13 @@ pub fn split(text: Str, all: [Token]) -> List<Sentence> {
 
     named =
       body.filter_map(token => if token.kind is :mention(mention) { some(mention) } else { none })
-    if opener.kind is :paragraph_start { running = section }
-    if opener.kind is :heading_start or changes_subject(text, opener, body, named) {
+    if opener.kind is :block_start(:paragraph) { running = section }
+    if opener.kind is :block_start(:heading) or changes_subject(text, opener, body, named) {
       running = :unnamed
     }
 
     running = running.including(named.flat_map(mention => mention.names))
-    if opener.kind is :heading_start { section = running }
+    if opener.kind is :block_start(:heading) { section = running }
     if section is not :unnamed and named.last() is some(last) and last.may_be_heading {
       section = section.including(last.names)
     }
@@ -133,7 +133,7 @@ pub fn row_in(body: [Token]) -> Frozen<Row>? {
 }
 
 fn ends_at(text: Str, all: [Token], start: Size, end: Size) -> Bool {
-  if all[start + 1].kind is :row(_) { return all[end].kind is :paragraph_start }
+  if all[start + 1].kind is :row(_) { return all[end].kind is :block_start(:paragraph) }
   starts_with_break(text, all[end..]) and not is_in_found_list(all, end)
 }
 
@@ -221,7 +221,7 @@ fn Solvation.add(edit self, given: WrittenFormula) {
 
 // A full stop doesn't part the two halves of "Calcd … . Found …".
 fn starts_with_break(text: Str, rest: [Token]) -> Bool {
-  if rest[0].kind is :paragraph_start | :heading_start { return true }
+  if rest[0].kind is :block_start(_) { return true }
   if rest[0].kind is not :sentence_end { return false }
   after = tokens.kinds(rest[1..], 2)
   if after is not [:found | :calculated, ..] | [:formula(_) | :broken_formula, :requires] {

@@ -100,9 +100,7 @@ fn body_in(below: [Span], text: Str, style: Style) -> [Span] {
     is_header = below.get(at + 1) is some(next)
       and style_of_rule(next.of(text)) is not none
       and may_be_header(line)
-    if is_header
-        or line.chars.all(is_margin)
-        or blocks.read_start(edit input) is some(:heading_start) {
+    if is_header or line.chars.all(is_margin) or blocks.read_start(edit input) is some(:heading) {
       break
     }
 

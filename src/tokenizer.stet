@@ -2,7 +2,7 @@
 // such as "for" and "at", are dropped. Any other prose becomes :other, which no line reaches
 // across.
 import scan { Scanner }
-import ./blocks
+import ./blocks { Block }
 import ./formula
 import ./formula_tokens
 import ./intensities
@@ -25,20 +25,32 @@ data Dropped {
   awaits_intensity: Bool = false,  // A bracket has just opened, right after a mass.
 }
 
+// The brackets that are open.
+data Brackets {
+  depth: Int = 0,
+  square_depth: Int? = none,  // The depth inside "[calcd …]", which ends as a round bracket does.
+}
+
+fn Brackets.eat_square_calculation_end(self, edit input: Scanner) -> Bool {
+  @square_depth == @depth and input.eat("]")
+}
+
+fn Brackets.count(edit self, piece: Str, after: Scanner) {
+  if piece is "(" | "[" { @depth += 1 }
+  if piece is ")" | "]" { @depth -= 1 }
+  if piece == "[" and vocabulary.is_at_calculated(after) { @square_depth = @depth }
+  if @square_depth is some(inside) and @depth < inside { @square_depth = none }
+}
+
 pub fn tokenize(text: Str) -> List<Token> {
   // No byte is in two numbers, formulas or labels.
   claim every at: Int {
     total_uses(result, at) <= if 0 <= at < text.size { 1 } else { 0 }
   }
 
-  var input = scan.new(text), dropped = Dropped {}
-  first = blocks.read_start(edit input) else :paragraph_start
-  var found: List<Token> = [Token.opener(first, 0)]
-  var is_heading = first is :heading_start, depth = 0
-
-  // The depth inside "[calcd …]", which ends as a round bracket does.
-  var square_depth: Int? = none
-
+  var input = scan.new(text), dropped = Dropped {}, brackets = Brackets {}
+  var block = blocks.read_start(edit input) else :paragraph
+  var found: List<Token> = [Token.opener(:block_start(block), 0)]
   while not input.is_at_end() {
     invariant input.text.size == text.size
     invariant every at: Int {
@@ -46,30 +58,19 @@ pub fn tokenize(text: Str) -> List<Token> {
     }
 
     start = input.offset()
-    next = if input.eat("\n") {
-      blocks.read_start(edit input) else if is_heading { some(Kind.paragraph_start) } else { none }
-    } else if square_depth == depth and input.eat("]") {
-      some(Kind.closing_bracket)
+    next: Kind? = if input.eat("\n") {
+      if block.changes_at_line(edit input) { :block_start(block) } else { none }
+    } else if brackets.eat_square_calculation_end(edit input) {
+      :closing_bracket
     } else {
       read_kind(edit input, found[found.size - 1], edit dropped)
     }
 
-    if input.text_since(start) is "(" | "[" { depth += 1 }
-    if input.text_since(start) is ")" | "]" { depth -= 1 }
-    if input.text_since(start) == "[" and vocabulary.is_at_calculated(input) {
-      square_depth = depth
-    }
-
-    if square_depth is some(inside) and depth < inside { square_depth = none }
-
+    brackets.count(input.text_since(start), input)
     kind = next else continue
-    if kind is :paragraph_start | :heading_start { is_heading = kind is :heading_start }
-    is_word = kind is :other and vocabulary.is_prose_word(input.text_since(start))
-    is_repeat = kind is :other
-      and found[found.size - 1].kind is :other
-      and (found[found.size - 1].is_word or not is_word)
     is_stop = kind is :sentence_end
-    if not is_repeat and not (is_heading and is_stop) {
+    is_word = kind is :other and vocabulary.is_prose_word(input.text_since(start))
+    if is_kept(kind, is_word, found[found.size - 1], block) {
       found.push(Token {
         kind,
         start,
@@ -78,7 +79,7 @@ pub fn tokenize(text: Str) -> List<Token> {
         follows_prose: dropped.has_prose,
         follows_stop: dropped.has_stop,
         is_word,
-        depth,
+        depth: brackets.depth,
       })
     }
 
@@ -86,6 +87,15 @@ pub fn tokenize(text: Str) -> List<Token> {
   }
 
   found
+}
+
+// A run of prose keeps only its start and its first word, and a heading is all one sentence.
+fn is_kept(kind: Kind, is_word: Bool, previous: Token, block: Block) -> Bool {
+  match kind {
+    :other => previous.kind is not :other or (is_word and not previous.is_word)
+    :sentence_end => block is not :heading
+    else => true
+  }
 }
 
 // Reads one stretch of a manuscript as if there were nothing around it.

@@ -17,8 +17,8 @@ fn outline(text: Str) -> Text {
       :mass_to_charge => "m/z"
       :closing_bracket => ")"
       :sentence_end => "."
-      :paragraph_start => "¶"
-      :heading_start => "#"
+      :block_start(:paragraph) => "¶"
+      :block_start(:heading) => "#"
       :row(_) | :cell(_) => "|"
       :other => "…"
     })

@@ -2,6 +2,7 @@
 part proofs/tokens
 
 import ./blocks
+import ./blocks { Block }
 import ./formula_tokens
 import ./intensities
 import ./labels { Label }
@@ -35,8 +36,7 @@ pub type Kind =
   | slash     // Only after "calcd" or "found". Any other is prose.
   | closing_bracket
   | sentence_end
-  | paragraph_start
-  | heading_start
+  | block_start(Block)
   | row(Frozen<Row>)
   | cell(Cell)
   | other
