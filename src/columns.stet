@@ -2,7 +2,7 @@
 import ./cells
 import ./headings { Role }
 import ./labels { Label }
-import ./tables { Table }
+import ./layouts { Layout, Line }
 import ./tokens
 
 pub data Columns {
@@ -13,12 +13,10 @@ pub data Columns {
 }
 
 // Returns none if the table's columns can't be read.
-pub fn read(given: Table, text: Str) -> Columns? {
-  if not given.may_be_read(text) { return none }
-  found = roles(given, text)
+pub fn read(layout: Layout, found: [Role], text: Str) -> Columns? {
   if not are_readable(found) { return none }
 
-  spelled = given.header.cells.map(cell => "{cell.of(text).trim()}")
+  spelled = layout.header.cells.map(cell => "{cell.of(text).trim()}")
   var of_masses = List<Text>()
   for at, role in found {
     if role is :mass(_) { of_masses.push(spelled[at]) }
@@ -26,7 +24,7 @@ pub fn read(given: Table, text: Str) -> Columns? {
 
   if of_masses.any(heading => headings.is_neutral(heading)) { return none }
   label = if of_masses.is_empty() or found.has(:ion) { none } else { some(try only_ion(of_masses)) }
-  minus = if given.span().of(text).contains("−") { "−" } else { "-" }
+  minus = if layout.span().of(text).contains("−") { "−" } else { "-" }
   Columns { roles: found, headings: spelled, minus, label }
 }
 
@@ -59,21 +57,18 @@ fn only_ion(of_masses: [Text]) -> Label? {
   if first.ion is not none and named.all(label => label.ion == first.ion) { first } else { none }
 }
 
-pub fn roles(given: Table, text: Str) -> List<Role> {
-  // A header right above a second one has no rows of its own to show which column has the ions.
-  lines = if given.body.is_empty() { given.rest[..] } else { given.body[..] }
-
+pub fn roles(header: Line, lines: [Line], text: Str) -> List<Role> {
   // A row with the wrong number of cells may have its label in the wrong column.
-  has_whole_row = lines.any(line => line.cells.size == given.header.cells.size)
+  has_whole_row = lines.any(line => line.cells.size == header.cells.size)
   var with_label = Set<Int>()
   for line in lines {
-    if has_whole_row and line.cells.size != given.header.cells.size { continue }
+    if has_whole_row and line.cells.size != header.cells.size { continue }
     for at, cell in line.cells {
       if not with_label.has(at) and cells.label(cell, text) is not none { with_label.add(at) }
     }
   }
 
-  spelled = given.header.cells.map(cell => cells.content(cell, text).of(text))
+  spelled = header.cells.map(cell => cells.content(cell, text).of(text))
   var found = spelled.map(heading => headings.role(heading))
   leftmost = found.find(:compound)
   for at, edit role in found {

@@ -92,7 +92,7 @@ fn read(text: Str) -> Reading {
   claim identical(
     result.entries,
     entries_in(text, sentences.split(text, rows.tokenize(text, tables.find(text))))
-      + tables.unread_entries(text, tables.find(text)),
+      + tables.unread_entries(tables.find(text)),
   )
 
   // No byte is read twice, in one entry or in two.
@@ -101,7 +101,7 @@ fn read(text: Str) -> Reading {
   all_tables = tables.find(text)
   all = rows.tokenize(text, all_tables)
   (declared, ions) = (compounds.declared_in(all), without_repeats(labels_in(all)))
-  found = entries_in(text, sentences.split(text, all)) + tables.unread_entries(text, all_tables)
+  found = entries_in(text, sentences.split(text, all)) + tables.unread_entries(all_tables)
   prove every at: Int {
     found.sum(entry => entry.statement.uses(at)) <= all.sum(token => token.kind.value_uses(at))
   }

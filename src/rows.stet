@@ -5,13 +5,14 @@ import ./columns { Columns }
 import ./findings { Unchecked }
 import ./headings { Role }
 import ./labels { Label }
+import ./layouts { Line }
 import ./mass_errors { StatedError }
 import ./mentions { Mention }
 import ./numbers { Number }
 import ./percentages { Percentage }
 import ./sentences { Subject }
 import ./span { Span }
-import ./tables { Line, Table }
+import ./tables { Table }
 import ./tokenizer
 import ./tokens { Cell, Token, total_uses }
 import ./written { Owner, WrittenFormula }
@@ -77,9 +78,10 @@ pub fn tokenize(text: Str, all: [Table]) -> List<Token> {
 
   var stream = Stream {}
   for given in all {
-    match columns.read(given, text) {
-      some(layout) => stream.add_table(given, text, layout)
-      none => if given.may_be_read(text) { stream.add_unread_table(given, text) }
+    match given.kind {
+      :read(table_columns) => stream.add_table(given, text, table_columns)
+      :unread_columns(some(column)) => stream.add_unread_table(given, text, column)
+      :unread_columns(none) | :unread_layout | :other => {}
     }
 
     for at, line in given.rest {
@@ -93,13 +95,13 @@ pub fn tokenize(text: Str, all: [Table]) -> List<Token> {
   stream.tokens
 }
 
-fn Stream.add_table(edit self, given: Table, text: Str, layout: Columns) {
+fn Stream.add_table(edit self, given: Table, text: Str, table_columns: Columns) {
   @add_row(given.header, text, unread_row(given.header, text, none))
   var compound: Subject? = none
   for line in given.body {
-    if line.cells.size == layout.roles.size {
-      compound = compound_of(line, text, layout, compound)
-      @add_row(line, text, read_row(line, text, layout, compound))
+    if line.cells.size == table_columns.roles.size {
+      compound = compound_of(line, text, table_columns, compound)
+      @add_row(line, text, read_row(line, text, table_columns, compound))
     } else {
       compound = none
       problem = Unchecked { reason: "this row's cells don't match the header" }
@@ -110,8 +112,7 @@ fn Stream.add_table(edit self, given: Table, text: Str, layout: Columns) {
 
 // Its rows stay prose, but one with something to correct opens with its compound, so that it isn't
 // taken for the section's.
-fn Stream.add_unread_table(edit self, given: Table, text: Str) {
-  column = columns.roles(given, text).find(:compound) else return
+fn Stream.add_unread_table(edit self, given: Table, text: Str, column: Size) {
   var name = ""
   for line in given.body {
     cell = line.cells.get(column) else continue
@@ -132,8 +133,8 @@ fn Stream.add_unread_table(edit self, given: Table, text: Str) {
   }
 }
 
-fn compound_of(line: Line, text: Str, layout: Columns, above: Subject?) -> Subject? {
-  cell = line.cells[try layout.roles.find(:compound)]
+fn compound_of(line: Line, text: Str, table_columns: Columns, above: Subject?) -> Subject? {
+  cell = line.cells[try table_columns.roles.find(:compound)]
   if cells.content(cell, text).of(text).is_empty() { return some(above else Subject.unnamed) }
   some(if cells.compound(cell, text) is some(name) { Subject.one(name) } else { Subject.unnamed })
 }
@@ -178,21 +179,21 @@ fn unread_row(line: Line, text: Str, take problem: Unchecked?) -> ReadRow {
   ReadRow { row: Row { problem }, inside }
 }
 
-fn read_row(line: Line, text: Str, layout: Columns, compound: Subject?) -> ReadRow {
+fn read_row(line: Line, text: Str, table_columns: Columns, compound: Subject?) -> ReadRow {
   claim every at: Int { result.uses(at) <= line.uses_before(line.cells.size, at) }
 
-  is_analysis = layout.roles.any(role => role is :percentage(_, _))
-  var row = Row { compound, is_analysis, label: layout.label }, inside = List<Token>()
+  is_analysis = table_columns.roles.any(role => role is :percentage(_, _))
+  var row = Row { compound, is_analysis, label: table_columns.label }, inside = List<Token>()
   has_data =
-    is_filled(line, text, layout, role => role is :formula(_) | :mass(_) | :percentage(_, _))
-  needs_ion = is_filled(line, text, layout, role => role is :ion | :formula(:ion) | :mass(_))
+    is_filled(line, text, table_columns, role => role is :formula(_) | :mass(_) | :percentage(_, _))
+  needs_ion = is_filled(line, text, table_columns, role => role is :ion | :formula(:ion) | :mass(_))
   for at, cell in line.cells {
     invariant every byte: Int {
       row.uses(byte) + total_uses(inside, byte) <= line.uses_before(at, byte)
     }
 
-    role = layout.roles[at]
-    found = read_values(role, cell, text, layout.minus)
+    role = table_columns.roles[at]
+    found = read_values(role, cell, text, table_columns.minus)
     if role is :ion { row.label = cells.label(cell, text) }
     is_read = match role {
       :compound => compound is some(:one(_))
@@ -201,7 +202,9 @@ fn read_row(line: Line, text: Str, layout: Columns, compound: Subject?) -> ReadR
     }
 
     if has_data and not is_read and row.problem is none {
-      row.problem = Unchecked { reason: "this row's \"{layout.headings[at]}\" cell can't be read" }
+      row.problem = Unchecked {
+        reason: "this row's \"{table_columns.headings[at]}\" cell can't be read",
+      }
     }
 
     if has_data and found is some(given) and not given.is_empty() {
@@ -216,9 +219,9 @@ fn read_row(line: Line, text: Str, layout: Columns, compound: Subject?) -> ReadR
 }
 
 // Says whether there's anything in a cell whose role passes the test.
-fn is_filled(line: Line, text: Str, layout: Columns, counts: fn(Role) -> Bool) -> Bool {
+fn is_filled(line: Line, text: Str, table_columns: Columns, counts: fn(Role) -> Bool) -> Bool {
   any at, cell in line.cells {
-    counts(layout.roles[at]) and not cells.has_no_value(cell, text)
+    counts(table_columns.roles[at]) and not cells.has_no_value(cell, text)
   }
 }
 

@@ -2,16 +2,14 @@
 // roles may be wrong for those rows.
 import ./cells
 import ./headings { Role }
+import ./layouts { Layout, Line }
 import ./notation
-import ./tables { Line, Table }
 import ./tokenizer
 import ./tokens
 
-// Returns its position in the table's body.
-pub fn find(given: Table, text: Str) -> Size? {
-  if given.body.all(line => has_decimal_value(line, text)) or not given.may_be_read(text) {
-    return none
-  }
+// Returns its position among the table's lines.
+pub fn find(given: Layout, text: Str) -> Size? {
+  if given.lines.all(line => has_decimal_value(line, text)) { return none }
 
   first = spelled(given.header, text)
   header = FirstHeader {
@@ -20,7 +18,7 @@ pub fn find(given: Table, text: Str) -> Size? {
     has_label: first.any(heading => not headings.labels_in(heading).is_empty()),
   }
 
-  given.body.find_where(
+  given.lines.find_where(
     line => not has_decimal_value(line, text) and header.is_replaced(line, text)
   )
 }

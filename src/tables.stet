@@ -1,173 +1,81 @@
-// Finds a manuscript's tables, and where each of their cells is.
-import scan
-import ./blocks
+// Decides what kind each of a manuscript's tables is, and so what's done with it.
 import ./cells
-import ./columns
+import ./columns { Columns }
 import ./entries { Entry }
 import ./findings { Unchecked }
 import ./headings
-import ./notation { is_inline_space }
+import ./layouts { Layout, Line }
 import ./second_headers
-import ./span { Span }
-import ./tokens
 
-// The last two are Pandoc's.
-pub type Style = pipes | grid | spaces
+// Unless a table is read, its cells are prose. Both unread kinds are flagged.
+pub type Kind =
+  | read(Columns)
+  // Its header has calculated and measured values, but its columns can't be read. This is the
+  // position of the one that still gives each row's compound.
+  | unread_columns(Size?)
+  // It has such values, but it's one of Pandoc's, or the words for them are below its header.
+  | unread_layout
+  // It's a table of shifts, or of anything else.
+  | other
 
-pub data Line { span: Span, cells: List<Span> }
-  where every at in 1..cells.size { cells[0].start <= cells[at - 1].end <= cells[at].start }
-
-// From the start of its first cell to the end of its last.
-pub fn Line.inside(self) -> Span {
-  Span { start: @cells[0].start, end: @cells[@cells.size - 1].end }
-}
-
-// 1 if the byte at this offset is in the first `count` cells, or between them.
-pub spec fn Line.uses_before(self, count: Int, at: Int) -> Int {
-  if 1 <= count <= @cells.size and @cells[0].start <= at < @cells[count - 1].end { 1 } else { 0 }
-}
-
-// `rest` is a second header and the rows under it, which are no part of the body.
-pub data Table { style: Style, header: Line, body: List<Line>, rest: List<Line> = [] }
-
-pub fn Table.span(self) -> Span {
-  Span {
-    start: @header.span.start,
-    end: (@rest.last() else @body.last())?.span.end else @header.span.end,
-  }
-}
+// `rest` is a second header and the rows under it. Only the first two kinds may have one.
+pub data Table { kind: Kind, header: Line, body: List<Line>, rest: List<Line> }
 
 pub fn find(text: Str) -> List<Table> {
-  lines = line_spans(text)
-  var found = List<Table>(), at = 0
-  while lines[at..] is [header, rule, ..] {
-    style = style_of_rule(rule.of(text)) else {
-      at += 1
-      continue
-    }
-
-    is_quoted = rule.of(text).has('>')
-    body = body_in(lines[at + 2..], text, style)
-    var whole = Table {
-      style,
-      header: split(header, text, style, is_quoted),
-      body: body.map(line => split(line, text, style, is_quoted)),
-    }
-
-    if second_headers.find(whole, text) is some(second) {
-      whole.rest = whole.body.split_off(second)
-    }
-
-    found.push(whole)
-    at += 2 + body.size
-  }
-
+  var found = List<Table>()
+  for layout in take layouts.find(text) { found.push(classify(layout, text)) }
   found
 }
 
-fn line_spans(text: Str) -> List<Span> {
-  var input = scan.new(text), found = List<Span>()
-  while not input.is_at_end() {
-    start = input.offset()
-    _ = input.eat_until('\n')
-    found.push(Span.since(start, input))
-    _ = input.eat("\n")
+fn classify(take layout: Layout, text: Str) -> Table {
+  heads_values = headings.compares_values(layout.header.span.of(text))
+  var body_size = layout.lines.size
+  kind: Kind = if not (heads_values or has_lone_words(layout, text)) or has_shifts(layout, text) {
+    :other
+  } else if layout.style is not :pipes or not heads_values {
+    :unread_layout
+  } else {
+    body_size = second_headers.find(layout, text) else body_size
+    kind_by_columns(layout, body_size, text)
   }
 
-  found
+  rest = layout.lines.split_off(body_size)
+  Table { kind, header: take layout.header, body: take layout.lines, rest }
 }
 
-// The rule under a header is like "|-|:-:|", "+===+===+" or "----- -----". A table may be quoted
-// with ">".
-fn style_of_rule(line: Str) -> Style? {
-  if not line.chars.all(char => char is '-' | '=' | '|' | '+' | ':' or is_margin(char)) {
-    return none
+fn kind_by_columns(layout: Layout, body_size: Size, text: Str) -> Kind {
+  // A header right above a second one has no rows of its own to show which column has the ions.
+  lines = if body_size == 0 { layout.lines[..] } else { layout.lines[..body_size] }
+  roles = columns.roles(layout.header, lines, text)
+  match columns.read(layout, roles, text) {
+    some(found) => :read(found)
+    none => :unread_columns(roles.find(:compound))
   }
-
-  if line.has('|') and line.has('-') { return :pipes }
-  if line.has('+') and line.has('=') { return :grid }
-  if line.words().filter(word => word.starts_with("--")).size >= 2 { :spaces } else { none }
 }
 
-fn is_margin(char: Char) -> Bool { char == '>' or is_inline_space(char) }
-
-// A row of dashes looks like a rule, so only the words above it show that another table begins.
-fn body_in(below: [Span], text: Str, style: Style) -> [Span] {
-  var size = 0
-  for at, span in below {
-    line = span.of(text)
-    var input = scan.new(line)
-    is_header = below.get(at + 1) is some(next)
-      and style_of_rule(next.of(text)) is not none
-      and may_be_header(line)
-    if is_header or line.chars.all(is_margin) or blocks.read_start(edit input) is some(:heading) {
-      break
-    }
-
-    if style is :spaces or line.has('|') { size = at + 1 }
-  }
-
-  below[..size]
+// Says whether a word for calculated and one for measured each stand alone in a cell.
+fn has_lone_words(layout: Layout, text: Str) -> Bool {
+  words = layout.lines.flat_map(line => line.cells.filter_map(cell => cells.lone_word(cell, text)))
+  headings.compares_values(words.join(" "))
 }
 
-// A row may have both words too, in a whole line with its values.
-fn may_be_header(line: Str) -> Bool {
-  headings.compares_values(line)
-    and not any at in 0..line.size { line.bytes[at..] is ['0'..='9', '.', '0'..='9', ..] }
-}
-
-fn split(line: Span, text: Str, style: Style, is_quoted: Bool) -> Line {
-  border = if style is :spaces { "  " } else { "|" }
-  var input = scan.new(line.of(text)), found = List<Span>()
-  _ = input.eat_chars_while(char => if is_quoted { is_margin(char) } else { is_inline_space(char) })
-  _ = input.eat(border)
-  loop {
-    start = input.offset()
-    while not input.is_at_end() and not input.rest.starts_with(border) {
-      if not input.eat(`\|`) { _ = input.next() }
-    }
-
-    found.push(Span.since(start, input).shifted(line.start))
-    _ = input.eat(border)
-    if style is :spaces { _ = input.eat_chars_while(is_inline_space) }
-    if input.rest.chars.all(is_inline_space) { return Line { span: line, cells: found } }
-  }
+// Beside ions, a δ may be a mass's error.
+fn has_shifts(layout: Layout, text: Str) -> Bool {
+  header = layout.header.span.of(text)
+  header.contains("δ")
+    and not headings.names_ions(header)
+    and not columns.roles(layout.header, layout.lines, text).has(:ion)
 }
 
 // Returns an entry at the header of each table of calculated and measured values that can't be
 // read.
-pub fn unread_entries(text: Str, all: [Table]) -> List<Entry> {
+pub fn unread_entries(all: [Table]) -> List<Entry> {
   claim every entry in result { entry.statement is :unreadable(_) }
 
-  all
-    .filter(
-      one => columns.read(one, text) is none
-        and one.compares_values(text)
-        and not one.has_shifts(text)
-    )
-    .map(one => Entry {
-      at: one.header.span.start,
-      subject: :unnamed,
-      is_pinned: false,
-      statement: :unreadable(Unchecked { reason: "a table's columns aren't read" }),
-    })
-}
-
-// Says whether it's a pipe table whose header has calculated and measured values, and not shifts.
-pub fn Table.may_be_read(self, text: Str) -> Bool {
-  @style is :pipes and headings.compares_values(@header.span.of(text)) and not @has_shifts(text)
-}
-
-fn Table.compares_values(self, text: Str) -> Bool {
-  lone_words = @body.flat_map(line => line.cells.filter_map(cell => cells.lone_word(cell, text)))
-  headings.compares_values(@header.span.of(text)) or headings.compares_values(lone_words.join(" "))
-}
-
-// Beside ions, a δ may be a mass's error.
-fn Table.has_shifts(self, text: Str) -> Bool {
-  header = @header.span.of(text)
-  header.contains("δ")
-    and @rest.is_empty()  // The ions may all be under the second header.
-    and not headings.names_ions(header)
-    and not columns.roles(self, text).has(:ion)
+  all.filter(one => one.kind is :unread_columns(_) | :unread_layout).map(one => Entry {
+    at: one.header.span.start,
+    subject: :unnamed,
+    is_pinned: false,
+    statement: :unreadable(Unchecked { reason: "a table's columns aren't read" }),
+  })
 }
