@@ -80,13 +80,13 @@ pub fn tokenize(text: Str, all: [Table]) -> List<Token> {
   for given in all {
     match given.kind {
       :read(table_columns) => stream.add_table(given, text, table_columns)
-      :unread_columns(some(column)) => stream.add_unread_table(given, text, column)
+      :unread_columns(some(column)) => stream.add_prose_rows(given, text, column)
       :unread_columns(none) | :unread_layout | :other => {}
     }
 
     for at, line in given.rest {
       problem = Unchecked { reason: "start a new table at this second header" }
-      stream.add_row(line, text, unread_row(line, text, if at == 0 { problem } else { none }))
+      stream.add_row(line, text, skipped_row(line, text, if at == 0 { problem } else { none }))
     }
   }
 
@@ -96,7 +96,7 @@ pub fn tokenize(text: Str, all: [Table]) -> List<Token> {
 }
 
 fn Stream.add_table(edit self, given: Table, text: Str, table_columns: Columns) {
-  @add_row(given.header, text, unread_row(given.header, text, none))
+  @add_row(given.header, text, skipped_row(given.header, text, none))
   var compound: Subject? = none
   for line in given.body {
     if line.cells.size == table_columns.roles.size {
@@ -105,31 +105,28 @@ fn Stream.add_table(edit self, given: Table, text: Str, table_columns: Columns) 
     } else {
       compound = none
       problem = Unchecked { reason: "this row's cells don't match the header" }
-      @add_row(line, text, unread_row(line, text, problem))
+      @add_row(line, text, skipped_row(line, text, problem))
     }
   }
 }
 
-// Its rows stay prose, but one with something to correct opens with its compound, so that it isn't
-// taken for the section's.
-fn Stream.add_unread_table(edit self, given: Table, text: Str, column: Size) {
+// An unread table's rows stay prose, but one with something to correct is given its compound, so
+// that it isn't taken for the section's.
+fn Stream.add_prose_rows(edit self, given: Table, text: Str, column: Size) {
   var name = ""
   for line in given.body {
     cell = line.cells.get(column) else continue
     spelled = cells.content(cell, text).of(text)
     if not spelled.is_empty() { name = cells.compound(cell, text) else spelled }
+    if name.is_empty() { continue }
 
     whole = line.inside()
-    var found = tokenizer.tokenize_part(text, whole)
-    if name.is_empty()
-        or not found.any(token => token.kind is :calculated | :requires | :molecular_formula) {
-      continue
+    found = tokenizer.tokenize_part(text, whole, opener: :prose_row(name))
+    if found.any(token => token.kind is :calculated | :requires | :molecular_formula) {
+      @add_prose(text, whole.start)
+      @tokens.append(found)
+      @end = whole.end
     }
-
-    found[0].kind = :mention(Mention { names: [name], role: :passing, may_be_heading: false })
-    @open_row(whole, text)
-    @tokens.append(found)
-    @end = whole.end
   }
 }
 
@@ -139,7 +136,10 @@ fn compound_of(line: Line, text: Str, table_columns: Columns, above: Subject?) -
   some(if cells.compound(cell, text) is some(name) { Subject.one(name) } else { Subject.unnamed })
 }
 
+// The prose before a row takes in its first pipe, which shows that a title above it has ended.
 fn Stream.add_prose(edit self, text: Str, end: Size) {
+  claim @end == end
+
   found = tokenizer.tokenize_part(text, Span { start: @end, end })
 
   // The first stretch may be all of a long paper, and appending would copy it.
@@ -151,22 +151,16 @@ fn Stream.add_row(edit self, line: Line, text: Str, take read: ReadRow) {
   proved require every at: Int { read.uses(at) <= line.uses_before(line.cells.size, at) }
 
   whole = line.inside()
-  @open_row(whole, text)
+  @add_prose(text, whole.start)
+  @tokens.push(Token.opener(:block_start(:paragraph), whole.start))
   @tokens.push(Token.opener(:row(Frozen.of(read.row)), whole.start))
   @tokens.append(read.inside)
   @end = whole.end
 }
 
-// The prose before a row takes in its first pipe, which shows that a title above it has ended.
-fn Stream.open_row(edit self, row: Span, text: Str) {
-  claim @end == row.start
-
-  @add_prose(text, row.start)
-  @tokens.push(Token.opener(:block_start(:paragraph), row.start))
-}
-
-// Such a line has no values or whole lines, but its labels and declarations still count.
-fn unread_row(line: Line, text: Str, take problem: Unchecked?) -> ReadRow {
+// A header, a row under a second header and a row with the wrong number of cells have no values or
+// whole lines, but their labels and declarations still count.
+fn skipped_row(line: Line, text: Str, take problem: Unchecked?) -> ReadRow {
   claim every at: Int { result.uses(at) <= line.uses_before(line.cells.size, at) }
 
   var inside = List<Token>()
@@ -266,9 +260,7 @@ fn read_values(role: Role, cell: Span, text: Str, minus: Str) -> List<Value>? {
 fn cell_tokens(cell: Span, text: Str, is_prose: Bool) -> List<Token> {
   claim every at: Int { total_uses(result, at) <= cell.uses(at) }
 
-  var found = tokenizer.tokenize_part(text, cell)
-  found[0].kind = :cell(Cell { end: cell.end, is_prose })
-  found
+  tokenizer.tokenize_part(text, cell, opener: :cell(Cell { end: cell.end, is_prose }))
 }
 
 // A value may have a pin or a declaration in a comment beside it.

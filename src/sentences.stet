@@ -83,12 +83,15 @@ pub fn split(text: Str, all: [Token]) -> List<Sentence> {
 
     named =
       body.filter_map(token => if token.kind is :mention(mention) { some(mention) } else { none })
-    if opener.kind is :block_start(:paragraph) { running = section }
-    if opener.kind is :block_start(:heading) or changes_subject(text, opener, body, named) {
-      running = :unnamed
+    inherited: Subject = match opener.kind {
+      :prose_row(compound) => :one(compound)
+      :block_start(:heading) => :unnamed
+      _ if changes_subject(text, opener, body, named) => :unnamed
+      :block_start(:paragraph) => section
+      else => running
     }
 
-    running = running.including(named.flat_map(mention => mention.names))
+    running = inherited.including(named.flat_map(mention => mention.names))
     if opener.kind is :block_start(:heading) { section = running }
     if section is not :unnamed and named.last() is some(last) and last.may_be_heading {
       section = section.including(last.names)
@@ -221,7 +224,7 @@ fn Solvation.add(edit self, given: WrittenFormula) {
 
 // A full stop doesn't part the two halves of "Calcd … . Found …".
 fn starts_with_break(text: Str, rest: [Token]) -> Bool {
-  if rest[0].kind is :block_start(_) { return true }
+  if rest[0].kind is :block_start(_) | :prose_row(_) { return true }
   if rest[0].kind is not :sentence_end { return false }
   after = tokens.kinds(rest[1..], 2)
   if after is not [:found | :calculated, ..] | [:formula(_) | :broken_formula, :requires] {

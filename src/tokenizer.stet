@@ -42,7 +42,10 @@ fn Brackets.count(edit self, piece: Str, after: Scanner) {
   if @square_depth is some(inside) and @depth < inside { @square_depth = none }
 }
 
-pub fn tokenize(text: Str) -> List<Token> {
+// The first token is the opener of a cell or a row, if there is one, and otherwise a block's.
+pub fn tokenize(text: Str, take opener: Kind? = none) -> List<Token> {
+  require opener is none | some(:cell(_) | :prose_row(_))
+
   // No byte is in two numbers, formulas or labels.
   claim every at: Int {
     total_uses(result, at) <= if 0 <= at < text.size { 1 } else { 0 }
@@ -50,7 +53,7 @@ pub fn tokenize(text: Str) -> List<Token> {
 
   var input = scan.new(text), dropped = Dropped {}, brackets = Brackets {}
   var block = blocks.read_start(edit input) else :paragraph
-  var found: List<Token> = [Token.opener(:block_start(block), 0)]
+  var found: List<Token> = [Token.opener(opener else :block_start(block), 0)]
   while not input.is_at_end() {
     invariant input.text.size == text.size
     invariant every at: Int {
@@ -99,10 +102,11 @@ fn is_kept(kind: Kind, is_word: Bool, previous: Token, block: Block) -> Bool {
 }
 
 // Reads one stretch of a manuscript as if there were nothing around it.
-pub fn tokenize_part(text: Str, part: Span) -> List<Token> {
+pub fn tokenize_part(text: Str, part: Span, take opener: Kind? = none) -> List<Token> {
+  require opener is none | some(:cell(_) | :prose_row(_))
   claim every at: Int { total_uses(result, at) <= part.uses(at) }
 
-  var found = tokenize(part.of(text))
+  var found = tokenize(part.of(text), opener)
   if part.start == 0 { return found }
 
   spec unshifted = found

@@ -19,7 +19,7 @@ fn outline(text: Str) -> Text {
       :sentence_end => "."
       :block_start(:paragraph) => "¶"
       :block_start(:heading) => "#"
-      :row(_) | :cell(_) => "|"
+      :prose_row(_) | :row(_) | :cell(_) => "|"
       :other => "…"
     })
     .join(" ")

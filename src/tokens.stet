@@ -37,6 +37,7 @@ pub type Kind =
   | closing_bracket
   | sentence_end
   | block_start(Block)
+  | prose_row(Text)  // It opens a row of an unread table, which is about this compound.
   | row(Frozen<Row>)
   | cell(Cell)
   | other
