@@ -1,7 +1,9 @@
 // Reads an elemental analysis, such as "Calcd for C15H10O7: C, 59.61; H, 3.33. Found: C, 59.50;
 // H, 3.40". Either half may come first, or be missing, or the two may be given in pairs.
+import ./clues { Clues }
 import ./doubts { Doubt, Measurement }
-import ./findings { Unchecked }
+import ./formula_tokens
+import ./hydrates
 import ./numbers { Number }
 import ./pairs
 import ./percentages { Percentage }
@@ -256,16 +258,17 @@ fn Draft.may_report(self, symbol: Str) -> Bool {
     or (@formula is some(given) and given.atoms.count(symbol) > 0)
 }
 
-// `says_analysis` is true if the sentence has a word such as "Anal."
-pub fn Draft.finish(self, may_be_solvate: Bool, says_analysis: Bool) -> Analysis {
+pub fn Draft.finish(self, clues: Clues) -> Analysis {
   claim if succeeds {
     every at: Int { result.uses(at) == @uses(at) }
   }
 
+  if clues.solvation.is_undotted(@formula) { fail hydrates.undotted() }
+  if clues.has_broken_formula and @formula is none { fail formula_tokens.broken_formula() }
   measurement = Measurement { is_there: not @measured.is_empty(), is_marked: @says_found }
-  is_doubtful = doubts.remain(@doubts, measurement) or not @is_surely_analysis(says_analysis)
-  if may_be_solvate and @formula is none {
-    fail Unchecked { reason: "it isn't clear whether the analysis is of the solvate" }
+  is_doubtful = doubts.remain(@doubts, measurement) or not @is_surely_analysis(clues.says_analysis)
+  if @formula is none {
+    clues.solvation.refuse_possible_solvate(has_calculation: not @calculated.is_empty())
   }
 
   weight = @weight.map(number => Calculated.from(number))

@@ -1,11 +1,13 @@
 // Finds the statements in a sentence that can be checked against a composition.
 import ./analyses { Analysis }
+import ./clues { Clues }
 import ./doubts
 import ./findings { Unchecked }
 import ./formula_tokens
+import ./hydrates
 import ./mass_lines { MassLine }
 import ./pairs
-import ./sentences { Sentence, Solvation, Subject }
+import ./sentences { Sentence, Subject }
 import ./shared_calculations
 import ./tokens { Token, uses_between }
 import ./values
@@ -50,21 +52,12 @@ pub data Entry {
   rival: Text? = none,
 }
 
-// A position in a sentence, with what the sentence has that tells data from prose.
+// A position in a sentence, with what has been passed on the way there.
 type Reader {
   all: [Token],
   text: Str,
+  clues: Clues,
   at: Size = 0,
-  is_in_cell: Bool,
-  is_spectrum: Bool,
-  has_label: Bool,
-  has_percentage: Bool,
-  solvation: Solvation,
-  forms_solvate: Bool,
-  has_broken_formula: Bool,
-  says_hydrate: Bool,
-  says_analysis: Bool,
-  compares: Bool,  // It says both "calculated" and "found".
   has_analysis: Bool = false,
   lacks_measurement: Bool = false,  // The last mass line had only a calculated value.
   after_found: Size? = none,        // A number here may be a repeat of the last "found" value.
@@ -82,25 +75,6 @@ spec fn Reader.took(self, statement: Statement?, earlier: Reader) -> Bool {
   }
 }
 
-fn Reader.new(sentence: Sentence, text: Str) -> Reader {
-  all = sentence.tokens[..]
-  Reader {
-    all,
-    text,
-    is_in_cell: sentence.is_in_cell,
-    is_spectrum: all.any(token => token.kind is :mass_to_charge),
-    has_label: all.any(token => token.kind is :label(_)),
-    has_percentage: all.any(token => token.kind is :percentage(_)),
-    solvation: sentence.solvation(),
-    forms_solvate: sentence.forms_solvate,
-    says_hydrate: sentence.says_hydrate,
-    has_broken_formula: all.any(token => token.kind is :broken_formula),
-    says_analysis: all.any(token => token.kind is :analysis),
-    compares: all.any(token => token.kind is :calculated | :requires)
-      and all.any(token => token.kind is :found),
-  }
-}
-
 pub fn find(sentence: Sentence, text: Str) -> List<Entry> {
   claim every byte: Int {
     result.sum(entry => entry.statement.uses(byte)) <= sentence.uses(byte)
@@ -108,7 +82,7 @@ pub fn find(sentence: Sentence, text: Str) -> List<Entry> {
 
   all = sentence.tokens[..]
   var found = List<Entry>()
-  var reader = Reader.new(sentence, text)
+  var reader = Reader { all, text, clues: Clues.of(sentence) }
 
   while all.get(reader.at) is some(first) {
     invariant every byte: Int {
@@ -128,23 +102,14 @@ pub fn find(sentence: Sentence, text: Str) -> List<Entry> {
   found
 }
 
-// Holds a row's analysis to the rules for one in a sentence.
-pub fn finish_analysis(draft: analyses.Draft, row: Sentence, text: Str) -> Statement? {
-  claim if succeeds and result is some(statement) {
-    every at: Int { statement.uses(at) <= draft.uses(at) }
-  }
-
-  var reader = Reader.new(row, text)
-  reader.take_analysis(draft)
-}
-
 // Moves on by at least one token, and returns none if what it passed was prose.
 fn Reader.read_statement(edit self) -> Statement? {
   claim identical(@all, old @all) and old @at <= @at
   claim @took(result, old self)
 
-  if @read_molecular_formula() is some(statement) { return statement }
-  (if analyses.read(@all, @at, @text) is some(draft) {
+  (if @read_molecular_formula() is some(statement) {
+    some(statement)
+  } else if analyses.read(@all, @at, @text) is some(draft) {
     @take_analysis(draft)
   } else if @after_analysis == @at and @all[@at].kind is :element(_) {
     // The list broke off, as in "C, 59.50; H; 4.40".
@@ -167,7 +132,7 @@ fn Reader.read_molecular_formula(edit self) -> Statement? {
   next = if @all.get(@at + 1)?.kind is some(:found) { @at + 2 } else { @at + 1 }
   if @all.get(next)?.kind is some(:broken_formula) {
     @at = next + 1
-    return :unreadable(formula_tokens.broken_formula())
+    fail formula_tokens.broken_formula()
   }
 
   some(:formula(given)) = @all.get(next)?.kind else return none
@@ -178,9 +143,7 @@ fn Reader.read_molecular_formula(edit self) -> Statement? {
   }
 
   @at = next + 1
-
-  // If it lost its water, the next run would take the analysis for the dry compound's.
-  if given.has_bracketed_water and @has_percentage { return :unreadable(values.undotted_hydrate()) }
+  hydrates.refuse_drying_formula(given, @clues.has_percentage)
 
   // The words introduce it even if the compound's number or a verb comes between.
   is_introduced = given.bracket != :round and @all[next].gap is not :opening_bracket
@@ -190,29 +153,14 @@ fn Reader.read_molecular_formula(edit self) -> Statement? {
 fn Reader.take_analysis(edit self, draft: analyses.Draft) -> Statement? {
   @at = draft.end
   has_keyword_next = @all.get(@at)?.kind is some(:calculated | :found)
-  if draft.may_be_prose(@compares) and not has_keyword_next and not @has_analysis { return none }
-  @has_analysis = true
-  if @is_of_undotted_hydrate(draft) { fail values.undotted_hydrate() }
-  if @has_broken_formula and draft.formula is none { fail formula_tokens.broken_formula() }
+  if draft.may_be_prose(@clues.compares) and not has_keyword_next and not @has_analysis {
+    return none
+  }
 
-  // Found values by themselves may go with a calculation in another sentence.
-  may_be_solvate = @solvation.has_solvate or (@forms_solvate and draft.calculated.is_empty())
-  analysis = draft.finish(may_be_solvate, @says_analysis)
+  @has_analysis = true
+  analysis = draft.finish(@clues)
   @after_analysis = @at
   :analysis(analysis)
-}
-
-// Water in the analysis's own formula may be part of the compound, so that's left for its review.
-fn Reader.is_of_undotted_hydrate(self, draft: analyses.Draft) -> Bool {
-  match draft.formula {
-    some(given) => @says_hydrate and not given.has_dotted_water()
-    none => @has_undotted_hydrate()
-  }
-}
-
-fn Reader.has_undotted_hydrate(self) -> Bool {
-  (@says_hydrate and not @solvation.has_dotted_water)
-    or (@solvation.has_bracketed_water and not @solvation.has_solvate)
 }
 
 // Returns the size of a calculation that begins here, if it has several masses and follows several
@@ -244,7 +192,7 @@ fn Reader.read_mass_line(edit self) -> Statement? {
   if @at == first { @at += 1 }
   @run_size = @run_size_after(draft)
   may_be_measurement = draft.is_bare_number() and (@lacks_measurement or @after_found == first)
-  is_data = draft.is_data(@is_spectrum, @has_label) and (draft.is_marked() or not @is_in_cell)
+  is_data = draft.is_data(@clues) and (draft.is_marked() or not @clues.is_in_cell)
   if not may_be_measurement and not is_data {
     @refuse_unread_analysis(first)
     @refuse_parted_ion(draft)
@@ -260,9 +208,13 @@ fn Reader.read_mass_line(edit self) -> Statement? {
 
 // An analysis that says what was calculated and what was found is never passed over.
 fn Reader.refuse_unread_analysis(edit self, start: Size) {
-  if not @compares or not analyses.is_announced(@all, start, @is_spectrum or @has_label) { return }
+  if not @clues.compares or not analyses.is_announced(@all, start, @clues.has_ions()) { return }
   @at += pairs.list_size(@all[@at..])
-  fail if @has_undotted_hydrate() { values.undotted_hydrate() } else { doubts.unclear_roles() }
+  fail if @clues.solvation.is_undotted(own: none) {
+    hydrates.undotted()
+  } else {
+    doubts.unclear_roles()
+  }
 }
 
 // Nor are a label and a mass with prose between them, as in "320.1 corresponded to [M+H]+".

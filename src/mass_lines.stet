@@ -1,7 +1,9 @@
 // Reads one ion's line, such as "m/z 303.0502 [M+H]+ (calcd for C15H11O7, 303.0499)". Journals put
 // its parts in many orders, so this takes them as they come, until one repeats or prose resumes.
+import ./clues { Clues }
 import ./doubts { Doubt, Measurement }
 import ./findings { Unchecked }
+import ./hydrates
 import ./ion { Ion }
 import ./labels { Label }
 import ./mass_errors { StatedError }
@@ -188,14 +190,16 @@ fn Draft.doubt_at_end(self, all: [Token], at: Size) -> Doubt? {
 }
 
 // Says whether this is mass data, and not prose that happens to have a number or a label in it.
-// `is_spectrum` is true if the sentence has "m/z", and `has_label` if it has a label anywhere.
-pub fn Draft.is_data(self, is_spectrum: Bool, has_label: Bool) -> Bool {
+pub fn Draft.is_data(self, clues: Clues) -> Bool {
   if @label is not none {
-    return is_spectrum or @says_calculated or @measured is not none
+    return clues.is_spectrum or @says_calculated or @measured is not none
   }
 
-  if @says_calculated and (@formula is not none or (is_spectrum and @has_mass())) { return true }
-  (is_spectrum or has_label or @says_calculated or @says_found)
+  if @says_calculated and (@formula is not none or (clues.is_spectrum and @has_mass())) {
+    return true
+  }
+
+  (clues.has_ions() or @says_calculated or @says_found)
     and (is_accurate_mass(@measured) or is_accurate_mass(@calculated))
 }
 
@@ -260,9 +264,7 @@ pub fn Draft.finish(self) -> MassLine {
     fail Unchecked { reason: "{label.text} has no value beside it" }
   }
 
-  if @formula is some(found) and not found.solvates.is_empty() {
-    fail values.solvated_ion(label.text)
-  }
+  if @formula is some(found) { hydrates.refuse_solvated_ion(found, label.text) }
 
   MassLine {
     label: label.text,

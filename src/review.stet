@@ -6,6 +6,7 @@ import ./corrections { Correction }
 import ./entries { Entry, Statement }
 import ./findings { Findings, Flag, Unchecked }
 import ./formula
+import ./hydrates
 import ./ion { Ion, Shortage }
 import ./mass_lines { MassLine }
 import ./masses { Amount, MassTable, NotInTable }
@@ -327,10 +328,7 @@ fn compare_analysis(at: Size, analysis: Analysis, compound: Atoms, settings: Set
     every flag in result.flags { flag.message.starts_with("found ") }
   }
 
-  if analysis.formula is some(given) and given.has_bracketed_water and given.atoms != compound {
-    fail values.undotted_hydrate()
-  }
-
+  hydrates.refuse_drying_analysis(analysis.formula, compound)
   burned = sample(analysis, compound)
   var found = Findings {}
   if analysis.formula is some(given) { correct_formula(edit found, given, compound) }
@@ -390,7 +388,7 @@ fn correct_ion_formula(
   line: MassLine,
   compound: Atoms,
 ) {
-  if not given.solvates.is_empty() { fail values.solvated_ion(line.label) }
+  hydrates.refuse_solvated_ion(given, line.label)
   right = line.ion.atoms(compound)
   refuse_other_isotopes(given, right)
   if given.atoms == right and (given.charge is none or given.charge == line.ion.charge) { return }

@@ -1,7 +1,9 @@
 // Finds the entries in a table's row: the one that its columns make, and any whole lines in its
 // other cells.
 import ./analyses
+import ./clues { Clues }
 import ./entries { Entry, Statement }
+import ./hydrates
 import ./mass_lines { MassLine }
 import ./rows { Row }
 import ./sentences { Sentence }
@@ -15,7 +17,7 @@ pub fn find(row: Row, whole: Sentence, text: Str) -> List<Entry> {
   }
 
   var found = List<Entry>()
-  if (statement_of(row, whole, text) catch problem { some(Statement.unreadable(problem)) })
+  if (statement_of(row, Clues.of(whole)) catch problem { some(Statement.unreadable(problem)) })
       is some(statement) {
     at = whole.tokens[0].start
     found.push(Entry {
@@ -40,7 +42,7 @@ pub fn find(row: Row, whole: Sentence, text: Str) -> List<Entry> {
   found
 }
 
-fn statement_of(row: Row, whole: Sentence, text: Str) -> Statement? {
+fn statement_of(row: Row, clues: Clues) -> Statement? {
   claim if succeeds and result is some(statement) {
     every at: Int { statement.uses(at) <= row.uses(at) }
   }
@@ -50,15 +52,8 @@ fn statement_of(row: Row, whole: Sentence, text: Str) -> Statement? {
 
   if row.problem is some(problem) { fail problem }
   if row.values.is_empty() { return none }
-  if row.is_analysis {
-    return entries.finish_analysis(analyses.Draft.of_row(row), whole, text)
-  }
-
-  // If it lost its water, the next run would take an analysis in a cell for the dry compound's.
-  if row.formula()?.has_bracketed_water == true
-      and whole.tokens.any(token => token.kind is :percentage(_)) {
-    fail values.undotted_hydrate()
-  }
+  if row.is_analysis { return :analysis(analyses.Draft.of_row(row).finish(clues)) }
+  if row.formula() is some(given) { hydrates.refuse_drying_formula(given, clues.has_percentage) }
 
   // With a mass and no ion, the row would have a problem.
   if row.label is none and row.formula() is some(given) { return :molecular_formula(given) }

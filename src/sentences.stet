@@ -1,32 +1,21 @@
 // Groups tokens into sentences, and works out which compound each is about. A row of a table that's
 // read is one sentence.
-import ./hydrates
+import ./hydrates { Solvation }
 import ./mentions { Mention }
 import ./notation
 import ./rows { Row }
 import ./tokens { Cell, Token }
-import ./written { WrittenFormula }
 
 pub type Subject = unnamed | one(Text) | several(Text, Text)
 
-// What the formulas of a sentence say about its sample.
-pub data Solvation {
-  has_solvate: Bool = false,
-  has_dotted_water: Bool = false,
-  has_bracketed_water: Bool = false,
-}
-
 pub data Sentence {
   subject: Subject,
-  tokens: List<Token>,          // Without the mentions, unless it's a row.
-  is_pinned: Bool,              // A comment in it gives the subject, as <!-- compound 1 --> does.
-  forms_solvate: Bool = false,  // Some sentence gives this subject a solvate.
-  written_start: Size,          // Where it begins for a reader, who goes on past the stop of "m.p."
+  tokens: List<Token>,  // Without the mentions, unless it's a row.
+  is_pinned: Bool,      // A comment in it gives the subject, as <!-- compound 1 --> does.
+  solvation: Solvation,
   is_in_cell: Bool = false,
-  row_solvation: Solvation = Solvation {},
   // Another compound that a row or a cell names, which may be its real subject.
   rival: Text? = none,
-  says_hydrate: Bool = false,  // Anywhere in what begins there.
 }
 
 pub spec fn Sentence.uses(self, at: Int) -> Int { @tokens.sum(token => token.kind.value_uses(at)) }
@@ -59,7 +48,7 @@ pub fn split(text: Str, all: [Token]) -> List<Sentence> {
   }
 
   var found = List<Sentence>(), section = Subject.unnamed, running = Subject.unnamed, start = 0
-  var written_start: Size = 0, hydrate_starts = Set<Size>()
+  var survey = hydrates.Survey()
   for end in 1..=all.size {
     invariant 0 <= start <= all.size and every at: Int {
       found.sum(sentence => sentence.uses(at))
@@ -68,7 +57,7 @@ pub fn split(text: Str, all: [Token]) -> List<Sentence> {
 
     if end < all.size and not ends_at(text, all, start, end) { continue }
 
-    (opener, body) = (all[start], all[start + 1..end])
+    (whole, opener, body) = (all[start..end], all[start], all[start + 1..end])
     row = row_in(body)
     kept = kept_tokens(body, is_row: row is not none)
 
@@ -97,21 +86,19 @@ pub fn split(text: Str, all: [Token]) -> List<Sentence> {
       section = section.including(last.names)
     }
 
-    if not is_abbreviation_stop(text, opener) { written_start = opener.start }
-    if hydrates.is_named_in(text[opener.start..all.get(end)?.start else text.size]) {
-      hydrate_starts.add(written_start)
+    pins = named.filter(mention => mention.role is :pin).flat_map(mention => mention.names)
+    subject = match row?.compound {
+      some(own) => own.including(pins)
+      none if not pins.is_empty() => Subject.unnamed.including(pins)
+      none => if row is none { running } else { section }
     }
 
-    pins = named.filter(mention => mention.role is :pin).flat_map(mention => mention.names)
+    solvation = survey.note(whole, subject, text, end: all.get(end)?.start else text.size)
     found.push(Sentence {
-      subject: match row?.compound {
-        some(own) => own.including(pins)
-        none if not pins.is_empty() => Subject.unnamed.including(pins)
-        none => if row is none { running } else { section }
-      },
+      subject,
       tokens: kept,
       is_pinned: not pins.is_empty(),
-      written_start,
+      solvation,
       rival: if row is some(given) and given.compound is none and pins.is_empty() {
         rival_of(section, body, text)
       } else {
@@ -120,13 +107,7 @@ pub fn split(text: Str, all: [Token]) -> List<Sentence> {
     })
   }
 
-  solvated = Set.of(
-    found.filter(sentence => sentence.solvation().has_solvate).map(sentence => sentence.subject)
-  )
-  for edit sentence in found {
-    sentence.forms_solvate = solvated.has(sentence.subject)
-    sentence.says_hydrate = hydrate_starts.has(sentence.written_start)
-  }
+  for edit sentence in found { survey.complete(edit sentence.solvation, sentence.subject) }
 
   found
 }
@@ -157,7 +138,6 @@ pub fn in_cells(row: Sentence, text: Str) -> List<Sentence> {
   }
 
   all = row.tokens[1..]
-  solvation = row.solvation()
   var found = List<Sentence>(), start = 0
   for end in 1..=all.size {
     invariant 0 <= start <= all.size and every at: Int {
@@ -166,14 +146,14 @@ pub fn in_cells(row: Sentence, text: Str) -> List<Sentence> {
     }
 
     if end < all.size and all[end].kind is not :cell(_) { continue }
-    found.append(in_cell(all[start..end], row, solvation, text))
+    found.append(in_cell(all[start..end], row, text))
     start = end
   }
 
   found
 }
 
-fn in_cell(all: [Token], row: Sentence, solvation: Solvation, text: Str) -> List<Sentence> {
+fn in_cell(all: [Token], row: Sentence, text: Str) -> List<Sentence> {
   claim every at: Int {
     result.sum(sentence => sentence.uses(at)) <= all.sum(token => token.kind.value_uses(at))
   }
@@ -183,12 +163,10 @@ fn in_cell(all: [Token], row: Sentence, solvation: Solvation, text: Str) -> List
   var found = split(text[..end], all)
   for edit sentence in found {
     sentence.is_in_cell = true
-    sentence.row_solvation = solvation
+    sentence.solvation = row.solvation
     sentence.subject = row.subject
     sentence.rival = rival
     sentence.is_pinned = row.is_pinned
-    sentence.forms_solvate = row.forms_solvate
-    sentence.says_hydrate = row.says_hydrate
   }
 
   found
@@ -204,22 +182,6 @@ fn rival_of(subject: Subject, all: [Token], text: Str) -> Text? {
   }
 
   none
-}
-
-pub fn Sentence.solvation(self) -> Solvation {
-  var found = @row_solvation
-  for token in @tokens {
-    if token.kind is :formula(given) { found.add(given) }
-    if token.kind is :row(row) and row.formula() is some(given) { found.add(given) }
-  }
-
-  found
-}
-
-fn Solvation.add(edit self, given: WrittenFormula) {
-  if not given.solvates.is_empty() { @has_solvate = true }
-  if given.has_dotted_water() { @has_dotted_water = true }
-  if given.has_bracketed_water { @has_bracketed_water = true }
 }
 
 // A full stop doesn't part the two halves of "Calcd … . Found …".
@@ -244,14 +206,6 @@ fn is_in_found_list(all: [Token], at: Size) -> Bool {
 
   opener = all[..at].find_last_where(token => token.kind is not :percentage(_)) else return false
   symbol is "H" | "N" | "O" | "S" and opener < at - 1 and all[opener].kind is :found
-}
-
-// As in "Anal. For", "m.p. 314" or "(dec.)".
-fn is_abbreviation_stop(text: Str, token: Token) -> Bool {
-  if token.kind is not :sentence_end { return false }
-  notation.without_emphasis(text[..token.start]).last_bytes(4).lower_ascii() is "anal" | "elem"
-    or text[token.start + 1..].trim_start().get(0)
-      is some('a'..='z' | '0'..='9' | ',' | ';' | ':' | ')')
 }
 
 // Says whether a sentence opens with a compound, or opens a line with a title.

@@ -43,11 +43,3 @@ pub fn Measured.from(number: Number) -> Measured {
 fn figure_of(number: Number) -> Figure {
   number.figure else fail Unchecked { reason: "the number {number.text} can't be read" }
 }
-
-pub fn solvated_ion(label: Str) -> Unchecked {
-  Unchecked { reason: "the formula for {label} has a part after a dot" }
-}
-
-pub fn undotted_hydrate() -> Unchecked {
-  Unchecked { reason: "write the hydrate's formula with a dot, like C15H10O7·2H2O" }
-}
