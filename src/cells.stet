@@ -8,7 +8,6 @@ import ./numbers { Number }
 import ./percentages { Pairing }
 import ./span { Span, is_onward, passed }
 import ./tokenizer
-import ./tokens
 import ./vocabulary
 import ./written { WrittenFormula }
 

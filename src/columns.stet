@@ -3,7 +3,6 @@ import ./cells
 import ./headings { Role }
 import ./labels { Label }
 import ./layouts { Layout, Line }
-import ./tokens
 
 pub data Columns {
   roles: List<Role>,

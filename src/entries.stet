@@ -10,7 +10,6 @@ import ./pairs
 import ./sentences { Sentence, Subject }
 import ./shared_calculations
 import ./tokens { Token, uses_between }
-import ./values
 import ./written { WrittenFormula }
 
 pub type Statement =

@@ -7,7 +7,6 @@ import ./notation { eat_any, is_inline_space, letters }
 import ./pairs { Order }
 import ./percentages { Pairing }
 import ./tokenizer
-import ./tokens
 import ./vocabulary
 import ./written { Owner }
 

@@ -4,7 +4,6 @@ import scan { Scanner }
 import ./headings
 import ./labels
 import ./notation { is_inline_space }
-import ./tokens
 import ./vocabulary { set_of }
 import ./written
 

@@ -9,7 +9,6 @@ import ./notation {
 }
 import ./span { is_onward }
 import ./splits
-import ./tokens
 
 pub type Role =
   | passing              // "Unlike compound 1, …"

@@ -7,7 +7,6 @@ import ./labels
 import ./mentions
 import ./notation { eat_any, letters, skip_spaces }
 import ./numbers
-import ./tokens
 import ./tokens { Token }
 import ./vocabulary { set_of }
 import ./written

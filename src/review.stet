@@ -15,7 +15,6 @@ import ./numbers
 import ./outcomes
 import ./span { Span }
 import ./theory { MassPlaces, MassToCharge, Places, Share, Tolerances, Weightless }
-import ./tokens
 import ./values { Calculated, Measured }
 import ./written { Sample, WrittenFormula }
 

@@ -7,7 +7,6 @@ import ./headings { Role }
 import ./labels { Label }
 import ./layouts { Line }
 import ./mass_errors { StatedError }
-import ./mentions { Mention }
 import ./numbers { Number }
 import ./percentages { Percentage }
 import ./sentences { Subject }

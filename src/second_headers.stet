@@ -5,7 +5,6 @@ import ./headings { Role }
 import ./layouts { Layout, Line }
 import ./notation
 import ./tokenizer
-import ./tokens
 
 // Returns its position among the table's lines.
 pub fn find(given: Layout, text: Str) -> Size? {

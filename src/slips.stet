@@ -4,7 +4,6 @@ import scan { Scanner }
 import ./notation { digits, is_in_word, is_inline_space, skip_spaces }
 import ./numbers
 import ./span { is_onward }
-import ./tokens
 import ./vocabulary { set_of }
 
 const digit_like = ascii_set("0123456789OolI")

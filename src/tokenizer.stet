@@ -11,7 +11,6 @@ import ./mentions
 import ./notation { digits, eat_any, is_in_word, is_inline_space }
 import ./numbers
 import ./percentages
-import ./remarks
 import ./span { Span, is_onward, passed }
 import ./tokens { Gap, Kind, Token, total_uses }
 import ./vocabulary

@@ -1,19 +1,13 @@
 // The things that a manuscript's mass lines and analyses are made of.
 part proofs/tokens
 
-import ./blocks
 import ./blocks { Block }
-import ./formula_tokens
-import ./intensities
 import ./labels { Label }
-import ./mentions { Context, Mention }
+import ./mentions { Mention }
 import ./numbers { Number }
 import ./percentages { Partner, Percentage }
-import ./remarks
 import ./rows { Row }
-import ./slips
-import ./span { Span, is_onward, passed }
-import ./vocabulary { is_at_calculated, is_at_found }
+import ./span { Span }
 import ./written { WrittenFormula }
 
 // A cell of a table that's read. It's prose if its column has no role.

@@ -1,10 +1,8 @@
 // A number from the manuscript, once it's known whether it was calculated or measured.
 import ./findings { Unchecked }
 import ./numbers { Number }
-import ./pairs
 import ./span { Span }
 import ./theory { Figure, Places }
-import ./tokens { Token }
 
 // A doubtful value stands where a calculated one would, but may be something else. It passes if
 // it's right, and is never overwritten.
