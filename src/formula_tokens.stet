@@ -22,7 +22,7 @@ pub fn read(edit input: Scanner, previous: Token, gap: Gap, has_for: Bool) -> Ki
   is_bracketed = first.bracket == :round or gap is :opening_bracket
   is_introduced = not is_bracketed and (has_for or is_by_keyword(previous, first, input))
   given = WrittenFormula { ..first, is_introduced }
-  if is_whole_word and not is_split { return :formula(given) }
+  if is_whole_word and not is_split { return :formula(Frozen.of(given)) }
 
   // A mixture such as CHCl3-MeOH is just prose.
   if given.may_be_solvent() { :other } else { :broken_formula }

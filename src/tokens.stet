@@ -13,12 +13,13 @@ import ./written { WrittenFormula }
 // A cell of a table that's read. It's prose if its column has no role.
 pub data Cell { end: Size, is_prose: Bool }
 
+// Formulas and rows are frozen, which keeps every token small.
 pub type Kind =
   | number(Number)
   | percentage(Percentage)
   | element(Text)  // With no number after it, as in "N, n.d."
   | label(Label)
-  | formula(WrittenFormula)
+  | formula(Frozen<WrittenFormula>)
   | broken_formula  // As in "C15 H10 O7". It has no span, so it can't be corrected.
   | mention(Mention)
   | calculated
@@ -67,7 +68,7 @@ pub fn Kind.place_in(edit self, part: Span) {
   by = part.start
   match edit self {
     :number(number) => number.span = number.span.shifted(by)
-    :formula(given) => given.span = given.span.shifted(by)
+    :formula(given) => given.edit_value(inner => { inner.span = inner.span.shifted(by) })
     :label(label) => label.span = proof_only(label.span.placed_in(part))
     :percentage(given) => {
       given.number.span = given.number.span.shifted(by)
