@@ -44,7 +44,7 @@ pub table Doubt         | settled_by: Evidence | effect: Effect {
 // Says whether the entry's calculated values stay in doubt, and fails if the entry is unclear.
 pub fn remain(all: [Doubt], measurement: Measurement) -> Bool {
   unsettled = all.filter(doubt => not measurement.gives(doubt.settled_by))
-  if unsettled.any(doubt => doubt.effect is :unclear_entry) { fail unclear_roles() }
+  if unsettled.any(doubt => doubt.effect is :unclear_entry) { fail unclear_entry() }
   not unsettled.is_empty()
 }
 
@@ -57,7 +57,7 @@ fn Measurement.gives(self, evidence: Evidence) -> Bool {
   }
 }
 
-pub fn unclear_roles() -> Unchecked {
+pub fn unclear_entry() -> Unchecked {
   Unchecked { reason: "it isn't clear which values are calculated and which are measured" }
 }
 

@@ -212,7 +212,7 @@ fn Reader.refuse_unread_analysis(edit self, start: Size) {
   fail if @clues.solvation.is_undotted(own: none) {
     hydrates.undotted()
   } else {
-    doubts.unclear_roles()
+    doubts.unclear_entry()
   }
 }
 

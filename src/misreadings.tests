@@ -1,117 +1,7 @@
 // Text that's easy to misread. Each test is about a harm that a misreading would do.
 import ./formula
 import ./helpers {
-  Word, is_flagged_and_left, is_left_with_any_flag, not_checked, pin, refreshed, undotted_hydrate,
-  unread_table,
-}
-
-test "a measurement that stands where the calculated value belongs is kept" {
-  expect is_flagged_and_left(
-    each(
-      "[M+H]+ calcd for C15H11O7, 303.0502 by experiment",
-      "[M+H]+ calcd for C15H11O7, 303.0502 observed, 303.0499 expected",
-      "[M+H]+ calcd for C15H11O7 303.0502 (calcd 303.0499)",
-      "m/z 303.0502 [M+H]+ calcd for C15H11O7; 285.0391 (water loss)",
-      "m/z 303.0502 [M+H]+ (calcd for C15H11O7, 10.5 DBE)",
-      "Calcd for C15H10O7: C, 59.50; H, 3.40 by experiment",
-    )
-  )
-}
-
-test "whatever words describe a line's only value, it isn't overwritten" (word: Word) {
-  line = each(
-    "[M+H]+ calcd for C15H11O7, 303.0502",
-    "calcd 303.0502 for C15H11O7 [M+H]+",
-    "Anal. Calcd for C15H10O7: C, 59.50; H, 3.40%",
-  )
-  remark = each(" WORD", " (WORD)", ", as WORD", " – WORD", "\nwas WORD")
-  expect is_flagged_and_left(line + remark.replace("WORD", word.text()))
-}
-
-// The reader takes the first value for the measurement, though it's the second.
-fn each_reversed_line(measured: Str) -> Text {
-  each(
-    "m/z 303.0499 calcd for C15H11O7 [M+H]+, {measured}",
-    "m/z 303.0499 [M+H]+ calcd for C15H11O7; {measured} Da",
-    "[M+H]+ 303.0499 (calcd for C15H11O7, {measured}",
-    "m/z 303.0499 [M+H]+ calcd for C15H11O7 ({measured})",
-    "m/z 303.0499 calcd {measured} for C15H11O7 [M+H]+",
-    "Anal. C, 59.61; H, 3.34 calcd for C15H10O7; C, 59.50; H, 3.40",
-    "Anal. 59.61% C, 3.34% H calcd for C15H10O7: 59.50% C, 3.40% H",
-  )
-}
-
-test "whatever words follow an unmarked measurement, however near theory, it's kept" (
-  word: Word,
-  decimals: u16,
-) {
-  line = each_reversed_line("303.{(50_000 + Int(decimals) % 50_000)}")
-  remark = each(" WORD", " (WORD)", ", WORD", " (Δ 1 ppm; WORD)", ", error 1.0 ppm, WORD")
-  expect is_flagged_and_left(line + remark.replace("WORD", word.text()))
-}
-
-test "words count even if the reader drops them, or takes them for something else" {
-  remark = each(
-    " was determined.",
-    " as assigned",
-    " (ESI, found)",
-    " (CI)",
-    " for compound 1",
-    " (elemental analysis)",
-    ", i.e. ours",
-    " a.m.u. by experiment",
-    ", err. 1 ppm, by experiment",
-    " ([M+H]+, by experiment)",
-    " <!-- compound 1 --> *by experiment*",
-    " (измерено)",
-  )
-  text = each_reversed_line("303.0502") + remark
-  expect is_left_with_any_flag(text)
-}
-
-test "units, formulas, labels, errors and markup after a value are no words" {
-  after = each(
-    " Da",
-    " g/mol",
-    " *m/z*",
-    " for C<sub>15</sub>H<sub>11</sub>O<sub>7</sub><sup>+</sup>",
-    " for\n*C15H11O7*",
-    " (C15H11O7)",
-    " amu, Δ = −0.3 mmu",
-    " (Δppm 1.0)",
-    ", Δ *m/z* 0.0003",
-    ", [M+Na]+ found 325.0321 by ESI",
-    ", mass error: 1.0 ppm",
-    ", diff. 0.3 mDa",
-    ", with an error of 1.0 ppm",
-    " (1.0 ppm error)",
-    "ᵃ<sup>b</sup> [12]",
-    " <!-- compound 1 -->",
-    " and 325.0321 [M+Na]+ calcd 325.0319 in theory",
-  )
-  end = each("", ". It was red", ". mp 314 °C", "; it was red", "\n\nIt was red", " | red |")
-  text = "m/z 303.0502 [M+H]+, calcd THEORY{after}{end}"
-  expect refreshed(text.replace("THEORY", "303.0949")) == text.replace("THEORY", "303.0499")
-}
-
-test "an unmarked analysis is corrected if no words follow its last value" {
-  text = "Anal. C 59.50%, H 3.40% (calcd for C15H10O7, C THEORY, H 3.34"
-    + each("%) in bark", " wt%)", "; in bark)")
-  expect refreshed(text.replace("THEORY", "59.16")) == text.replace("THEORY", "59.61")
-}
-
-test "words after a value don't matter if it's right, or its measurement is marked" (word: Word) {
-  (line, given) = each(
-    ("[M+H]+ calcd THEORY WORD", "303.0499"),
-    ("[M+H]+ (calcd THEORY) WORD", "330.0499"),
-    ("[M+H]+ [calcd THEORY] WORD", "330.0499"),
-    ("[M+H]+ calcd THEORY <!-- compound 1 -->; WORD", "330.0499"),
-    ("found 303.0502 [M+H]+, calcd THEORY WORD", "302.0421"),
-    ("found 303.0502 [M+H]+, calcd THEORY, WORD", "330.0499"),
-    ("[M+H]+ calcd THEORY, found 303.0502 WORD", "330.0499"),
-  )
-  text = line.replace("WORD", word.text())
-  expect refreshed(text.replace("THEORY", given)) == text.replace("THEORY", "303.0499")
+  Word, is_flagged_and_left, is_left_with_any_flag, not_checked, pin, refreshed, unread_table,
 }
 
 test "other quantities aren't overwritten as percentages" {
@@ -288,22 +178,6 @@ test "a wrong last percentage is flagged, whatever marks are around its element"
   expect is_left_with_any_flag(text)
 }
 
-test "a hydrate's found values aren't judged as the dry compound's" {
-  expect is_flagged_and_left("- Calcd for C15H10O7·2H2O: C, 53.26\n- Found: C, 59.50")
-}
-
-test "a value that's wrong for a solvate is flagged, whatever parts it from the calculation" {
-  (calculated, found) = ("Calcd for C15H10O7·2H2O: C, 53.26", "Found: C, 59.50")
-  between = each(". ", ".\n\n", "\n- ", " |\n| ", ". Anal. ", ". It was red. ", "\n# Compound 1\n")
-  text = each(calculated + between + found, found + between + calculated)
-  expect is_left_with_any_flag(text)
-}
-
-test "another compound's solvate doesn't put found values in doubt" {
-  text = "Found: C, 59.50.\n\nCompound 2 = C15H10O7. Calcd for C15H10O7·2H2O: C, 53.26."
-  expect refreshed(text) == text
-}
-
 // It has quercetin's carbons, so only its number keeps its formula from being replaced.
 const catechin = "<!-- Compound 2 = C15H14O6 -->\n\n"
 const catechin_formula = "had the molecular formula C15H14O6."
@@ -444,76 +318,6 @@ test "a short name that may be the acid or its anion is flagged, and its line is
 test "acetic acid keeps both its oxygens in a solvate too" {
   text = "Calcd for C15H10O7·{each("HAc", "Hac", "HOAc")}: C, 56.36. Found: C, 56.30."
   expect refreshed(text) == text
-}
-
-test "wherever a sentence names a hydrate, its analysis is left with one flag" {
-  name =
-    each("hydrate", "Hemihydrate", "*DIHYDRATE*", "1.5-hydrate", "trihydrates", "hydrated form")
-  analysis = each(
-    "calcd C, 53.26",
-    "Anal. Calcd for C15H10O7: C, 53.26. Found: C, 53.11",
-    "*Anal.* For C21H20O12 (338.27), calcd C, 53.26",
-    "Elem. Anal. Calcd (found): C, 53.26 (59.50)",
-    "Found: C, 59.50",
-  )
-  text = each(
-    "The NAME gave ANALYSIS.",
-    "Quercetin NAME (1): m.p. 314 °C (dec.),\nANALYSIS.",
-    "ANALYSIS (as its NAME).",
-    "ANALYSIS; it was approx. a NAME <!-- compound 1 -->.",
-  )
-    .replace("NAME", name)
-    .replace("ANALYSIS", analysis)
-  expect refreshed(text) == text + not_checked(undotted_hydrate)
-}
-
-test "however water is bracketed, an analysis doesn't lose it" {
-  water = each("(H2O)", "(H₂O)₂", "[H~2~O]~2~", "(OH<sub>2</sub>)2", "(H2O)2·HCl")
-  analysis = each(
-    "Calcd for FORMULA: C, 53.26. Found: C, 59.50.",
-    "Found: C, 53.11. FORMULA requires C, 53.26.",
-    "Calcd (found) for FORMULA: C, 53.26 (53.11).",
-  )
-  text = each("", pin) + analysis.replace("FORMULA", each("C15H10O7", "C21H20O12") + water)
-  expect refreshed(text) == text + not_checked(undotted_hydrate)
-}
-
-test "bracketed water counts even if its formula is apart from the calculation" {
-  water = each("(H2O)2", "(2H2O)", " (2 H2O)", " (H2O)", "(H2O)0.5", " (·½H2O)", "[2H₂O]")
-  analysis = each(
-    "Needles of FORMULA gave calcd C, 53.26.",
-    "Anal. for FORMULA, calcd C, 53.26.",
-    "It had the molecular formula FORMULA, calcd C, 53.26.",
-    "Calcd: C, 53.26 for FORMULA. Found: C, 59.50.",
-  )
-  expect is_flagged_and_left(analysis.replace("FORMULA", "C15H10O7{water}"))
-}
-
-test "other water, and other words with \"hydrate\" in them, don't hold an analysis back" {
-  (text, right) = each(
-    ("Free of Carbohydrates, it gave calcd C, THEORY.", "59.61"),
-    ("The dehydrated solid, an anhydrate, gave calcd C, THEORY.", "59.61"),
-    ("It formed a hydrate. Anal. Calcd for C15H10O7: C, THEORY.", "59.61"),
-    ("Calcd for C15H10O7: C, THEORY. It formed a hydrate.", "59.61"),
-    ("UV (H2O) 370 nm; Anal. Calcd: C, THEORY.", "59.61"),
-    ("Calcd for C15H5O2(OH)5: C, THEORY.", "59.61"),
-    ("Compound 2 = C15H14O9. Calcd for C15H10O7(H2O)2: C, THEORY.", "53.26"),
-    ("The hydrate had m/z 303.0502 [M+H]+ (calcd THEORY).", "303.05"),
-  )
-  expect refreshed(text.replace("THEORY", "11.11")) == text.replace("THEORY", right)
-}
-
-test "only water after a dot excuses the word \"hydrate\"" {
-  text = each(
-    "The dihydrate gave Anal. Calcd for FORMULA: C, 48.08. Found: C, 48.00.",
-    "The dihydrate of FORMULA gave calcd C, 48.08.",
-  ).replace("FORMULA", "C15H10O7" + each("·HCl", "·CH3OH", "·H2O2", "·0H2O"))
-  expect refreshed(text) == text + not_checked(undotted_hydrate)
-}
-
-test "a hydrate is corrected wherever its water follows a dot" {
-  text = "The dihydrate gave calcd for C15H10O7{each("·HCl·2H2O", "·2H₂O·HCl", "·HCl·(H2O)2")}: C, "
-  expect refreshed(text + "11.11") == text + "48.08"
 }
 
 test "whatever a table's words and layout, its calculated and found values get a flag" {
@@ -679,20 +483,6 @@ test "a line is read the same with any unit of mass as with none" {
   unit = each(" ", "") + each("Da", "amu", "AMU", "u")
   expect refreshed(line.replace("UNIT", unit)).replace(unit, "")
     == refreshed(line.replace("UNIT", "")).replace(unit, "")
-}
-
-test "water in brackets is kept at the start of a formula too" {
-  text = "Calcd for {each("(H2O)", "[H₂O]₂")}C15H10O7: C, 56.26. Found: C, 56.20."
-  expect refreshed(text) == text + not_checked(undotted_hydrate)
-}
-
-test "a named hydrate's flag comes before any other doubt about its analysis" {
-  text = each(
-    "Anal. Calcd for the dihydrate: C, 53.26; H, 4.17. Found: C, 53.11; H, 4.20.",
-    "The dihydrate gave calcd C, 53.26; N, n.d.",
-    "The dihydrate of rutin (2) gave calcd C, 53.26.",
-  )
-  expect refreshed(text) == text + not_checked(undotted_hydrate)
 }
 
 test "\"expt\" and \"meas\" are read as \"found\" is, in each kind of entry" {

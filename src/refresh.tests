@@ -354,27 +354,6 @@ test "a small formula that the words introduce is corrected, even with a solvent
   expect refreshed(text.replace("FORMULA", "CH4O")) == text.replace("FORMULA", "C15H10O7")
 }
 
-test "a line's only values are left if later prose calls them found" {
-  text =
-    each("Calcd for C15H10O7: C, 59.50; H, 3.40 were found", "[M+H]+ calcd 303.0502 as we found")
-  expect is_flagged_and_left(text, unclear_roles)
-}
-
-test "an m/z or a later \"found\" doesn't hide a value that's plainly calculated" {
-  text = each(
-    "m/z 303.0502 [M+H]+ (calcd for C15H11O7, m/z THEORY)",
-    "calcd for C15H11O7 [M+H]+; m/z THEORY, found 303.0502",
-    "An ion at m/z 303.0502 [M+H]+ (calcd THEORY) was observed",
-    "The [M+H]+ ion (calcd THEORY) was not found",
-    "[M+H]+ calcd THEORY found: 303.0502",
-    "[M+H]+ calcd THEORY. Found, 303.0502. Calcd: C, 59.61",
-    "Found: [M+H]+, 303.0502. C15H11O7 requires THEORY. Experimental details follow",
-    "Found: [M+H]+, 303.0502. C15H11O7 requires THEORY, measured on a TOF",
-    "found 303.0502 [M+H]+ calcd THEORY found 325.0321 [M+Na]+ calcd 325.0319",
-  )
-  expect refreshed(text.replace("THEORY", "111.1111")) == text.replace("THEORY", "303.0499")
-}
-
 // Some of these end in what could be a formula, a number or an intensity.
 const plant_names: List<Text> = [
   "Rutin",

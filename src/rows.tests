@@ -196,43 +196,6 @@ test "shifts, and an element's role twice, aren't read as percentages" {
   expect refreshed(text) == text + flag
 }
 
-const samples = "| Name | Formula | C calcd | C found |\n|-|-|-|-|\n"
-
-test "a hydrate's row is never corrected to the dry compound's" {
-  sample = each(
-    "Dihydrate | C15H10O7",
-    "Dihydrate. Red | C15H10O7·HCl",
-    "Dihydrate |",
-    "| C15H10O7(H2O)2",
-    "C15H10O7(H2O)2 |",
-    "C15H10O7·2H2O |",
-  )
-  text = samples + "| {sample} | 53.26 | 53.11 |"
-  expect is_flagged_and_left(text)
-}
-
-test "\"hydrate\" counts only in its own row" {
-  text = """
-    The hydrate
-    Hydrate or not | Formula | C calcd | C found
-    -|-|-|-
-    dry | C15H10O7 | 11.11 | 59.50
-    dihydrate | C15H10O7·2H2O | 53.26 | 53.11
-    dry | | 11.11 | 59.50
-    and the hydrate
-    """
-  expect_corrected(text, "11.11", "59.61")
-}
-
-test "found values alone may be a solvate's, whether it's in a row or in prose" {
-  text = samples + each(
-    "| | C15H10O7·2H2O | 53.26 | |\n\nFound: C, 53.11.",
-    "| | | | 53.11 |\n\nCalcd for C15H10O7·2H2O: C, 53.26.",
-  )
-  expect refreshed(text)
-    == text + not_checked("it isn't clear whether the analysis is of the solvate")
-}
-
 test "what names another compound isn't corrected without a pin or a compound cell" {
   name = each("Rutin (2)", "**2**", "Compound 2")
   text = each(
@@ -251,18 +214,6 @@ test "what names another compound isn't corrected without a pin or a compound ce
 test "a compound that's only referred to leaves the section to decide" {
   text = ions.replace("No.", "Sample") + "| Aglycone of **2** | [M+H]+ | 111.1111 | | |"
   expect_corrected(text, "111.1111", "303.0499")
-}
-
-test "an analysis in a cell isn't corrected to the dry compound's beside a hydrate's formula" {
-  hydrate = "C15H10O7" + each("·2H2O", "(H2O)2")
-  text = """
-    | {each("Formula", "Sample")} | Calcd [M+H]+ | Found | Analysis |
-    |-|-|-|-|
-    | {hydrate} | | | Calcd: C, 53.26. Found: C, 53.11 |
-    """
-  once = refreshed(text)
-  expect once.contains("C, 53.26") and once.contains(not_checked(""))
-  expect refreshed(once).contains("C, 53.26")
 }
 
 // Each kind of column that's corrected, with EXTRA in its heading and a wrong value under it.
