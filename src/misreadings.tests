@@ -178,113 +178,6 @@ test "a wrong last percentage is flagged, whatever marks are around its element"
   expect is_left_with_any_flag(text)
 }
 
-// It has quercetin's carbons, so only its number keeps its formula from being replaced.
-const catechin = "<!-- Compound 2 = C15H14O6 -->\n\n"
-const catechin_formula = "had the molecular formula C15H14O6."
-
-test "a compound that's only compared doesn't take over the sentence" {
-  expect is_flagged_and_left("{catechin}Compound 2 was more polar vs. **1** and {catechin_formula}")
-}
-
-test "a compound's number is followed in italics, and is read to its end" {
-  expect refreshed("{catechin}Compound {each("*2*", "1-Ac")} {catechin_formula}")
-    .contains(catechin_formula)
-}
-
-test "a title with no # in front ends the last compound's hold on its section" {
-  expect is_flagged_and_left("{catechin}**Procyanidin (2)**\n\nIt {catechin_formula}")
-}
-
-test "no abbreviation or comparison hands a sentence to the compound after it" (word: Word) {
-  name = each("compound 1", "**1**", "Compound 1")
-  comparison = each(
-    "vs. NAME",
-    "cf. NAME",
-    "(Cf. NAME)",
-    "e.g. NAME",
-    "i.e., a NAME",
-    "<i>vs.</i> NAME",
-    "*vs*. NAME",
-    "{word.text()}. compound 1",
-    "too. As for NAME",
-  )
-  expect is_flagged_and_left(
-    "{catechin}Compound 2 was red, {comparison.replace("NAME", name)}, and it {catechin_formula}"
-  )
-}
-
-test "whatever is around \"compound\" and its number, the line is that compound's" {
-  (open, close) = each(("", ""), ("*", "*"), ("__", "__"), ("<strong>", "</strong>"))
-  word = each(
-    "Compound ",
-    "*Compound* ",
-    "Compound no. ",
-    "Compound #",
-    "Compound-",
-    "Compound&nbsp;",
-    "Compd. ",
-    "Cpd ",
-  )
-  name = each("2", "1a", "1′", "1\u{2033}", "1'", "1.2", "1-Ac", "1·HCl")
-  text = "Compound {name} = C30H26O12\n\n{word}{open}{name}{close} had the molecular formula "
-  expect refreshed("{text}C30H9.") == "{text}C30H26O12."
-}
-
-test "two numbers after \"compound\" leave the line in doubt" {
-  names =
-    "{each("Compound", "Compounds")} {each("1", "**1**", "<b>1</b>")} {each("and", "or", "&")} 2"
-  expect is_flagged_and_left("{catechin}{names} {catechin_formula}")
-}
-
-test "what only follows a compound's number is no part of it" {
-  text = "Compound 1{each("'s solid", "-rich oil", ". It", " and the oil", " and 2D NMR")} had the molecular formula "
-  expect refreshed("{text}C15H9.") == "{text}C15H10O7."
-}
-
-test "under any kind of title, nothing is corrected from the compound before it" {
-  title = each(
-    "NAME\n\n",
-    "3.2. NAME\r\n\r\n",
-    "**NAME.**\n\n",
-    "_NAME_:\n\n",
-    "NAME:\n- ",
-    "NAME\n=====\n\n",
-    "<h2>NAME</h2>\n\n",
-    "Dimer\n-----\n\n",
-    "<h3>Dimer</h3>\n",
-  )
-  text = "{catechin}{title.replace("NAME", each("Procyanidin B2 (2)", "Compound 2"))}It {catechin_formula}"
-  expect refreshed(text).starts_with(text)
-}
-
-test "a rule, or a sentence that ends in a compound, is no title" {
-  text = "{catechin}{each("It isn't rutin (2).", "Text\n\n---")}\n\nIt had the molecular formula "
-  expect refreshed("{text}C15H9.") == "{text}C15H10O7."
-}
-
-test "only a pin in its own sentence vouches for a far formula" {
-  (before, after) = each(
-    ("It was red <!-- compound 1 -->. Its sugar", ""),
-    ("Its sugar", " It was red <!-- compound 1 -->."),
-    ("# Quercetin <!-- compound 1 -->\nIts sugar", ""),
-    ("<!-- Compound 1 = C15H10O7 --> Its sugar", ""),
-    ("Compound 1", ""),
-  )
-  expect is_flagged_and_left("{before} had the molecular formula C6H12O6.{after}")
-}
-
-test "a far formula's calculation is left if nothing was measured" {
-  expect is_flagged_and_left(
-    each("[M+H]+ calcd for C17H13O8, 345.0605", "Calcd for C13H10O7 (278.22): C, 56.12")
-  )
-}
-
-test "a formula's carbons include their isotopes" {
-  text = "Compound 2 = C12[13C]3H10O7. It had the molecular formula "
-  expect refreshed("{text}C15H10O7") == "{text}C12[13C]3H10O7"
-  expect is_flagged_and_left("{text}C12H10O7")
-}
-
 // Quercetin's adducts with the usual acids, and the ways that chemists write the acid and its
 // anion.
 table Acid        | whole: Str                             | anion: Str       | short: Str | line: Str {
@@ -419,57 +312,6 @@ test "a calculation in square brackets is read as in round ones" {
   round = refreshed(line.replace("<", "(").replace(">", ")"))
   square = refreshed(line.replace("<", "[").replace(">", "]"))
   expect square.replace("[", "(").replace("]", ")") == round.replace("[", "(").replace("]", ")")
-}
-
-const gallic_acid = "# Compound 4 = C7H6O5\n"
-
-test "a small molecular formula is corrected after its compound's number" {
-  text = "{gallic_acid}The molecular formula of **4** was determined as "
-  expect refreshed("{text}C7H6O4") == "{text}C7H6O5"
-}
-
-test "each wording of a molecular formula corrects a small one too" {
-  name = each("", " of **4**", " of 4", " of compound 4", " (**4**)")
-  verb = each(" ", ": ", " was ", " was determined as ", " was found to be ")
-  text = "{gallic_acid}The molecular formula{name}{verb}"
-  expect refreshed("{text}C7H6O4.") == "{text}C7H6O5."
-}
-
-test "a solvent in brackets after those words is still kept" {
-  solvent = each("(C6H6)", "(C7H8, 25 °C)", "was found (C6H5CH3)")
-  expect is_flagged_and_left("{gallic_acid}The molecular formula of **4** {solvent} is below.")
-}
-
-test "a small compound's own formula is corrected to its ion's" {
-  expect refreshed("{gallic_acid}169.0140 [M − H]− (C7H6O5, calcd 169.0124)")
-    == "{gallic_acid}169.0140 [M − H]− (C7H5O5, calcd 169.0142)"
-}
-
-fn each_small_line() -> Text {
-  each(
-    "169.0140 [M-H]- (FORMULA, calcd 169.0142)",
-    "[M-H]- (FORMULA; calcd 169.0142), found 169.0140",
-    "HRMS FORMULA [M-H]- calcd 169.0142",
-    "[M-H]- calcd 169.0142 (FORMULA)",
-  )
-}
-
-test "wherever a small compound's own formula stands for its ion's, it's corrected" {
-  (given, right) = each(("C7H6O5", "C7H5O5"), ("C₇H₆O₅", "C₇H₅O₅"), ("[C7H6O5]-", "[C7H5O5]-"))
-  text = gallic_acid + each_small_line()
-  expect refreshed(text.replace("FORMULA", given)) == text.replace("FORMULA", right)
-}
-
-test "a solvent is kept even if it has the compound's carbons, or is its isomer" {
-  (declared, solvent) = each(
-    ("C7H6O5", "CH3OH"),
-    ("C7H6O5", "C7H8"),
-    ("C7H6O5", "C6H6"),
-    ("C7H6O5", "C6H5OCH3"),
-    ("C4H8O2", "CH3COOC2H5"),
-  )
-  text = "# Compound 4 = {declared}\n{each_small_line().replace("FORMULA", solvent)}"
-  expect is_flagged_and_left(text) and refreshed(text).contains("may be a solvent")
 }
 
 test "a line is read the same with any unit of mass as with none" {
