@@ -71,3 +71,37 @@ test "a δ doesn't mean shifts in a table of ions" {
   )
   expect refreshed(text) == text + not_checked(unread_table)
 }
+
+test "whatever a table's words and layout, its calculated and found values get a flag" {
+  first =
+    each("Calcd", "calc’d (%)", "**CALCULATED**", "*m/z*<sub>calc</sub>", "Theory", "Required")
+  second = each("Found", "Foundᵃ", "Obs.", "measured\u{a0}mass", "_Exptl_", "Expt (Δ ppm)")
+  layout = each(
+    "| Element | WORDS |\n|-|-|-|\n| C | 59.16 | 58.50 |",
+    "Table 2\r\n  |Element|WORDS|\r\n  | :-- | --: | :-: |\r\n  |C|59.16|58.50|\r\n",
+    "Element | WORDS\n--- | --- | ---\nC | 59.16 | 58.50",
+    "> | Element | WORDS |\n> |---|---|---|\n> | C | 59.16 | 58.50 |",
+    "+---+---+---+\n| Element | WORDS |\n+===+===+===+\n| C | 59.16 | 58.50 |\n+---+---+---+",
+    "  Element   WORDS\n  ------- ----- -----\n  Carbon   59.16 58.50",
+  )
+  text = layout.replace("WORDS", each("{first} | {second}", "{second} | {first}"))
+  expect refreshed(text) == text + not_checked(unread_table)
+}
+
+test "other tables, and other lines with those words, aren't flagged" {
+  text = each(
+    "| No. | Calcd | Yield |\n|-|-|-|\n| 1 | 2 | 3 |",
+    "| No. | Calcium | Foundation |\n|-|-|-|\n| 1 | 2 | 3 |",
+    "| δ (ppm) | Calcd | Found |\n|-|-|-|\n| 1 | 2 | 3 |",
+    "| No. | Note |\n|-|-|\n| 1 | calculated spectra match those observed |\n| 2 | - |",
+    "Calculated spectra | observed spectra\n-----",
+    "Calculated spectra match those observed.\n- - -",
+  )
+  expect refreshed(text) == text
+}
+
+test "a whole line in a flagged table's row is still corrected" {
+  text = "| Calcd | Found |\n|-|-|\n| [M+H]+ calcd THEORY | |"
+  expect refreshed(text.replace("THEORY", "330.0499"))
+    == text.replace("THEORY", "303.0499") + not_checked(unread_table)
+}
