@@ -18,6 +18,9 @@ pub const heading = "# Compound 1 = C15H10O7\n"
 // With this, a formula isn't kept just for being far from the compound's.
 pub const pin = "<!-- compound 1 --> "
 
+// This opens a table in compound 1's section.
+pub const ion_table = "Compound 2 = C24H26O6\n\n| No. | Ion | Calcd | Found | Note |\n|-|-|-|-|-|\n"
+
 // The reasons for "not checked" that several files expect.
 pub const unread_table = "a table's columns aren't read"
 pub const second_header = "start a new table at this second header"

@@ -1,4 +1,4 @@
-import ./helpers { not_checked, refreshed, unread_table }
+import ./helpers { ion_table, is_flagged_and_left, not_checked, refreshed, unread_table }
 
 // Returns each table's cells, with a semicolon between its lines.
 fn outline(text: Str) -> List<Text> {
@@ -104,4 +104,47 @@ test "a whole line in a flagged table's row is still corrected" {
   text = "| Calcd | Found |\n|-|-|\n| [M+H]+ calcd THEORY | |"
   expect refreshed(text.replace("THEORY", "330.0499"))
     == text.replace("THEORY", "303.0499") + not_checked(unread_table)
+}
+
+test "a table with a neutral mass, a role twice or no ion isn't read" {
+  (heading, cell) = each(
+    ("Found MW | Ion", "[M+H]+"),
+    ("Found, *neutral* | Ion", "[M+H]+"),
+    ("Found weight | Ion", "[M+H]+"),
+    ("Found | Ion | Theory", "[M+H]+ | 1.0"),
+    ("Found | Ion | Fragment", "[M+H]+ | [M]+"),
+    ("Found | Ion | C found", "[M+H]+ | 59.50"),
+    ("Found | Ion", "protonated"),
+  )
+  text = "| Calcd | {heading} |\n|-|-|-|\n| 111.1111 | 303.0502 | {cell} |"
+  expect is_flagged_and_left(text, unread_table)
+}
+
+test "shifts, and an element's role twice, aren't read as percentages" {
+  (header, flag) = each(
+    ("δC calcd | δC found", ""),
+    ("Calcd ¹³C | Found ¹³C", not_checked(unread_table)),
+    ("Calcd (C) | Found (C) | Theory (C)", not_checked(unread_table)),
+  )
+  text = "| {header} |\n|-|-|\n| 46.8 | 47.1 |"
+  expect refreshed(text) == text + flag
+}
+
+test "in a table that's flagged as unread, a whole line is about its row's compound" {
+  column = each("Fragment formula", "Expected RT", "Found again")
+  (rows, is_known) = each(
+    ("| 2 |", true),
+    ("| **2** |", true),
+    ("| 2 | | | | | |\n| |", true),
+    ("| Mangostin |", false),
+  )
+  text = ion_table.replace("Note", "{column} | Note")
+    + "{rows} [M+H]+ | | | | Red. [M+Na]+ calcd 111.1111 |\n[M+H]+ calcd 222.2222"
+  right = text.replace("222.2222", "303.0499")
+  expect refreshed(text)
+    == if is_known {
+      right.replace("111.1111", "433.1622") + not_checked(unread_table)
+    } else {
+      right + not_checked(unread_table) + not_checked("compound Mangostin isn't declared")
+    }
 }
