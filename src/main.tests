@@ -19,6 +19,49 @@ fn with_tool(scene: fn()) {
   scenarios.run(main, autostart: false, files: [("paper", wrong), ("table", mass_table)], scene)
 }
 
+table Compound  | number: Int | title: Str       | formula: Str {
+  quercetin     | 1           | "Quercetin"      | "C15H10O7"
+  kaempferol    | 2           | "Kaempferol"     | "C15H10O6"
+  mangostin     | 2           | "Mangostin"      | "C24H26O6"
+  procyanidin   | 2           | "Procyanidin B2" | "C30H26O12"
+  isoquercitrin | 3           | "Isoquercitrin"  | "C21H20O12"
+  gallic_acid   | 4           | "Gallic acid"    | "C7H6O5"
+}
+
+// Declares quercetin and the others, one on each line, and opens a compound's section.
+fn opening(others: List<Compound>, section: Compound? = :quercetin) -> Text {
+  declared = ([Compound.quercetin] + others)
+    .map(one => "<!-- Compound {one.number} = {one.formula} -->\n")
+    .join("")
+  subject = section else return "{declared}\n"
+  "{declared}\n## {subject.title} ({subject.number})\n\n"
+}
+
+// Runs the command on a manuscript, and checks its report and its exit code, and that it saves just
+// the corrections that it says it made.
+fn expect_run(text: Str, report: Str, exit_code: u8, options: Str = "") {
+  write_file("paper", text)
+  expect run_command("paper -m table{options}") == CommandResult { exit_code, stdout: "{report}\n" }
+  expect read_file("paper") == as_reported(text, report)
+}
+
+// Makes each correction at the last match in its line, since a measurement may be spelled the same.
+fn as_reported(text: Str, report: Str) -> Text {
+  var lines = text.split('\n').map(line => "{line}")
+  for item in report.lines() {
+    [place, action, change] = item.split_text(": ") else continue
+    if not action.starts_with("corrected ") { continue }
+    (before, some(after)) = change.cut_text(" -> ") else panic("a correction has an arrow")
+    number = place.trim_prefix("paper:").to_int() else panic("a correction has its line")
+    (head, some(tail)) = lines[number - 1].cut_last_text(before) else panic("it's in that line")
+    lines[number - 1] = "{head}{after}{tail}"
+  }
+
+  lines.join("\n")
+}
+
+// The command, its options and its files.
+
 test "the manuscript is corrected in place, once" with scenarios {
   with_tool(() => {
     stdout = """
@@ -58,29 +101,40 @@ test "the options set the tolerance, the other ions and the electrons" with scen
   })
 }
 
-test "the manuscript, the report and the exit code are the model's" (drawn: Paper) with scenarios {
-  with_tool(
-    () => for is_check in [true, false] {
-      expected = drawn.expected(is_check)
-      write_file("paper", expected.draft)
-      run = run_command("paper -m table{drawn.arguments()}{if is_check { " --check" } else { "" }}")
-      expect run.stdout == expected.report
-      expect read_file("paper") == if is_check { expected.draft } else { expected.revised }
+test "each tolerance applies to its own kind of measurement" with scenarios {
+  text = opening([:kaempferol]) + """
+    HRESIMS m/z 303.0505 [M+H]+ (calcd for C15H11O7, 303.0499).
 
-      is_done = expected.flags == 0 and read_file("paper") == expected.revised
-      expect run.exit_code == if is_done and not expected.draft.is_empty() { 0 } else { 1 }
-    }
-  )
+    HRESIMS m/z 303.0506 [M+H]+ (calcd for C15H11O7, 303.0499).
+
+    ESIMS m/z 303.2 [M+H]+, 325.3 [M+Na]+.
+
+    Anal. Calcd for C15H10O7: C, 59.61; H, 3.34. Found: C, 59.32; H, 3.64.
+    """
+  report = """
+    paper:8: FLAG: found 303.0506 is 2.2 ppm above 303.0499 for [M+H]+; no other listed ion fits
+    paper:10: FLAG: found 325.3 is 0.27 above 325.03 for [M+Na]+; no other listed ion fits
+    paper:12: FLAG: found H 3.64 is 0.305 points above 3.335
+    5 entries, 0 corrections, 3 flags
+    """
+  with_tool(() => expect_run(text, report, 1, " --ppm 2 --low-resolution 0.2 --percent 0.3"))
 }
 
-test "in any order of columns, tables come out as the model's do" (drawn: Tabled) with scenarios {
-  with_tool(() => {
-    expected = drawn.expected()
-    write_file("paper", expected.draft)
-    expect run_command("paper -m table{drawn.paper.arguments()}").stdout == expected.report
-    expect read_file("paper") == expected.revised
-    expect run_command("paper -m table{drawn.paper.arguments()}").stdout.contains(" 0 corrections")
-  })
+test "--ignore-electrons applies to lines, rows and their errors" with scenarios {
+  text = opening([:kaempferol]) + """
+    HRESIMS m/z 303.0502 [M+H]+ (calcd for C15H11O7, 303.0499).
+
+    | No. | Ion | Calcd | Found | Error (ppm) |
+    |-|-|-|-|-|
+    | 2 | [M-H]- | 285.0405 | 285.0402 | -1.1 |
+    """
+  report = """
+    paper:6: corrected m/z of [M+H]+: 303.0499 -> 303.0505
+    paper:10: corrected m/z of [M-H]-: 285.0405 -> 285.0399
+    paper:10: corrected error in ppm: -1.1 -> 1.1
+    2 entries, 3 corrections, 0 flags
+    """
+  with_tool(() => expect_run(text, report, 0, " --ignore-electrons"))
 }
 
 test "a manuscript with nothing to check doesn't pass" with scenarios {
@@ -89,6 +143,11 @@ test "a manuscript with nothing to check doesn't pass" with scenarios {
     expect run_command("paper -m table")
       == CommandResult { exit_code: 1, stdout: "0 entries, 0 corrections, 0 flags\n" }
   })
+}
+
+test "a manuscript with only declarations and prose doesn't pass" with scenarios {
+  text = opening([:kaempferol]) + "It was a yellow powder, from CH3OH.\n"
+  with_tool(() => expect_run(text, "0 entries, 0 corrections, 0 flags", 1))
 }
 
 test "bad input stops the run before anything is written" with scenarios {
@@ -144,46 +203,34 @@ test "the example keeps its flag after it's corrected" with scenarios {
   })
 }
 
-table Compound  | number: Int | title: Str       | formula: Str {
-  quercetin     | 1           | "Quercetin"      | "C15H10O7"
-  kaempferol    | 2           | "Kaempferol"     | "C15H10O6"
-  mangostin     | 2           | "Mangostin"      | "C24H26O6"
-  procyanidin   | 2           | "Procyanidin B2" | "C30H26O12"
-  isoquercitrin | 3           | "Isoquercitrin"  | "C21H20O12"
-  gallic_acid   | 4           | "Gallic acid"    | "C7H6O5"
+// Whole papers, compared with the exact model.
+
+test "the manuscript, the report and the exit code are the model's" (drawn: Paper) with scenarios {
+  with_tool(
+    () => for is_check in [true, false] {
+      expected = drawn.expected(is_check)
+      write_file("paper", expected.draft)
+      run = run_command("paper -m table{drawn.arguments()}{if is_check { " --check" } else { "" }}")
+      expect run.stdout == expected.report
+      expect read_file("paper") == if is_check { expected.draft } else { expected.revised }
+
+      is_done = expected.flags == 0 and read_file("paper") == expected.revised
+      expect run.exit_code == if is_done and not expected.draft.is_empty() { 0 } else { 1 }
+    }
+  )
 }
 
-// Declares quercetin and the others, one on each line, and opens a compound's section.
-fn opening(others: List<Compound>, section: Compound? = :quercetin) -> Text {
-  declared = ([Compound.quercetin] + others)
-    .map(one => "<!-- Compound {one.number} = {one.formula} -->\n")
-    .join("")
-  subject = section else return "{declared}\n"
-  "{declared}\n## {subject.title} ({subject.number})\n\n"
+test "in any order of columns, tables come out as the model's do" (drawn: Tabled) with scenarios {
+  with_tool(() => {
+    expected = drawn.expected()
+    write_file("paper", expected.draft)
+    expect run_command("paper -m table{drawn.paper.arguments()}").stdout == expected.report
+    expect read_file("paper") == expected.revised
+    expect run_command("paper -m table{drawn.paper.arguments()}").stdout.contains(" 0 corrections")
+  })
 }
 
-// Runs the command on a manuscript, and checks its report and its exit code, and that it saves just
-// the corrections that it says it made.
-fn expect_run(text: Str, report: Str, exit_code: u8, options: Str = "") {
-  write_file("paper", text)
-  expect run_command("paper -m table{options}") == CommandResult { exit_code, stdout: "{report}\n" }
-  expect read_file("paper") == as_reported(text, report)
-}
-
-// Makes each correction at the last match in its line, since a measurement may be spelled the same.
-fn as_reported(text: Str, report: Str) -> Text {
-  var lines = text.split('\n').map(line => "{line}")
-  for item in report.lines() {
-    [place, action, change] = item.split_text(": ") else continue
-    if not action.starts_with("corrected ") { continue }
-    (before, some(after)) = change.cut_text(" -> ") else panic("a correction has an arrow")
-    number = place.trim_prefix("paper:").to_int() else panic("a correction has its line")
-    (head, some(tail)) = lines[number - 1].cut_last_text(before) else panic("it's in that line")
-    lines[number - 1] = "{head}{after}{tail}"
-  }
-
-  lines.join("\n")
-}
+// Which compound a line is about.
 
 test "a name that ends in a digit keeps its own formula" with scenarios {
   text = opening([:procyanidin], section: none) + """
@@ -228,60 +275,6 @@ test "a second name leaves a line in doubt, and an intensity or an uncertainty d
     paper:6: FLAG: not checked: {either_compound}
     paper:8: corrected m/z of [M]+: 302.0241 -> 302.0421
     4 entries, 1 correction, 1 flag
-    """
-  with_tool(() => expect_run(text, report, 1))
-}
-
-test "an analysis in pairs is checked" with scenarios {
-  text = opening([:procyanidin])
-    + "Anal. Calcd (found) for C15H10O7: C, 59.61 (58.50); H, 3.34 (3.40).\n"
-  report = """
-    paper:6: FLAG: found C 58.50 is 1.110 points below 59.610
-    1 entry, 0 corrections, 1 flag
-    """
-  with_tool(() => expect_run(text, report, 1))
-}
-
-test "the words give the order of each pair" with scenarios {
-  text = opening([:procyanidin]) + """
-    Anal. Found (calcd) for C15H12O7·2H2O: C, 53.11 (53.62); H, 4.20 (4.17).
-
-    Anal. calcd/found: C, 59.16/59.50; H, 3.34/3.40.
-
-    Anal. found/calcd for C15H10O7: C, 59.50/59.61; H, 3.40/3.43.
-    """
-  report = """
-    paper:6: would correct formula: C15H12O7 -> C15H10O7
-    paper:6: would correct percentage of C: 53.62 -> 53.26
-    paper:8: would correct percentage of C: 59.16 -> 59.61
-    paper:10: would correct percentage of H: 3.43 -> 3.34
-    3 entries, 4 corrections, 0 flags
-    """
-  with_tool(() => expect_run(text, report, 1, " --check"))
-}
-
-test "two ions that share a bracket keep its values" with scenarios {
-  text = opening([:procyanidin])
-    + "HRESIMS m/z 303.0502 [M + H]+ and 325.0321 [M + Na]+ "
-    + "(calcd for C15H11O7, 303.0499 and C15H10O7Na, 325.0319).\n"
-  report = """
-    paper:6: FLAG: not checked: {shared_calculation}
-    3 entries, 0 corrections, 1 flag
-    """
-  with_tool(() => expect_run(text, report, 1))
-}
-
-test "ions that share a bracket are still compared, and an error is no second mass" with scenarios {
-  text = opening([:procyanidin]) + """
-    HRESIMS m/z 303.0502 [M + H]+, 325.0391 [M + Na]+ (calcd 303.0499 and 325.0319, respectively).
-
-    HRESIMS m/z 303.0502 [M + H]+, 325.0321 [M + Na]+ (calcd for C15H10O7Na, 325.0391, Δ 0.7 ppm).
-    """
-  report = """
-    paper:6: FLAG: found 325.0391 is 22.2 ppm above 325.0319 for [M + Na]+; no other listed ion fits
-    paper:6: FLAG: not checked: {shared_calculation}
-    paper:8: corrected m/z of [M + Na]+: 325.0391 -> 325.0319
-    5 entries, 1 correction, 2 flags
     """
   with_tool(() => expect_run(text, report, 1))
 }
@@ -333,6 +326,54 @@ test "a formula is corrected if it's near, pinned, or has measurements that fit"
   with_tool(() => expect_run(text, report, 0))
 }
 
+// Formulas, labels and mass lines.
+
+test "nested brackets, isotopes and each kind of subscript are read" with scenarios {
+  text = """
+    <!-- Compound 3 = CH3[(CH2)7]2COOH -->
+    <!-- Compound 4 = C15H7D3O7 -->
+
+    Compound 3: HRESIMS m/z 535.4699 [2M+Na]+ (calcd for C₃₂H₆₄O₄, 535.4679).
+
+    Compound 3 had the molecular formula C<sub>16</sub>H<sub>34</sub>O<sub>2</sub>.
+
+    Compound 4: HRESIMS m/z 306.0690 [M+H]+ (calcd for C~15~H~11~O~7~, 303.0499).
+    """
+  report = """
+    paper:4: corrected formula of [2M+Na]+: C₃₂H₆₄O₄ -> C₃₂H₆₄NaO₄
+    paper:4: corrected m/z of [2M+Na]+: 535.4679 -> 535.4697
+    paper:6: corrected formula: C<sub>16</sub>H<sub>34</sub>O<sub>2</sub> -> C<sub>16</sub>H<sub>32</sub>O<sub>2</sub>
+    paper:8: corrected formula of [M+H]+: C~15~H~11~O~7~ -> C~15~H~8~D~3~O~7~
+    paper:8: corrected m/z of [M+H]+: 303.0499 -> 306.0688
+    3 entries, 5 corrections, 0 flags
+    """
+  with_tool(() => expect_run(text, report, 0))
+}
+
+test "an impossible label, a missing mass and a second declaration are flagged" with scenarios {
+  text = opening([:kaempferol]) + """
+    HRMS [M+H-NH3]+ calcd 286.0234, found 286.0236.
+
+    HRMS [M+K]+ calcd 341.0085, found 341.0060.
+
+    <!-- Compound 2 = C15H12O6 -->
+
+    Compound 2: HRMS [M+H]+ calcd 287.0505, found 287.0552.
+    """
+  report = """
+    paper:6: FLAG: not checked: the label takes away more N than there is
+    paper:8: FLAG: not checked: the table has no mass for K
+    paper:10: FLAG: compound 2 is declared as both C15H10O6 and C15H12O6
+    paper:12: FLAG: not checked: the declaration of compound 2 is in doubt
+    3 entries, 0 corrections, 4 flags
+    """
+  with_tool(() => {
+    rows = helpers.masses_csv.utf8_lossy()
+    write_file("table", rows.lines().filter(row => not row.starts_with("K,")).join("\n"))
+    expect_run(text, report, 1)
+  })
+}
+
 test "an acetate adduct keeps its oxygen, and a label that needs a guess isn't read"
     with scenarios {
   text = opening([:gallic_acid]) + """
@@ -355,45 +396,28 @@ test "an acetate adduct keeps its oxygen, and a label that needs a guess isn't r
   with_tool(() => expect_run(text, report, 1))
 }
 
-test "a hydrate with no dot is flagged and left" with scenarios {
-  text = opening([:gallic_acid]) + """
-    Anal. Calcd for C15H10O7(H2O)2: C, 53.26; H, 4.17. Found: C, 53.11; H, 4.20.
-
-    Anal. for the dihydrate, calcd C, 53.26; H, 4.17. Found: C, 53.11; H, 4.20.
-
-    The dihydrate gave Anal. Calcd for C15H10O7·2H2O: C, 53.62; H, 4.17. Found: C, 53.11; H, 4.20.
-
-    Freed of carbohydrate, it gave Anal. Calcd for C15H10O7: C, 59.16; H, 3.34. Found: C, 59.50; H, 3.40.
-    """
+test "two ions that share a bracket keep its values" with scenarios {
+  text = opening([:procyanidin])
+    + "HRESIMS m/z 303.0502 [M + H]+ and 325.0321 [M + Na]+ "
+    + "(calcd for C15H11O7, 303.0499 and C15H10O7Na, 325.0319).\n"
   report = """
-    paper:6: FLAG: not checked: {undotted_hydrate}
-    paper:8: FLAG: not checked: {undotted_hydrate}
-    paper:10: corrected percentage of C: 53.62 -> 53.26
-    paper:12: corrected percentage of C: 59.16 -> 59.61
-    4 entries, 2 corrections, 2 flags
+    paper:6: FLAG: not checked: {shared_calculation}
+    3 entries, 0 corrections, 1 flag
     """
   with_tool(() => expect_run(text, report, 1))
 }
 
-test "a table of calculated and found values is flagged, unless they're shifts" with scenarios {
-  text = opening([:gallic_acid]) + """
-    | Element | Calcd | Found |
-    |-|-|-|
-    | C | 59.16 | 58.50 |
-    | H | 3.34 | 3.40 |
+test "ions that share a bracket are still compared, and an error is no second mass" with scenarios {
+  text = opening([:procyanidin]) + """
+    HRESIMS m/z 303.0502 [M + H]+, 325.0391 [M + Na]+ (calcd 303.0499 and 325.0319, respectively).
 
-    | No. | Formula | Calculated mass | Observed mass |
-    |-|-|-|-|
-    | 1 | C15H10O6 | 303.0949 | 303.0902 |
-
-    | Position | δC calcd | δC found |
-    |-|-|-|
-    | 2 | 146.8 | 147.1 |
+    HRESIMS m/z 303.0502 [M + H]+, 325.0321 [M + Na]+ (calcd for C15H10O7Na, 325.0391, Δ 0.7 ppm).
     """
   report = """
-    paper:6: FLAG: not checked: {unread_table}
-    paper:11: FLAG: not checked: {unread_table}
-    2 entries, 0 corrections, 2 flags
+    paper:6: FLAG: found 325.0391 is 22.2 ppm above 325.0319 for [M + Na]+; no other listed ion fits
+    paper:6: FLAG: not checked: {shared_calculation}
+    paper:8: corrected m/z of [M + Na]+: 325.0391 -> 325.0319
+    5 entries, 1 correction, 2 flags
     """
   with_tool(() => expect_run(text, report, 1))
 }
@@ -442,63 +466,163 @@ test "a unit or a small compound doesn't stop a correction, and a solvent does" 
   with_tool(() => expect_run(text, report, 1))
 }
 
-test "a salt's hydrate, and tables that can't be read, are flagged" with scenarios {
-  text = opening([:mangostin, :isoquercitrin]) + """
-    The dihydrate gave Anal. Calcd for C15H10O7·HCl: C, 48.08; H, 4.03. Found: C, 48.00; H, 4.10.
+test "an abbreviation's full stop hides no measurement and no calculation" with scenarios {
+  text = opening([:kaempferol]) + """
+    HRMS [M+H]+ calcd. 303.0499, expt. 303.0902.
 
-    | Value | Carbon | Hydrogen |
-    |-|-|-|
-    | Calcd | 59.16 | 3.34 |
-    | Found | 58.50 | 3.40 |
+    HRMS [M+H]+ calcd. 303.0949, meas 303.0502.
 
-    | No. | Ion | Calcd neutral mass | Found |
-    |-|-|-|-|
-    | 1 | [M+H]+ | 302.04 | 303.05 |
+    HRMS [M+H]+ calcd. 303.0499, det. 303.0902.
 
-    | No. | Ion | Calcd | Found | Found again |
-    |-|-|-|-|-|
-    | 1 | [M+H]+ | 303.09 | 303.05 | 303.06 |
+    HRMS [M+H]+ 303.0499 (theor.), 303.0902 (found).
 
-    | No. | δC calcd | δC found |
-    |-|-|-|
-    | 2 | 46.8 | 47.1 |
+    HRMS m/z 303.0502 [M+H]+ (cal. for C15H11O6, 303.0949).
     """
   report = """
-    paper:7: FLAG: not checked: {undotted_hydrate}
-    paper:9: FLAG: not checked: {unread_table}
-    paper:14: FLAG: not checked: {unread_table}
-    paper:16: FLAG: not checked: an ion's label and its mass have to be side by side
-    paper:18: FLAG: not checked: {unread_table}
-    paper:20: FLAG: not checked: an ion's label and its mass have to be side by side
-    6 entries, 0 corrections, 6 flags
+    paper:6: FLAG: found 303.0902 is 132.9 ppm above 303.0499 for [M+H]+; no other listed ion fits
+    paper:8: corrected m/z of [M+H]+: 303.0949 -> 303.0499
+    paper:10: FLAG: not checked: 303.0902 has no ion label beside it
+    paper:12: FLAG: not checked: 303.0902 has no ion label beside it
+    paper:14: FLAG: not checked: 303.0949 has no ion label beside it
+    8 entries, 1 correction, 4 flags
     """
   with_tool(() => expect_run(text, report, 1))
 }
 
-test "a row that can't be read has one flag, and the others are checked" with scenarios {
-  text = opening([:mangostin, :isoquercitrin]) + """
-    | No. | Ion | Calcd | Found |
-    |-|-|-|-|
-    | 1 | [M+H]+ | 303.0949 | 303,0502 |
-    | 1 | | 325.0391 | 325.0321 |
-    | Mangostin | [M+H]+ | 411.1802 | 411.1805 |
-    | | [M+Na]+ | 433.1622 | 433.1625 |
-    | 9 | [M+H]+ | 303.0949 | 303.0502 |
-    | 1 | [M+H]+ | 303.0502 |
-    | 2 | [M+H]+ | 411.1820 | 411.1805 |
+test "a number with a space or a letter in it can't be read" with scenarios {
+  text = opening([:kaempferol]) + """
+    HRMS [M+H]+ calcd 303.0499, found 303. 9902.
+
+    HRMS [M+H]+ calcd 303.0499, found 303.O902.
+
+    ESIMS [M+H]+ calcd 303.0, found 303. 1H NMR data are in the table.
     """
   report = """
-    paper:9: FLAG: not checked: this row's "Found" cell can't be read
-    paper:10: FLAG: not checked: this row's "Ion" cell can't be read
-    paper:11: FLAG: not checked: this row's "No." cell can't be read
-    paper:12: FLAG: not checked: this row's "No." cell can't be read
-    paper:13: FLAG: not checked: compound 9 isn't declared
-    paper:14: FLAG: not checked: this row's cells don't match the header
-    paper:15: corrected m/z of [M+H]+: 411.1820 -> 411.1802
-    7 entries, 1 correction, 6 flags
+    paper:6: FLAG: not checked: the number 303. 9902 can't be read
+    paper:8: FLAG: not checked: the number 303.O902 can't be read
+    3 entries, 0 corrections, 2 flags
     """
   with_tool(() => expect_run(text, report, 1))
 }
+
+// Doubts about a value after "calcd".
+
+test "a measurement that comes before its words is flagged and left" with scenarios {
+  text = opening([:kaempferol]) + """
+    HRMS m/z 303.0499 calcd for C15H11O7 [M+H]+, 303.0902 by experiment.
+
+    HRMS m/z 303.0499 [M + H]+ calcd for C15H11O7; 303.0502 was recorded.
+
+    Anal. C, 59.61; H, 3.34 calcd for C15H10O7; C, 59.50; H, 3.40 by experiment.
+    """
+  report = """
+    paper:6: FLAG: not checked: 303.0902 may not be a calculated m/z of [M+H]+, which would be 303.0499
+    paper:8: FLAG: not checked: 303.0502 may not be a calculated m/z of [M + H]+, which would be 303.0499
+    paper:10: FLAG: not checked: 59.50 may not be a calculated percentage of C, which would be 59.61
+    3 entries, 0 corrections, 3 flags
+    """
+  with_tool(() => expect_run(text, report, 1))
+}
+
+test "an error, a formula or what's past the clause doesn't stop a correction" with scenarios {
+  text = opening([:kaempferol]) + """
+    The ion at m/z 303.0502 [M+H]+ (calcd 303.0949 for C15H11O7) gave its formula.
+
+    HRMS m/z 303.0502 [M+H]+ (calcd for C15H11O7, 303.0949 Da, error 1.0 ppm).
+
+    HRMS m/z 303.0502, calcd 303.0949 for C15H11O7 [M+H]+.
+
+    HRMS m/z 303.0502 [M+H]+, calcd for C15H11O7 303.0949; for NMR data see the table.
+
+    HRMS found 303.0502 [M+H]+, calcd 303.0949 by summation.
+    """
+  report = """
+    paper:6: corrected m/z of [M+H]+: 303.0949 -> 303.0499
+    paper:8: corrected m/z of [M+H]+: 303.0949 -> 303.0499
+    paper:10: corrected m/z of [M+H]+: 303.0949 -> 303.0499
+    paper:12: corrected m/z of [M+H]+: 303.0949 -> 303.0499
+    paper:14: corrected m/z of [M+H]+: 303.0949 -> 303.0499
+    5 entries, 5 corrections, 0 flags
+    """
+  with_tool(() => expect_run(text, report, 0))
+}
+
+test "what settles a doubt depends on where the words after a value stand" with scenarios {
+  text = opening([:kaempferol]) + """
+    HRMS found 303.0502 [M+H]+, calcd 302.0421 by summation.
+
+    HRMS found 303.0502 [M+H]+, calcd 330.0499 by summation.
+
+    HRMS found 303.0502 [M+H]+, calcd 330.0499, by summation.
+
+    HRMS m/z 303.0502 [M+H]+, calcd 302.0421, by summation.
+
+    HRMS [M+H]+ calcd 303.0502 was determined.
+
+    HRMS [M+H]+ calcd 303.0499 by summation.
+    """
+  report = """
+    paper:6: corrected m/z of [M+H]+: 302.0421 -> 303.0499
+    paper:8: FLAG: not checked: 330.0499 may not be a calculated m/z of [M+H]+, which would be 303.0499
+    paper:10: corrected m/z of [M+H]+: 330.0499 -> 303.0499
+    paper:12: FLAG: not checked: 302.0421 may not be a calculated m/z of [M+H]+, which would be 303.0499
+    paper:14: FLAG: not checked: 303.0502 may not be a calculated m/z of [M+H]+, which would be 303.0499
+    6 entries, 2 corrections, 3 flags
+    """
+  with_tool(() => expect_run(text, report, 1))
+}
+
+// Analyses and hydrates.
+
+test "an analysis in pairs is checked" with scenarios {
+  text = opening([:procyanidin])
+    + "Anal. Calcd (found) for C15H10O7: C, 59.61 (58.50); H, 3.34 (3.40).\n"
+  report = """
+    paper:6: FLAG: found C 58.50 is 1.110 points below 59.610
+    1 entry, 0 corrections, 1 flag
+    """
+  with_tool(() => expect_run(text, report, 1))
+}
+
+test "the words give the order of each pair" with scenarios {
+  text = opening([:procyanidin]) + """
+    Anal. Found (calcd) for C15H12O7·2H2O: C, 53.11 (53.62); H, 4.20 (4.17).
+
+    Anal. calcd/found: C, 59.16/59.50; H, 3.34/3.40.
+
+    Anal. found/calcd for C15H10O7: C, 59.50/59.61; H, 3.40/3.43.
+    """
+  report = """
+    paper:6: would correct formula: C15H12O7 -> C15H10O7
+    paper:6: would correct percentage of C: 53.62 -> 53.26
+    paper:8: would correct percentage of C: 59.16 -> 59.61
+    paper:10: would correct percentage of H: 3.43 -> 3.34
+    3 entries, 4 corrections, 0 flags
+    """
+  with_tool(() => expect_run(text, report, 1, " --check"))
+}
+
+test "a hydrate with no dot is flagged and left" with scenarios {
+  text = opening([:gallic_acid]) + """
+    Anal. Calcd for C15H10O7(H2O)2: C, 53.26; H, 4.17. Found: C, 53.11; H, 4.20.
+
+    Anal. for the dihydrate, calcd C, 53.26; H, 4.17. Found: C, 53.11; H, 4.20.
+
+    The dihydrate gave Anal. Calcd for C15H10O7·2H2O: C, 53.62; H, 4.17. Found: C, 53.11; H, 4.20.
+
+    Freed of carbohydrate, it gave Anal. Calcd for C15H10O7: C, 59.16; H, 3.34. Found: C, 59.50; H, 3.40.
+    """
+  report = """
+    paper:6: FLAG: not checked: {undotted_hydrate}
+    paper:8: FLAG: not checked: {undotted_hydrate}
+    paper:10: corrected percentage of C: 53.62 -> 53.26
+    paper:12: corrected percentage of C: 59.16 -> 59.61
+    4 entries, 2 corrections, 2 flags
+    """
+  with_tool(() => expect_run(text, report, 1))
+}
+
+// Tables that are read.
 
 test "a table of masses is corrected row by row" with scenarios {
   text = opening([:mangostin, :isoquercitrin]) + """
@@ -595,6 +719,31 @@ test "a table of percentages is corrected, in columns or in pairs" with scenario
   with_tool(() => expect_run(text, report, 1))
 }
 
+test "a row that can't be read has one flag, and the others are checked" with scenarios {
+  text = opening([:mangostin, :isoquercitrin]) + """
+    | No. | Ion | Calcd | Found |
+    |-|-|-|-|
+    | 1 | [M+H]+ | 303.0949 | 303,0502 |
+    | 1 | | 325.0391 | 325.0321 |
+    | Mangostin | [M+H]+ | 411.1802 | 411.1805 |
+    | | [M+Na]+ | 433.1622 | 433.1625 |
+    | 9 | [M+H]+ | 303.0949 | 303.0502 |
+    | 1 | [M+H]+ | 303.0502 |
+    | 2 | [M+H]+ | 411.1820 | 411.1805 |
+    """
+  report = """
+    paper:9: FLAG: not checked: this row's "Found" cell can't be read
+    paper:10: FLAG: not checked: this row's "Ion" cell can't be read
+    paper:11: FLAG: not checked: this row's "No." cell can't be read
+    paper:12: FLAG: not checked: this row's "No." cell can't be read
+    paper:13: FLAG: not checked: compound 9 isn't declared
+    paper:14: FLAG: not checked: this row's cells don't match the header
+    paper:15: corrected m/z of [M+H]+: 411.1820 -> 411.1802
+    7 entries, 1 correction, 6 flags
+    """
+  with_tool(() => expect_run(text, report, 1))
+}
+
 test "an error is recalculated with its mass, if the measurement fits" with scenarios {
   text = opening([:mangostin, :isoquercitrin]) + """
     | No. | Ion | Calcd | Found | δ (ppm) |
@@ -648,6 +797,168 @@ test "only a ppm column that's headed as an error is recalculated" with scenario
     """
   with_tool(() => expect_run(text, report, 0))
 }
+
+test "a shift or a spread in ppm is kept, and a mass error is recalculated" with scenarios {
+  text = opening([:kaempferol]) + """
+    | Compound | Ion | Calcd | Found | Chemical shifts δ (ppm) |
+    |-|-|-|-|-|
+    | 1 | [M+H]+ | 303.0949 | 303.0502 | 12.48 |
+
+    | Compound | Ion | Calcd | Found | δ 5-OH (ppm) | Standard deviation (ppm) |
+    |-|-|-|-|-|-|
+    | 1 | [M+H]+ | 303.0949 | 303.0502 | 12.48 | 0.4 |
+
+    | Compound | Proposed formula | Ion | Theoretical exact mass (m/z) | Found | Mass error (ppm) |
+    |-|-|-|-|-|-|
+    | 1 | C15H10O6 | [M+H]+ | 303.0949 | 303.0502 | -147.5 |
+    """
+  report = """
+    paper:8: corrected m/z of [M+H]+: 303.0949 -> 303.0499
+    paper:12: corrected m/z of [M+H]+: 303.0949 -> 303.0499
+    paper:16: corrected formula: C15H10O6 -> C15H10O7
+    paper:16: corrected m/z of [M+H]+: 303.0949 -> 303.0499
+    paper:16: corrected error in ppm: -147.5 -> 1.0
+    3 entries, 5 corrections, 0 flags
+    """
+  with_tool(() => expect_run(text, report, 0))
+}
+
+test "a second header and the rows under it are one entry, which is left" with scenarios {
+  text = opening([:kaempferol]) + """
+    | Compound | Ion | Calcd | Found |
+    |-|-|-|-|
+    | 1 | [M+H]+ | 303.0949 | 303.0502 |
+    | Compound | Ion | Found | Calcd |
+    | 2 | [M+H]+ | 287.0552 | 287.0550 |
+    | 2 | [M+Na]+ | 309.0372 | 309.0370 |
+
+    | Compound | Calcd [M+H]+ | Found |
+    |-|-|-|
+    | 1 | 303.0499 | 303.0502 |
+    | Compound | Calcd [M+Na]+ | Found |
+    | 2 | 309.0370 | 309.0372 |
+
+    | Compound | Ion | Calcd | Found |
+    |-|-|-|-|
+    | 1 | [M+H]+ | 303.0499 | 303.0502 |
+    | Compound | Ion | Found | Calcd |
+    |-|-|-|-|
+    | 2 | [M+H]+ | 287.0552 | 287.0505 |
+    """
+  report = """
+    paper:8: corrected m/z of [M+H]+: 303.0949 -> 303.0499
+    paper:9: FLAG: not checked: {second_header}
+    paper:16: FLAG: not checked: {second_header}
+    paper:24: corrected m/z of [M+H]+: 287.0505 -> 287.0550
+    6 entries, 2 corrections, 2 flags
+    """
+  with_tool(() => expect_run(text, report, 1))
+}
+
+// Tables that aren't read.
+
+test "a table of calculated and found values is flagged, unless they're shifts" with scenarios {
+  text = opening([:gallic_acid]) + """
+    | Element | Calcd | Found |
+    |-|-|-|
+    | C | 59.16 | 58.50 |
+    | H | 3.34 | 3.40 |
+
+    | No. | Formula | Calculated mass | Observed mass |
+    |-|-|-|-|
+    | 1 | C15H10O6 | 303.0949 | 303.0902 |
+
+    | Position | δC calcd | δC found |
+    |-|-|-|
+    | 2 | 146.8 | 147.1 |
+    """
+  report = """
+    paper:6: FLAG: not checked: {unread_table}
+    paper:11: FLAG: not checked: {unread_table}
+    2 entries, 0 corrections, 2 flags
+    """
+  with_tool(() => expect_run(text, report, 1))
+}
+
+test "a salt's hydrate, and tables that can't be read, are flagged" with scenarios {
+  text = opening([:mangostin, :isoquercitrin]) + """
+    The dihydrate gave Anal. Calcd for C15H10O7·HCl: C, 48.08; H, 4.03. Found: C, 48.00; H, 4.10.
+
+    | Value | Carbon | Hydrogen |
+    |-|-|-|
+    | Calcd | 59.16 | 3.34 |
+    | Found | 58.50 | 3.40 |
+
+    | No. | Ion | Calcd neutral mass | Found |
+    |-|-|-|-|
+    | 1 | [M+H]+ | 302.04 | 303.05 |
+
+    | No. | Ion | Calcd | Found | Found again |
+    |-|-|-|-|-|
+    | 1 | [M+H]+ | 303.09 | 303.05 | 303.06 |
+
+    | No. | δC calcd | δC found |
+    |-|-|-|
+    | 2 | 46.8 | 47.1 |
+    """
+  report = """
+    paper:7: FLAG: not checked: {undotted_hydrate}
+    paper:9: FLAG: not checked: {unread_table}
+    paper:14: FLAG: not checked: {unread_table}
+    paper:16: FLAG: not checked: an ion's label and its mass have to be side by side
+    paper:18: FLAG: not checked: {unread_table}
+    paper:20: FLAG: not checked: an ion's label and its mass have to be side by side
+    6 entries, 0 corrections, 6 flags
+    """
+  with_tool(() => expect_run(text, report, 1))
+}
+
+test "a table with a calculation or a formula of something else isn't read" with scenarios {
+  text = opening([:kaempferol]) + """
+    | Compound | Ion | Observed m/z | Calculated content (mg/g) |
+    |-|-|-|-|
+    | 1 | [M+H]+ | 303.0502 | 12.48 |
+
+    | Compound | Ion | Expected RT | Observed RT |
+    |-|-|-|-|
+    | 1 | [M+H]+ | 9.77 | 9.75 |
+
+    | Compound | Ion | Calcd | Found | Fragment formula |
+    |-|-|-|-|-|
+    | 1 | [M+H]+ | 303.0499 | 303.0502 | C7H5O4 |
+    """
+  report = """
+    paper:6: FLAG: not checked: {unread_table}
+    paper:8: FLAG: not checked: 303.0502 has no ion label beside it
+    paper:10: FLAG: not checked: {unread_table}
+    paper:14: FLAG: not checked: {unread_table}
+    paper:16: FLAG: not checked: 303.0499 has no ion label beside it
+    paper:16: FLAG: not checked: 303.0502 has no ion label beside it
+    6 entries, 0 corrections, 6 flags
+    """
+  with_tool(() => expect_run(text, report, 1))
+}
+
+test "a line in an unread table is its row's compound's, and one after it is the section's"
+    with scenarios {
+  text = opening([:kaempferol]) + """
+    | Compound | Expected RT | Observed RT | Note |
+    |-|-|-|-|
+    | 2 | 11.2 | 11.3 | [M+H]+ calcd 287.0505, found 287.0552 |
+    | | 11.2 | 11.3 | [M+Na]+ calcd 309.0370, found 309.0372 |
+
+    HRMS [M+H]+ calcd 303.0949, found 303.0502.
+    """
+  report = """
+    paper:6: FLAG: not checked: {unread_table}
+    paper:8: corrected m/z of [M+H]+: 287.0505 -> 287.0550
+    paper:11: corrected m/z of [M+H]+: 303.0949 -> 303.0499
+    4 entries, 2 corrections, 1 flag
+    """
+  with_tool(() => expect_run(text, report, 1))
+}
+
+// The option --decimals.
 
 test "--decimals rounds each accurate mass once, from its theory" with scenarios {
   text = opening([:mangostin, :isoquercitrin]) + """
@@ -725,46 +1036,6 @@ test "--decimals goes up to six" with scenarios {
   with_tool(() => expect_run(text, report, 0, " --decimals 6"))
 }
 
-test "a measurement that comes before its words is flagged and left" with scenarios {
-  text = opening([:kaempferol]) + """
-    HRMS m/z 303.0499 calcd for C15H11O7 [M+H]+, 303.0902 by experiment.
-
-    HRMS m/z 303.0499 [M + H]+ calcd for C15H11O7; 303.0502 was recorded.
-
-    Anal. C, 59.61; H, 3.34 calcd for C15H10O7; C, 59.50; H, 3.40 by experiment.
-    """
-  report = """
-    paper:6: FLAG: not checked: 303.0902 may not be a calculated m/z of [M+H]+, which would be 303.0499
-    paper:8: FLAG: not checked: 303.0502 may not be a calculated m/z of [M + H]+, which would be 303.0499
-    paper:10: FLAG: not checked: 59.50 may not be a calculated percentage of C, which would be 59.61
-    3 entries, 0 corrections, 3 flags
-    """
-  with_tool(() => expect_run(text, report, 1))
-}
-
-test "an error, a formula or what's past the clause doesn't stop a correction" with scenarios {
-  text = opening([:kaempferol]) + """
-    The ion at m/z 303.0502 [M+H]+ (calcd 303.0949 for C15H11O7) gave its formula.
-
-    HRMS m/z 303.0502 [M+H]+ (calcd for C15H11O7, 303.0949 Da, error 1.0 ppm).
-
-    HRMS m/z 303.0502, calcd 303.0949 for C15H11O7 [M+H]+.
-
-    HRMS m/z 303.0502 [M+H]+, calcd for C15H11O7 303.0949; for NMR data see the table.
-
-    HRMS found 303.0502 [M+H]+, calcd 303.0949 by summation.
-    """
-  report = """
-    paper:6: corrected m/z of [M+H]+: 303.0949 -> 303.0499
-    paper:8: corrected m/z of [M+H]+: 303.0949 -> 303.0499
-    paper:10: corrected m/z of [M+H]+: 303.0949 -> 303.0499
-    paper:12: corrected m/z of [M+H]+: 303.0949 -> 303.0499
-    paper:14: corrected m/z of [M+H]+: 303.0949 -> 303.0499
-    5 entries, 5 corrections, 0 flags
-    """
-  with_tool(() => expect_run(text, report, 0))
-}
-
 test "--decimals doesn't pad a measurement that comes before its words" with scenarios {
   text = opening([:kaempferol]) + """
     HRMS m/z 303.0499 calcd for C15H11O7 [M+H]+, 303.050 obtained.
@@ -777,257 +1048,4 @@ test "--decimals doesn't pad a measurement that comes before its words" with sce
     2 entries, 1 correction, 1 flag
     """
   with_tool(() => expect_run(text, report, 1, " --decimals 4"))
-}
-
-test "a table with a calculation or a formula of something else isn't read" with scenarios {
-  text = opening([:kaempferol]) + """
-    | Compound | Ion | Observed m/z | Calculated content (mg/g) |
-    |-|-|-|-|
-    | 1 | [M+H]+ | 303.0502 | 12.48 |
-
-    | Compound | Ion | Expected RT | Observed RT |
-    |-|-|-|-|
-    | 1 | [M+H]+ | 9.77 | 9.75 |
-
-    | Compound | Ion | Calcd | Found | Fragment formula |
-    |-|-|-|-|-|
-    | 1 | [M+H]+ | 303.0499 | 303.0502 | C7H5O4 |
-    """
-  report = """
-    paper:6: FLAG: not checked: {unread_table}
-    paper:8: FLAG: not checked: 303.0502 has no ion label beside it
-    paper:10: FLAG: not checked: {unread_table}
-    paper:14: FLAG: not checked: {unread_table}
-    paper:16: FLAG: not checked: 303.0499 has no ion label beside it
-    paper:16: FLAG: not checked: 303.0502 has no ion label beside it
-    6 entries, 0 corrections, 6 flags
-    """
-  with_tool(() => expect_run(text, report, 1))
-}
-
-test "a shift or a spread in ppm is kept, and a mass error is recalculated" with scenarios {
-  text = opening([:kaempferol]) + """
-    | Compound | Ion | Calcd | Found | Chemical shifts δ (ppm) |
-    |-|-|-|-|-|
-    | 1 | [M+H]+ | 303.0949 | 303.0502 | 12.48 |
-
-    | Compound | Ion | Calcd | Found | δ 5-OH (ppm) | Standard deviation (ppm) |
-    |-|-|-|-|-|-|
-    | 1 | [M+H]+ | 303.0949 | 303.0502 | 12.48 | 0.4 |
-
-    | Compound | Proposed formula | Ion | Theoretical exact mass (m/z) | Found | Mass error (ppm) |
-    |-|-|-|-|-|-|
-    | 1 | C15H10O6 | [M+H]+ | 303.0949 | 303.0502 | -147.5 |
-    """
-  report = """
-    paper:8: corrected m/z of [M+H]+: 303.0949 -> 303.0499
-    paper:12: corrected m/z of [M+H]+: 303.0949 -> 303.0499
-    paper:16: corrected formula: C15H10O6 -> C15H10O7
-    paper:16: corrected m/z of [M+H]+: 303.0949 -> 303.0499
-    paper:16: corrected error in ppm: -147.5 -> 1.0
-    3 entries, 5 corrections, 0 flags
-    """
-  with_tool(() => expect_run(text, report, 0))
-}
-
-test "a second header and the rows under it are one entry, which is left" with scenarios {
-  text = opening([:kaempferol]) + """
-    | Compound | Ion | Calcd | Found |
-    |-|-|-|-|
-    | 1 | [M+H]+ | 303.0949 | 303.0502 |
-    | Compound | Ion | Found | Calcd |
-    | 2 | [M+H]+ | 287.0552 | 287.0550 |
-    | 2 | [M+Na]+ | 309.0372 | 309.0370 |
-
-    | Compound | Calcd [M+H]+ | Found |
-    |-|-|-|
-    | 1 | 303.0499 | 303.0502 |
-    | Compound | Calcd [M+Na]+ | Found |
-    | 2 | 309.0370 | 309.0372 |
-
-    | Compound | Ion | Calcd | Found |
-    |-|-|-|-|
-    | 1 | [M+H]+ | 303.0499 | 303.0502 |
-    | Compound | Ion | Found | Calcd |
-    |-|-|-|-|
-    | 2 | [M+H]+ | 287.0552 | 287.0505 |
-    """
-  report = """
-    paper:8: corrected m/z of [M+H]+: 303.0949 -> 303.0499
-    paper:9: FLAG: not checked: {second_header}
-    paper:16: FLAG: not checked: {second_header}
-    paper:24: corrected m/z of [M+H]+: 287.0505 -> 287.0550
-    6 entries, 2 corrections, 2 flags
-    """
-  with_tool(() => expect_run(text, report, 1))
-}
-
-test "an abbreviation's full stop hides no measurement and no calculation" with scenarios {
-  text = opening([:kaempferol]) + """
-    HRMS [M+H]+ calcd. 303.0499, expt. 303.0902.
-
-    HRMS [M+H]+ calcd. 303.0949, meas 303.0502.
-
-    HRMS [M+H]+ calcd. 303.0499, det. 303.0902.
-
-    HRMS [M+H]+ 303.0499 (theor.), 303.0902 (found).
-
-    HRMS m/z 303.0502 [M+H]+ (cal. for C15H11O6, 303.0949).
-    """
-  report = """
-    paper:6: FLAG: found 303.0902 is 132.9 ppm above 303.0499 for [M+H]+; no other listed ion fits
-    paper:8: corrected m/z of [M+H]+: 303.0949 -> 303.0499
-    paper:10: FLAG: not checked: 303.0902 has no ion label beside it
-    paper:12: FLAG: not checked: 303.0902 has no ion label beside it
-    paper:14: FLAG: not checked: 303.0949 has no ion label beside it
-    8 entries, 1 correction, 4 flags
-    """
-  with_tool(() => expect_run(text, report, 1))
-}
-
-test "a number with a space or a letter in it can't be read" with scenarios {
-  text = opening([:kaempferol]) + """
-    HRMS [M+H]+ calcd 303.0499, found 303. 9902.
-
-    HRMS [M+H]+ calcd 303.0499, found 303.O902.
-
-    ESIMS [M+H]+ calcd 303.0, found 303. 1H NMR data are in the table.
-    """
-  report = """
-    paper:6: FLAG: not checked: the number 303. 9902 can't be read
-    paper:8: FLAG: not checked: the number 303.O902 can't be read
-    3 entries, 0 corrections, 2 flags
-    """
-  with_tool(() => expect_run(text, report, 1))
-}
-
-test "each tolerance applies to its own kind of measurement" with scenarios {
-  text = opening([:kaempferol]) + """
-    HRESIMS m/z 303.0505 [M+H]+ (calcd for C15H11O7, 303.0499).
-
-    HRESIMS m/z 303.0506 [M+H]+ (calcd for C15H11O7, 303.0499).
-
-    ESIMS m/z 303.2 [M+H]+, 325.3 [M+Na]+.
-
-    Anal. Calcd for C15H10O7: C, 59.61; H, 3.34. Found: C, 59.32; H, 3.64.
-    """
-  report = """
-    paper:8: FLAG: found 303.0506 is 2.2 ppm above 303.0499 for [M+H]+; no other listed ion fits
-    paper:10: FLAG: found 325.3 is 0.27 above 325.03 for [M+Na]+; no other listed ion fits
-    paper:12: FLAG: found H 3.64 is 0.305 points above 3.335
-    5 entries, 0 corrections, 3 flags
-    """
-  with_tool(() => expect_run(text, report, 1, " --ppm 2 --low-resolution 0.2 --percent 0.3"))
-}
-
-test "--ignore-electrons applies to lines, rows and their errors" with scenarios {
-  text = opening([:kaempferol]) + """
-    HRESIMS m/z 303.0502 [M+H]+ (calcd for C15H11O7, 303.0499).
-
-    | No. | Ion | Calcd | Found | Error (ppm) |
-    |-|-|-|-|-|
-    | 2 | [M-H]- | 285.0405 | 285.0402 | -1.1 |
-    """
-  report = """
-    paper:6: corrected m/z of [M+H]+: 303.0499 -> 303.0505
-    paper:10: corrected m/z of [M-H]-: 285.0405 -> 285.0399
-    paper:10: corrected error in ppm: -1.1 -> 1.1
-    2 entries, 3 corrections, 0 flags
-    """
-  with_tool(() => expect_run(text, report, 0, " --ignore-electrons"))
-}
-
-test "nested brackets, isotopes and each kind of subscript are read" with scenarios {
-  text = """
-    <!-- Compound 3 = CH3[(CH2)7]2COOH -->
-    <!-- Compound 4 = C15H7D3O7 -->
-
-    Compound 3: HRESIMS m/z 535.4699 [2M+Na]+ (calcd for C₃₂H₆₄O₄, 535.4679).
-
-    Compound 3 had the molecular formula C<sub>16</sub>H<sub>34</sub>O<sub>2</sub>.
-
-    Compound 4: HRESIMS m/z 306.0690 [M+H]+ (calcd for C~15~H~11~O~7~, 303.0499).
-    """
-  report = """
-    paper:4: corrected formula of [2M+Na]+: C₃₂H₆₄O₄ -> C₃₂H₆₄NaO₄
-    paper:4: corrected m/z of [2M+Na]+: 535.4679 -> 535.4697
-    paper:6: corrected formula: C<sub>16</sub>H<sub>34</sub>O<sub>2</sub> -> C<sub>16</sub>H<sub>32</sub>O<sub>2</sub>
-    paper:8: corrected formula of [M+H]+: C~15~H~11~O~7~ -> C~15~H~8~D~3~O~7~
-    paper:8: corrected m/z of [M+H]+: 303.0499 -> 306.0688
-    3 entries, 5 corrections, 0 flags
-    """
-  with_tool(() => expect_run(text, report, 0))
-}
-
-test "an impossible label, a missing mass and a second declaration are flagged" with scenarios {
-  text = opening([:kaempferol]) + """
-    HRMS [M+H-NH3]+ calcd 286.0234, found 286.0236.
-
-    HRMS [M+K]+ calcd 341.0085, found 341.0060.
-
-    <!-- Compound 2 = C15H12O6 -->
-
-    Compound 2: HRMS [M+H]+ calcd 287.0505, found 287.0552.
-    """
-  report = """
-    paper:6: FLAG: not checked: the label takes away more N than there is
-    paper:8: FLAG: not checked: the table has no mass for K
-    paper:10: FLAG: compound 2 is declared as both C15H10O6 and C15H12O6
-    paper:12: FLAG: not checked: the declaration of compound 2 is in doubt
-    3 entries, 0 corrections, 4 flags
-    """
-  with_tool(() => {
-    rows = helpers.masses_csv.utf8_lossy()
-    write_file("table", rows.lines().filter(row => not row.starts_with("K,")).join("\n"))
-    expect_run(text, report, 1)
-  })
-}
-
-test "what settles a doubt depends on where the words after a value stand" with scenarios {
-  text = opening([:kaempferol]) + """
-    HRMS found 303.0502 [M+H]+, calcd 302.0421 by summation.
-
-    HRMS found 303.0502 [M+H]+, calcd 330.0499 by summation.
-
-    HRMS found 303.0502 [M+H]+, calcd 330.0499, by summation.
-
-    HRMS m/z 303.0502 [M+H]+, calcd 302.0421, by summation.
-
-    HRMS [M+H]+ calcd 303.0502 was determined.
-
-    HRMS [M+H]+ calcd 303.0499 by summation.
-    """
-  report = """
-    paper:6: corrected m/z of [M+H]+: 302.0421 -> 303.0499
-    paper:8: FLAG: not checked: 330.0499 may not be a calculated m/z of [M+H]+, which would be 303.0499
-    paper:10: corrected m/z of [M+H]+: 330.0499 -> 303.0499
-    paper:12: FLAG: not checked: 302.0421 may not be a calculated m/z of [M+H]+, which would be 303.0499
-    paper:14: FLAG: not checked: 303.0502 may not be a calculated m/z of [M+H]+, which would be 303.0499
-    6 entries, 2 corrections, 3 flags
-    """
-  with_tool(() => expect_run(text, report, 1))
-}
-
-test "a line in an unread table is its row's compound's, and one after it is the section's"
-    with scenarios {
-  text = opening([:kaempferol]) + """
-    | Compound | Expected RT | Observed RT | Note |
-    |-|-|-|-|
-    | 2 | 11.2 | 11.3 | [M+H]+ calcd 287.0505, found 287.0552 |
-    | | 11.2 | 11.3 | [M+Na]+ calcd 309.0370, found 309.0372 |
-
-    HRMS [M+H]+ calcd 303.0949, found 303.0502.
-    """
-  report = """
-    paper:6: FLAG: not checked: {unread_table}
-    paper:8: corrected m/z of [M+H]+: 287.0505 -> 287.0550
-    paper:11: corrected m/z of [M+H]+: 303.0949 -> 303.0499
-    4 entries, 2 corrections, 1 flag
-    """
-  with_tool(() => expect_run(text, report, 1))
-}
-
-test "a manuscript with only declarations and prose doesn't pass" with scenarios {
-  text = opening([:kaempferol]) + "It was a yellow powder, from CH3OH.\n"
-  with_tool(() => expect_run(text, "0 entries, 0 corrections, 0 flags", 1))
 }
