@@ -44,9 +44,10 @@ README.md's known limits say where a misreading still breaks one.
 - A value after "calcd" is flagged and left if a "found" with no value of its own comes after it in its clause, as in `303.0502 [M+H]+ (found)`. So is one that may be the next peak, after `; m/z` or "and" in a line that has its measurement. After `calcd m/z` or `calcd for C15H11O7, m/z` in such a line, it's the calculated value.
 - A wrong value after "calcd" is flagged and left if its line has no measurement and its clause goes on with words or another value. Even in a line whose measurement is marked, so is one with a word right after it, as in `10.5 DBE`, unless it's within 2 of that measurement.
 - Words after a value include "was determined", "respectively", "for compound 1" and a comment's, but not "and", a pin, a tag or a footnote's mark. A bracket around just the value isn't the calculation's, so words after it count. A clause also ends at a table's pipe, the next "calcd", or a comma before another label and its value.
+- Several calculated masses after a run of ions are flagged and left even with no bracket around them. A bracket that has whole lines, each with its own measurement, is read line by line.
 
 ### Analyses and hydrates
-- A wrong percentage is flagged and left if it may be another quantity, as in `calculated P = 0.03` or `Rf 0.35`. To be corrected, its analysis needs carbon, a formula or "Anal.", and its element has to be C, H, N, O, S, P, a halogen or in that formula.
+- A wrong percentage is flagged and left if it may be another quantity, as in `calculated P = 0.03` or `Rf 0.35`. To be corrected, its analysis needs carbon, a formula or "Anal.", and its element has to be C, H, N, O, S, P, a halogen or in that formula. A table's percentages count as an analysis even with no carbon, formula or "Anal."
 - An element with no readable value at the end of an analysis, even `N, n.d.`, is flagged. The values before it are still checked, unless they're in pairs.
 - In an analysis, an element's percentage includes its isotopes, so H includes D.
 - "Hydrated" names a hydrate too, and "dehydrated" and "anhydrate" don't. For this, a sentence goes on past "Anal." and any full stop before a small letter, a digit or punctuation, and a row of a table that's read is one sentence.
